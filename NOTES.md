@@ -1,0 +1,34 @@
+# Notes
+
+## Open questions
+- **Should a missed collection cost a pantry anything?** The spec only says that it never helps. Here it's left out of the average, so it neither helps nor hurts, and the coordinator sees each pantry's misses and can pause it. Counting a miss as full shelves would meet the spec too, but would punish a pantry whose van broke down.
+- **How recent is "recent"?** Here it's a pantry's last four rated visits, however old. If it were the last four weeks, a pantry could stay away until its full shelves had aged out, and missing would improve its priority.
+- **Who goes first when averages are equal?** The spec doesn't say. Here it's a pantry that has never had a turn, then the one whose last turn came later in its week, then the one that was added first.
+- **What does a pantry get if all of its choices are gone?** Here it gets no time, since it may be unable to come at one that it didn't rank. The coordinator sees that before publishing, and afterward the pantry can take any place that's free.
+
+## Rules that must always hold
+### Choosing
+1. The pantry with the lowest average chooses first. Thin shelves count as 1, fair as 2 and full as 3.
+2. A pantry with no rated visits counts as having found fair shelves.
+3. A missed collection never improves a pantry's priority.
+4. Each pantry gets its highest choice that's still free at its turn, and the pick never gives it a time that it didn't rank.
+5. No time has more pantries than it has places, and no pantry has two times in one week.
+6. The coordinator publishes the order and the times that they were shown, or nothing. Nobody can rearrange them by hand.
+7. A published week's order, its reasons and the lists behind it never change.
+
+### Recording visits
+8. Only warehouse workers and coordinators record visits, and each record names who made it.
+9. Nobody records, corrects or clears a visit of their own pantry, whatever their role.
+10. A visit isn't recorded before its day, and only a booked collection can be missed.
+
+### Who may see and do what
+| Who | Sees | Does |
+|-|-|-|
+| A visitor | Nothing | Joins or signs in |
+| Someone who has joined, and has no pantry or role yet | Only their own account | Waits for the coordinator |
+| A pantry's people | Their own pantry's list, visits, turn and reason. The published calendar, and how the shelves have been on each weekday | Rank the times, skip a week, and give up or take a free place in a published week |
+| A warehouse worker | The published calendar, the pantries' phone numbers and every visit | Records visits |
+| A coordinator | Everything | What a worker does. Also sets the times, manages pantries and people, publishes each week, and books or cancels for any pantry |
+
+11. Only a pantry's own people change its list, and no other pantry or worker can see it.
+12. Only a coordinator says which pantry someone belongs to, and nobody changes their own. A worker or a coordinator can belong to one too.
