@@ -1,0 +1,21 @@
+// The first screen, which sends each person on to their own work.
+import icons
+import router
+import ../../src/account
+import ./layout { Empty, Shell }
+
+view Home() at "/" in Shell {
+  live me = await Server.account.me()
+
+  task go_to_work {
+    restart on @me
+
+    if @me.role is :coordinator { router.replace("/pantries") }
+  }
+
+  if @me.role is :member {
+    <Empty icon={icons.hourglass} title="Welcome, {@me.name}">
+      <p>"Ask the food bank's coordinator to add you to your pantry, or to the warehouse team."</p>
+    </Empty>
+  }
+}

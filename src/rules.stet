@@ -1,0 +1,25 @@
+// The rules that every change follows, whichever mutation, job or sign-up made it. If one is
+// broken, nothing is saved. A rule that's followed by `proved require` is also proved never to be
+// broken. state.tests breaks each of them on purpose.
+part of state
+
+pub State is saved_state.Stored {
+  keeps_members = true
+  keeps_jobs = true
+  staff_role = Role.coordinator.rank()
+
+  fn rules(before: State, after: State, edit tx: saved_state.Tx) {
+    // A new table won't compile until it's listed here.
+    State { names, pantries } = after
+    is_coordinator = tx.role >= Role.coordinator.rank()
+
+    only_own_name = names.all_changes(before.names, (user_id, _, _) => user_id == tx.user_id)
+    tx.guard_rule("only a coordinator names someone else", only_own_name or is_coordinator)
+
+    // Visits and published weeks refer to pantries, so one is paused and never removed.
+    pantries_managed =
+      pantries.all_changes(before.pantries, (_, _, pantry) => is_coordinator and pantry is not none)
+    kept_pantries = tx.keeps_rule("only a coordinator changes a pantry", pantries_managed)
+    proved require kept_pantries
+  }
+}
