@@ -1,0 +1,29 @@
+// The times in a week when pantries can collect. They're all on the warehouse's clock.
+import time
+
+// Monday is 1, as in `Date.weekday`.
+pub type Weekday = Int where 1 <= it <= 7
+
+pub type StartTime = time.TimeOfDay
+  where it.second == 0 and it.ms == 0, "Enter the time in hours and minutes."
+
+// A time that comes round every week, such as Tuesday at 9:30.
+pub data Slot { weekday: Weekday, starts: StartTime }
+
+pub Slot is Ordered
+
+// How many pantries can load at once.
+pub type Places = Int where 1 <= it <= 20, "Enter a number from 1 to 20."
+
+pub data Opening { slot: Slot, places: Places }
+
+// A slot that isn't among the openings has no places.
+pub fn places_at(openings: [Opening], slot: Slot) -> Int {
+  claim if result == 0 {
+    every opening in openings { opening.slot != slot }
+  } else {
+    any opening in openings { opening.slot == slot and opening.places == result }
+  }
+
+  openings.first_where(opening => opening.slot == slot)?.places else 0
+}
