@@ -9,6 +9,8 @@
 
 .account { color: inherit; text-decoration: none; flex-wrap: nowrap }
 .short-form { max-width: 28rem }
+.two-lines { display: grid }
+.two-lines small { color: var(--muted-foreground); font-weight: normal }
 
 /* Signing in */
 .welcome {

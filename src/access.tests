@@ -3,7 +3,7 @@ import server/scenarios { anonymous }
 import server/two_worlds
 import ./account { joined, signed_in }
 import ./main { play }
-import ./people { invited }
+import ./people { invited, Placement }
 
 // This fails if a user can see or change what's another's, or use what's only for coordinators.
 // It finds each export by itself.
@@ -21,11 +21,12 @@ test "only a coordinator can tell what a member's email address is" with scenari
   set_time_limit(5m)
   two_worlds.run(play, worlds => {
     (admin, (bo, _)) = (signed_in("admin"), invited("bo"))
+    placement = Placement { role: :member, pantry_id: none }
     _ = worlds.secretly_either(
       owner: admin,
       outsiders: [bo, anonymous()],
-      () => admin.post_call(Server.people.invite("Ann", "ann@example.com", :member)),
-      () => admin.post_call(Server.people.invite("Ann", "amy@example.com", :member)),
+      () => admin.post_call(Server.people.invite("Ann", "ann@example.com", placement)),
+      () => admin.post_call(Server.people.invite("Ann", "amy@example.com", placement)),
     )
   })
 }

@@ -11,10 +11,14 @@ pub type UserName = state.UserName
 
 pub fn name_of(db: State, user_id: Str) -> Text { db.names.get(user_id) else "" }
 
-pub data Me { name: Text, role: Role }
+pub data Me { name: Text, role: Role, pantry: Text? }
 
 export query me(user: User, db: State) -> Me {
-  Me { name: name_of(db, user.id), role: roles.with_rank(user.role) }
+  Me {
+    name: name_of(db, user.id),
+    role: roles.with_rank(user.role),
+    pantry: db.memberships.get(user.id).map(id => db.pantry_name(id)),
+  }
 }
 
 // The page calls this twice: the first call mails a code, and the second brings it. Without that, a

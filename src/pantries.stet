@@ -20,6 +20,16 @@ export query list(_: Staff, db: State) -> List<PantryRow> {
   })
 }
 
+pub data Choice { key id: Text, name: Text }
+
+// The pantries, for a list to choose one from.
+export query choices(_: Staff, db: State) -> List<Choice> {
+  db.pantries
+    .all_by(it => it.name)
+    .to_list()
+    .map(((id, pantry)) => Choice { id, name: pantry.name })
+}
+
 export mutation add(_: Staff, edit db: State, edit tx: Tx, details: Details) -> Text {
   id = tx.new_id()
   check_name_is_free(db, id, details.name)

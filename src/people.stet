@@ -3,6 +3,8 @@
 //
 // Nothing here sets a password or an address, since whoever can do that can sign in as anyone, and
 // read what's private to them. People choose their own passwords, by a link that's mailed to them.
+import calls { Edit }
+import fields
 import server/backend { After, Staff, Tx }
 import server/members
 import server/password_reset
@@ -25,54 +27,108 @@ pub fn add_first_coordinator() {
   )
 }
 
+// What someone does here. A worker or a coordinator may belong to a pantry too.
+pub data Placement { role: Role, pantry_id: Text? }
+
+pub type Status = active | waiting | invited | disabled
+
 pub data Person {
   key id: Text,
   name: Text,
   email: Text,
-  role: Role,
-  is_invited: Bool,
-  is_disabled: Bool,
-  may_change: Bool,
+  placement: Placement,
+  pantry: Text,
+  status: Status,
+  is_you: Bool,
 }
 
+pub Person is fields.Fields
+
 export query list(staff: Staff) -> List<Person> {
-  database.members().list().items.map(member => Person {
-    id: member.id,
-    name: account.name_of(database.state(), member.id),
-    email: member.name,
-    role: roles.with_rank(member.role),
-    is_invited: member.invited,
-    is_disabled: member.disabled,
-    may_change: member.id != staff.id,
+  db = database.state()
+  database.members().list().items.map(member => {
+    placement = placement_of(db, member)
+    Person {
+      id: member.id,
+      name: account.name_of(db, member.id),
+      email: member.name,
+      pantry: placement.pantry_id.map(id => db.pantry_name(id)) else "",
+      status: status_of(member, placement),
+      placement,
+      is_you: member.id == staff.id,
+    }
   })
 }
 
-// Adds a member, and mails them a link. Until they've used it, inviting them again sends a new one.
-// Checking the mail settings needs a port, which a transaction can't use. So this returns `After`,
-// and Invitation's `save` is the transaction.
-export mutation invite(_: Staff, name: UserName, email: Text, role: Role) -> After<Invitation, ()> {
-  account_mail.check_can_send()
-  After(Invitation { name, email, role })
+fn placement_of(db: State, member: members.Member) -> Placement {
+  Placement { role: roles.with_rank(member.role), pantry_id: db.memberships.get(member.id) }
 }
 
-data Invitation { name: UserName, email: Text, role: Role }
+fn status_of(member: members.Member, placement: Placement) -> Status {
+  if member.disabled { return :disabled }
+  if member.invited { return :invited }
+  if placement.role is :member and placement.pantry_id is none { :waiting } else { :active }
+}
+
+// Adds an account, and mails them a link. Until they've used it, inviting them again sends a new
+// one. Checking the mail settings needs a port, which a transaction can't use. So this returns
+// `After`, and Invitation's `save` is the transaction.
+export mutation invite(
+  _: Staff,
+  name: UserName,
+  email: Text,
+  placement: Placement,
+) -> After<Invitation, ()> {
+  account_mail.check_can_send()
+  After(Invitation { name, email, placement })
+}
+
+data Invitation { name: UserName, email: Text, placement: Placement }
 
 Invitation is backend.Change {
   fn save(self, staff: Staff, edit db: State, edit tx: Tx) {
     member = password_reset.invite(edit tx, @email, members.as_staff(staff), database)
-    members.set_role(edit tx, member.id, @role.rank(), members.as_staff(staff), database)
     db.names.put(member.id, @name)
+    save_placement(staff, edit db, edit tx, member.id, @placement)
   }
 }
 
 // Removes someone who hasn't accepted, which ends their link and frees their address.
 export mutation withdraw(staff: Staff, edit db: State, edit tx: Tx, id: Text) {
+  check_not_self(tx, id)
   members.withdraw_invitation(edit tx, id, members.as_staff(staff), database)
   db.names.remove(id)
+  db.memberships.remove(id)
 }
 
-export mutation set_role(staff: Staff, edit _db: State, edit tx: Tx, id: Text, role: Role) {
-  members.set_role(edit tx, id, role.rank(), members.as_staff(staff), database)
+export mutation place(
+  staff: Staff,
+  edit db: State,
+  edit tx: Tx,
+  id: Text,
+  change: Edit<Placement>,
+) -> Placement {
+  member = tx.members.get(id) else fail calls.not_found("That account has been removed.")
+  placement = change.over(placement_of(db, member))
+  save_placement(staff, edit db, edit tx, id, placement)
+  placement
+}
+
+fn save_placement(staff: Staff, edit db: State, edit tx: Tx, id: Str, placement: Placement) {
+  check_not_self(tx, id)
+  members.set_role(edit tx, id, placement.role.rank(), members.as_staff(staff), database)
+  if placement.pantry_id is some(pantry_id) {
+    if not db.pantries.has(pantry_id) { fail calls.invalid("There's no such pantry.") }
+    db.memberships.put(id, pantry_id)
+  } else {
+    db.memberships.remove(id)
+  }
+}
+
+fn check_not_self(tx: Tx, id: Str) {
+  if id == tx.user_id {
+    fail calls.forbidden("Ask another coordinator to change your own role or pantry.")
+  }
 }
 
 // For someone who has left. They're signed out and can't sign in, and their rows stay.

@@ -10,7 +10,7 @@ pub State is saved_state.Stored {
 
   fn rules(before: State, after: State, edit tx: saved_state.Tx) {
     // A new table won't compile until it's listed here.
-    State { names, pantries } = after
+    State { names, pantries, memberships } = after
     is_coordinator = tx.role >= Role.coordinator.rank()
 
     only_own_name = names.all_changes(before.names, (user_id, _, _) => user_id == tx.user_id)
@@ -21,5 +21,13 @@ pub State is saved_state.Stored {
       pantries.all_changes(before.pantries, (_, _, pantry) => is_coordinator and pantry is not none)
     kept_pantries = tx.keeps_rule("only a coordinator changes a pantry", pantries_managed)
     proved require kept_pantries
+
+    // Otherwise a coordinator could step out of their pantry to rate it, and then step back in.
+    placed_by_another = memberships.all_changes(before.memberships, (user_id, _, _) => {
+      is_coordinator and user_id != tx.user_id
+    })
+
+    kept_memberships = tx.keeps_rule("nobody chooses their own pantry", placed_by_another)
+    proved require kept_memberships
   }
 }

@@ -34,6 +34,9 @@ pub type State {
 
   // By id, which is the order that they were added in.
   pub pantries: store.Table<Text, Pantry, store.InMemory, PantryIndexes> = store.Table(),
+
+  // The id of the pantry that each user belongs to, if any.
+  pub memberships: store.Table<Text, Text> = store.Table(),
 }
 
 pub State is store.Tables
@@ -48,4 +51,8 @@ pub const store_options: saved_state.Options = saved_state.Options {
     // So that a coordinator who leaves can be removed by another.
     top_role: Role.coordinator.rank(),
   },
+}
+
+pub fn State.pantry_name(self, id: Str) -> Text {
+  @pantries.get(id)?.name else panic("pantries are never removed")
 }

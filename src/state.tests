@@ -1,9 +1,11 @@
 // These tests break each rule in `State.rules` on purpose. The mutations never do, so nothing else
 // would notice if a rule were weakened or removed.
 
+// Ann belongs to Eastside.
 fn sample_state() -> State {
   var sample = State {}
   sample.pantries.insert("east", named("Eastside"))
+  sample.memberships.insert("ann", "east")
   sample
 }
 
@@ -29,4 +31,10 @@ test "only a coordinator changes a pantry, and nobody removes one" {
   expect is_allowed("bo", :coordinator, db => db.pantries.put(id, named("Westside")))
   expect not is_allowed("bo", :worker, db => db.pantries.put(id, named("Westside")))
   expect not is_allowed("bo", :coordinator, db => db.pantries.remove("east"))
+}
+
+test "nobody chooses their own pantry" {
+  expect is_allowed("bo", :coordinator, db => db.memberships.remove("ann"))
+  expect not is_allowed("ann", :coordinator, db => db.memberships.remove("ann"))
+  expect not is_allowed("bo", :worker, db => db.memberships.put(each("bo", "cy"), "east"))
 }

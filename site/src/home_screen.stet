@@ -13,7 +13,7 @@ view Home() at "/" in Shell {
     if @me.role is :coordinator { router.replace("/pantries") }
   }
 
-  if @me.role is :member {
+  if @me.role is :member and @me.pantry is none {
     <Empty icon={icons.hourglass} title="Welcome, {@me.name}">
       <p>"Ask the food bank's coordinator to add you to your pantry, or to the warehouse team."</p>
     </Empty>
