@@ -1,4 +1,5 @@
 // The times in a week when pantries can collect. They're all on the warehouse's clock.
+import json { Json }
 import time
 
 // Monday is 1, as in `Date.weekday`.
@@ -10,7 +11,7 @@ pub type StartTime = time.TimeOfDay
 // A time that comes round every week, such as Tuesday at 9:30.
 pub data Slot { weekday: Weekday, starts: StartTime }
 
-pub Slot is Ordered
+pub Slot is Ordered, Json
 
 // How many pantries can load at once.
 pub type Places = Int where 1 <= it <= 20, "Enter a number from 1 to 20."
@@ -26,4 +27,10 @@ pub fn places_at(openings: [Opening], slot: Slot) -> Int {
   }
 
   openings.first_where(opening => opening.slot == slot)?.places else 0
+}
+
+// Returns the days that have any of these slots, in order.
+pub fn weekdays_of(slots: [Slot]) -> List<Weekday> {
+  every_day: List<Weekday> = [1, 2, 3, 4, 5, 6, 7]
+  every_day.filter(weekday => slots.any(slot => slot.weekday == weekday))
 }

@@ -12,6 +12,23 @@
 .two-lines { display: grid }
 .two-lines small { color: var(--muted-foreground); font-weight: normal }
 
+/* A week, with a column for each day that has times */
+.week {
+  display: grid;
+  grid-template-columns: repeat(auto-fit, minmax(9.5rem, 1fr));
+  gap: 1.25rem 0.75rem;
+}
+.day { display: grid; gap: 0.5rem; align-content: start; max-width: 22rem }
+.day > h2, .day > h3 { margin: 0; font-family: var(--font-sans); font-size: 0.9375rem }
+.day > :is(h2, h3) small { color: var(--muted-foreground); font-weight: normal }
+.tile {
+  padding: 0.5rem 0.75rem;
+  border: 1px solid var(--border);
+  border-radius: var(--radius);
+  background: var(--card);
+}
+.weekdays { display: flex; flex-wrap: wrap; gap: 0.5rem 1rem }
+
 /* Signing in */
 .welcome {
   display: grid;

@@ -45,7 +45,7 @@ fn set_up_users(name: Str) -> Customer {
   Customer {
     people: [user],
     staff: [copy admin, copy worker],  // They may see every user's data.
-    staff_only: ["/_calls/people/*", "/_calls/pantries/*"],
+    staff_only: ["/_calls/people/*", "/_calls/pantries/*", "/_calls/timetable/*"],
     refused: [(signed_out, "/_calls/account/me"), (worker, not_for_workers)],
     leavers: [(leaver, admin.new_call(Server.people.set_disabled(leaver_id, true)))],
   }

@@ -1,14 +1,6 @@
-import time
 import ../share/shelves { Recent }
 import ../share/slots { Weekday }
-
-const monday = 1
-const tuesday = 2
-const friday = 5
-
-fn at_nine(weekday: Weekday) -> Slot {
-  Slot { weekday, starts: time.TimeOfDay { hour: 9, minute: 0, second: 0, ms: 0 } }
-}
+import ./timetable { at_nine, friday, monday, tuesday }
 
 fn entrant(id: Str, recent: Recent, days: [Weekday] = [], last_turn: Size? = none) -> Entrant {
   Entrant { pantry_id: id, recent, last_turn, choices: days.map(at_nine) }

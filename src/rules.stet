@@ -10,7 +10,7 @@ pub State is saved_state.Stored {
 
   fn rules(before: State, after: State, edit tx: saved_state.Tx) {
     // A new table won't compile until it's listed here.
-    State { names, pantries, memberships } = after
+    State { names, pantries, memberships, timetable, closures, zone_name } = after
     is_coordinator = tx.role >= Role.coordinator.rank()
 
     only_own_name = names.all_changes(before.names, (user_id, _, _) => user_id == tx.user_id)
@@ -29,5 +29,12 @@ pub State is saved_state.Stored {
 
     kept_memberships = tx.keeps_rule("nobody chooses their own pantry", placed_by_another)
     proved require kept_memberships
+
+    times_unchanged = zone_name == before.zone_name
+      and timetable.all_changes(before.timetable, (_, _, _) => false)
+      and closures.all_changes(before.closures, (_, _, _) => false)
+    kept_times =
+      tx.keeps_rule("only a coordinator sets the times", is_coordinator or times_unchanged)
+    proved require kept_times
   }
 }

@@ -2,10 +2,14 @@
 // the reply is sent. rules.stet has the rules that every change follows.
 part rules
 
+import time
+import tzdata
 import unicode
+import zone { LocalTime }
 import server/members
 import server/saved_state
 import server/store
+import ../share/slots { Opening, Places, Slot }
 import ./roles { Role }
 
 // A form shows the message that follows each `where`.
@@ -37,6 +41,11 @@ pub type State {
 
   // The id of the pantry that each user belongs to, if any.
   pub memberships: store.Table<Text, Text> = store.Table(),
+
+  // The warehouse's usual week, the reason for each day that it's closed, and its clock.
+  pub timetable: store.Table<Slot, Places> = store.Table(),
+  pub closures: store.Table<time.Date, ShortText> = store.Table(),
+  pub zone_name: Text = "UTC",
 }
 
 pub State is store.Tables
@@ -56,3 +65,14 @@ pub const store_options: saved_state.Options = saved_state.Options {
 pub fn State.pantry_name(self, id: Str) -> Text {
   @pantries.get(id)?.name else panic("pantries are never removed")
 }
+
+pub fn State.usual_openings(self) -> List<Opening> {
+  @timetable.all().to_list().map(((slot, places)) => Opening { slot, places })
+}
+
+// What the warehouse's clock shows.
+pub fn State.local_time(self, now: Moment) -> LocalTime {
+  (tzdata.load(@zone_name) else panic("only a known zone is saved")).to_local(now)
+}
+
+pub fn State.today(self, now: Moment) -> time.Date { @local_time(now).date }

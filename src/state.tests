@@ -1,6 +1,8 @@
 // These tests break each rule in `State.rules` on purpose. The mutations never do, so nothing else
 // would notice if a rule were weakened or removed.
 
+import ./timetable { at_nine, friday, march }
+
 // Ann belongs to Eastside.
 fn sample_state() -> State {
   var sample = State {}
@@ -37,4 +39,12 @@ test "nobody chooses their own pantry" {
   expect is_allowed("bo", :coordinator, db => db.memberships.remove("ann"))
   expect not is_allowed("ann", :coordinator, db => db.memberships.remove("ann"))
   expect not is_allowed("bo", :worker, db => db.memberships.put(each("bo", "cy"), "east"))
+}
+
+test "only a coordinator sets the times" {
+  role = each(Role.worker, Role.coordinator)
+  may = role is :coordinator
+  expect is_allowed("bo", role, db => db.timetable.put(at_nine(friday), 1)) == may
+  expect is_allowed("bo", role, db => db.closures.put(march(5), "Snow")) == may
+  expect is_allowed("bo", role, db => { db.zone_name = "Asia/Tokyo" }) == may
 }

@@ -34,6 +34,7 @@ pub view Shell(children: view()) in Layout {
       <nav>
         if @me.role is :coordinator {
           <NavLink section="pantries" icon={icons.store} label="Pantries"/>
+          <NavLink section="times" icon={icons.clock} label="Times"/>
           <NavLink section="people" icon={icons.users} label="People"/>
         }
       </nav>

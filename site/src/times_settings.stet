@@ -1,0 +1,77 @@
+// The days that the warehouse is closed, and its time zone.
+import locale
+import text_search
+import widgets/combobox { Option, SearchableSelect }
+import widgets/toasts
+import ../../src/timetable { Closure }
+import ./layout { Field }
+import ./wording { day_text }
+
+pub view ClosedDays(closures: List<Closure>) {
+  <section>
+    <h2>"Closed days"</h2>
+    if closures.is_empty() { <p class="muted">"None are coming up."</p> }
+    <ul class="list closures">
+      for closure in closures {
+        <li>
+          <div>{day_text(closure.day)} <small>{closure.reason}</small></div>
+          <button
+            class="small"
+            aria-label="Reopen {day_text(closure.day)}"
+            on.click={await Server.timetable.reopen_day(closure.day)}
+          >
+            "Reopen"
+          </button>
+        </li>
+      }
+    </ul>
+    <form
+      on.submit={
+        await Server.timetable.close_day(form)
+        form.reset()
+      }
+    >
+      <Field label="Day" name="day" type="date" required/>
+      <Field label="Reason" name="reason" placeholder="Such as a holiday"/>
+      <footer><button>"Close that day"</button></footer>
+    </form>
+  </section>
+}
+
+pub view TimeZone(saved: Text) {
+  live names = Server.timetable.zone_names()
+  var typed = ""
+  live options = @names.map(all => matching(all, @typed))
+
+  <section>
+    <h2>"Time zone"</h2>
+    <p class="muted">"The warehouse is on {saved} time, which decides when each day begins."</p>
+    if locale.zone_name() is some(here) and here != saved {
+      <p>
+        <button on.click={await Server.timetable.set_zone(here)}>
+          "Use {here}, as this device does"
+        </button>
+      </p>
+    }
+    <form
+      key={saved}
+      on.submit={
+        await Server.timetable.set_zone(form)
+        toasts.show("The time zone has been changed.", kind: :success)
+      }
+    >
+      <label>
+        "Another time zone"
+        <SearchableSelect name="name" options={@options} on.search={@typed = value} required/>
+      </label>
+      <footer><button>"Change the zone"</button></footer>
+    </form>
+  </section>
+}
+
+fn matching(names: [Text], typed: Str) -> List<Option> {
+  var options = names.map(name => Option { value: name, label: name.replace("_", " ") })
+  options.retain(option => text_search.contains(option.label, typed))
+  options.truncate(20)
+  options
+}
