@@ -13,6 +13,20 @@ pub data Slot { weekday: Weekday, starts: StartTime }
 
 pub Slot is Ordered, Json
 
+// A week goes by the date of its Monday. The years are limited so that its neighbors exist too.
+pub type Monday = time.Date
+  where it.weekday() == 1 and 1970 <= it.year <= 9000, "That isn't the start of a week."
+
+pub fn week_of(day: time.Date) -> Monday { day.monday() }
+
+pub fn days_after(day: time.Date, days: Int) -> time.Date {
+  day.plus_days(days) else panic("no week is near the year 0 or 9999")
+}
+
+pub fn week_after(monday: Monday) -> Monday { days_after(monday, 7) }
+
+pub fn Slot.day_in(self, monday: Monday) -> time.Date { days_after(monday, @weekday - 1) }
+
 // How many pantries can load at once.
 pub type Places = Int where 1 <= it <= 20, "Enter a number from 1 to 20."
 

@@ -29,6 +29,34 @@
 }
 .weekdays { display: flex; flex-wrap: wrap; gap: 0.5rem 1rem }
 
+/* Ranking */
+.ranking { display: grid; grid-template-columns: minmax(0, 1fr); gap: 2rem; align-items: start; max-width: none }
+@media (min-width: 68rem) {
+  .ranking { grid-template-columns: minmax(0, 1fr) 21rem }
+}
+.ranking .week { grid-template-columns: repeat(auto-fit, minmax(7.75rem, 1fr)) }
+.choice { display: flex; align-items: center; justify-content: space-between; text-align: start }
+.choice > svg { color: var(--muted-foreground) }
+.choice:hover { border-color: var(--primary) }
+.choice[aria-pressed=true] {
+  border-color: var(--primary);
+  background: color-mix(in oklab, var(--primary) 10%, var(--card));
+}
+.rank {
+  display: grid;
+  flex: none;
+  place-items: center;
+  width: 1.625rem;
+  height: 1.625rem;
+  border-radius: 50%;
+  background: var(--primary);
+  color: var(--primary-foreground);
+  font-size: 0.8125rem;
+  font-weight: 600;
+}
+.position { min-width: 1.75rem; color: var(--primary-text); font-weight: 600 }
+.chosen { flex: 1 }
+
 /* Signing in */
 .welcome {
   display: grid;

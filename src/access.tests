@@ -2,6 +2,8 @@ import server/access_test { Customer }
 import server/scenarios { anonymous }
 import server/two_worlds
 import ./account { joined, signed_in }
+import ./food_bank { pantry_with_member }
+import ./timetable { at_nine, friday, monday }
 import ./main { play }
 import ./people { invited, Placement }
 
@@ -32,21 +34,28 @@ test "only a coordinator can tell what a member's email address is" with scenari
 }
 
 // List what a lower role may use after `except`, so that a route that's added later is refused too.
-const not_for_workers =
+const all_but_accounts =
   "/_calls/* except /_calls/account/* /_calls/reset/* /_calls/session /_calls/sign_out"
 
 // This is called for each of two users, on one server. If the test can't make an export work, it
 // prints a line to add here, and a release waits for that.
 fn set_up_users(name: Str) -> Customer {
-  (user, signed_out, admin) = (joined(name), joined("old-{name}"), signed_in("admin"))
+  (signed_out, coordinator) = (joined("old-{name}"), signed_in("admin"))
   expect signed_out.post("/_calls/sign_out", "").status() == 204
-  ((worker, _), (leaver, leaver_id)) =
-    (invited("worker-{name}", :worker), invited("left-{name}", :coordinator))
+  pantry = pantry_with_member(coordinator, "{name} pantry", name)
+  ((worker, _), waiting) = (invited("worker-{name}", :worker), joined("waiting-{name}"))
+  (leaver, leaver_id) = invited("left-{name}", :coordinator, pantry.id)
+  coordinator.send(Server.timetable.set_times([monday, friday], at_nine(monday).starts, 1))
+  pantry.rank([at_nine(friday)])
   Customer {
-    people: [user],
-    staff: [copy admin, copy worker],  // They may see every user's data.
+    people: [pantry.member],
+    staff: [copy coordinator, copy worker],
     staff_only: ["/_calls/people/*", "/_calls/pantries/*", "/_calls/timetable/*"],
-    refused: [(signed_out, "/_calls/account/me"), (worker, not_for_workers)],
-    leavers: [(leaver, admin.new_call(Server.people.set_disabled(leaver_id, true)))],
+    refused: [
+      (signed_out, "/_calls/account/me"),
+      (waiting, all_but_accounts),
+      (worker, all_but_accounts),
+    ],
+    leavers: [(leaver, coordinator.new_call(Server.people.set_disabled(leaver_id, true)))],
   }
 }

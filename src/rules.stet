@@ -10,7 +10,7 @@ pub State is saved_state.Stored {
 
   fn rules(before: State, after: State, edit tx: saved_state.Tx) {
     // A new table won't compile until it's listed here.
-    State { names, pantries, memberships, timetable, closures, zone_name } = after
+    State { names, pantries, memberships, timetable, closures, zone_name, rankings } = after
     is_coordinator = tx.role >= Role.coordinator.rank()
 
     only_own_name = names.all_changes(before.names, (user_id, _, _) => user_id == tx.user_id)
@@ -36,5 +36,13 @@ pub State is saved_state.Stored {
     kept_times =
       tx.keeps_rule("only a coordinator sets the times", is_coordinator or times_unchanged)
     proved require kept_times
+
+    own_pantry = before.memberships.get(tx.user_id)
+    only_own_lists = rankings.all_changes(before.rankings, ((pantry_id, _), _, ranking) => {
+      own_pantry == pantry_id and ranking?.owner == pantry_id
+    })
+
+    kept_lists = tx.keeps_rule("only a pantry's own people change its list", only_own_lists)
+    proved require kept_lists
   }
 }

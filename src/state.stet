@@ -7,9 +7,10 @@ import tzdata
 import unicode
 import zone { LocalTime }
 import server/members
+import server/private_rows { Private }
 import server/saved_state
 import server/store
-import ../share/slots { Opening, Places, Slot }
+import ../share/slots { Monday, Opening, Places, Slot, week_after, week_of }
 import ./roles { Role }
 
 // A form shows the message that follows each `where`.
@@ -32,6 +33,10 @@ pub PantryIndexes is store.Indexes<Text, Pantry> {
   }
 }
 
+pub type Choices = List<Slot> where Set.of(it).size == it.size, "List each time only once."
+
+pub data Ranking { choices: Choices, is_skipping: Bool }
+
 pub type State {
   // By user id. Show these to others, and not email addresses.
   pub names: store.Table<Text, UserName> = store.Table(),
@@ -46,6 +51,9 @@ pub type State {
   pub timetable: store.Table<Slot, Places> = store.Table(),
   pub closures: store.Table<time.Date, ShortText> = store.Table(),
   pub zone_name: Text = "UTC",
+
+  // By pantry and week. A private row's owner is its pantry.
+  pub rankings: store.Table<(Text, Monday), Private<Ranking>> = store.Table(),
 }
 
 pub State is store.Tables
@@ -76,3 +84,5 @@ pub fn State.local_time(self, now: Moment) -> LocalTime {
 }
 
 pub fn State.today(self, now: Moment) -> time.Date { @local_time(now).date }
+
+pub fn State.week_to_rank(self, now: Moment) -> Monday { week_after(week_of(@today(now))) }

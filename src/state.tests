@@ -1,6 +1,7 @@
 // These tests break each rule in `State.rules` on purpose. The mutations never do, so nothing else
 // would notice if a rule were weakened or removed.
 
+import server/private_rows { Private }
 import ./timetable { at_nine, friday, march }
 
 // Ann belongs to Eastside.
@@ -47,4 +48,16 @@ test "only a coordinator sets the times" {
   expect is_allowed("bo", role, db => db.timetable.put(at_nine(friday), 1)) == may
   expect is_allowed("bo", role, db => db.closures.put(march(5), "Snow")) == may
   expect is_allowed("bo", role, db => { db.zone_name = "Asia/Tokyo" }) == may
+}
+
+fn save_list(edit db: State, pantry_id: Str, monday: Monday, owner: Str) {
+  ranking = Ranking { choices: [at_nine(friday)], is_skipping: false }
+  db.rankings.put((pantry_id, monday), Private(owner, ranking))
+}
+
+test "only a pantry's own people change its list" {
+  expect is_allowed("ann", :member, db => save_list(edit db, "east", march(15), "east"))
+  expect not is_allowed("ann", :member, db => save_list(edit db, "west", march(15), "east"))
+  expect not is_allowed("ann", :member, db => save_list(edit db, "east", march(15), "west"))
+  expect not is_allowed("bo", :coordinator, db => save_list(edit db, "east", march(15), "east"))
 }

@@ -32,6 +32,9 @@ pub view Shell(children: view()) in Layout {
     <header>
       <a class="brand" href="/"><Icon name={icons.shopping_basket}/>"First Pick"</a>
       <nav>
+        if @me.pantry is not none {
+          <NavLink section="rank" icon={icons.list_ordered} label="Rank times"/>
+        }
         if @me.role is :coordinator {
           <NavLink section="pantries" icon={icons.store} label="Pantries"/>
           <NavLink section="times" icon={icons.clock} label="Times"/>

@@ -1,0 +1,36 @@
+// Who may see and do what. An export that isn't only for coordinators starts by getting a Viewer,
+// and doesn't test the user itself.
+import calls
+import server/backend { User }
+import server/private_rows { Private }
+import ./roles
+import ./roles { Role }
+import ./state { State }
+
+// Someone who has a pantry or a role. Only this module can make one.
+pub check Viewer { pub readonly role: Role, pub readonly pantry_id: Text? }
+
+pub fn viewer(db: State, user: User) -> Viewer {
+  (role, pantry_id) = (roles.with_rank(user.role), db.memberships.get(user.id))
+  if role is :member and pantry_id is none {
+    fail calls.forbidden("Ask the coordinator to add you to your pantry first.")
+  }
+
+  Viewer { role, pantry_id }
+}
+
+pub fn Viewer.own_pantry(self) -> Text {
+  @pantry_id else fail calls.forbidden("That's only for people who belong to a pantry.")
+}
+
+// Looks inside a row that belongs to a pantry. Nothing else can, as main.stet claims.
+pub fn open<T>(viewer: Viewer, stored: Private<T>) -> read T {
+  from stored
+
+  claim if succeeds {
+    viewer.role is :coordinator or viewer.pantry_id == stored.owner
+  }
+
+  if viewer.role is not :coordinator and viewer.pantry_id != stored.owner { fail calls.not_found() }
+  stored.read(private_rows.read_as(stored.owner)) else panic("that reader is for its owner")
+}

@@ -1,0 +1,48 @@
+// The food bank that most scenes start from.
+import calls { Edit }
+import server/scenarios { TestClient }
+import ../share/slots { Slot }
+import ./account { signed_in }
+import ./pantries { add_pantry }
+import ./people { invited }
+import ./rankings { Wishes }
+import ./timetable { at_nine, friday, monday, wednesday }
+
+// A pantry, and someone who belongs to it.
+pub data TestPantry { id: Text, member: TestClient }
+
+pub data FoodBank {
+  coordinator: TestClient,
+  worker: TestClient,
+  east: TestPantry,
+  north: TestPantry,
+  west: TestPantry,
+}
+
+// It has one place at 9:00 on Monday, Wednesday and Friday. Nobody has a list or a visit yet.
+pub fn food_bank() -> FoodBank {
+  coordinator = signed_in("admin")
+  times = Server.timetable.set_times([monday, wednesday, friday], at_nine(monday).starts, 1)
+  coordinator.send(times)
+  FoodBank {
+    worker: invited("wes", :worker).0,
+    east: pantry_with_member(coordinator, "Eastside", "ann"),
+    north: pantry_with_member(coordinator, "Northgate", "bo"),
+    west: pantry_with_member(coordinator, "Westfield", "cy"),
+    coordinator,
+  }
+}
+
+pub fn pantry_with_member(coordinator: TestClient, name: Str, member_name: Str) -> TestPantry {
+  id = add_pantry(coordinator, name)
+  TestPantry { member: invited(member_name, :member, id).0, id }
+}
+
+// Saves its list for the week that's open.
+pub fn TestPantry.rank(self, choices: List<Slot>, is_skipping: Bool = false) {
+  sheet = @member.send(Server.rankings.sheet())
+  change = Edit.of(sheet.list.wishes, Wishes { choices, is_skipping })
+  _ = @member.send(Server.rankings.save(sheet.monday, change))
+}
+
+pub fn TestPantry.wishes(self) -> Wishes { copy @member.send(Server.rankings.sheet()).list.wishes }

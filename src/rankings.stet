@@ -1,0 +1,77 @@
+// Each pantry's ranked list of times. A list carries over from week to week until it's changed.
+import calls { Edit }
+import server/backend { Now, User }
+import server/private_rows { Private }
+import ../share/slots { Monday, Opening, Slot }
+import ./access
+import ./access { Viewer }
+import ./state { Choices, Ranking, State }
+
+// What a pantry wants in one week. Skipping it keeps the list for later weeks.
+pub data Wishes { choices: Choices, is_skipping: Bool }
+
+// `saved_for` is the week that the list was last saved for.
+pub data ListInForce { wishes: Wishes, saved_for: Monday? }
+
+// Returns the list that counts for a week, without any time that has left the timetable.
+pub fn list_in_force(db: State, viewer: Viewer, pantry_id: Str, monday: Monday) -> ListInForce {
+  latest = db.rankings.all().under(pantry_id).through((pantry_id, monday)).reversed().limit(1)
+  [((_, saved_for), stored)] = latest.to_list()
+    else return ListInForce { wishes: Wishes { choices: [], is_skipping: false }, saved_for: none }
+
+  ranking = access.open(viewer, stored)
+  wishes = Wishes {
+    choices: ranking.choices.filter(slot => db.timetable.has(slot)),
+    is_skipping: ranking.is_skipping and saved_for == monday,
+  }
+
+  ListInForce { wishes, saved_for }
+}
+
+// `closed` has the usual times that fall on a closed day that week.
+pub data RankingSheet {
+  pantry: Text,
+  is_paused: Bool,
+  monday: Monday,
+  openings: List<Opening>,
+  closed: List<Slot>,
+  list: ListInForce,
+}
+
+export query sheet(user: User, db: State, now: Now) -> RankingSheet {
+  viewer = access.viewer(db, user)
+  (pantry_id, monday, openings) = (viewer.own_pantry(), db.week_to_rank(now), db.usual_openings())
+  RankingSheet {
+    pantry: db.pantry_name(pantry_id),
+    is_paused: db.pantries.get(pantry_id)?.is_paused == true,
+    monday,
+    closed: openings.map(it => it.slot).filter(slot => db.closures.has(slot.day_in(monday))),
+    openings,
+    list: list_in_force(db, viewer, pantry_id, monday),
+  }
+}
+
+// `monday` is the week that the page showed, so a late save can't land in another one.
+// allow(mass-assignment): a pantry chooses whole slots, and each is looked up in the timetable.
+export mutation save(
+  user: User,
+  edit db: State,
+  now: Now,
+  monday: Monday,
+  change: Edit<Wishes>,
+) -> Wishes {
+  viewer = access.viewer(db, user)
+  pantry_id = viewer.own_pantry()
+  if monday != db.week_to_rank(now) {
+    fail calls.invalid("That week isn't open for ranking now, so this list wasn't saved.")
+  }
+
+  wishes = change.over(list_in_force(db, viewer, pantry_id, monday).wishes)
+  if not wishes.choices.all(slot => db.timetable.has(slot)) {
+    fail calls.invalid("One of those times is no longer offered. Remove it, and save again.")
+  }
+
+  ranking = Ranking { choices: wishes.choices, is_skipping: wishes.is_skipping }
+  db.rankings.put((pantry_id, monday), Private(pantry_id, ranking))
+  wishes
+}

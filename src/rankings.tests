@@ -1,0 +1,81 @@
+import test_tabs { css }
+import server/scenarios { day, wait }
+import ./food_bank { food_bank }
+import ./main { play }
+import ./people { invited }
+import ./timetable { at_nine, friday, march, monday, tuesday, wednesday }
+
+with scenarios
+
+const no_wishes = Wishes { choices: [], is_skipping: false }
+
+test "a pantry chooses times, reorders them and saves its list" with test_tabs {
+  play(() => {
+    bank = food_bank()
+    bank.coordinator.send(Server.timetable.close_day(march(12), "Stocktake"))
+    tab = bank.east.member.open_tab("/rank")
+    expect tab.is_visible("Rank times for Mar 8 – Mar 14")
+    for weekday in ["Wednesday", "Monday", "Friday"] {
+      tab.click(css(".choice[aria-label^={weekday}]"))
+    }
+
+    expect tab.texts(css(".choice .rank")) == ["2", "1", "3"]
+    expect tab.texts(css(".choice small")) == ["1 place", "1 place", "Closed"]
+
+    tab.click("Remove Wednesday 9:00 AM")
+    tab.press_in(css(".choices li:last-child button:not(.ghost)"), "space")
+    tab.press("up")
+    tab.press("space")
+    expect tab.texts(css(".chosen > span")) == ["Friday 9:00 AM", "Monday 9:00 AM"]
+    expect tab.is_visible("You have changes that aren't saved yet.")
+
+    tab.click("Save our list")
+    expect tab.is_visible("Saved. It carries over each week until you change it.")
+    expect bank.east.wishes().choices == [at_nine(friday), at_nine(monday)]
+    expect bank.west.wishes() == no_wishes
+  })
+}
+
+test "two people from one pantry don't overwrite each other unawares" with test_tabs {
+  play(() => {
+    bank = food_bank()
+    tab = invited("di", :member, bank.east.id).0.open_tab("/rank")
+    tab.click("Monday 9:00 AM")
+    bank.east.rank([at_nine(friday)])
+    tab.click("Save our list")
+    expect bank.east.wishes().choices == [at_nine(friday)]
+    tab.click("Keep mine")
+    tab.click("Save our list")
+    expect bank.east.wishes().choices == [at_nine(monday)]
+  })
+}
+
+test "a list carries over without the times that have gone, and a skip lasts one week"
+    with test_tabs {
+  play(() => {
+    bank = food_bank()
+    bank.east.rank([at_nine(friday), at_nine(wednesday), at_nine(monday)], is_skipping: true)
+    expect bank.east.wishes().is_skipping
+    bank.coordinator.send(Server.timetable.remove_time(at_nine(wednesday)))
+    wait(7 * day)
+    expect bank.east.wishes() == Wishes { ..no_wishes, choices: [at_nine(friday), at_nine(monday)] }
+    tab = bank.east.member.open_tab("/rank")
+    expect tab.is_visible("Carried over from Mar 8 – Mar 14. It counts as it is.")
+  })
+}
+
+test "a list is refused for another week, an unknown time or someone with no pantry" {
+  play(() => {
+    bank = food_bank()
+    change = Edit.of(no_wishes, Wishes { ..no_wishes, choices: [at_nine(monday)] })
+    for week in [march(1), march(15)] {
+      expect bank.east.member.send(Server.rankings.save(week, change)) fails e
+        and e.message.contains("isn't open for ranking")
+    }
+
+    expect bank.east.rank([at_nine(tuesday)]) fails e and e.message.contains("no longer offered")
+    for outsider in [bank.worker, bank.coordinator] {
+      expect outsider.send(Server.rankings.save(march(8), change)) fails e and e.kind is :forbidden
+    }
+  })
+}
