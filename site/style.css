@@ -27,7 +27,7 @@
   border-radius: var(--radius);
   background: var(--card);
 }
-.weekdays { display: flex; flex-wrap: wrap; gap: 0.5rem 1rem }
+.side-by-side { display: flex; flex-wrap: wrap; gap: 0.5rem 1rem }
 
 /* Ranking */
 .ranking { display: grid; grid-template-columns: minmax(0, 1fr); gap: 2rem; align-items: start; max-width: none }
@@ -56,6 +56,29 @@
 }
 .position { min-width: 1.75rem; color: var(--primary-text); font-weight: 600 }
 .chosen { flex: 1 }
+
+/* What the shelves were like */
+.full { --shelf: light-dark(#2f7d4c, #62c288) }
+.fair { --shelf: light-dark(#b07c0a, #e5b445) }
+.thin { --shelf: light-dark(#c2482b, #f08a6e) }
+.shelf-mark { flex: none; width: 1.125rem; height: 1.125rem; fill: var(--shelf) }
+.shelf-mark .bare { fill: var(--muted-foreground); opacity: 0.22 }
+.outcome { display: inline-flex; align-items: center; gap: 0.375rem }
+
+/* Recording visits */
+.visits { display: grid; gap: 0.5rem; margin: 0; padding: 0; list-style: none }
+.visits > li { display: flex; flex-wrap: wrap; align-items: center; gap: 0.5rem 1rem; padding: 0.75rem 1rem }
+.visitor { flex: 1 1 11rem; overflow-wrap: anywhere }
+.visitor small > * + *::before { content: " · " }
+.outcome-buttons { display: flex; flex: 0 1 26rem; gap: 0.375rem }
+.outcome-buttons > button { min-height: 2.75rem; padding-inline: 0.375rem }
+.outcome-buttons > button:not(.icon) { flex: 1 }
+.outcome-buttons > [aria-pressed=true] {
+  border-color: var(--shelf, var(--foreground));
+  background: color-mix(in oklab, var(--shelf, var(--foreground)) 16%, var(--card));
+  box-shadow: inset 0 0 0 1px var(--shelf, var(--foreground));
+}
+.stepper { --gap: 0.25rem; flex-wrap: nowrap }
 
 /* Signing in */
 .welcome {

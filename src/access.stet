@@ -34,3 +34,22 @@ pub fn open<T>(viewer: Viewer, stored: Private<T>) -> read T {
   if viewer.role is not :coordinator and viewer.pantry_id != stored.owner { fail calls.not_found() }
   stored.read(private_rows.read_as(stored.owner)) else panic("that reader is for its owner")
 }
+
+// A warehouse worker or a coordinator. They may see every pantry's visits.
+pub check Recorder { pantry_id: Text? }
+
+pub fn recorder(db: State, user: User) -> Recorder {
+  if user.role < Role.worker.rank() {
+    fail calls.forbidden("Only warehouse workers record visits.")
+  }
+
+  Recorder { pantry_id: db.memberships.get(user.id) }
+}
+
+pub fn Recorder.belongs_to(self, pantry_id: Str) -> Bool { @pantry_id == pantry_id }
+
+pub fn check_may_rate(db: State, user: User, pantry_id: Str) {
+  if recorder(db, user).belongs_to(pantry_id) {
+    fail calls.forbidden("You can't rate your own pantry's visits. Ask another worker.")
+  }
+}

@@ -3,9 +3,10 @@ import server/scenarios { anonymous }
 import server/two_worlds
 import ./account { joined, signed_in }
 import ./food_bank { pantry_with_member }
-import ./timetable { at_nine, friday, monday }
+import ./timetable { at_nine, friday, march, monday }
 import ./main { play }
 import ./people { invited, Placement }
+import ./visits
 
 // This fails if a user can see or change what's another's, or use what's only for coordinators.
 // It finds each export by itself.
@@ -46,15 +47,18 @@ fn set_up_users(name: Str) -> Customer {
   ((worker, _), waiting) = (invited("worker-{name}", :worker), joined("waiting-{name}"))
   (leaver, leaver_id) = invited("left-{name}", :coordinator, pantry.id)
   coordinator.send(Server.timetable.set_times([monday, friday], at_nine(monday).starts, 1))
+  worker.send(Server.visits.add(march(1), pantry.id, :thin))
   pantry.rank([at_nine(friday)])
   Customer {
     people: [pantry.member],
     staff: [copy coordinator, copy worker],
-    staff_only: ["/_calls/people/*", "/_calls/pantries/*", "/_calls/timetable/*"],
+    staff_only: [
+      "/_calls/people/*", "/_calls/pantries/*", "/_calls/timetable/*", "/_calls/visits/*",
+    ],
     refused: [
       (signed_out, "/_calls/account/me"),
       (waiting, all_but_accounts),
-      (worker, all_but_accounts),
+      (worker, "{all_but_accounts} /_calls/visits/*"),
     ],
     leavers: [(leaver, coordinator.new_call(Server.people.set_disabled(leaver_id, true)))],
   }

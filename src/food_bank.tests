@@ -1,12 +1,14 @@
 // The food bank that most scenes start from.
 import calls { Edit }
 import server/scenarios { TestClient }
-import ../share/slots { Slot }
+import ../share/shelves { Shelves }
+import ../share/slots { Slot, days_after }
 import ./account { signed_in }
 import ./pantries { add_pantry }
 import ./people { invited }
 import ./rankings { Wishes }
-import ./timetable { at_nine, friday, monday, wednesday }
+import ./timetable { at_nine, friday, march, monday, wednesday }
+import ./visits
 
 // A pantry, and someone who belongs to it.
 pub data TestPantry { id: Text, member: TestClient }
@@ -46,3 +48,11 @@ pub fn TestPantry.rank(self, choices: List<Slot>, is_skipping: Bool = false) {
 }
 
 pub fn TestPantry.wishes(self) -> Wishes { copy @member.send(Server.rankings.sheet()).list.wishes }
+
+// Records one visit a week, on Mondays, ending a week before the scene starts.
+pub fn FoodBank.record_history(self, pantry: TestPantry, history: List<Shelves>) {
+  for i, shelves in history {
+    day = days_after(march(1), -7 * (history.size - i))
+    @worker.send(Server.visits.add(day, pantry.id, shelves))
+  }
+}

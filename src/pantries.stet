@@ -23,7 +23,9 @@ export query list(_: Staff, db: State) -> List<PantryRow> {
 pub data Choice { key id: Text, name: Text }
 
 // The pantries, for a list to choose one from.
-export query choices(_: Staff, db: State) -> List<Choice> {
+export query choices(_: Staff, db: State) -> List<Choice> { by_name(db) }
+
+pub fn by_name(db: State) -> List<Choice> {
   db.pantries
     .all_by(it => it.name)
     .to_list()

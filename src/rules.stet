@@ -10,7 +10,7 @@ pub State is saved_state.Stored {
 
   fn rules(before: State, after: State, edit tx: saved_state.Tx) {
     // A new table won't compile until it's listed here.
-    State { names, pantries, memberships, timetable, closures, zone_name, rankings } = after
+    State { names, pantries, memberships, timetable, closures, zone_name, rankings, visits } = after
     is_coordinator = tx.role >= Role.coordinator.rank()
 
     only_own_name = names.all_changes(before.names, (user_id, _, _) => user_id == tx.user_id)
@@ -44,5 +44,23 @@ pub State is saved_state.Stored {
 
     kept_lists = tx.keeps_rule("only a pantry's own people change its list", only_own_lists)
     proved require kept_lists
+
+    not_own_visits =
+      visits.all_changes(before.visits, ((pantry_id, _), _, _) => own_pantry != pantry_id)
+    kept_not_own = tx.keeps_rule("nobody rates their own pantry's visits", not_own_visits)
+    proved require kept_not_own
+
+    signed_by_worker = visits.all_changes(before.visits, (_, _, visit) => {
+      tx.role >= Role.worker.rank() and (visit is none or visit?.recorded_by == tx.user_id)
+    })
+
+    kept_signed = tx.keeps_rule("a worker records each visit, in their own name", signed_by_worker)
+    proved require kept_signed
+
+    not_early = visits.all_changes(before.visits, ((_, day), _, visit) => {
+      visit is none or day <= after.today(tx.now)
+    })
+
+    tx.guard_rule("a visit isn't recorded before its day", not_early)
   }
 }

@@ -10,6 +10,7 @@ import server/members
 import server/private_rows { Private }
 import server/saved_state
 import server/store
+import ../share/shelves { Outcome }
 import ../share/slots { Monday, Opening, Places, Slot, week_after, week_of }
 import ./roles { Role }
 
@@ -37,6 +38,8 @@ pub type Choices = List<Slot> where Set.of(it).size == it.size, "List each time 
 
 pub data Ranking { choices: Choices, is_skipping: Bool }
 
+pub data Visit { outcome: Outcome, recorded_by: Text }
+
 pub type State {
   // By user id. Show these to others, and not email addresses.
   pub names: store.Table<Text, UserName> = store.Table(),
@@ -54,6 +57,9 @@ pub type State {
 
   // By pantry and week. A private row's owner is its pantry.
   pub rankings: store.Table<(Text, Monday), Private<Ranking>> = store.Table(),
+
+  // By pantry and day, so a pantry's history is in order however late each visit was recorded.
+  pub visits: store.Table<(Text, time.Date), Visit> = store.Table(),
 }
 
 pub State is store.Tables

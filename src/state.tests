@@ -4,20 +4,21 @@
 import server/private_rows { Private }
 import ./timetable { at_nine, friday, march }
 
-// Ann belongs to Eastside.
+// Ann belongs to Eastside, which has made one visit.
 fn sample_state() -> State {
   var sample = State {}
   sample.pantries.insert("east", named("Eastside"))
   sample.memberships.insert("ann", "east")
+  rate(edit sample, "east", march(1), "cy")
   sample
 }
 
 fn named(name: PantryName) -> Pantry { Pantry { name, area: "", phone: "" } }
 
-// Returns whether the rules let someone make this edit to the sample.
+// Returns whether the rules let someone make this edit to the sample on Wednesday, March 10.
 fn is_allowed(user_id: Str, role: Role, make_edit: fn(edit State)) -> Bool {
   before = sample_state()
-  var after = copy before, tx = saved_state.fake_tx(user_id, Moment.epoch(), role.rank())
+  var after = copy before, tx = saved_state.fake_tx(user_id, march(10).start_of_day(), role.rank())
   make_edit(edit after)
   saved_state.run_rules(before, after, edit tx)
   tx.broken_rule is none
@@ -60,4 +61,23 @@ test "only a pantry's own people change its list" {
   expect not is_allowed("ann", :member, db => save_list(edit db, "west", march(15), "east"))
   expect not is_allowed("ann", :member, db => save_list(edit db, "east", march(15), "west"))
   expect not is_allowed("bo", :coordinator, db => save_list(edit db, "east", march(15), "east"))
+}
+
+fn rate(edit db: State, pantry_id: Str, day: time.Date, recorded_by: Str) {
+  db.visits.put((pantry_id, day), Visit { outcome: :found(:thin), recorded_by })
+}
+
+test "nobody rates their own pantry's visits, or clears one" {
+  role = each(Role.worker, Role.coordinator)
+  expect is_allowed("ann", role, db => rate(edit db, "west", march(10), "ann"))
+  expect not is_allowed("ann", role, db => rate(edit db, "east", march(10), "ann"))
+  expect is_allowed("bo", role, db => db.visits.remove(("east", march(1))))
+  expect not is_allowed("ann", role, db => db.visits.remove(("east", march(1))))
+}
+
+test "a worker records each visit, in their own name and not before its day" {
+  expect is_allowed("bo", :worker, db => rate(edit db, "east", march(10), "bo"))
+  expect not is_allowed("bo", :member, db => rate(edit db, "east", march(10), "bo"))
+  expect not is_allowed("bo", :worker, db => rate(edit db, "east", march(10), "cy"))
+  expect not is_allowed("bo", :worker, db => rate(edit db, "east", march(11), "bo"))
 }

@@ -10,6 +10,7 @@ import ./ranking_screen
 import ./reset_screens
 import ./sign_in { Welcome }
 import ./times_screen
+import ./visits_screen
 
 // The page's settings, which an ordinary app leaves as they are.
 const config = site.Config {}

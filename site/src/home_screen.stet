@@ -11,6 +11,7 @@ view Home() at "/" in Shell {
     restart on @me
 
     if @me.role is :coordinator { router.replace("/pantries") }
+    if @me.role is :worker { router.replace("/visits") }
   }
 
   if @me.role is :member and @me.pantry is none {

@@ -4,6 +4,7 @@ import icons { Drawing, Icon }
 import router
 import widgets/dialog
 import widgets/toasts
+import widgets/tooltips
 import ../../src/account
 import ./sign_in { SignInAgain }
 
@@ -35,6 +36,9 @@ pub view Shell(children: view()) in Layout {
         if @me.pantry is not none {
           <NavLink section="rank" icon={icons.list_ordered} label="Rank times"/>
         }
+        if @me.role is not :member {
+          <NavLink section="visits" icon={icons.clipboard_check} label="Visits"/>
+        }
         if @me.role is :coordinator {
           <NavLink section="pantries" icon={icons.store} label="Pantries"/>
           <NavLink section="times" icon={icons.clock} label="Times"/>
@@ -50,6 +54,7 @@ pub view Shell(children: view()) in Layout {
   </div>
   <dialog.ConfirmDialog/>
   <toasts.ToastList/>
+  <tooltips.Tooltips/>
 }
 
 view NavLink(section: Str, icon: Drawing, label: Str) {
@@ -69,5 +74,18 @@ pub view Empty(icon: Drawing, title: Str, children: view()) {
     <Icon name={icon}/>
     <h2>{title}</h2>
     children()
+  </div>
+}
+
+// Links to the day or the week on either side of the one that's shown.
+pub view Stepper(unit: Str, previous: Href, next: Href, children: view()) {
+  <div class="row stepper">
+    <a class="button icon" href={previous} aria-label="Previous {unit}">
+      <Icon name={icons.chevron_left}/>
+    </a>
+    children()
+    <a class="button icon" href={next} aria-label="Next {unit}">
+      <Icon name={icons.chevron_right}/>
+    </a>
   </div>
 }

@@ -72,7 +72,7 @@ view AddTimes() {
   <section>
     <h2>"Add or change a time"</h2>
     <form on.submit={await Server.timetable.set_times(form)}>
-      <fieldset class="weekdays">
+      <fieldset class="side-by-side">
         <legend>"Days"</legend>
         for weekday in 1..=7 key weekday {
           <label>

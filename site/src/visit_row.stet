@@ -1,0 +1,56 @@
+// A pantry's visit, with buttons that are large enough to press on a phone at the loading dock.
+import calls
+import icons { Icon }
+import time
+import ../../share/shelves { Shelves }
+import ../../src/visits { VisitRow }
+import ./shelf_marks { OutcomeLabel, ShelfMark }
+
+pub view VisitList(rows: List<VisitRow>, today: time.Date) {
+  <ul class="visits">
+    for row in rows key (row.entry.pantry_id, row.entry.day) {
+      <li class="tile">
+        <div class="two-lines visitor">
+          <strong>{row.pantry}</strong>
+          <small>
+            if not row.phone.is_blank() { <span>{row.phone}</span> }
+            if row.entry.outcome is not none { <span>"Recorded by {row.recorded_by}"</span> }
+          </small>
+        </div>
+        if row.is_own {
+          if row.entry.outcome is some(outcome) { <OutcomeLabel outcome={outcome}/> }
+          <p class="muted">"Someone else records your own pantry's visits."</p>
+        } else if row.entry.day <= today {
+          <OutcomeButtons row={row}/>
+        }
+      </li>
+    }
+  </ul>
+}
+
+view OutcomeButtons(row: VisitRow) {
+  live decision = calls.deciding_on(row.entry)
+
+  <div class="outcome-buttons">
+    for shelves in Shelves.all key shelves {
+      <button
+        class={shelves.name}
+        aria-label="{shelves.label} for {row.pantry}"
+        aria-pressed={row.entry.outcome?.shelves() == shelves}
+        on.click={await Server.visits.record(@decision.seen, :found(shelves))}
+      >
+        <ShelfMark shelves={shelves}/>
+        {shelves.label}
+      </button>
+    }
+    <button
+      class="ghost icon"
+      aria-label="Clear the record for {row.pantry}"
+      data-tip="Clear this record"
+      disabled={row.entry.outcome is none}
+      on.click={await Server.visits.record(@decision.seen, none)}
+    >
+      <Icon name={icons.eraser}/>
+    </button>
+  </div>
+}
