@@ -1,6 +1,7 @@
 // The times in a week when pantries can collect. They're all on the warehouse's clock.
 import json { Json }
 import time
+import zone { LocalTime }
 
 // Monday is 1, as in `Date.weekday`.
 pub type Weekday = Int where 1 <= it <= 7
@@ -26,6 +27,11 @@ pub fn days_after(day: time.Date, days: Int) -> time.Date {
 pub fn week_after(monday: Monday) -> Monday { days_after(monday, 7) }
 
 pub fn Slot.day_in(self, monday: Monday) -> time.Date { days_after(monday, @weekday - 1) }
+
+// Whether this slot of that week has begun, when the warehouse's clock shows `clock`.
+pub fn Slot.has_started(self, monday: Monday, clock: LocalTime) -> Bool {
+  (@day_in(monday), @starts) <= (clock.date, clock.time)
+}
 
 // How many pantries can load at once.
 pub type Places = Int where 1 <= it <= 20, "Enter a number from 1 to 20."

@@ -14,6 +14,7 @@ pub type TieBreak = first_turn | later_last_time | added_earlier
 
 pub data Turn {
   entrant: Entrant,
+  position: Size,       // The first is 1.
   slot: Slot?,          // It's none if all of its choices had gone.
   closed: List<Slot>,   // Those of its choices that nobody could have that week.
   lost_tie: TieBreak?,  // with the turn just before

@@ -80,6 +80,29 @@
 }
 .stepper { --gap: 0.25rem; flex-wrap: nowrap }
 
+/* The order of the pick */
+.shelf-marks { display: inline-flex; gap: 0.125rem }
+.average { font-weight: 600 }
+.turns { margin: 0; padding: 0; list-style: none }
+.turn {
+  display: grid;
+  grid-template-columns: 2.25rem minmax(0, 1fr) auto;
+  gap: 0.375rem 1rem;
+  padding-block: 0.875rem;
+}
+.turn + .turn { border-top: 1px solid var(--border) }
+.turn-position { color: var(--primary-text); font: 700 1.625rem / 1.1 var(--font-heading); text-align: center }
+.turn-story { display: grid; gap: 0.125rem; overflow-wrap: anywhere }
+.turn-story p { margin: 0; color: var(--muted-foreground); font-size: 0.875rem }
+.turn-result { display: grid; gap: 0.25rem; align-content: start; justify-items: end }
+@media (max-width: 40rem) {
+  .turn { grid-template-columns: 1.75rem minmax(0, 1fr); column-gap: 0.5rem }
+  .turn-result { grid-column: 2; display: flex; flex-wrap: wrap; align-items: center; gap: 0.5rem }
+}
+.slot { display: grid; gap: 0.25rem; overflow-wrap: anywhere }
+.slot > small { color: var(--muted-foreground) }
+.vacant { border-style: dashed; background: none }
+
 /* Signing in */
 .welcome {
   display: grid;

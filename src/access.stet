@@ -1,11 +1,12 @@
 // Who may see and do what. An export that isn't only for coordinators starts by getting a Viewer,
 // and doesn't test the user itself.
 import calls
+import time
 import server/backend { User }
 import server/private_rows { Private }
 import ./roles
 import ./roles { Role }
-import ./state { State }
+import ./state { State, Visit }
 
 // Someone who has a pantry or a role. Only this module can make one.
 pub check Viewer { pub readonly role: Role, pub readonly pantry_id: Text? }
@@ -21,6 +22,17 @@ pub fn viewer(db: State, user: User) -> Viewer {
 
 pub fn Viewer.own_pantry(self) -> Text {
   @pantry_id else fail calls.forbidden("That's only for people who belong to a pantry.")
+}
+
+pub fn coordinator(db: State, user: User) -> Viewer {
+  if user.role < Role.coordinator.rank() { fail calls.forbidden("That's only for coordinators.") }
+  viewer(db, user)
+}
+
+// Returns a pantry's visits by day, oldest first.
+pub fn visits_of(db: State, viewer: Viewer, pantry_id: Str) -> List<(time.Date, Visit)> {
+  if viewer.role is :member and viewer.pantry_id != pantry_id { fail calls.not_found() }
+  db.visits.all().under(pantry_id).to_list().map((((_, day), visit)) => (day, visit))
 }
 
 // Looks inside a row that belongs to a pantry. Nothing else can, as main.stet claims.

@@ -56,3 +56,15 @@ pub fn FoodBank.record_history(self, pantry: TestPantry, history: List<Shelves>)
     @worker.send(Server.visits.add(day, pantry.id, shelves))
   }
 }
+
+// Everyone wants Friday most. Westfield has found the least, Northgate is new, and Eastside has
+// found the most. So Westfield gets Friday, Northgate gets Wednesday, and Eastside gets nothing.
+pub fn ranked_food_bank() -> FoodBank {
+  bank = food_bank()
+  bank.record_history(bank.east, [:thin, :full, :full, :fair, :full])
+  bank.record_history(bank.west, [:thin, :fair, :thin])
+  bank.east.rank([at_nine(friday), at_nine(wednesday)])
+  bank.north.rank([at_nine(friday), at_nine(wednesday), at_nine(monday)])
+  bank.west.rank([at_nine(friday), at_nine(monday)])
+  bank
+}

@@ -33,6 +33,7 @@ pub fn pick(entrants: [Entrant], openings: [Opening]) -> List<Turn> {
 
     turns.push(Turn {
       entrant,
+      position: i + 1,
       slot: highest_free(entrant.choices, turns, openings),
       closed: entrant.choices.filter(slot => places_at(openings, slot) == 0),
       lost_tie: if i > 0 { tie_break(queue[i - 1], entrant) } else { none },

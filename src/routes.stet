@@ -5,6 +5,7 @@ import ./account
 import ./account_mail
 import ./pantries
 import ./people
+import ./proposal
 import ./rankings
 import ./reset
 import ./state { database }
@@ -23,6 +24,7 @@ pub fn add(edit router: backend.Router) {
   account.add_routes(edit router)
   pantries.add_routes(edit router)
   people.add_routes(edit router)
+  proposal.add_routes(edit router)
   rankings.add_routes(edit router)
   reset.add_routes(edit router)
   timetable.add_routes(edit router)

@@ -10,7 +10,7 @@ view Home() at "/" in Shell {
   task go_to_work {
     restart on @me
 
-    if @me.role is :coordinator { router.replace("/pantries") }
+    if @me.role is :coordinator { router.replace("/pick") }
     if @me.role is :worker { router.replace("/visits") }
   }
 

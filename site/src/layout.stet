@@ -33,6 +33,9 @@ pub view Shell(children: view()) in Layout {
     <header>
       <a class="brand" href="/"><Icon name={icons.shopping_basket}/>"First Pick"</a>
       <nav>
+        if @me.role is :coordinator {
+          <NavLink section="pick" icon={icons.scale} label="The pick"/>
+        }
         if @me.pantry is not none {
           <NavLink section="rank" icon={icons.list_ordered} label="Rank times"/>
         }

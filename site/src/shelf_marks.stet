@@ -23,3 +23,10 @@ pub view OutcomeLabel(outcome: Outcome) {
     :missed => <span class="outcome muted">"Missed"</span>
   }
 }
+
+// The visits that an average comes from, oldest first.
+pub view ShelfMarks(recent: List<Shelves>) {
+  <span class="shelf-marks" role="img" aria-label={recent.map(it => it.label).join(", ")}>
+    for i, shelves in recent key i { <ShelfMark shelves={shelves}/> }
+  </span>
+}

@@ -1,0 +1,79 @@
+// Why a pantry chose when it did, and why it got the time that it got.
+import locale
+import ../../share/shelves { average_text }
+import ../../share/turns { TieBreak }
+import ../../src/turn_rows { TurnRow }
+import ./shelf_marks { ShelfMarks }
+import ./wording { ordinal, slot_text }
+
+pub fn position_reason(row: TurnRow) -> Text {
+  var sentences: List<Text> = [average_reason(row)]
+  if row.lost_tie is some(tie) {
+    sentences.push("Tied with the pantry before, which {advantage(tie)}.")
+  }
+
+  if row.won_tie is some(tie) {
+    sentences.push("Wins a tie with the next pantry, since it {advantage(tie)}.")
+  }
+
+  sentences.join(" ")
+}
+
+fn average_reason(row: TurnRow) -> Text {
+  if row.recent.is_empty() { return "No rated visits yet, which counts as fair shelves." }
+  found = locale.list(row.recent.map(shelves => Text(shelves.name)))
+  if row.recent.size == 1 { return "Found {found} shelves on its one rated visit." }
+  "Found {found} shelves on its last {row.recent.size} visits."
+}
+
+table advantage(tie: TieBreak) -> Str {
+  :first_turn      => "hadn't had a turn yet"
+  :later_last_time => "chose later last time"
+  :added_earlier   => "was added to the food bank first"
+}
+
+// It's empty if the pantry got its first choice.
+pub fn time_reason(row: TurnRow) -> Text {
+  (taken, closed) = (passed_over(row, is_closed: false), passed_over(row, is_closed: true))
+  var sentences = List<Text>()
+  if not taken.is_empty() { sentences.push("Already taken: {locale.list(taken)}.") }
+  if not closed.is_empty() { sentences.push("Not open: {locale.list(closed)}.") }
+  sentences.join(" ")
+}
+
+fn passed_over(row: TurnRow, is_closed: Bool = false) -> List<Text> {
+  row.passed_over.filter(it => it.is_closed == is_closed).map(it => slot_text(it.slot))
+}
+
+pub view TurnCard(row: TurnRow, ...li) {
+  <li class="turn" ...>
+    <span class="turn-position">"{row.position}"</span>
+    <div class="turn-story">
+      <div class="row">
+        <strong>{row.pantry}</strong>
+        <span class="outcome">
+          <ShelfMarks recent={row.recent}/>
+          <span
+            class="average number"
+            data-tip="The average, where thin is 1, fair is 2 and full is 3"
+          >
+            {average_text(row.average)}
+          </span>
+        </span>
+      </div>
+      <p class="position-reason">{position_reason(row)}</p>
+      if not row.passed_over.is_empty() { <p class="time-reason">{time_reason(row)}</p> }
+    </div>
+    <div class="turn-result">
+      if row.slot is some(slot) {
+        <strong>{slot_text(slot)}</strong>
+        <span class="badge" class.success={row.passed_over.is_empty()}>
+          "{ordinal(row.passed_over.size + 1)} choice"
+        </span>
+      } else {
+        <strong class="danger">"No time"</strong>
+        <span class="badge danger">"No choice was free"</span>
+      }
+    </div>
+  </li>
+}

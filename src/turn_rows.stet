@@ -1,0 +1,40 @@
+// A turn as it's shown, whether to the coordinator or to the pantry that took it. It names no other
+// pantry.
+import ../share/shelves { Average, Shelves }
+import ../share/slots { Slot }
+import ../share/turns { TieBreak, Turn }
+import ./state { State }
+
+// A choice that the pantry didn't get. If it wasn't closed, earlier turns had filled it.
+pub data PassedOver { slot: Slot, is_closed: Bool }
+
+pub data TurnRow {
+  key pantry_id: Text,
+  pantry: Text,
+  position: Int,
+  recent: List<Shelves>,
+  average: Average,
+  lost_tie: TieBreak?,
+  won_tie: TieBreak?,
+  passed_over: List<PassedOver>,
+  slot: Slot?,
+}
+
+pub fn TurnRow.new(db: State, turn: Turn) -> TurnRow {
+  Turn { entrant, position, slot, closed, lost_tie, won_tie } = turn
+  reached = entrant.choices.find_where(choice => slot == choice) else entrant.choices.size
+  TurnRow {
+    pantry_id: entrant.pantry_id,
+    pantry: db.pantry_name(entrant.pantry_id),
+    position,
+    recent: entrant.recent,
+    average: entrant.average(),
+    lost_tie,
+    won_tie,
+    passed_over: entrant.choices[..reached].map(it => PassedOver {
+      slot: it,
+      is_closed: closed.has(it),
+    }),
+    slot,
+  }
+}
