@@ -81,6 +81,8 @@
 .stepper { --gap: 0.25rem; flex-wrap: nowrap }
 
 /* The order of the pick */
+.publish-bar { padding: 0.875rem 1rem }
+.publish-bar > .two-lines { flex: 1 1 16rem }
 .shelf-marks { display: inline-flex; gap: 0.125rem }
 .average { font-weight: 600 }
 .turns { margin: 0; padding: 0; list-style: none }

@@ -1,14 +1,15 @@
 // The food bank that most scenes start from.
-import calls { Edit }
+import calls { Edit, ExportCall, Seen }
 import server/scenarios { TestClient }
 import ../share/shelves { Shelves }
-import ../share/slots { Slot, days_after }
+import ../share/slots { Monday, Slot, days_after }
 import ./account { signed_in }
 import ./pantries { add_pantry }
 import ./people { invited }
 import ./rankings { Wishes }
 import ./timetable { at_nine, friday, march, monday, wednesday }
 import ./visits
+import ./proposal
 
 // A pantry, and someone who belongs to it.
 pub data TestPantry { id: Text, member: TestClient }
@@ -66,5 +67,16 @@ pub fn ranked_food_bank() -> FoodBank {
   bank.east.rank([at_nine(friday), at_nine(wednesday)])
   bank.north.rank([at_nine(friday), at_nine(wednesday), at_nine(monday)])
   bank.west.rank([at_nine(friday), at_nine(monday)])
+  bank
+}
+
+// The call that publishes a week as it stands now.
+pub fn FoodBank.publishing(self, week: Monday? = none) -> ExportCall<()> {
+  Server.proposal.publish(Seen.of(@coordinator.send(Server.proposal.plan(week)).outline))
+}
+
+pub fn published_food_bank() -> FoodBank {
+  bank = ranked_food_bank()
+  bank.coordinator.send(bank.publishing())
   bank
 }

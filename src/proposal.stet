@@ -1,13 +1,17 @@
-// The week that the pick proposes to the coordinator.
-import server/backend { Now, User }
+// The week that the pick proposes to the coordinator, and publishing it.
+import calls { Seen }
+import time
+import server/backend { Now, Tx, User }
+import server/private_rows { Private }
 import ../share/shelves
-import ../share/slots { Monday, Opening, week_after, week_of }
+import ../share/slots { Monday, Opening, Slot, week_of }
 import ../share/turns { Entrant, Turn }
 import ./access
 import ./access { Viewer }
+import ./account
 import ./picking
 import ./rankings
-import ./state { State }
+import ./state { State, Week }
 import ./turn_rows { TurnRow }
 
 pub type Absence = paused | skipping | no_list
@@ -27,7 +31,8 @@ fn propose(db: State, viewer: Viewer, now: Moment, monday: Monday) -> Proposal {
     }
 
     recent = shelves.recent(access.visits_of(db, viewer, pantry_id).map(((_, it)) => it.outcome))
-    entrants.push(Entrant { pantry_id, recent, last_turn: none, choices: wishes.choices })
+    last_turn = last_position(db, viewer, pantry_id, monday)
+    entrants.push(Entrant { pantry_id, recent, last_turn, choices: wishes.choices })
   }
 
   clock = db.local_time(now)
@@ -38,6 +43,11 @@ fn propose(db: State, viewer: Viewer, now: Moment, monday: Monday) -> Proposal {
   Proposal { turns: picking.pick(entrants, openings), sitting_out, openings }
 }
 
+fn last_position(db: State, viewer: Viewer, pantry_id: Str, monday: Monday) -> Size? {
+  earlier = db.turns.all().under(pantry_id).before((pantry_id, monday)).reversed().limit(1).values()
+  access.open(viewer, try earlier.first()).position
+}
+
 table absence(is_paused: Bool, is_skipping: Bool, has_no_list: Bool) -> Absence? {
   true | _    | _    => :paused
   _    | true | _    => :skipping
@@ -45,16 +55,96 @@ table absence(is_paused: Bool, is_skipping: Bool, has_no_list: Bool) -> Absence?
   _    | _    | _    => none
 }
 
+// A week can be published from the Monday before it, so that the averages are fresh, until it's
+// over.
+pub type Stage = too_early | ready | over | published(by: Text, on: time.Date)
+
+fn stage_of(db: State, now: Moment, monday: Monday) -> Stage {
+  if db.weeks.get(monday) is some(week) {
+    return :published(by: account.name_of(db, week.published_by), on: week.published_on)
+  }
+
+  if monday > db.next_week(now) { return :too_early }
+  if monday < week_of(db.today(now)) { :over } else { :ready }
+}
+
+// What the coordinator agrees to by publishing.
+pub data Outline { monday: Monday, picks: List<Pick> }
+pub data Pick { pantry_id: Text, average: Int, slot: Slot? }
+
+fn Outline.new(monday: Monday, turns: [Turn]) -> Outline {
+  picks = turns.map(turn => Pick {
+    pantry_id: turn.entrant.pantry_id,
+    average: turn.entrant.average(),
+    slot: turn.slot,
+  })
+
+  Outline { monday, picks }
+}
+
 pub data WeekPlan {
   monday: Monday,
+  stage: Stage,
   rows: List<TurnRow>,
   sitting_out: List<SittingOut>,
   openings: List<Opening>,
+  outline: Outline,
 }
 
 export query plan(user: User, db: State, now: Now, asked_week: Monday?) -> WeekPlan {
   viewer = access.coordinator(db, user)
-  monday = asked_week else week_after(week_of(db.today(now)))
-  Proposal { turns, sitting_out, openings } = propose(db, viewer, now, monday)
-  WeekPlan { monday, rows: turns.map(turn => TurnRow(db, turn)), sitting_out, openings }
+  monday = asked_week else db.next_week(now)
+  stage = stage_of(db, now, monday)
+  Proposal { turns, sitting_out, openings } = match stage {
+    :too_early | :ready => propose(db, viewer, now, monday)
+    :over | :published(..) => as_published(db, viewer, monday)
+  }
+
+  rows = turns.map(turn => TurnRow(db, turn))
+  WeekPlan { monday, stage, rows, sitting_out, openings, outline: Outline(monday, turns) }
+}
+
+fn as_published(db: State, viewer: Viewer, monday: Monday) -> Proposal {
+  stored = db.pantries.all().keys().filter_map(pantry_id => db.turns.get((pantry_id, monday)))
+  Proposal {
+    turns: stored.map(turn => copy access.open(viewer, turn)).sorted_by(turn => turn.position),
+    sitting_out: [],
+    openings: db.weeks.get(monday)?.openings else [],
+  }
+}
+
+// The pick is made again here, and `seen` is only compared with it. So a coordinator can't publish
+// an order of their own, or one that has changed since they looked.
+// allow(mass-assignment): what's sent is only compared.
+export mutation publish(user: User, edit db: State, edit tx: Tx, seen: Seen<Outline>) {
+  (viewer, monday) = (access.coordinator(db, user), seen.value.monday)
+  if why_not_ready(stage_of(db, tx.now, monday)) is some(reason) { fail calls.invalid(reason) }
+  Proposal { turns, openings, .. } = propose(db, viewer, tx.now, monday)
+  seen.check_unchanged(
+    Outline(monday, turns),
+    message: "The proposal has changed since you saw it. Look it over, and publish again.",
+  )
+
+  if turns.is_empty() {
+    fail calls.invalid("No pantry has ranked any times for that week.")
+  }
+
+  db.weeks.insert(monday, Week {
+    openings,
+    published_by: tx.user_id,
+    published_on: db.today(tx.now),
+  })
+
+  for turn in turns {
+    pantry_id = turn.entrant.pantry_id
+    db.turns.put((pantry_id, monday), Private(pantry_id, turn))
+    if turn.slot is some(slot) { db.book(monday, pantry_id, slot) }
+  }
+}
+
+table why_not_ready(stage: Stage) -> Str? {
+  :ready         => none
+  :too_early     => "A week can't be published until the Monday before it."
+  :over          => "That week is over."
+  :published(..) => "That week has already been published."
 }

@@ -1,8 +1,11 @@
+import tasks
 import test_tabs { css }
 import time
-import server/scenarios
-import ./food_bank { food_bank, ranked_food_bank }
+import server/scenarios { day, kill, start, wait }
+import ./food_bank { FoodBank, food_bank, published_food_bank, ranked_food_bank }
 import ./main { play }
+import ./people { invited }
+import ./rankings { Wishes }
 import ./timetable { at_nine, friday, march, monday, wednesday }
 import ./visits
 
@@ -66,5 +69,96 @@ test "a visit that's recorded late takes its place in the history by its day" {
     bank.worker.send(Server.visits.add(long_ago, bank.east.id, :thin))
     expect bank.coordinator.send(Server.proposal.plan(none)).rows[2].recent
       == [:full, :full, :fair, :full]
+  })
+}
+
+// ## Publishing
+
+fn order_in(bank: FoodBank, week: Monday) -> List<Text> {
+  bank.coordinator.send(Server.proposal.plan(week)).rows.map(row => row.pantry)
+}
+
+test "a published order stays as it was, whatever is recorded or ranked later" with test_tabs {
+  play(() => {
+    bank = ranked_food_bank()
+    tab = bank.coordinator.open_tab("/pick")
+    tab.click("Publish this week")
+    expect tab.has_text(css("dialog"), "1 pantry will be left without a time.")
+    tab.click("Publish")
+    expect tab.is_visible("Published by Coordinator on Monday, Mar 1")
+
+    published = bank.coordinator.send(Server.proposal.plan(march(8)))
+    bank.worker.send(Server.visits.add(march(1), bank.north.id, :thin))
+    bank.west.rank([at_nine(monday)])
+    bank.coordinator.send(Server.timetable.remove_time(at_nine(friday)))
+    kill()
+    start([])
+    expect bank.coordinator.send(Server.proposal.plan(march(8))) == published
+    expect order_in(bank, march(8)) == ["Westfield", "Northgate", "Eastside"]
+    expect order_in(bank, march(15)) == ["Northgate", "Westfield", "Eastside"]
+  })
+}
+
+test "a proposal isn't published if it has changed, or been tampered with" {
+  play(() => {
+    bank = ranked_food_bank()
+    var forged = copy bank.coordinator.send(Server.proposal.plan(none)).outline
+    forged.picks.reverse()
+    expect bank.coordinator.send(Server.proposal.publish(Seen.of(forged))) fails e
+      and e.code == "changed_elsewhere"
+
+    stale = bank.publishing()
+    bank.north.rank([at_nine(monday)])
+    expect bank.coordinator.send(stale) fails e and e.message.contains("The proposal has changed")
+    expect bank.worker.send(bank.publishing()) fails e and e.kind is :forbidden
+    bank.coordinator.send(bank.publishing())
+  })
+}
+
+test "of two coordinators who publish at once, one is told that it's done" {
+  play(() => {
+    bank = ranked_food_bank()
+    (both, publishing) = ([copy bank.coordinator, invited("di", :coordinator).0], bank.publishing())
+    replies = tasks.map_index(2, i => both[i].post_call(publishing))
+    expect replies.count(reply => reply.status() == 200) == 1
+    expect replies.count(reply => reply.contains("already been published")) == 1
+  })
+}
+
+test "a list that arrives after publishing is refused, and the week after opens" {
+  play(() => {
+    bank = published_food_bank()
+    late =
+      calls.Edit.of(bank.east.wishes(), Wishes { choices: [at_nine(monday)], is_skipping: false })
+    expect bank.east.member.send(Server.rankings.save(march(8), late)) fails e
+      and e.message.contains("has just been published")
+    expect bank.east.member.send(Server.rankings.sheet()).monday == march(15)
+    expect bank.coordinator.send(bank.publishing(march(15))) fails e
+      and e.message.contains("until the Monday before")
+  })
+}
+
+test "a week that's published late leaves out the times that have passed" {
+  play(() => {
+    bank = ranked_food_bank()
+    wait(9 * day)
+    plan = bank.coordinator.send(Server.proposal.plan(march(8)))
+    expect plan.rows.map(row => row.slot) == [at_nine(friday), none, none]
+    bank.coordinator.send(bank.publishing(march(8)))
+    expect bank.coordinator.send(bank.publishing(march(1))) fails e
+      and e.message == "That week is over."
+  })
+}
+
+test "pantries that stay tied take turns at going first" {
+  play(() => {
+    bank = food_bank()
+    for pantry in [bank.east, bank.west] { pantry.rank([at_nine(friday)]) }
+    bank.coordinator.send(bank.publishing())
+    wait(7 * day)
+    bank.coordinator.send(bank.publishing())
+    expect order_in(bank, march(8)) == ["Eastside", "Westfield"]
+    expect order_in(bank, march(15)) == ["Westfield", "Eastside"]
+    expect order_in(bank, march(22)) == ["Eastside", "Westfield"]
   })
 }

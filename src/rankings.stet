@@ -62,6 +62,10 @@ export mutation save(
 ) -> Wishes {
   viewer = access.viewer(db, user)
   pantry_id = viewer.own_pantry()
+  if db.weeks.has(monday) {
+    fail calls.invalid("That week has just been published, so this list wasn't saved.")
+  }
+
   if monday != db.week_to_rank(now) {
     fail calls.invalid("That week isn't open for ranking now, so this list wasn't saved.")
   }

@@ -10,7 +10,20 @@ pub State is saved_state.Stored {
 
   fn rules(before: State, after: State, edit tx: saved_state.Tx) {
     // A new table won't compile until it's listed here.
-    State { names, pantries, memberships, timetable, closures, zone_name, rankings, visits } = after
+    State {
+      names,
+      pantries,
+      memberships,
+      timetable,
+      closures,
+      zone_name,
+      rankings,
+      visits,
+      weeks,
+      turns,
+      bookings,
+    } = after
+
     is_coordinator = tx.role >= Role.coordinator.rank()
 
     only_own_name = names.all_changes(before.names, (user_id, _, _) => user_id == tx.user_id)
@@ -62,5 +75,25 @@ pub State is saved_state.Stored {
     })
 
     tx.guard_rule("a visit isn't recorded before its day", not_early)
+
+    weeks_fixed =
+      weeks.all_changes(before.weeks, (_, old_week, _) => is_coordinator and old_week is none)
+    kept_weeks = tx.keeps_rule("a coordinator publishes each week, once", weeks_fixed)
+    proved require kept_weeks
+
+    pick_fixed = turns.all_changes(before.turns, ((_, monday), _, _) => {
+      weeks.has(monday) and not before.weeks.has(monday)
+    })
+      and rankings.all_changes(before.rankings, ((_, monday), _, _) => not before.weeks.has(monday))
+    kept_pick = tx.keeps_rule("a published week's turns and lists never change", pick_fixed)
+    proved require kept_pick
+
+    within_places = bookings.all_changes(before.bookings, ((monday, _), _, booking) => {
+      slot = booking else return true
+      after.booked_count(monday, slot) <= after.places(monday, slot)
+    })
+
+    kept_places = tx.keeps_rule("no time has more pantries than places", within_places)
+    proved require kept_places
   }
 }

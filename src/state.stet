@@ -2,6 +2,7 @@
 // the reply is sent. rules.stet has the rules that every change follows.
 part rules
 
+import calls
 import time
 import tzdata
 import unicode
@@ -11,7 +12,8 @@ import server/private_rows { Private }
 import server/saved_state
 import server/store
 import ../share/shelves { Outcome }
-import ../share/slots { Monday, Opening, Places, Slot, week_after, week_of }
+import ../share/slots { Monday, Opening, Places, Slot, places_at, week_after, week_of }
+import ../share/turns { Turn }
 import ./roles { Role }
 
 // A form shows the message that follows each `where`.
@@ -40,6 +42,15 @@ pub data Ranking { choices: Choices, is_skipping: Bool }
 
 pub data Visit { outcome: Outcome, recorded_by: Text }
 
+// A week that has been published. It keeps the times that were open for its pick.
+pub data Week { openings: List<Opening>, published_by: Text, published_on: time.Date }
+
+pub data BookingIndexes { slot: store.Index<(Monday, Slot)> }
+
+pub BookingIndexes is store.Indexes<(Monday, Text), Slot> {
+  fn add_keys(edit self, key: (Monday, Text), slot: Slot) { @slot.add((key.0, slot)) }
+}
+
 pub type State {
   // By user id. Show these to others, and not email addresses.
   pub names: store.Table<Text, UserName> = store.Table(),
@@ -60,6 +71,14 @@ pub type State {
 
   // By pantry and day, so a pantry's history is in order however late each visit was recorded.
   pub visits: store.Table<(Text, time.Date), Visit> = store.Table(),
+
+  pub weeks: store.Table<Monday, Week> = store.Table(),
+
+  // By pantry and week. These are the record of each published pick.
+  pub turns: store.Table<(Text, Monday), Private<Turn>> = store.Table(),
+
+  // By week and pantry, so a pantry can't have two times in a week. These begin as the pick's.
+  pub bookings: store.Table<(Monday, Text), Slot, store.InMemory, BookingIndexes> = store.Table(),
 }
 
 pub State is store.Tables
@@ -91,4 +110,29 @@ pub fn State.local_time(self, now: Moment) -> LocalTime {
 
 pub fn State.today(self, now: Moment) -> time.Date { @local_time(now).date }
 
-pub fn State.week_to_rank(self, now: Moment) -> Monday { week_after(week_of(@today(now))) }
+pub fn State.next_week(self, now: Moment) -> Monday { week_after(week_of(@today(now))) }
+
+// Once next week has been published, pantries can start on the one after.
+pub fn State.week_to_rank(self, now: Moment) -> Monday {
+  next = @next_week(now)
+  if @weeks.has(next) { week_after(next) } else { next }
+}
+
+// A week has no places until it's published.
+pub fn State.places(self, monday: Monday, slot: Slot) -> Int {
+  week = @weeks.get(monday) else return 0
+  places_at(week.openings, slot)
+}
+
+pub fn State.booked_count(self, monday: Monday, slot: Slot) -> Int {
+  @bookings.count_by(it => it.slot, (monday, slot))
+}
+
+// This replaces any other time that the pantry has that week.
+pub fn State.book(edit self, monday: Monday, pantry_id: Str, slot: Slot) {
+  if @booked_count(monday, slot) >= @places(monday, slot) {
+    fail calls.invalid("That time has no free place now. Choose another.")
+  }
+
+  @bookings.put((monday, pantry_id), slot)
+}

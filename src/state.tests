@@ -2,15 +2,25 @@
 // would notice if a rule were weakened or removed.
 
 import server/private_rows { Private }
-import ./timetable { at_nine, friday, march }
+import ../share/slots { Weekday }
+import ../share/turns { Entrant }
+import ./timetable { at_nine, friday, march, wednesday }
 
-// Ann belongs to Eastside, which has made one visit.
+// Ann belongs to Eastside, which has made one visit, and is booked for Friday, March 12.
 fn sample_state() -> State {
   var sample = State {}
   sample.pantries.insert("east", named("Eastside"))
   sample.memberships.insert("ann", "east")
   rate(edit sample, "east", march(1), "cy")
+  publish(edit sample, march(8))
+  sample.bookings.put((march(8), "east"), at_nine(friday))
   sample
+}
+
+// The week has one place on Wednesday and one on Friday.
+fn publish(edit db: State, monday: Monday) {
+  openings = [wednesday, friday].map(weekday => Opening { slot: at_nine(weekday), places: 1 })
+  db.weeks.put(monday, Week { openings, published_by: "cy", published_on: march(1) })
 }
 
 fn named(name: PantryName) -> Pantry { Pantry { name, area: "", phone: "" } }
@@ -80,4 +90,40 @@ test "a worker records each visit, in their own name and not before its day" {
   expect not is_allowed("bo", :member, db => rate(edit db, "east", march(10), "bo"))
   expect not is_allowed("bo", :worker, db => rate(edit db, "east", march(10), "cy"))
   expect not is_allowed("bo", :worker, db => rate(edit db, "east", march(11), "bo"))
+}
+
+test "a coordinator publishes each week, once" {
+  expect is_allowed("bo", :coordinator, db => publish(edit db, march(15)))
+  expect not is_allowed("bo", :worker, db => publish(edit db, march(15)))
+  expect not is_allowed("bo", :coordinator, db => db.weeks.remove(march(8)))
+}
+
+fn save_turn(edit db: State, monday: Monday) {
+  entrant = Entrant { pantry_id: "east", recent: [], last_turn: none, choices: [] }
+  turn = Turn { entrant, position: 1, slot: none, closed: [], lost_tie: none, won_tie: none }
+  db.turns.put(("east", monday), Private("east", turn))
+}
+
+test "a published week's turns and lists never change" {
+  expect is_allowed("bo", :coordinator, db => {
+    publish(edit db, march(15))
+    save_turn(edit db, march(15))
+  })
+
+  expect not is_allowed("bo", :coordinator, db => save_turn(edit db, each(march(8), march(15))))
+  expect not is_allowed("ann", :member, db => save_list(edit db, "east", march(8), "east"))
+}
+
+fn force_booking(edit db: State, monday: Monday, pantry_id: Str, weekday: Weekday) {
+  db.bookings.put((monday, pantry_id), at_nine(weekday))
+}
+
+test "no time has more pantries than places" {
+  expect is_allowed("bo", :coordinator, db => force_booking(edit db, march(8), "west", wednesday))
+  expect not is_allowed(
+    "bo",
+    :coordinator,
+    db => force_booking(edit db, march(8), "west", each(friday, 7)),
+  )
+  expect not is_allowed("bo", :coordinator, db => force_booking(edit db, march(15), "west", friday))
 }

@@ -6,6 +6,7 @@ import widgets/tabs
 import ../../share/slots { Monday, days_after, weekdays_of }
 import ../../src/proposal { Absence, WeekPlan }
 import ./layout { Empty, Shell, Stepper }
+import ./publish_bar { PublishBar }
 import ./turn_reasons { TurnCard }
 import ./wording { week_text }
 
@@ -32,11 +33,16 @@ view ProposalScreen(week: Monday? = none) at "/pick" in Shell {
       <a class="button" href="/pick">"Next week"</a>
     </Stepper>
   </header>
-  if @plan.rows.is_empty() {
+  if @plan.stage is :over {
+    <Empty icon={icons.calendar_off} title="That week is over">
+      <p>"It was never published."</p>
+    </Empty>
+  } else if @plan.rows.is_empty() {
     <Empty icon={icons.list_ordered} title="No pantry has a turn">
       <p>"A pantry takes a turn once it has ranked some times."</p>
     </Empty>
   } else {
+    <PublishBar plan={@plan} key={@plan.monday}/>
     <Figures plan={@plan}/>
     <tabs.Tabs
       id="plan"
