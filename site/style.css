@@ -103,6 +103,10 @@
 }
 .slot { display: grid; gap: 0.25rem; overflow-wrap: anywhere }
 .slot > small { color: var(--muted-foreground) }
+.booked { display: flex; align-items: center; justify-content: space-between; gap: 0.25rem }
+.booked > button { flex: none }
+.ours { border-color: var(--primary); background: color-mix(in oklab, var(--primary) 10%, var(--card)) }
+.today > h2, .today > h2 > small { color: var(--primary-text) }
 .vacant { border-style: dashed; background: none }
 
 /* Signing in */

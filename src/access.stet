@@ -29,6 +29,16 @@ pub fn coordinator(db: State, user: User) -> Viewer {
   viewer(db, user)
 }
 
+pub fn Viewer.may_book_for(self, pantry_id: Str) -> Bool {
+  @role is :coordinator or @pantry_id == pantry_id
+}
+
+pub fn check_may_book(db: State, user: User, pantry_id: Str) {
+  if not viewer(db, user).may_book_for(pantry_id) {
+    fail calls.forbidden("You can only change your own pantry's booking.")
+  }
+}
+
 // Returns a pantry's visits by day, oldest first.
 pub fn visits_of(db: State, viewer: Viewer, pantry_id: Str) -> List<(time.Date, Visit)> {
   if viewer.role is :member and viewer.pantry_id != pantry_id { fail calls.not_found() }

@@ -15,6 +15,7 @@ test "each route keeps users apart" with scenarios {
   access_test.run(play, set_up_users, [
     :shared("/_calls/account/join"),
     :shared("/_calls/reset/*"),
+    :shared_reply("/_calls/calendar/week"),
   ])
 }
 
@@ -59,7 +60,7 @@ fn set_up_users(name: Str) -> Customer {
     refused: [
       (signed_out, "/_calls/account/me"),
       (waiting, all_but_accounts),
-      (worker, "{all_but_accounts} /_calls/visits/*"),
+      (worker, "{all_but_accounts} /_calls/visits/* /_calls/calendar/week"),
     ],
     leavers: [(leaver, coordinator.new_call(Server.people.set_disabled(leaver_id, true)))],
   }

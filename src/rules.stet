@@ -95,5 +95,12 @@ pub State is saved_state.Stored {
 
     kept_places = tx.keeps_rule("no time has more pantries than places", within_places)
     proved require kept_places
+
+    only_own_bookings = bookings.all_changes(before.bookings, ((_, pantry_id), _, _) => {
+      is_coordinator or own_pantry == pantry_id
+    })
+
+    kept_bookings = tx.keeps_rule("no pantry changes another's booking", only_own_bookings)
+    proved require kept_bookings
   }
 }

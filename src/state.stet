@@ -128,6 +128,16 @@ pub fn State.booked_count(self, monday: Monday, slot: Slot) -> Int {
   @bookings.count_by(it => it.slot, (monday, slot))
 }
 
+// Returns the pantries that are booked on a day, by id, with their times.
+pub fn State.booked_on(self, day: time.Date) -> Map<Text, Slot> {
+  monday = Monday.of(day.monday()) else return Map()
+  in_week = @bookings.all().under(monday).to_list()
+  Map.of(
+    in_week.filter(((_, slot)) => slot.weekday == day.weekday()),
+    (((_, id), slot)) => (id, slot),
+  )
+}
+
 // This replaces any other time that the pantry has that week.
 pub fn State.book(edit self, monday: Monday, pantry_id: Str, slot: Slot) {
   if @booked_count(monday, slot) >= @places(monday, slot) {

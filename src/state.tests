@@ -127,3 +127,9 @@ test "no time has more pantries than places" {
   )
   expect not is_allowed("bo", :coordinator, db => force_booking(edit db, march(15), "west", friday))
 }
+
+test "no pantry changes another's booking" {
+  expect is_allowed("ann", :member, db => db.bookings.remove((march(8), "east")))
+  expect not is_allowed("bo", :worker, db => db.bookings.remove((march(8), "east")))
+  expect not is_allowed("ann", :member, db => force_booking(edit db, march(8), "west", wednesday))
+}

@@ -43,6 +43,13 @@ export mutation close_day(_: Staff, edit db: State, now: Now, day: time.Date, re
     fail calls.invalid("That day has already passed.", field: "day")
   }
 
+  if not db.booked_on(day).is_empty() {
+    fail calls.invalid(
+      "Pantries are booked that day. Move or cancel them on the calendar first.",
+      field: "day",
+    )
+  }
+
   db.closures.put(day, reason)
 }
 

@@ -39,6 +39,9 @@ pub view Shell(children: view()) in Layout {
         if @me.pantry is not none {
           <NavLink section="rank" icon={icons.list_ordered} label="Rank times"/>
         }
+        if @me.role is not :member or @me.pantry is not none {
+          <NavLink section="calendar" icon={icons.calendar_days} label="Calendar"/>
+        }
         if @me.role is not :member {
           <NavLink section="visits" icon={icons.clipboard_check} label="Visits"/>
         }

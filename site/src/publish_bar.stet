@@ -37,8 +37,9 @@ pub view PublishBar(plan: WeekPlan) {
       :published(by, on) => {
         <div class="two-lines">
           <strong>"Published by {by} on {day_text(on)}"</strong>
-          <small>"This is the pick as it was made."</small>
+          <small>"This is the pick as it was made. The calendar has any changes since."</small>
         </div>
+        <a class="button" href="/calendar?week={plan.monday}">"Open the calendar"</a>
       }
       :too_early | :over => {
         <div class="two-lines">

@@ -1,0 +1,83 @@
+// The published calendar, which everyone with a pantry or a role can see.
+import icons
+import locale
+import ../../share/slots { Monday, days_after, weekdays_of }
+import ../../src/calendar { CalendarTime, CalendarWeek }
+import ./booking_buttons { CancelButton, TakeButton }
+import ./layout { Empty, Shell, Stepper }
+import ./wording { week_text }
+
+view CalendarScreen(week: Monday? = none) at "/calendar" in Shell {
+  live shown = await Server.calendar.week(week)
+  live booked = @shown.entries.count(entry => entry.booking.slot is not none)
+
+  <title>"Calendar"</title>
+  <header>
+    <hgroup>
+      <h1>"Collections for {week_text(@shown.monday)}"</h1>
+      if @shown.is_published {
+        <p>
+          "{@booked.with_noun("pantry is", "pantries are")} booked. A free place goes to whoever takes it first."
+        </p>
+      }
+    </hgroup>
+    <Stepper
+      unit="week"
+      previous="/calendar?week={days_after(@shown.monday, -7)}"
+      next="/calendar?week={days_after(@shown.monday, 7)}"
+    >
+      <a class="button" href="/calendar">"Now"</a>
+    </Stepper>
+  </header>
+  if not @shown.is_published {
+    <Empty icon={icons.calendar_clock} title="Not published">
+      <p>"A week's times appear here once the coordinator publishes them."</p>
+    </Empty>
+  }
+  <div class="week" key={@shown.monday}>
+    for weekday in weekdays_of(@shown.times.map(it => it.slot)) key weekday {
+      day = days_after(@shown.monday, weekday - 1)
+      <div class="day" class.today={day == @shown.today}>
+        <h2>
+          "{locale.weekday_name(weekday)} "
+          <small>
+            if day == @shown.today { "Today" } else { "{locale.date(day, :month_and_day)}" }
+          </small>
+        </h2>
+        for offered in @shown.times if offered.slot.weekday == weekday key offered.slot {
+          <TimeTile week={@shown} offered={offered}/>
+        }
+      </div>
+    }
+  </div>
+}
+
+view TimeTile(week: CalendarWeek, offered: CalendarTime) {
+  live here = week.entries.filter(entry => entry.booking.slot == offered.slot)
+  live movable =
+    week.entries.filter(entry => entry.may_change and entry.booking.slot != offered.slot)
+
+  <div
+    class="tile slot"
+    class.vacant={@here.is_empty()}
+    class.ours={@here.any(entry => entry.is_own)}
+  >
+    <small>{locale.time(offered.slot.starts)}</small>
+    for entry in @here key entry.booking.pantry_id {
+      <div class="booked">
+        <strong>{entry.pantry}</strong>
+        if entry.may_change { <CancelButton entry={entry} slot={offered.slot}/> }
+      </div>
+    }
+    if offered.is_closed {
+      <span class="muted">"Closed"</span>
+    } else if offered.free > 0 and offered.has_started {
+      <span class="muted">"{offered.free} not taken"</span>
+    } else if offered.free > 0 {
+      <div class="booked">
+        <span class="muted">"{offered.free} free"</span>
+        <TakeButton candidates={@movable} slot={offered.slot}/>
+      </div>
+    }
+  </div>
+}

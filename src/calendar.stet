@@ -1,0 +1,105 @@
+// The published calendar, and changes to its bookings. A change only ever uses a place that's free,
+// so it can't take away what another pantry got in the pick.
+import calls { Seen }
+import time
+import server/backend { Now, Tx, User }
+import ../share/slots { Monday, Opening, Slot, week_after, week_of }
+import ./access
+import ./state { State }
+
+// A pantry's time in a week, if it has one.
+pub data Booking { monday: Monday, pantry_id: Text, slot: Slot? }
+
+pub data CalendarEntry { booking: Booking, pantry: Text, is_own: Bool, may_change: Bool }
+
+pub data CalendarTime { slot: Slot, free: Int, is_closed: Bool, has_started: Bool }
+
+// `entries` has each pantry that's booked, and any others that the viewer could book.
+pub data CalendarWeek {
+  monday: Monday,
+  today: time.Date,
+  is_published: Bool,
+  times: List<CalendarTime>,
+  entries: List<CalendarEntry>,
+}
+
+export query week(user: User, db: State, now: Now, asked_week: Monday?) -> CalendarWeek {
+  viewer = access.viewer(db, user)
+  monday = asked_week else week_of_interest(db, db.today(now))
+  published = db.weeks.get(monday)
+  var entries = List<CalendarEntry>()
+  for (pantry_id, pantry) in db.pantries.all_by(it => it.name).to_list() {
+    booking = booking_of(db, monday, pantry_id)
+    may_change = viewer.may_book_for(pantry_id) and not is_settled(db, now, booking)
+    if booking.slot is none and (pantry.is_paused or not may_change) { continue }
+    is_own = viewer.pantry_id == pantry_id
+    entries.push(CalendarEntry { booking, pantry: pantry.name, is_own, may_change })
+  }
+
+  CalendarWeek {
+    monday,
+    today: db.today(now),
+    is_published: published is not none,
+    times: (published?.openings else []).map(opening => describe(db, now, monday, opening)),
+    entries,
+  }
+}
+
+// This week, until it has no days left and next week's is ready.
+fn week_of_interest(db: State, today: time.Date) -> Monday {
+  monday = week_of(today)
+  has_days_left =
+    (db.weeks.get(monday)?.openings else []).any(it => it.slot.day_in(monday) >= today)
+  if not has_days_left and db.weeks.has(week_after(monday)) { week_after(monday) } else { monday }
+}
+
+fn booking_of(db: State, monday: Monday, pantry_id: Str) -> Booking {
+  Booking { monday, pantry_id, slot: db.bookings.get((monday, pantry_id)) }
+}
+
+fn describe(db: State, now: Moment, monday: Monday, opening: Opening) -> CalendarTime {
+  slot = opening.slot
+  CalendarTime {
+    slot,
+    free: opening.places - db.booked_count(monday, slot),
+    is_closed: db.closures.has(slot.day_in(monday)),
+    has_started: slot.has_started(monday, db.local_time(now)),
+  }
+}
+
+// A booking stays once its time has come, so that a pantry can't hide a miss by canceling.
+fn is_settled(db: State, now: Moment, booking: Booking) -> Bool {
+  slot = booking.slot else return false
+  slot.has_started(booking.monday, db.local_time(now))
+    or db.visits.has((booking.pantry_id, slot.day_in(booking.monday)))
+}
+
+// Takes a free place, in exchange for any that the pantry has. With no slot, it gives that up.
+// allow(mass-assignment): the caller chooses a whole slot, which has to be one of that week's.
+export mutation change(user: User, edit db: State, edit tx: Tx, seen: Seen<Booking>, slot: Slot?) {
+  Booking { monday, pantry_id, .. } = seen.value
+  access.check_may_book(db, user, pantry_id)
+  current = booking_of(db, monday, pantry_id)
+  seen.check_unchanged(current, message: "Someone else has just changed that pantry's booking.")
+  if is_settled(db, tx.now, current) {
+    fail calls.invalid("That collection's time has come, so it can't be changed.")
+  }
+
+  wanted = slot else return db.bookings.remove((monday, pantry_id))
+  check_can_take(db, tx.now, monday, pantry_id, wanted)
+  db.book(monday, pantry_id, wanted)
+}
+
+fn check_can_take(db: State, now: Moment, monday: Monday, pantry_id: Str, slot: Slot) {
+  pantry = db.pantries.get(pantry_id) else fail calls.not_found("There's no such pantry.")
+  if pantry.is_paused {
+    fail calls.invalid("A pantry that's paused can't take a place.")
+  }
+
+  if not db.weeks.has(monday) { fail calls.invalid("That week hasn't been published yet.") }
+  if db.closures.has(slot.day_in(monday)) {
+    fail calls.invalid("The warehouse is closed that day.")
+  }
+
+  if slot.has_started(monday, db.local_time(now)) { fail calls.invalid("That time has passed.") }
+}

@@ -1,0 +1,110 @@
+// In the published week, Westfield has Friday, Northgate has Wednesday, and Monday is free.
+import calls { ExportCall }
+import tasks
+import test_tabs { css }
+import server/scenarios { day, wait }
+import ./account { joined }
+import ./food_bank { FoodBank, published_food_bank, ranked_food_bank }
+import ./main { play }
+import ./timetable { at_nine, friday, march, monday, tuesday, wednesday }
+
+with scenarios
+
+pub fn rebooking(pantry_id: Str, from: Slot?, to: Slot?) -> ExportCall<()> {
+  Server.calendar.change(Seen.of(Booking { monday: march(8), pantry_id, slot: from }), to)
+}
+
+fn booked_days(bank: FoodBank) -> List<Text> {
+  entries = bank.worker.send(Server.calendar.week(march(8))).entries
+  entries.map(entry => "{entry.pantry} {entry.booking.slot?.weekday else 0}")
+}
+
+test "a pantry sees a week once it's published, and takes a free place" with test_tabs {
+  play(() => {
+    bank = ranked_food_bank()
+    tab = bank.east.member.open_tab("/calendar")
+    expect tab.is_visible("Not published")
+    bank.coordinator.send(bank.publishing())
+    tab.reload()
+    expect tab.texts(css(".day h2")) == ["Monday Mar 8", "Wednesday Mar 10", "Friday Mar 12"]
+    expect tab.texts(css(".booked > :first-child")) == ["1 free", "Northgate", "Westfield"]
+    expect tab.has_text(css("hgroup"), "2 pantries are booked.")
+    expect not tab.is_visible("Give up the place for Northgate")
+
+    tab.click("Take Monday 9:00 AM")
+    tab.click("Book it")
+    expect tab.texts(css(".ours strong")) == ["Eastside"]
+    tab.click("Give up the place for Eastside")
+    tab.click("Give it up")
+    expect booked_days(bank) == ["Northgate 3", "Westfield 5"]
+  })
+}
+
+test "a coordinator moves a pantry, and can then close its day" with test_tabs {
+  play(() => {
+    bank = published_food_bank()
+    closing = Server.timetable.close_day(march(12), "Snow")
+    expect bank.coordinator.send(closing) fails e and e.message.contains("Pantries are booked")
+    tab = bank.coordinator.open_tab("/calendar")
+    tab.click("Book Monday 9:00 AM")
+    tab.click("Move Westfield here")
+    expect tab.is_visible("That gives up Friday 9:00 AM.")
+    tab.click("Book it")
+    expect booked_days(bank) == ["Northgate 3", "Westfield 1"]
+
+    bank.coordinator.send(closing)
+    expect bank.east.member.send(rebooking(bank.east.id, none, at_nine(friday))) fails e
+      and e.message == "The warehouse is closed that day."
+  })
+}
+
+test "of three pantries that race for the last place, exactly one gets it" {
+  play(() => {
+    bank = published_food_bank()
+    pantries = [copy bank.east, copy bank.north, copy bank.west]
+    held: List<Slot?> = [none, at_nine(wednesday), at_nine(friday)]
+    simulate(only: [], () => {
+      replies = tasks.map_index(3, i => {
+        pantries[i].member.post_call(rebooking(pantries[i].id, held[i], at_nine(monday)))
+      })
+
+      expect replies.count(reply => reply.status() == 200) == 1
+      expect replies.count(reply => reply.contains("no free place")) == 2
+      expect booked_days(bank).count(it => it.ends_with(" 1")) == 1
+    })
+  })
+}
+
+test "nobody takes a place that's full or unknown, or changes another pantry's" {
+  play(() => {
+    bank = published_food_bank()
+    (ann, east) = (bank.east.member, bank.east.id)
+    for weekday in [tuesday, friday] {
+      expect ann.send(rebooking(east, none, at_nine(weekday))) fails e
+        and e.message.contains("no free place")
+    }
+
+    stranger = joined("mal")
+    expect stranger.send(Server.calendar.week(none)) fails e and e.kind is :forbidden
+    for outsider in [copy ann, copy bank.worker, stranger] {
+      expect outsider.send(rebooking(bank.west.id, at_nine(friday), none)) fails e
+        and e.kind is :forbidden
+    }
+
+    expect bank.west.member.send(rebooking(bank.west.id, at_nine(monday), none)) fails e
+      and e.code == "changed_elsewhere"
+    expect booked_days(bank) == ["Northgate 3", "Westfield 5"]
+  })
+}
+
+test "a time that has come can't be taken or given up" {
+  play(() => {
+    bank = published_food_bank()
+    wait(9 * day)
+    expect bank.east.member.send(rebooking(bank.east.id, none, at_nine(monday))) fails e
+      and e.message == "That time has passed."
+    expect bank.north.member.send(rebooking(bank.north.id, at_nine(wednesday), none)) fails e
+      and e.message.contains("time has come")
+    bank.west.member.send(rebooking(bank.west.id, at_nine(friday), none))
+  })
+}
