@@ -13,6 +13,7 @@ import ./picking
 import ./rankings
 import ./state { State, Week }
 import ./turn_rows { TurnRow }
+import ./visits
 
 pub type Absence = paused | skipping | no_list
 
@@ -89,6 +90,7 @@ pub data WeekPlan {
   sitting_out: List<SittingOut>,
   openings: List<Opening>,
   outline: Outline,
+  unrecorded: Int,  // how many past collections are missing from the averages
 }
 
 export query plan(user: User, db: State, now: Now, asked_week: Monday?) -> WeekPlan {
@@ -101,7 +103,16 @@ export query plan(user: User, db: State, now: Now, asked_week: Monday?) -> WeekP
   }
 
   rows = turns.map(turn => TurnRow(db, turn))
-  WeekPlan { monday, stage, rows, sitting_out, openings, outline: Outline(monday, turns) }
+  unrecorded = visits.unrecorded(db, db.today(now)).size
+  WeekPlan {
+    monday,
+    stage,
+    rows,
+    sitting_out,
+    openings,
+    outline: Outline(monday, turns),
+    unrecorded,
+  }
 }
 
 fn as_published(db: State, viewer: Viewer, monday: Monday) -> Proposal {

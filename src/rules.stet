@@ -76,6 +76,12 @@ pub State is saved_state.Stored {
 
     tx.guard_rule("a visit isn't recorded before its day", not_early)
 
+    missed_was_booked = visits.all_changes(before.visits, ((pantry_id, day), _, visit) => {
+      visit?.outcome != :missed or after.booking_on(day, pantry_id) is not none
+    })
+
+    tx.guard_rule("only a booked collection can be missed", missed_was_booked)
+
     weeks_fixed =
       weeks.all_changes(before.weeks, (_, old_week, _) => is_coordinator and old_week is none)
     kept_weeks = tx.keeps_rule("a coordinator publishes each week, once", weeks_fixed)

@@ -128,14 +128,10 @@ pub fn State.booked_count(self, monday: Monday, slot: Slot) -> Int {
   @bookings.count_by(it => it.slot, (monday, slot))
 }
 
-// Returns the pantries that are booked on a day, by id, with their times.
-pub fn State.booked_on(self, day: time.Date) -> Map<Text, Slot> {
-  monday = Monday.of(day.monday()) else return Map()
-  in_week = @bookings.all().under(monday).to_list()
-  Map.of(
-    in_week.filter(((_, slot)) => slot.weekday == day.weekday()),
-    (((_, id), slot)) => (id, slot),
-  )
+pub fn State.booking_on(self, day: time.Date, pantry_id: Str) -> Slot? {
+  monday = try Monday.of(day.monday())
+  slot = try @bookings.get((monday, pantry_id))
+  if slot.weekday == day.weekday() { slot } else { none }
 }
 
 // This replaces any other time that the pantry has that week.

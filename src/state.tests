@@ -133,3 +133,12 @@ test "no pantry changes another's booking" {
   expect not is_allowed("bo", :worker, db => db.bookings.remove((march(8), "east")))
   expect not is_allowed("ann", :member, db => force_booking(edit db, march(8), "west", wednesday))
 }
+
+test "only a booked collection can be missed" {
+  missed = Visit { outcome: :missed, recorded_by: "bo" }
+  expect not is_allowed("bo", :worker, db => db.visits.put(("east", march(10)), missed))
+  expect is_allowed("bo", :coordinator, db => {
+    force_booking(edit db, march(8), "east", wednesday)
+    db.visits.put(("east", march(10)), missed)
+  })
+}

@@ -43,7 +43,7 @@ export mutation close_day(_: Staff, edit db: State, now: Now, day: time.Date, re
     fail calls.invalid("That day has already passed.", field: "day")
   }
 
-  if not db.booked_on(day).is_empty() {
+  if db.pantries.all().keys().any(pantry_id => db.booking_on(day, pantry_id) is not none) {
     fail calls.invalid(
       "Pantries are booked that day. Move or cancel them on the calendar first.",
       field: "day",

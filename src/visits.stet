@@ -9,28 +9,59 @@ import ./account
 import ./pantries
 import ./pantries { Choice }
 import ./state { State, Visit }
+import ../share/slots { Slot, days_after, week_of }
 
 // What's on record for a pantry on one day. A worker's page passes this back, so that they can't
 // replace a record that they haven't seen.
 pub data Entry { pantry_id: Text, day: time.Date, outcome: Outcome? }
 
-pub data VisitRow { entry: Entry, pantry: Text, phone: Text, recorded_by: Text, is_own: Bool }
+// `booked` is none for a pantry that came without a booking.
+pub data VisitRow {
+  entry: Entry,
+  pantry: Text,
+  phone: Text,
+  booked: Slot?,
+  recorded_by: Text,
+  is_own: Bool,
+}
 
-// `others` has the pantries that this worker could add to the day.
-pub data DaySheet { day: time.Date, today: time.Date, rows: List<VisitRow>, others: List<Choice> }
+// `others` has the pantries that this worker could add to the day, and `overdue` has the
+// collections of other days that nobody has recorded.
+pub data DaySheet {
+  day: time.Date,
+  today: time.Date,
+  rows: List<VisitRow>,
+  others: List<Choice>,
+  overdue: List<VisitRow>,
+}
 
 export query sheet(user: User, db: State, now: Now, asked_day: time.Date?) -> DaySheet {
   (recorder, today) = (access.recorder(db, user), db.today(now))
-  var sheet = DaySheet { day: asked_day else today, today, rows: [], others: [] }
+  day = asked_day else today
+  var rows = List<VisitRow>(), others = List<Choice>()
   for choice in pantries.by_name(db) {
-    if db.visits.has((choice.id, sheet.day)) {
-      sheet.rows.push(row_for(db, recorder, choice.id, sheet.day))
+    if db.visits.has((choice.id, day)) or db.booking_on(day, choice.id) is not none {
+      rows.push(row_for(db, recorder, choice.id, day))
     } else if not recorder.belongs_to(choice.id) {
-      sheet.others.push(choice)
+      others.push(choice)
     }
   }
 
-  sheet
+  rows.sort_by(row => row.booked?.starts.ms_since_midnight() else Int.max_value())
+  overdue = unrecorded(db, today)
+    .filter(((_, booked_day)) => booked_day != day)
+    .map(((pantry_id, booked_day)) => row_for(db, recorder, pantry_id, booked_day))
+  DaySheet { day, today, rows, others, overdue }
+}
+
+// Returns the pantry and the day of each past booking that has no record, oldest first. After four
+// weeks nobody would remember the shelves, so older ones are left out.
+pub fn unrecorded(db: State, today: time.Date) -> List<(Text, time.Date)> {
+  bookings = db.bookings.all().from(week_of(days_after(today, -28))).to_list()
+  bookings
+    .map((((monday, pantry_id), slot)) => (pantry_id, slot.day_in(monday)))
+    .filter(((pantry_id, day)) => day < today and not db.visits.has((pantry_id, day)))
+    .sorted_by(((_, day)) => day)
 }
 
 fn row_for(db: State, recorder: Recorder, pantry_id: Str, day: time.Date) -> VisitRow {
@@ -39,6 +70,7 @@ fn row_for(db: State, recorder: Recorder, pantry_id: Str, day: time.Date) -> Vis
     entry: Entry { pantry_id, day, outcome: visit?.outcome },
     pantry: db.pantry_name(pantry_id),
     phone: db.pantries.get(pantry_id)?.phone else "",
+    booked: db.booking_on(day, pantry_id),
     recorded_by: visit.map(it => account.name_of(db, it.recorded_by)) else "",
     is_own: recorder.belongs_to(pantry_id),
   }
@@ -86,9 +118,15 @@ fn save_visit(edit db: State, tx: Tx, pantry_id: Str, day: time.Date, outcome: O
     fail calls.invalid("A visit can't be recorded before its day.")
   }
 
-  if outcome is :missed {
-    fail calls.invalid("Only a booked collection can be missed.")
-  }
+  if outcome is :missed { check_could_be_missed(db, tx.now, pantry_id, day) }
 
   db.visits.put((pantry_id, day), Visit { outcome, recorded_by: tx.user_id })
+}
+
+fn check_could_be_missed(db: State, now: Moment, pantry_id: Str, day: time.Date) {
+  slot =
+    db.booking_on(day, pantry_id) else fail calls.invalid("Only a booked collection can be missed.")
+  if not slot.has_started(week_of(day), db.local_time(now)) {
+    fail calls.invalid("That collection's time hasn't come yet, so it can't have been missed.")
+  }
 }

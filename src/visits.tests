@@ -1,25 +1,27 @@
-import test_tabs { css }
-import server/scenarios { TestClient }
+import test_tabs { css, role }
+import server/scenarios { TestClient, day, hour, wait }
 import ../share/slots { days_after }
-import ./food_bank { food_bank }
+import ./calendar { rebooking }
+import ./food_bank { food_bank, published_food_bank }
 import ./main { play }
 import ./people { invited }
 import ./roles { Role }
-import ./timetable { march }
+import ./timetable { at_nine, friday, march, monday }
+import ./proposal
 
 with scenarios
 
-fn outcomes_on(worker: TestClient, day: time.Date) -> List<Outcome?> {
-  worker.send(Server.visits.sheet(day)).rows.map(row => row.entry.outcome)
+fn outcomes_on(worker: TestClient, date: time.Date) -> List<Outcome?> {
+  worker.send(Server.visits.sheet(date)).rows.map(row => row.entry.outcome)
 }
 
 pub fn recording(
   pantry_id: Str,
-  day: time.Date,
+  date: time.Date,
   outcome: Outcome?,
   over: Outcome? = none,
 ) -> calls.ExportCall<()> {
-  Server.visits.record(Seen.of(Entry { pantry_id, day, outcome: over }), outcome)
+  Server.visits.record(Seen.of(Entry { pantry_id, day: date, outcome: over }), outcome)
 }
 
 test "a worker adds a visit, corrects it and clears it" with test_tabs {
@@ -79,5 +81,74 @@ test "a visit can't be early, recorded twice, or missed without a booking" {
     expect bank.coordinator.send(recording(east, march(1), :found(:thin))) fails e
       and e.message == "Someone else has just recorded that visit."
     expect outcomes_on(worker, march(1)) == [some(:found(:fair))]
+  })
+}
+
+// ## Booked collections
+// In the published week, Northgate has Wednesday and Westfield has Friday.
+
+test "the day's bookings are listed, and one that nobody recorded is chased" with test_tabs {
+  play(() => {
+    bank = published_food_bank()
+    wait(11 * day)
+    office = bank.coordinator.open_tab("/pick")
+    expect office.has_text(css(".alert"), "1 past collection has no record yet")
+    office.close()
+
+    bank.worker.send(Server.visits.add(march(12), bank.east.id, :fair))
+    tab = bank.worker.open_tab("/visits")
+    expect tab.texts(css(".visitor strong")) == ["Westfield", "Eastside", "Northgate"]
+    expect tab.texts(css(".when")) == ["9:00 AM", "Not booked", "9:00 AM"]
+    expect tab.has_text(css(".overdue"), "Wednesday, Mar 10")
+      and tab.is_disabled("Missed by Eastside")
+    tab.click("Missed by Northgate")
+    expect tab.count(css(".overdue")) == 0
+    expect outcomes_on(bank.worker, march(10)) == [some(:missed)]
+    expect bank.coordinator.send(Server.proposal.plan(none)).unrecorded == 0
+  })
+}
+
+test "a pantry that's early can be rated but not missed, and then keeps its booking" {
+  play(() => {
+    bank = published_food_bank()
+    wait(11 * day - hour)
+    expect bank.worker.send(recording(bank.west.id, march(12), :missed)) fails e
+      and e.message.contains("hasn't come yet")
+    bank.worker.send(recording(bank.west.id, march(12), :found(:full)))
+    expect bank.west.member.send(rebooking(bank.west.id, at_nine(friday), none)) fails e
+      and e.kind is :invalid
+  })
+}
+
+test "missing collections for weeks never improves a pantry's priority" {
+  play(() => {
+    bank = food_bank()
+    bank.record_history(bank.east, [:full, :thin, :fair, :fair])
+    bank.record_history(bank.west, [:thin, :fair, :fair, :fair])
+    bank.east.rank([at_nine(monday)])
+    bank.west.rank([at_nine(friday)])
+    for week in [march(8), march(15), march(22)] {
+      bank.coordinator.send(bank.publishing())
+      wait(7 * day)
+      bank.worker.send(recording(bank.east.id, week, :missed))
+
+      // Eastside's average would fall if its full shelves aged out, or if a miss counted as thin.
+      rows = bank.coordinator.send(Server.proposal.plan(none)).rows
+      expect rows.map(row => "{row.pantry} {row.average}") == ["Westfield 21", "Eastside 24"]
+    }
+  })
+}
+
+test "a visit is recorded once, whatever the network does" with test_tabs {
+  play(() => {
+    bank = published_food_bank()
+    wait(9 * day)
+    tab = bank.worker.open_tab("/visits")
+    tab.set_network(each(:lost_request(1), :lost_reply(1), :repeat(5s)))
+    tab.click("Thin for Northgate")
+    wait(45s)
+    expect tab.texts(css("[aria-pressed=true]")) == ["Thin"]
+    expect not tab.has_text(css("body"), "Someone else has just recorded")
+    expect outcomes_on(bank.worker, march(10)) == [some(:found(:thin))]
   })
 }

@@ -49,6 +49,14 @@ pub view PublishBar(plan: WeekPlan) {
       }
     }
   </div>
+  if plan.stage is :ready and plan.unrecorded > 0 {
+    <p class="alert warning">
+      <span>
+        "{plan.unrecorded.with_noun("past collection has", "past collections have")} no record yet, which may change the order. "
+        <a href="/visits">"Open the visits"</a>
+      </span>
+    </p>
+  }
 }
 
 fn warnings(plan: WeekPlan) -> Text {

@@ -1,18 +1,24 @@
 // A pantry's visit, with buttons that are large enough to press on a phone at the loading dock.
 import calls
 import icons { Icon }
+import locale
 import time
 import ../../share/shelves { Shelves }
 import ../../src/visits { VisitRow }
 import ./shelf_marks { OutcomeLabel, ShelfMark }
+import ./wording { day_text }
 
-pub view VisitList(rows: List<VisitRow>, today: time.Date) {
+pub view VisitList(rows: List<VisitRow>, today: time.Date, shows_days: Bool = false) {
   <ul class="visits">
     for row in rows key (row.entry.pantry_id, row.entry.day) {
       <li class="tile">
         <div class="two-lines visitor">
           <strong>{row.pantry}</strong>
           <small>
+            if shows_days { <span>{day_text(row.entry.day)}</span> }
+            <span class="when">
+              {row.booked.map(slot => locale.time(slot.starts)) else "Not booked"}
+            </span>
             if not row.phone.is_blank() { <span>{row.phone}</span> }
             if row.entry.outcome is not none { <span>"Recorded by {row.recorded_by}"</span> }
           </small>
@@ -43,6 +49,14 @@ view OutcomeButtons(row: VisitRow) {
         {shelves.label}
       </button>
     }
+    <button
+      aria-label="Missed by {row.pantry}"
+      aria-pressed={row.entry.outcome == :missed}
+      disabled={row.booked is none}
+      on.click={await Server.visits.record(@decision.seen, :missed)}
+    >
+      "Missed"
+    </button>
     <button
       class="ghost icon"
       aria-label="Clear the record for {row.pantry}"
