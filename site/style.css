@@ -109,6 +109,16 @@
 .today > h2, .today > h2 > small { color: var(--primary-text) }
 .vacant { border-style: dashed; background: none }
 
+/* A pantry's page */
+.cards { display: grid; grid-template-columns: repeat(auto-fit, minmax(14rem, 1fr)); gap: 0.75rem }
+.summary { display: grid; gap: 0.375rem; align-content: start; justify-items: start }
+.summary > * { margin: 0 }
+.summary > h2 { color: var(--muted-foreground); font: 500 0.875rem var(--font-sans) }
+.summary > strong { font: 700 1.375rem / 1.2 var(--font-heading) }
+.summary > ol { max-height: 7.5rem; overflow-y: auto; padding-inline-start: 1.5rem; width: 100% }
+.priority > strong { font: 700 2.5rem / 1 var(--font-heading) }
+.priority .shelf-mark { width: 1.875rem; height: 1.875rem }
+
 /* Signing in */
 .welcome {
   display: grid;

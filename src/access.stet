@@ -6,7 +6,7 @@ import server/backend { User }
 import server/private_rows { Private }
 import ./roles
 import ./roles { Role }
-import ./state { State, Visit }
+import ./state { Pantry, State, Visit }
 
 // Someone who has a pantry or a role. Only this module can make one.
 pub check Viewer { pub readonly role: Role, pub readonly pantry_id: Text? }
@@ -29,14 +29,20 @@ pub fn coordinator(db: State, user: User) -> Viewer {
   viewer(db, user)
 }
 
-pub fn Viewer.may_book_for(self, pantry_id: Str) -> Bool {
+pub fn Viewer.acts_for(self, pantry_id: Str) -> Bool {
   @role is :coordinator or @pantry_id == pantry_id
 }
 
 pub fn check_may_book(db: State, user: User, pantry_id: Str) {
-  if not viewer(db, user).may_book_for(pantry_id) {
+  if not viewer(db, user).acts_for(pantry_id) {
     fail calls.forbidden("You can only change your own pantry's booking.")
   }
+}
+
+// Returns a pantry whose page the viewer may see.
+pub fn pantry(db: State, viewer: Viewer, id: Str) -> Pantry {
+  if viewer.acts_for(id) and db.pantries.get(id) is some(found) { return found }
+  fail calls.not_found("There's no such pantry, or it isn't yours.")
 }
 
 // Returns a pantry's visits by day, oldest first.

@@ -30,7 +30,7 @@ export query week(user: User, db: State, now: Now, asked_week: Monday?) -> Calen
   var entries = List<CalendarEntry>()
   for (pantry_id, pantry) in db.pantries.all_by(it => it.name).to_list() {
     booking = booking_of(db, monday, pantry_id)
-    may_change = viewer.may_book_for(pantry_id) and not is_settled(db, now, booking)
+    may_change = viewer.acts_for(pantry_id) and not is_settled(db, now, booking)
     if booking.slot is none and (pantry.is_paused or not may_change) { continue }
     is_own = viewer.pantry_id == pantry_id
     entries.push(CalendarEntry { booking, pantry: pantry.name, is_own, may_change })

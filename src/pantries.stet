@@ -1,23 +1,62 @@
 // The coordinator's list of pantries.
-import calls
+import calls { Edit }
 import fields
 import unicode
-import server/backend { Staff, Tx }
+import server/backend { Now, Staff, Tx, User }
+import ../share/shelves
+import ../share/shelves { Average, Shelves }
+import ../share/slots { days_after }
+import ./access
+import ./account
 import ./state { Pantry, PantryName, ShortText, State }
 
-pub data Details { name: PantryName, area: ShortText, phone: ShortText }
+pub data Details { name: PantryName, area: ShortText, phone: ShortText, is_paused: Bool = false }
 
-pub data PantryRow { key id: Text, name: Text, area: Text, phone: Text }
+pub fn Details.new(pantry: Pantry) -> Details {
+  Details { name: pantry.name, area: pantry.area, phone: pantry.phone, is_paused: pantry.is_paused }
+}
+
+pub data PantryRow {
+  key id: Text,
+  name: Text,
+  area: Text,
+  phone: Text,
+  is_paused: Bool,
+  recent: List<Shelves>,
+  average: Average,
+  missed: Int,  // in the last 12 weeks
+  people: Text,
+}
 
 pub PantryRow is fields.Fields
 
-export query list(_: Staff, db: State) -> List<PantryRow> {
-  db.pantries.all().to_list().map(((id, pantry)) => PantryRow {
-    id,
-    name: pantry.name,
-    area: pantry.area,
-    phone: pantry.phone,
+export query list(user: User, db: State, now: Now) -> List<PantryRow> {
+  viewer = access.coordinator(db, user)
+  (missed_since, people) = (days_after(db.today(now), -12 * 7), names_by_pantry(db))
+  db.pantries.all().to_list().map(((id, pantry)) => {
+    visits = access.visits_of(db, viewer, id)
+    recent = shelves.recent(visits.map(((_, visit)) => visit.outcome))
+    PantryRow {
+      name: pantry.name,
+      area: pantry.area,
+      phone: pantry.phone,
+      is_paused: pantry.is_paused,
+      average: shelves.average(recent),
+      recent,
+      missed: visits.count(((day, visit)) => day > missed_since and visit.outcome is :missed),
+      people: people.get(id)?.join(", ") else "",
+      id,
+    }
   })
+}
+
+fn names_by_pantry(db: State) -> Map<Text, List<Text>> {
+  var names = Map<Text, List<Text>>()
+  for (user_id, pantry_id) in db.memberships.all().to_list() {
+    names.get_or_insert(pantry_id, []).push(account.name_of(db, user_id))
+  }
+
+  names
 }
 
 pub data Choice { key id: Text, name: Text }
@@ -34,14 +73,23 @@ pub fn by_name(db: State) -> List<Choice> {
 
 export mutation add(_: Staff, edit db: State, edit tx: Tx, details: Details) -> Text {
   id = tx.new_id()
-  check_name_is_free(db, id, details.name)
-  db.pantries.insert(id, Pantry { name: details.name, area: details.area, phone: details.phone })
+  save(edit db, id, details)
   id
 }
 
-fn check_name_is_free(db: State, id: Str, name: Str) {
-  if db.pantries.find(it => it.name, unicode.name_key(name)) is some((other_id, _))
-      and other_id != id {
+export mutation update(_: Staff, edit db: State, id: Text, change: Edit<Details>) -> Details {
+  saved = db.pantries.get(id) else fail calls.not_found("There's no such pantry.")
+  details = change.over(Details(saved))
+  save(edit db, id, details)
+  details
+}
+
+fn save(edit db: State, id: Str, details: Details) {
+  Details { name, area, phone, is_paused } = details
+  namesake = db.pantries.find(it => it.name, unicode.name_key(name))
+  if namesake is some((other_id, _)) and other_id != id {
     fail calls.invalid("Another pantry has that name.", field: "name")
   }
+
+  db.pantries.put(id, Pantry { name, area, phone, is_paused })
 }

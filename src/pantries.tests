@@ -1,7 +1,11 @@
 import test_tabs { css }
-import server/scenarios { TestClient }
+import server/scenarios { TestClient, day, wait }
 import ./account { signed_in }
+import ./calendar { rebooking }
+import ./food_bank { published_food_bank, ranked_food_bank }
 import ./main { play }
+import ./timetable { at_nine, march, monday }
+import ./visits { recording }
 
 with scenarios
 
@@ -20,6 +24,37 @@ test "a coordinator adds pantries, but not two with one name" with test_tabs {
     expect tab.is_visible("Another pantry has that name.")
     tab.type("Name", "Eastside")
     tab.click("Add")
-    expect tab.texts(css("tbody tr > :first-child")) == ["Eastside", "Westside"]
+    expect tab.texts(css(".row-link")) == ["Eastside", "Westside"]
+  })
+}
+
+test "the table shows each pantry's average and its misses" with test_tabs {
+  play(() => {
+    bank = published_food_bank()
+    wait(10 * day)
+    bank.worker.send(recording(bank.north.id, march(10), :missed))
+    tab = bank.coordinator.open_tab("/pantries")
+    expect tab.texts(css(".row-link")) == ["Eastside", "Northgate", "Westfield"]
+    expect tab.texts(css(".average")) == ["2.75", "2.00", "1.33"]
+    expect tab.texts(css(".missed")) == ["0", "1", "0"]
+    expect tab.has_text(css("tbody tr:last-child"), "cy")
+  })
+}
+
+test "a paused pantry takes no turn and no free place" with test_tabs {
+  play(() => {
+    bank = ranked_food_bank()
+    tab = bank.coordinator.open_tab("/pantries")
+    tab.click("Westfield")
+    tab.click("Edit or pause")
+    tab.click("Paused")
+    tab.click("Save")
+    tab.click("The pick")
+    expect tab.texts(css(".turn-story strong")) == ["Northgate", "Eastside"]
+    expect tab.texts(css(".sitting-out small")) == ["Paused"]
+
+    bank.coordinator.send(bank.publishing())
+    expect bank.west.member.send(rebooking(bank.west.id, none, at_nine(monday))) fails e
+      and e.message.contains("paused")
   })
 }

@@ -6,6 +6,7 @@ import ./account_mail
 import ./calendar
 import ./pantries
 import ./people
+import ./profile
 import ./proposal
 import ./rankings
 import ./reset
@@ -26,6 +27,7 @@ pub fn add(edit router: backend.Router) {
   calendar.add_routes(edit router)
   pantries.add_routes(edit router)
   people.add_routes(edit router)
+  profile.add_routes(edit router)
   proposal.add_routes(edit router)
   rankings.add_routes(edit router)
   reset.add_routes(edit router)

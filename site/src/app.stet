@@ -6,6 +6,7 @@ import ./account_screen
 import ./calendar_screen
 import ./home_screen
 import ./pantries_screen
+import ./pantry_screen
 import ./people_screen
 import ./proposal_screen
 import ./ranking_screen

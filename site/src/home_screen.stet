@@ -10,8 +10,11 @@ view Home() at "/" in Shell {
   task go_to_work {
     restart on @me
 
-    if @me.role is :coordinator { router.replace("/pick") }
-    if @me.role is :worker { router.replace("/visits") }
+    match @me.role {
+      :coordinator => router.replace("/pick")
+      :worker => router.replace("/visits")
+      :member => if @me.pantry is not none { router.replace("/our-pantry") }
+    }
   }
 
   if @me.role is :member and @me.pantry is none {

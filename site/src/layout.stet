@@ -37,6 +37,7 @@ pub view Shell(children: view()) in Layout {
           <NavLink section="pick" icon={icons.scale} label="The pick"/>
         }
         if @me.pantry is not none {
+          <NavLink section="our-pantry" icon={icons.house} label="Our pantry"/>
           <NavLink section="rank" icon={icons.list_ordered} label="Rank times"/>
         }
         if @me.role is not :member or @me.pantry is not none {

@@ -1,16 +1,19 @@
 // The coordinator's table of pantries.
-import editing { Draft }
 import icons { Icon }
 import extra/data_table { DataTable }
-import widgets/dialog
-import ../../src/pantries { Details }
-import ./layout { Field, Shell }
+import ../../share/shelves { average_text }
+import ../../src/pantries { PantryRow }
+import ./layout { Shell }
+import ./pantry_forms { NewPantry }
+import ./shelf_marks { ShelfMarks }
 
 view PantriesScreen() at "/pantries" in Shell {
   live rows = await Server.pantries.list()
   live columns = [
-    data_table.column("name", "Pantry"),
-    data_table.column("area", "Area"),
+    data_table.column("name", "Pantry", also_shows: ["area"]),
+    data_table.column("average", "Recent shelves", searchable: false),
+    data_table.column("missed", "Missed in 12 weeks", searchable: false),
+    data_table.column("people", "People", cell_class: "wrap"),
     data_table.column("phone", "Phone", sortable: false),
   ]
   live table = data_table.table(@rows, row => row.id, @columns, default_sort: "name")
@@ -24,34 +27,36 @@ view PantriesScreen() at "/pantries" in Shell {
       "Add a pantry"
     </button>
   </header>
-  <DataTable table={@table} label="Pantries" empty="Add the pantries that collect from you."/>
+  <DataTable table={@table} label="Pantries" empty="Add the pantries that collect from you.">
+    view cell(row, field) { <PantryCell row={row} field={field}/> }
+  </DataTable>
   if @is_adding { <NewPantry on.close={@is_adding = false}/> }
 }
 
-view NewPantry(on.close) {
-  var draft = Draft<Details>.blank()
-
-  <dialog.Dialog aria-label="New pantry" on.close={on.close()}>
-    <h2>"New pantry"</h2>
-    <form
-      edits={edit @draft}
-      key={1}
-      on.submit={
-        _ = await Server.pantries.add(form)
-        await on.close()
-      }
-    >
-      <PantryFields details={edit @draft}/>
-      <footer>
-        <button type="button" on.click={on.close()}>"Cancel"</button>
-        <button class="primary">"Add"</button>
-      </footer>
-    </form>
-  </dialog.Dialog>
-}
-
-pub view PantryFields(edit details: Draft<Details>) {
-  <Field label="Name" value={edit @details.name} required autofocus/>
-  <Field label="Town or neighborhood" value={edit @details.area}/>
-  <Field label="Phone" type="tel" value={edit @details.phone}/>
+view PantryCell(row: PantryRow, field: Text) {
+  match field {
+    "name" => {
+      <div class="two-lines">
+        <span>
+          <a class="row-link" href="/pantries/{row.id}">{row.name}</a>
+          if row.is_paused { " " <span class="badge warning">"Paused"</span> }
+        </span>
+        <small>{row.area}</small>
+      </div>
+    }
+    "average" => {
+      <span class="outcome">
+        <span class="average number">{average_text(row.average)}</span>
+        if row.recent.is_empty() {
+          <span class="muted">"No rated visits"</span>
+        } else {
+          <ShelfMarks recent={row.recent}/>
+        }
+      </span>
+    }
+    "missed" => <span class="missed" class.muted={row.missed == 0}>"{row.missed}"</span>
+    "people" if row.people.is_empty() => <span class="warning">"Nobody yet"</span>
+    "people" => "{row.people}"
+    else => "{row.phone}"
+  }
 }

@@ -1,0 +1,104 @@
+// One pantry's page. It's the first screen for its own people, and a coordinator can open any.
+import icons { Icon }
+import locale
+import extra/data_table
+import ../../share/shelves { Outcome, average_text }
+import ../../share/slots { week_after }
+import ../../src/profile { PastVisit, Profile }
+import ./layout { Shell }
+import ./pantry_cards { CollectionCard, ListCard }
+import ./pantry_forms { PantryEditor }
+import ./shelf_marks { OutcomeLabel, ShelfMarks }
+import ./turn_reasons { TurnCard }
+import ./wording { week_text }
+
+view OwnPantryScreen() at "/our-pantry" in Shell {
+  live pantry = await Server.profile.get(none)
+
+  <PantryPage pantry={@pantry}/>
+}
+
+view PantryScreen(id: Text) at "/pantries/{id}" in Shell {
+  live pantry = await Server.profile.get(id)
+
+  <PantryPage pantry={@pantry}/>
+}
+
+view PantryPage(pantry: Profile) {
+  live details = pantry.details
+  var is_editing = false
+
+  <title>{@details.name}</title>
+  <header>
+    <hgroup>
+      <h1>{@details.name}</h1>
+      <p>{[Text(@details.area), @details.phone].filter(it => not it.is_blank()).join(" · ")}</p>
+    </hgroup>
+    if pantry.may_edit {
+      <button on.click={@is_editing = true}><Icon name={icons.pencil}/>"Edit or pause"</button>
+    }
+  </header>
+  if @details.is_paused {
+    <p class="alert warning">"This pantry is paused, so it takes no turn in the pick."</p>
+  }
+  <div class="cards">
+    <CollectionCard title="This week" monday={pantry.monday} collection={pantry.this_week}/>
+    <CollectionCard
+      title="Next week"
+      monday={week_after(pantry.monday)}
+      collection={pantry.next_week}
+    />
+    <ListCard pantry={pantry}/>
+  </div>
+  if pantry.latest_turn is some(turn) {
+    <section>
+      <h2>"Turn in the pick for {week_text(turn.monday)}"</h2>
+      <ul class="turns"><TurnCard row={turn.row}/></ul>
+    </section>
+  }
+  <div class="columns">
+    <Priority pantry={pantry}/>
+    <History visits={pantry.visits}/>
+  </div>
+  if @is_editing {
+    <PantryEditor id={pantry.id} details={@details} on.close={@is_editing = false}/>
+  }
+}
+
+view Priority(pantry: Profile) {
+  <section>
+    <h2>"Average for the next pick"</h2>
+    <p class="row priority">
+      <strong>{average_text(pantry.average)}</strong>
+      <ShelfMarks recent={pantry.recent}/>
+    </p>
+    <p class="muted">
+      "Thin shelves count as 1, fair as 2 and full as 3, over the last four rated visits. The lowest average chooses first. With no rated visits it's 2, and a missed collection doesn't change it."
+    </p>
+  </section>
+}
+
+view History(visits: List<PastVisit>) {
+  live columns = [
+    data_table.column("day", "Day"),
+    data_table.column("shelves", "Shelves", cell_class: "card-top"),
+    data_table.column("recorded_by", "Recorded by", cell_class: "wide-only"),
+  ]
+  live table = data_table.table(visits, visit => "{visit.day}", @columns, default_sort: "-day")
+
+  <section class="wide">
+    <h2>"Visits"</h2>
+    <data_table.Table table={@table} label="Visits" empty="No visits have been recorded yet.">
+      view cell(visit, field) {
+        match field {
+          "day" => "{locale.date(visit.day, :short_weekday)}, {locale.date(visit.day)}"
+          "shelves" => <OutcomeLabel
+            outcome={visit.shelves.map(it => Outcome.found(it)) else :missed}
+          />
+          else => "{visit.recorded_by}"
+        }
+      }
+    </data_table.Table>
+    if @table.page_count > 1 { <data_table.Footer table={@table}/> }
+  </section>
+}

@@ -1,0 +1,82 @@
+// One pantry's page: its coming collections, its latest turn and its visits. Only its own people
+// and the coordinators can see it.
+import fields
+import time
+import server/backend { Now, User }
+import ../share/shelves
+import ../share/shelves { Average, Outcome, Shelves }
+import ../share/slots { Monday, Slot, week_after, week_of }
+import ./access
+import ./access { Viewer }
+import ./account
+import ./pantries { Details }
+import ./rankings
+import ./rankings { ListInForce }
+import ./state { State }
+import ./turn_rows { TurnRow }
+
+pub type Collection = not_published | not_booked | booked(slot: Slot, outcome: Outcome?)
+
+pub data PastTurn { monday: Monday, row: TurnRow }
+
+// `shelves` is none for a collection that was missed.
+pub data PastVisit { day: time.Date, shelves: Shelves?, recorded_by: Text }
+
+pub PastVisit is fields.Fields
+
+pub data Profile {
+  id: Text,
+  details: Details,
+  is_own: Bool,
+  may_edit: Bool,
+  monday: Monday,
+  this_week: Collection,
+  next_week: Collection,
+  week_to_rank: Monday,
+  list: ListInForce,
+  latest_turn: PastTurn?,
+  recent: List<Shelves>,
+  average: Average,
+  visits: List<PastVisit>,
+}
+
+// With no id, this is the user's own pantry.
+export query get(user: User, db: State, now: Now, asked_id: Text?) -> Profile {
+  viewer = access.viewer(db, user)
+  id = asked_id else viewer.own_pantry()
+  pantry = access.pantry(db, viewer, id)
+  (monday, week_to_rank) = (week_of(db.today(now)), db.week_to_rank(now))
+  visits = access.visits_of(db, viewer, id)
+  recent = shelves.recent(visits.map(((_, visit)) => visit.outcome))
+  Profile {
+    details: Details(pantry),
+    is_own: viewer.pantry_id == id,
+    may_edit: viewer.role is :coordinator,
+    monday,
+    this_week: collection_in(db, monday, id),
+    next_week: collection_in(db, week_after(monday), id),
+    week_to_rank,
+    list: rankings.list_in_force(db, viewer, id, week_to_rank),
+    latest_turn: latest_turn(db, viewer, id),
+    average: shelves.average(recent),
+    recent,
+    visits: visits.map(((day, visit)) => PastVisit {
+      day,
+      shelves: visit.outcome.shelves(),
+      recorded_by: account.name_of(db, visit.recorded_by),
+    }),
+    id,
+  }
+}
+
+fn collection_in(db: State, monday: Monday, pantry_id: Str) -> Collection {
+  if not db.weeks.has(monday) { return :not_published }
+  slot = db.bookings.get((monday, pantry_id)) else return :not_booked
+  :booked(slot, outcome: db.visits.get((pantry_id, slot.day_in(monday)))?.outcome)
+}
+
+fn latest_turn(db: State, viewer: Viewer, pantry_id: Str) -> PastTurn? {
+  [((_, monday), stored)] =
+    db.turns.all().under(pantry_id).reversed().limit(1).to_list() else return none
+  PastTurn { monday, row: TurnRow(db, access.open(viewer, stored)) }
+}
