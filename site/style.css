@@ -4,10 +4,13 @@
 
 :root {
   --radius: 0.625rem;
+  --font-size: 0.9375rem;
   --font-heading: Charter, "Bitstream Charter", "Iowan Old Style", Georgia, serif;
 }
 
 .account { color: inherit; text-decoration: none; flex-wrap: nowrap }
+.unbroken { white-space: nowrap }
+main > .alert { max-width: none; margin-bottom: 1.5rem }
 .short-form { max-width: 28rem }
 .two-lines { display: grid }
 .two-lines small { color: var(--muted-foreground); font-weight: normal }
@@ -34,7 +37,10 @@
 @media (min-width: 68rem) {
   .ranking { grid-template-columns: minmax(0, 1fr) 21rem }
 }
-.ranking .week { grid-template-columns: repeat(auto-fit, minmax(7.75rem, 1fr)) }
+.ranking-day { display: flex; flex-wrap: wrap; gap: 0.5rem 1rem; padding-top: 0.75rem; border-top: 1px solid var(--border) }
+.ranking-day > :first-child { flex: 0 0 9.5rem; align-content: start }
+.ranking-day h3 { margin: 0; font-size: 0.9375rem }
+.ranking-times { display: grid; flex: 1 1 18rem; grid-template-columns: repeat(auto-fill, minmax(8.25rem, 1fr)); gap: 0.5rem }
 .choice { display: flex; align-items: center; justify-content: space-between; text-align: start }
 .choice > svg { color: var(--muted-foreground) }
 .choice:hover { border-color: var(--primary) }
@@ -63,10 +69,10 @@
 .thin { --shelf: light-dark(#c2482b, #f08a6e) }
 .shelf-mark { flex: none; width: 1.125rem; height: 1.125rem; fill: var(--shelf) }
 .shelf-mark .bare { fill: var(--muted-foreground); opacity: 0.22 }
-.outcome { display: inline-flex; align-items: center; gap: 0.375rem }
+.outcome { display: inline-flex; align-items: center; gap: 0.375rem; vertical-align: middle }
 
 /* Recording visits */
-.visits { display: grid; gap: 0.5rem; margin: 0; padding: 0; list-style: none }
+.visits { display: grid; gap: 0.5rem; margin-bottom: 1rem; padding: 0; list-style: none }
 .visits > li { display: flex; flex-wrap: wrap; align-items: center; gap: 0.5rem 1rem; padding: 0.75rem 1rem }
 .visitor { flex: 1 1 11rem; overflow-wrap: anywhere }
 .visitor small > * + *::before { content: " · " }
@@ -94,14 +100,15 @@
 }
 .turn + .turn { border-top: 1px solid var(--border) }
 .turn-position { color: var(--primary-text); font: 700 1.625rem / 1.1 var(--font-heading); text-align: center }
+.turn-story > .row { row-gap: 0.125rem }
 .turn-story { display: grid; gap: 0.125rem; overflow-wrap: anywhere }
-.turn-story p { margin: 0; color: var(--muted-foreground); font-size: 0.875rem }
+.turn-story p { max-width: none; margin: 0; color: var(--muted-foreground); font-size: 0.875rem }
 .turn-result { display: grid; gap: 0.25rem; align-content: start; justify-items: end }
 @media (max-width: 40rem) {
   .turn { grid-template-columns: 1.75rem minmax(0, 1fr); column-gap: 0.5rem }
   .turn-result { grid-column: 2; display: flex; flex-wrap: wrap; align-items: center; gap: 0.5rem }
 }
-.slot { display: grid; gap: 0.25rem; overflow-wrap: anywhere }
+.slot { display: grid; min-height: 4.5rem; align-content: start; gap: 0.25rem; overflow-wrap: anywhere }
 .slot > small { color: var(--muted-foreground) }
 .booked { display: flex; align-items: center; justify-content: space-between; gap: 0.25rem }
 .booked > button { flex: none }

@@ -46,6 +46,7 @@ test "a coordinator moves a pantry, and can then close its day" with test_tabs {
     closing = Server.timetable.close_day(march(12), "Snow")
     expect bank.coordinator.send(closing) fails e and e.message.contains("Pantries are booked")
     tab = bank.coordinator.open_tab("/calendar")
+    expect tab.texts(css(".unbooked")) == ["Without a time that week: Eastside."]
     tab.click("Book Monday 9:00 AM")
     tab.click("Move Westfield here")
     expect tab.is_visible("That gives up Friday 9:00 AM.")

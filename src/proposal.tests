@@ -49,7 +49,7 @@ test "a closed day is passed over, a tie is explained, and absent pantries are l
     expect tab.texts(css(".time-reason")) == ["Not open: Friday 9:00 AM."]
     new = "No rated visits yet, which counts as fair shelves."
     expect tab.texts(css(".position-reason")) == [
-      "{new} Wins a tie with the next pantry, since it was added to the food bank first.",
+      "{new} Wins a tie, since it was added to the food bank first.",
       "{new} Tied with the pantry before, which was added to the food bank first.",
     ]
     expect tab.texts(css(".stats dd")) == ["2", "1", "0", "0"]
@@ -82,7 +82,7 @@ test "a published order stays as it was, whatever is recorded or ranked later" w
   play(() => {
     bank = ranked_food_bank()
     tab = bank.coordinator.open_tab("/pick")
-    tab.click("Publish this week")
+    tab.click("Publish the week")
     expect tab.has_text(css("dialog"), "1 pantry will be left without a time.")
     tab.click("Publish")
     expect tab.is_visible("Published by Coordinator on Monday, Mar 1")

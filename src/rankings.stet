@@ -33,6 +33,7 @@ pub data RankingSheet {
   pantry: Text,
   is_paused: Bool,
   monday: Monday,
+  is_next_week_published: Bool,
   openings: List<Opening>,
   closed: List<Slot>,
   list: ListInForce,
@@ -45,6 +46,7 @@ export query sheet(user: User, db: State, now: Now) -> RankingSheet {
     pantry: db.pantry_name(pantry_id),
     is_paused: db.pantries.get(pantry_id)?.is_paused == true,
     monday,
+    is_next_week_published: monday != db.next_week(now),
     closed: openings.map(it => it.slot).filter(slot => db.closures.has(slot.day_in(monday))),
     openings,
     list: list_in_force(db, viewer, pantry_id, monday),

@@ -61,6 +61,7 @@ action take_place(entry: CalendarEntry, slot: Slot) {
 
   detail = entry.booking.slot.map(held => "That gives up {slot_text(held)}.") else ""
   if await dialog.confirm("Book {entry.pantry} for {slot_text(slot)}?", detail, accept: "Book it") {
+    // allow(unchecked-edit): the question was worded from this copy, which no refresh changes.
     await Server.calendar.change(Seen.of(entry.booking), slot)
   }
 }

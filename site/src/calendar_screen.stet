@@ -10,6 +10,8 @@ import ./wording { week_text }
 view CalendarScreen(week: Monday? = none) at "/calendar" in Shell {
   live shown = await Server.calendar.week(week)
   live booked = @shown.entries.count(entry => entry.booking.slot is not none)
+  live unbooked =
+    @shown.entries.filter(entry => entry.booking.slot is none).map(entry => entry.pantry)
 
   <title>"Calendar"</title>
   <header>
@@ -50,6 +52,9 @@ view CalendarScreen(week: Monday? = none) at "/calendar" in Shell {
       </div>
     }
   </div>
+  if @shown.is_published and not @unbooked.is_empty() {
+    <p class="muted unbooked">"Without a time that week: {locale.list(@unbooked)}."</p>
+  }
 }
 
 view TimeTile(week: CalendarWeek, offered: CalendarTime) {

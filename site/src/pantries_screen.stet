@@ -21,7 +21,10 @@ view PantriesScreen() at "/pantries" in Shell {
 
   <title>"Pantries"</title>
   <header>
-    <h1>"Pantries"</h1>
+    <hgroup>
+      <h1>"Pantries"</h1>
+      <p>"Thin shelves count as 1, fair as 2 and full as 3. The lowest average chooses first."</p>
+    </hgroup>
     <button class="primary" on.click={@is_adding = true}>
       <Icon name={icons.plus}/>
       "Add a pantry"
@@ -46,12 +49,12 @@ view PantryCell(row: PantryRow, field: Text) {
     }
     "average" => {
       <span class="outcome">
-        <span class="average number">{average_text(row.average)}</span>
         if row.recent.is_empty() {
           <span class="muted">"No rated visits"</span>
         } else {
           <ShelfMarks recent={row.recent}/>
         }
+        <span class="average number">{average_text(row.average)}</span>
       </span>
     }
     "missed" => <span class="missed" class.muted={row.missed == 0}>"{row.missed}"</span>

@@ -18,7 +18,10 @@ pub view CollectionCard(title: Str, monday: Monday, collection: Collection) {
         <a href="/calendar?week={monday}">"Look for a free place"</a>
       }
       :booked(slot, outcome) => {
-        <strong>"{day_text(slot.day_in(monday))} at {locale.time(slot.starts)}"</strong>
+        <strong>
+          "{day_text(slot.day_in(monday))} "
+          <span class="unbroken">"at {locale.time(slot.starts)}"</span>
+        </strong>
         if outcome is some(recorded) {
           <OutcomeLabel outcome={recorded}/>
         } else {

@@ -31,7 +31,7 @@ pub view PublishBar(plan: WeekPlan) {
           }
         >
           <Icon name={icons.send}/>
-          "Publish this week"
+          "Publish the week"
         </button>
       }
       :published(by, on) => {

@@ -1,14 +1,14 @@
 // Where a pantry ranks the coming week's times.
 import editing { Draft }
-import icons { Icon }
-import locale
+import icons
 import router
-import extra/sortable { Sortable }
+import extra/sortable
 import widgets/toasts
-import ../../share/slots { Slot, weekdays_of }
+import ../../share/slots { Slot }
 import ../../src/rankings { RankingSheet }
 import ./layout { Empty, Shell }
-import ./wording { ordinal, slot_text, week_text }
+import ./ranking_parts { ChoiceList, TimePicker }
+import ./wording { week_text }
 
 view RankingScreen() at "/rank" in Shell {
   live sheet = await Server.rankings.sheet()
@@ -20,6 +20,9 @@ view RankingScreen() at "/rank" in Shell {
       <p>"At its turn, {@sheet.pantry} gets the highest time on this list that's still free."</p>
     </hgroup>
   </header>
+  if @sheet.is_next_week_published {
+    <p class="alert">"Next week has been published, so this list is for the week after."</p>
+  }
   if @sheet.is_paused {
     <p class="alert warning">"Your pantry is paused, so it takes no turn. Ask the coordinator."</p>
   }
@@ -95,82 +98,4 @@ fn saved_text(sheet: RankingSheet) -> Text {
   }
 
   "Carried over from {week_text(saved_for)}. It counts as it is."
-}
-
-view TimePicker(sheet: RankingSheet, choices: List<Slot>, on.toggle: Slot) {
-  <div class="stack">
-    <h2>"Choose every time that you could make, best first"</h2>
-    <div class="week">
-      for weekday in weekdays_of(sheet.openings.map(opening => opening.slot)) key weekday {
-        <div class="day">
-          <h3>{locale.weekday_name(weekday)}</h3>
-          for opening in sheet.openings if opening.slot.weekday == weekday key opening.slot {
-            rank = choices.find(opening.slot)
-            <button
-              type="button"
-              class="plain tile choice"
-              aria-label={slot_text(opening.slot)}
-              aria-pressed={rank is not none}
-              on.click={on.toggle(opening.slot)}
-            >
-              <span class="two-lines">
-                <strong>{locale.time(opening.slot.starts)}</strong>
-                <small>
-                  if sheet.closed.has(opening.slot) {
-                    "Closed"
-                  } else {
-                    "{opening.places.with_noun("place", "places")}"
-                  }
-                </small>
-              </span>
-              if rank is some(index) {
-                <span class="rank">"{index + 1}"</span>
-              } else {
-                <Icon name={icons.plus}/>
-              }
-            </button>
-          }
-        </div>
-      }
-    </div>
-  </div>
-}
-
-view ChoiceList(
-  sheet: RankingSheet,
-  choices: List<Slot>,
-  on.move: sortable.Move<Slot>,
-  on.remove: Slot,
-) {
-  if choices.is_empty() {
-    <p class="empty">"Choose a time to start your list. You can then drag them into order."</p>
-    return
-  }
-  <Sortable
-    items={choices}
-    id={slot => slot}
-    name={slot => slot_text(slot)}
-    label="Your list"
-    class="choices"
-    on.move={on.move(value)}
-  >
-    view row(slot) {
-      <span class="position">{ordinal((choices.find(slot) else 0) + 1)}</span>
-      <span class="two-lines chosen">
-        <span>{slot_text(slot)}</span>
-        if sheet.closed.has(slot) { <small>"Closed that week"</small> }
-        if not sheet.openings.any(opening => opening.slot == slot) {
-          <small>"No longer offered"</small>
-        }
-      </span>
-      <button
-        type="button"
-        class="ghost icon small"
-        aria-label="Remove {slot_text(slot)}"
-        on.click={on.remove(slot)}
-      >
-        <Icon name={icons.x}/>
-      </button>
-    }
-  </Sortable>
 }

@@ -56,6 +56,7 @@ pub view TimeZone(saved: Text) {
     <form
       key={saved}
       on.submit={
+        // allow(unchecked-edit): the field starts empty, and never holds the saved zone.
         await Server.timetable.set_zone(form)
         toasts.show("The time zone has been changed.", kind: :success)
       }

@@ -6,17 +6,14 @@ import ../../src/turn_rows { TurnRow }
 import ./shelf_marks { ShelfMarks }
 import ./wording { ordinal, slot_text }
 
+// A pantry that's tied on both sides is told why it wasn't earlier, which is what it would ask.
 pub fn position_reason(row: TurnRow) -> Text {
-  var sentences: List<Text> = [average_reason(row)]
-  if row.lost_tie is some(tie) {
-    sentences.push("Tied with the pantry before, which {advantage(tie)}.")
+  reason = average_reason(row)
+  match (row.lost_tie, row.won_tie) {
+    (some(tie), _) => "{reason} Tied with the pantry before, which {advantage(tie)}."
+    (none, some(tie)) => "{reason} Wins a tie, since it {advantage(tie)}."
+    (none, none) => reason
   }
-
-  if row.won_tie is some(tie) {
-    sentences.push("Wins a tie with the next pantry, since it {advantage(tie)}.")
-  }
-
-  sentences.join(" ")
 }
 
 fn average_reason(row: TurnRow) -> Text {
@@ -53,10 +50,8 @@ pub view TurnCard(row: TurnRow, ...li) {
         <strong>{row.pantry}</strong>
         <span class="outcome">
           <ShelfMarks recent={row.recent}/>
-          <span
-            class="average number"
-            data-tip="The average, where thin is 1, fair is 2 and full is 3"
-          >
+          <span class="muted">"Average"</span>
+          <span class="average number" data-tip="Thin is 1, fair is 2 and full is 3">
             {average_text(row.average)}
           </span>
         </span>
