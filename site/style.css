@@ -71,6 +71,11 @@ main > .alert { max-width: none; margin-bottom: 1.5rem }
 .shelf-mark .bare { fill: var(--muted-foreground); opacity: 0.22 }
 .outcome { display: inline-flex; align-items: center; gap: 0.375rem; vertical-align: middle }
 
+.tally { display: grid; gap: 0.25rem; padding-top: 0.25rem }
+.tally small { color: var(--muted-foreground) }
+.tally-bar { display: flex; gap: 2px; height: 0.5rem }
+.tally-bar > span { border-radius: 2px; background: var(--shelf) }
+
 /* Recording visits */
 .visits { display: grid; gap: 0.5rem; margin-bottom: 1rem; padding: 0; list-style: none }
 .visits > li { display: flex; flex-wrap: wrap; align-items: center; gap: 0.5rem 1rem; padding: 0.75rem 1rem }

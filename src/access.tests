@@ -16,6 +16,7 @@ test "each route keeps users apart" with scenarios {
     :shared("/_calls/account/join"),
     :shared("/_calls/reset/*"),
     :shared_reply("/_calls/calendar/week"),
+    :shared_reply("/_calls/shelf_report/by_weekday"),
   ])
 }
 
@@ -60,7 +61,7 @@ fn set_up_users(name: Str) -> Customer {
     refused: [
       (signed_out, "/_calls/account/me"),
       (waiting, all_but_accounts),
-      (worker, "{all_but_accounts} /_calls/visits/* /_calls/calendar/week"),
+      (worker, "{all_but_accounts} /_calls/visits/* /_calls/calendar/week /_calls/shelf_report/*"),
     ],
     leavers: [(leaver, coordinator.new_call(Server.people.set_disabled(leaver_id, true)))],
   }

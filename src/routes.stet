@@ -10,6 +10,7 @@ import ./profile
 import ./proposal
 import ./rankings
 import ./reset
+import ./shelf_report
 import ./state { database }
 import ./timetable
 import ./visits
@@ -31,6 +32,7 @@ pub fn add(edit router: backend.Router) {
   proposal.add_routes(edit router)
   rankings.add_routes(edit router)
   reset.add_routes(edit router)
+  shelf_report.add_routes(edit router)
   timetable.add_routes(edit router)
   visits.add_routes(edit router)
   backend.add_sign_out(edit router, database)

@@ -5,10 +5,13 @@ import ../../share/slots { Monday, days_after, weekdays_of }
 import ../../src/calendar { CalendarTime, CalendarWeek }
 import ./booking_buttons { CancelButton, TakeButton }
 import ./layout { Empty, Shell, Stepper }
+import ./shelf_tally { ShelfReport }
 import ./wording { week_text }
+import ../../src/shelf_report
 
 view CalendarScreen(week: Monday? = none) at "/calendar" in Shell {
   live shown = await Server.calendar.week(week)
+  live tallies = await Server.shelf_report.by_weekday()
   live booked = @shown.entries.count(entry => entry.booking.slot is not none)
   live unbooked =
     @shown.entries.filter(entry => entry.booking.slot is none).map(entry => entry.pantry)
@@ -55,6 +58,7 @@ view CalendarScreen(week: Monday? = none) at "/calendar" in Shell {
   if @shown.is_published and not @unbooked.is_empty() {
     <p class="muted unbooked">"Without a time that week: {locale.list(@unbooked)}."</p>
   }
+  <ShelfReport tallies={@tallies}/>
 }
 
 view TimeTile(week: CalendarWeek, offered: CalendarTime) {

@@ -4,14 +4,29 @@ import locale
 import extra/sortable { Sortable }
 import ../../share/slots { Opening, Slot, weekdays_of }
 import ../../src/rankings { RankingSheet }
+import ../../src/shelf_report { DayTally }
+import ./shelf_tally { TallyBar }
 import ./wording { ordinal, slot_text }
 
-pub view TimePicker(sheet: RankingSheet, choices: List<Slot>, on.toggle: Slot) {
+pub view TimePicker(
+  sheet: RankingSheet,
+  tallies: List<DayTally>,
+  choices: List<Slot>,
+  on.toggle: Slot,
+) {
   <div class="stack">
-    <h2>"Choose every time that you could make, best first"</h2>
+    <div class="two-lines">
+      <h2>"Choose every time that you could make, best first"</h2>
+      if not tallies.is_empty() {
+        <small>"The bars show what pantries have found in the last eight weeks."</small>
+      }
+    </div>
     for weekday in weekdays_of(sheet.openings.map(opening => opening.slot)) key weekday {
       <div class="ranking-day">
-        <div class="two-lines"><h3>{locale.weekday_name(weekday)}</h3></div>
+        <div class="two-lines">
+          <h3>{locale.weekday_name(weekday)}</h3>
+          for tally in tallies if tally.weekday == weekday { <TallyBar tally={tally}/> }
+        </div>
         <div class="ranking-times">
           for opening in sheet.openings if opening.slot.weekday == weekday key opening.slot {
             <TimeButton

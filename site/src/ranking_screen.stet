@@ -6,12 +6,14 @@ import extra/sortable
 import widgets/toasts
 import ../../share/slots { Slot }
 import ../../src/rankings { RankingSheet }
+import ../../src/shelf_report { DayTally }
 import ./layout { Empty, Shell }
 import ./ranking_parts { ChoiceList, TimePicker }
 import ./wording { week_text }
 
 view RankingScreen() at "/rank" in Shell {
   live sheet = await Server.rankings.sheet()
+  live tallies = await Server.shelf_report.by_weekday()
 
   <title>"Rank times"</title>
   <header>
@@ -31,11 +33,11 @@ view RankingScreen() at "/rank" in Shell {
       <p>"The coordinator hasn't set any collection times."</p>
     </Empty>
   } else {
-    <RankingForm sheet={@sheet} key={@sheet.monday}/>
+    <RankingForm sheet={@sheet} tallies={@tallies} key={@sheet.monday}/>
   }
 }
 
-view RankingForm(sheet: RankingSheet) {
+view RankingForm(sheet: RankingSheet, tallies: List<DayTally>) {
   var draft = Draft.of(sheet.list.wishes)
   live choices: List<Slot> = @draft.choices.value() else []
   live is_changed = @draft.value() != sheet.list.wishes
@@ -66,7 +68,7 @@ view RankingForm(sheet: RankingSheet) {
       toasts.show("Your list has been saved.", kind: :success)
     }
   >
-    <TimePicker sheet={sheet} choices={@choices} on.toggle={toggle(value)}/>
+    <TimePicker sheet={sheet} tallies={tallies} choices={@choices} on.toggle={toggle(value)}/>
     <div class="card stack">
       <h2>"Your list"</h2>
       <div form-part={edit @draft.choices} tabindex="-1">
