@@ -5,6 +5,7 @@ import time
 import server/backend { Now, Tx, User }
 import ../share/slots { Monday, Opening, Slot, week_after, week_of }
 import ./access
+import ./notices
 import ./state { State }
 
 // A pantry's time in a week, if it has one.
@@ -85,9 +86,17 @@ export mutation change(user: User, edit db: State, edit tx: Tx, seen: Seen<Booki
     fail calls.invalid("That collection's time has come, so it can't be changed.")
   }
 
-  wanted = slot else return db.bookings.remove((monday, pantry_id))
-  check_can_take(db, tx.now, monday, pantry_id, wanted)
-  db.book(monday, pantry_id, wanted)
+  if slot == current.slot { return }
+  if slot is some(wanted) {
+    check_can_take(db, tx.now, monday, pantry_id, wanted)
+    db.book(monday, pantry_id, wanted)
+  } else {
+    db.bookings.remove((monday, pantry_id))
+  }
+
+  if db.memberships.get(user.id) != pantry_id {
+    notices.tell_pantry(db, edit tx, pantry_id, monday)
+  }
 }
 
 fn check_can_take(db: State, now: Moment, monday: Monday, pantry_id: Str, slot: Slot) {

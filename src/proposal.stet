@@ -9,6 +9,7 @@ import ../share/turns { Entrant, Turn }
 import ./access
 import ./access { Viewer }
 import ./account
+import ./notices
 import ./picking
 import ./rankings
 import ./state { State, Week }
@@ -150,6 +151,7 @@ export mutation publish(user: User, edit db: State, edit tx: Tx, seen: Seen<Outl
     pantry_id = turn.entrant.pantry_id
     db.turns.put((pantry_id, monday), Private(pantry_id, turn))
     if turn.slot is some(slot) { db.book(monday, pantry_id, slot) }
+    notices.tell_pantry(db, edit tx, pantry_id, monday)
   }
 }
 

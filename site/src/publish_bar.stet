@@ -71,5 +71,5 @@ fn warnings(plan: WeekPlan) -> Text {
     text.add("{unranked.with_noun("pantry hasn't", "pantries haven't")} ranked any times. ")
   }
 
-  "{text}The order can't be changed afterward."
+  "{text}Each pantry will be emailed its time, and the order can't be changed afterward."
 }
