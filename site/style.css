@@ -94,6 +94,8 @@ main > .alert { max-width: none; margin-bottom: 1.5rem }
 /* The order of the pick */
 .publish-bar { padding: 0.875rem 1rem }
 .publish-bar > .two-lines { flex: 1 1 16rem }
+.getting-started { max-width: 40rem }
+.getting-started svg { width: 1.375rem; height: 1.375rem }
 .shelf-marks { display: inline-flex; gap: 0.125rem }
 .average { font-weight: 600 }
 .turns { margin: 0; padding: 0; list-style: none }

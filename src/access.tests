@@ -55,8 +55,8 @@ fn set_up_users(name: Str) -> Customer {
     people: [pantry.member],
     staff: [copy coordinator, copy worker],
     staff_only: [
-      "/_calls/people/*", "/_calls/proposal/*", "/_calls/pantries/*", "/_calls/timetable/*",
-      "/_calls/visits/*",
+      "/_calls/people/*", "/_calls/to_do/*", "/_calls/proposal/*", "/_calls/pantries/*",
+      "/_calls/timetable/*", "/_calls/visits/*",
     ],
     refused: [
       (signed_out, "/_calls/account/me"),

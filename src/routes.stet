@@ -14,6 +14,7 @@ import ./reset
 import ./shelf_report
 import ./state { database }
 import ./timetable
+import ./to_do
 import ./visits
 
 // To keep one user from filling the server, add `calls_per_tenant` (`stet doc OVERLOAD`).
@@ -35,6 +36,7 @@ pub fn add(edit router: backend.Router) {
   reset.add_routes(edit router)
   shelf_report.add_routes(edit router)
   timetable.add_routes(edit router)
+  to_do.add_routes(edit router)
   visits.add_routes(edit router)
   backend.add_sign_out(edit router, database)
   router.background(() => account_mail.send_codes(database))

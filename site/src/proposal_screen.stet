@@ -5,6 +5,8 @@ import locale
 import widgets/tabs
 import ../../share/slots { Monday, days_after, weekdays_of }
 import ../../src/proposal { Absence, WeekPlan }
+import ../../src/to_do
+import ./getting_started { GettingStarted }
 import ./layout { Empty, Shell, Stepper }
 import ./publish_bar { PublishBar }
 import ./turn_reasons { TurnCard }
@@ -17,6 +19,7 @@ table Tab | label: Str {
 
 view ProposalScreen(week: Monday? = none) at "/pick" in Shell {
   live plan = await Server.proposal.plan(week)
+  live to_do = await Server.to_do.get()
   var tab = Tab.order
 
   <title>"The pick"</title>
@@ -33,7 +36,17 @@ view ProposalScreen(week: Monday? = none) at "/pick" in Shell {
       <a class="button" href="/pick">"Next week"</a>
     </Stepper>
   </header>
-  if @plan.stage is :over {
+  if @to_do.forgotten_week is some(monday) and monday != @plan.monday {
+    <p class="alert warning">
+      <span>
+        "This week has begun, and hasn't been published. "
+        <a href="/pick?week={monday}">"Publish what's left of it"</a>
+      </span>
+    </p>
+  }
+  if not @to_do.has_lists {
+    <GettingStarted to_do={@to_do}/>
+  } else if @plan.stage is :over {
     <Empty icon={icons.calendar_off} title="That week is over">
       <p>"It was never published."</p>
     </Empty>

@@ -1,0 +1,34 @@
+// What's waiting for the coordinator, apart from next week's pick.
+import server/backend { Now, Staff }
+import ../share/slots { Monday, week_of }
+import ./state { State }
+
+// `forgotten_week` is this week, if pantries ranked it, it has times left, and it isn't published.
+pub data ToDo {
+  has_times: Bool,
+  has_pantries: Bool,
+  has_pantry_people: Bool,
+  has_lists: Bool,
+  zone_name: Text,
+  forgotten_week: Monday?,
+}
+
+export query get(_: Staff, db: State, now: Now) -> ToDo {
+  ToDo {
+    has_times: db.timetable.size() > 0,
+    has_pantries: db.pantries.size() > 0,
+    has_pantry_people: db.memberships.size() > 0,
+    has_lists: db.rankings.size() > 0,
+    zone_name: db.zone_name,
+    forgotten_week: forgotten_week(db, now),
+  }
+}
+
+fn forgotten_week(db: State, now: Moment) -> Monday? {
+  clock = db.local_time(now)
+  monday = week_of(clock.date)
+  if db.weeks.has(monday) { return none }
+  was_ranked = db.rankings.all().keys().any(((_, saved_for)) => saved_for <= monday)
+  has_times_left = db.timetable.all().keys().any(slot => not slot.has_started(monday, clock))
+  if was_ranked and has_times_left { monday } else { none }
+}

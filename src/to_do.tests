@@ -1,0 +1,32 @@
+import test_tabs { css }
+import server/scenarios { day, wait }
+import ./account { signed_in }
+import ./food_bank { ranked_food_bank }
+import ./main { play }
+import ./pantries { add_pantry }
+
+with scenarios, test_tabs
+
+test "a new food bank's coordinator is shown what's left to set up" {
+  play(() => {
+    coordinator = signed_in("admin")
+    _ = add_pantry(coordinator, "Eastside")
+    tab = coordinator.open_tab("/")
+    expect tab.is_visible("Before your first pick")
+    expect tab.texts(css(".done a")) == ["Add your pantries"]
+  })
+}
+
+test "the coordinator is reminded of a week that began without being published" {
+  play(() => {
+    bank = ranked_food_bank()
+    expect bank.coordinator.send(Server.to_do.get()).forgotten_week is none
+    wait(8 * day)
+    tab = bank.coordinator.open_tab("/")
+    tab.click("Publish what's left of it")
+    expect tab.texts(css("h1")) == ["The pick for Mar 8 – Mar 14"]
+    tab.click("Publish the week")
+    tab.click("Publish")
+    expect bank.coordinator.send(Server.to_do.get()).forgotten_week is none
+  })
+}
