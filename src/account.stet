@@ -1,5 +1,5 @@
 // Joining, signing in, and a user's own account.
-import calls
+import calls { Edit }
 import server/backend { Password, Session, User }
 import ../share/joining { anyone_may_join }
 import ./account_mail
@@ -11,7 +11,7 @@ pub type UserName = state.UserName
 
 pub fn name_of(db: State, user_id: Str) -> Text { db.names.get(user_id) else "" }
 
-pub data Me { name: Text, role: Role, pantry: Text? }
+pub data Me { name: UserName, role: Role, pantry: Text? }
 
 export query me(user: User, db: State) -> Me {
   Me {
@@ -19,6 +19,12 @@ export query me(user: User, db: State) -> Me {
     role: roles.with_rank(user.role),
     pantry: db.memberships.get(user.id).map(id => db.pantry_name(id)),
   }
+}
+
+export mutation rename(user: User, edit db: State, change: Edit<UserName>) -> UserName {
+  name = change.over(db.names.get(user.id) else panic("every account has a name"))
+  db.names.put(user.id, name)
+  name
 }
 
 // The page calls this twice: the first call mails a code, and the second brings it. Without that, a

@@ -80,3 +80,13 @@ test "nobody joins without the code that was mailed to their address" with scena
     expect anonymous().send(Server.account.sign_in("bo@example.com", "a-password")) fails _
   })
 }
+
+test "the first coordinator gives their own name" with scenarios, test_tabs {
+  play(() => {
+    coordinator = signed_in("admin")
+    tab = coordinator.open_tab("/account")
+    tab.type("Your name", "Rosa")
+    tab.click("Save your name")
+    expect coordinator.send(Server.account.me()).name == "Rosa"
+  })
+}
