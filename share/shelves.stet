@@ -9,6 +9,8 @@ pub table Shelves | points: Int | label: Str {
 pub type Outcome = found(Shelves) | missed
 
 pub fn Outcome.shelves(self) -> Shelves? {
+  claim if result is some(shelves) { self == :found(shelves) } else { self is :missed }
+
   match self {
     :found(shelves) => shelves
     :missed => none

@@ -2,7 +2,6 @@
 import calls { Seen }
 import time
 import server/backend { Now, Tx, User }
-import server/private_rows { Private }
 import ../share/shelves
 import ../share/slots { Monday, Opening, Slot, week_of }
 import ../share/turns { Entrant, Turn }
@@ -141,17 +140,10 @@ export mutation publish(user: User, edit db: State, edit tx: Tx, seen: Seen<Outl
     fail calls.invalid("No pantry has ranked any times for that week.")
   }
 
-  db.weeks.insert(monday, Week {
-    openings,
-    published_by: tx.user_id,
-    published_on: db.today(tx.now),
-  })
-
+  week = Week { openings, published_by: tx.user_id, published_on: db.today(tx.now) }
+  db.add_week(monday, week, turns)
   for turn in turns {
-    pantry_id = turn.entrant.pantry_id
-    db.turns.put((pantry_id, monday), Private(pantry_id, turn))
-    if turn.slot is some(slot) { db.book(monday, pantry_id, slot) }
-    notices.tell_pantry(db, edit tx, pantry_id, monday)
+    notices.tell_pantry(db, edit tx, turn.entrant.pantry_id, monday)
   }
 }
 

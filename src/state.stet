@@ -118,6 +118,12 @@ pub fn State.week_to_rank(self, now: Moment) -> Monday {
   if @weeks.has(next) { week_after(next) } else { next }
 }
 
+pub fn State.booking_on(self, day: time.Date, pantry_id: Str) -> Slot? {
+  monday = try Monday.of(day.monday())
+  slot = try @bookings.get((monday, pantry_id))
+  if slot.weekday == day.weekday() { slot } else { none }
+}
+
 // A week has no places until it's published.
 pub fn State.places(self, monday: Monday, slot: Slot) -> Int {
   week = @weeks.get(monday) else return 0
@@ -125,20 +131,49 @@ pub fn State.places(self, monday: Monday, slot: Slot) -> Int {
 }
 
 pub fn State.booked_count(self, monday: Monday, slot: Slot) -> Int {
+  claim result == min(@holders(monday, slot), 1 << 50)
+
   @bookings.count_by(it => it.slot, (monday, slot))
 }
 
-pub fn State.booking_on(self, day: time.Date, pantry_id: Str) -> Slot? {
-  monday = try Monday.of(day.monday())
-  slot = try @bookings.get((monday, pantry_id))
-  if slot.weekday == day.weekday() { slot } else { none }
+// The same count, for proofs.
+spec fn State.holders(self, monday: Monday, slot: Slot) -> Int {
+  @bookings.rows_with(it => it.slot, (monday, slot)).size()
 }
 
 // This replaces any other time that the pantry has that week.
 pub fn State.book(edit self, monday: Monday, pantry_id: Str, slot: Slot) {
+  // It's refused just when the time is full, and it doesn't add to any other time.
+  claim fails == ((old self).holders(monday, slot) >= (old self).places(monday, slot))
+  claim if succeeds { @holders(monday, slot) <= @places(monday, slot) }
+  claim every other: (Monday, Slot) {
+    other == (monday, slot) or @holders(other.0, other.1) <= (old self).holders(other.0, other.1)
+  }
+
   if @booked_count(monday, slot) >= @places(monday, slot) {
     fail calls.invalid("That time has no free place now. Choose another.")
   }
 
   @bookings.put((monday, pantry_id), slot)
+}
+
+// Saves a week with its turns, and books each pantry at the time that its turn got.
+pub fn State.add_week(edit self, monday: Monday, week: Week, turns: [Turn]) {
+  @weeks.insert(monday, week)
+  spec start = self
+  for turn in turns {
+    invariant identical(self, State { ..start, turns: @turns, bookings: @bookings })
+    invariant every key: (Text, Monday) {
+      key.1 == monday or identical(@turns.row(key), start.turns.row(key))
+    }
+
+    invariant every key: (Monday, Text) {
+      identical(@bookings.row(key), start.bookings.row(key))
+        or (@bookings.row(key) is some(held) and @holders(key.0, held) <= @places(key.0, held))
+    }
+
+    pantry_id = turn.entrant.pantry_id
+    @turns.put((pantry_id, monday), Private(pantry_id, turn))
+    if turn.slot is some(slot) { @book(monday, pantry_id, slot) }
+  }
 }
