@@ -109,3 +109,13 @@ test "a time that has come can't be taken or given up" {
     bank.west.member.send(rebooking(bank.west.id, at_nine(friday), none))
   })
 }
+
+test "the rest of a day can be closed once its booked collections have begun" {
+  play(() => {
+    bank = published_food_bank()
+    wait(9 * day)
+    bank.coordinator.send(Server.timetable.close_day(march(10), "Snow"))
+    times = bank.worker.send(Server.calendar.week(none)).times
+    expect times.map(it => it.is_closed) == [false, true, false]
+  })
+}

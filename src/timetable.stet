@@ -3,7 +3,7 @@ import calls
 import time
 import tzdata
 import server/backend { Now, Staff }
-import ../share/slots { Opening, Places, Slot, StartTime, Weekday }
+import ../share/slots { Opening, Places, Slot, StartTime, Weekday, week_of }
 import ./state { ShortText, State }
 
 pub data Closure { key day: time.Date, reason: Text }
@@ -43,7 +43,12 @@ export mutation close_day(_: Staff, edit db: State, now: Now, day: time.Date, re
     fail calls.invalid("That day has already passed.", field: "day")
   }
 
-  if db.pantries.all().keys().any(pantry_id => db.booking_on(day, pantry_id) is not none) {
+  still_to_come = db.pantries.all().keys().any(pantry_id => {
+    db.booking_on(day, pantry_id) is some(slot)
+      and not slot.has_started(week_of(day), db.local_time(now))
+  })
+
+  if still_to_come {
     fail calls.invalid(
       "Pantries are booked that day. Move or cancel them on the calendar first.",
       field: "day",

@@ -101,6 +101,10 @@ test "the day's bookings are listed, and one that nobody recorded is chased" wit
     expect tab.texts(css(".when")) == ["9:00 AM", "Not booked", "9:00 AM"]
     expect tab.has_text(css(".overdue"), "Wednesday, Mar 10")
       and tab.is_disabled("Missed by Eastside")
+    tab.click("Thin for Northgate")
+    expect tab.is_visible("Recorded as thin for Northgate.")
+    tab.click("Undo")
+    expect outcomes_on(bank.worker, march(10)) == [none]
     tab.click("Missed by Northgate")
     expect tab.count(css(".overdue")) == 0
     expect outcomes_on(bank.worker, march(10)) == [some(:missed)]

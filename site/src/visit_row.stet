@@ -1,21 +1,22 @@
 // A pantry's visit, with buttons that are large enough to press on a phone at the loading dock.
-import calls
+import calls { Seen }
 import icons { Icon }
 import locale
 import time
-import ../../share/shelves { Shelves }
-import ../../src/visits { VisitRow }
+import widgets/toasts
+import ../../share/shelves { Outcome, Shelves }
+import ../../src/visits { Entry, VisitRow }
 import ./shelf_marks { OutcomeLabel, ShelfMark }
 import ./wording { day_text }
 
-pub view VisitList(rows: List<VisitRow>, today: time.Date, shows_days: Bool = false) {
+pub view VisitList(rows: List<VisitRow>, today: time.Date, is_overdue: Bool = false) {
   <ul class="visits">
     for row in rows key (row.entry.pantry_id, row.entry.day) {
       <li class="tile">
         <div class="two-lines visitor">
           <strong>{row.pantry}</strong>
           <small>
-            if shows_days { <span>{day_text(row.entry.day)}</span> }
+            if is_overdue { <span>{day_text(row.entry.day)}</span> }
             <span class="when">
               {row.booked.map(slot => locale.time(slot.starts)) else "Not booked"}
             </span>
@@ -27,15 +28,21 @@ pub view VisitList(rows: List<VisitRow>, today: time.Date, shows_days: Bool = fa
           if row.entry.outcome is some(outcome) { <OutcomeLabel outcome={outcome}/> }
           <p class="muted">"Someone else records your own pantry's visits."</p>
         } else if row.entry.day <= today {
-          <OutcomeButtons row={row}/>
+          <OutcomeButtons row={row} is_overdue={is_overdue}/>
         }
       </li>
     }
   </ul>
 }
 
-view OutcomeButtons(row: VisitRow) {
+view OutcomeButtons(row: VisitRow, is_overdue: Bool) {
   live decision = calls.deciding_on(row.entry)
+
+  fn record(outcome: Outcome) {
+    (recorded, pantry) = (Entry { ..row.entry, outcome }, copy row.pantry)
+    await Server.visits.record(@decision.seen, outcome)
+    if is_overdue { offer_undo(recorded, pantry) }
+  }
 
   <div class="outcome-buttons">
     for shelves in Shelves.all key shelves {
@@ -43,7 +50,7 @@ view OutcomeButtons(row: VisitRow) {
         class={shelves.name}
         aria-label="{shelves.label} for {row.pantry}"
         aria-pressed={row.entry.outcome?.shelves() == shelves}
-        on.click={await Server.visits.record(@decision.seen, :found(shelves))}
+        on.click={await record(:found(shelves))}
       >
         <ShelfMark shelves={shelves}/>
         {shelves.label}
@@ -53,7 +60,7 @@ view OutcomeButtons(row: VisitRow) {
       aria-label="Missed by {row.pantry}"
       aria-pressed={row.entry.outcome == :missed}
       disabled={row.booked is none}
-      on.click={await Server.visits.record(@decision.seen, :missed)}
+      on.click={await record(:missed)}
     >
       "Missed"
     </button>
@@ -67,4 +74,16 @@ view OutcomeButtons(row: VisitRow) {
       <Icon name={icons.eraser}/>
     </button>
   </div>
+}
+
+// An overdue row leaves its list as soon as it's recorded, so a slip of the finger would be hard to
+// notice or to find again.
+action offer_undo(recorded: Entry, pantry: Text) {
+  overlap if running
+
+  what = recorded.outcome?.shelves()?.name else "missed"
+  if await toasts.show_with_button("Recorded as {what} for {pantry}.", "Undo") {
+    // allow(unchecked-edit): this is the record that they've just made, and any other is refused.
+    await Server.visits.record(Seen.of(recorded), none)
+  }
 }

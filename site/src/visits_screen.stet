@@ -44,7 +44,7 @@ view VisitsScreen(day: time.Date? = none) at "/visits" in Shell {
   if not @sheet.overdue.is_empty() {
     <section class="overdue">
       <h2>"Still to record"</h2>
-      <VisitList rows={@sheet.overdue} today={@sheet.today} shows_days/>
+      <VisitList rows={@sheet.overdue} today={@sheet.today} is_overdue/>
     </section>
   }
   if @is_adding { <NewVisit sheet={@sheet} on.close={@is_adding = false}/> }
