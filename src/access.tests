@@ -1,11 +1,14 @@
+import calls { Edit }
 import server/access_test { Customer }
 import server/scenarios { anonymous }
 import server/two_worlds
 import ./account { joined, signed_in }
-import ./food_bank { pantry_with_member }
-import ./timetable { at_nine, friday, march, monday }
+import ./food_bank { food_bank, pantry_with_member, published_food_bank }
 import ./main { play }
 import ./people { invited, Placement }
+import ./profile
+import ./rankings { Wishes }
+import ./timetable { at_nine, friday, march, monday }
 import ./visits
 
 // This fails if a user can see or change what's another's, or use what's only for coordinators.
@@ -25,14 +28,34 @@ test "each route keeps users apart" with scenarios {
 test "only a coordinator can tell what a member's email address is" with scenarios {
   set_time_limit(5m)
   two_worlds.run(play, worlds => {
-    (admin, (bo, _)) = (signed_in("admin"), invited("bo"))
-    placement = Placement { role: :member, pantry_id: none }
+    bank = food_bank()
+    (admin, placement) = (bank.coordinator, Placement { role: :member, pantry_id: bank.east.id })
     _ = worlds.secretly_either(
       owner: admin,
-      outsiders: [bo, anonymous()],
-      () => admin.post_call(Server.people.invite("Ann", "ann@example.com", placement)),
-      () => admin.post_call(Server.people.invite("Ann", "amy@example.com", placement)),
+      outsiders: [bank.east.member, bank.worker, joined("mal"), anonymous()],
+      () => admin.post_call(Server.people.invite("Di", "di@example.com", placement)),
+      () => admin.post_call(Server.people.invite("Di", "jo@example.com", placement)),
     )
+  })
+}
+
+test "no other pantry or worker can tell what a pantry has ranked" with scenarios {
+  set_time_limit(5m)
+  two_worlds.run(play, worlds => {
+    bank = published_food_bank()
+    was = bank.east.wishes()
+    saves = [monday, friday].map(weekday => {
+      Server.rankings.save(march(15), Edit.of(was, Wishes { ..was, choices: [at_nine(weekday)] }))
+    })
+
+    _ = worlds.secretly_either(
+      owner: bank.east.member,
+      outsiders: [bank.west.member, bank.worker, anonymous()],
+      () => bank.east.member.post_call(saves[0]),
+      () => bank.east.member.post_call(saves[1]),
+    )
+
+    bank.west.rank([at_nine(monday)])
   })
 }
 
@@ -51,6 +74,7 @@ fn set_up_users(name: Str) -> Customer {
   coordinator.send(Server.timetable.set_times([monday, friday], at_nine(monday).starts, 1))
   worker.send(Server.visits.add(march(1), pantry.id, :thin))
   pantry.rank([at_nine(friday)])
+  _ = pantry.member.send(Server.profile.get(pantry.id))
   Customer {
     people: [pantry.member],
     staff: [copy coordinator, copy worker],

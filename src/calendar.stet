@@ -11,7 +11,8 @@ import ./state { State }
 // A pantry's time in a week, if it has one.
 pub data Booking { monday: Monday, pantry_id: Text, slot: Slot? }
 
-pub data CalendarEntry { booking: Booking, pantry: Text, is_own: Bool, may_change: Bool }
+// `changeable` is what to send to change the booking, and is none if the viewer may not.
+pub data CalendarEntry { key pantry: Text, slot: Slot?, is_own: Bool, changeable: Booking? }
 
 pub data CalendarTime { slot: Slot, free: Int, is_closed: Bool, has_started: Bool }
 
@@ -33,8 +34,12 @@ export query week(user: User, db: State, now: Now, asked_week: Monday?) -> Calen
     booking = booking_of(db, monday, pantry_id)
     may_change = viewer.acts_for(pantry_id) and not is_settled(db, now, booking)
     if booking.slot is none and (pantry.is_paused or not may_change) { continue }
-    is_own = viewer.pantry_id == pantry_id
-    entries.push(CalendarEntry { booking, pantry: pantry.name, is_own, may_change })
+    entries.push(CalendarEntry {
+      pantry: pantry.name,
+      slot: booking.slot,
+      is_own: viewer.pantry_id == pantry_id,
+      changeable: if may_change { booking } else { none },
+    })
   }
 
   CalendarWeek {

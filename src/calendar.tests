@@ -16,7 +16,7 @@ pub fn rebooking(pantry_id: Str, from: Slot?, to: Slot?) -> ExportCall<()> {
 
 fn booked_days(bank: FoodBank) -> List<Text> {
   entries = bank.worker.send(Server.calendar.week(march(8))).entries
-  entries.map(entry => "{entry.pantry} {entry.booking.slot?.weekday else 0}")
+  entries.map(entry => "{entry.pantry} {entry.slot?.weekday else 0}")
 }
 
 test "a pantry sees a week once it's published, and takes a free place" with test_tabs {

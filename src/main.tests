@@ -1,6 +1,9 @@
 // Scenes run the real main on a simulated network, disk and clock.
-import server/scenarios
-import ./account { signed_in }  // so that stet eval has it
+import test_tabs { css }
+import server/scenarios { anonymous, day, wait }
+
+import ./food_bank { published_food_bank }
+import ./people { invited }
 
 // Starts the server and runs a scene.
 pub fn play(scene: fn()) {
@@ -13,4 +16,37 @@ pub fn play(scene: fn()) {
   ]
 
   scenarios.run(main, settings: settings, scene)
+}
+
+test "the server starts with no settings and no data" with scenarios {
+  scenarios.run(main, () => { expect anonymous().get("/").status() == 200 })
+}
+
+const screens: List<Text> = [
+  "pick", "our-pantry", "rank", "calendar", "visits", "pantries", "times", "people", "account",
+]
+
+test "every screen fits a phone, for someone who can open them all" with scenarios, test_tabs {
+  set_time_limit(2m)
+  play(() => {
+    bank = published_food_bank()
+    (di, _) = invited("di", :coordinator, bank.east.id)
+    wait(9 * day)
+    tab = di.open_tab("/")
+    tab.resize(360, 740)
+    for screen in screens {
+      tab.visit("/{screen}")
+      expect tab.is_visible("Your account") and not tab.overflows_horizontally(css("html"))
+    }
+  })
+}
+
+test "clicking about at random doesn't break the page" with scenarios, test_tabs {
+  set_time_limit(2m)
+  play(() => {
+    bank = published_food_bank()
+    invited("di", :coordinator, bank.east.id).0
+      .open_tab("/{each("pick", "rank", "calendar", "visits")}")
+      .run_random_steps(40)
+  })
 }

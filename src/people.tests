@@ -100,3 +100,12 @@ test "a coordinator can't take themselves out of their own pantry" with scenario
       and e.message == "Ask another coordinator to change your own role or pantry."
   })
 }
+
+test "inviting someone who already has an account doesn't change it" with scenarios {
+  play(() => {
+    (ann, _) = invited("ann", :worker)
+    expect signed_in("admin").send(Server.people.invite("Bo", "ann@example.com", newcomer)) fails _
+    me = ann.send(Server.account.me())
+    expect me.name == "ann" and me.role is :worker
+  })
+}

@@ -1,13 +1,16 @@
+import random
 import tasks
 import test_tabs { css }
 import time
 import server/scenarios { day, kill, start, wait }
+import ../share/shelves { Shelves }
 import ./food_bank { FoodBank, food_bank, published_food_bank, ranked_food_bank }
 import ./main { play }
 import ./people { invited }
 import ./rankings { Wishes }
 import ./timetable { at_nine, friday, march, monday, wednesday }
 import ./visits
+import ./calendar
 
 with scenarios
 
@@ -160,5 +163,82 @@ test "pantries that stay tied take turns at going first" {
     expect order_in(bank, march(8)) == ["Eastside", "Westfield"]
     expect order_in(bank, march(15)) == ["Westfield", "Eastside"]
     expect order_in(bank, march(22)) == ["Eastside", "Westfield"]
+  })
+}
+
+test "a week is published whole or not at all, even if the server crashes or its disk fails" {
+  play(() => {
+    bank = ranked_food_bank()
+    (same_call, publishing) =
+      (bank.coordinator.with_header("idempotency-key", "k"), bank.publishing())
+    _ = simulate(() => same_call.post_call(publishing))
+    same_call.send(publishing)
+    expect order_in(bank, march(8)) == ["Westfield", "Northgate", "Eastside"]
+    entries = bank.worker.send(Server.calendar.week(march(8))).entries
+    expect entries.map(entry => "{entry.pantry} {entry.slot?.weekday else 0}")
+      == ["Northgate {wednesday}", "Westfield {friday}"]
+  })
+}
+
+test "a proposal that changes while the coordinator is confirming isn't published" with test_tabs {
+  play(() => {
+    bank = ranked_food_bank()
+    tab = bank.coordinator.open_tab("/pick")
+    tab.click("Publish the week")
+    bank.worker.send(Server.visits.add(march(1), bank.north.id, :thin))
+    wait(5s)
+    tab.click("Publish")
+    expect tab.has_text(css("body"), "has changed since")
+    expect bank.coordinator.send(Server.proposal.plan(none)).stage is :ready
+    expect tab.texts(css(".turn-story strong")) == ["Northgate", "Westfield", "Eastside"]
+  })
+}
+
+// ## Against a plain model
+// The pick itself is proved. This checks the code around it, which gathers each pantry's visits and
+// list, and saves and shows what the pick gives.
+
+fn model_average(found: [Shelves]) -> F64 {
+  last_four = found.reversed().map(it => match it {
+    :thin => 1.0
+    :fair => 2.0
+    :full => 3.0
+  })
+
+  counted = last_four[..min(4, last_four.size)]
+  if counted.is_empty() { 2.0 } else { counted.sum() / F64(counted.size) }
+}
+
+test "a published calendar matches a plain model" {
+  set_time_limit(2m)
+  seed = each(0..12)
+  play(() => {
+    var rng = random.new(seed)
+    bank = food_bank()
+    var wanting = List<(F64, Text, List<Slot>)>()
+    for (name, pantry) in [
+      ("Eastside", bank.east),
+      ("Northgate", bank.north),
+      ("Westfield", bank.west),
+    ] {
+      var found = List<Shelves>(), choices: List<Slot> = [monday, wednesday, friday].map(at_nine)
+      for _ in 0..rng.below(7) { found.push(Shelves.all[rng.below(3)]) }
+      rng.shuffle(edit choices)
+      choices.truncate(1 + rng.below(3))
+      bank.record_history(pantry, found)
+      pantry.rank(choices)
+      wanting.push((model_average(found), name, choices))
+    }
+
+    // In a first week, a tie goes to the pantry that was added first, as this stable sort does.
+    var expected = Map<Slot, Text>()
+    for (_, name, choices) in wanting.sorted_by(it => it.0) {
+      if choices.first_where(slot => not expected.has(slot)) is some(slot) { expected[slot] = name }
+    }
+
+    bank.coordinator.send(bank.publishing())
+    entries = bank.worker.send(Server.calendar.week(march(8))).entries
+    expect Map.of(entries, entry => (entry.slot else panic("it's booked"), entry.pantry))
+      == expected
   })
 }

@@ -4,18 +4,18 @@ import icons { Icon }
 import widgets/dialog
 import widgets/menus
 import ../../share/slots { Slot }
-import ../../src/calendar { CalendarEntry }
+import ../../src/calendar { Booking, CalendarEntry }
 import ./wording { slot_text }
 
-pub view CancelButton(entry: CalendarEntry, slot: Slot) {
-  live decision = calls.deciding_on(entry.booking)
+pub view CancelButton(pantry: Text, booking: Booking, slot: Slot) {
+  live decision = calls.deciding_on(booking)
 
   <button
     class="ghost icon small"
-    aria-label="Give up the place for {entry.pantry}"
+    aria-label="Give up the place for {pantry}"
     data-tip="Give up this place"
     on.click={
-      question = "Give up {slot_text(slot)} for {entry.pantry}?"
+      question = "Give up {slot_text(slot)} for {pantry}?"
       detail = "Another pantry can then take it. This doesn't change anyone's priority."
       if await dialog.confirm(
         question,
@@ -41,14 +41,9 @@ pub view TakeButton(candidates: List<CalendarEntry>, slot: Slot) {
   } else if not candidates.is_empty() {
     <menus.Menu class="small" aria-label="Book {slot_text(slot)}">
       view label() { "Book" }
-      for entry in candidates.sorted_by(it => it.booking.slot is not none)
-          key entry.booking.pantry_id {
+      for entry in candidates.sorted_by(it => it.slot is not none) {
         <menus.MenuItem on.click={take_place(entry, slot)}>
-          if entry.booking.slot is none {
-            "Book {entry.pantry}"
-          } else {
-            "Move {entry.pantry} here"
-          }
+          if entry.slot is none { "Book {entry.pantry}" } else { "Move {entry.pantry} here" }
         </menus.MenuItem>
       }
     </menus.Menu>
@@ -59,9 +54,10 @@ pub view TakeButton(candidates: List<CalendarEntry>, slot: Slot) {
 action take_place(entry: CalendarEntry, slot: Slot) {
   skip if running
 
-  detail = entry.booking.slot.map(held => "That gives up {slot_text(held)}.") else ""
+  booking = entry.changeable else return
+  detail = entry.slot.map(held => "That gives up {slot_text(held)}.") else ""
   if await dialog.confirm("Book {entry.pantry} for {slot_text(slot)}?", detail, accept: "Book it") {
     // allow(unchecked-edit): the question was worded from this copy, which no refresh changes.
-    await Server.calendar.change(Seen.of(entry.booking), slot)
+    await Server.calendar.change(Seen.of(booking), slot)
   }
 }

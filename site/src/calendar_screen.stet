@@ -12,9 +12,8 @@ import ../../src/shelf_report
 view CalendarScreen(week: Monday? = none) at "/calendar" in Shell {
   live shown = await Server.calendar.week(week)
   live tallies = await Server.shelf_report.by_weekday()
-  live booked = @shown.entries.count(entry => entry.booking.slot is not none)
-  live unbooked =
-    @shown.entries.filter(entry => entry.booking.slot is none).map(entry => entry.pantry)
+  live booked = @shown.entries.count(entry => entry.slot is not none)
+  live unbooked = @shown.entries.filter(entry => entry.slot is none).map(entry => entry.pantry)
 
   <title>"Calendar"</title>
   <header>
@@ -62,9 +61,9 @@ view CalendarScreen(week: Monday? = none) at "/calendar" in Shell {
 }
 
 view TimeTile(week: CalendarWeek, offered: CalendarTime) {
-  live here = week.entries.filter(entry => entry.booking.slot == offered.slot)
+  live here = week.entries.filter(entry => entry.slot == offered.slot)
   live movable =
-    week.entries.filter(entry => entry.may_change and entry.booking.slot != offered.slot)
+    week.entries.filter(entry => entry.changeable is not none and entry.slot != offered.slot)
 
   <div
     class="tile slot"
@@ -72,10 +71,12 @@ view TimeTile(week: CalendarWeek, offered: CalendarTime) {
     class.ours={@here.any(entry => entry.is_own)}
   >
     <small>{locale.time(offered.slot.starts)}</small>
-    for entry in @here key entry.booking.pantry_id {
+    for entry in @here {
       <div class="booked">
         <strong>{entry.pantry}</strong>
-        if entry.may_change { <CancelButton entry={entry} slot={offered.slot}/> }
+        if entry.changeable is some(booking) {
+          <CancelButton pantry={entry.pantry} booking={booking} slot={offered.slot}/>
+        }
       </div>
     }
     if offered.is_closed {
