@@ -60,7 +60,7 @@ main > .alert { max-width: none; margin-bottom: 1.5rem }
   font-size: 0.8125rem;
   font-weight: 600;
 }
-.position { min-width: 1.75rem; color: var(--primary-text); font-weight: 600 }
+.position { min-width: 2.25rem; color: var(--primary-text); font-weight: 600 }
 .chosen { flex: 1 }
 
 /* What the shelves were like */
@@ -88,6 +88,9 @@ main > .alert { max-width: none; margin-bottom: 1.5rem }
   border-color: var(--shelf, var(--foreground));
   background: color-mix(in oklab, var(--shelf, var(--foreground)) 16%, var(--card));
   box-shadow: inset 0 0 0 1px var(--shelf, var(--foreground));
+}
+@media (max-width: 30rem) {
+  .outcome-buttons > button:not(.icon) { flex-direction: column; gap: 0.125rem; height: 3.5rem }
 }
 .stepper { --gap: 0.25rem; flex-wrap: nowrap }
 

@@ -30,7 +30,8 @@ pub fn add_first_coordinator() {
 // What someone does here. A worker or a coordinator may belong to a pantry too.
 pub data Placement { role: Role, pantry_id: Text? }
 
-pub type Status = active | waiting | invited | disabled
+// The table sorts in this order, so that whoever needs attention is at the top.
+pub type Status = waiting | invited | active | disabled
 
 pub data Person {
   key id: Text,

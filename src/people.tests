@@ -77,7 +77,7 @@ test "someone who joins waits until the coordinator adds them to a pantry"
     expect ann.open_tab("/").is_visible("Welcome, ann")
 
     office = coordinator.open_tab("/people")
-    expect office.texts(css("tbody .status")) == ["Active", "Waiting"]
+    expect office.texts(css("tbody .status")) == ["Waiting", "Active"]
     office.click("Change ann@example.com")
     office.click("Change role or pantry")
     office.type("Their pantry", east)

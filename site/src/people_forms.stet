@@ -80,6 +80,9 @@ view PlacementFields(edit placement: Draft<Placement>, pantries: List<Choice>) {
       some(
         :worker
       ) => "If they also help at a pantry, choose it, so that they can't rate its visits."
+      _
+        if @placement.pantry_id.text()
+          .is_empty() => "Without a pantry, they won't see anything yet."
       else => "They'll rank that pantry's times, and see its visits."
     }
   </p>

@@ -18,7 +18,8 @@ view PeopleScreen() at "/people" in Shell {
     data_table.column("status", "Status", filter: true),
     data_table.actions_column("Change"),
   ]
-  live table = data_table.table(@everyone, person => person.id, @columns)
+  live table =
+    data_table.table(@everyone, person => person.id, @columns, default_sort: "status,name")
   live waiting = @everyone.count(person => person.status is :waiting)
   var is_inviting = false
   var placing_id = ""
