@@ -32,3 +32,20 @@
 
 11. Only a pantry's own people change its list, and no other pantry or worker can see it.
 12. Only a coordinator says which pantry someone belongs to, and nobody changes their own. A worker or a coordinator can belong to one too.
+
+## Other rules
+- A week runs from Monday to Sunday, and every day and time is on the warehouse's clock, whose zone the coordinator sets.
+- A time has 1 to 20 places. Changing the usual week doesn't change one that's published.
+- Pantries rank next week until it's published, and then the week after.
+- A list carries over until it's changed, less any time that has been removed. Skipping lasts for one week.
+- A pantry takes no turn if it's paused, is skipping the week, or has an empty list. A paused one can't take a free place, but keeps its history and its bookings. No pantry is ever deleted.
+- A week can be published from the Monday before it until it's over, if some pantry has a turn. Closed days, and times that have passed, are left out of it for good.
+- After publishing, a free place goes to whoever takes it first. Taking one or giving one up doesn't change anyone's priority.
+- A booking can't be changed once its time has come or its visit has been recorded.
+- A day can't be closed while a collection is still to come on it.
+- A pantry has at most one visit a day. One that wasn't booked counts like any other, and may be entered for any past day.
+- A collection can be marked as missed once its time has come. One that nobody records counts for nothing, and workers are reminded of it for four weeks.
+- A correction replaces the record, so changing a rating to "missed" leaves the average as if that rating had never been made.
+- A pantry's people are emailed its time when a week in which it had a turn is published, and when a coordinator from outside it changes its booking.
+- The figures for each weekday cover eight weeks and name no pantry. If only one pantry comes on that day, others can tell from the calendar whose they are.
+- Someone belongs to at most one pantry, and no two pantries have the same name.
