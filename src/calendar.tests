@@ -119,3 +119,14 @@ test "the rest of a day can be closed once its booked collections have begun" {
     expect times.map(it => it.is_closed) == [false, true, false]
   })
 }
+
+test "the calendar opens on this week until its last day has passed" {
+  play(() => {
+    bank = published_food_bank()
+    wait(11 * day)
+    bank.coordinator.send(bank.publishing())
+    expect bank.worker.send(Server.calendar.week(none)).monday == march(8)
+    wait(day)
+    expect bank.worker.send(Server.calendar.week(none)).monday == march(15)
+  })
+}

@@ -58,3 +58,15 @@ test "a paused pantry takes no turn and no free place" with test_tabs {
       and e.message.contains("paused")
   })
 }
+
+test "a miss stops being counted after twelve weeks" {
+  play(() => {
+    bank = published_food_bank()
+    wait(9 * day)
+    bank.worker.send(recording(bank.north.id, march(10), :missed))
+    wait(83 * day)
+    expect signed_in("admin").send(Server.pantries.list()).map(row => row.missed) == [0, 1, 0]
+    wait(day)
+    expect signed_in("admin").send(Server.pantries.list()).map(row => row.missed) == [0, 0, 0]
+  })
+}

@@ -51,3 +51,12 @@ test "only its own people and the coordinator can open a pantry's page" {
     }
   })
 }
+
+test "a pantry is shown its latest turn" {
+  play(() => {
+    bank = published_food_bank()
+    wait(7 * day)
+    bank.coordinator.send(bank.publishing())
+    expect bank.west.member.send(Server.profile.get(none)).latest_turn?.monday == march(15)
+  })
+}

@@ -65,6 +65,23 @@ test "a closed day is passed over, a tie is explained, and absent pantries are l
   })
 }
 
+test "a time with several places takes that many pantries, and shows what's left" with test_tabs {
+  play(() => {
+    bank = ranked_food_bank()
+    bank.coordinator.send(Server.timetable.set_times([friday], at_nine(friday).starts, 5))
+    tab = bank.coordinator.open_tab("/pick")
+    expect tab.texts(css(".stats dd")) == ["3", "3", "0", "4"]
+    tab.click("Day by day")
+    expect tab.texts(css(".day:last-child .slot > :not(small)"))
+      == ["Westfield", "Northgate", "Eastside", "2 free"]
+
+    bank.coordinator.send(bank.publishing())
+    tab.click("Calendar")
+    expect tab.texts(css(".booked > :first-child"))
+      == ["1 free", "1 free", "Eastside", "Northgate", "Westfield", "2 free"]
+  })
+}
+
 test "a visit that's recorded late takes its place in the history by its day" {
   play(() => {
     bank = ranked_food_bank()
@@ -145,6 +162,9 @@ test "a week that's published late leaves out the times that have passed" {
   play(() => {
     bank = ranked_food_bank()
     wait(9 * day)
+
+    // This list is for the week after, so it mustn't count.
+    bank.west.rank([at_nine(monday)])
     plan = bank.coordinator.send(Server.proposal.plan(march(8)))
     expect plan.rows.map(row => row.slot) == [at_nine(friday), none, none]
     bank.coordinator.send(bank.publishing(march(8)))
