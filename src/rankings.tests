@@ -44,6 +44,7 @@ test "two people from one pantry don't overwrite each other unawares" with test_
     bank.east.rank([at_nine(friday)])
     tab.click("Save our list")
     expect bank.east.wishes().choices == [at_nine(friday)]
+    expect tab.texts(css(".saved-list")) == ["The saved list is: Friday 9:00 AM."]
     tab.click("Keep mine")
     tab.click("Save our list")
     expect bank.east.wishes().choices == [at_nine(monday)]

@@ -38,6 +38,10 @@ pub view Shell(children: view()) in Layout {
         }
         if @me.pantry is not none {
           <NavLink section="our-pantry" icon={icons.house} label="Our pantry"/>
+        }
+
+        // A coordinator's bar is full on a phone, and their pantry's page links there too.
+        if @me.pantry is not none and @me.role is not :coordinator {
           <NavLink section="rank" icon={icons.list_ordered} label="Rank times"/>
         }
         if @me.role is not :member or @me.pantry is not none {

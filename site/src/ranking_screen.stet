@@ -9,7 +9,7 @@ import ../../src/rankings { RankingSheet }
 import ../../src/shelf_report { DayTally }
 import ./layout { Empty, Shell }
 import ./ranking_parts { ChoiceList, TimePicker }
-import ./wording { week_text }
+import ./wording { slot_text, week_text }
 
 view RankingScreen() at "/rank" in Shell {
   live sheet = await Server.rankings.sheet()
@@ -87,6 +87,13 @@ view RankingForm(sheet: RankingSheet, tallies: List<DayTally>) {
       <p class="muted list-state" role="status">
         if @is_changed { "You have changes that aren't saved yet." } else { "{saved_text(sheet)}" }
       </p>
+
+      // If a colleague saves meanwhile, this is how they can compare the two lists.
+      if @is_changed and not sheet.list.wishes.choices.is_empty() {
+        <p class="muted saved-list">
+          "The saved list is: {sheet.list.wishes.choices.map(slot => slot_text(slot)).join(", ")}."
+        </p>
+      }
     </div>
   </form>
 }
