@@ -53,3 +53,10 @@ test "a tie goes to a first turn, then to the later last turn, then to the older
   expect turns.map(turn => turn.lost_tie)
     == [none, :added_earlier, :first_turn, :later_last_time, none]
 }
+
+test "every turn of a long pick has its own position" {
+  entrants = List.filled_by(40, i => entrant(i.zero_pad(2), [], last_turn: i + 1))
+  turns = pick(entrants, week)
+  expect turns.map(turn => Int(turn.position)) == List.filled_by(40, i => i + 1)
+  expect turns.map(turn => turn.entrant) == entrants.reversed()
+}
