@@ -4,6 +4,7 @@ import calls
 import time
 import server/backend { User }
 import server/private_rows { Private }
+import ./history
 import ./roles
 import ./roles { Role }
 import ./state { Pantry, State, Visit }
@@ -47,8 +48,13 @@ pub fn pantry(db: State, viewer: Viewer, id: Str) -> Pantry {
 
 // Returns a pantry's visits by day, oldest first.
 pub fn visits_of(db: State, viewer: Viewer, pantry_id: Str) -> List<(time.Date, Visit)> {
+  claim succeeds == (viewer.role is not :member or viewer.pantry_id == pantry_id)
+  claim if succeeds { identical(result.map(((_, visit)) => visit.outcome), history.outcomes(db, pantry_id)) }
+
   if viewer.role is :member and viewer.pantry_id != pantry_id { fail calls.not_found() }
-  db.visits.all().under(pantry_id).to_list().map((((_, day), visit)) => (day, visit))
+  rows = db.visits.all().under(pantry_id).to_list()
+  proof same_members_sorted(rows, history.visit_rows(db, pantry_id), (a, b) => a.0 < b.0)
+  rows.map((((_, day), visit)) => (day, visit))
 }
 
 // Looks inside a row that belongs to a pantry. Nothing else can, as main.stet claims.

@@ -1,6 +1,6 @@
 // The food bank that most scenes start from.
 import calls { Edit, ExportCall, Seen }
-import server/scenarios { TestClient }
+import server/scenarios { TestClient, wait }
 import ../share/shelves { Shelves }
 import ../share/slots { Monday, Slot, days_after }
 import ./account { signed_in }
@@ -39,6 +39,16 @@ pub fn food_bank() -> FoodBank {
 pub fn pantry_with_member(coordinator: TestClient, name: Str, member_name: Str) -> TestPantry {
   id = add_pantry(coordinator, name)
   TestPantry { member: invited(member_name, :member, id).0, id }
+}
+
+// A sign-in lasts for a month, so a scene that runs for longer lets its time pass with this.
+pub fn FoodBank.wait_and_sign_in(edit self, duration: Duration) {
+  wait(duration)
+  @coordinator = signed_in("admin")
+  @worker = signed_in("wes")
+  @east.member = signed_in("ann")
+  @north.member = signed_in("bo")
+  @west.member = signed_in("cy")
 }
 
 // Saves its list for the week that's open.

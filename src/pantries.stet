@@ -8,6 +8,7 @@ import ../share/shelves { Average, Shelves }
 import ../share/slots { days_after }
 import ./access
 import ./account
+import ./history
 import ./state { Pantry, PantryName, ShortText, State }
 
 pub data Details { name: PantryName, area: ShortText, phone: ShortText, is_paused: Bool = false }
@@ -31,12 +32,20 @@ pub data PantryRow {
 pub PantryRow is fields.Fields
 
 export query list(user: User, db: State, now: Now) -> List<PantryRow> {
+  claim if succeeds {
+    every row in result {
+      row.recent == history.last_rated(db, row.id)
+        and history.is_average_of(row.average, row.recent)
+    }
+  }
+
   viewer = access.coordinator(db, user)
   (missed_since, people) = (days_after(db.today(now), -12 * 7), names_by_pantry(db))
-  db.pantries.all().to_list().map(((id, pantry)) => {
+  var rows = List<PantryRow>()
+  for (id, pantry) in db.pantries.all().to_list() {
     visits = access.visits_of(db, viewer, id)
     recent = shelves.recent(visits.map(((_, visit)) => visit.outcome))
-    PantryRow {
+    rows.push(PantryRow {
       name: pantry.name,
       area: pantry.area,
       phone: pantry.phone,
@@ -46,8 +55,10 @@ export query list(user: User, db: State, now: Now) -> List<PantryRow> {
       missed: visits.count(((day, visit)) => day > missed_since and visit.outcome is :missed),
       people: people.get(id)?.join(", ") else "",
       id,
-    }
-  })
+    })
+  }
+
+  rows
 }
 
 fn names_by_pantry(db: State) -> Map<Text, List<Text>> {

@@ -9,6 +9,7 @@ import ../share/slots { Monday, Slot, week_after, week_of }
 import ./access
 import ./access { Viewer }
 import ./account
+import ./history
 import ./pantries { Details }
 import ./rankings
 import ./rankings { ListInForce }
@@ -42,6 +43,9 @@ pub data Profile {
 
 // With no id, this is the user's own pantry.
 export query get(user: User, db: State, now: Now, asked_id: Text?) -> Profile {
+  claim if succeeds { result.recent == history.last_rated(db, result.id) }
+  claim if succeeds { history.is_average_of(result.average, result.recent) }
+
   viewer = access.viewer(db, user)
   id = asked_id else viewer.own_pantry()
   pantry = access.pantry(db, viewer, id)

@@ -4,7 +4,9 @@ import ../share/slots { days_after }
 import ./calendar { rebooking }
 import ./food_bank { food_bank, published_food_bank }
 import ./main { play }
+import ./pantries
 import ./people { invited }
+import ./profile
 import ./roles { Role }
 import ./timetable { at_nine, friday, march, monday }
 import ./proposal
@@ -125,20 +127,28 @@ test "a pantry that's early can be rated but not missed, and then keeps its book
 }
 
 test "missing collections for weeks never improves a pantry's priority" {
+  set_time_limit(2m)
   play(() => {
-    bank = food_bank()
+    var bank = food_bank()
     bank.record_history(bank.east, [:full, :thin, :fair, :fair])
     bank.record_history(bank.west, [:thin, :fair, :fair, :fair])
     bank.east.rank([at_nine(monday)])
     bank.west.rank([at_nine(friday)])
-    for week in [march(8), march(15), march(22)] {
+    for week in 1..=10 {
       bank.coordinator.send(bank.publishing())
-      wait(7 * day)
-      bank.worker.send(recording(bank.east.id, week, :missed))
+      bank.wait_and_sign_in(7 * day)
+      bank.worker.send(recording(bank.east.id, days_after(march(1), 7 * week), :missed))
 
       // Eastside's average would fall if its full shelves aged out, or if a miss counted as thin.
       rows = bank.coordinator.send(Server.proposal.plan(none)).rows
       expect rows.map(row => "{row.pantry} {row.average}") == ["Westfield 21", "Eastside 24"]
+      own_page = bank.east.member.send(Server.profile.get(none))
+      listed = bank.coordinator.send(Server.pantries.list())[0]
+      for shown in [rows[1].recent, own_page.recent, listed.recent] {
+        expect shown == [:full, :thin, :fair, :fair]
+      }
+
+      expect own_page.average == 24 and listed.average == 24
     }
   })
 }
