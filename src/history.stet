@@ -1,7 +1,12 @@
 // What the saved rows say about a pantry, in the words of NOTES.md. Only claims use this. It's slow
 // and plain on purpose, and shares nothing with the code that it checks.
 import time
+import server/private_rows
+import server/private_rows { Private }
 import ../share/shelves { Outcome, Shelves }
+import ../share/slots { Monday, Slot }
+import ../share/turns { Entrant }
+import ./picking
 import ./state { State, Visit }
 
 // Oldest first.
@@ -25,4 +30,49 @@ pub spec fn is_average_of(average: Int, found: [Shelves]) -> Bool {
     + 2 * found.count(it => it is :fair)
     + found.count(it => it is :thin)
   if found.is_empty() { average == 2 * 12 } else { average * found.size == total * 12 }
+}
+
+// A claim may look inside any row, since it never runs.
+pub spec fn inside<T>(stored: Private<T>) -> T? { stored.read(private_rows.read_as(stored.owner)) }
+
+// Its position in the last week before `monday` in which it had a turn, however long ago that was.
+pub spec fn last_position(db: State, pantry_id: Str, monday: Monday) -> Size? {
+  row = try db.turns.entries().last_where(row => row.0.0 == pantry_id and row.0.1 < monday)
+  inside(row.1)?.position
+}
+
+// The last list that it saved for that week or an earlier one, less the times that have gone.
+pub spec fn choices(db: State, pantry_id: Str, monday: Monday) -> [Slot] {
+  latest = db.rankings.entries().last_where(row => row.0.0 == pantry_id and row.0.1 <= monday)
+  (_, stored) = latest else return []
+  ranking = inside(stored) else return []
+  ranking.choices.filter(slot => db.timetable.row(slot) is not none)
+}
+
+pub spec fn is_skipping(db: State, pantry_id: Str, monday: Monday) -> Bool {
+  db.rankings.row((pantry_id, monday)) is some(stored) and inside(stored)?.is_skipping == true
+}
+
+pub spec fn takes_part(db: State, pantry_id: Str, monday: Monday) -> Bool {
+  db.pantries.row(pantry_id)?.is_paused == false
+    and not is_skipping(db, pantry_id, monday)
+    and not choices(db, pantry_id, monday).is_empty()
+}
+
+pub spec fn entrant(db: State, pantry_id: Text, monday: Monday) -> Entrant {
+  Entrant {
+    pantry_id,
+    recent: last_rated(db, pantry_id),
+    last_turn: last_position(db, pantry_id, monday),
+    choices: choices(db, pantry_id, monday),
+  }
+}
+
+// Those who take part in a week's pick, in the order that they were added in.
+pub spec fn entrants(db: State, monday: Monday) -> [Entrant] {
+  claim picking.are_in_order_added(result)
+
+  db.pantries.entries()
+    .filter(row => takes_part(db, row.0, monday))
+    .map(row => entrant(db, row.0, monday))
 }

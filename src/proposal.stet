@@ -8,12 +8,15 @@ import ../share/turns { Entrant, Turn }
 import ./access
 import ./access { Viewer }
 import ./account
+import ./history
 import ./notices
 import ./picking
 import ./rankings
+import ./roles { Role }
 import ./state { State, Week }
 import ./turn_rows { TurnRow }
 import ./visits
+import ./weekly_rows
 
 pub type Absence = paused | skipping | no_list
 
@@ -23,8 +26,30 @@ pub data SittingOut { pantry: Text, why: Absence }
 data Proposal { turns: List<Turn>, sitting_out: List<SittingOut>, openings: List<Opening> }
 
 fn propose(db: State, viewer: Viewer, now: Moment, monday: Monday) -> Proposal {
+  claim if viewer.role is :coordinator { succeeds }
+  claim if succeeds { identical(result.openings, open_times(db, now, monday)) }
+  claim if succeeds {
+    identical(result.turns, picking.pick(history.entrants(db, monday), result.openings))
+  }
+
+  (entrants, sitting_out) = gather(db, viewer, monday)
+  openings = open_times(db, now, monday)
+  Proposal { turns: picking.pick(entrants, openings), sitting_out, openings }
+}
+
+fn gather(db: State, viewer: Viewer, monday: Monday) -> (List<Entrant>, List<SittingOut>) {
+  claim if viewer.role is :coordinator { succeeds }
+  claim if succeeds { identical(result.0, history.entrants(db, monday)) }
+
   var entrants = List<Entrant>(), sitting_out = List<SittingOut>()
-  for (pantry_id, pantry) in db.pantries.all().to_list() {
+  for done, (pantry_id, pantry) in db.pantries.all().to_list() {
+    invariant identical(
+      entrants,
+      db.pantries.entries()[..done]
+        .filter(row => history.takes_part(db, row.0, monday))
+        .map(row => history.entrant(db, row.0, monday)),
+    )
+
     wishes = rankings.list_in_force(db, viewer, pantry_id, monday).wishes
     if absence(pantry.is_paused, wishes.is_skipping, wishes.choices.is_empty()) is some(why) {
       sitting_out.push(SittingOut { pantry: pantry.name, why })
@@ -36,17 +61,29 @@ fn propose(db: State, viewer: Viewer, now: Moment, monday: Monday) -> Proposal {
     entrants.push(Entrant { pantry_id, recent, last_turn, choices: wishes.choices })
   }
 
+  (entrants, sitting_out)
+}
+
+fn open_times(db: State, now: Moment, monday: Monday) -> List<Opening> {
+  // These are the usual week's times and places, less closed days and the times that have passed.
+  claim every opening: Opening {
+    result.has(opening)
+      == (db.timetable.row(opening.slot) == opening.places
+        and not db.closures.has(opening.slot.day_in(monday))
+        and not opening.slot.has_started(monday, db.local_time(now)))
+  }
+
   clock = db.local_time(now)
-  openings = db.usual_openings().filter(opening => {
+  db.usual_openings().filter(opening => {
     not db.closures.has(opening.slot.day_in(monday)) and not opening.slot.has_started(monday, clock)
   })
-
-  Proposal { turns: picking.pick(entrants, openings), sitting_out, openings }
 }
 
 fn last_position(db: State, viewer: Viewer, pantry_id: Str, monday: Monday) -> Size? {
-  earlier = db.turns.all().under(pantry_id).before((pantry_id, monday)).reversed().limit(1).values()
-  access.open(viewer, try earlier.first()).position
+  claim if succeeds { result == history.last_position(db, pantry_id, monday) }
+
+  (_, stored) = try weekly_rows.latest(db.turns, pantry_id, week => week < monday)
+  access.open(viewer, stored).position
 }
 
 table absence(is_paused: Bool, is_skipping: Bool, has_no_list: Bool) -> Absence? {
@@ -93,7 +130,33 @@ pub data WeekPlan {
   unrecorded: Int,  // how many past collections are missing from the averages
 }
 
+spec fn are_shown(turns: [Turn], rows: [TurnRow]) -> Bool {
+  rows.size == turns.size and every i, row in rows { row.shows(turns[i]) }
+}
+
 export query plan(user: User, db: State, now: Now, asked_week: Monday?) -> WeekPlan {
+  claim succeeds == (user.role >= Role.coordinator.rank())
+  claim if succeeds {
+    result.monday == (asked_week else db.next_week(now))
+      and result.stage == stage_of(db, now, result.monday)
+  }
+
+  // Until it's published, the coordinator is shown the pick of just what's saved.
+  claim if succeeds and result.stage is :too_early | :ready {
+    identical(result.openings, open_times(db, now, result.monday))
+      and are_shown(picking.pick(history.entrants(db, result.monday), result.openings), result.rows)
+  }
+
+  // What they agree to by publishing is what they're shown.
+  claim if succeeds {
+    result.outline.monday == result.monday
+      and result.outline.picks == result.rows.map(row => Pick {
+        pantry_id: row.pantry_id,
+        average: row.average,
+        slot: row.slot,
+      })
+  }
+
   viewer = access.coordinator(db, user)
   monday = asked_week else db.next_week(now)
   stage = stage_of(db, now, monday)

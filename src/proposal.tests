@@ -4,12 +4,14 @@ import test_tabs { css }
 import time
 import server/scenarios { day, kill, start, wait }
 import ../share/shelves { Shelves }
-import ./food_bank { FoodBank, food_bank, published_food_bank, ranked_food_bank }
+import ./food_bank {
+  FoodBank, food_bank, pantry_with_member, published_food_bank, ranked_food_bank,
+}
 import ./main { play }
 import ./people { invited }
 import ./rankings { Wishes }
 import ./timetable { at_nine, friday, march, monday, wednesday }
-import ./visits
+import ./visits { recording }
 import ./calendar
 
 with scenarios
@@ -183,6 +185,57 @@ test "pantries that stay tied take turns at going first" {
     expect order_in(bank, march(8)) == ["Eastside", "Westfield"]
     expect order_in(bank, march(15)) == ["Westfield", "Eastside"]
     expect order_in(bank, march(22)) == ["Eastside", "Westfield"]
+  })
+}
+
+test "missing a collection doesn't win a tie" {
+  play(() => {
+    bank = food_bank()
+    bank.east.rank([at_nine(monday)])
+    bank.west.rank([at_nine(friday)])
+    bank.coordinator.send(bank.publishing())
+    wait(7 * day)
+    before = bank.coordinator.send(Server.proposal.plan(none)).rows
+    bank.worker.send(recording(bank.east.id, march(8), :missed))
+    expect order_in(bank, march(15)) == ["Westfield", "Eastside"]
+    expect bank.coordinator.send(Server.proposal.plan(none)).rows == before
+  })
+}
+
+test "a tie goes by a pantry's last turn, however many weeks it has skipped since" {
+  play(() => {
+    var bank = food_bank()
+    for pantry in [bank.east, bank.north, bank.west] { pantry.rank([at_nine(friday)]) }
+    bank.coordinator.send(bank.publishing())
+    for _ in 0..each(1, 9) {
+      bank.wait_and_sign_in(7 * day)
+      for pantry in [bank.east, bank.north] { pantry.rank([at_nine(friday)], is_skipping: true) }
+      bank.coordinator.send(bank.publishing())
+    }
+
+    // Northgate last went second, and each of the others last went first.
+    bank.wait_and_sign_in(7 * day)
+    rows = bank.coordinator.send(Server.proposal.plan(none)).rows
+    expect rows.map(row => row.pantry) == ["Northgate", "Eastside", "Westfield"]
+    expect rows.map(row => row.won_tie) == [:later_last_time, :added_earlier, none]
+  })
+}
+
+test "a long order is read back as it was published, and settles the next week's ties" {
+  play(() => {
+    bank = food_bank()
+    names = List.filled_by(8, i => "Pantry {i + 1}")
+    for i, name in names {
+      pantry_with_member(bank.coordinator, name, "member{i}").rank([at_nine(friday)])
+    }
+
+    for (week, order) in [(march(8), copy names), (march(15), names.reversed())] {
+      bank.coordinator.send(bank.publishing(week))
+      rows = bank.coordinator.send(Server.proposal.plan(week)).rows
+      expect rows.map(row => row.pantry) == order
+      expect rows.map(row => row.position) == [1, 2, 3, 4, 5, 6, 7, 8]
+      wait(7 * day)
+    }
   })
 }
 

@@ -5,7 +5,9 @@ import server/private_rows { Private }
 import ../share/slots { Monday, Opening, Slot }
 import ./access
 import ./access { Viewer }
+import ./history
 import ./state { Choices, Ranking, State }
+import ./weekly_rows
 
 // What a pantry wants in one week. Skipping it keeps the list for later weeks.
 pub data Wishes { choices: Choices, is_skipping: Bool }
@@ -15,8 +17,15 @@ pub data ListInForce { wishes: Wishes, saved_for: Monday? }
 
 // Returns the list that counts for a week, without any time that has left the timetable.
 pub fn list_in_force(db: State, viewer: Viewer, pantry_id: Str, monday: Monday) -> ListInForce {
-  latest = db.rankings.all().under(pantry_id).through((pantry_id, monday)).reversed().limit(1)
-  [((_, saved_for), stored)] = latest.to_list()
+  claim if succeeds {
+    result.wishes.choices == history.choices(db, pantry_id, monday)
+  }
+
+  claim if succeeds {
+    result.wishes.is_skipping == history.is_skipping(db, pantry_id, monday)
+  }
+
+  ((_, saved_for), stored) = weekly_rows.latest(db.rankings, pantry_id, week => week <= monday)
     else return ListInForce { wishes: Wishes { choices: [], is_skipping: false }, saved_for: none }
 
   ranking = access.open(viewer, stored)

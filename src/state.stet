@@ -100,6 +100,10 @@ pub fn State.pantry_name(self, id: Str) -> Text {
 }
 
 pub fn State.usual_openings(self) -> List<Opening> {
+  claim every opening: Opening {
+    result.has(opening) == (@timetable.row(opening.slot) == opening.places)
+  }
+
   @timetable.all().to_list().map(((slot, places)) => Opening { slot, places })
 }
 

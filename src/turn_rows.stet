@@ -20,7 +20,19 @@ pub data TurnRow {
   slot: Slot?,
 }
 
+pub spec fn TurnRow.shows(self, turn: Turn) -> Bool {
+  @pantry_id == turn.entrant.pantry_id
+    and @position == turn.position
+    and @recent == turn.entrant.recent
+    and @average == turn.entrant.average()
+    and @lost_tie == turn.lost_tie
+    and @won_tie == turn.won_tie
+    and @slot == turn.slot
+}
+
 pub fn TurnRow.new(db: State, turn: Turn) -> TurnRow {
+  claim result.shows(turn)
+
   Turn { entrant, position, slot, closed, lost_tie, won_tie } = turn
   reached = entrant.choices.find_where(choice => slot == choice) else entrant.choices.size
   TurnRow {

@@ -1,0 +1,22 @@
+// Finding a pantry's latest list or turn, in a table that's kept by pantry and week.
+import server/store
+import ../share/slots { Monday }
+
+// Returns the pantry's last row for a week that counts, however long ago that was. This doesn't
+// narrow the walk with `before`, since a proof can't follow that for a key that has a date in it.
+pub fn latest<V: Copy + Owned>(
+  table: store.Table<(Text, Monday), V>,
+  pantry_id: Str,
+  counts: pure fn(Monday) -> Bool,
+) -> ((Text, Monday), V)? {
+  claim identical(
+    result,
+    table.entries().last_where(row => row.0.0 == pantry_id and counts(row.0.1)),
+  )
+
+  for row in table.all().under(pantry_id).reversed() {
+    if counts(row.key().1) { return (row.key(), row.value()) }
+  }
+
+  none
+}
