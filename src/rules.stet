@@ -74,13 +74,15 @@ pub State is saved_state.Stored {
       visit is none or day <= after.today(tx.now)
     })
 
-    tx.guard_rule("a visit isn't recorded before its day", not_early)
+    kept_not_early = tx.keeps_rule("a visit isn't recorded before its day", not_early)
+    proved require kept_not_early
 
     missed_was_booked = visits.all_changes(before.visits, ((pantry_id, day), _, visit) => {
       visit?.outcome != :missed or after.booking_on(day, pantry_id) is not none
     })
 
-    tx.guard_rule("only a booked collection can be missed", missed_was_booked)
+    kept_misses = tx.keeps_rule("only a booked collection can be missed", missed_was_booked)
+    proved require kept_misses
 
     weeks_fixed =
       weeks.all_changes(before.weeks, (_, old_week, _) => is_coordinator and old_week is none)

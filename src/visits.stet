@@ -8,6 +8,7 @@ import ./access { Recorder }
 import ./account
 import ./pantries
 import ./pantries { Choice }
+import ./roles { Role }
 import ./state { State, Visit }
 import ../share/slots { Slot, days_after, week_of }
 
@@ -76,6 +77,16 @@ fn row_for(db: State, recorder: Recorder, pantry_id: Str, day: time.Date) -> Vis
   }
 }
 
+spec fn may_rate(db: State, user: User, pantry_id: Text) -> Bool {
+  user.role >= Role.worker.rank()
+    and db.memberships.row(user.id) != pantry_id
+    and db.pantries.row(pantry_id) is not none
+}
+
+pub spec fn changes_only(db: State, was: State, key: (Text, time.Date)) -> Bool {
+  db.visits.differs_only_at(was.visits, key) and identical(db, State { ..was, visits: db.visits })
+}
+
 // Records or corrects a visit. With no outcome, it clears one that was recorded by mistake.
 export mutation record(
   user: User,
@@ -84,6 +95,19 @@ export mutation record(
   seen: Seen<Entry>,
   outcome: Outcome?,
 ) {
+  // It saves just what was sent, and only over what the worker was shown.
+  spec key = (seen.value.pantry_id, seen.value.day)
+  claim if succeeds { (old db).visits.row(key)?.outcome == seen.value.outcome }
+  claim if succeeds {
+    db.visits.row(key)?.outcome == outcome and changes_only(db, old db, key)
+  }
+
+  // A pantry that may yet come isn't marked as missing.
+  claim if succeeds and outcome == :missed {
+    db.booking_on(key.1, key.0) is some(slot)
+      and slot.has_started(week_of(key.1), db.local_time(tx.now))
+  }
+
   Entry { pantry_id, day, .. } = seen.value
   access.check_may_rate(db, user, pantry_id)
   current = Entry { pantry_id, day, outcome: db.visits.get((pantry_id, day))?.outcome }
@@ -104,6 +128,16 @@ export mutation add(
   pantry_id: Text,
   shelves: Shelves,
 ) {
+  // It never replaces a record, not even a miss, and it refuses no visit that it should take.
+  spec key = (pantry_id, day)
+  claim succeeds
+    == (may_rate(old db, user, pantry_id)
+      and day <= (old db).today(tx.now)
+      and (old db).visits.row(key) is none)
+  claim if succeeds {
+    db.visits.row(key)?.outcome == :found(shelves) and changes_only(db, old db, key)
+  }
+
   access.check_may_rate(db, user, pantry_id)
   if db.visits.has((pantry_id, day)) {
     fail calls.invalid("That pantry already has a visit on record for that day.")

@@ -114,6 +114,17 @@ test "the day's bookings are listed, and one that nobody recorded is chased" wit
   })
 }
 
+test "adding a visit doesn't replace a miss" {
+  play(() => {
+    bank = published_food_bank()
+    wait(9 * day)
+    bank.worker.send(recording(bank.north.id, march(10), :missed))
+    expect bank.worker.send(Server.visits.add(march(10), bank.north.id, :thin)) fails e
+      and e.message == "That pantry already has a visit on record for that day."
+    expect outcomes_on(bank.worker, march(10)) == [some(:missed)]
+  })
+}
+
 test "a pantry that's early can be rated but not missed, and then keeps its booking" {
   play(() => {
     bank = published_food_bank()
