@@ -9,8 +9,10 @@ import ../share/turns { Entrant }
 import ./picking
 import ./state { State, Visit }
 
+pub type VisitRow = ((Text, time.Date), Visit)
+
 // Oldest first.
-pub spec fn visit_rows(db: State, pantry_id: Str) -> [((Text, time.Date), Visit)] {
+pub spec fn visit_rows(db: State, pantry_id: Str) -> [VisitRow] {
   db.visits.entries().filter(row => row.0.0 == pantry_id)
 }
 

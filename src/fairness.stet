@@ -1,0 +1,80 @@
+// The harm that the spec names: a pantry gains by missing a collection. Nothing calls this code. It
+// runs the server's own exports, and `stet prove` shows what they'd do with any saved data.
+import calls { Seen }
+import time
+import server/backend { Now, Tx, User }
+import ../share/slots { Monday }
+import ./history
+import ./history { VisitRow }
+import ./proposal
+import ./state { State, Visit }
+import ./visits
+import ./visits { Entry }
+
+// Marking a collection as missed changes no proposed week: not its order, an average or a time.
+pub fn a_miss_changes_no_proposal(
+  edit db: State,
+  edit tx: Tx,
+  worker: User,
+  coordinator: User,
+  now: Now,
+  entry: Seen<Entry>,
+  week: Monday?,
+) -> ProofOnly<Bool> fails nothing {
+  claim result
+
+  // Correcting a rating to a miss takes that rating away, which does change the average.
+  if entry.value.outcome is some(:found(_)) { return proof_only(true) }
+  before = proposal.plan(coordinator, db, now, week) catch _ { return proof_only(true) }
+  if before.stage is :over | :published(..) { return proof_only(true) }
+
+  spec was = db
+  visits.record(worker, edit db, edit tx, entry, :missed) catch _ { return proof_only(true) }
+  after = proposal.plan(coordinator, db, now, week) catch _ { return proof_only(false) }
+  prove every id: Text {
+    identical(history.last_rated(db, id), history.last_rated(was, id))
+  } by {
+    misses_are_ignored(db, was, id)
+  }
+
+  prove after.monday == before.monday
+  prove after.stage == before.stage
+  prove identical(history.entrants(db, after.monday), history.entrants(was, after.monday))
+  prove identical(after.openings, before.openings)
+  proof_only(after.outline == before.outline)
+}
+
+// Records that differ only in their misses give a pantry the same last four visits.
+proof fn misses_are_ignored(db: State, other: State, pantry_id: Text) {
+  require every key: (Text, time.Date) {
+    identical(db.visits.row(key), other.visits.row(key))
+      or not (is_rated(db.visits.row(key)) or is_rated(other.visits.row(key)))
+  }
+
+  claim identical(history.last_rated(db, pantry_id), history.last_rated(other, pantry_id))
+
+  same_members_sorted(rated_rows(db, pantry_id), rated_rows(other, pantry_id), (a, b) => a.0 < b.0)
+  only_rated_rows_count(db.visits.entries(), pantry_id)
+  only_rated_rows_count(other.visits.entries(), pantry_id)
+}
+
+spec fn is_rated(visit: Visit?) -> Bool { visit?.outcome is some(:found(_)) }
+
+spec fn rated_rows(db: State, pantry_id: Text) -> [VisitRow] {
+  claim result.strictly_sorted((a, b) => a.0 < b.0)
+
+  db.visits.entries().filter(row => row.0.0 == pantry_id and is_rated(row.1))
+}
+
+proof fn only_rated_rows_count(rows: [VisitRow], pantry_id: Text) {
+  claim identical(
+    rows
+      .filter(row => row.0.0 == pantry_id)
+      .map(row => row.1.outcome)
+      .filter_map(outcome => outcome.shelves()),
+    rows
+      .filter(row => row.0.0 == pantry_id and is_rated(row.1))
+      .map(row => row.1.outcome)
+      .filter_map(outcome => outcome.shelves()),
+  )
+}
