@@ -5,7 +5,7 @@ import server/private_rows
 import server/private_rows { Private }
 import ../share/shelves { Outcome, Shelves }
 import ../share/slots { Monday, Slot }
-import ../share/turns { Entrant }
+import ../share/turns { Entrant, Turn }
 import ./picking
 import ./state { State, Visit }
 
@@ -77,4 +77,11 @@ pub spec fn entrants(db: State, monday: Monday) -> [Entrant] {
   db.pantries.entries()
     .filter(row => takes_part(db, row.0, monday))
     .map(row => entrant(db, row.0, monday))
+}
+
+// The turns that were saved when a week was published, in the order that their pantries were added.
+pub spec fn saved_turns(db: State, monday: Monday) -> [Turn] {
+  db.pantries.entries()
+    .filter_map(row => db.turns.row((row.0, monday)))
+    .filter_map(stored => inside(stored))
 }

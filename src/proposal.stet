@@ -28,6 +28,7 @@ data Proposal { turns: List<Turn>, sitting_out: List<SittingOut>, openings: List
 fn propose(db: State, viewer: Viewer, now: Moment, monday: Monday) -> Proposal {
   claim if viewer.role is :coordinator { succeeds }
   claim if succeeds { identical(result.openings, open_times(db, now, monday)) }
+  claim if succeeds { result.turns.all_distinct(turn => turn.entrant.pantry_id) }
   claim if succeeds {
     identical(result.turns, picking.pick(history.entrants(db, monday), result.openings))
   }
@@ -147,6 +148,11 @@ export query plan(user: User, db: State, now: Now, asked_week: Monday?) -> WeekP
       and are_shown(picking.pick(history.entrants(db, result.monday), result.openings), result.rows)
   }
 
+  // Afterward they're shown the turns that were saved, by their positions.
+  claim if succeeds and result.stage is :published(..) {
+    are_shown(as_published(db, access.coordinator(db, user), result.monday).turns, result.rows)
+  }
+
   // What they agree to by publishing is what they're shown.
   claim if succeeds {
     result.outline.monday == result.monday
@@ -179,9 +185,22 @@ export query plan(user: User, db: State, now: Now, asked_week: Monday?) -> WeekP
 }
 
 fn as_published(db: State, viewer: Viewer, monday: Monday) -> Proposal {
+  claim if succeeds {
+    is_permutation(result.turns, history.saved_turns(db, monday))
+  }
+
+  claim if succeeds {
+    every i in 1..result.turns.size { result.turns[i - 1].position <= result.turns[i].position }
+  }
+
   stored = db.pantries.all().keys().filter_map(pantry_id => db.turns.get((pantry_id, monday)))
+  turns = stored.map(turn => copy access.open(viewer, turn))
+  prove identical(db.pantries.all().keys(), db.pantries.entries().map(row => row.0))
+  prove identical(stored, db.pantries.entries().filter_map(row => db.turns.row((row.0, monday))))
+  prove every i, turn in turns { identical(history.inside(stored[i]), some(turn)) }
+  prove identical(turns, history.saved_turns(db, monday))
   Proposal {
-    turns: stored.map(turn => copy access.open(viewer, turn)).sorted_by(turn => turn.position),
+    turns: turns.sorted_by(turn => turn.position),
     sitting_out: [],
     openings: db.weeks.get(monday)?.openings else [],
   }
@@ -191,6 +210,30 @@ fn as_published(db: State, viewer: Viewer, monday: Monday) -> Proposal {
 // an order of their own, or one that has changed since they looked.
 // allow(mass-assignment): what's sent is only compared.
 export mutation publish(user: User, edit db: State, edit tx: Tx, seen: Seen<Outline>) {
+  spec asked = seen.value.monday
+  spec open = open_times(old db, old tx.now, asked)
+  spec picked = picking.pick(history.entrants(old db, asked), open)
+
+  // What's published is the pick, it's what the coordinator saw, and its week is open for that.
+  claim if succeeds {
+    seen.value == Outline(asked, picked) and stage_of(old db, old tx.now, asked) is :ready
+  }
+
+  claim if succeeds { db.weeks.row(asked)?.openings == open }
+  claim if succeeds {
+    every turn in picked { db.has_saved(old db, asked, turn) }
+  }
+
+  // Each pantry is booked at just the time that the coordinator saw, and no other booking changes.
+  claim if succeeds and (old db).is_valid() {
+    every shown in seen.value.picks { db.bookings.row((asked, shown.pantry_id)) == shown.slot }
+  }
+
+  claim every key: (Monday, Text) {
+    db.bookings.row(key) == (old db).bookings.row(key)
+      or (key.0 == asked and any shown in seen.value.picks { shown.pantry_id == key.1 })
+  }
+
   (viewer, monday) = (access.coordinator(db, user), seen.value.monday)
   if why_not_ready(stage_of(db, tx.now, monday)) is some(reason) { fail calls.invalid(reason) }
   Proposal { turns, openings, .. } = propose(db, viewer, tx.now, monday)

@@ -111,4 +111,38 @@ pub State is saved_state.Stored {
     kept_bookings = tx.keeps_rule("no pantry changes another's booking", only_own_bookings)
     proved require kept_bookings
   }
+
+  // Unlike the rules, these are also tested on all the rows when a new release starts.
+  fn invariants(before: State, after: State, edit checks: saved_state.Checks) {
+    State { weeks, turns, bookings, .. } = after
+
+    turns_published =
+      turns.all_changes(before.turns, ((_, monday), _, turn) => turn is none or weeks.has(monday))
+    checks.guard_rule("only a published week has turns", turns_published)
+
+    bookings_published = bookings.all_changes(
+      before.bookings,
+      ((monday, _), _, booking) => booking is none or weeks.has(monday),
+    )
+    checks.guard_rule("only a published week has bookings", bookings_published)
+
+    weeks_stay = weeks.all_changes(before.weeks, (_, _, week) => week is not none)
+    checks.guard_rule("a published week isn't removed", weeks_stay)
+
+    prove if checks.have_passed() {
+      every monday: Monday {
+        before.weeks.row(monday) is none or weeks.row(monday) is not none
+      }
+    }
+
+    proved require if before.is_valid() and checks.have_passed() { after.is_valid() }
+  }
 }
+
+// Nobody has a turn or a booking in a week that hasn't been published.
+pub spec fn State.is_valid(self) -> Bool {
+  (every key: (Monday, Text) { @bookings.row(key) is none or @weeks.row(key.0) is not none })
+    and every key: (Text, Monday) { @turns.row(key) is none or @weeks.row(key.1) is not none }
+}
+
+pub proof fn new_state_is_valid() { claim State {}.is_valid() }

@@ -150,6 +150,7 @@ pub fn State.book(edit self, monday: Monday, pantry_id: Str, slot: Slot) {
   // It's refused just when the time is full, and it doesn't add to any other time.
   claim fails == ((old self).holders(monday, slot) >= (old self).places(monday, slot))
   claim if succeeds { @holders(monday, slot) <= @places(monday, slot) }
+  claim if succeeds { @bookings.row((monday, pantry_id)) == slot }
   claim every other: (Monday, Slot) {
     other == (monday, slot) or @holders(other.0, other.1) <= (old self).holders(other.0, other.1)
   }
@@ -161,14 +162,50 @@ pub fn State.book(edit self, monday: Monday, pantry_id: Str, slot: Slot) {
   @bookings.put((monday, pantry_id), slot)
 }
 
+pub spec fn has_turn(turns: [Turn], pantry_id: Text) -> Bool {
+  any turn in turns { turn.entrant.pantry_id == pantry_id }
+}
+
+// The turn is on record, and its pantry is booked at its time. One that got none gains no booking.
+pub spec fn State.has_saved(self, was: State, monday: Monday, turn: Turn) -> Bool {
+  id = turn.entrant.pantry_id
+  identical(@turns.row((id, monday)), some(Private(id, turn)))
+    and @bookings.row((monday, id))
+      == if turn.slot is none { was.bookings.row((monday, id)) } else { turn.slot }
+}
+
 // Saves a week with its turns, and books each pantry at the time that its turn got.
 pub fn State.add_week(edit self, monday: Monday, week: Week, turns: [Turn]) {
+  proved require turns.all_distinct(turn => turn.entrant.pantry_id)
+
+  claim if succeeds { identical(@weeks.row(monday), some(week)) }
+  claim if succeeds {
+    every turn in turns { @has_saved(old self, monday, turn) }
+  }
+
+  claim every key: (Monday, Text) {
+    identical(@bookings.row(key), (old self).bookings.row(key))
+      or (key.0 == monday and has_turn(turns, key.1))
+  }
+
+  claim every key: (Text, Monday) {
+    identical(@turns.row(key), (old self).turns.row(key))
+      or (key.1 == monday and has_turn(turns, key.0))
+  }
+
   @weeks.insert(monday, week)
   spec start = self
-  for turn in turns {
+  for done, turn in turns {
+    invariant every i in 0..done { @has_saved(start, monday, turns[i]) }
+    invariant every key: (Monday, Text) {
+      identical(@bookings.row(key), start.bookings.row(key))
+        or (key.0 == monday and has_turn(turns[..done], key.1))
+    }
+
     invariant identical(self, State { ..start, turns: @turns, bookings: @bookings })
     invariant every key: (Text, Monday) {
-      key.1 == monday or identical(@turns.row(key), start.turns.row(key))
+      identical(@turns.row(key), start.turns.row(key))
+        or (key.1 == monday and has_turn(turns[..done], key.0))
     }
 
     invariant every key: (Monday, Text) {
