@@ -214,10 +214,13 @@ export mutation publish(user: User, edit db: State, edit tx: Tx, seen: Seen<Outl
   spec open = open_times(old db, old tx.now, asked)
   spec picked = picking.pick(history.entrants(old db, asked), open)
 
-  // What's published is the pick, it's what the coordinator saw, and its week is open for that.
-  claim if succeeds {
-    seen.value == Outline(asked, picked) and stage_of(old db, old tx.now, asked) is :ready
-  }
+  // It's accepted just when the week is ready, someone has a turn, and a coordinator saw the pick.
+  spec is_due = user.role >= Role.coordinator.rank()
+    and stage_of(old db, old tx.now, asked) is :ready
+    and not picked.is_empty()
+    and seen.value == Outline(asked, picked)
+  claim if succeeds { is_due }
+  claim if is_due and (old db).is_valid() { succeeds }
 
   claim if succeeds { db.weeks.row(asked)?.openings == open }
   claim if succeeds {

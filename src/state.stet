@@ -151,6 +151,7 @@ pub fn State.book(edit self, monday: Monday, pantry_id: Str, slot: Slot) {
   claim fails == ((old self).holders(monday, slot) >= (old self).places(monday, slot))
   claim if succeeds { @holders(monday, slot) <= @places(monday, slot) }
   claim if succeeds { @bookings.row((monday, pantry_id)) == slot }
+  claim @holders(monday, slot) <= (old self).holders(monday, slot) + 1
   claim every other: (Monday, Slot) {
     other == (monday, slot) or @holders(other.0, other.1) <= (old self).holders(other.0, other.1)
   }
@@ -178,6 +179,12 @@ pub spec fn State.has_saved(self, was: State, monday: Monday, turn: Turn) -> Boo
 pub fn State.add_week(edit self, monday: Monday, week: Week, turns: [Turn]) {
   proved require turns.all_distinct(turn => turn.entrant.pantry_id)
 
+  // If the turns keep within the week's places, none of them is refused.
+  spec do_fit = every slot: Slot {
+    turns.count(turn => turn.slot == slot) <= places_at(week.openings, slot)
+  }
+
+  claim if do_fit and (old self).is_valid() { succeeds }
   claim if succeeds { identical(@weeks.row(monday), some(week)) }
   claim if succeeds {
     every turn in turns { @has_saved(old self, monday, turn) }
@@ -195,7 +202,16 @@ pub fn State.add_week(edit self, monday: Monday, week: Week, turns: [Turn]) {
 
   @weeks.insert(monday, week)
   spec start = self
+  prove every slot: Slot {
+    if (old self).is_valid() { start.holders(monday, slot) == 0 }
+  } by { nobody_holds(start, monday, slot) }
+
   for done, turn in turns {
+    invariant every slot: Slot {
+      @holders(monday, slot)
+        <= start.holders(monday, slot) + turns[..done].count(it => it.slot == slot)
+    }
+
     invariant every i in 0..done { @has_saved(start, monday, turns[i]) }
     invariant every key: (Monday, Text) {
       identical(@bookings.row(key), start.bookings.row(key))
@@ -216,5 +232,17 @@ pub fn State.add_week(edit self, monday: Monday, week: Week, turns: [Turn]) {
     pantry_id = turn.entrant.pantry_id
     @turns.put((pantry_id, monday), Private(pantry_id, turn))
     if turn.slot is some(slot) { @book(monday, pantry_id, slot) }
+  }
+}
+
+proof fn nobody_holds(db: State, monday: Monday, slot: Slot) {
+  require every id: Text { db.bookings.row((monday, id)) is none }
+  claim db.holders(monday, slot) == 0
+
+  spec rows = db.bookings.rows_with(it => it.slot, (monday, slot))
+  if rows.keys().first() is some(key) {
+    prove rows.get(key) is not none
+    prove db.bookings.row(key) is not none
+    prove key.0 == monday
   }
 }
