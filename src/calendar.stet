@@ -83,6 +83,27 @@ fn is_settled(db: State, now: Moment, booking: Booking) -> Bool {
 // Takes a free place, in exchange for any that the pantry has. With no slot, it gives that up.
 // allow(mass-assignment): the caller chooses a whole slot, which has to be one of that week's.
 export mutation change(user: User, edit db: State, edit tx: Tx, seen: Seen<Booking>, slot: Slot?) {
+  // It changes just that booking, from what the caller saw to what they asked for.
+  spec asked = seen.value.monday
+  spec id = seen.value.pantry_id
+  claim if succeeds { (old db).bookings.row((asked, id)) == seen.value.slot }
+  claim if succeeds { db.bookings.row((asked, id)) == slot }
+  claim every key: (Monday, Text) {
+    key == (asked, id) or db.bookings.row(key) == (old db).bookings.row(key)
+  }
+
+  // Nothing else changes, so taking a place or giving one up can't affect anyone's priority.
+  claim identical(db, State { ..old db, bookings: db.bookings })
+
+  // A time that has come is neither given up nor taken, and nor is one on a closed day.
+  spec clock = (old db).local_time(old tx.now)
+  claim if succeeds and seen.value.slot is some(held) { not held.has_started(asked, clock) }
+  claim if succeeds and slot != seen.value.slot and slot is some(taken) {
+    not taken.has_started(asked, clock)
+      and db.closures.row(taken.day_in(asked)) is none
+      and db.pantries.row(id)?.is_paused == false
+  }
+
   Booking { monday, pantry_id, .. } = seen.value
   access.check_may_book(db, user, pantry_id)
   current = booking_of(db, monday, pantry_id)

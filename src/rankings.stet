@@ -71,6 +71,14 @@ export mutation save(
   monday: Monday,
   change: Edit<Wishes>,
 ) -> Wishes {
+  // What the pantry is told was saved is what counts in that week's pick.
+  claim if succeeds {
+    monday == (old db).week_to_rank(now)
+      and db.memberships.row(user.id) is some(id)
+      and history.choices(db, id, monday) == result.choices
+      and history.is_skipping(db, id, monday) == result.is_skipping
+  }
+
   viewer = access.viewer(db, user)
   pantry_id = viewer.own_pantry()
   if db.weeks.has(monday) {
@@ -88,5 +96,14 @@ export mutation save(
 
   ranking = Ranking { choices: wishes.choices, is_skipping: wishes.is_skipping }
   db.rankings.put((pantry_id, monday), Private(pantry_id, ranking))
+  spec last = db.rankings.entries().last_where(row => row.0.0 == pantry_id and row.0.1 <= monday)
+  prove last is not none
+  prove last?.0 == (pantry_id, monday)
+  prove identical(last?.1, db.rankings.row((pantry_id, monday)))
+  prove db.rankings.row((pantry_id, monday)) is some(stored) and history.inside(stored) is not none
+  prove db.rankings.row((pantry_id, monday)) is some(stored)
+    and history.inside(stored)?.is_skipping == wishes.is_skipping
+  prove last is some((_, stored)) and history.inside(stored)?.choices == wishes.choices
+  prove history.choices(db, pantry_id, monday) == wishes.choices
   wishes
 }

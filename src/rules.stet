@@ -110,6 +110,17 @@ pub State is saved_state.Stored {
 
     kept_bookings = tx.keeps_rule("no pantry changes another's booking", only_own_bookings)
     proved require kept_bookings
+
+    // Otherwise a miss could be left with no booking to be the miss of.
+    recorded_stay = bookings.all_changes(before.bookings, ((monday, pantry_id), old_booking, _) => {
+      slot = old_booking else return true
+      not before.visits.has((pantry_id, slot.day_in(monday)))
+    })
+
+    tx.guard_rule("a booking stays once its visit is recorded", recorded_stay)
+    if not tx.skips_proof {
+      proved require if before.is_valid() { recorded_stay }
+    }
   }
 
   // Unlike the rules, these are also tested on all the rows when a new release starts.

@@ -204,7 +204,9 @@ pub fn State.add_week(edit self, monday: Monday, week: Week, turns: [Turn]) {
   spec start = self
   prove every slot: Slot {
     if (old self).is_valid() { start.holders(monday, slot) == 0 }
-  } by { nobody_holds(start, monday, slot) }
+  } by {
+    nobody_holds(start, monday, slot)
+  }
 
   for done, turn in turns {
     invariant every slot: Slot {

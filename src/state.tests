@@ -27,7 +27,10 @@ fn named(name: PantryName) -> Pantry { Pantry { name, area: "", phone: "" } }
 
 // Returns whether the rules let someone make this edit to the sample on Wednesday, March 10.
 fn is_allowed(user_id: Str, role: Role, make_edit: fn(edit State)) -> Bool {
-  before = sample_state()
+  is_allowed_from(sample_state(), user_id, role, make_edit)
+}
+
+fn is_allowed_from(before: State, user_id: Str, role: Role, make_edit: fn(edit State)) -> Bool {
   var after = copy before, tx = saved_state.fake_tx(user_id, march(10).start_of_day(), role.rank())
   make_edit(edit after)
   saved_state.run_rules(before, after, edit tx)
@@ -132,6 +135,21 @@ test "no pantry changes another's booking" {
   expect is_allowed("ann", :member, db => db.bookings.remove((march(8), "east")))
   expect not is_allowed("bo", :worker, db => db.bookings.remove((march(8), "east")))
   expect not is_allowed("ann", :member, db => force_booking(edit db, march(8), "west", wednesday))
+}
+
+test "a booking stays once its visit is recorded" {
+  var before = sample_state()
+  force_booking(edit before, march(8), "east", wednesday)
+  rate(edit before, "east", march(each(9, 10)), "cy")
+  is_recorded = before.visits.has(("east", march(10)))
+  expect is_allowed_from(before, "bo", :coordinator, db => db.bookings.remove((march(8), "east")))
+    == not is_recorded
+  expect is_allowed_from(
+    before,
+    "bo",
+    :coordinator,
+    db => force_booking(edit db, march(8), "east", friday),
+  ) == not is_recorded
 }
 
 test "only a booked collection can be missed" {
