@@ -13,6 +13,13 @@ import ./state { Pantry, State, Visit }
 pub check Viewer { pub readonly role: Role, pub readonly pantry_id: Text? }
 
 pub fn viewer(db: State, user: User) -> Viewer {
+  claim fails == (user.role < Role.worker.rank() and db.memberships.row(user.id) is none)
+  claim if succeeds { result.pantry_id == db.memberships.row(user.id) }
+  claim if succeeds {
+    (result.role is :coordinator) == (user.role >= Role.coordinator.rank())
+      and (result.role is :member) == (user.role < Role.worker.rank())
+  }
+
   (role, pantry_id) = (roles.with_rank(user.role), db.memberships.get(user.id))
   if role is :member and pantry_id is none {
     fail calls.forbidden("Ask the coordinator to add you to your pantry first.")

@@ -13,8 +13,10 @@ import ./history
 import ./pantries { Details }
 import ./rankings
 import ./rankings { ListInForce }
-import ./state { State }
+import ./roles { Role }
+import ./state { Pantry, State }
 import ./turn_rows { TurnRow }
+import ./weekly_rows
 
 pub type Collection = not_published | not_booked | booked(slot: Slot, outcome: Outcome?)
 
@@ -43,12 +45,31 @@ pub data Profile {
 
 // With no id, this is the user's own pantry.
 export query get(user: User, db: State, now: Now, asked_id: Text?) -> Profile {
+  claim if succeeds {
+    user.role >= Role.coordinator.rank() or db.memberships.row(user.id) == result.id
+  }
+
+  claim if succeeds and asked_id is not none { asked_id == result.id }
   claim if succeeds { result.recent == history.last_rated(db, result.id) }
   claim if succeeds { history.is_average_of(result.average, result.recent) }
 
   viewer = access.viewer(db, user)
   id = asked_id else viewer.own_pantry()
   pantry = access.pantry(db, viewer, id)
+  list = rankings.list_in_force(db, viewer, id, db.week_to_rank(now))
+  describe(db, viewer, now, id, pantry, list, latest_turn(db, viewer, id))
+}
+
+// This reads no private rows itself, which keeps the proof in privacy.stet short.
+fn describe(
+  db: State,
+  viewer: Viewer,
+  now: Now,
+  id: Str,
+  pantry: Pantry,
+  list: ListInForce,
+  turn: PastTurn?,
+) -> Profile {
   (monday, week_to_rank) = (week_of(db.today(now)), db.week_to_rank(now))
   visits = access.visits_of(db, viewer, id)
   recent = shelves.recent(visits.map(((_, visit)) => visit.outcome))
@@ -60,8 +81,8 @@ export query get(user: User, db: State, now: Now, asked_id: Text?) -> Profile {
     this_week: collection_in(db, monday, id),
     next_week: collection_in(db, week_after(monday), id),
     week_to_rank,
-    list: rankings.list_in_force(db, viewer, id, week_to_rank),
-    latest_turn: latest_turn(db, viewer, id),
+    list,
+    latest_turn: turn,
     average: shelves.average(recent),
     recent,
     visits: visits.map(((day, visit)) => PastVisit {
@@ -80,7 +101,6 @@ fn collection_in(db: State, monday: Monday, pantry_id: Str) -> Collection {
 }
 
 fn latest_turn(db: State, viewer: Viewer, pantry_id: Str) -> PastTurn? {
-  [((_, monday), stored)] =
-    db.turns.all().under(pantry_id).reversed().limit(1).to_list() else return none
+  ((_, monday), stored) = try weekly_rows.latest(db.turns, pantry_id, _ => true)
   PastTurn { monday, row: TurnRow(db, access.open(viewer, stored)) }
 }
