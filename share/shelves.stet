@@ -35,11 +35,16 @@ pub fn recent(history: [Outcome]) -> Recent {
   found[max(0, found.size - visits_averaged)..]
 }
 
-pub fn average(found: Recent) -> Average {
-  spec total = 3 * found.count(it => it is :full)
+// For claims. With no visits, the average is that of fair shelves.
+pub spec fn is_average_of(average: Int, found: [Shelves]) -> Bool {
+  total = 3 * found.count(it => it is :full)
     + 2 * found.count(it => it is :fair)
     + found.count(it => it is :thin)
-  claim if found.is_empty() { result == 2 * 12 } else { result * found.size == total * 12 }
+  if found.is_empty() { average == 2 * 12 } else { average * found.size == total * 12 }
+}
+
+pub fn average(found: Recent) -> Average {
+  claim is_average_of(result, found)
 
   if found.is_empty() { return Shelves.fair.points * 12 }
   found.sum(shelves => shelves.points) * 12 / found.size

@@ -7,7 +7,11 @@ import ./slots { Slot }
 // in, counting from 1, and `choices` starts with its favorite.
 pub data Entrant { pantry_id: Text, recent: Recent, last_turn: Size?, choices: List<Slot> }
 
-pub fn Entrant.average(self) -> Average { shelves.average(@recent) }
+pub fn Entrant.average(self) -> Average {
+  claim shelves.is_average_of(result, @recent)
+
+  shelves.average(@recent)
+}
 
 // Why one pantry went before another that has the same average.
 pub type TieBreak = first_turn | later_last_time | added_earlier

@@ -26,14 +26,6 @@ pub spec fn last_rated(db: State, pantry_id: Str) -> [Shelves] {
   rated[rated.size - min(4, rated.size)..]
 }
 
-// An average is in twelfths of a point, and with no visits it's that of fair shelves.
-pub spec fn is_average_of(average: Int, found: [Shelves]) -> Bool {
-  total = 3 * found.count(it => it is :full)
-    + 2 * found.count(it => it is :fair)
-    + found.count(it => it is :thin)
-  if found.is_empty() { average == 2 * 12 } else { average * found.size == total * 12 }
-}
-
 // A claim may look inside any row, since it never runs.
 pub spec fn inside<T>(stored: Private<T>) -> T? { stored.read(private_rows.read_as(stored.owner)) }
 

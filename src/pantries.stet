@@ -9,6 +9,7 @@ import ../share/slots { days_after }
 import ./access
 import ./account
 import ./history
+import ./roles { Role }
 import ./state { Pantry, PantryName, ShortText, State }
 
 pub data Details { name: PantryName, area: ShortText, phone: ShortText, is_paused: Bool = false }
@@ -32,10 +33,15 @@ pub data PantryRow {
 pub PantryRow is fields.Fields
 
 export query list(user: User, db: State, now: Now) -> List<PantryRow> {
+  claim succeeds == (user.role >= Role.coordinator.rank())
+  claim if succeeds {
+    result.map(row => row.id) == db.pantries.entries().map(row => row.0)
+  }
+
   claim if succeeds {
     every row in result {
       row.recent == history.last_rated(db, row.id)
-        and history.is_average_of(row.average, row.recent)
+        and shelves.is_average_of(row.average, row.recent)
     }
   }
 

@@ -116,6 +116,7 @@ pub fn ranking_sheet_hides(edit db: State, user: User, now: Now, secret: Secret)
   is_hidden = hides(edit db, user, secret, it => rankings.sheet(user, it, now))
   proof if db.memberships.row(user.id) is some(own) { own_rows_stay(db, was, own) }
 
+  prove is_hidden by { cases secret }
   is_hidden
 }
 

@@ -51,7 +51,7 @@ export query get(user: User, db: State, now: Now, asked_id: Text?) -> Profile {
 
   claim if succeeds and asked_id is not none { asked_id == result.id }
   claim if succeeds { result.recent == history.last_rated(db, result.id) }
-  claim if succeeds { history.is_average_of(result.average, result.recent) }
+  claim if succeeds { shelves.is_average_of(result.average, result.recent) }
 
   viewer = access.viewer(db, user)
   id = asked_id else viewer.own_pantry()

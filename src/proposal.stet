@@ -35,7 +35,13 @@ fn propose(db: State, viewer: Viewer, now: Moment, monday: Monday) -> Proposal {
 
   (entrants, sitting_out) = gather(db, viewer, monday)
   openings = open_times(db, now, monday)
-  Proposal { turns: picking.pick(entrants, openings), sitting_out, openings }
+  turns = picking.pick(entrants, openings)
+  proof permutation_distinct(
+    turns.map(turn => turn.entrant),
+    entrants,
+    entrant => entrant.pantry_id,
+  )
+  Proposal { turns, sitting_out, openings }
 }
 
 fn gather(db: State, viewer: Viewer, monday: Monday) -> (List<Entrant>, List<SittingOut>) {
@@ -171,6 +177,7 @@ export query plan(user: User, db: State, now: Now, asked_week: Monday?) -> WeekP
     :over | :published(..) => as_published(db, viewer, monday)
   }
 
+  prove if stage is :too_early | :ready { history.entrants(db, monday).size == turns.size }
   rows = turns.map(turn => TurnRow(db, turn))
   unrecorded = visits.unrecorded(db, db.today(now)).size
   WeekPlan {
@@ -251,6 +258,16 @@ export mutation publish(user: User, edit db: State, edit tx: Tx, seen: Seen<Outl
 
   week = Week { openings, published_by: tx.user_id, published_on: db.today(tx.now) }
   db.add_week(monday, week, turns)
+  prove every i, shown in seen.value.picks {
+    shown.pantry_id == turns[i].entrant.pantry_id and shown.slot == turns[i].slot
+  }
+
+  prove if (old db).is_valid() {
+    every turn in turns {
+      db.bookings.row((monday, turn.entrant.pantry_id)) == turn.slot
+    }
+  }
+
   for turn in turns {
     notices.tell_pantry(db, edit tx, turn.entrant.pantry_id, monday)
   }

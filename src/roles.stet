@@ -10,6 +10,9 @@ pub table Role.rank(self) -> Int {
   :coordinator => 5
 }
 
+// The rules and their proofs go by these ranks, so they mean nothing unless this holds.
+claim Role.member.rank() < Role.worker.rank() < Role.coordinator.rank()
+
 pub fn with_rank(rank: Int) -> Role {
   Role.all.filter(role => role.rank() <= rank).max_by(role => role.rank()) else :member
 }
