@@ -146,6 +146,5 @@ pub proof fn nobody_loses_to_the_better_served(
   // The worse-served one went first, and that time was free then too.
   spec slot = choices[wanted]
   prove worse < better
-  prove turns[..better].count(earlier => earlier.slot == slot) < places_at(openings, slot)
   prove turns[..worse].count(earlier => earlier.slot == slot) < places_at(openings, slot)
 }

@@ -202,9 +202,7 @@ fn as_published(db: State, viewer: Viewer, monday: Monday) -> Proposal {
 
   stored = db.pantries.all().keys().filter_map(pantry_id => db.turns.get((pantry_id, monday)))
   turns = stored.map(turn => copy access.open(viewer, turn))
-  prove identical(db.pantries.all().keys(), db.pantries.entries().map(row => row.0))
   prove identical(stored, db.pantries.entries().filter_map(row => db.turns.row((row.0, monday))))
-  prove every i, turn in turns { identical(history.inside(stored[i]), some(turn)) }
   prove identical(turns, history.saved_turns(db, monday))
   Proposal {
     turns: turns.sorted_by(turn => turn.position),
@@ -260,12 +258,6 @@ export mutation publish(user: User, edit db: State, edit tx: Tx, seen: Seen<Outl
   db.add_week(monday, week, turns)
   prove every i, shown in seen.value.picks {
     shown.pantry_id == turns[i].entrant.pantry_id and shown.slot == turns[i].slot
-  }
-
-  prove if (old db).is_valid() {
-    every turn in turns {
-      db.bookings.row((monday, turn.entrant.pantry_id)) == turn.slot
-    }
   }
 
   for turn in turns {

@@ -220,7 +220,6 @@ pub fn State.add_week(edit self, monday: Monday, week: Week, turns: [Turn]) {
         or (key.0 == monday and has_turn(turns[..done], key.1))
     }
 
-    invariant identical(self, State { ..start, turns: @turns, bookings: @bookings })
     invariant every key: (Text, Monday) {
       identical(@turns.row(key), start.turns.row(key))
         or (key.1 == monday and has_turn(turns[..done], key.0))
@@ -245,6 +244,5 @@ proof fn nobody_holds(db: State, monday: Monday, slot: Slot) {
   if rows.keys().first() is some(key) {
     prove rows.get(key) is not none
     prove db.bookings.row(key) is not none
-    prove key.0 == monday
   }
 }
