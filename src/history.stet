@@ -1,5 +1,5 @@
 // What the saved rows say about a pantry, in the words of NOTES.md. Only claims use this. It's slow
-// and plain on purpose, and shares nothing with the code that it checks.
+// and plain on purpose, so don't merge it with the code that it checks.
 import time
 import server/private_rows
 import server/private_rows { Private }

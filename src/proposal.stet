@@ -105,6 +105,11 @@ table absence(is_paused: Bool, is_skipping: Bool, has_no_list: Bool) -> Absence?
 pub type Stage = too_early | ready | over | published(by: Text, on: time.Date)
 
 fn stage_of(db: State, now: Moment, monday: Monday) -> Stage {
+  claim (result is :published(..)) == (db.weeks.row(monday) is not none)
+  claim if result is not :published(..) {
+    (result is :ready) == (week_of(db.today(now)) <= monday <= db.next_week(now))
+  }
+
   if db.weeks.get(monday) is some(week) {
     return :published(by: account.name_of(db, week.published_by), on: week.published_on)
   }

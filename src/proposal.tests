@@ -147,6 +147,30 @@ test "of two coordinators who publish at once, one is told that it's done" {
   })
 }
 
+test "a list that races with publishing is either refused or stops it" {
+  play(() => {
+    bank = ranked_food_bank()
+    new_wishes = Wishes { choices: [at_nine(monday)], is_skipping: false }
+    saving = Server.rankings.save(march(8), calls.Edit.of(bank.west.wishes(), new_wishes))
+    publishing = bank.publishing()
+    simulate(only: [], () => {
+      replies = tasks.map_index(2, i => {
+        if i == 0 {
+          bank.coordinator.post_call(publishing)
+        } else {
+          bank.west.member.post_call(saving)
+        }
+      })
+
+      expect replies.count(reply => reply.status() == 200) == 1
+      is_published = replies[0].status() == 200
+      plan = bank.coordinator.send(Server.proposal.plan(march(8)))
+      expect (plan.stage is :published(..)) == is_published
+      expect plan.rows[0].slot == at_nine(if is_published { friday } else { monday })
+    })
+  })
+}
+
 test "a list that arrives after publishing is refused, and the week after opens" {
   play(() => {
     bank = published_food_bank()

@@ -1,3 +1,4 @@
+import tasks
 import test_tabs { css, role }
 import server/scenarios { TestClient, day, hour, wait }
 import ../share/slots { days_after }
@@ -122,6 +123,29 @@ test "adding a visit doesn't replace a miss" {
     expect bank.worker.send(Server.visits.add(march(10), bank.north.id, :thin)) fails e
       and e.message == "That pantry already has a visit on record for that day."
     expect outcomes_on(bank.worker, march(10)) == [some(:missed)]
+  })
+}
+
+test "of a miss and two ratings that are sent at once, just one is recorded" {
+  play(() => {
+    bank = published_food_bank()
+    wait(9 * day)
+    outcomes: List<Outcome> = [:missed, :found(:full), :found(:thin)]
+    attempts = [
+      recording(bank.north.id, march(10), outcomes[0]),
+      recording(bank.north.id, march(10), outcomes[1]),
+      Server.visits.add(march(10), bank.north.id, :thin),
+    ]
+
+    simulate(only: [], () => {
+      replies = tasks.map_index(3, i => bank.worker.post_call(attempts[i]))
+      expect replies.count(reply => reply.status() == 200) == 1
+      expect replies.count(
+        reply => reply.contains("just recorded") or reply.contains("already has a visit")
+      ) == 2
+      winner = replies.find_where(reply => reply.status() == 200) else panic("one worked")
+      expect outcomes_on(bank.worker, march(10)) == [some(outcomes[winner])]
+    })
   })
 }
 
