@@ -2,8 +2,9 @@
 
 ## Open questions
 - **Should a missed collection cost a pantry anything?** The spec only says that it never helps. Here it's left out of the average, so it neither helps nor hurts, and the coordinator sees each pantry's misses and can pause it. Counting a miss as full shelves would meet the spec too, but would punish a pantry whose van broke down.
+- **May a rating be corrected to "missed"?** Here it may, since a worker can tap the wrong button, and the average is then as if that rating had never been made. If the rating was "full", the pantry moves up, which is the one way that entering a miss can help it.
 - **How recent is "recent"?** Here it's a pantry's last four rated visits, however old. If it were the last four weeks, a pantry could stay away until its full shelves had aged out, and missing would improve its priority.
-- **Who goes first when averages are equal?** The spec doesn't say. Here it's a pantry that has never had a turn, then the one whose last turn came later in its week, then the one that was added first.
+- **Who goes first when averages are equal?** The spec doesn't say. Here it's a pantry that has never had a turn, then the one whose last turn, however long ago, came later in its week, then the one that was added first.
 - **What does a pantry get if all of its choices are gone?** Here it gets no time, since it may be unable to come at one that it didn't rank. The coordinator sees that before publishing, and afterward the pantry can take any place that's free.
 
 ## Rules that must always hold
@@ -37,7 +38,7 @@
 - A week runs from Monday to Sunday, and every day and time is on the warehouse's clock, whose zone the coordinator sets.
 - A time has 1 to 20 places. Changing the usual week doesn't change one that's published.
 - Pantries rank next week until it's published, and then the week after.
-- A list carries over until it's changed, less any time that has been removed. Skipping lasts for one week.
+- A list carries over until it's changed, less any time that has been removed. If that time is offered again before the list is next saved, it counts again. Skipping lasts for one week.
 - A pantry takes no turn if it's paused, is skipping the week, or has an empty list. A paused one can't take a free place, but keeps its history and its bookings. No pantry is ever deleted.
 - A week can be published from the Monday before it until it's over, if some pantry has a turn. Closed days, and times that have passed, are left out of it for good.
 - After publishing, a free place goes to whoever takes it first. Taking one or giving one up doesn't change anyone's priority.
@@ -45,7 +46,7 @@
 - A day can't be closed while a collection is still to come on it.
 - A pantry has at most one visit a day. One that wasn't booked counts like any other, and may be entered for any past day.
 - A collection can be marked as missed once its time has come. One that nobody records counts for nothing, and workers are reminded of it for four weeks.
-- A correction replaces the record, so changing a rating to "missed" leaves the average as if that rating had never been made.
+- A correction replaces the record. Adding an unbooked visit never does, even if the record is a miss.
 - A pantry's people are emailed its time when a week in which it had a turn is published, and when a coordinator from outside it changes its booking.
 - The figures for each weekday cover eight weeks and name no pantry. If only one pantry comes on that day, others can tell from the calendar whose they are.
 - Someone belongs to at most one pantry, and no two pantries have the same name.

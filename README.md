@@ -13,30 +13,52 @@ Open http://127.0.0.1:8081 and sign in with those, which makes you the coordinat
     stet accept                                                # after a saved type changes
 
 ## What's proved
-About the pick, for any pantries, lists and times:
-- A pantry's average is that of its last four rated visits, and with none it counts as fair. A missed collection, wherever it falls in that history, changes nothing.
-- Each pantry that's entered gets one turn, and a lower average always goes before a higher one.
-- Each gets its highest choice that's still free at its turn. So a pantry that has found more never gets a time that a worse-served one would rather have had.
+About the week that the coordinator is proposed, whatever has been saved:
+- Each pantry that has a list, and isn't paused or skipping, gets one turn. The times on offer are the usual ones, less closed days and those that have passed.
+- A pantry's average is that of its last four rated visits, and with none it counts as fair. The same goes for the average on its own page and in the list of pantries.
+- A lower average always goes first. A tie goes to a first turn, then to the later last turn, however long ago that was, and then to the lower id. The reason that's given for a tie is the true one, and positions count 1, 2, 3 and so on.
+- Each gets its highest choice that's still free at its turn, from the last list that it saved for that week or an earlier one. So a pantry that has found more never gets a time that a worse-served one would rather have had.
+- Marking a collection as missed changes no proposed order, average or time. This leaves out correcting a rating to "missed", which takes that rating away.
 
-About saved data, for every change that the server can make:
+About what people do:
+- Publishing is accepted just when a coordinator sends the order, averages and times of the current pick, someone has a turn, and it's this week or next and isn't yet published. It saves every turn, books each pantry at just the time that was shown, and changes no other booking. The coordinator is then shown the saved turns, by position.
+- Adding a visit never replaces a record, not even a miss. A worker's entry is accepted for any other pantry that has none that day, up to today.
+- Correcting or clearing a visit changes just that record, and only if it's still what the worker saw. A collection is only marked as missed once its time has come.
+- Changing a booking changes nothing else. A time that has come is neither given up nor taken, nobody takes one on a closed day, and a paused pantry takes none.
+- The list that a pantry is told was saved is the one that then counts for that week.
+
+About saved data, for every change that the server can make. These are also checked at each change:
 - Nobody records, corrects or clears a visit of the pantry that they belong to, and nobody changes which pantry that is for themselves.
-- Only a worker or a coordinator records a visit, and in their own name.
+- Only a worker or a coordinator records a visit, in their own name and not before its day. Only a booked collection is missed, and a booking stays once its visit is recorded.
 - Only a pantry's own people change its list. Only they or a coordinator change its booking.
 - Only a coordinator changes the pantries, the times or who belongs where, or publishes a week.
 - A published week's places, turns and lists never change, and no booking takes a time over its places.
+- Only a published week has turns or bookings. A new release checks this one on all the rows before it starts.
 
-It's also proved that a pantry's saved lists and turns can only be opened for its own people or a coordinator, given who the caller is. Working that out from their account is only tested.
+About privacy:
+- Only a pantry's own people and the coordinators can open its page.
+- For anyone else, no reply or refusal from the eight queries in src/privacy.stet depends on that pantry's saved lists or turns. The other queries are only for coordinators. The published calendar does show the time that each pantry got.
+
+### Where the proofs stop
+- They end at the server's replies, and say nothing of the page, the emails, timing or a call that panics.
+- They trust Stet's store, and that sign-in finds the right account and role.
+- The claims and the code share the sums on dates: which day it is at the warehouse, which week a day is in, and whether a time has come. Those are only tested, and so is the fact that a pantry that's added later gets a higher id.
+- A correction, a change of booking and a saved list are proved right when they're accepted. That a fair one is accepted is only tested.
+- The rules about saved data cover this release's changes, and not rows that another release saved.
 
 ## What's only tested
-- Gathering each pantry's visits and list for the pick, and that what's published is what the coordinator saw. Tests compare the published calendar with a plain model, and publish through crashes and disk faults.
-- How ties are broken, the reasons, the emails, and everything on the page.
-- Who can see visits, phone numbers and email addresses, and the deadlines for ranking, publishing and changing a booking.
-- That a visit isn't recorded before its day, and that only a booked collection is missed. These two are also checked on every change.
+- How it all fits together over time. src/season.tests plays ten weeks of seven pantries against a plain model, with misses, corrections, skips, pauses, closed days, rebookings and restarts.
+- That a week is published whole through crashes and disk faults, and what happens when calls race. Each race is tried in only a few orders.
+- What the calendar and the workers' sheet list, the choices that a turn is said to have passed over, the wording of the reasons, the emails, and everything on the page.
+- That only a coordinator gives roles, or uses the coordinators' other calls. The access test tries every call as each kind of user.
+- That outsiders can't learn a pantry's visits or phone number, or anyone's email address, and that no call that saves something gives away a list. The figures for each weekday do count every pantry's recent visits.
+- That only a coordinator changes someone else's name. This is also checked at each change.
 
 The app knows accounts and not people. It can't tell that a worker helps at a pantry unless the coordinator says so, or that two accounts are one person's.
 
 ## Finding your way around
 - share/shelves.stet has the average, and src/picking.stet has the pick. Start there.
+- src/history.stet says plainly what the saved rows mean, for the claims to use. src/fairness.stet and src/privacy.stet hold proofs and nothing else, and proofs/ has those that took a long search.
 - src/state.stet has the saved data, src/rules.stet the rules for changing it, and src/access.stet who may see and do what. Most other files in src/ serve one screen.
 - site/src/ is the page, with a `_screen` file for each address. The tests are beside the code, and src/food_bank.tests has the food bank that most of them start from.
 
