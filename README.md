@@ -43,7 +43,7 @@ About privacy:
 - They end at the server's replies, and say nothing of the page, the emails, timing or a call that panics.
 - They trust Stet's store, and that sign-in finds the right account and role.
 - The claims and the code share the sums on dates: which day it is at the warehouse, which week a day is in, and whether a time has come. Those are only tested, and so is the fact that a pantry that's added later gets a higher id.
-- A correction, a change of booking and a saved list are proved right when they're accepted. That a fair one is accepted is only tested.
+- For a correction, a change of booking or a list, they only say what happens if it's accepted. That a fair one is accepted is only tested, and so is that the list which is saved is the one that was sent.
 - The rules about saved data cover this release's changes, and not rows that another release saved.
 
 ## What's only tested
