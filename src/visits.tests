@@ -9,7 +9,7 @@ import ./pantries
 import ./people { invited }
 import ./profile
 import ./roles { Role }
-import ./timetable { at_nine, friday, march, monday }
+import ./timetable { at_nine, friday, march, monday, wednesday }
 import ./proposal
 
 with scenarios
@@ -123,6 +123,25 @@ test "adding a visit doesn't replace a miss" {
     expect bank.worker.send(Server.visits.add(march(10), bank.north.id, :thin)) fails e
       and e.message == "That pantry already has a visit on record for that day."
     expect outcomes_on(bank.worker, march(10)) == [some(:missed)]
+  })
+}
+
+test "missing a collection doesn't wipe out the full shelves that were found earlier that day" {
+  play(() => {
+    bank = food_bank()
+    bank.record_history(bank.east, [:fair, :full])
+    bank.east.rank([at_nine(friday)])
+    bank.north.rank([at_nine(wednesday)])
+
+    // Northgate drops in at 8:00 on Wednesday. The week is then published late, and gives it 9:00.
+    wait(9 * day - hour)
+    bank.worker.send(Server.visits.add(march(10), bank.north.id, :full))
+    bank.coordinator.send(bank.publishing(march(8)))
+    wait(2 * hour)
+    reply = bank.worker.post_call(recording(bank.north.id, march(10), :missed, over: :found(:full)))
+    rows = bank.coordinator.send(Server.proposal.plan(none)).rows
+    expect rows.map(row => "{row.pantry} {row.average}") == ["Eastside 30", "Northgate 36"]
+    expect reply.status() == 400 and reply.contains("clear it first")
   })
 }
 
