@@ -23,8 +23,6 @@ pub fn a_miss_changes_no_proposal(
 ) -> ProofOnly<Bool> fails nothing {
   claim result
 
-  // Correcting a rating to a miss takes that rating away, which does change the average.
-  if entry.value.outcome is some(:found(_)) { return proof_only(true) }
   before = proposal.plan(coordinator, db, now, week) catch _ { return proof_only(true) }
   if before.stage is :over | :published(..) { return proof_only(true) }
 

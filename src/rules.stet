@@ -84,6 +84,14 @@ pub State is saved_state.Stored {
     kept_misses = tx.keeps_rule("only a booked collection can be missed", missed_was_booked)
     proved require kept_misses
 
+    // Otherwise a pantry could be rid of its full shelves by missing a collection.
+    ratings_stay = visits.all_changes(before.visits, (_, old_visit, visit) => {
+      visit?.outcome != :missed or old_visit?.outcome is not some(:found(_))
+    })
+
+    kept_ratings = tx.keeps_rule("a miss never replaces a rating", ratings_stay)
+    proved require kept_ratings
+
     weeks_fixed =
       weeks.all_changes(before.weeks, (_, old_week, _) => is_coordinator and old_week is none)
     kept_weeks = tx.keeps_rule("a coordinator publishes each week, once", weeks_fixed)

@@ -160,3 +160,12 @@ test "only a booked collection can be missed" {
     db.visits.put(("east", march(10)), missed)
   })
 }
+
+test "a miss never replaces a rating" {
+  var before = sample_state()
+  force_booking(edit before, march(8), "east", wednesday)
+  rate(edit before, "east", march(each(9, 10)), "cy")
+  missed = Visit { outcome: :missed, recorded_by: "bo" }
+  expect is_allowed_from(before, "bo", :worker, db => db.visits.put(("east", march(10)), missed))
+    == not before.visits.has(("east", march(10)))
+}
