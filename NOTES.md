@@ -2,7 +2,7 @@
 
 ## Open questions
 - **Should a missed collection cost a pantry anything?** The spec only says that it never helps. Here it's left out of the average, so it neither helps nor hurts, and the coordinator sees each pantry's misses and can pause it. Counting a miss as full shelves would meet the spec too, but would punish a pantry whose van broke down.
-- **May a rating be corrected to "missed"?** Here it may, since a worker can tap the wrong button, and the average is then as if that rating had never been made. If the rating was "full", the pantry moves up, which is the one way that entering a miss can help it.
+- **May a wrong rating be turned straight into "missed"?** Here it may not, since a miss would then move a pantry up, which the spec rules out. The worker clears the rating first, and the average is then as if it had never been made. Allowing it would save that one tap.
 - **How recent is "recent"?** Here it's a pantry's last four rated visits, however old. If it were the last four weeks, a pantry could stay away until its full shelves had aged out, and missing would improve its priority.
 - **Who goes first when averages are equal?** The spec doesn't say. Here it's a pantry that has never had a turn, then the one whose last turn, however long ago, came later in its week, then the one that was added first.
 - **What does a pantry get if all of its choices are gone?** Here it gets no time, since it may be unable to come at one that it didn't rank. The coordinator sees that before publishing, and afterward the pantry can take any place that's free.
@@ -20,7 +20,7 @@
 ### Recording visits
 8. Only warehouse workers and coordinators record visits, and each record names who made it.
 9. Nobody records, corrects or clears a visit of their own pantry, whatever their role.
-10. A visit isn't recorded before its day, and only a booked collection can be missed.
+10. A visit isn't recorded before its day. Only a booked collection can be missed, and a miss never replaces a rating.
 
 ### Who may see and do what
 | Who | Sees | Does |
@@ -46,7 +46,7 @@
 - A day can't be closed while a collection is still to come on it.
 - A pantry has at most one visit a day. One that wasn't booked counts like any other, and may be entered for any past day.
 - A collection can be marked as missed once its time has come. One that nobody records counts for nothing, and workers are reminded of it for four weeks.
-- A correction replaces the record. Adding an unbooked visit never does, even if the record is a miss.
+- A correction replaces the record, so a miss can be corrected to a rating. Adding an unbooked visit never does, even if the record is a miss.
 - A pantry's people are emailed its time when a week in which it had a turn is published, and when a coordinator from outside it changes its booking.
 - The figures for each weekday cover eight weeks and name no pantry. If only one pantry comes on that day, others can tell from the calendar whose they are.
 - Someone belongs to at most one pantry, and no two pantries have the same name.

@@ -18,7 +18,7 @@ About the week that the coordinator is proposed, whatever has been saved:
 - A pantry's average is that of its last four rated visits, and with none it counts as fair. The same goes for the average on its own page and in the list of pantries.
 - A lower average always goes first. A tie goes to a first turn, then to the later last turn, however long ago that was, and then to the lower id. The reason that's given for a tie is the true one, and positions count 1, 2, 3 and so on.
 - Each gets its highest choice that's still free at its turn, from the last list that it saved for that week or an earlier one. So a pantry that has found more never gets a time that a worse-served one would rather have had.
-- Marking a collection as missed changes no proposed order, average or time. This leaves out correcting a rating to "missed", which takes that rating away.
+- Marking a collection as missed changes no proposed order, average or time.
 
 About what people do:
 - Publishing is accepted just when a coordinator sends the order, averages and times of the current pick, someone has a turn, and it's this week or next and isn't yet published. It saves every turn, books each pantry at just the time that was shown, and changes no other booking. The coordinator is then shown the saved turns, by position.
@@ -29,7 +29,7 @@ About what people do:
 
 About saved data, for every change that the server can make. These are also checked at each change:
 - Nobody records, corrects or clears a visit of the pantry that they belong to, and nobody changes which pantry that is for themselves.
-- Only a worker or a coordinator records a visit, in their own name and not before its day. Only a booked collection is missed, and a booking stays once its visit is recorded.
+- Only a worker or a coordinator records a visit, in their own name and not before its day. Only a booked collection is missed, a miss never replaces a rating, and a booking stays once its visit is recorded.
 - Only a pantry's own people change its list. Only they or a coordinator change its booking.
 - Only a coordinator changes the pantries, the times or who belongs where, or publishes a week.
 - A published week's places, turns and lists never change, and no booking takes a time over its places.

@@ -102,9 +102,10 @@ export mutation record(
     db.visits.row(key)?.outcome == outcome and changes_only(db, old db, key)
   }
 
-  // A pantry that may yet come isn't marked as missing.
+  // A pantry that has come, or may yet come, isn't marked as missing.
   claim if succeeds and outcome == :missed {
-    db.booking_on(key.1, key.0) is some(slot)
+    seen.value.outcome is not some(:found(_))
+      and db.booking_on(key.1, key.0) is some(slot)
       and slot.has_started(week_of(key.1), db.local_time(tx.now))
   }
 
@@ -162,5 +163,11 @@ fn check_could_be_missed(db: State, now: Moment, pantry_id: Str, day: time.Date)
     db.booking_on(day, pantry_id) else fail calls.invalid("Only a booked collection can be missed.")
   if not slot.has_started(week_of(day), db.local_time(now)) {
     fail calls.invalid("That collection's time hasn't come yet, so it can't have been missed.")
+  }
+
+  if db.visits.get((pantry_id, day))?.outcome is some(:found(_)) {
+    fail calls.invalid(
+      "That pantry has a rating for that day, so it did come. If that's a mistake, clear it first."
+    )
   }
 }

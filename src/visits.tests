@@ -145,6 +145,26 @@ test "missing a collection doesn't wipe out the full shelves that were found ear
   })
 }
 
+test "a rating that was a mistake is cleared, and the miss is then recorded" with test_tabs {
+  play(() => {
+    bank = published_food_bank()
+    wait(9 * day)
+    tab = bank.worker.open_tab("/visits")
+    tab.click("Full for Northgate")
+    tab.click("Missed by Northgate")
+    expect tab.has_text(css("body"), "If that's a mistake, clear it first.")
+    expect outcomes_on(bank.worker, march(10)) == [some(:found(:full))]
+
+    tab.click("Clear the record for Northgate")
+    tab.click("Missed by Northgate")
+    expect outcomes_on(bank.worker, march(10)) == [some(:missed)]
+
+    // A pantry that turns up late after all can still be rated.
+    tab.click("Thin for Northgate")
+    expect outcomes_on(bank.worker, march(10)) == [some(:found(:thin))]
+  })
+}
+
 test "of a miss and two ratings that are sent at once, just one is recorded" {
   play(() => {
     bank = published_food_bank()
