@@ -2,11 +2,12 @@
 import calls { ExportCall }
 import tasks
 import test_tabs { css }
-import server/scenarios { day, wait }
+import server/scenarios { day, hour, wait }
 import ./account { joined }
 import ./food_bank { FoodBank, published_food_bank, ranked_food_bank }
 import ./main { play }
 import ./timetable { at_nine, friday, march, monday, tuesday, wednesday }
+import ./visits
 
 with scenarios
 
@@ -107,6 +108,18 @@ test "a time that has come can't be taken or given up" {
     expect bank.north.member.send(rebooking(bank.north.id, at_nine(wednesday), none)) fails e
       and e.message.contains("time has come")
     bank.west.member.send(rebooking(bank.west.id, at_nine(friday), none))
+  })
+}
+
+test "a pantry that has already come on a day can't take a place later that day" {
+  play(() => {
+    bank = published_food_bank()
+    wait(7 * day - hour)
+    bank.worker.send(Server.visits.add(march(8), bank.west.id, :full))
+    expect bank.west.member.send(rebooking(bank.west.id, at_nine(friday), at_nine(monday))) fails e
+      and e.message == "That pantry already has a visit on record for that day."
+    bank.east.member.send(rebooking(bank.east.id, none, at_nine(monday)))
+    expect booked_days(bank) == ["Eastside 1", "Northgate 3", "Westfield 5"]
   })
 }
 
