@@ -104,6 +104,11 @@ export mutation change(user: User, edit db: State, edit tx: Tx, seen: Seen<Booki
       and db.pantries.row(id)?.is_paused == false
   }
 
+  // Nobody is stuck with a place from the moment that they take it.
+  claim if succeeds and slot != seen.value.slot {
+    not is_settled(db, tx.now, Booking { monday: asked, pantry_id: id, slot })
+  }
+
   Booking { monday, pantry_id, .. } = seen.value
   access.check_may_book(db, user, pantry_id)
   current = booking_of(db, monday, pantry_id)
