@@ -142,4 +142,7 @@ fn check_can_take(db: State, now: Moment, monday: Monday, pantry_id: Str, slot: 
   }
 
   if slot.has_started(monday, db.local_time(now)) { fail calls.invalid("That time has passed.") }
+  if db.visits.has((pantry_id, slot.day_in(monday))) {
+    fail calls.invalid("That pantry already has a visit on record for that day.")
+  }
 }
