@@ -7,7 +7,7 @@ import ./account { joined }
 import ./food_bank { FoodBank, published_food_bank, ranked_food_bank }
 import ./main { play }
 import ./timetable { at_nine, friday, march, monday, tuesday, wednesday }
-import ./visits
+import ./visits { recording }
 
 with scenarios
 
@@ -128,6 +128,19 @@ test "the rest of a day can be closed once its booked collections have begun" {
     bank = published_food_bank()
     wait(9 * day)
     bank.coordinator.send(Server.timetable.close_day(march(10), "Snow"))
+    times = bank.worker.send(Server.calendar.week(none)).times
+    expect times.map(it => it.is_closed) == [false, true, false]
+  })
+}
+
+test "a day can be closed once its booked pantries have come, even if they came early" {
+  play(() => {
+    bank = published_food_bank()
+    wait(9 * day - hour)
+    closing = Server.timetable.close_day(march(10), "Snow")
+    expect bank.coordinator.send(closing) fails e and e.message.contains("Pantries are booked")
+    bank.worker.send(recording(bank.north.id, march(10), :found(:fair)))
+    bank.coordinator.send(closing)
     times = bank.worker.send(Server.calendar.week(none)).times
     expect times.map(it => it.is_closed) == [false, true, false]
   })
