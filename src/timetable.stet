@@ -39,6 +39,17 @@ export mutation set_times(
 export mutation remove_time(_: Staff, edit db: State, slot: Slot) { db.timetable.remove(slot) }
 
 export mutation close_day(_: Staff, edit db: State, now: Now, day: time.Date, reason: ShortText) {
+  // Nobody is left to arrive at a closed door, and no other booking stands in the way.
+  spec clock = (old db).local_time(now)
+  spec is_anyone_expected = any row in (old db).pantries.entries() {
+    (old db).booking_on(day, row.0) is some(slot)
+      and not slot.has_started(week_of(day), clock)
+      and (old db).visits.row((row.0, day)) is none
+  }
+
+  claim succeeds == (day >= clock.date and not is_anyone_expected)
+  claim if succeeds { db.closures.row(day) == reason }
+
   if day < db.today(now) {
     fail calls.invalid("That day has already passed.", field: "day")
   }
