@@ -43,7 +43,7 @@
 - A week can be published from the Monday before it until it's over, if some pantry has a turn. Closed days, and times that have passed, are left out of it for good.
 - After publishing, a free place goes to whoever takes it first. Taking one or giving one up doesn't change anyone's priority.
 - A booking can't be changed once its time has come or its visit has been recorded.
-- A day can't be closed while a collection is still to come on it.
+- A day can't be closed while a collection is still to come on it. One that was recorded early doesn't count.
 - A pantry has at most one visit a day, so it can't take a place on a day when it has already come. One that wasn't booked counts like any other, and may be entered for any past day.
 - A collection can be marked as missed once its time has come. One that nobody records counts for nothing, and workers are reminded of it for four weeks.
 - A correction replaces the record, so a miss can be corrected to a rating. Adding an unbooked visit never does, even if the record is a miss.

@@ -57,6 +57,7 @@ export mutation close_day(_: Staff, edit db: State, now: Now, day: time.Date, re
   still_to_come = db.pantries.all().keys().any(pantry_id => {
     db.booking_on(day, pantry_id) is some(slot)
       and not slot.has_started(week_of(day), db.local_time(now))
+      and not db.visits.has((pantry_id, day))
   })
 
   if still_to_come {
