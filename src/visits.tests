@@ -115,6 +115,15 @@ test "the day's bookings are listed, and one that nobody recorded is chased" wit
   })
 }
 
+test "the coordinator is warned that this morning's collection has no record" with test_tabs {
+  play(() => {
+    bank = published_food_bank()
+    wait(9 * day + 7 * hour)
+    office = bank.coordinator.open_tab("/pick")
+    expect office.has_text(css("main"), "1 past collection has no record yet")
+  })
+}
+
 test "adding a visit doesn't replace a miss" {
   play(() => {
     bank = published_food_bank()
