@@ -1,3 +1,4 @@
+import random
 import tasks
 import test_tabs { css, role }
 import server/scenarios { TestClient, day, hour, wait }
@@ -9,7 +10,7 @@ import ./pantries
 import ./people { invited }
 import ./profile
 import ./roles { Role }
-import ./timetable { at_nine, friday, march, monday, wednesday }
+import ./timetable { at_hour, at_nine, friday, march, monday, wednesday }
 import ./proposal
 
 with scenarios
@@ -121,6 +122,42 @@ test "the coordinator is warned that this morning's collection has no record" wi
     wait(9 * day + 7 * hour)
     office = bank.coordinator.open_tab("/pick")
     expect office.has_text(css("main"), "1 past collection has no record yet")
+  })
+}
+
+// The times here are in hours since the scene's first Monday began.
+test "a collection is chased from its time until it's recorded, or for four weeks" (seed: u32) {
+  set_time_limit(2m)
+  play(() => {
+    var bank = food_bank(), rng = random.new(seed), waiting = List<(Text, Int)>()
+    for pantry in [bank.east, bank.north, bank.west] {
+      (weekday, starts) = (1 + rng.below(7), rng.below(24))
+      slot = at_hour(weekday, starts)
+      bank.coordinator.send(Server.timetable.set_times([weekday], slot.starts, 3))
+      pantry.rank([slot])
+      waiting.push((pantry.id, 24 * (6 + weekday) + starts))
+    }
+
+    bank.coordinator.send(bank.publishing())
+    var hours = 9
+    while hours < 24 * 7 * 7 {
+      step = 1 + rng.below(48)
+      if hours / (24 * 21) < (hours + step) / (24 * 21) { bank.wait_and_sign_in(0s) }
+      wait(step * hour)
+      hours += step
+
+      due = waiting.filter(((_, at)) => at <= hours and hours / 24 - at / 24 <= 28)
+      expect bank.coordinator.send(Server.proposal.plan(none)).unrecorded == due.size
+      overdue = bank.worker.send(Server.visits.sheet(march(1))).overdue
+      expect overdue.map(row => (row.entry.pantry_id, row.entry.day)).sorted()
+        == due.map(((id, at)) => (id, days_after(march(1), at / 24))).sorted()
+
+      if due.first() is some((id, at)) and rng.below(20) == 0 {
+        outcome: Outcome = if rng.below(2) == 0 { :missed } else { :found(:thin) }
+        bank.worker.send(recording(id, days_after(march(1), at / 24), outcome))
+        waiting.retain(it => it.0 != id)
+      }
+    }
   })
 }
 
