@@ -45,7 +45,7 @@
 - A booking can't be changed once its time has come or its visit has been recorded.
 - A day can't be closed while a collection is still to come on it. One that was recorded early doesn't count.
 - A pantry has at most one visit a day, so it can't take a place on a day when it has already come. One that wasn't booked counts like any other, and may be entered for any past day.
-- A collection can be marked as missed once its time has come. One that nobody records counts for nothing, and workers are reminded of it for four weeks.
+- A collection can be marked as missed once its time has come. One that nobody records counts for nothing, and workers and the coordinator are reminded of it from that time on, for four weeks.
 - A correction replaces the record, so a miss can be corrected to a rating. Adding an unbooked visit never does, even if the record is a miss.
 - A pantry's people are emailed its time when a week in which it had a turn is published, and when a coordinator from outside it changes its booking.
 - The figures for each weekday cover eight weeks and name no pantry. If only one pantry comes on that day, others can tell from the calendar whose they are.

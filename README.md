@@ -50,6 +50,7 @@ About privacy:
 ## What's only tested
 - How it all fits together over time. src/season.tests plays ten weeks of seven pantries against a plain model, with misses, corrections, skips, pauses, closed days, rebookings and restarts.
 - That a week is published whole through crashes and disk faults, and what happens when calls race. Each race is tried in only a few orders.
+- Which collections are chased for having no record. That's tried at drawn hours of seven weeks.
 - What the calendar and the workers' sheet list, the choices that a turn is said to have passed over, the wording of the reasons, the emails, and everything on the page.
 - That only a coordinator gives roles, or uses the coordinators' other calls. The access test tries every call as each kind of user.
 - That outsiders can't learn a pantry's visits or phone number, or anyone's email address, and that no call that saves something gives away a list. The figures for each weekday do count every pantry's recent visits.

@@ -184,7 +184,7 @@ export query plan(user: User, db: State, now: Now, asked_week: Monday?) -> WeekP
 
   prove if stage is :too_early | :ready { history.entrants(db, monday).size == turns.size }
   rows = turns.map(turn => TurnRow(db, turn))
-  unrecorded = visits.unrecorded(db, db.today(now)).size
+  unrecorded = visits.unrecorded(db, now).size
   WeekPlan {
     monday,
     stage,

@@ -49,19 +49,22 @@ export query sheet(user: User, db: State, now: Now, asked_day: time.Date?) -> Da
   }
 
   rows.sort_by(row => row.booked?.starts.ms_since_midnight() else Int.max_value())
-  overdue = unrecorded(db, today)
+  overdue = unrecorded(db, now)
     .filter(((_, booked_day)) => booked_day != day)
     .map(((pantry_id, booked_day)) => row_for(db, recorder, pantry_id, booked_day))
   DaySheet { day, today, rows, others, overdue }
 }
 
-// Returns the pantry and the day of each past booking that has no record, oldest first. After four
-// weeks nobody would remember the shelves, so older ones are left out.
-pub fn unrecorded(db: State, today: time.Date) -> List<(Text, time.Date)> {
-  bookings = db.bookings.all().from(week_of(days_after(today, -28))).to_list()
+// Returns the pantry and the day of each booking whose time has come and that has no record, oldest
+// first. After four weeks nobody would remember the shelves, so older ones are left out.
+pub fn unrecorded(db: State, now: Moment) -> List<(Text, time.Date)> {
+  clock = db.local_time(now)
+  first_day = days_after(clock.date, -28)
+  bookings = db.bookings.all().from(week_of(first_day)).to_list()
   bookings
+    .filter((((monday, _), slot)) => slot.has_started(monday, clock))
     .map((((monday, pantry_id), slot)) => (pantry_id, slot.day_in(monday)))
-    .filter(((pantry_id, day)) => day < today and not db.visits.has((pantry_id, day)))
+    .filter(((pantry_id, day)) => day >= first_day and not db.visits.has((pantry_id, day)))
     .sorted_by(((_, day)) => day)
 }
 

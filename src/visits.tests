@@ -96,7 +96,7 @@ test "the day's bookings are listed, and one that nobody recorded is chased" wit
     bank = published_food_bank()
     wait(11 * day)
     office = bank.coordinator.open_tab("/pick")
-    expect office.has_text(css(".alert"), "1 past collection has no record yet")
+    expect office.has_text(css(".alert"), "2 past collections have no record yet")
     office.close()
 
     bank.worker.send(Server.visits.add(march(12), bank.east.id, :fair))
@@ -112,6 +112,8 @@ test "the day's bookings are listed, and one that nobody recorded is chased" wit
     tab.click("Missed by Northgate")
     expect tab.count(css(".overdue")) == 0
     expect outcomes_on(bank.worker, march(10)) == [some(:missed)]
+    expect bank.coordinator.send(Server.proposal.plan(none)).unrecorded == 1
+    tab.click("Fair for Westfield")
     expect bank.coordinator.send(Server.proposal.plan(none)).unrecorded == 0
   })
 }
@@ -126,8 +128,9 @@ test "the coordinator is warned that this morning's collection has no record" wi
 }
 
 // The times here are in hours since the scene's first Monday began.
-test "a collection is chased from its time until it's recorded, or for four weeks" (seed: u32) {
+test "a collection is chased from its time until it's recorded, or for four weeks" {
   set_time_limit(2m)
+  seed = each(0..12)
   play(() => {
     var bank = food_bank(), rng = random.new(seed), waiting = List<(Text, Int)>()
     for pantry in [bank.east, bank.north, bank.west] {
