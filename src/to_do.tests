@@ -4,6 +4,7 @@ import ./account { signed_in }
 import ./food_bank { ranked_food_bank }
 import ./main { play }
 import ./pantries { add_pantry }
+import ./timetable { march }
 
 with scenarios, test_tabs
 
@@ -28,5 +29,19 @@ test "the coordinator is reminded of a week that began without being published" 
     tab.click("Publish the week")
     tab.click("Publish")
     expect bank.coordinator.send(Server.to_do.get()).forgotten_week is none
+  })
+}
+
+test "the coordinator isn't told to publish a week in which the warehouse is closed" {
+  play(() => {
+    bank = ranked_food_bank()
+    for closed in [march(10), march(12)] {
+      bank.coordinator.send(Server.timetable.close_day(closed, "Holiday"))
+    }
+
+    wait(8 * day)
+    expect bank.coordinator.send(Server.to_do.get()).forgotten_week is none
+    bank.coordinator.send(Server.timetable.reopen_day(march(12)))
+    expect bank.coordinator.send(Server.to_do.get()).forgotten_week == march(8)
   })
 }
