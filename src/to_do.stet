@@ -1,6 +1,6 @@
 // What's waiting for the coordinator, apart from next week's pick.
 import server/backend { Now, Staff }
-import ../share/slots { Monday, week_of }
+import ../share/slots { Monday, Slot, week_of }
 import ./state { State }
 
 // `forgotten_week` is this week, if pantries ranked it, it has times left, and it isn't published.
@@ -25,6 +25,15 @@ export query get(_: Staff, db: State, now: Now) -> ToDo {
 }
 
 fn forgotten_week(db: State, now: Moment) -> Monday? {
+  // The coordinator is only sent to publish a week in which a pantry could still collect.
+  claim if result is some(week) {
+    db.weeks.row(week) is none and any slot: Slot {
+      db.timetable.row(slot) is not none
+        and db.closures.row(slot.day_in(week)) is none
+        and not slot.has_started(week, db.local_time(now))
+    }
+  }
+
   clock = db.local_time(now)
   monday = week_of(clock.date)
   if db.weeks.has(monday) { return none }
