@@ -26,6 +26,7 @@ About what people do:
 - Correcting or clearing a visit changes just that record, and only if it's still what the worker saw. A collection is only marked as missed once its time has come.
 - Changing a booking changes nothing else. A time that has come is neither given up nor taken, nobody takes one on a closed day, and a paused pantry takes none. A place that has just been taken isn't locked by a visit on record.
 - A day from today on can be closed just when no booked pantry is still to come on it.
+- The coordinator is only reminded to publish a week that still has an open time.
 - The list that a pantry is told was saved is the one that then counts for that week.
 
 About saved data, for every change that the server can make. These are also checked at each change:

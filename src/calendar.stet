@@ -51,11 +51,11 @@ export query week(user: User, db: State, now: Now, asked_week: Monday?) -> Calen
   }
 }
 
-// This week, until it has no days left and next week's is ready.
+// This week, until it has no open days left and next week's is ready.
 fn week_of_interest(db: State, today: time.Date) -> Monday {
   monday = week_of(today)
-  has_days_left =
-    (db.weeks.get(monday)?.openings else []).any(it => it.slot.day_in(monday) >= today)
+  days = (db.weeks.get(monday)?.openings else []).map(it => it.slot.day_in(monday))
+  has_days_left = days.any(day => day >= today and not db.closures.has(day))
   if not has_days_left and db.weeks.has(week_after(monday)) { week_after(monday) } else { monday }
 }
 

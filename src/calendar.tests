@@ -156,3 +156,15 @@ test "the calendar opens on this week until its last day has passed" {
     expect bank.worker.send(Server.calendar.week(none)).monday == march(15)
   })
 }
+
+test "the calendar opens on next week once the rest of this one is closed" {
+  play(() => {
+    bank = published_food_bank()
+    wait(10 * day)
+    bank.coordinator.send(bank.publishing())
+    bank.coordinator.send(rebooking(bank.west.id, at_nine(friday), none))
+    expect bank.worker.send(Server.calendar.week(none)).monday == march(8)
+    bank.coordinator.send(Server.timetable.close_day(march(12), "Snow"))
+    expect bank.worker.send(Server.calendar.week(none)).monday == march(15)
+  })
+}

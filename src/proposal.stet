@@ -71,7 +71,7 @@ fn gather(db: State, viewer: Viewer, monday: Monday) -> (List<Entrant>, List<Sit
   (entrants, sitting_out)
 }
 
-fn open_times(db: State, now: Moment, monday: Monday) -> List<Opening> {
+pub fn open_times(db: State, now: Moment, monday: Monday) -> List<Opening> {
   // These are the usual week's times and places, less closed days and the times that have passed.
   claim every opening: Opening {
     result.has(opening)

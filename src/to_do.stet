@@ -1,6 +1,7 @@
 // What's waiting for the coordinator, apart from next week's pick.
 import server/backend { Now, Staff }
 import ../share/slots { Monday, Slot, week_of }
+import ./proposal
 import ./state { State }
 
 // `forgotten_week` is this week, if pantries ranked it, it has times left, and it isn't published.
@@ -34,10 +35,10 @@ fn forgotten_week(db: State, now: Moment) -> Monday? {
     }
   }
 
-  clock = db.local_time(now)
-  monday = week_of(clock.date)
+  monday = week_of(db.today(now))
   if db.weeks.has(monday) { return none }
   was_ranked = db.rankings.all().keys().any(((_, saved_for)) => saved_for <= monday)
-  has_times_left = db.timetable.all().keys().any(slot => not slot.has_started(monday, clock))
-  if was_ranked and has_times_left { monday } else { none }
+  times_left = proposal.open_times(db, now, monday)
+  prove times_left.is_empty() or times_left.has(times_left[0])
+  if was_ranked and not times_left.is_empty() { monday } else { none }
 }
