@@ -1,6 +1,6 @@
 import test_tabs { css }
 import server/scenarios { day, wait }
-import ./food_bank { food_bank }
+import ./food_bank { food_bank, ranked_food_bank }
 import ./main { play }
 import ./people { invited }
 import ./timetable { at_nine, friday, march, monday, tuesday, wednesday }
@@ -48,6 +48,20 @@ test "two people from one pantry don't overwrite each other unawares" with test_
     tab.click("Keep mine")
     tab.click("Save our list")
     expect bank.east.wishes().choices == [at_nine(monday)]
+  })
+}
+
+test "a list that's being edited when its week is published isn't lost" with test_tabs {
+  play(() => {
+    bank = ranked_food_bank()
+    tab = bank.east.member.open_tab("/rank")
+    tab.click("Monday 9:00 AM")
+    bank.coordinator.send(bank.publishing())
+    wait(5s)
+    expect tab.has_text(css("main"), "Mar 8 – Mar 14 closed before you saved")
+    tab.click("Use that list")
+    tab.click("Save our list")
+    expect bank.east.wishes().choices == [at_nine(friday), at_nine(wednesday), at_nine(monday)]
   })
 }
 
