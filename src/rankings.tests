@@ -1,5 +1,5 @@
 import test_tabs { css }
-import server/scenarios { day, wait }
+import server/scenarios { day, hour, wait }
 import ./food_bank { food_bank, ranked_food_bank }
 import ./main { play }
 import ./people { invited }
@@ -62,6 +62,43 @@ test "a list that's being edited when its week is published isn't lost" with tes
     tab.click("Use that list")
     tab.click("Save our list")
     expect bank.east.wishes().choices == [at_nine(friday), at_nine(wednesday), at_nine(monday)]
+  })
+}
+
+type Closing = published | published_while_saving | week_begins
+
+test "however a week closes, unsaved changes are owned up to, and aren't saved for another week"
+    with test_tabs {
+  set_time_limit(2m)
+  closing = each(Closing.published, Closing.published_while_saving, Closing.week_begins)
+  was_skipping = each(false, true)
+  pressed = each("Monday 9:00 AM", "Remove Friday 9:00 AM", "We aren't collecting that week", "")
+  play(() => {
+    bank = ranked_food_bank()
+    saved = bank.east.wishes().choices
+    bank.east.rank(saved, is_skipping: was_skipping)
+    wait(6 * day + 14 * hour + 59m)
+    tab = bank.east.member.open_tab("/rank")
+    if not pressed.is_empty() { tab.click(pressed) }
+    arranged = tab.texts(css(".chosen > span"))
+
+    if closing is :published_while_saving {
+      tab.set_network(:late_request(10s))
+      tab.click("Save our list")
+    }
+
+    if closing is not :week_begins { bank.coordinator.send(bank.publishing()) }
+    wait(1m)
+    tab.set_network(:ok)
+    expect tab.is_visible("Rank times for Mar 15 – Mar 21")
+    expect tab.has_text(css("main"), "Mar 8 – Mar 14 closed before you saved")
+      == not pressed.is_empty()
+    expect bank.east.wishes() == Wishes { choices: saved, is_skipping: false }
+
+    // The list can be had back, but a skip was only meant for the week that has closed.
+    if tab.is_visible("Use that list") { tab.click("Use that list") }
+    expect tab.texts(css(".chosen > span")) == arranged
+    expect not tab.is_checked("We aren't collecting that week")
   })
 }
 
