@@ -88,7 +88,7 @@ test "however a week closes, unsaved changes are owned up to, and aren't saved f
     }
 
     if closing is not :week_begins { bank.coordinator.send(bank.publishing()) }
-    wait(1m)
+    wait(90s)
     tab.set_network(:ok)
     expect tab.is_visible("Rank times for Mar 15 – Mar 21")
     expect tab.has_text(css("main"), "Mar 8 – Mar 14 closed before you saved")

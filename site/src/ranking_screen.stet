@@ -4,7 +4,7 @@ import icons
 import router
 import extra/sortable
 import widgets/toasts
-import ../../share/slots { Slot }
+import ../../share/slots { Monday, Slot }
 import ../../src/rankings { RankingSheet }
 import ../../src/shelf_report { DayTally }
 import ./layout { Empty, Shell }
@@ -14,6 +14,9 @@ import ./wording { slot_text, week_text }
 view RankingScreen() at "/rank" in Shell {
   live sheet = await Server.rankings.sheet()
   live tallies = await Server.shelf_report.by_weekday()
+
+  // The form starts over when its week closes, so what it hadn't saved is kept here, by week.
+  var unsaved = Map<Monday, List<Slot>>()
 
   <title>"Rank times"</title>
   <header>
@@ -33,11 +36,15 @@ view RankingScreen() at "/rank" in Shell {
       <p>"The coordinator hasn't set any collection times."</p>
     </Empty>
   } else {
-    <RankingForm sheet={@sheet} tallies={@tallies} key={@sheet.monday}/>
+    <RankingForm sheet={@sheet} tallies={@tallies} unsaved={edit @unsaved} key={@sheet.monday}/>
   }
 }
 
-view RankingForm(sheet: RankingSheet, tallies: List<DayTally>) {
+view RankingForm(
+  sheet: RankingSheet,
+  tallies: List<DayTally>,
+  edit unsaved: Map<Monday, List<Slot>>,
+) {
   var draft = Draft.of(sheet.list.wishes)
   live choices: List<Slot> = @draft.choices.value() else []
   live is_changed = @draft.value() != sheet.list.wishes
@@ -46,6 +53,16 @@ view RankingForm(sheet: RankingSheet, tallies: List<DayTally>) {
     run while @is_changed
 
     await router.ask_before_leaving("Your list hasn't been saved. Leave anyway?")
+  }
+
+  task keep_changes {
+    restart on @is_changed, @choices
+
+    if @is_changed {
+      @unsaved[sheet.monday] = @choices
+    } else {
+      _ = @unsaved.swap_remove(sheet.monday)
+    }
   }
 
   fn toggle(slot: Slot) {
@@ -59,13 +76,24 @@ view RankingForm(sheet: RankingSheet, tallies: List<DayTally>) {
     @draft.choices.set(moved)
   }
 
+  for monday, list in @unsaved if monday != sheet.monday {
+    <p class="alert warning" role="alert">
+      <span>
+        "{week_text(monday)} closed before you saved, so your changes don't count for it."
+        if not list.is_empty() and list != @choices {
+          " You had chosen: {list_text(list)}. "
+          <button class="small" on.click={@draft.choices.set(list)}>"Use that list"</button>
+        }
+      </span>
+    </p>
+  }
   <form
     class="ranking"
     edits={edit @draft}
     key={sheet.monday}
     on.submit={
       await Server.rankings.save(sheet.monday, form)
-      toasts.show("Your list has been saved.", kind: :success)
+      toasts.show("Your list for {week_text(sheet.monday)} has been saved.", kind: :success)
     }
   >
     <TimePicker sheet={sheet} tallies={tallies} choices={@choices} on.toggle={toggle(value)}/>
@@ -90,13 +118,13 @@ view RankingForm(sheet: RankingSheet, tallies: List<DayTally>) {
 
       // If a colleague saves meanwhile, this is how they can compare the two lists.
       if @is_changed and not sheet.list.wishes.choices.is_empty() {
-        <p class="muted saved-list">
-          "The saved list is: {sheet.list.wishes.choices.map(slot => slot_text(slot)).join(", ")}."
-        </p>
+        <p class="muted saved-list">"The saved list is: {list_text(sheet.list.wishes.choices)}."</p>
       }
     </div>
   </form>
 }
+
+fn list_text(choices: [Slot]) -> Text { choices.map(slot => slot_text(slot)).join(", ") }
 
 fn saved_text(sheet: RankingSheet) -> Text {
   saved_for = sheet.list.saved_for else return "Your pantry takes no turn until it has a list."
