@@ -17,17 +17,17 @@ About the week that the coordinator is proposed, whatever has been saved:
 - Each pantry that has a list, and isn't paused or skipping, gets one turn. The times on offer are the usual ones, less closed days and those that have passed.
 - A pantry's average is that of its last four rated visits, and with none it counts as fair. The same goes for the average on its own page and in the list of pantries.
 - A lower average always goes first. A tie goes to a first turn, then to the later last turn, however long ago that was, and then to the lower id. The reason that's given for a tie is the true one, and positions count 1, 2, 3 and so on.
-- Each gets its highest choice that's still free at its turn, from the last list that it saved for that week or an earlier one. So a pantry that has found more never gets a time that a worse-served one would rather have had.
+- Each gets its highest choice that's still free at its turn, from the last list that it saved for that week or an earlier one. So a pantry that has found more never gets a time that a worse-served one would rather have had. The choices that it's said to have passed over are just those above the one that it got.
 - Marking a collection as missed changes no proposed order, average or time.
 
 About what people do:
-- Publishing is accepted just when a coordinator sends the order, averages and times of the current pick, someone has a turn, and it's this week or next and isn't yet published. It saves every turn, books each pantry at just the time that was shown, and changes no other booking. The coordinator is then shown the saved turns, by position.
+- Publishing is accepted just when a coordinator sends the order, averages and times of the current pick, someone has a turn, and it's this week or next and isn't yet published. It saves every turn, books each pantry at just the time that was shown, and changes no other booking, and no visit or list. The coordinator is then shown the saved turns, by position.
 - Adding a visit never replaces a record, not even a miss. A worker's entry is accepted for any other pantry that has none that day, up to today.
-- Correcting or clearing a visit changes just that record, and only if it's still what the worker saw. A collection is only marked as missed once its time has come.
-- Changing a booking changes nothing else. A time that has come is neither given up nor taken, nobody takes one on a closed day, and a paused pantry takes none. A place that has just been taken isn't locked by a visit on record.
+- Correcting or clearing a visit changes just that record, and only if it's still what the worker saw. A collection is only marked as missed once its time has come, and if it has no rating. Nothing else is refused to a worker, for another pantry and a day up to today.
+- Changing a booking changes nothing else. A time that has come, or whose day has that pantry's visit on record, is neither given up nor taken. Nobody takes one that's full or on a closed day, and a paused pantry takes none. Nothing else is refused to its own people or a coordinator who saw the current booking.
 - A day from today on can be closed just when no booked pantry is still to come on it.
 - The coordinator is only reminded to publish a week that still has an open time.
-- The list that a pantry is told was saved is the one that then counts for that week.
+- The list that a pantry is told was saved is the one that it sent, and is the one that then counts for that week. No other saved list changes.
 
 About saved data, for every change that the server can make. These are also checked at each change:
 - Nobody records, corrects or clears a visit of the pantry that they belong to, and nobody changes which pantry that is for themselves.
@@ -45,14 +45,14 @@ About privacy:
 - They end at the server's replies, and say nothing of the page, the emails, timing or a call that panics.
 - They trust Stet's store, and that sign-in finds the right account and role.
 - The claims and the code share the sums on dates: which day it is at the warehouse, which week a day is in, and whether a time has come. Those are only tested, and so is the fact that a pantry that's added later gets a higher id.
-- For a correction, a change of booking or a list, they only say what happens if it's accepted. That a fair one is accepted is only tested, and so is that the list which is saved is the one that was sent.
+- For a list, they only say what happens if it's accepted, and for the reminder to publish, only when it may appear. That a fair list is accepted, and that the reminder does appear, are only tested.
 - The rules about saved data cover this release's changes, and not rows that another release saved.
 
 ## What's only tested
 - How it all fits together over time. src/season.tests plays ten weeks of seven pantries against a plain model, with misses, corrections, skips, pauses, closed days, rebookings and restarts.
 - That a week is published whole through crashes and disk faults, and what happens when calls race. Each race is tried in only a few orders.
 - Which collections are chased for having no record. That's tried at drawn hours of seven weeks.
-- What the calendar and the workers' sheet list, the choices that a turn is said to have passed over, the wording of the reasons, the emails, and everything on the page.
+- What the calendar and the workers' sheet list, the pantries' names beside their turns, the wording of the reasons, the emails, and everything on the page.
 - That only a coordinator gives roles, or uses the coordinators' other calls. The access test tries every call as each kind of user.
 - That outsiders can't learn a pantry's visits or phone number, or anyone's email address, and that no call that saves something gives away a list. The figures for each weekday do count every pantry's recent visits.
 - That only a coordinator changes someone else's name. This is also checked at each change.

@@ -2,10 +2,12 @@
 // so it can't take away what another pantry got in the pick.
 import calls { Seen }
 import time
+import zone { LocalTime }
 import server/backend { Now, Tx, User }
 import ../share/slots { Monday, Opening, Slot, week_after, week_of }
 import ./access
 import ./notices
+import ./roles { Role }
 import ./state { State }
 
 // A pantry's time in a week, if it has one.
@@ -80,6 +82,10 @@ fn is_settled(db: State, now: Moment, booking: Booking) -> Bool {
     or db.visits.has((booking.pantry_id, slot.day_in(booking.monday)))
 }
 
+spec fn is_to_come(db: State, clock: LocalTime, monday: Monday, id: Text, slot: Slot) -> Bool {
+  not slot.has_started(monday, clock) and db.visits.row((id, slot.day_in(monday))) is none
+}
+
 // Takes a free place, in exchange for any that the pantry has. With no slot, it gives that up.
 // allow(mass-assignment): the caller chooses a whole slot, which has to be one of that week's.
 export mutation change(user: User, edit db: State, edit tx: Tx, seen: Seen<Booking>, slot: Slot?) {
@@ -95,19 +101,20 @@ export mutation change(user: User, edit db: State, edit tx: Tx, seen: Seen<Booki
   // Nothing else changes, so taking a place or giving one up can't affect anyone's priority.
   claim identical(db, State { ..old db, bookings: db.bookings })
 
-  // A time that has come is neither given up nor taken, and nor is one on a closed day.
+  // A time that has come, or whose day has a visit on record, is neither given up nor taken.
   spec clock = (old db).local_time(old tx.now)
-  claim if succeeds and seen.value.slot is some(held) { not held.has_started(asked, clock) }
-  claim if succeeds and slot != seen.value.slot and slot is some(taken) {
-    not taken.has_started(asked, clock)
-      and db.closures.row(taken.day_in(asked)) is none
-      and db.pantries.row(id)?.is_paused == false
-  }
+  spec may_leave = seen.value.slot is not some(held) or is_to_come(old db, clock, asked, id, held)
+  spec may_take = slot is not some(taken)
+    or (is_to_come(old db, clock, asked, id, taken)
+      and (old db).closures.row(taken.day_in(asked)) is none
+      and (old db).pantries.row(id)?.is_paused == false
+      and (old db).booked_count(asked, taken) < (old db).places(asked, taken))
+  claim if succeeds { may_leave and (slot == seen.value.slot or may_take) }
 
-  // Nobody is stuck with a place from the moment that they take it.
-  claim if succeeds and slot != seen.value.slot {
-    not is_settled(db, tx.now, Booking { monday: asked, pantry_id: id, slot })
-  }
+  // It refuses nothing else that the pantry's own people or a coordinator ask for.
+  spec is_theirs = user.role >= Role.coordinator.rank() or (old db).memberships.row(user.id) == id
+  spec is_current = (old db).bookings.row((asked, id)) == seen.value.slot
+  claim if is_theirs and is_current and may_leave and may_take { succeeds }
 
   Booking { monday, pantry_id, .. } = seen.value
   access.check_may_book(db, user, pantry_id)

@@ -247,6 +247,9 @@ export mutation publish(user: User, edit db: State, edit tx: Tx, seen: Seen<Outl
       or (key.0 == asked and any shown in seen.value.picks { shown.pantry_id == key.1 })
   }
 
+  // It touches no visit or list, so next week's averages and choices are as they were.
+  claim identical(db, State { ..old db, weeks: db.weeks, turns: db.turns, bookings: db.bookings })
+
   (viewer, monday) = (access.coordinator(db, user), seen.value.monday)
   if why_not_ready(stage_of(db, tx.now, monday)) is some(reason) { fail calls.invalid(reason) }
   Proposal { turns, openings, .. } = propose(db, viewer, tx.now, monday)

@@ -79,6 +79,17 @@ export mutation save(
       and history.is_skipping(db, id, monday) == result.is_skipping
   }
 
+  // That's the list that was sent, and it changes no other week's or pantry's.
+  claim if succeeds {
+    any seen: Wishes {
+      (change.over(seen) catch _ { none }) == some(result)
+    }
+  }
+
+  claim if succeeds and db.memberships.row(user.id) is some(id) {
+    db.rankings.differs_only_at((old db).rankings, (id, monday))
+  }
+
   viewer = access.viewer(db, user)
   pantry_id = viewer.own_pantry()
   if db.weeks.has(monday) {

@@ -28,6 +28,14 @@ pub spec fn TurnRow.shows(self, turn: Turn) -> Bool {
     and @lost_tie == turn.lost_tie
     and @won_tie == turn.won_tie
     and @slot == turn.slot
+    and @passed_over.size <= turn.entrant.choices.size
+    and (every i, passed in @passed_over {
+      passed.slot == turn.entrant.choices[i]
+        and passed.slot != turn.slot
+        and passed.is_closed == turn.closed.has(passed.slot)
+    })
+    and (@passed_over.size == turn.entrant.choices.size
+      or turn.slot == turn.entrant.choices[@passed_over.size])
 }
 
 pub fn TurnRow.new(db: State, turn: Turn) -> TurnRow {

@@ -106,11 +106,17 @@ export mutation record(
   }
 
   // A pantry that has come, or may yet come, isn't marked as missing.
-  claim if succeeds and outcome == :missed {
-    seen.value.outcome is not some(:found(_))
-      and db.booking_on(key.1, key.0) is some(slot)
-      and slot.has_started(week_of(key.1), db.local_time(tx.now))
-  }
+  spec could_be_missed = seen.value.outcome is not some(:found(_))
+    and (old db).booking_on(key.1, key.0) is some(booked)
+    and booked.has_started(week_of(key.1), (old db).local_time(old tx.now))
+  claim if succeeds and outcome == :missed { could_be_missed }
+
+  // It refuses no other rating, correction or clearing that a worker may make.
+  spec is_fair = may_rate(old db, user, key.0)
+    and key.1 <= (old db).today(old tx.now)
+    and (old db).visits.row(key)?.outcome == seen.value.outcome
+    and (outcome != :missed or could_be_missed)
+  claim if is_fair { succeeds }
 
   Entry { pantry_id, day, .. } = seen.value
   access.check_may_rate(db, user, pantry_id)
