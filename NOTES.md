@@ -1,7 +1,11 @@
 # Notes
 
 ## Open questions
-- **Should a missed collection cost a pantry anything?** The spec only says that it never helps. Here it's left out of the average, so it neither helps nor hurts, and the coordinator sees each pantry's misses and can pause it. Counting a miss as full shelves would meet the spec too, but would punish a pantry whose van broke down.
+- **Should a missed collection cost a pantry anything?** The spec only says that it never helps. Here it's left out of the average, so the pantry stays where it was, and the coordinator sees each pantry's misses and can pause it. That can still be better than coming: a pantry that misses the best time keeps first pick, where finding full shelves would have moved it down. Counting a miss as full shelves would end that, but would punish a pantry whose van broke down.
+- **May a worker or a coordinator who belongs to a pantry act on the others?** The spec only bars rating one's own. Here they may, so such a worker can put their own pantry first by adding full visits for the others on past days, or by clearing their thin ones, which leaves no trace on any screen. Such a coordinator can also pause another pantry, or cancel its time and take it. Barring them would end that, but needs a worker at every visit who belongs to no pantry.
+- **Is it enough to trust the coordinators about who belongs where?** A coordinator can invite a second address of their own, with no pantry, and rate their own pantry from that. And the only coordinator can't declare a pantry, since nobody changes their own, so nothing stops them from rating it. Having a second coordinator approve each role would help with the first, and a second coordinator is all that the other needs.
+- **May pantries work out what others found?** The figures for each weekday change as each visit is recorded, so a pantry that watches them beside the calendar can tell whose rating it was. Here that's accepted, since the figures help it to rank. Updating them once a week would hide most ratings, and dropping them would hide all.
+- **Should a week with no open times count as a turn?** Here it can be published, which tells the pantries that they have no collection. It then counts as each one's last turn, so a pantry that was due to win a tie loses that. Refusing to publish it would keep the order, but tell nobody.
 - **May a wrong rating be turned straight into "missed"?** Here it may not, since a miss would then move a pantry up, which the spec rules out. The worker clears the rating first, and the average is then as if it had never been made. Allowing it would save that one tap.
 - **How recent is "recent"?** Here it's a pantry's last four rated visits, however old. If it were the last four weeks, a pantry could stay away until its full shelves had aged out, and missing would improve its priority.
 - **Who goes first when averages are equal?** The spec doesn't say. Here it's a pantry that has never had a turn, then the one whose last turn, however long ago, came later in its week, then the one that was added first.
@@ -40,7 +44,7 @@
 - Pantries rank next week until it's published, and then the week after. Changes that weren't saved in time don't count. The page says so, and offers that list for the week after, but not a skip.
 - A list carries over until it's changed, less any time that has been removed. If that time is offered again before the list is next saved, it counts again. Skipping lasts for one week.
 - A pantry takes no turn if it's paused, is skipping the week, or has an empty list. A paused one can't take a free place, but keeps its history and its bookings. No pantry is ever deleted.
-- A week can be published from the Monday before it until it's over, if some pantry has a turn. Closed days, and times that have passed, are left out of it for good.
+- A week can be published from the Monday before it until it's over, if some pantry has a turn. Closed days, and times that have passed, are left out of it for good. If it's published late, it can give a pantry a time on a day when it has already come, and that visit is then the booking's record.
 - After publishing, a free place goes to whoever takes it first. Taking one or giving one up doesn't change anyone's priority.
 - A booking can't be changed once its time has come or its visit has been recorded.
 - A day can't be closed while a collection is still to come on it. One that was recorded early doesn't count.
@@ -48,5 +52,5 @@
 - A collection can be marked as missed once its time has come. One that nobody records counts for nothing, and workers and the coordinator are reminded of it from that time on, for four weeks.
 - A correction replaces the record, so a miss can be corrected to a rating. Adding an unbooked visit never does, even if the record is a miss.
 - A pantry's people are emailed its time when a week in which it had a turn is published, and when a coordinator from outside it changes its booking.
-- The figures for each weekday cover eight weeks and name no pantry. If only one pantry comes on that day, others can tell from the calendar whose they are.
+- The figures for each weekday cover eight weeks and name no pantry.
 - Someone belongs to at most one pantry, and no two pantries have the same name.

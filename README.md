@@ -54,7 +54,7 @@ About privacy:
 - Which collections are chased for having no record. That's tried at drawn hours of seven weeks.
 - What the calendar and the workers' sheet list, the pantries' names beside their turns, the wording of the reasons, the emails, and everything on the page.
 - That only a coordinator gives roles, or uses the coordinators' other calls. The access test tries every call as each kind of user.
-- That outsiders can't learn a pantry's visits or phone number, or anyone's email address, and that no call that saves something gives away a list. The figures for each weekday do count every pantry's recent visits.
+- That outsiders can't learn a pantry's visits or phone number, or anyone's email address, and that no call that saves something gives away a list. The figures for each weekday do give recent ratings away, as NOTES.md explains.
 - That only a coordinator changes someone else's name. This is also checked at each change.
 
 The app knows accounts and not people. It can't tell that a worker helps at a pantry unless the coordinator says so, or that two accounts are one person's.
