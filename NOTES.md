@@ -1,22 +1,15 @@
 # Notes
 
 ## Open questions
-- **Should a missed collection cost a pantry anything?** The spec only says that it never helps. Here it's left out of the average, so the pantry stays where it was, and the coordinator sees each pantry's misses and can pause it. That can still be better than coming: a pantry that misses the best time keeps first pick, where finding full shelves would have moved it down. Counting a miss as full shelves would end that, but would punish a pantry whose van broke down.
 - **May a worker or a coordinator who belongs to a pantry act on the others?** The spec only bars rating one's own. Here they may, so such a worker can put their own pantry first by adding full visits for the others on past days, or by clearing their thin ones, which leaves no trace on any screen. Such a coordinator can also pause another pantry, or cancel its time and take it. Barring them would end that, but needs a worker at every visit who belongs to no pantry.
-- **Is it enough to trust the coordinators about who belongs where?** A coordinator can invite a second address of their own, with no pantry, and rate their own pantry from that. And the only coordinator can't declare a pantry, since nobody changes their own, so nothing stops them from rating it. Having a second coordinator approve each role would help with the first, and a second coordinator is all that the other needs.
-- **May pantries work out what others found?** The figures for each weekday change as each visit is recorded, so a pantry that watches them beside the calendar can tell whose rating it was. Here that's accepted, since the figures help it to rank. Updating them once a week would hide most ratings, and dropping them would hide all.
 - **Should a week with no open times count as a turn?** Here it can be published, which tells the pantries that they have no collection. It then counts as each one's last turn, so a pantry that was due to win a tie loses that. Refusing to publish it would keep the order, but tell nobody.
-- **May a wrong rating be turned straight into "missed"?** Here it may not, since a miss would then move a pantry up, which the spec rules out. The worker clears the rating first, and the average is then as if it had never been made. Allowing it would save that one tap.
-- **How recent is "recent"?** Here it's a pantry's last four rated visits, however old. If it were the last four weeks, a pantry could stay away until its full shelves had aged out, and missing would improve its priority.
-- **Who goes first when averages are equal?** The spec doesn't say. Here it's a pantry that has never had a turn, then the one whose last turn, however long ago, came later in its week, then the one that was added first.
-- **What does a pantry get if all of its choices are gone?** Here it gets no time, since it may be unable to come at one that it didn't rank. The coordinator sees that before publishing, and afterward the pantry can take any place that's free.
 
 ## Rules that must always hold
 ### Choosing
-1. The pantry with the lowest average chooses first. Thin shelves count as 1, fair as 2 and full as 3.
+1. The pantry with the lowest average chooses first. Thin shelves count as 1, fair as 2 and full as 3, over its last four rated visits, however old. A tie goes to a pantry that has never had a turn, then to the one whose last turn, however long ago, came later in its week, then to the one that was added first.
 2. A pantry with no rated visits counts as having found fair shelves.
-3. A missed collection never improves a pantry's priority.
-4. Each pantry gets its highest choice that's still free at its turn, and the pick never gives it a time that it didn't rank.
+3. A missed collection never improves a pantry's priority. It's left out of the average, and costs nothing.
+4. Each pantry gets its highest choice that's still free at its turn, and the pick never gives it a time that it didn't rank. If its choices have all gone, it gets no time in the pick.
 5. No time has more pantries than it has places, and no pantry has two times in one week.
 6. The coordinator publishes the order and the times that they were shown, or nothing. Nobody can rearrange them by hand.
 7. A published week's order, its reasons and the lists behind it never change.
@@ -24,7 +17,7 @@
 ### Recording visits
 8. Only warehouse workers and coordinators record visits, and each record names who made it.
 9. Nobody records, corrects or clears a visit of their own pantry, whatever their role.
-10. A visit isn't recorded before its day. Only a booked collection can be missed, and a miss never replaces a rating.
+10. A visit isn't recorded before its day. Only a booked collection can be missed, and a miss never replaces a rating, so a wrong rating has to be cleared first.
 
 ### Who may see and do what
 | Who | Sees | Does |
@@ -52,5 +45,6 @@
 - A collection can be marked as missed once its time has come. One that nobody records counts for nothing, and workers and the coordinator are reminded of it from that time on, for four weeks.
 - A correction replaces the record, so a miss can be corrected to a rating. Adding an unbooked visit never does, even if the record is a miss.
 - A pantry's people are emailed its time when a week in which it had a turn is published, and when a coordinator from outside it changes its booking.
-- The figures for each weekday cover eight weeks and name no pantry.
+- The figures for each weekday cover eight weeks and name no pantry. They change as each visit is recorded, so a pantry that watches them beside the calendar can tell whose rating it was.
+- Coordinators are trusted about who belongs where, and with pausing and booking, even if they belong to a pantry.
 - Someone belongs to at most one pantry, and no two pantries have the same name.

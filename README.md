@@ -57,7 +57,10 @@ About privacy:
 - That outsiders can't learn a pantry's visits or phone number, or anyone's email address, and that no call that saves something gives away a list. The figures for each weekday do give recent ratings away, as NOTES.md explains.
 - That only a coordinator changes someone else's name. This is also checked at each change.
 
-The app knows accounts and not people. It can't tell that a worker helps at a pantry unless the coordinator says so, or that two accounts are one person's.
+## What coordinators are trusted with
+The app knows accounts and not people. It can't tell that a worker helps at a pantry unless a coordinator says so, or that two accounts are one person's. So coordinators are trusted about who belongs where. They're also trusted with pausing and booking: one who belongs to a pantry can still pause another, or cancel its time and take it.
+
+Nobody can set their own pantry. So a sole coordinator who helps at one needs a second coordinator to record that, and until then is treated as belonging to none.
 
 ## Finding your way around
 - share/shelves.stet has the average, and src/picking.stet has the pick. Start there.
