@@ -80,6 +80,17 @@ pub fn ranked_food_bank() -> FoodBank {
   bank
 }
 
+// Everyone ranks Friday, Wednesday and Monday, and nobody has a visit. So the pick gives Eastside
+// Friday, Northgate Wednesday and Westfield Monday.
+pub fn tied_food_bank() -> FoodBank {
+  bank = food_bank()
+  for pantry in [bank.east, bank.north, bank.west] {
+    pantry.rank([at_nine(friday), at_nine(wednesday), at_nine(monday)])
+  }
+
+  bank
+}
+
 // The call that publishes a week as it stands now.
 pub fn FoodBank.publishing(self, week: Monday? = none) -> ExportCall<()> {
   Server.proposal.publish(Seen.of(@coordinator.send(Server.proposal.plan(week)).outline))

@@ -96,7 +96,7 @@ test "a visit that's recorded late takes its place in the history by its day" {
 
 // ## Publishing
 
-fn order_in(bank: FoodBank, week: Monday) -> List<Text> {
+pub fn order_in(bank: FoodBank, week: Monday) -> List<Text> {
   bank.coordinator.send(Server.proposal.plan(week)).rows.map(row => row.pantry)
 }
 

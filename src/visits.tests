@@ -4,14 +4,14 @@ import test_tabs { css, role }
 import server/scenarios { TestClient, day, hour, wait }
 import ../share/slots { days_after }
 import ./calendar { rebooking }
-import ./food_bank { food_bank, published_food_bank }
+import ./food_bank { food_bank, published_food_bank, tied_food_bank }
 import ./main { play }
 import ./pantries
 import ./people { invited }
 import ./profile
 import ./roles { Role }
 import ./timetable { at_hour, at_nine, friday, march, monday, wednesday }
-import ./proposal
+import ./proposal { order_in }
 
 with scenarios
 
@@ -287,5 +287,30 @@ test "a visit is recorded once, whatever the network does" with test_tabs {
     expect tab.texts(css("[aria-pressed=true]")) == ["Thin"]
     expect not tab.has_text(css("body"), "Someone else has just recorded")
     expect outcomes_on(bank.worker, march(10)) == [some(:found(:thin))]
+  })
+}
+
+// ## Workers who belong to a pantry
+
+test "someone who belongs to a pantry can't put it first by changing the others' visits" {
+  play(() => {
+    bank = tied_food_bank()
+    (di, _) = invited("di", each(Role.worker, Role.coordinator), bank.east.id)
+    bank.record_history(bank.east, [:fair])
+    for pantry in [bank.north, bank.west] { bank.record_history(pantry, [:thin]) }
+
+    (visited, unbooked) = (days_after(march(1), -7), days_after(march(1), -3))
+    attempts = [
+      recording(bank.north.id, visited, none, over: :found(:thin)),
+      recording(bank.west.id, visited, :found(:full), over: :found(:thin)),
+      Server.visits.add(unbooked, bank.north.id, :full),
+      recording(bank.north.id, unbooked, :found(:full)),
+    ]
+
+    replies = attempts.map(attempt => di.post_call(attempt))
+    expect order_in(bank, march(8)) == ["Northgate", "Westfield", "Eastside"]
+    for reply in replies {
+      expect reply.status() == 403 and reply.contains("Ask a worker who belongs to no pantry")
+    }
   })
 }
