@@ -63,6 +63,19 @@ pub State is saved_state.Stored {
     kept_not_own = tx.keeps_rule("nobody rates their own pantry's visits", not_own_visits)
     proved require kept_not_own
 
+    // Marking the other pantries up would do as much for one's own as marking it down.
+    only_booked_visits = visits.all_changes(before.visits, ((pantry_id, day), old_visit, _) => {
+      own_pantry is none or old_visit is not none or before.booking_on(day, pantry_id) is not none
+    })
+
+    kept_booked = tx.keeps_rule("a pantry's people enter no unbooked visit", only_booked_visits)
+    proved require kept_booked
+
+    only_own_records = own_pantry is none
+      or visits.all_old_rows(before.visits, visit => visit.recorded_by == tx.user_id)
+    kept_records = tx.keeps_rule("a pantry's people change nobody else's record", only_own_records)
+    proved require kept_records
+
     signed_by_worker = visits.all_changes(before.visits, (_, _, visit) => {
       tx.role >= Role.worker.rank() and (visit is none or visit?.recorded_by == tx.user_id)
     })

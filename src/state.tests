@@ -80,12 +80,37 @@ fn rate(edit db: State, pantry_id: Str, day: time.Date, recorded_by: Str) {
   db.visits.put((pantry_id, day), Visit { outcome: :found(:thin), recorded_by })
 }
 
+fn clear(edit db: State, pantry_id: Str, day: time.Date) { db.visits.remove((pantry_id, day)) }
+
 test "nobody rates their own pantry's visits, or clears one" {
   role = each(Role.worker, Role.coordinator)
-  expect is_allowed("ann", role, db => rate(edit db, "west", march(10), "ann"))
-  expect not is_allowed("ann", role, db => rate(edit db, "east", march(10), "ann"))
-  expect is_allowed("bo", role, db => db.visits.remove(("east", march(1))))
-  expect not is_allowed("ann", role, db => db.visits.remove(("east", march(1))))
+  pantry_id = each("east", "west")
+  var before = sample_state()
+  force_booking(edit before, march(8), pantry_id, wednesday)
+  rate(edit before, pantry_id, march(1), "ann")
+  may = pantry_id != "east"
+  expect is_allowed_from(before, "ann", role, db => rate(edit db, pantry_id, march(10), "ann"))
+    == may
+  expect is_allowed_from(before, "ann", role, db => clear(edit db, pantry_id, march(1))) == may
+  expect is_allowed_from(before, "bo", role, db => clear(edit db, pantry_id, march(1)))
+}
+
+test "a pantry's people enter no unbooked visit" {
+  (role, day) = (each(Role.worker, Role.coordinator), march(each(3, 9, 10)))
+  var before = sample_state()
+  force_booking(edit before, march(8), "west", wednesday)
+  expect is_allowed_from(before, "bo", role, db => rate(edit db, "west", day, "bo"))
+  expect is_allowed_from(before, "ann", role, db => rate(edit db, "west", day, "ann"))
+    == (day == march(10))
+}
+
+test "a pantry's people change nobody else's record" {
+  (role, named) = (each(Role.worker, Role.coordinator), each("ann", "cy"))
+  var before = sample_state()
+  rate(edit before, "west", march(1), named)
+  expect is_allowed_from(before, "bo", role, db => clear(edit db, "west", march(1)))
+  expect is_allowed_from(before, "ann", role, db => clear(edit db, "west", march(1)))
+    == (named == "ann")
 }
 
 test "a worker records each visit, in their own name and not before its day" {
