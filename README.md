@@ -22,8 +22,8 @@ About the week that the coordinator is proposed, whatever has been saved:
 
 About what people do:
 - Publishing is accepted just when a coordinator sends the order, averages and times of the current pick, someone has a turn, and it's this week or next and isn't yet published. It saves every turn, books each pantry at just the time that was shown, and changes no other booking, and no visit or list. The coordinator is then shown the saved turns, by position.
-- Adding a visit never replaces a record, not even a miss. A worker's entry is accepted for any other pantry that has none that day, up to today.
-- Correcting or clearing a visit changes just that record, and only if it's still what the worker saw. A collection is only marked as missed once its time has come, and if it has no rating. Nothing else is refused to a worker, for another pantry and a day up to today.
+- Adding a visit never replaces a record, not even a miss. It's accepted from a worker who belongs to no pantry for any pantry that has none that day, up to today.
+- Correcting or clearing a visit changes just that record, and only if it's still what the worker saw. A collection is only marked as missed once its time has come, and if it has no rating. Nothing else is refused to a worker for a day up to today, apart from what the rules below forbid.
 - Changing a booking changes nothing else. A time that has come, or whose day has that pantry's visit on record, is neither given up nor taken. Nobody takes one that's full or on a closed day, and a paused pantry takes none. Nothing else is refused to its own people or a coordinator who saw the current booking.
 - A day from today on can be closed just when no booked pantry is still to come on it.
 - The coordinator is only reminded to publish a week that still has an open time.
@@ -31,6 +31,7 @@ About what people do:
 
 About saved data, for every change that the server can make. These are also checked at each change:
 - Nobody records, corrects or clears a visit of the pantry that they belong to, and nobody changes which pantry that is for themselves.
+- Someone who belongs to a pantry never enters an unbooked visit, and never changes a record that names someone else.
 - Only a worker or a coordinator records a visit, in their own name and not before its day. Only a booked collection is missed, a miss never replaces a rating, and a booking stays once its visit is recorded.
 - Only a pantry's own people change its list. Only they or a coordinator change its booking.
 - Only a coordinator changes the pantries, the times or who belongs where, or publishes a week.

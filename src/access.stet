@@ -79,17 +79,36 @@ pub fn open<T>(viewer: Viewer, stored: Private<T>) -> read T {
 }
 
 // A warehouse worker or a coordinator. They may see every pantry's visits.
-pub check Recorder { pantry_id: Text? }
+pub check Recorder { user_id: Text, pantry_id: Text? }
 
 pub fn recorder(db: State, user: User) -> Recorder {
   if user.role < Role.worker.rank() {
     fail calls.forbidden("Only warehouse workers record visits.")
   }
 
-  Recorder { pantry_id: db.memberships.get(user.id) }
+  Recorder { user_id: user.id, pantry_id: db.memberships.get(user.id) }
 }
 
 pub fn Recorder.belongs_to(self, pantry_id: Str) -> Bool { @pantry_id == pantry_id }
+
+pub fn Recorder.is_impartial(self) -> Bool { @pantry_id is none }
+
+// Someone who belongs to a pantry could put it first by marking the others up. So they only make
+// the first record of a booked collection, and only change a record that names them.
+pub fn Recorder.may_record(self, db: State, pantry_id: Str, day: time.Date) -> Bool {
+  if @is_impartial() { return true }
+  if @belongs_to(pantry_id) { return false }
+  visit = db.visits.get((pantry_id, day)) else return db.booking_on(day, pantry_id) is not none
+  visit.recorded_by == @user_id
+}
+
+pub fn check_may_record(db: State, user: User, pantry_id: Str, day: time.Date) {
+  if not recorder(db, user).may_record(db, pantry_id, day) {
+    fail calls.forbidden(
+      "You can only record booked collections, and change your own records. Ask a worker who belongs to no pantry."
+    )
+  }
+}
 
 pub fn check_may_rate(db: State, user: User, pantry_id: Str) {
   if recorder(db, user).belongs_to(pantry_id) {

@@ -1,6 +1,6 @@
 // The food bank that most scenes start from.
 import calls { Edit, ExportCall, Seen }
-import server/scenarios { TestClient, wait }
+import server/scenarios { TestClient, day, hour, wait }
 import ../share/shelves { Shelves }
 import ../share/slots { Monday, Slot, days_after }
 import ./account { signed_in }
@@ -63,8 +63,8 @@ pub fn TestPantry.wishes(self) -> Wishes { copy @member.send(Server.rankings.she
 // Records one visit a week, on Mondays, ending a week before the scene starts.
 pub fn FoodBank.record_history(self, pantry: TestPantry, history: List<Shelves>) {
   for i, shelves in history {
-    day = days_after(march(1), -7 * (history.size - i))
-    @worker.send(Server.visits.add(day, pantry.id, shelves))
+    date = days_after(march(1), -7 * (history.size - i))
+    @worker.send(Server.visits.add(date, pantry.id, shelves))
   }
 }
 
@@ -99,5 +99,13 @@ pub fn FoodBank.publishing(self, week: Monday? = none) -> ExportCall<()> {
 pub fn published_food_bank() -> FoodBank {
   bank = ranked_food_bank()
   bank.coordinator.send(bank.publishing())
+  bank
+}
+
+// The tied week has been published, and it's 10:00 on Northgate's Wednesday, March 10.
+pub fn tied_wednesday() -> FoodBank {
+  bank = tied_food_bank()
+  bank.coordinator.send(bank.publishing())
+  wait(9 * day + hour)
   bank
 }

@@ -24,15 +24,17 @@ pub data VisitRow {
   booked: Slot?,
   recorded_by: Text,
   is_own: Bool,
+  may_record: Bool,
 }
 
-// `others` has the pantries that this worker could add to the day, and `overdue` has the
-// collections of other days that nobody has recorded.
+// `others` has the pantries that aren't on the day, for a worker who `may_add` one. `overdue` has
+// the collections of other days that nobody has recorded.
 pub data DaySheet {
   day: time.Date,
   today: time.Date,
   rows: List<VisitRow>,
   others: List<Choice>,
+  may_add: Bool,
   overdue: List<VisitRow>,
 }
 
@@ -52,7 +54,7 @@ export query sheet(user: User, db: State, now: Now, asked_day: time.Date?) -> Da
   overdue = unrecorded(db, now)
     .filter(((_, booked_day)) => booked_day != day)
     .map(((pantry_id, booked_day)) => row_for(db, recorder, pantry_id, booked_day))
-  DaySheet { day, today, rows, others, overdue }
+  DaySheet { day, today, rows, others, may_add: recorder.is_impartial(), overdue }
 }
 
 // Returns the pantry and the day of each booking whose time has come and that has no record, oldest
@@ -77,13 +79,20 @@ fn row_for(db: State, recorder: Recorder, pantry_id: Str, day: time.Date) -> Vis
     booked: db.booking_on(day, pantry_id),
     recorded_by: visit.map(it => account.name_of(db, it.recorded_by)) else "",
     is_own: recorder.belongs_to(pantry_id),
+    may_record: recorder.may_record(db, pantry_id, day),
   }
 }
 
-spec fn may_rate(db: State, user: User, pantry_id: Text) -> Bool {
+spec fn may_rate(db: State, user: User, key: (Text, time.Date)) -> Bool {
+  is_theirs_to_record = match db.visits.row(key) {
+    some(visit) => visit.recorded_by == user.id
+    none => db.booking_on(key.1, key.0) is not none
+  }
+
   user.role >= Role.worker.rank()
-    and db.memberships.row(user.id) != pantry_id
-    and db.pantries.row(pantry_id) is not none
+    and db.memberships.row(user.id) != key.0
+    and db.pantries.row(key.0) is not none
+    and (db.memberships.row(user.id) is none or is_theirs_to_record)
 }
 
 pub spec fn changes_only(db: State, was: State, key: (Text, time.Date)) -> Bool {
@@ -112,7 +121,7 @@ export mutation record(
   claim if succeeds and outcome == :missed { could_be_missed }
 
   // It refuses no other rating, correction or clearing that a worker may make.
-  spec is_fair = may_rate(old db, user, key.0)
+  spec is_fair = may_rate(old db, user, key)
     and key.1 <= (old db).today(old tx.now)
     and (old db).visits.row(key)?.outcome == seen.value.outcome
     and (outcome != :missed or could_be_missed)
@@ -122,6 +131,7 @@ export mutation record(
   access.check_may_rate(db, user, pantry_id)
   current = Entry { pantry_id, day, outcome: db.visits.get((pantry_id, day))?.outcome }
   seen.check_unchanged(current, message: "Someone else has just recorded that visit.")
+  access.check_may_record(db, user, pantry_id, day)
   if outcome is some(new_outcome) {
     save_visit(edit db, tx, pantry_id, day, new_outcome)
   } else {
@@ -141,7 +151,7 @@ export mutation add(
   // It never replaces a record, not even a miss, and it refuses no visit that it should take.
   spec key = (pantry_id, day)
   claim succeeds
-    == (may_rate(old db, user, pantry_id)
+    == (may_rate(old db, user, key)
       and day <= (old db).today(tx.now)
       and (old db).visits.row(key) is none)
   claim if succeeds {
@@ -153,6 +163,7 @@ export mutation add(
     fail calls.invalid("That pantry already has a visit on record for that day.")
   }
 
+  access.check_may_record(db, user, pantry_id, day)
   save_visit(edit db, tx, pantry_id, day, :found(shelves))
 }
 

@@ -4,7 +4,7 @@ import test_tabs { css, role }
 import server/scenarios { TestClient, day, hour, wait }
 import ../share/slots { days_after }
 import ./calendar { rebooking }
-import ./food_bank { food_bank, published_food_bank, tied_food_bank }
+import ./food_bank { food_bank, published_food_bank, tied_food_bank, tied_wednesday }
 import ./main { play }
 import ./pantries
 import ./people { invited }
@@ -49,17 +49,17 @@ test "a worker adds a visit, corrects it and clears it" with test_tabs {
 
 test "nobody rates their own pantry, even as a worker or a coordinator" with test_tabs {
   play(() => {
-    bank = food_bank()
+    bank = tied_wednesday()
     (di, _) = invited("di", each(Role.worker, Role.coordinator), bank.east.id)
-    bank.worker.send(Server.visits.add(march(1), bank.east.id, :full))
-    di.send(Server.visits.add(march(1), bank.west.id, :full))
+    bank.worker.send(Server.visits.add(march(10), bank.east.id, :full))
+    di.send(recording(bank.north.id, march(10), :found(:full)))
     tab = di.open_tab("/visits")
-    expect tab.is_visible("Thin for Westfield") and not tab.is_visible("Thin for Eastside")
+    expect tab.is_visible("Thin for Northgate") and not tab.is_visible("Thin for Eastside")
 
     attempts = [
       Server.visits.add(days_after(march(1), -1), bank.east.id, :thin),
-      recording(bank.east.id, march(1), :found(:thin), over: :found(:full)),
-      recording(bank.east.id, march(1), none, over: :found(:full)),
+      recording(bank.east.id, march(10), :found(:thin), over: :found(:full)),
+      recording(bank.east.id, march(10), none, over: :found(:full)),
     ]
 
     for attempt in attempts {
@@ -312,5 +312,33 @@ test "someone who belongs to a pantry can't put it first by changing the others'
     for reply in replies {
       expect reply.status() == 403 and reply.contains("Ask a worker who belongs to no pantry")
     }
+  })
+}
+
+test "someone who belongs to a pantry corrects their own record until another does" with test_tabs {
+  play(() => {
+    bank = tied_wednesday()
+    (di, _) = invited("di", each(Role.worker, Role.coordinator), bank.east.id)
+    tab = di.open_tab("/visits")
+    expect not tab.is_visible("Add a visit that wasn't booked")
+    expect tab.is_visible(
+      "To add a visit that wasn't booked, ask a worker who belongs to no pantry."
+    )
+    tab.click("Missed by Westfield")
+    expect outcomes_on(bank.worker, march(8)) == [some(:missed)]
+    tab.click("Full for Northgate")
+    tab.click("Fair for Northgate")
+    expect outcomes_on(bank.worker, march(10)) == [some(:found(:fair))]
+
+    bank.worker.send(recording(bank.north.id, march(10), :found(:thin), over: :found(:fair)))
+    tab.reload()
+    expect tab.count(css(".outcome-buttons")) == 0 and tab.texts(css(".outcome")) == ["Thin"]
+    expect tab.is_visible("To change this, ask a worker who belongs to no pantry.")
+    for outcome in [some(Outcome.found(:full)), none] {
+      expect di.send(recording(bank.north.id, march(10), outcome, over: :found(:thin))) fails e
+        and e.kind is :forbidden
+    }
+
+    expect bank.north.member.send(Server.profile.get(none)).average == 12
   })
 }

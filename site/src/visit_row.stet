@@ -24,9 +24,13 @@ pub view VisitList(rows: List<VisitRow>, today: time.Date, is_overdue: Bool = fa
             if row.entry.outcome is not none { <span>"Recorded by {row.recorded_by}"</span> }
           </small>
         </div>
-        if row.is_own {
+        if not row.may_record {
           if row.entry.outcome is some(outcome) { <OutcomeLabel outcome={outcome}/> }
-          <p class="muted">"Someone else records your own pantry's visits."</p>
+          if row.is_own {
+            <p class="muted">"Someone else records your own pantry's visits."</p>
+          } else {
+            <p class="muted">"To change this, ask a worker who belongs to no pantry."</p>
+          }
         } else if row.entry.day <= today {
           <OutcomeButtons row={row} is_overdue={is_overdue}/>
         }

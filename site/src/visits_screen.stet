@@ -35,11 +35,15 @@ view VisitsScreen(day: time.Date? = none) at "/visits" in Shell {
     <VisitList rows={@sheet.rows} today={@sheet.today}/>
   }
   if @sheet.day <= @sheet.today and not @sheet.others.is_empty() {
-    <p>
-      <button on.click={@is_adding = true}>
-        <Icon name={icons.plus}/>"Add a visit that wasn't booked"
-      </button>
-    </p>
+    if @sheet.may_add {
+      <p>
+        <button on.click={@is_adding = true}>
+          <Icon name={icons.plus}/>"Add a visit that wasn't booked"
+        </button>
+      </p>
+    } else {
+      <p class="muted">"To add a visit that wasn't booked, ask a worker who belongs to no pantry."</p>
+    }
   }
   if not @sheet.overdue.is_empty() {
     <section class="overdue">
