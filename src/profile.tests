@@ -1,7 +1,8 @@
 import test_tabs { css }
-import server/scenarios { becomes_true, day, wait }
-import ./food_bank { published_food_bank, ranked_food_bank }
+import server/scenarios { TestClient, becomes_true, day, kill, start, wait }
+import ./food_bank { published_food_bank, ranked_food_bank, tied_wednesday }
 import ./main { play }
+import ./people { invited }
 import ./timetable { march }
 import ./visits { recording }
 
@@ -58,5 +59,55 @@ test "a pantry is shown its latest turn" {
     wait(7 * day)
     bank.coordinator.send(bank.publishing())
     expect bank.west.member.send(Server.profile.get(none)).latest_turn?.monday == march(15)
+  })
+}
+
+// ## Corrections
+
+// Each line has the visit's day, what it was and whom it named, what it became, by whom and when.
+fn corrections_shown(client: TestClient, address: Str) -> List<Text> {
+  cells = client.open_tab(address).texts(css(".corrections tbody td"))
+  cells.chunks(5).map(row => row.join(" | "))
+}
+
+test "a pantry's page lists each correction, newest first" with test_tabs {
+  play(() => {
+    bank = tied_wednesday()
+    ((di, _), north) = (invited("di", :worker, bank.east.id), bank.north.id)
+    di.send(recording(north, march(10), :found(:full)))
+    di.send(recording(north, march(10), :found(:fair), over: :found(:full)))
+    wait(day)
+    bank.coordinator.send(Server.timetable.set_zone("Europe/Berlin"))
+    bank.worker.send(recording(north, march(10), :found(:thin), over: :found(:fair)))
+    expect corrections_shown(bank.north.member, "/our-pantry") == [
+      "Mar 10, 2027 | Fair Recorded by di | Thin | wes | Mar 11, 2027, 11:00 AM",
+      "Mar 10, 2027 | Full Recorded by di | Fair | di | Mar 10, 2027, 11:00 AM",
+    ]
+    expect bank.north.member.send(Server.profile.get(none)).average == 12
+  })
+}
+
+test "a clearing is listed for good, and a press that changes nothing isn't" with test_tabs {
+  play(() => {
+    bank = tied_wednesday()
+    (north, sheet) = (bank.north.id, bank.worker.open_tab("/visits"))
+    sheet.click("Full for Northgate")
+    sheet.click("Full for Northgate")
+    bank.coordinator.open_tab("/visits").click("Full for Northgate")
+    sheet.click("Clear the record for Northgate")
+    sheet.click("Missed by Northgate")
+    kill()
+    start([])
+
+    listed: List<Text> = [
+      "Mar 10, 2027 | Full Recorded by wes | Cleared | wes | Mar 10, 2027, 10:00 AM",
+    ]
+    expect corrections_shown(bank.north.member, "/our-pantry") == listed
+    expect corrections_shown(bank.coordinator, "/pantries/{north}") == listed
+    expect not bank.west.member.open_tab("/our-pantry").has_text(css("main"), "Cleared")
+    expect bank.west.member.send(Server.profile.get(north)) fails e and e.kind is :not_found
+
+    page = bank.north.member.send(Server.profile.get(none))
+    expect page.average == 24 and page.visits.map(visit => visit.shelves) == [none]
   })
 }
