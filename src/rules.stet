@@ -19,6 +19,7 @@ pub State is saved_state.Stored {
       zone_name,
       rankings,
       visits,
+      corrections,
       weeks,
       turns,
       bookings,
@@ -104,6 +105,29 @@ pub State is saved_state.Stored {
 
     kept_ratings = tx.keeps_rule("a miss never replaces a rating", ratings_stay)
     proved require kept_ratings
+
+    all_listed = visits.all_changes(before.visits, ((pantry_id, day), old_visit, visit) => {
+      was = old_visit else return true
+      corrections.get(before.next_correction(pantry_id))
+        == Correction { day, was, became: visit?.outcome, made_by: tx.user_id, made_at: tx.now }
+    })
+
+    kept_listed = tx.keeps_rule("each correction or clearing is listed", all_listed)
+    proved require kept_listed
+
+    only_real = corrections.all_changes(before.corrections, ((pantry_id, _), _, correction) => {
+      Correction { day, was, became, .. } = correction else return true
+      before.visits.get((pantry_id, day)) == was
+        and visits.get((pantry_id, day))?.outcome == became
+        and became != was.outcome
+    })
+
+    kept_real = tx.keeps_rule("only a real change is listed as a correction", only_real)
+    proved require kept_real
+
+    corrections_fixed = corrections.all_old_rows(before.corrections, _ => false)
+    kept_corrections = tx.keeps_rule("a listed correction never changes", corrections_fixed)
+    proved require kept_corrections
 
     weeks_fixed =
       weeks.all_changes(before.weeks, (_, old_week, _) => is_coordinator and old_week is none)

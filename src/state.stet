@@ -42,6 +42,9 @@ pub data Ranking { choices: Choices, is_skipping: Bool }
 
 pub data Visit { outcome: Outcome, recorded_by: Text }
 
+// A record that was corrected, or cleared if it `became` none.
+pub data Correction { day: time.Date, was: Visit, became: Outcome?, made_by: Text, made_at: Moment }
+
 // A week that has been published. It keeps the times that were open for its pick.
 pub data Week { openings: List<Opening>, published_by: Text, published_on: time.Date }
 
@@ -71,6 +74,9 @@ pub type State {
 
   // By pantry and day, so a pantry's history is in order however late each visit was recorded.
   pub visits: store.Table<(Text, time.Date), Visit> = store.Table(),
+
+  // By pantry, and then by how many it had before, so they're in the order that they were made in.
+  pub corrections: store.Table<(Text, Int), Correction> = store.Table(),
 
   pub weeks: store.Table<Monday, Week> = store.Table(),
 
@@ -126,6 +132,10 @@ pub fn State.booking_on(self, day: time.Date, pantry_id: Str) -> Slot? {
   monday = try Monday.of(day.monday())
   slot = try @bookings.get((monday, pantry_id))
   if slot.weekday == day.weekday() { slot } else { none }
+}
+
+pub fn State.next_correction(self, pantry_id: Str) -> (Text, Int) {
+  (pantry_id, @corrections.count_under(pantry_id))
 }
 
 // A week has no places until it's published.

@@ -80,7 +80,17 @@ fn rate(edit db: State, pantry_id: Str, day: time.Date, recorded_by: Str) {
   db.visits.put((pantry_id, day), Visit { outcome: :found(:thin), recorded_by })
 }
 
-fn clear(edit db: State, pantry_id: Str, day: time.Date) { db.visits.remove((pantry_id, day)) }
+// Lists a change to a record, as made at the time of the sample's edits.
+fn list(edit db: State, pantry_id: Str, day: time.Date, became: Outcome?, made_by: Str) {
+  was = db.visits.get((pantry_id, day)) else return
+  correction = Correction { day, was, became, made_by, made_at: march(10).start_of_day() }
+  db.corrections.put(db.next_correction(pantry_id), correction)
+}
+
+fn clear(edit db: State, pantry_id: Str, day: time.Date, made_by: Str) {
+  list(edit db, pantry_id, day, none, made_by)
+  db.visits.remove((pantry_id, day))
+}
 
 test "nobody rates their own pantry's visits, or clears one" {
   role = each(Role.worker, Role.coordinator)
@@ -91,8 +101,9 @@ test "nobody rates their own pantry's visits, or clears one" {
   may = pantry_id != "east"
   expect is_allowed_from(before, "ann", role, db => rate(edit db, pantry_id, march(10), "ann"))
     == may
-  expect is_allowed_from(before, "ann", role, db => clear(edit db, pantry_id, march(1))) == may
-  expect is_allowed_from(before, "bo", role, db => clear(edit db, pantry_id, march(1)))
+  expect is_allowed_from(before, "ann", role, db => clear(edit db, pantry_id, march(1), "ann"))
+    == may
+  expect is_allowed_from(before, "bo", role, db => clear(edit db, pantry_id, march(1), "bo"))
 }
 
 test "a pantry's people enter no unbooked visit" {
@@ -108,8 +119,8 @@ test "a pantry's people change nobody else's record" {
   (role, named) = (each(Role.worker, Role.coordinator), each("ann", "cy"))
   var before = sample_state()
   rate(edit before, "west", march(1), named)
-  expect is_allowed_from(before, "bo", role, db => clear(edit db, "west", march(1)))
-  expect is_allowed_from(before, "ann", role, db => clear(edit db, "west", march(1)))
+  expect is_allowed_from(before, "bo", role, db => clear(edit db, "west", march(1), "bo"))
+  expect is_allowed_from(before, "ann", role, db => clear(edit db, "west", march(1), "ann"))
     == (named == "ann")
 }
 
@@ -191,6 +202,34 @@ test "a miss never replaces a rating" {
   force_booking(edit before, march(8), "east", wednesday)
   rate(edit before, "east", march(each(9, 10)), "cy")
   missed = Visit { outcome: :missed, recorded_by: "bo" }
-  expect is_allowed_from(before, "bo", :worker, db => db.visits.put(("east", march(10)), missed))
-    == not before.visits.has(("east", march(10)))
+  is_missed = is_allowed_from(before, "bo", :worker, db => {
+    list(edit db, "east", march(10), :missed, "bo")
+    db.visits.put(("east", march(10)), missed)
+  })
+
+  expect is_missed == not before.visits.has(("east", march(10)))
+}
+
+test "each correction or clearing is listed, under the name of whoever made it" {
+  expect is_allowed("bo", :worker, db => clear(edit db, "east", march(1), "bo"))
+  expect not is_allowed("bo", :worker, db => clear(edit db, "east", march(1), "cy"))
+  expect not is_allowed("bo", :worker, db => db.visits.remove(("east", march(1))))
+  expect not is_allowed("bo", :worker, db => rate(edit db, "east", march(1), "bo"))
+}
+
+test "only a real change is listed as a correction" {
+  became: Outcome? = each(none, some(Outcome.found(:thin)), some(Outcome.found(:full)))
+  expect not is_allowed("bo", :worker, db => list(edit db, "east", march(1), became, "bo"))
+}
+
+test "a listed correction never changes" {
+  var before = sample_state()
+  clear(edit before, "east", march(1), "bo")
+  rate(edit before, "east", march(1), "bo")
+  expect is_allowed_from(before, "bo", :coordinator, db => clear(edit db, "east", march(1), "bo"))
+  expect not is_allowed_from(before, "bo", :coordinator, db => db.corrections.remove(("east", 0)))
+  expect not is_allowed_from(before, "bo", :coordinator, db => {
+    clear(edit db, "east", march(1), "bo")
+    db.corrections.put(("east", 0), db.corrections.get(("east", 1)) else panic("it's listed"))
+  })
 }
