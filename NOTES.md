@@ -18,18 +18,19 @@
 9. Nobody records, corrects or clears a visit of their own pantry, whatever their role.
 10. A visit isn't recorded before its day. Only a booked collection can be missed, and a miss never replaces a rating, so a wrong rating has to be cleared first.
 11. Someone who belongs to a pantry never enters an unbooked visit, and never changes a record that names someone else. They may make the first record of another pantry's booked collection, and correct or clear a record that names them.
+12. No record is corrected or cleared, by anyone, without an entry on that pantry's page. An entry gives the visit's day, what the record was and whom it named, what it became, who changed it, and when. Entries are listed newest first, are never changed or removed, and count in no average.
 
 ### Who may see and do what
 | Who | Sees | Does |
 |-|-|-|
 | A visitor | Nothing | Joins or signs in |
 | Someone who has joined, and has no pantry or role yet | Only their own account | Waits for the coordinator |
-| A pantry's people | Their own pantry's list, visits, turn and reason. The published calendar, and how the shelves have been on each weekday | Rank the times, skip a week, and give up or take a free place in a published week |
+| A pantry's people | Their own pantry's list, visits, changes to its records, turn and reason. The published calendar, and how the shelves have been on each weekday | Rank the times, skip a week, and give up or take a free place in a published week |
 | A warehouse worker | The published calendar, the pantries' phone numbers and every visit | Records visits, within rule 11 |
 | A coordinator | Everything | What a worker does. Also sets the times, manages pantries and people, publishes each week, and books or cancels for any pantry |
 
-12. Only a pantry's own people change its list, and no other pantry or worker can see it.
-13. Only a coordinator says which pantry someone belongs to, and nobody changes their own. A worker or a coordinator can belong to one too.
+13. Only a pantry's own people change its list, and no other pantry or worker can see it.
+14. Only a coordinator says which pantry someone belongs to, and nobody changes their own. A worker or a coordinator can belong to one too.
 
 ## Other rules
 - A week runs from Monday to Sunday, and every day and time is on the warehouse's clock, whose zone the coordinator sets.
@@ -44,6 +45,8 @@
 - A pantry has at most one visit a day, so it can't take a place on a day when it has already come. One that wasn't booked counts like any other, and may be entered for any past day.
 - A collection can be marked as missed once its time has come. One that nobody records counts for nothing, and workers and the coordinator are reminded of it from that time on, for four weeks.
 - A booked collection whose record has been cleared can be recorded afresh by any worker from outside that pantry.
+- Pressing what's already recorded changes nothing, not even whom the record names, and lists nothing.
+- A first record isn't listed as a change, even after a clearing, and nor is anything from before changes were listed. A listed change shows people by the names that they have now.
 - A correction replaces the record, so a miss can be corrected to a rating. Adding an unbooked visit never does, even if the record is a miss.
 - A pantry's people are emailed its time when a week in which it had a turn is published, and when a coordinator from outside it changes its booking.
 - The figures for each weekday cover eight weeks and name no pantry. They change as each visit is recorded, so a pantry that watches them beside the calendar can tell whose rating it was.

@@ -23,7 +23,7 @@ About the week that the coordinator is proposed, whatever has been saved:
 About what people do:
 - Publishing is accepted just when a coordinator sends the order, averages and times of the current pick, someone has a turn, and it's this week or next and isn't yet published. It saves every turn, books each pantry at just the time that was shown, and changes no other booking, and no visit or list. The coordinator is then shown the saved turns, by position.
 - Adding a visit never replaces a record, not even a miss. It's accepted from a worker who belongs to no pantry for any pantry that has none that day, up to today.
-- Correcting or clearing a visit changes just that record, and only if it's still what the worker saw. A collection is only marked as missed once its time has come, and if it has no rating. Nothing else is refused to a worker for a day up to today, apart from what the rules below forbid.
+- Correcting or clearing a visit changes just that record and its pantry's list of changes, and only if it's still what the worker saw. Pressing what's already recorded changes nothing. A collection is only marked as missed once its time has come, and if it has no rating. Nothing else is refused to a worker for a day up to today, apart from what the rules below forbid.
 - Changing a booking changes nothing else. A time that has come, or whose day has that pantry's visit on record, is neither given up nor taken. Nobody takes one that's full or on a closed day, and a paused pantry takes none. Nothing else is refused to its own people or a coordinator who saw the current booking.
 - A day from today on can be closed just when no booked pantry is still to come on it.
 - The coordinator is only reminded to publish a week that still has an open time.
@@ -32,6 +32,7 @@ About what people do:
 About saved data, for every change that the server can make. These are also checked at each change:
 - Nobody records, corrects or clears a visit of the pantry that they belong to, and nobody changes which pantry that is for themselves.
 - Someone who belongs to a pantry never enters an unbooked visit, and never changes a record that names someone else.
+- No record is corrected or cleared without an entry that says what it was, what it became, who changed it and when. Each entry tells of a real change, and none is ever edited or removed.
 - Only a worker or a coordinator records a visit, in their own name and not before its day. Only a booked collection is missed, a miss never replaces a rating, and a booking stays once its visit is recorded.
 - Only a pantry's own people change its list. Only they or a coordinator change its booking.
 - Only a coordinator changes the pantries, the times or who belongs where, or publishes a week.
@@ -39,7 +40,7 @@ About saved data, for every change that the server can make. These are also chec
 - Only a published week has turns or bookings. A new release checks this one on all the rows before it starts.
 
 About privacy:
-- Only a pantry's own people and the coordinators can open its page.
+- Only a pantry's own people and the coordinators can open its page. It's sent each of that pantry's changes, with its day and what the record was and became, and no other pantry's.
 - For anyone else, no reply or refusal from the eight queries in src/privacy.stet depends on that pantry's saved lists or turns. The other queries are only for coordinators. The published calendar does show the time that each pantry got.
 
 ### Where the proofs stop
@@ -53,9 +54,10 @@ About privacy:
 - How it all fits together over time. src/season.tests plays ten weeks of seven pantries against a plain model, with misses, corrections, skips, pauses, closed days, rebookings and restarts.
 - That a week is published whole through crashes and disk faults, and what happens when calls race. Each race is tried in only a few orders.
 - Which collections are chased for having no record. That's tried at drawn hours of seven weeks.
+- The names and the times in a pantry's list of changes, and that the newest comes first.
 - What the calendar and the workers' sheet list, the pantries' names beside their turns, the wording of the reasons, the emails, and everything on the page.
 - That only a coordinator gives roles, or uses the coordinators' other calls. The access test tries every call as each kind of user.
-- That outsiders can't learn a pantry's visits or phone number, or anyone's email address, and that no call that saves something gives away a list. The figures for each weekday do give recent ratings away, as NOTES.md explains.
+- That outsiders can't learn a pantry's visits, the changes to them or its phone number, or anyone's email address, and that no call that saves something gives away a list. The figures for each weekday do give recent ratings away, as NOTES.md explains.
 - That only a coordinator changes someone else's name. This is also checked at each change.
 
 ## What coordinators are trusted with

@@ -7,7 +7,7 @@ import server/private_rows { Private }
 import ./history
 import ./roles
 import ./roles { Role }
-import ./state { Pantry, State, Visit }
+import ./state { Correction, Pantry, State, Visit }
 
 // Someone who has a pantry or a role. Only this module can make one.
 pub check Viewer { pub readonly role: Role, pub readonly pantry_id: Text? }
@@ -64,6 +64,21 @@ pub fn visits_of(db: State, viewer: Viewer, pantry_id: Str) -> List<(time.Date, 
   rows = db.visits.all().under(pantry_id).to_list()
   proof same_members_sorted(rows, history.visit_rows(db, pantry_id), (a, b) => a.0 < b.0)
   rows.map((((_, day), visit)) => (day, visit))
+}
+
+// Returns the corrections to a pantry's visits with their keys, oldest first.
+pub fn corrections_of(
+  db: State,
+  viewer: Viewer,
+  pantry_id: Str,
+) -> List<((Text, Int), Correction)> {
+  claim succeeds == (viewer.role is :coordinator or viewer.pantry_id == pantry_id)
+  claim if succeeds { identical(result, history.correction_rows(db, pantry_id)) }
+
+  if not viewer.acts_for(pantry_id) { fail calls.not_found() }
+  rows = db.corrections.all().under(pantry_id).to_list()
+  proof same_members_sorted(rows, history.correction_rows(db, pantry_id), (a, b) => a.0 < b.0)
+  rows
 }
 
 // Looks inside a row that belongs to a pantry. Nothing else can, as main.stet claims.

@@ -1,7 +1,8 @@
 import calls { Edit, Seen }
 import server/access_test { Customer }
-import server/scenarios { TestClient, anonymous, day, wait }
+import server/scenarios { Reply, TestClient, anonymous, day, wait }
 import server/two_worlds
+import ../share/shelves { Outcome }
 import ../share/slots { days_after }
 import ./account { joined, signed_in }
 import ./calendar { rebooking }
@@ -84,6 +85,28 @@ test "no other pantry can tell what a pantry found" with scenarios {
 
     try_to_rank_and_publish(bank, bank.west, outsiders)
   })
+}
+
+test "no other pantry or worker can tell what a cleared record was" with scenarios {
+  set_time_limit(5m)
+  two_worlds.run(play, worlds => {
+    bank = ranked_food_bank()
+    (admin, north) = (bank.coordinator, bank.north.id)
+    outsiders = [copy bank.west.member, copy bank.worker]
+    _ = worlds.secretly_either(
+      owner: bank.north.member,
+      outsiders: outsiders,
+      () => record_and_clear(admin, north, :found(:thin)),
+      () => record_and_clear(admin, north, :found(:full)),
+    )
+
+    try_to_rank_and_publish(bank, bank.west, outsiders)
+  })
+}
+
+fn record_and_clear(worker: TestClient, pantry_id: Str, outcome: Outcome) -> Reply {
+  worker.send(recording(pantry_id, march(1), outcome))
+  worker.post_call(recording(pantry_id, march(1), none, over: outcome))
 }
 
 test "no other pantry can tell what a pantry's phone number is" with scenarios {

@@ -7,7 +7,7 @@ import ../share/shelves { Outcome, Shelves }
 import ../share/slots { Monday, Slot }
 import ../share/turns { Entrant, Turn }
 import ./picking
-import ./state { State, Visit }
+import ./state { Correction, State, Visit }
 
 pub type VisitRow = ((Text, time.Date), Visit)
 
@@ -24,6 +24,11 @@ pub spec fn outcomes(db: State, pantry_id: Str) -> [Outcome] {
 pub spec fn last_rated(db: State, pantry_id: Str) -> [Shelves] {
   rated = outcomes(db, pantry_id).filter_map(outcome => outcome.shelves())
   rated[rated.size - min(4, rated.size)..]
+}
+
+// Oldest first.
+pub spec fn correction_rows(db: State, pantry_id: Str) -> [((Text, Int), Correction)] {
+  db.corrections.entries().filter(row => row.0.0 == pantry_id)
 }
 
 // A claim may look inside any row, since it never runs.

@@ -1,5 +1,5 @@
-// One pantry's page: its coming collections, its latest turn and its visits. Only its own people
-// and the coordinators can see it.
+// One pantry's page: its coming collections, its latest turn, its visits and their corrections.
+// Only its own people and the coordinators can see it.
 import fields
 import time
 import server/backend { Now, User }
@@ -14,7 +14,7 @@ import ./pantries { Details }
 import ./rankings
 import ./rankings { ListInForce }
 import ./roles { Role }
-import ./state { Pantry, State }
+import ./state { Correction, Pantry, State }
 import ./turn_rows { TurnRow }
 import ./weekly_rows
 
@@ -26,6 +26,36 @@ pub data PastTurn { monday: Monday, row: TurnRow }
 pub data PastVisit { day: time.Date, shelves: Shelves?, recorded_by: Text }
 
 pub PastVisit is fields.Fields
+
+// `became` is none for a record that was cleared. `made_on` and `made_at` are on the warehouse's
+// clock.
+pub data PastCorrection {
+  number: Int,
+  day: time.Date,
+  was: Outcome,
+  recorded_by: Text,
+  became: Outcome?,
+  made_by: Text,
+  made_on: time.Date,
+  made_at: time.TimeOfDay,
+}
+
+pub PastCorrection is fields.Fields
+
+fn PastCorrection.new(db: State, number: Int, correction: Correction) -> PastCorrection {
+  Correction { day, was, became, made_by, made_at } = correction
+  clock = db.local_time(made_at)
+  PastCorrection {
+    number,
+    day,
+    was: was.outcome,
+    recorded_by: account.name_of(db, was.recorded_by),
+    became,
+    made_by: account.name_of(db, made_by),
+    made_on: clock.date,
+    made_at: clock.time,
+  }
+}
 
 pub data Profile {
   id: Text,
@@ -41,6 +71,7 @@ pub data Profile {
   recent: List<Shelves>,
   average: Average,
   visits: List<PastVisit>,
+  corrections: List<PastCorrection>,
 }
 
 // With no id, this is the user's own pantry.
@@ -52,6 +83,13 @@ export query get(user: User, db: State, now: Now, asked_id: Text?) -> Profile {
   claim if succeeds and asked_id is not none { asked_id == result.id }
   claim if succeeds { result.recent == history.last_rated(db, result.id) }
   claim if succeeds { shelves.is_average_of(result.average, result.recent) }
+
+  // It has each of that pantry's corrections, and no other's.
+  claim if succeeds {
+    result.corrections.map(shown => (shown.number, shown.day, shown.was, shown.became))
+      == history.correction_rows(db, result.id)
+        .map(((key, saved)) => (key.1, saved.day, saved.was.outcome, saved.became))
+  }
 
   viewer = access.viewer(db, user)
   id = asked_id else viewer.own_pantry()
@@ -90,6 +128,8 @@ fn describe(
       shelves: visit.outcome.shelves(),
       recorded_by: account.name_of(db, visit.recorded_by),
     }),
+    corrections: access.corrections_of(db, viewer, id)
+      .map((((_, number), correction)) => PastCorrection(db, number, correction)),
     id,
   }
 }

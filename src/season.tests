@@ -25,6 +25,7 @@ data Pantry {
   choices: List<Slot> = [],
   skips: Monday? = none,
   visits: Map<time.Date, Outcome> = Map(),
+  corrections: List<(time.Date, Outcome, Outcome?)> = [],
   last_turn: Int? = none,
   booking: Slot? = none,
 }
@@ -102,6 +103,10 @@ fn Season.one_in(edit self, n: Int) -> Bool { @rng.below(n) == 0 }
 fn Season.record(edit self, i: Int, date: time.Date, outcome: Outcome?) {
   edit pantry = @pantries[i]
   @coordinator.send(recording(pantry.client.id, date, outcome, over: pantry.visits.get(date)))
+  if pantry.visits.get(date) is some(was) and outcome != was {
+    pantry.corrections.push((date, was, outcome))
+  }
+
   if outcome is some(found) {
     pantry.visits[date] = found
   } else {
@@ -222,6 +227,13 @@ fn Season.expect_averages(self) {
     == expected
 }
 
+fn Season.expect_corrections(self) {
+  for pantry in @pantries {
+    listed = pantry.client.member.send(Server.profile.get(none)).corrections
+    expect listed.map(it => (it.day, it.was, it.became)) == pantry.corrections
+  }
+}
+
 test "ten weeks of seven pantries match a plain model" (seed: u32) with scenarios {
   set_time_limit(2m)
   play(() => {
@@ -247,6 +259,7 @@ test "ten weeks of seven pantries match a plain model" (seed: u32) with scenario
       if not season.one_in(8) { season.publish() }
       season.expect_calendar()
       season.expect_averages()
+      season.expect_corrections()
 
       wait(7 * day)
       season.week = days_after(season.week, 7)

@@ -9,7 +9,7 @@ import ./account
 import ./pantries
 import ./pantries { Choice }
 import ./roles { Role }
-import ./state { State, Visit }
+import ./state { Correction, State, Visit }
 import ../share/slots { Slot, days_after, week_of }
 
 // What's on record for a pantry on one day. A worker's page passes this back, so that they can't
@@ -95,8 +95,12 @@ spec fn may_rate(db: State, user: User, key: (Text, time.Date)) -> Bool {
     and (db.memberships.row(user.id) is none or is_theirs_to_record)
 }
 
+// Nothing changes but that record and, if it was already there, its pantry's next correction.
 pub spec fn changes_only(db: State, was: State, key: (Text, time.Date)) -> Bool {
-  db.visits.differs_only_at(was.visits, key) and identical(db, State { ..was, visits: db.visits })
+  db.visits.differs_only_at(was.visits, key)
+    and db.corrections.differs_only_at(was.corrections, was.next_correction(key.0))
+    and (was.visits.row(key) is not none or identical(db.corrections, was.corrections))
+    and identical(db, State { ..was, visits: db.visits, corrections: db.corrections })
 }
 
 // Records or corrects a visit. With no outcome, it clears one that was recorded by mistake.
@@ -113,6 +117,9 @@ export mutation record(
   claim if succeeds {
     db.visits.row(key)?.outcome == outcome and changes_only(db, old db, key)
   }
+
+  // Pressing what's already recorded changes nothing, not even whom the record names.
+  claim if outcome == seen.value.outcome { identical(db, old db) }
 
   // A pantry that has come, or may yet come, isn't marked as missing.
   spec could_be_missed = seen.value.outcome is not some(:found(_))
@@ -132,11 +139,8 @@ export mutation record(
   current = Entry { pantry_id, day, outcome: db.visits.get((pantry_id, day))?.outcome }
   seen.check_unchanged(current, message: "Someone else has just recorded that visit.")
   access.check_may_record(db, user, pantry_id, day)
-  if outcome is some(new_outcome) {
-    save_visit(edit db, tx, pantry_id, day, new_outcome)
-  } else {
-    db.visits.remove((pantry_id, day))
-  }
+  if outcome is some(new_outcome) { check_outcome(db, tx.now, pantry_id, day, new_outcome) }
+  if outcome != current.outcome { save_visit(edit db, tx, pantry_id, day, outcome) }
 }
 
 // For a pantry that came without a booking.
@@ -164,18 +168,30 @@ export mutation add(
   }
 
   access.check_may_record(db, user, pantry_id, day)
+  check_outcome(db, tx.now, pantry_id, day, :found(shelves))
   save_visit(edit db, tx, pantry_id, day, :found(shelves))
 }
 
-fn save_visit(edit db: State, tx: Tx, pantry_id: Str, day: time.Date, outcome: Outcome) {
+fn save_visit(edit db: State, tx: Tx, pantry_id: Str, day: time.Date, became: Outcome?) {
+  if db.visits.get((pantry_id, day)) is some(was) {
+    correction = Correction { day, was, became, made_by: tx.user_id, made_at: tx.now }
+    db.corrections.insert(db.next_correction(pantry_id), correction)
+  }
+
+  if became is some(outcome) {
+    db.visits.put((pantry_id, day), Visit { outcome, recorded_by: tx.user_id })
+  } else {
+    db.visits.remove((pantry_id, day))
+  }
+}
+
+fn check_outcome(db: State, now: Moment, pantry_id: Str, day: time.Date, outcome: Outcome) {
   if not db.pantries.has(pantry_id) { fail calls.not_found("There's no such pantry.") }
-  if day > db.today(tx.now) {
+  if day > db.today(now) {
     fail calls.invalid("A visit can't be recorded before its day.")
   }
 
-  if outcome is :missed { check_could_be_missed(db, tx.now, pantry_id, day) }
-
-  db.visits.put((pantry_id, day), Visit { outcome, recorded_by: tx.user_id })
+  if outcome is :missed { check_could_be_missed(db, now, pantry_id, day) }
 }
 
 fn check_could_be_missed(db: State, now: Moment, pantry_id: Str, day: time.Date) {

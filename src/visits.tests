@@ -312,6 +312,10 @@ test "someone who belongs to a pantry can't put it first by changing the others'
     for reply in replies {
       expect reply.status() == 403 and reply.contains("Ask a worker who belongs to no pantry")
     }
+
+    for pantry in [bank.east, bank.north, bank.west] {
+      expect pantry.member.send(Server.profile.get(none)).corrections.is_empty()
+    }
   })
 }
 

@@ -4,7 +4,7 @@ import locale
 import extra/data_table
 import ../../share/shelves { Outcome, average_text }
 import ../../share/slots { week_after }
-import ../../src/profile { PastVisit, Profile }
+import ../../src/profile { PastCorrection, PastVisit, Profile }
 import ./layout { Shell }
 import ./pantry_cards { CollectionCard, ListCard }
 import ./pantry_forms { PantryEditor }
@@ -60,6 +60,7 @@ view PantryPage(pantry: Profile) {
     <Priority pantry={pantry}/>
     <History visits={pantry.visits}/>
   </div>
+  if not pantry.corrections.is_empty() { <Corrections corrections={pantry.corrections}/> }
   if @is_editing {
     <PantryEditor id={pantry.id} details={@details} on.close={@is_editing = false}/>
   }
@@ -96,6 +97,40 @@ view History(visits: List<PastVisit>) {
             outcome={visit.shelves.map(it => Outcome.found(it)) else :missed}
           />
           else => "{visit.recorded_by}"
+        }
+      }
+    </data_table.Table>
+    if @table.page_count > 1 { <data_table.Footer table={@table}/> }
+  </section>
+}
+
+view Corrections(corrections: List<PastCorrection>) {
+  live columns = [
+    data_table.column("day", "Visit", sortable: false),
+    data_table.column("was", "Was", sortable: false),
+    data_table.column("became", "Became", sortable: false),
+    data_table.column("made_by", "Changed by", sortable: false),
+    data_table.column("made_on", "When", sortable: false),
+  ]
+  live table = data_table.table(corrections.reversed(), it => "{it.number}", @columns)
+
+  <section class="corrections">
+    <h2>"Changes to the records"</h2>
+    <data_table.Table table={@table} label="Changes to the records">
+      view cell(correction, field) {
+        match field {
+          "day" => "{locale.date(correction.day)}"
+          "was" => <div class="two-lines">
+            <OutcomeLabel outcome={correction.was}/>
+            <small>"Recorded by {correction.recorded_by}"</small>
+          </div>
+          "became" => if correction.became is some(outcome) {
+            <OutcomeLabel outcome={outcome}/>
+          } else {
+            "Cleared"
+          }
+          "made_by" => "{correction.made_by}"
+          else => "{locale.date(correction.made_on)}, {locale.time(correction.made_at)}"
         }
       }
     </data_table.Table>

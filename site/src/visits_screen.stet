@@ -42,7 +42,9 @@ view VisitsScreen(day: time.Date? = none) at "/visits" in Shell {
         </button>
       </p>
     } else {
-      <p class="muted">"To add a visit that wasn't booked, ask a worker who belongs to no pantry."</p>
+      <p class="muted">
+        "To add a visit that wasn't booked, ask a worker who belongs to no pantry."
+      </p>
     }
   }
   if not @sheet.overdue.is_empty() {
