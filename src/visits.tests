@@ -15,7 +15,7 @@ import ./proposal { order_in }
 
 with scenarios
 
-fn outcomes_on(worker: TestClient, date: time.Date) -> List<Outcome?> {
+pub fn outcomes_on(worker: TestClient, date: time.Date) -> List<Outcome?> {
   worker.send(Server.visits.sheet(date)).rows.map(row => row.entry.outcome)
 }
 
