@@ -28,6 +28,18 @@ pub fn recording(
   Server.visits.record(Seen.of(Entry { pantry_id, day: date, outcome: over }), outcome)
 }
 
+// The call that replaces the record which this worker's sheet shows now.
+pub fn replacing(
+  worker: TestClient,
+  pantry_id: Str,
+  date: time.Date,
+  outcome: Outcome?,
+) -> calls.ExportCall<()> {
+  rows = worker.send(Server.visits.sheet(date)).rows
+  row = rows.first_where(it => it.entry.pantry_id == pantry_id) else panic("it isn't on that day")
+  Server.visits.record(Seen.of(row.entry), outcome)
+}
+
 test "a worker adds a visit, corrects it and clears it" with test_tabs {
   play(() => {
     bank = food_bank()
