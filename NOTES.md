@@ -45,6 +45,7 @@
 - A pantry has at most one visit a day, so it can't take a place on a day when it has already come. One that wasn't booked counts like any other, and may be entered for any past day.
 - A collection can be marked as missed once its time has come. One that nobody records counts for nothing, and workers and the coordinator are reminded of it from that time on, for four weeks.
 - A booked collection whose record has been cleared can be recorded afresh by any worker from outside that pantry.
+- Quick taps on one page end as they would have if the worker had waited after each. Of a row's quick taps, only the last one's refusal is shown. A tap over another person's record that the worker hasn't seen is refused, and so are the taps behind it.
 - Pressing what's already recorded changes nothing, not even whom the record names, and lists nothing.
 - A first record isn't listed as a change, even after a clearing, and nor is anything from before changes were listed. A listed change shows people by the names that they have now.
 - A correction replaces the record, so a miss can be corrected to a rating. Adding an unbooked visit never does, even if the record is a miss.

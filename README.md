@@ -53,6 +53,7 @@ About privacy:
 ## What's only tested
 - How it all fits together over time. src/season.tests plays ten weeks of seven pantries against a plain model, with misses, corrections, skips, pauses, closed days, rebookings and restarts.
 - That a week is published whole through crashes and disk faults, and what happens when calls race. Each race is tried in only a few orders.
+- That a worker's quick taps end as if they had waited. src/taps.tests tries drawn runs of them, with late and lost requests and replies.
 - Which collections are chased for having no record. That's tried at drawn hours of seven weeks.
 - The names and the times in a pantry's list of changes, and that the newest comes first.
 - What the calendar and the workers' sheet list, the pantries' names beside their turns, the wording of the reasons, the emails, and everything on the page.

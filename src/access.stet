@@ -94,7 +94,7 @@ pub fn open<T>(viewer: Viewer, stored: Private<T>) -> read T {
 }
 
 // A warehouse worker or a coordinator. They may see every pantry's visits.
-pub check Recorder { user_id: Text, pantry_id: Text? }
+pub check Recorder { pub readonly user_id: Text, pantry_id: Text? }
 
 pub fn recorder(db: State, user: User) -> Recorder {
   if user.role < Role.worker.rank() {

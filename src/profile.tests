@@ -4,7 +4,7 @@ import ./food_bank { published_food_bank, ranked_food_bank, tied_wednesday }
 import ./main { play }
 import ./people { invited }
 import ./timetable { march }
-import ./visits { recording }
+import ./visits { recording, replacing }
 
 with scenarios
 
@@ -78,7 +78,7 @@ test "a pantry's page lists each correction, newest first" with test_tabs {
     di.send(recording(north, march(10), :found(:fair), over: :found(:full)))
     wait(day)
     bank.coordinator.send(Server.timetable.set_zone("Europe/Berlin"))
-    bank.worker.send(recording(north, march(10), :found(:thin), over: :found(:fair)))
+    bank.worker.send(replacing(bank.worker, north, march(10), :found(:thin)))
     expect corrections_shown(bank.north.member, "/our-pantry") == [
       "Mar 10, 2027 | Fair Recorded by di | Thin | wes | Mar 11, 2027, 11:00 AM",
       "Mar 10, 2027 | Full Recorded by di | Fair | di | Mar 10, 2027, 11:00 AM",

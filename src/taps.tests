@@ -56,6 +56,40 @@ test "a slow tap doesn't replace what someone else recorded meanwhile" {
   })
 }
 
+test "a quick second tap counts though the first takes an overdue row off its list" {
+  play(() => {
+    bank = tied_wednesday()
+    tab = bank.worker.open_tab("/visits")
+    tab.set_network(each(:late_request(3s), :late_reply(3s)))
+    tab.click("Thin for Westfield")
+    tab.click("Fair for Westfield")
+    tab.click("Full for Northgate")
+    wait(5s)
+    expect outcomes_on(bank.worker, march(8)) == [some(:found(:fair))]
+    expect outcomes_on(bank.worker, march(10)) == [some(:found(:full))]
+    expect tab.is_visible("Recorded as fair for Westfield.") and tab.count("Undo") == 1
+    tab.click("Undo")
+    expect outcomes_on(bank.worker, march(8)) == [none]
+  })
+}
+
+test "quick taps are all stopped by a record that the worker may not have noticed" {
+  play(() => {
+    bank = tied_wednesday()
+    tab = bank.worker.open_tab("/visits")
+    bank.coordinator.send(recording(bank.north.id, march(10), :found(:full)))
+    wait(5s)
+    tab.set_network(:late_reply(3s))
+    for button in ["Thin for Westfield", "Thin for Northgate", "Fair for Northgate"] {
+      tab.click(button)
+    }
+
+    wait(10s)
+    expect outcomes_on(bank.worker, march(10)) == [some(:found(:full))]
+    expect tab.has_text(css("body"), "this has changed since you opened it")
+  })
+}
+
 // ## Any run of taps
 
 const taps: List<Outcome?> = [:found(:full), :found(:fair), :found(:thin), :missed, none]

@@ -13,8 +13,13 @@ import ./state { Correction, State, Visit }
 import ../share/slots { Slot, days_after, week_of }
 
 // What's on record for a pantry on one day. A worker's page passes this back, so that they can't
-// replace a record that they haven't seen.
-pub data Entry { pantry_id: Text, day: time.Date, outcome: Outcome? }
+// replace a record that they haven't seen. `is_anothers` says whether it names someone else.
+pub data Entry { pantry_id: Text, day: time.Date, outcome: Outcome?, is_anothers: Bool = false }
+
+fn Entry.new(db: State, user_id: Str, pantry_id: Str, day: time.Date) -> Entry {
+  visit = db.visits.get((pantry_id, day)) else return Entry { pantry_id, day, outcome: none }
+  Entry { pantry_id, day, outcome: visit.outcome, is_anothers: visit.recorded_by != user_id }
+}
 
 // `booked` is none for a pantry that came without a booking.
 pub data VisitRow {
@@ -73,7 +78,7 @@ pub fn unrecorded(db: State, now: Moment) -> List<(Text, time.Date)> {
 fn row_for(db: State, recorder: Recorder, pantry_id: Str, day: time.Date) -> VisitRow {
   visit = db.visits.get((pantry_id, day))
   VisitRow {
-    entry: Entry { pantry_id, day, outcome: visit?.outcome },
+    entry: Entry(db, recorder.user_id, pantry_id, day),
     pantry: db.pantry_name(pantry_id),
     phone: db.pantries.get(pantry_id)?.phone else "",
     booked: db.booking_on(day, pantry_id),
@@ -113,7 +118,10 @@ export mutation record(
 ) {
   // It saves just what was sent, and only over what the worker was shown.
   spec key = (seen.value.pantry_id, seen.value.day)
-  claim if succeeds { (old db).visits.row(key)?.outcome == seen.value.outcome }
+  spec was = (old db).visits.row(key)
+  spec is_as_seen = was?.outcome == seen.value.outcome
+    and (was is some(visit) and visit.recorded_by != user.id) == seen.value.is_anothers
+  claim if succeeds { is_as_seen }
   claim if succeeds {
     db.visits.row(key)?.outcome == outcome and changes_only(db, old db, key)
   }
@@ -130,13 +138,13 @@ export mutation record(
   // It refuses no other rating, correction or clearing that a worker may make.
   spec is_fair = may_rate(old db, user, key)
     and key.1 <= (old db).today(old tx.now)
-    and (old db).visits.row(key)?.outcome == seen.value.outcome
+    and is_as_seen
     and (outcome != :missed or could_be_missed)
   claim if is_fair { succeeds }
 
   Entry { pantry_id, day, .. } = seen.value
   access.check_may_rate(db, user, pantry_id)
-  current = Entry { pantry_id, day, outcome: db.visits.get((pantry_id, day))?.outcome }
+  current = Entry(db, user.id, pantry_id, day)
   seen.check_unchanged(current, message: "Someone else has just recorded that visit.")
   access.check_may_record(db, user, pantry_id, day)
   if outcome is some(new_outcome) { check_outcome(db, tx.now, pantry_id, day, new_outcome) }

@@ -19,6 +19,7 @@ pub fn outcomes_on(worker: TestClient, date: time.Date) -> List<Outcome?> {
   worker.send(Server.visits.sheet(date)).rows.map(row => row.entry.outcome)
 }
 
+// `over` is a record of the sender's own.
 pub fn recording(
   pantry_id: Str,
   date: time.Date,
@@ -313,8 +314,8 @@ test "someone who belongs to a pantry can't put it first by changing the others'
 
     (visited, unbooked) = (days_after(march(1), -7), days_after(march(1), -3))
     attempts = [
-      recording(bank.north.id, visited, none, over: :found(:thin)),
-      recording(bank.west.id, visited, :found(:full), over: :found(:thin)),
+      replacing(di, bank.north.id, visited, none),
+      replacing(di, bank.west.id, visited, :found(:full)),
       Server.visits.add(unbooked, bank.north.id, :full),
       recording(bank.north.id, unbooked, :found(:full)),
     ]
@@ -346,12 +347,12 @@ test "someone who belongs to a pantry corrects their own record until another do
     tab.click("Fair for Northgate")
     expect outcomes_on(bank.worker, march(10)) == [some(:found(:fair))]
 
-    bank.worker.send(recording(bank.north.id, march(10), :found(:thin), over: :found(:fair)))
+    bank.worker.send(replacing(bank.worker, bank.north.id, march(10), :found(:thin)))
     tab.reload()
     expect tab.count(css(".outcome-buttons")) == 0 and tab.texts(css(".outcome")) == ["Thin"]
     expect tab.is_visible("To change this, ask a worker who belongs to no pantry.")
     for outcome in [some(Outcome.found(:full)), none] {
-      expect di.send(recording(bank.north.id, march(10), outcome, over: :found(:thin))) fails e
+      expect di.send(replacing(di, bank.north.id, march(10), outcome)) fails e
         and e.kind is :forbidden
     }
 

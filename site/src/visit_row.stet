@@ -1,12 +1,12 @@
 // A pantry's visit, with buttons that are large enough to press on a phone at the loading dock.
-import calls { Seen }
+import calls
 import icons { Icon }
 import locale
 import time
-import widgets/toasts
 import ../../share/shelves { Outcome, Shelves }
-import ../../src/visits { Entry, VisitRow }
+import ../../src/visits { VisitRow }
 import ./shelf_marks { OutcomeLabel, ShelfMark }
+import ./visit_taps
 import ./wording { day_text }
 
 pub view VisitList(rows: List<VisitRow>, today: time.Date, is_overdue: Bool = false) {
@@ -41,20 +41,19 @@ pub view VisitList(rows: List<VisitRow>, today: time.Date, is_overdue: Bool = fa
 
 view OutcomeButtons(row: VisitRow, is_overdue: Bool) {
   live decision = calls.deciding_on(row.entry)
+  live is_sending = visit_taps.is_sending(row.entry)
 
-  fn record(outcome: Outcome) {
-    (recorded, pantry) = (Entry { ..row.entry, outcome }, copy row.pantry)
-    await Server.visits.record(@decision.seen, outcome)
-    if is_overdue { offer_undo(recorded, pantry) }
+  fn record(outcome: Outcome?) {
+    visit_taps.tap(@decision.seen, outcome, if is_overdue { row.pantry } else { none })
   }
 
-  <div class="outcome-buttons">
+  <div class="outcome-buttons" aria-busy={@is_sending}>
     for shelves in Shelves.all key shelves {
       <button
         class={shelves.name}
         aria-label="{shelves.label} for {row.pantry}"
         aria-pressed={row.entry.outcome?.shelves() == shelves}
-        on.click={await record(:found(shelves))}
+        on.click={record(:found(shelves))}
       >
         <ShelfMark shelves={shelves}/>
         {shelves.label}
@@ -64,7 +63,7 @@ view OutcomeButtons(row: VisitRow, is_overdue: Bool) {
       aria-label="Missed by {row.pantry}"
       aria-pressed={row.entry.outcome == :missed}
       disabled={row.booked is none}
-      on.click={await record(:missed)}
+      on.click={record(:missed)}
     >
       "Missed"
     </button>
@@ -72,22 +71,10 @@ view OutcomeButtons(row: VisitRow, is_overdue: Bool) {
       class="ghost icon"
       aria-label="Clear the record for {row.pantry}"
       data-tip="Clear this record"
-      disabled={row.entry.outcome is none}
-      on.click={await Server.visits.record(@decision.seen, none)}
+      disabled={row.entry.outcome is none and not @is_sending}
+      on.click={record(none)}
     >
       <Icon name={icons.eraser}/>
     </button>
   </div>
-}
-
-// An overdue row leaves its list as soon as it's recorded, so a slip of the finger would be hard to
-// notice or to find again.
-action offer_undo(recorded: Entry, pantry: Text) {
-  overlap if running
-
-  what = recorded.outcome?.shelves()?.name else "missed"
-  if await toasts.show_with_button("Recorded as {what} for {pantry}.", "Undo") {
-    // allow(unchecked-edit): this is the record that they've just made, and any other is refused.
-    await Server.visits.record(Seen.of(recorded), none)
-  }
 }
