@@ -5,7 +5,7 @@ import time
 import server/scenarios { day, kill, start, wait }
 import ../share/shelves { Shelves }
 import ./food_bank {
-  FoodBank, food_bank, pantry_with_member, published_food_bank, ranked_food_bank,
+  FoodBank, food_bank, pantry_with_member, published_food_bank, ranked_food_bank, tied_food_bank,
 }
 import ./main { play }
 import ./people { invited }
@@ -242,6 +242,39 @@ test "a tie goes by a pantry's last turn, however many weeks it has skipped sinc
     rows = bank.coordinator.send(Server.proposal.plan(none)).rows
     expect rows.map(row => row.pantry) == ["Northgate", "Eastside", "Westfield"]
     expect rows.map(row => row.won_tie) == [:later_last_time, :added_earlier, none]
+  })
+}
+
+test "a week that's published with every day closed is nobody's turn" {
+  play(() => {
+    bank = tied_food_bank()
+    for closed in [march(8), march(10), march(12)] {
+      bank.coordinator.send(Server.timetable.close_day(closed, "Holiday"))
+    }
+
+    holiday = bank.coordinator.send(Server.proposal.plan(march(8))).rows
+    week_after = bank.coordinator.send(Server.proposal.plan(march(15))).rows
+    bank.coordinator.send(bank.publishing())
+    expect holiday.map(row => row.slot) == [none, none, none]
+    expect bank.coordinator.send(Server.proposal.plan(march(8))).rows == holiday
+
+    // It's the times that the week was published with that matter.
+    bank.coordinator.send(Server.timetable.reopen_day(march(12)))
+    expect order_in(bank, march(15)) == ["Eastside", "Northgate", "Westfield"]
+    expect week_after.map(row => row.slot?.weekday) == [friday, wednesday, monday]
+    expect bank.coordinator.send(Server.proposal.plan(march(15))).rows == week_after
+  })
+}
+
+test "a week with one open time is a turn even for those who got none" {
+  play(() => {
+    bank = tied_food_bank()
+    for closed in [march(8), march(10)] {
+      bank.coordinator.send(Server.timetable.close_day(closed, "Holiday"))
+    }
+
+    bank.coordinator.send(bank.publishing())
+    expect order_in(bank, march(15)) == ["Westfield", "Northgate", "Eastside"]
   })
 }
 
