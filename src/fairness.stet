@@ -1,5 +1,6 @@
-// The harm that the spec names: a pantry gains by missing a collection. Nothing calls this code. It
-// runs the server's own exports, and `stet prove` shows what they'd do with any saved data.
+// Two harms: a pantry gains by missing a collection, or loses by a week in which nobody could
+// collect. Nothing calls this code. It runs the server's own exports, and `stet prove` shows what
+// they'd do with any saved data.
 import calls { Seen }
 import time
 import server/backend { Now, Tx, User }
@@ -7,6 +8,7 @@ import ../share/slots { Monday }
 import ./history
 import ./history { VisitRow }
 import ./proposal
+import ./proposal { Outline }
 import ./state { State, Visit }
 import ./visits
 import ./visits { Entry }
@@ -75,4 +77,57 @@ proof fn only_rated_rows_count(rows: [VisitRow], pantry_id: Text) {
       .map(row => row.1.outcome)
       .filter_map(outcome => outcome.shelves()),
   )
+}
+
+// Publishing a week with no open time changes no other proposed week: not its order, an average, a
+// time or the reason for a tie.
+pub fn a_closed_week_changes_no_proposal(
+  edit db: State,
+  edit tx: Tx,
+  coordinator: User,
+  now: Now,
+  closed: Seen<Outline>,
+  week: Monday?,
+) -> ProofOnly<Bool> fails nothing {
+  claim result
+
+  before = proposal.plan(coordinator, db, now, week) catch _ { return proof_only(true) }
+  if before.stage is :over | :published(..) or before.monday == closed.value.monday {
+    return proof_only(true)
+  }
+
+  if not proposal.open_times(db, tx.now, closed.value.monday).is_empty() { return proof_only(true) }
+
+  spec was = db
+  proposal.publish(coordinator, edit db, edit tx, closed) catch _ { return proof_only(true) }
+  after = proposal.plan(coordinator, db, now, week) catch _ { return proof_only(false) }
+  prove after.monday == before.monday
+  prove after.stage == before.stage
+  prove every id: Text {
+    history.last_position(db, id, after.monday) == history.last_position(was, id, after.monday)
+  } by {
+    closed_weeks_are_ignored(db, was, id, after.monday)
+  }
+
+  prove identical(history.entrants(db, after.monday), history.entrants(was, after.monday))
+  prove identical(after.openings, before.openings)
+  proof_only(
+    after.outline == before.outline
+      and after.rows.map(row => (row.lost_tie, row.won_tie))
+        == before.rows.map(row => (row.lost_tie, row.won_tie))
+  )
+}
+
+// Turns that differ only in weeks with no open time give a pantry the same last position.
+proof fn closed_weeks_are_ignored(db: State, other: State, pantry_id: Text, monday: Monday) {
+  require every week: Monday {
+    history.had_open_time(db, week) == history.had_open_time(other, week)
+  }
+
+  require every key: (Text, Monday) {
+    identical(db.turns.row(key), other.turns.row(key)) or not history.had_open_time(db, key.1)
+  }
+
+  claim history.last_position(db, pantry_id, monday)
+    == history.last_position(other, pantry_id, monday)
 }

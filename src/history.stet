@@ -34,9 +34,15 @@ pub spec fn correction_rows(db: State, pantry_id: Str) -> [((Text, Int), Correct
 // A claim may look inside any row, since it never runs.
 pub spec fn inside<T>(stored: Private<T>) -> T? { stored.read(private_rows.read_as(stored.owner)) }
 
+pub spec fn had_open_time(db: State, monday: Monday) -> Bool {
+  db.weeks.row(monday) is some(week) and week.openings.size > 0
+}
+
 // Its position in the last week before `monday` in which it had a turn, however long ago that was.
+// A week that was published with no open time is nobody's turn.
 pub spec fn last_position(db: State, pantry_id: Str, monday: Monday) -> Size? {
-  row = try db.turns.entries().last_where(row => row.0.0 == pantry_id and row.0.1 < monday)
+  row = try db.turns.entries()
+    .last_where(row => row.0.0 == pantry_id and row.0.1 < monday and had_open_time(db, row.0.1))
   inside(row.1)?.position
 }
 

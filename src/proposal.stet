@@ -247,6 +247,12 @@ export mutation publish(user: User, edit db: State, edit tx: Tx, seen: Seen<Outl
       or (key.0 == asked and any shown in seen.value.picks { shown.pantry_id == key.1 })
   }
 
+  // No other week changes, and nor do its turns.
+  claim db.weeks.differs_only_at((old db).weeks, asked)
+  claim every key: (Text, Monday) {
+    key.1 == asked or identical(db.turns.row(key), (old db).turns.row(key))
+  }
+
   // It touches no visit or list, so next week's averages and choices are as they were.
   claim identical(db, State { ..old db, weeks: db.weeks, turns: db.turns, bookings: db.bookings })
 

@@ -170,6 +170,7 @@ fn Season.set_places(edit self, slot: Slot, places: Int) {
 fn Season.change_times(edit self) {
   @set_places(times[@rng.below(times.size)], @rng.below(3))
   @closed = if @one_in(2) { [times[@rng.below(times.size)].weekday] } else { [] }
+  if @one_in(5) { @closed = [1, 3, 5, 6] }
   for weekday in @closed {
     @coordinator.send(Server.timetable.close_day(days_after(@week, weekday - 1), ""))
   }
@@ -198,7 +199,10 @@ fn Season.publish(edit self) {
   }
 
   _ = @expect_plan(order)
-  for at, i in order { @pantries[i].last_turn = at + 1 }
+  if @places.keys().any(slot => not @closed.has(slot.weekday)) {
+    for at, i in order { @pantries[i].last_turn = at + 1 }
+  }
+
   @expect_calendar()
   for _ in 0..3 { @rebook(@rng.below(@pantries.size)) }
 }

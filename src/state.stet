@@ -196,6 +196,7 @@ pub fn State.add_week(edit self, monday: Monday, week: Week, turns: [Turn]) {
 
   claim if do_fit and (old self).is_valid() { succeeds }
   claim if succeeds { identical(@weeks.row(monday), some(week)) }
+  claim @weeks.differs_only_at((old self).weeks, monday)
   claim if succeeds {
     every turn in turns { @has_saved(old self, monday, turn) }
   }
