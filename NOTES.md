@@ -1,7 +1,7 @@
 # Notes
 
 ## Open questions
-- **Should a week with no open times count as a turn?** Here it can be published, which tells the pantries that they have no collection. It then counts as each one's last turn, so a pantry that was due to win a tie loses that. Refusing to publish it would keep the order, but tell nobody.
+None.
 
 ## Rules that must always hold
 ### Choosing
@@ -12,13 +12,14 @@
 5. No time has more pantries than it has places, and no pantry has two times in one week.
 6. The coordinator publishes the order and the times that they were shown, or nothing. Nobody can rearrange them by hand.
 7. A published week's order, its reasons and the lists behind it never change.
+8. Publishing a week with no open time changes no later order. It's nobody's turn when ties are broken, whenever it was published. It can still be published, sends its emails, and keeps its saved order and reasons.
 
 ### Recording visits
-8. Only warehouse workers and coordinators record visits, and each record names who made it.
-9. Nobody records, corrects or clears a visit of their own pantry, whatever their role.
-10. A visit isn't recorded before its day. Only a booked collection can be missed, and a miss never replaces a rating, so a wrong rating has to be cleared first.
-11. Someone who belongs to a pantry never enters an unbooked visit, and never changes a record that names someone else. They may make the first record of another pantry's booked collection, and correct or clear a record that names them.
-12. No record is corrected or cleared, by anyone, without an entry on that pantry's page. An entry gives the visit's day, what the record was and whom it named, what it became, who changed it, and when. Entries are listed newest first, are never changed or removed, and count in no average.
+9. Only warehouse workers and coordinators record visits, and each record names who made it.
+10. Nobody records, corrects or clears a visit of their own pantry, whatever their role.
+11. A visit isn't recorded before its day. Only a booked collection can be missed, and a miss never replaces a rating, so a wrong rating has to be cleared first.
+12. Someone who belongs to a pantry never enters an unbooked visit, and never changes a record that names someone else. They may make the first record of another pantry's booked collection, and correct or clear a record that names them.
+13. No record is corrected or cleared, by anyone, without an entry on that pantry's page. An entry gives the visit's day, what the record was and whom it named, what it became, who changed it, and when. Entries are listed newest first, are never changed or removed, and count in no average.
 
 ### Who may see and do what
 | Who | Sees | Does |
@@ -26,11 +27,11 @@
 | A visitor | Nothing | Joins or signs in |
 | Someone who has joined, and has no pantry or role yet | Only their own account | Waits for the coordinator |
 | A pantry's people | Their own pantry's list, visits, changes to its records, turn and reason. The published calendar, and how the shelves have been on each weekday | Rank the times, skip a week, and give up or take a free place in a published week |
-| A warehouse worker | The published calendar, the pantries' phone numbers and every visit | Records visits, within rule 11 |
+| A warehouse worker | The published calendar, the pantries' phone numbers and every visit | Records visits, within rule 12 |
 | A coordinator | Everything | What a worker does. Also sets the times, manages pantries and people, publishes each week, and books or cancels for any pantry |
 
-13. Only a pantry's own people change its list, and no other pantry or worker can see it.
-14. Only a coordinator says which pantry someone belongs to, and nobody changes their own. A worker or a coordinator can belong to one too.
+14. Only a pantry's own people change its list, and no other pantry or worker can see it.
+15. Only a coordinator says which pantry someone belongs to, and nobody changes their own. A worker or a coordinator can belong to one too.
 
 ## Other rules
 - A week runs from Monday to Sunday, and every day and time is on the warehouse's clock, whose zone the coordinator sets.
@@ -39,6 +40,7 @@
 - A list carries over until it's changed, less any time that has been removed. If that time is offered again before the list is next saved, it counts again. Skipping lasts for one week.
 - A pantry takes no turn if it's paused, is skipping the week, or has an empty list. A paused one can't take a free place, but keeps its history and its bookings. No pantry is ever deleted.
 - A week can be published from the Monday before it until it's over, if some pantry has a turn. Closed days, and times that have passed, are left out of it for good. If it's published late, it can give a pantry a time on a day when it has already come, and that visit is then the booking's record.
+- What makes a week a turn is the times that it was published with. Closing or reopening its days afterward doesn't change that.
 - After publishing, a free place goes to whoever takes it first. Taking one or giving one up doesn't change anyone's priority.
 - A booking can't be changed once its time has come or its visit has been recorded.
 - A day can't be closed while a collection is still to come on it. One that was recorded early doesn't count.

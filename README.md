@@ -1,6 +1,6 @@
 # First Pick of the Shelves
 
-A food bank's collection calendar, which gives the earliest choice of times to the pantries that have lately found the least. Pantries rank next week's times. At each visit, a warehouse worker records whether the shelves were full, fair or thin. The coordinator sees a proposed week, with the reason for each position, and publishes it. NOTES.md has the rules, and the questions that the spec leaves open.
+A food bank's collection calendar, which gives the earliest choice of times to the pantries that have lately found the least. Pantries rank next week's times. At each visit, a warehouse worker records whether the shelves were full, fair or thin. The coordinator sees a proposed week, with the reason for each position, and publishes it. NOTES.md has the rules.
 
 ## Starting it
 It's written in Stet, and `stet run --watch` and the tests need Node 22.15 or later.
@@ -16,9 +16,10 @@ Open http://127.0.0.1:8081 and sign in with those, which makes you the coordinat
 About the week that the coordinator is proposed, whatever has been saved:
 - Each pantry that has a list, and isn't paused or skipping, gets one turn. The times on offer are the usual ones, less closed days and those that have passed.
 - A pantry's average is that of its last four rated visits, and with none it counts as fair. The same goes for the average on its own page and in the list of pantries.
-- A lower average always goes first. A tie goes to a first turn, then to the later last turn, however long ago that was, and then to the lower id. The reason that's given for a tie is the true one, and positions count 1, 2, 3 and so on.
+- A lower average always goes first. A tie goes to a first turn, then to the later last turn, however long ago that was, and then to the lower id. A week that was published with no open time is nobody's turn. The reason that's given for a tie is the true one, and positions count 1, 2, 3 and so on.
 - Each gets its highest choice that's still free at its turn, from the last list that it saved for that week or an earlier one. So a pantry that has found more never gets a time that a worse-served one would rather have had. The choices that it's said to have passed over are just those above the one that it got.
 - Marking a collection as missed changes no proposed order, average or time.
+- Publishing a week with no open time changes no other week's proposed order, average, time or reason for a tie.
 
 About what people do:
 - Publishing is accepted just when a coordinator sends the order, averages and times of the current pick, someone has a turn, and it's this week or next and isn't yet published. It saves every turn, books each pantry at just the time that was shown, and changes no other booking, and no visit or list. The coordinator is then shown the saved turns, by position.
@@ -51,7 +52,7 @@ About privacy:
 - The rules about saved data cover this release's changes, and not rows that another release saved.
 
 ## What's only tested
-- How it all fits together over time. src/season.tests plays ten weeks of seven pantries against a plain model, with misses, corrections, skips, pauses, closed days, rebookings and restarts.
+- How it all fits together over time. src/season.tests plays ten weeks of seven pantries against a plain model, with misses, corrections, skips, pauses, closed days and weeks, rebookings and restarts.
 - That a week is published whole through crashes and disk faults, and what happens when calls race. Each race is tried in only a few orders.
 - That a worker's quick taps end as if they had waited. src/taps.tests tries drawn runs of them, with late and lost requests and replies.
 - Which collections are chased for having no record. That's tried at drawn hours of seven weeks.

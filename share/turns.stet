@@ -4,7 +4,7 @@ import ./shelves { Average, Recent }
 import ./slots { Slot }
 
 // What a pantry brings to the pick. `last_turn` is its position in the last week that it took part
-// in, counting from 1, and `choices` starts with its favorite.
+// in and that had an open time, counting from 1. `choices` starts with its favorite.
 pub data Entrant { pantry_id: Text, recent: Recent, last_turn: Size?, choices: List<Slot> }
 
 pub fn Entrant.average(self) -> Average {

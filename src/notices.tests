@@ -3,7 +3,7 @@ import ./calendar { rebooking }
 import ./food_bank { published_food_bank, ranked_food_bank }
 import ./main { play }
 import ./people { invited }
-import ./timetable { at_nine, friday, monday }
+import ./timetable { at_nine, friday, march, monday }
 
 with scenarios
 
@@ -23,6 +23,20 @@ test "publishing tells each pantry's people their own time, unless they've been 
     expect mails_to("cy", since) == ["Westfield collects on Friday, March 12, 2027 at 9:00 AM."]
     expect mails_to("ann", since) == ["Eastside has no collection in the week of March 8, 2027."]
     expect mails_to(each("di", "wes"), since).is_empty()
+  })
+}
+
+test "publishing a week with no open time tells the pantries that they have no collection" {
+  play(() => {
+    bank = ranked_food_bank()
+    for closed in [march(8), march(10), march(12)] {
+      bank.coordinator.send(Server.timetable.close_day(closed, "Holiday"))
+    }
+
+    since = checkpoint()
+    bank.coordinator.send(bank.publishing())
+    wait(1m)
+    expect mails_to("cy", since) == ["Westfield has no collection in the week of March 8, 2027."]
   })
 }
 

@@ -86,10 +86,12 @@ pub fn open_times(db: State, now: Moment, monday: Monday) -> List<Opening> {
   })
 }
 
+// A week in which nobody could get a time is nobody's turn.
 fn last_position(db: State, viewer: Viewer, pantry_id: Str, monday: Monday) -> Size? {
   claim if succeeds { result == history.last_position(db, pantry_id, monday) }
 
-  (_, stored) = try weekly_rows.latest(db.turns, pantry_id, week => week < monday)
+  (_, stored) =
+    try weekly_rows.latest(db.turns, pantry_id, week => week < monday and db.was_open(week))
   access.open(viewer, stored).position
 }
 

@@ -138,6 +138,11 @@ pub fn State.next_correction(self, pantry_id: Str) -> (Text, Int) {
   (pantry_id, @corrections.count_under(pantry_id))
 }
 
+// Whether the week was published with any open time.
+pub fn State.was_open(self, monday: Monday) -> Bool {
+  @weeks.get(monday) is some(week) and not week.openings.is_empty()
+}
+
 // A week has no places until it's published.
 pub fn State.places(self, monday: Monday, slot: Slot) -> Int {
   week = @weeks.get(monday) else return 0

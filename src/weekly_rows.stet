@@ -15,6 +15,12 @@ pub fn latest<V: Copy + Owned>(
   )
 
   for row in table.all().under(pantry_id).reversed() {
+    invariant every week: Monday {
+      table.row((pantry_id, week)) is none
+        or not counts(week)
+        or _rest.rows_left().has((pantry_id, week))
+    }
+
     if counts(row.key().1) { return (row.key(), row.value()) }
   }
 
