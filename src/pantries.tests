@@ -4,8 +4,10 @@ import ./account { signed_in }
 import ./calendar { rebooking }
 import ./food_bank { published_food_bank, ranked_food_bank }
 import ./main { play }
+import ./people { id_of }
 import ./timetable { at_nine, march, monday }
 import ./visits { recording }
+import ./proposal
 
 with scenarios
 
@@ -68,5 +70,22 @@ test "a miss stops being counted after twelve weeks" {
     expect signed_in("admin").send(Server.pantries.list()).map(row => row.missed) == [0, 1, 0]
     wait(day)
     expect signed_in("admin").send(Server.pantries.list()).map(row => row.missed) == [0, 0, 0]
+  })
+}
+
+test "someone who has been disabled isn't named as a pantry's contact" with test_tabs {
+  play(() => {
+    bank = ranked_food_bank()
+    (office, bo) = (bank.coordinator, id_of(bank.coordinator, "bo"))
+    (tab, proposed) = (office.open_tab("/pantries"), office.send(Server.proposal.plan(none)).rows)
+    office.send(Server.people.set_disabled(bo, true))
+    wait(5s)
+    expect tab.texts(css("td.wrap")) == ["ann", "Nobody yet", "cy"]
+    expect tab.texts(css("td.wrap .warning")) == ["Nobody yet"]
+    expect office.send(Server.proposal.plan(none)).rows == proposed
+
+    office.send(Server.people.set_disabled(bo, false))
+    wait(5s)
+    expect tab.texts(css("td.wrap")) == ["ann", "bo", "cy"]
   })
 }
