@@ -1,10 +1,13 @@
+import calls { Edit }
+import random
 import test_tabs { css }
 import server/scenarios { TestClient, day, wait }
 import ./account { signed_in }
 import ./calendar { rebooking }
-import ./food_bank { published_food_bank, ranked_food_bank }
+import ./food_bank { food_bank, published_food_bank, ranked_food_bank }
 import ./main { play }
-import ./people { id_of }
+import ./people { Placement, id_of }
+import ./roles { Role }
 import ./timetable { at_nine, march, monday }
 import ./visits { recording }
 import ./proposal
@@ -87,5 +90,40 @@ test "someone who has been disabled isn't named as a pantry's contact" with test
     office.send(Server.people.set_disabled(bo, false))
     wait(5s)
     expect tab.texts(css("td.wrap")) == ["ann", "bo", "cy"]
+  })
+}
+
+data Person { name: Text, id: Text, placement: Placement, is_disabled: Bool = false }
+
+test "the table names just the people of each pantry who aren't disabled" with test_tabs {
+  seed = each(0..4)
+  play(() => {
+    bank = food_bank()
+    var rng = random.new(seed), people = List<Person>()
+    places: List<Text?> = [bank.east.id, bank.north.id, bank.west.id, none]
+    for (name, i) in [("wes", 3), ("ann", 0), ("bo", 1), ("cy", 2)] {
+      role: Role = if name == "wes" { :worker } else { :member }
+      placement = Placement { role, pantry_id: places[i] }
+      people.push(Person { name, id: id_of(bank.coordinator, name), placement })
+    }
+
+    tab = bank.coordinator.open_tab("/pantries")
+    for _ in 0..15 {
+      edit person = people[rng.below(people.size)]
+      if rng.below(2) == 0 {
+        person.is_disabled = not person.is_disabled
+        bank.coordinator.send(Server.people.set_disabled(person.id, person.is_disabled))
+      } else {
+        moved = Placement { role: Role.all[rng.below(3)], pantry_id: places[rng.below(4)] }
+        change = Edit.of(person.placement, moved)
+        person.placement = bank.coordinator.send(Server.people.place(person.id, change))
+      }
+
+      wait(5s)
+      expect tab.texts(css("td.wrap")) == places[..3].map(pantry_id => {
+        named = people.filter(it => it.placement.pantry_id == pantry_id and not it.is_disabled)
+        if named.is_empty() { "Nobody yet" } else { named.map(it => it.name).join(", ") }
+      })
+    }
   })
 }
