@@ -54,4 +54,5 @@ None.
 - A pantry's people are emailed its time when a week in which it had a turn is published, and when a coordinator from outside it changes its booking.
 - The figures for each weekday cover eight weeks and name no pantry. They change as each visit is recorded, so a pantry that watches them beside the calendar can tell whose rating it was.
 - Coordinators are trusted about who belongs where, and with pausing and booking, even if they belong to a pantry.
+- The list of pantries leaves disabled people out, and warns if a pantry has nobody else. That pantry keeps its list and its turn, and enabling them brings them back.
 - Someone belongs to at most one pantry, and no two pantries have the same name.

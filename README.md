@@ -46,6 +46,7 @@ About privacy:
 
 ### Where the proofs stop
 - They end at the server's replies, and say nothing of the page, the emails, timing or a call that panics.
+- For the list of pantries, they start once the saved data and the disabled accounts have been fetched.
 - They trust Stet's store, and that sign-in finds the right account and role.
 - The claims and the code share the sums on dates: which day it is at the warehouse, which week a day is in, and whether a time has come. Those are only tested, and so is the fact that a pantry that's added later gets a higher id.
 - For a list, they only say what happens if it's accepted, and for the reminder to publish, only when it may appear. That a fair list is accepted, and that the reminder does appear, are only tested.
@@ -57,7 +58,7 @@ About privacy:
 - That a worker's quick taps end as if they had waited. src/taps.tests tries drawn runs of them, with late and lost requests and replies.
 - Which collections are chased for having no record. That's tried at drawn hours of seven weeks.
 - The names and the times in a pantry's list of changes, and that the newest comes first.
-- What the calendar and the workers' sheet list, the pantries' names beside their turns, the wording of the reasons, the emails, and everything on the page.
+- What the calendar and the workers' sheet list, whom the list of pantries names, the pantries' names beside their turns, the wording of the reasons, the emails, and everything on the page.
 - That only a coordinator gives roles, or uses the coordinators' other calls. The access test tries every call as each kind of user.
 - That outsiders can't learn a pantry's visits, the changes to them or its phone number, or anyone's email address, and that no call that saves something gives away a list. The figures for each weekday do give recent ratings away, as NOTES.md explains.
 - That only a coordinator changes someone else's name. This is also checked at each change.

@@ -10,7 +10,7 @@ import ./access
 import ./account
 import ./history
 import ./roles { Role }
-import ./state { Pantry, PantryName, ShortText, State }
+import ./state { database, Pantry, PantryName, ShortText, State }
 
 pub data Details { name: PantryName, area: ShortText, phone: ShortText, is_paused: Bool = false }
 
@@ -32,7 +32,13 @@ pub data PantryRow {
 
 pub PantryRow is fields.Fields
 
-export query list(user: User, db: State, now: Now) -> List<PantryRow> {
+// A query that takes `db` can't see the accounts, so this fetches both for `rows_for`.
+export query list(user: User, now: Now) -> List<PantryRow> {
+  disabled = database.members().list().items.filter(member => member.disabled)
+  rows_for(user, database.state(), now, Set.of(disabled.map(member => member.id)))
+}
+
+pub fn rows_for(user: User, db: State, now: Now, disabled_ids: Set<Text>) -> List<PantryRow> {
   claim succeeds == (user.role >= Role.coordinator.rank())
   claim if succeeds {
     result.map(row => row.id) == db.pantries.entries().map(row => row.0)
@@ -46,7 +52,7 @@ export query list(user: User, db: State, now: Now) -> List<PantryRow> {
   }
 
   viewer = access.coordinator(db, user)
-  (missed_since, people) = (days_after(db.today(now), -12 * 7), names_by_pantry(db))
+  (missed_since, people) = (days_after(db.today(now), -12 * 7), names_by_pantry(db, disabled_ids))
   var rows = List<PantryRow>()
   for (id, pantry) in db.pantries.all().to_list() {
     visits = access.visits_of(db, viewer, id)
@@ -67,9 +73,10 @@ export query list(user: User, db: State, now: Now) -> List<PantryRow> {
   rows
 }
 
-fn names_by_pantry(db: State) -> Map<Text, List<Text>> {
+fn names_by_pantry(db: State, disabled_ids: Set<Text>) -> Map<Text, List<Text>> {
   var names = Map<Text, List<Text>>()
   for (user_id, pantry_id) in db.memberships.all().to_list() {
+    if disabled_ids.has(user_id) { continue }
     names.get_or_insert(pantry_id, []).push(account.name_of(db, user_id))
   }
 

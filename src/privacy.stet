@@ -74,11 +74,16 @@ pub fn calendar_hides(
   hides(edit db, user, secret, it => calendar.week(user, it, now, week))
 }
 
-pub fn pantry_list_hides(edit db: State, user: User, now: Now, secret: Secret) -> ProofOnly<Bool>
-    fails nothing {
+pub fn pantry_list_hides(
+  edit db: State,
+  user: User,
+  now: Now,
+  disabled_ids: Set<Text>,
+  secret: Secret,
+) -> ProofOnly<Bool> fails nothing {
   claim result
 
-  hides(edit db, user, secret, it => pantries.list(user, it, now))
+  hides(edit db, user, secret, it => pantries.rows_for(user, it, now, disabled_ids))
 }
 
 pub fn profile_hides(
