@@ -82,6 +82,7 @@ main > .alert { max-width: none; margin-bottom: 1.5rem }
 .visitor { flex: 1 1 11rem; overflow-wrap: anywhere }
 .visitor small > * + *::before { content: " · " }
 .outcome-buttons { display: flex; flex: 0 1 26rem; gap: 0.375rem }
+.outcome-buttons[aria-busy=true] { opacity: 0.6; transition: opacity 0.2s 0.2s }
 .outcome-buttons > button { min-height: 2.75rem; padding-inline: 0.375rem }
 .outcome-buttons > button:not(.icon) { flex: 1 }
 .outcome-buttons > [aria-pressed=true] {
