@@ -250,6 +250,26 @@ test "of a miss and two ratings that are sent at once, just one is recorded" {
   })
 }
 
+test "of corrections that are sent at once, just the one that's saved is listed" {
+  play(() => {
+    bank = tied_wednesday()
+    ((di, _), north) = (invited("di", :worker, bank.east.id), bank.north.id)
+    di.send(recording(north, march(10), :found(:fair)))
+    workers = [di, copy bank.worker, copy bank.coordinator]
+    outcomes: List<Outcome?> = [:found(:full), :found(:thin), none]
+    attempts = List.filled_by(3, i => replacing(workers[i], north, march(10), outcomes[i]))
+    simulate(only: [], () => {
+      replies = tasks.map_index(3, i => workers[i].post_call(attempts[i]))
+      expect replies.count(reply => reply.contains("just recorded")) == 2
+      winner = replies.find_where(reply => reply.status() == 200) else panic("one worked")
+      expect outcomes_on(bank.worker, march(10)) == [outcomes[winner]]
+      listed = bank.north.member.send(Server.profile.get(none)).corrections
+      expect listed.map(it => (it.recorded_by, it.became, it.made_by))
+        == [("di", outcomes[winner], ["di", "wes", "Coordinator"][winner])]
+    })
+  })
+}
+
 test "a pantry that's early can be rated but not missed, and then keeps its booking" {
   play(() => {
     bank = published_food_bank()
