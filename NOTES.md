@@ -44,7 +44,7 @@ None.
 - After publishing, a free place goes to whoever takes it first. Taking one or giving one up doesn't change anyone's priority.
 - A booking can't be changed once its time has come or its visit has been recorded.
 - A day can't be closed while a collection is still to come on it. One that was recorded early doesn't count.
-- A pantry has at most one visit a day, so it can't take a place on a day when it has already come. One that wasn't booked counts like any other, and may be entered for any past day.
+- A pantry has at most one visit a day, so it can't take a place on a day when it has already come. One that wasn't booked counts like any other, and a worker who belongs to no pantry may enter it for any past day.
 - A collection can be marked as missed once its time has come. One that nobody records counts for nothing, and workers and the coordinator are reminded of it from that time on, for four weeks.
 - A booked collection whose record has been cleared can be recorded afresh by any worker from outside that pantry.
 - Quick taps on one page end as they would have if the worker had waited after each. Of a row's quick taps, only the last one's refusal is shown. A tap over another person's record that the worker hasn't seen is refused, and so are the taps behind it.

@@ -48,7 +48,7 @@ About privacy:
 - They end at the server's replies, and say nothing of the page, the emails, timing or a call that panics.
 - For the list of pantries, they start once the saved data and the disabled accounts have been fetched.
 - They trust Stet's store, and that sign-in finds the right account and role.
-- The claims and the code share the sums on dates: which day it is at the warehouse, which week a day is in, and whether a time has come. Those are only tested, and so is the fact that a pantry that's added later gets a higher id.
+- The claims and the code share the sums on dates: which day it is at the warehouse, which week a day is in, whether a booking falls on a visit's day, and whether a time has come. Those are only tested, and so is the fact that a pantry that's added later gets a higher id.
 - For a list, they only say what happens if it's accepted, and for the reminder to publish, only when it may appear. That a fair list is accepted, and that the reminder does appear, are only tested.
 - The rules about saved data cover this release's changes, and not rows that another release saved.
 
