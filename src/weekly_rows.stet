@@ -21,7 +21,13 @@ pub fn latest<V: Copy + Owned>(
         or _rest.rows_left().has((pantry_id, week))
     }
 
-    if counts(row.key().1) { return (row.key(), row.value()) }
+    if not counts(row.key().1) { continue }
+    prove table.entries().has((row.key(), row.value()))
+    prove every other in table.entries() {
+      other.0.0 != pantry_id or not counts(other.0.1) or other.0 <= row.key()
+    }
+
+    return (row.key(), row.value())
   }
 
   none
