@@ -5,8 +5,8 @@ None.
 
 ## Rules that must always hold
 ### Choosing
-1. The pantry with the lowest average chooses first. Thin shelves count as 1, fair as 2 and full as 3, over its last four rated visits, however old. A tie goes to a pantry that has never had a turn, then to the one whose last turn, however long ago, came later in its week, then to the one that was added first.
-2. A pantry with no rated visits counts as having found fair shelves.
+1. The pantry with the lowest average chooses first. An empty week counts as 0, thin shelves as 1, fair as 2 and full as 3, over its last four rated visits and empty weeks together, however old. A tie goes to a pantry that has never had a turn, then to the one whose last turn, however long ago, came later in its week, then to the one that was added first.
+2. A pantry with no rated visits and no empty weeks counts as having found fair shelves.
 3. A missed collection never improves a pantry's priority. It's left out of the average, and costs nothing.
 4. Each pantry gets its highest choice that's still free at its turn, and the pick never gives it a time that it didn't rank. If its choices have all gone, it gets no time in the pick.
 5. No time has more pantries than it has places, and no pantry has two times in one week.
@@ -26,12 +26,21 @@ None.
 |-|-|-|
 | A visitor | Nothing | Joins or signs in |
 | Someone who has joined, and has no pantry or role yet | Only their own account | Waits for the coordinator |
-| A pantry's people | Their own pantry's list, visits, changes to its records, turn and reason. The published calendar, and how the shelves have been on each weekday | Rank the times, skip a week, and give up or take a free place in a published week |
+| A pantry's people | Their own pantry's list, visits, empty weeks, changes to its records, turn and reason, and whether it's waiting. The published calendar, and how the shelves have been on each weekday | Rank the times, skip a week, and give up or take a free place in a published week |
 | A warehouse worker | The published calendar, the pantries' phone numbers and every visit | Records visits, within rule 12 |
-| A coordinator | Everything | What a worker does. Also sets the times, manages pantries and people, publishes each week, and books or cancels for any pantry |
+| A coordinator | Everything | What a worker does. Also sets the times, manages pantries and people, publishes each week, books or cancels for any pantry, and holds a place back |
 
 14. Only a pantry's own people change its list, and no other pantry or worker can see it.
 15. Only a coordinator says which pantry someone belongs to, and nobody changes their own. A worker or a coordinator can belong to one too.
+
+### Going without
+16. A pantry waits for a published week if it had a turn and got no time, though one of its choices was open when the week was published. It stops for good once it's booked that week, by any route. It doesn't wait while it has a rated visit on record in that week.
+17. The place that a booking leaves goes at once to the first waiting pantry in that week's published order that isn't paused and had that time on its list for that pick. No other booking is moved or lost for it, and nothing else passes a place on.
+18. A place is only passed on before the same time on the previous day. After that it stays free, and each waiting pantry that could have had it is emailed.
+19. Only a coordinator holds a place back. It then stays free, and no waiting pantry is emailed.
+20. A week that a pantry waits for, or was still waiting for when it ended, is an empty one for it, even if it's paused. It's dated its Monday, and counts from publishing, in the picks for later weeks only. It isn't a visit.
+21. Skipping a week, giving up a time or missing a collection never earns an empty week.
+22. Only coordinators are told who else is waiting, or how many are.
 
 ## Other rules
 - A week runs from Monday to Sunday, and every day and time is on the warehouse's clock, whose zone the coordinator sets.
@@ -41,7 +50,10 @@ None.
 - A pantry takes no turn if it's paused, is skipping the week, or has an empty list. A paused one can't take a free place, but keeps its history and its bookings. No pantry is ever deleted.
 - A week can be published from the Monday before it until it's over, if some pantry has a turn. Closed days, and times that have passed, are left out of it for good. If it's published late, it can give a pantry a time on a day when it has already come, and that visit is then the booking's record.
 - What makes a week a turn is the times that it was published with. Closing or reopening its days afterward doesn't change that.
-- After publishing, a free place goes to whoever takes it first. Taking one or giving one up doesn't change anyone's priority.
+- After publishing, a place that's free goes to whoever takes it first. A booking only changes a pantry's priority by ending its wait.
+- Weeks that were published before there was a waiting list go by the bookings and visits on record. So a pantry that took a place and gave it up before then counts as waiting, since nothing recorded that.
+- A place on a closed day is passed to nobody, and nobody is told that it's free.
+- A rated visit that's entered or cleared after its week has ended still takes away that empty week, or brings it back.
 - A booking can't be changed once its time has come or its visit has been recorded.
 - A day can't be closed while a collection is still to come on it. One that was recorded early doesn't count.
 - A pantry has at most one visit a day, so it can't take a place on a day when it has already come. One that wasn't booked counts like any other, and a worker who belongs to no pantry may enter it for any past day.
@@ -51,7 +63,9 @@ None.
 - Pressing what's already recorded changes nothing, not even whom the record names, and lists nothing.
 - A first record isn't listed as a change, even after a clearing, and nor is anything from before changes were listed. A listed change shows people by the names that they have now.
 - A correction replaces the record, so a miss can be corrected to a rating. Adding an unbooked visit never does, even if the record is a miss.
-- A pantry's people are emailed its time when a week in which it had a turn is published, and when a coordinator from outside it changes its booking.
+- A pantry's people are emailed its time when a week in which it had a turn is published, when a place is passed to it, and when a coordinator from outside it changes its booking.
+- An email that's held up tells of things as they are when it's sent. One about a free place is dropped if the pantry could no longer have it.
+- The calendar shows everyone who has a place that was passed on, which tells them that the time was on that pantry's list, as a time from the pick does.
 - The figures for each weekday cover eight weeks and name no pantry. They change as each visit is recorded, so a pantry that watches them beside the calendar can tell whose rating it was.
 - Coordinators are trusted about who belongs where, and with pausing and booking, even if they belong to a pantry.
 - The list of pantries leaves disabled people out, and warns if a pantry has nobody else. That pantry keeps its list and its turn, and enabling them brings them back.
