@@ -26,6 +26,8 @@ pub fn days_after(day: time.Date, days: Int) -> time.Date {
 
 pub fn week_after(monday: Monday) -> Monday { days_after(monday, 7) }
 
+pub fn days_of(monday: Monday) -> List<time.Date> { List.filled_by(7, i => days_after(monday, i)) }
+
 pub fn Slot.day_in(self, monday: Monday) -> time.Date { days_after(monday, @weekday - 1) }
 
 // Whether this slot of that week has begun, when the warehouse's clock shows `clock`.

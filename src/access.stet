@@ -41,6 +41,8 @@ pub fn Viewer.acts_for(self, pantry_id: Str) -> Bool {
   @role is :coordinator or @pantry_id == pantry_id
 }
 
+pub fn Viewer.may_see_who_waits(self) -> Bool { @role is :coordinator }
+
 pub fn check_may_book(db: State, user: User, pantry_id: Str) {
   if not viewer(db, user).acts_for(pantry_id) {
     fail calls.forbidden("You can only change your own pantry's booking.")
@@ -81,7 +83,7 @@ pub fn corrections_of(
   rows
 }
 
-// Looks inside a row that belongs to a pantry. Nothing else can, as main.stet claims.
+// Looks inside a row that belongs to a pantry. Only the waiting list can too, as main.stet claims.
 pub fn open<T>(viewer: Viewer, stored: Private<T>) -> read T {
   from stored
 

@@ -6,9 +6,11 @@ import zone { LocalTime }
 import server/backend { Now, Tx, User }
 import ../share/slots { Monday, Opening, Slot, week_after, week_of }
 import ./access
+import ./history
 import ./notices
 import ./roles { Role }
 import ./state { State }
+import ./waiting
 
 // A pantry's time in a week, if it has one.
 pub data Booking { monday: Monday, pantry_id: Text, slot: Slot? }
@@ -18,16 +20,22 @@ pub data CalendarEntry { key pantry: Text, slot: Slot?, is_own: Bool, changeable
 
 pub data CalendarTime { slot: Slot, free: Int, is_closed: Bool, has_started: Bool }
 
-// `entries` has each pantry that's booked, and any others that the viewer could book.
+pub data WaitingEntry { key pantry: Text, is_paused: Bool }
+
+// `entries` has each pantry that's booked, and any others that the viewer could book. `waiting` is
+// in order, and is empty for anyone but a coordinator.
 pub data CalendarWeek {
   monday: Monday,
   today: time.Date,
   is_published: Bool,
   times: List<CalendarTime>,
   entries: List<CalendarEntry>,
+  waiting: List<WaitingEntry>,
 }
 
 export query week(user: User, db: State, now: Now, asked_week: Monday?) -> CalendarWeek {
+  claim if succeeds and user.role < Role.coordinator.rank() { result.waiting.is_empty() }
+
   viewer = access.viewer(db, user)
   monday = asked_week else week_of_interest(db, db.today(now))
   published = db.weeks.get(monday)
@@ -50,7 +58,15 @@ export query week(user: User, db: State, now: Now, asked_week: Monday?) -> Calen
     is_published: published is not none,
     times: (published?.openings else []).map(opening => describe(db, now, monday, opening)),
     entries,
+    waiting: if viewer.may_see_who_waits() { waiting_entries(db, monday) } else { [] },
   }
+}
+
+fn waiting_entries(db: State, monday: Monday) -> List<WaitingEntry> {
+  waiting.in_order(db, monday).map(id => WaitingEntry {
+    pantry: db.pantry_name(id),
+    is_paused: db.pantries.get(id)?.is_paused == true,
+  })
 }
 
 // This week, until it has no open days left and next week's is ready.
@@ -98,8 +114,11 @@ export mutation change(user: User, edit db: State, edit tx: Tx, seen: Seen<Booki
     key == (asked, id) or db.bookings.row(key) == (old db).bookings.row(key)
   }
 
-  // Nothing else changes, so taking a place or giving one up can't affect anyone's priority.
-  claim identical(db, State { ..old db, bookings: db.bookings })
+  // It touches no visit, list or turn, and it starts nobody waiting.
+  claim identical(db, State { ..old db, bookings: db.bookings, given_up: db.given_up })
+  claim every key: (Monday, Text) {
+    history.is_waiting(old db, key.1, key.0) or not history.is_waiting(db, key.1, key.0)
+  }
 
   // A time that has come, or whose day has a visit on record, is neither given up nor taken.
   spec clock = (old db).local_time(old tx.now)
@@ -128,8 +147,9 @@ export mutation change(user: User, edit db: State, edit tx: Tx, seen: Seen<Booki
   if slot is some(wanted) {
     check_can_take(db, tx.now, monday, pantry_id, wanted)
     db.book(monday, pantry_id, wanted)
-  } else {
+  } else if current.slot is some(held) {
     db.bookings.remove((monday, pantry_id))
+    db.given_up.put((monday, pantry_id), held)
   }
 
   if db.memberships.get(user.id) != pantry_id {

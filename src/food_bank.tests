@@ -4,12 +4,14 @@ import server/scenarios { TestClient, day, hour, wait }
 import ../share/shelves { Shelves }
 import ../share/slots { Monday, Slot, days_after }
 import ./account { signed_in }
-import ./pantries { add_pantry }
+import ./pantries { Details, add_pantry }
 import ./people { invited }
 import ./rankings { Wishes }
 import ./timetable { at_nine, friday, march, monday, wednesday }
+import ./calendar
 import ./visits
 import ./proposal
+import ./profile
 
 // A pantry, and someone who belongs to it.
 pub data TestPantry { id: Text, member: TestClient }
@@ -108,4 +110,49 @@ pub fn tied_wednesday() -> FoodBank {
   bank.coordinator.send(bank.publishing())
   wait(9 * day + hour)
   bank
+}
+
+// A fourth pantry, Southside, is returned beside the rest. The pick for March 8 gives Westfield
+// Friday and Northgate Wednesday, and then Southside and Eastside nothing. Monday stays free.
+pub fn short_food_bank(
+  south_found: List<Shelves> = [:fair, :full, :full, :full],
+) -> (FoodBank, TestPantry) {
+  coordinator = signed_in("admin")
+  times = Server.timetable.set_times([monday, wednesday, friday], at_nine(monday).starts, 1)
+  coordinator.send(times)
+  east = pantry_with_member(coordinator, "Eastside", "ann")
+  north = pantry_with_member(coordinator, "Northgate", "bo")
+  south = pantry_with_member(coordinator, "Southside", "sue")
+  west = pantry_with_member(coordinator, "Westfield", "cy")
+  bank = FoodBank { worker: invited("wes", :worker).0, east, north, west, coordinator }
+  bank.record_history(bank.west, [:thin, :thin, :thin, :thin])
+  bank.record_history(bank.north, [:fair, :fair, :fair, :fair])
+  bank.record_history(south, south_found)
+  bank.record_history(bank.east, [:full, :full, :full, :full])
+  bank.west.rank([at_nine(friday)])
+  bank.north.rank([at_nine(wednesday)])
+  south.rank([at_nine(friday)])
+  bank.east.rank([at_nine(friday), at_nine(wednesday)])
+  (bank, south)
+}
+
+// That week has been published, and it's just after 9:00 on Tuesday, March 2.
+pub fn waiting_food_bank() -> (FoodBank, TestPantry) {
+  (bank, south) = short_food_bank()
+  bank.coordinator.send(bank.publishing())
+  wait(day)
+  (bank, south)
+}
+
+// Who's waiting for the week of March 8, in order.
+pub fn FoodBank.waiting(self) -> List<Text> {
+  @coordinator.send(Server.calendar.week(march(8))).waiting.map(entry => entry.pantry)
+}
+
+pub fn FoodBank.pause(self, pantry: TestPantry, is_paused: Bool = true) {
+  was = copy @coordinator.send(Server.profile.get(pantry.id)).details
+  _ = @coordinator.send(Server.pantries.update(pantry.id, Edit.of(was, Details {
+    ..was,
+    is_paused,
+  })))
 }

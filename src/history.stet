@@ -4,7 +4,7 @@ import time
 import server/private_rows
 import server/private_rows { Private }
 import ../share/shelves { Outcome, Shelves }
-import ../share/slots { Monday, Slot }
+import ../share/slots { Monday, Slot, days_after }
 import ../share/turns { Entrant, Turn }
 import ./picking
 import ./state { Correction, State, Visit }
@@ -36,6 +36,43 @@ pub spec fn inside<T>(stored: Private<T>) -> T? { stored.read(private_rows.read_
 
 pub spec fn had_open_time(db: State, monday: Monday) -> Bool {
   db.weeks.row(monday) is some(week) and week.openings.size > 0
+}
+
+pub spec fn turn(db: State, pantry_id: Str, monday: Monday) -> Turn? {
+  inside(try db.turns.row((pantry_id, monday)))
+}
+
+// It had a turn and got no time, though one of its choices was open when the week was published.
+pub spec fn was_shut_out(db: State, pantry_id: Str, monday: Monday) -> Bool {
+  turn(db, pantry_id, monday) is some(its)
+    and its.slot is none
+    and db.weeks.row(monday) is some(week)
+    and any opening in week.openings { its.entrant.choices.has(opening.slot) }
+}
+
+pub spec fn has_been_booked(db: State, pantry_id: Str, monday: Monday) -> Bool {
+  db.bookings.row((monday, pantry_id)) is not none
+    or db.given_up.row((monday, pantry_id)) is not none
+}
+
+pub spec fn has_rated_visit(db: State, pantry_id: Str, monday: Monday) -> Bool {
+  any days in 0..7 {
+    db.visits.row((pantry_id, days_after(monday, days)))?.outcome is some(:found(_))
+  }
+}
+
+// Once the week is over, this says whether it ended with the pantry still waiting.
+pub spec fn is_waiting(db: State, pantry_id: Str, monday: Monday) -> Bool {
+  was_shut_out(db, pantry_id, monday)
+    and not has_been_booked(db, pantry_id, monday)
+    and not has_rated_visit(db, pantry_id, monday)
+}
+
+// In that week's published order.
+pub spec fn is_no_later(db: State, monday: Monday, first_id: Str, second_id: Str) -> Bool {
+  turn(db, first_id, monday) is some(first)
+    and turn(db, second_id, monday) is some(second)
+    and first.position <= second.position
 }
 
 // Its position in the last week before `monday` in which it had a turn, however long ago that was.

@@ -18,9 +18,10 @@ import ./people
 import ./privacy
 import ./routes
 import ./state { database }
+import ./waiting
 
-// Only access.open can look inside a pantry's private rows.
-claim never uses private_rows.read_as except [access.open]
+// Only access.open and the waiting list can look inside a pantry's private rows.
+claim never uses private_rows.read_as except [access.open, waiting.waiter]
 
 fn main() {
   system.private_file_modes()  // so that this machine's other users can't read what it saves

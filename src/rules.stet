@@ -23,6 +23,7 @@ pub State is saved_state.Stored {
       weeks,
       turns,
       bookings,
+      given_up,
     } = after
 
     is_coordinator = tx.role >= Role.coordinator.rank()
@@ -155,6 +156,17 @@ pub State is saved_state.Stored {
 
     kept_bookings = tx.keeps_rule("no pantry changes another's booking", only_own_bookings)
     proved require kept_bookings
+
+    // Otherwise a pantry could take a place, give it up, and be waiting again.
+    giving_up_noted = bookings.all_changes(before.bookings, (key, old_booking, booking) => {
+      booking is not none or given_up.get(key) == old_booking
+    })
+      and given_up.all_changes(before.given_up, (key, _, slot) => {
+        slot is not none and before.bookings.get(key) == slot and not bookings.has(key)
+      })
+
+    kept_given_up = tx.keeps_rule("just what's given up is noted, for good", giving_up_noted)
+    proved require kept_given_up
 
     // Otherwise a miss could be left with no booking to be the miss of.
     recorded_stay = bookings.all_changes(before.bookings, ((monday, pantry_id), old_booking, _) => {

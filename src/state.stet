@@ -85,6 +85,9 @@ pub type State {
 
   // By week and pantry, so a pantry can't have two times in a week. These begin as the pick's.
   pub bookings: store.Table<(Monday, Text), Slot, store.InMemory, BookingIndexes> = store.Table(),
+
+  // By week and pantry, the last time that it gave up. This keeps it from waiting again.
+  pub given_up: store.Table<(Monday, Text), Slot> = store.Table(),
 }
 
 pub State is store.Tables

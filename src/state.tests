@@ -167,9 +167,27 @@ test "no time has more pantries than places" {
   expect not is_allowed("bo", :coordinator, db => force_booking(edit db, march(15), "west", friday))
 }
 
+fn give_up(edit db: State, pantry_id: Str) {
+  db.given_up.put(
+    (march(8), pantry_id),
+    db.bookings.get((march(8), pantry_id)) else panic("it's booked"),
+  )
+  db.bookings.remove((march(8), pantry_id))
+}
+
+test "just what's given up is noted, for good" {
+  key = (march(8), Text("east"))
+  expect not is_allowed("ann", :member, db => db.bookings.remove(key))
+  expect not is_allowed("ann", :member, db => db.given_up.put(key, at_nine(friday)))
+  expect not is_allowed("ann", :member, db => db.given_up.put((march(8), "west"), at_nine(friday)))
+  var before = sample_state()
+  give_up(edit before, "east")
+  expect not is_allowed_from(before, "bo", :coordinator, db => db.given_up.remove(key))
+}
+
 test "no pantry changes another's booking" {
-  expect is_allowed("ann", :member, db => db.bookings.remove((march(8), "east")))
-  expect not is_allowed("bo", :worker, db => db.bookings.remove((march(8), "east")))
+  expect is_allowed("ann", :member, db => give_up(edit db, "east"))
+  expect not is_allowed("bo", :worker, db => give_up(edit db, "east"))
   expect not is_allowed("ann", :member, db => force_booking(edit db, march(8), "west", wednesday))
 }
 
@@ -178,7 +196,7 @@ test "a booking stays once its visit is recorded" {
   force_booking(edit before, march(8), "east", wednesday)
   rate(edit before, "east", march(each(9, 10)), "cy")
   is_recorded = before.visits.has(("east", march(10)))
-  expect is_allowed_from(before, "bo", :coordinator, db => db.bookings.remove((march(8), "east")))
+  expect is_allowed_from(before, "bo", :coordinator, db => give_up(edit db, "east"))
     == not is_recorded
   expect is_allowed_from(
     before,

@@ -1,7 +1,7 @@
 // The published calendar, which everyone with a pantry or a role can see.
 import icons
 import locale
-import ../../share/slots { Monday, days_after, weekdays_of }
+import ../../share/slots { Monday, days_after, week_after, weekdays_of }
 import ../../src/calendar { CalendarTime, CalendarWeek }
 import ./booking_buttons { CancelButton, TakeButton }
 import ./layout { Empty, Shell, Stepper }
@@ -57,7 +57,24 @@ view CalendarScreen(week: Monday? = none) at "/calendar" in Shell {
   if @shown.is_published and not @unbooked.is_empty() {
     <p class="muted unbooked">"Without a time that week: {locale.list(@unbooked)}."</p>
   }
+  if not @shown.waiting.is_empty() { <WaitingList week={@shown}/> }
   <ShelfReport tallies={@tallies}/>
+}
+
+view WaitingList(week: CalendarWeek) {
+  <section class="waiting">
+    <h2>
+      if week.today < week_after(week.monday) { "Waiting for a place" } else { "Left waiting" }
+    </h2>
+    <ol>
+      for entry in week.waiting {
+        <li>
+          {entry.pantry}
+          if entry.is_paused { " " <span class="badge warning">"Paused"</span> }
+        </li>
+      }
+    </ol>
+  </section>
 }
 
 view TimeTile(week: CalendarWeek, offered: CalendarTime) {

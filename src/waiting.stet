@@ -1,0 +1,53 @@
+// Who waits for a place in a published week. No list is saved. It's worked out from the turns, the
+// bookings and the visits, so a visit that's entered late or cleared needs nothing put right.
+import server/private_rows
+import ../share/slots { Monday, Slot }
+import ./history
+import ./state { State }
+
+// What a waiting pantry had in that week's pick.
+data Waiter { position: Size, choices: List<Slot> }
+
+// This looks inside a turn whoever is asking, since one pantry's place goes by another's list. So
+// it's private, and nothing here gives out the choices.
+fn waiter(db: State, pantry_id: Str, monday: Monday) -> Waiter? {
+  claim (result is not none) == history.is_waiting(db, pantry_id, monday)
+  claim if result is some(found) {
+    history.turn(db, pantry_id, monday) is some(turn)
+      and found.position == turn.position
+      and found.choices == turn.entrant.choices
+  }
+
+  if db.bookings.has((monday, pantry_id)) or db.given_up.has((monday, pantry_id)) { return none }
+  stored = try db.turns.get((pantry_id, monday))
+  turn = try stored.read(private_rows.read_as(stored.owner))
+  had_open_choice = turn.entrant.choices.any(slot => db.places(monday, slot) > 0)
+  if turn.slot is not none or not had_open_choice or has_come(db, pantry_id, monday) { return none }
+  Waiter { position: turn.position, choices: turn.entrant.choices }
+}
+
+fn has_come(db: State, pantry_id: Str, monday: Monday) -> Bool {
+  slots.days_of(monday).any(day => db.visits.get((pantry_id, day))?.outcome is some(:found(_)))
+}
+
+pub fn is_waiting(db: State, pantry_id: Str, monday: Monday) -> Bool {
+  claim result == history.is_waiting(db, pantry_id, monday)
+
+  waiter(db, pantry_id, monday) is not none
+}
+
+// Returns the waiting pantries' ids, in the week's published order.
+pub fn in_order(db: State, monday: Monday) -> List<Text> {
+  claim every id: Text {
+    result.has(id) == (db.pantries.row(id) is not none and history.is_waiting(db, id, monday))
+  }
+
+  claim every j in 0..result.size {
+    every i in 0..j { history.is_no_later(db, monday, result[i], result[j]) }
+  }
+
+  db.pantries.all()
+    .keys()
+    .filter(id => is_waiting(db, id, monday))
+    .sorted_by(id => waiter(db, id, monday)?.position else panic("it's waiting"))
+}
