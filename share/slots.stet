@@ -35,6 +35,11 @@ pub fn Slot.has_started(self, monday: Monday, clock: LocalTime) -> Bool {
   (@day_in(monday), @starts) <= (clock.date, clock.time)
 }
 
+// Whether the same time on the day before has come.
+pub fn Slot.is_short_notice(self, monday: Monday, clock: LocalTime) -> Bool {
+  (days_after(@day_in(monday), -1), @starts) <= (clock.date, clock.time)
+}
+
 // How many pantries can load at once.
 pub type Places = Int where 1 <= it <= 20, "Enter a number from 1 to 20."
 

@@ -102,16 +102,34 @@ spec fn is_to_come(db: State, clock: LocalTime, monday: Monday, id: Text, slot: 
   not slot.has_started(monday, clock) and db.visits.row((id, slot.day_in(monday))) is none
 }
 
-// Takes a free place, in exchange for any that the pantry has. With no slot, it gives that up.
+// Takes a free place, in exchange for any that the pantry has. With no slot, it gives that up. The
+// place that it leaves goes to a waiting pantry, if one can have it.
 // allow(mass-assignment): the caller chooses a whole slot, which has to be one of that week's.
 export mutation change(user: User, edit db: State, edit tx: Tx, seen: Seen<Booking>, slot: Slot?) {
-  // It changes just that booking, from what the caller saw to what they asked for.
+  // It changes that booking, from what the caller saw to what they asked for.
   spec asked = seen.value.monday
   spec id = seen.value.pantry_id
   claim if succeeds { (old db).bookings.row((asked, id)) == seen.value.slot }
   claim if succeeds { db.bookings.row((asked, id)) == slot }
+
+  // No other booking is moved or lost.
   claim every key: (Monday, Text) {
-    key == (asked, id) or db.bookings.row(key) == (old db).bookings.row(key)
+    key == (asked, id)
+      or (old db).bookings.row(key) is none
+      or db.bookings.row(key) == (old db).bookings.row(key)
+  }
+
+  // The only one that's added is at the time that was left, for the first that can have it.
+  spec clock = (old db).local_time(old tx.now)
+  claim every key: (Monday, Text) {
+    key == (asked, id)
+      or db.bookings.row(key) == (old db).bookings.row(key)
+      or (key.0 == asked
+        and seen.value.slot is some(left)
+        and slot != left
+        and not left.is_short_notice(asked, clock)
+        and db.bookings.row(key) == left
+        and history.is_first_for(old db, key.1, asked, left))
   }
 
   // It touches no visit, list or turn, and it starts nobody waiting.
@@ -121,7 +139,6 @@ export mutation change(user: User, edit db: State, edit tx: Tx, seen: Seen<Booki
   }
 
   // A time that has come, or whose day has a visit on record, is neither given up nor taken.
-  spec clock = (old db).local_time(old tx.now)
   spec may_leave = seen.value.slot is not some(held) or is_to_come(old db, clock, asked, id, held)
   spec may_take = slot is not some(taken)
     or (is_to_come(old db, clock, asked, id, taken)
@@ -153,6 +170,21 @@ export mutation change(user: User, edit db: State, edit tx: Tx, seen: Seen<Booki
   }
 
   if db.memberships.get(user.id) != pantry_id {
+    notices.tell_pantry(db, edit tx, pantry_id, monday)
+  }
+
+  if current.slot is some(left) { pass_on(edit db, edit tx, monday, left) }
+}
+
+// This is part of the change that leaves the place, so nobody can take it in between.
+fn pass_on(edit db: State, edit tx: Tx, monday: Monday, slot: Slot) {
+  line = waiting.in_line_for(db, monday, slot)
+  if slot.is_short_notice(monday, db.local_time(tx.now)) {
+    for pantry_id in line {
+      notices.tell_of_free_place(db, edit tx, pantry_id, monday, slot)
+    }
+  } else if line.first() is some(pantry_id) {
+    db.book(monday, pantry_id, slot)
     notices.tell_pantry(db, edit tx, pantry_id, monday)
   }
 }

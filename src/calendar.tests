@@ -15,9 +15,17 @@ pub fn rebooking(pantry_id: Str, from: Slot?, to: Slot?) -> ExportCall<()> {
   Server.calendar.change(Seen.of(Booking { monday: march(8), pantry_id, slot: from }), to)
 }
 
-fn booked_days(bank: FoodBank) -> List<Text> {
+pub fn booked_days(bank: FoodBank) -> List<Text> {
   entries = bank.worker.send(Server.calendar.week(march(8))).entries
   entries.map(entry => "{entry.pantry} {entry.slot?.weekday else 0}")
+}
+
+// Eastside has taken Monday and given it up, so a place that's left stays free.
+fn nobody_waiting() -> FoodBank {
+  bank = published_food_bank()
+  bank.east.member.send(rebooking(bank.east.id, none, at_nine(monday)))
+  bank.east.member.send(rebooking(bank.east.id, at_nine(monday), none))
+  bank
 }
 
 test "a pantry sees a week once it's published, and takes a free place" with test_tabs {
@@ -43,7 +51,7 @@ test "a pantry sees a week once it's published, and takes a free place" with tes
 
 test "a coordinator moves a pantry, and can then close its day" with test_tabs {
   play(() => {
-    bank = published_food_bank()
+    bank = nobody_waiting()
     closing = Server.timetable.close_day(march(12), "Snow")
     expect bank.coordinator.send(closing) fails e and e.message.contains("Pantries are booked")
     tab = bank.coordinator.open_tab("/calendar")
@@ -62,7 +70,7 @@ test "a coordinator moves a pantry, and can then close its day" with test_tabs {
 
 test "of three pantries that race for the last place, exactly one gets it" {
   play(() => {
-    bank = published_food_bank()
+    bank = nobody_waiting()
     pantries = [copy bank.east, copy bank.north, copy bank.west]
     held: List<Slot?> = [none, at_nine(wednesday), at_nine(friday)]
     simulate(only: [], () => {

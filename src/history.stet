@@ -68,11 +68,27 @@ pub spec fn is_waiting(db: State, pantry_id: Str, monday: Monday) -> Bool {
     and not has_rated_visit(db, pantry_id, monday)
 }
 
+// It's waiting, isn't paused, and had that time on its list for that pick. Nobody can have a time
+// on a closed day.
+pub spec fn can_have(db: State, pantry_id: Str, monday: Monday, slot: Slot) -> Bool {
+  is_waiting(db, pantry_id, monday)
+    and db.pantries.row(pantry_id)?.is_paused == false
+    and turn(db, pantry_id, monday) is some(its)
+    and its.entrant.choices.has(slot)
+    and db.closures.row(slot.day_in(monday)) is none
+}
+
 // In that week's published order.
 pub spec fn is_no_later(db: State, monday: Monday, first_id: Str, second_id: Str) -> Bool {
   turn(db, first_id, monday) is some(first)
     and turn(db, second_id, monday) is some(second)
     and first.position <= second.position
+}
+
+pub spec fn is_first_for(db: State, pantry_id: Str, monday: Monday, slot: Slot) -> Bool {
+  can_have(db, pantry_id, monday, slot) and every other: Text {
+    not can_have(db, other, monday, slot) or is_no_later(db, monday, pantry_id, other)
+  }
 }
 
 // Its position in the last week before `monday` in which it had a turn, however long ago that was.

@@ -1,5 +1,5 @@
-// The email that tells a pantry's people their time, when a week is published or the coordinator
-// changes their booking.
+// The emails that tell a pantry's people their time, when a week is published or someone else
+// changes their booking, and that tell a waiting pantry of a place that's free at short notice.
 import error
 import json { Json }
 import locale
@@ -12,9 +12,11 @@ import ../share/slots { Monday, Slot, week_of }
 import ./account_mail
 import ./mail_settings { Mailer }
 import ./state { database, State }
+import ./waiting
 
-// The time isn't in here. It's looked up at each try, so a mail that's held up is still right.
-data Notice { user_id: Text, pantry_id: Text, monday: Monday }
+// The pantry's own time isn't in here. It's looked up at each try, as is whether the pantry can
+// still have the time that was `freed`, so a mail that's held up is still right.
+data Notice { user_id: Text, pantry_id: Text, monday: Monday, freed: Slot? = none }
 
 Notice is Json { is_saved = true }
 
@@ -26,9 +28,17 @@ Notices is jobs.Queue {
 }
 
 pub fn tell_pantry(db: State, edit tx: Tx, pantry_id: Str, monday: Monday) {
+  tell_people(db, edit tx, pantry_id, monday, none)
+}
+
+pub fn tell_of_free_place(db: State, edit tx: Tx, pantry_id: Str, monday: Monday, slot: Slot) {
+  tell_people(db, edit tx, pantry_id, monday, slot)
+}
+
+fn tell_people(db: State, edit tx: Tx, pantry_id: Str, monday: Monday, freed: Slot?) {
   for (user_id, own_pantry) in db.memberships.all().to_list() {
     if own_pantry == pantry_id {
-      Notices {}.add(edit tx, pantry_id, Notice { user_id, pantry_id, monday })
+      Notices {}.add(edit tx, pantry_id, Notice { user_id, pantry_id, monday, freed })
     }
   }
 }
@@ -36,34 +46,48 @@ pub fn tell_pantry(db: State, edit tx: Tx, pantry_id: Str, monday: Monday) {
 // Runs until the server stops. `account_mail.send_links` logs what's wrong with the settings.
 pub fn send_all() {
   (mailer, site_url) = account_mail.read_settings() catch _ { return }
+
+  // allow(mass-assignment): only the server adds these jobs.
   Notices {}.run_calls(database, :one_peer, job => send(mailer, site_url, job.value))
 }
 
 fn send(mailer: Mailer, site_url: Href, notice: Notice) {
-  Notice { user_id, pantry_id, monday } = notice
+  Notice { user_id, pantry_id, monday, freed } = notice
   db = database.state()
   member = database.members().get(user_id) else return
   has_left = member.disabled or db.memberships.get(user_id) != pantry_id
   if has_left or monday < week_of(db.today(Clock.now())) { return }
+  if freed is some(slot) {
+    has_started = slot.has_started(monday, db.local_time(Clock.now()))
+    if has_started or not waiting.can_have(db, pantry_id, monday, slot) { return }
+  }
 
   address = smtp.Address.parse_international(member.name)
     else fail jobs.give_up(error.other("a member's address can't be mailed"))
-  news = headline(db.pantry_name(pantry_id), monday, db.bookings.get((monday, pantry_id)))
+  news = with Intl = messages.English {} { headline(db, notice) }
   link: Href = "{site_url}/our-pantry"
   message = smtp.Mail {
     sender: smtp.Mailbox { name: "First Pick of the Shelves", address: mailer.sender },
     to: [smtp.Mailbox { name: "", address }],
-    subject: "Your collection time",
+    subject: if freed is none { "Your collection time" } else { "A collection time is free" },
     text: "{news}\n\nTo see your turn in the pick, or to take a place that's free, open {link}\n",
   }
 
   with mail.Transport = mailer.relay { jobs.require_sent(mail.try_send("", message)) }
 }
 
-fn headline(pantry: Str, monday: Monday, booking: Slot?) -> Text {
-  with Intl = messages.English {} {
-    slot =
-      booking else return "{pantry} has no collection in the week of {locale.date(monday, :long)}."
-    "{pantry} collects on {locale.date(slot.day_in(monday), :full)} at {locale.time(slot.starts)}."
+fn headline(db: State, notice: Notice) -> Text {
+  Notice { pantry_id, monday, freed, .. } = notice
+  pantry = db.pantry_name(pantry_id)
+  if freed is some(slot) {
+    return "A place is free on {time_text(monday, slot)}. It's too short notice to book {pantry} for it, so it goes to whoever takes it first."
   }
+
+  slot = db.bookings.get((monday, pantry_id))
+    else return "{pantry} has no collection in the week of {locale.date(monday, :long)}."
+  "{pantry} collects on {time_text(monday, slot)}."
+}
+
+fn time_text(monday: Monday, slot: Slot) -> Text {
+  "{locale.date(slot.day_in(monday), :full)} at {locale.time(slot.starts)}"
 }

@@ -8,7 +8,7 @@ import ./timetable { at_nine, friday, march, monday }
 with scenarios
 
 // Returns the first line of each mail to someone.
-fn mails_to(name: Str, since: Checkpoint) -> List<Text> {
+pub fn mails_to(name: Str, since: Checkpoint) -> List<Text> {
   since.outgoing_calls("MAIL {name}@example.com").map(call => Text(call.body.lines()[0]))
 }
 

@@ -150,11 +150,17 @@ pub State is saved_state.Stored {
     kept_places = tx.keeps_rule("no time has more pantries than places", within_places)
     proved require kept_places
 
-    only_own_bookings = bookings.all_changes(before.bookings, ((_, pantry_id), _, _) => {
-      is_coordinator or own_pantry == pantry_id
+    only_own_bookings = bookings.all_changes(before.bookings, ((monday, pantry_id), _, booking) => {
+      if is_coordinator or own_pantry == pantry_id { return true }
+      own = own_pantry else return false
+      booking is not none
+        and before.bookings.get((monday, own)) == booking
+        and bookings.get((monday, own)) != booking
+        and waiting.is_waiting(before, pantry_id, monday)
     })
 
-    kept_bookings = tx.keeps_rule("no pantry changes another's booking", only_own_bookings)
+    kept_bookings =
+      tx.keeps_rule("a pantry only books another by passing its place on", only_own_bookings)
     proved require kept_bookings
 
     // Otherwise a pantry could take a place, give it up, and be waiting again.

@@ -15,6 +15,7 @@ import ../share/shelves { Outcome }
 import ../share/slots { Monday, Opening, Places, Slot, places_at, week_after, week_of }
 import ../share/turns { Turn }
 import ./roles { Role }
+import ./waiting
 
 // A form shows the message that follows each `where`.
 pub type UserName = Text

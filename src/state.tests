@@ -137,10 +137,11 @@ test "a coordinator publishes each week, once" {
   expect not is_allowed("bo", :coordinator, db => db.weeks.remove(march(8)))
 }
 
-fn save_turn(edit db: State, monday: Monday) {
-  entrant = Entrant { pantry_id: "east", recent: [], last_turn: none, choices: [] }
+// The pantry wanted Friday, and got no time.
+fn save_turn(edit db: State, monday: Monday, pantry_id: Str = "east") {
+  entrant = Entrant { pantry_id, recent: [], last_turn: none, choices: [at_nine(friday)] }
   turn = Turn { entrant, position: 1, slot: none, closed: [], lost_tie: none, won_tie: none }
-  db.turns.put(("east", monday), Private("east", turn))
+  db.turns.put((pantry_id, monday), Private(pantry_id, turn))
 }
 
 test "a published week's turns and lists never change" {
@@ -189,6 +190,22 @@ test "no pantry changes another's booking" {
   expect is_allowed("ann", :member, db => give_up(edit db, "east"))
   expect not is_allowed("bo", :worker, db => give_up(edit db, "east"))
   expect not is_allowed("ann", :member, db => force_booking(edit db, march(8), "west", wednesday))
+}
+
+test "a pantry only books another by passing its place to one that's waiting" {
+  var before = sample_state()
+  save_turn(edit before, march(8), pantry_id: "west")
+  (heir, weekday) = (each("west", "north"), each(wednesday, friday))
+  expect not is_allowed_from(
+    before,
+    "ann",
+    :member,
+    db => force_booking(edit db, march(8), heir, weekday),
+  )
+  expect is_allowed_from(before, "ann", :member, db => {
+    give_up(edit db, "east")
+    force_booking(edit db, march(8), heir, weekday)
+  }) == (heir == "west" and weekday == friday)
 }
 
 test "a booking stays once its visit is recorded" {

@@ -9,7 +9,7 @@ import ./state { State }
 data Waiter { position: Size, choices: List<Slot> }
 
 // This looks inside a turn whoever is asking, since one pantry's place goes by another's list. So
-// it's private, and nothing here gives out the choices.
+// it's private, and only `can_have` tells anything of the choices.
 fn waiter(db: State, pantry_id: Str, monday: Monday) -> Waiter? {
   claim (result is not none) == history.is_waiting(db, pantry_id, monday)
   claim if result is some(found) {
@@ -50,4 +50,22 @@ pub fn in_order(db: State, monday: Monday) -> List<Text> {
     .keys()
     .filter(id => is_waiting(db, id, monday))
     .sorted_by(id => waiter(db, id, monday)?.position else panic("it's waiting"))
+}
+
+// Whether that time has a free place, which the pantry is waiting for and could be given.
+pub fn can_have(db: State, pantry_id: Str, monday: Monday, slot: Slot) -> Bool {
+  claim result
+    == (history.can_have(db, pantry_id, monday, slot)
+      and db.booked_count(monday, slot) < db.places(monday, slot))
+
+  waiter(db, pantry_id, monday) is some(found)
+    and found.choices.has(slot)
+    and db.pantries.get(pantry_id)?.is_paused == false
+    and not db.closures.has(slot.day_in(monday))
+    and db.booked_count(monday, slot) < db.places(monday, slot)
+}
+
+// Returns those that can have that time, in the week's published order.
+pub fn in_line_for(db: State, monday: Monday, slot: Slot) -> List<Text> {
+  in_order(db, monday).filter(id => can_have(db, id, monday, slot))
 }

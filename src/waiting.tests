@@ -1,12 +1,17 @@
 // Each test starts from `short_food_bank`, where Westfield gets Friday, Northgate gets Wednesday,
 // and Southside and Eastside get nothing, in that order.
+import tasks
 import test_tabs { css }
-import server/scenarios { day, kill, start, wait }
-import ./calendar { rebooking }
-import ./food_bank { short_food_bank, waiting_food_bank }
+import time
+import server/scenarios { checkpoint, day, hour, kill, start, wait }
+import ../share/slots { Weekday }
+import ./calendar { booked_days, rebooking }
+import ./food_bank { FoodBank, TestPantry, short_food_bank, waiting_food_bank }
 import ./main { play }
-import ./timetable { at_nine, friday, march, monday }
+import ./notices { mails_to }
+import ./timetable { at_nine, friday, march, monday, wednesday }
 import ./visits { recording }
+import ./proposal
 
 with scenarios
 
@@ -61,5 +66,160 @@ test "a pantry doesn't wait if none of its choices was open, or if it took no tu
     bank.coordinator.send(bank.publishing())
     bank.coordinator.send(Server.timetable.reopen_day(march(12)))
     expect bank.waiting() == ["Eastside"]
+  })
+}
+
+// ## Passing a place on
+
+fn give_up(pantry: TestPantry, weekday: Weekday) {
+  pantry.member.send(rebooking(pantry.id, at_nine(weekday), none))
+}
+
+// Lets time pass until that many minutes after midnight on a day in March.
+fn wait_until(date: time.Day, minutes: Int) {
+  wait(march(date).start_of_day() + 1m * minutes - Clock.now())
+}
+
+test "a place that's given up goes to each waiting pantry in turn" {
+  play(() => {
+    (bank, south) = waiting_food_bank()
+    (published, since) = (bank.coordinator.send(Server.proposal.plan(march(8))), checkpoint())
+    give_up(bank.west, friday)
+    expect booked_days(bank) == ["Northgate 3", "Southside 5"] and bank.waiting() == ["Eastside"]
+    wait(1m)
+    expect mails_to("sue", since) == ["Southside collects on Friday, March 12, 2027 at 9:00 AM."]
+    expect ["ann", "bo", "cy"].all(name => mails_to(name, since).is_empty())
+
+    give_up(south, friday)
+    kill()
+    start([])
+    expect booked_days(bank) == ["Eastside 5", "Northgate 3"] and bank.waiting().is_empty()
+    expect bank.coordinator.send(Server.proposal.plan(march(8))) == published
+  })
+}
+
+test "a place that's moved from goes by the lists that the week was picked from" {
+  play(() => {
+    (bank, south) = waiting_food_bank()
+    south.rank([at_nine(wednesday)])
+    bank.north.member.send(rebooking(bank.north.id, at_nine(wednesday), at_nine(monday)))
+    expect booked_days(bank) == ["Eastside 3", "Northgate 1", "Westfield 5"]
+    expect bank.waiting() == ["Southside"]
+  })
+}
+
+test "a paused pantry is passed over, and unpausing it passes nothing on" {
+  play(() => {
+    (bank, south) = waiting_food_bank()
+    bank.pause(south)
+    give_up(bank.west, friday)
+    expect booked_days(bank) == ["Eastside 5", "Northgate 3"]
+
+    give_up(bank.east, friday)
+    bank.pause(south, is_paused: false)
+    expect booked_days(bank) == ["Northgate 3"] and bank.waiting() == ["Southside"]
+  })
+}
+
+test "a place is passed on until the same time on the day before, by the warehouse's clock" {
+  play(() => {
+    (bank, _) = waiting_food_bank()
+    (zone, hours_ahead) = each(("UTC", 0), ("America/Chicago", -6))
+    bank.coordinator.send(Server.timetable.set_zone(zone))
+    minute = each(-1, 0, 1)
+    wait_until(11, (9 - hours_ahead) * 60 + minute)
+    give_up(bank.west, friday)
+    expect booked_days(bank).has("Southside 5") == (minute < 0)
+  })
+}
+
+test "at short notice the place stays free, and those that could have had it are told" {
+  play(() => {
+    (bank, _) = waiting_food_bank()
+    wait_until(11, 9 * 60 + 1)
+    since = checkpoint()
+    give_up(bank.west, friday)
+    wait(1m)
+    for (name, pantry) in [("sue", "Southside"), ("ann", "Eastside")] {
+      expect mails_to(name, since) == [
+        "A place is free on Friday, March 12, 2027 at 9:00 AM. It's too short notice to book {pantry} for it, so it goes to whoever takes it first.",
+      ]
+    }
+
+    expect mails_to("bo", since).is_empty() and mails_to("cy", since).is_empty()
+    expect booked_days(bank) == ["Northgate 3"] and bank.waiting() == ["Southside", "Eastside"]
+    bank.east.member.send(rebooking(bank.east.id, none, at_nine(friday)))
+    expect bank.waiting() == ["Southside"]
+  })
+}
+
+test "nobody is told of a free place that they couldn't have had" {
+  play(() => {
+    (bank, _) = waiting_food_bank()
+    bank.pause(bank.east)
+    wait_until(9, 10 * 60)
+    since = checkpoint()
+    give_up(bank.north, wednesday)
+    bank.pause(bank.east, is_paused: false)
+
+    // Friday is closed once Westfield seems to have come early, which turns out to be a mistake.
+    wait_until(12, 8 * 60)
+    bank.worker.send(recording(bank.west.id, march(12), :found(:fair)))
+    bank.coordinator.send(Server.timetable.close_day(march(12), "Snow"))
+    bank.worker.send(recording(bank.west.id, march(12), none, over: :found(:fair)))
+    give_up(bank.west, friday)
+    wait(1m)
+    expect mails_to("sue", since).is_empty() and mails_to("ann", since).is_empty()
+  })
+}
+
+test "a place stays free if the only pantry that wanted it has given up another" {
+  play(() => {
+    (bank, _) = waiting_food_bank()
+    bank.east.member.send(rebooking(bank.east.id, none, at_nine(monday)))
+    give_up(bank.east, monday)
+    give_up(bank.north, wednesday)
+    expect booked_days(bank) == ["Westfield 5"]
+  })
+}
+
+test "a pantry that has come that week is passed over" {
+  play(() => {
+    (bank, south) = waiting_food_bank()
+    wait(7 * day)
+    bank.worker.send(Server.visits.add(march(9), south.id, :thin))
+    give_up(bank.west, friday)
+    expect booked_days(bank) == ["Eastside 5", "Northgate 3"] and bank.waiting().is_empty()
+    bank.worker.send(recording(south.id, march(9), none, over: :found(:thin)))
+    expect booked_days(bank) == ["Eastside 5", "Northgate 3"] and bank.waiting() == ["Southside"]
+  })
+}
+
+test "nobody who races for a place gets it ahead of the first that's waiting" {
+  play(() => {
+    (bank, south) = waiting_food_bank()
+    callers = [copy bank.west.member, copy bank.east.member, copy bank.north.member]
+    changes = [
+      rebooking(bank.west.id, at_nine(friday), none),
+      rebooking(bank.east.id, none, at_nine(friday)),
+      rebooking(bank.north.id, at_nine(wednesday), none),
+    ]
+    simulate(only: [], () => {
+      replies = tasks.map_index(3, i => callers[i].post_call(changes[i]))
+      expect replies.map(reply => reply.status() == 200) == [true, false, true]
+      expect booked_days(bank) == ["Eastside 3", "Southside 5"]
+    })
+  })
+}
+
+test "a place is left and passed on together, even if the server crashes or its disk fails" {
+  play(() => {
+    (bank, _) = waiting_food_bank()
+    same_call = bank.west.member.with_header("idempotency-key", "k")
+    giving_up = rebooking(bank.west.id, at_nine(friday), none)
+    _ = simulate(() => same_call.post_call(giving_up))
+    expect booked_days(bank).count(it => it.ends_with(" 5")) == 1
+    same_call.send(giving_up)
+    expect booked_days(bank) == ["Northgate 3", "Southside 5"]
   })
 }
