@@ -49,6 +49,14 @@ pub fn check_may_book(db: State, user: User, pantry_id: Str) {
   }
 }
 
+pub fn Viewer.may_hold_back(self) -> Bool { @role is :coordinator }
+
+pub fn check_may_hold_back(db: State, user: User) {
+  if not viewer(db, user).may_hold_back() {
+    fail calls.forbidden("Only a coordinator can hold a place back.")
+  }
+}
+
 // Returns a pantry whose page the viewer may see.
 pub fn pantry(db: State, viewer: Viewer, id: Str) -> Pantry {
   if viewer.acts_for(id) and db.pantries.get(id) is some(found) { return found }

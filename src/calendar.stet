@@ -31,6 +31,7 @@ pub data CalendarWeek {
   times: List<CalendarTime>,
   entries: List<CalendarEntry>,
   waiting: List<WaitingEntry>,
+  may_hold_back: Bool,
 }
 
 export query week(user: User, db: State, now: Now, asked_week: Monday?) -> CalendarWeek {
@@ -59,6 +60,7 @@ export query week(user: User, db: State, now: Now, asked_week: Monday?) -> Calen
     times: (published?.openings else []).map(opening => describe(db, now, monday, opening)),
     entries,
     waiting: if viewer.may_see_who_waits() { waiting_entries(db, monday) } else { [] },
+    may_hold_back: viewer.may_hold_back(),
   }
 }
 
@@ -103,9 +105,16 @@ spec fn is_to_come(db: State, clock: LocalTime, monday: Monday, id: Text, slot: 
 }
 
 // Takes a free place, in exchange for any that the pantry has. With no slot, it gives that up. The
-// place that it leaves goes to a waiting pantry, if one can have it.
+// place that it leaves goes to a waiting pantry, if one can have it and it isn't held back.
 // allow(mass-assignment): the caller chooses a whole slot, which has to be one of that week's.
-export mutation change(user: User, edit db: State, edit tx: Tx, seen: Seen<Booking>, slot: Slot?) {
+export mutation change(
+  user: User,
+  edit db: State,
+  edit tx: Tx,
+  seen: Seen<Booking>,
+  slot: Slot?,
+  holds_back: Bool = false,
+) {
   // It changes that booking, from what the caller saw to what they asked for.
   spec asked = seen.value.monday
   spec id = seen.value.pantry_id
@@ -127,10 +136,15 @@ export mutation change(user: User, edit db: State, edit tx: Tx, seen: Seen<Booki
       or (key.0 == asked
         and seen.value.slot is some(left)
         and slot != left
+        and not holds_back
         and not left.is_short_notice(asked, clock)
         and db.bookings.row(key) == left
         and history.is_first_for(old db, key.1, asked, left))
   }
+
+  // Only a coordinator holds a place back.
+  spec is_coordinator = user.role >= Role.coordinator.rank()
+  claim if succeeds and holds_back { is_coordinator }
 
   // It touches no visit, list or turn, and it starts nobody waiting.
   claim identical(db, State { ..old db, bookings: db.bookings, given_up: db.given_up })
@@ -148,12 +162,13 @@ export mutation change(user: User, edit db: State, edit tx: Tx, seen: Seen<Booki
   claim if succeeds { may_leave and (slot == seen.value.slot or may_take) }
 
   // It refuses nothing else that the pantry's own people or a coordinator ask for.
-  spec is_theirs = user.role >= Role.coordinator.rank() or (old db).memberships.row(user.id) == id
+  spec is_theirs = is_coordinator or ((old db).memberships.row(user.id) == id and not holds_back)
   spec is_current = (old db).bookings.row((asked, id)) == seen.value.slot
   claim if is_theirs and is_current and may_leave and may_take { succeeds }
 
   Booking { monday, pantry_id, .. } = seen.value
   access.check_may_book(db, user, pantry_id)
+  if holds_back { access.check_may_hold_back(db, user) }
   current = booking_of(db, monday, pantry_id)
   seen.check_unchanged(current, message: "Someone else has just changed that pantry's booking.")
   if is_settled(db, tx.now, current) {
@@ -173,7 +188,7 @@ export mutation change(user: User, edit db: State, edit tx: Tx, seen: Seen<Booki
     notices.tell_pantry(db, edit tx, pantry_id, monday)
   }
 
-  if current.slot is some(left) { pass_on(edit db, edit tx, monday, left) }
+  if current.slot is some(left) and not holds_back { pass_on(edit db, edit tx, monday, left) }
 }
 
 // This is part of the change that leaves the place, so nobody can take it in between.

@@ -11,8 +11,17 @@ import ./visits { recording }
 
 with scenarios
 
-pub fn rebooking(pantry_id: Str, from: Slot?, to: Slot?) -> ExportCall<()> {
-  Server.calendar.change(Seen.of(Booking { monday: march(8), pantry_id, slot: from }), to)
+pub fn rebooking(
+  pantry_id: Str,
+  from: Slot?,
+  to: Slot?,
+  holds_back: Bool = false,
+) -> ExportCall<()> {
+  Server.calendar.change(
+    Seen.of(Booking { monday: march(8), pantry_id, slot: from }),
+    to,
+    holds_back,
+  )
 }
 
 pub fn booked_days(bank: FoodBank) -> List<Text> {
@@ -51,7 +60,7 @@ test "a pantry sees a week once it's published, and takes a free place" with tes
 
 test "a coordinator moves a pantry, and can then close its day" with test_tabs {
   play(() => {
-    bank = nobody_waiting()
+    bank = published_food_bank()
     closing = Server.timetable.close_day(march(12), "Snow")
     expect bank.coordinator.send(closing) fails e and e.message.contains("Pantries are booked")
     tab = bank.coordinator.open_tab("/calendar")
@@ -59,6 +68,7 @@ test "a coordinator moves a pantry, and can then close its day" with test_tabs {
     tab.click("Book Monday 9:00 AM")
     tab.click("Move Westfield here")
     expect tab.is_visible("That gives up Friday 9:00 AM.")
+    tab.click("Hold the place back")
     tab.click("Book it")
     expect booked_days(bank) == ["Northgate 3", "Westfield 1"]
 

@@ -223,3 +223,66 @@ test "a place is left and passed on together, even if the server crashes or its 
     expect booked_days(bank) == ["Northgate 3", "Southside 5"]
   })
 }
+
+// ## Holding a place back
+
+test "a place that a coordinator holds back stays free, and no waiting pantry is told"
+    with test_tabs {
+  play(() => {
+    (bank, _) = waiting_food_bank()
+    wait_until(each(2, 11), 10 * 60)
+    (tab, since) = (bank.coordinator.open_tab("/calendar"), checkpoint())
+    tab.click("Give up the place for Westfield")
+    tab.click("Hold the place back")
+    expect tab.is_visible("The place will stay free, and no waiting pantry will be emailed.")
+    tab.click("Give it up")
+    wait(1m)
+    expect booked_days(bank) == ["Northgate 3"] and bank.waiting() == ["Southside", "Eastside"]
+    expect mails_to("cy", since) == ["Westfield has no collection in the week of March 8, 2027."]
+    expect ["ann", "bo", "sue"].all(name => mails_to(name, since).is_empty())
+    bank.coordinator.send(Server.timetable.close_day(march(12), "Snow"))
+  })
+}
+
+test "a coordinator's change passes the place on, unless they say so that time" with test_tabs {
+  play(() => {
+    (bank, _) = waiting_food_bank()
+    tab = bank.coordinator.open_tab("/calendar")
+    tab.click("Give up the place for Westfield")
+    tab.click("Hold the place back")
+    tab.click("Keep it")
+    tab.click("Give up the place for Westfield")
+    tab.click("Give it up")
+    expect tab.texts(css(".booked > :first-child")) == ["1 free", "Northgate", "Southside"]
+    expect tab.texts(css(".waiting li")) == ["Eastside"]
+  })
+}
+
+test "a pantry is warned that its place may go, and can't hold it back" with test_tabs {
+  play(() => {
+    (bank, _) = waiting_food_bank()
+    is_moving = each(true, false)
+    tab = bank.west.member.open_tab("/calendar")
+    tab.click(if is_moving { "Take Monday 9:00 AM" } else { "Give up the place for Westfield" })
+    expect tab.is_visible("The place may go straight to another pantry.")
+    expect not tab.is_visible("Hold the place back")
+
+    wanted = if is_moving { at_nine(monday) } else { none }
+    holding = rebooking(bank.west.id, at_nine(friday), wanted, holds_back: true)
+    expect bank.west.member.send(holding) fails e and e.kind is :forbidden
+    expect booked_days(bank) == ["Northgate 3", "Westfield 5"]
+  })
+}
+
+test "a booking that changes while the question is open isn't given up" with test_tabs {
+  play(() => {
+    (bank, _) = waiting_food_bank()
+    tab = bank.west.member.open_tab("/calendar")
+    tab.click("Give up the place for Westfield")
+    bank.coordinator.send(rebooking(bank.west.id, at_nine(friday), at_nine(monday)))
+    wait(5s)
+    tab.click("Give it up")
+    expect tab.has_text(css("body"), "Someone else has just changed")
+    expect booked_days(bank) == ["Northgate 3", "Southside 5", "Westfield 1"]
+  })
+}

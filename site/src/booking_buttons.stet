@@ -7,42 +7,36 @@ import ../../share/slots { Slot }
 import ../../src/calendar { Booking, CalendarEntry }
 import ./wording { slot_text }
 
-pub view CancelButton(pantry: Text, booking: Booking, slot: Slot) {
-  live decision = calls.deciding_on(booking)
+// A change that has yet to be confirmed. With nothing `wanted`, it gives the booking up.
+pub data Rebooking { pantry: Text, booking: Booking, wanted: Slot? }
 
+pub view CancelButton(pantry: Text, booking: Booking, on.ask: Rebooking) {
   <button
     class="ghost icon small"
     aria-label="Give up the place for {pantry}"
     data-tip="Give up this place"
-    on.click={
-      question = "Give up {slot_text(slot)} for {pantry}?"
-      detail = "Another pantry can then take it. This doesn't change anyone's priority."
-      if await dialog.confirm(
-        question,
-        detail,
-        accept: "Give it up",
-        decline: "Keep it",
-        is_destructive: true,
-      ) {
-        await Server.calendar.change(@decision.seen, none)
-      }
-    }
+    on.click={on.ask(Rebooking { pantry, booking, wanted: none })}
   >
     <Icon name={icons.x}/>
   </button>
 }
 
 // A pantry's people can only book their own, and a coordinator chooses which.
-pub view TakeButton(candidates: List<CalendarEntry>, slot: Slot) {
+pub view TakeButton(candidates: List<CalendarEntry>, slot: Slot, on.ask: Rebooking) {
+  fn ask_for(entry: CalendarEntry) {
+    booking = entry.changeable else return
+    on.ask(Rebooking { pantry: entry.pantry, booking, wanted: slot })
+  }
+
   if candidates is [only] and only.is_own {
-    <button class="small" aria-label="Take {slot_text(slot)}" on.click={take_place(only, slot)}>
+    <button class="small" aria-label="Take {slot_text(slot)}" on.click={ask_for(only)}>
       "Take it"
     </button>
   } else if not candidates.is_empty() {
     <menus.Menu class="small" aria-label="Book {slot_text(slot)}">
       view label() { "Book" }
       for entry in candidates.sorted_by(it => it.slot is not none) {
-        <menus.MenuItem on.click={take_place(entry, slot)}>
+        <menus.MenuItem on.click={ask_for(entry)}>
           if entry.slot is none { "Book {entry.pantry}" } else { "Move {entry.pantry} here" }
         </menus.MenuItem>
       }
@@ -50,14 +44,54 @@ pub view TakeButton(candidates: List<CalendarEntry>, slot: Slot) {
   }
 }
 
-// The server refuses if the booking is no longer the one that the question described.
-action take_place(entry: CalendarEntry, slot: Slot) {
-  skip if running
+pub view RebookingDialog(change: Rebooking, may_hold_back: Bool, on.close) {
+  live is_giving_up = change.wanted is none
+  var holds_back = false
 
-  booking = entry.changeable else return
-  detail = entry.slot.map(held => "That gives up {slot_text(held)}.") else ""
-  if await dialog.confirm("Book {entry.pantry} for {slot_text(slot)}?", detail, accept: "Book it") {
-    // allow(unchecked-edit): the question was worded from this copy, which no refresh changes.
-    await Server.calendar.change(Seen.of(booking), slot)
-  }
+  <dialog.AlertDialog aria-label={question(change)} on.close={on.close()}>
+    <h2>{question(change)}</h2>
+    if change.booking.slot is some(held) {
+      if not @is_giving_up { <p>"That gives up {slot_text(held)}."</p> }
+      if @holds_back {
+        <p>"The place will stay free, and no waiting pantry will be emailed."</p>
+      } else {
+        <p>"The place may go straight to another pantry."</p>
+      }
+      if may_hold_back {
+        <label>
+          <input type="checkbox" data-never-store="" checked={edit @holds_back}/>
+          "Hold the place back"
+        </label>
+      }
+    }
+    <footer>
+      <button autofocus={@is_giving_up} on.click={on.close()}>
+        if @is_giving_up { "Keep it" } else { "Cancel" }
+      </button>
+      <button
+        class={if @is_giving_up { "danger" } else { "primary" }}
+        autofocus={not @is_giving_up}
+        on.click={
+          rebook(change, @holds_back)
+          on.close()
+        }
+      >
+        if @is_giving_up { "Give it up" } else { "Book it" }
+      </button>
+    </footer>
+  </dialog.AlertDialog>
+}
+
+fn question(change: Rebooking) -> Text {
+  if change.wanted is some(slot) { return "Book {change.pantry} for {slot_text(slot)}?" }
+  held = change.booking.slot else panic("only a booked time is given up")
+  "Give up {slot_text(held)} for {change.pantry}?"
+}
+
+// The server refuses if the booking is no longer the one that the question described.
+action rebook(change: Rebooking, holds_back: Bool) {
+  queue if running
+
+  // allow(unchecked-edit): the question was worded from this copy, which no refresh changes.
+  await Server.calendar.change(Seen.of(change.booking), change.wanted, holds_back)
 }

@@ -3,7 +3,7 @@ import icons
 import locale
 import ../../share/slots { Monday, days_after, week_after, weekdays_of }
 import ../../src/calendar { CalendarTime, CalendarWeek }
-import ./booking_buttons { CancelButton, TakeButton }
+import ./booking_buttons { CancelButton, Rebooking, RebookingDialog, TakeButton }
 import ./layout { Empty, Shell, Stepper }
 import ./shelf_tally { ShelfReport }
 import ./wording { week_text }
@@ -14,6 +14,7 @@ view CalendarScreen(week: Monday? = none) at "/calendar" in Shell {
   live tallies = await Server.shelf_report.by_weekday()
   live booked = @shown.entries.count(entry => entry.slot is not none)
   live unbooked = @shown.entries.filter(entry => entry.slot is none).map(entry => entry.pantry)
+  var asking: Rebooking? = none
 
   <title>"Calendar"</title>
   <header>
@@ -49,7 +50,7 @@ view CalendarScreen(week: Monday? = none) at "/calendar" in Shell {
           </small>
         </h2>
         for offered in @shown.times if offered.slot.weekday == weekday key offered.slot {
-          <TimeTile week={@shown} offered={offered}/>
+          <TimeTile week={@shown} offered={offered} on.ask={@asking = value}/>
         }
       </div>
     }
@@ -59,6 +60,9 @@ view CalendarScreen(week: Monday? = none) at "/calendar" in Shell {
   }
   if not @shown.waiting.is_empty() { <WaitingList week={@shown}/> }
   <ShelfReport tallies={@tallies}/>
+  if @asking is some(change) {
+    <RebookingDialog change={change} may_hold_back={@shown.may_hold_back} on.close={@asking = none}/>
+  }
 }
 
 view WaitingList(week: CalendarWeek) {
@@ -77,7 +81,7 @@ view WaitingList(week: CalendarWeek) {
   </section>
 }
 
-view TimeTile(week: CalendarWeek, offered: CalendarTime) {
+view TimeTile(week: CalendarWeek, offered: CalendarTime, on.ask: Rebooking) {
   live here = week.entries.filter(entry => entry.slot == offered.slot)
   live movable =
     week.entries.filter(entry => entry.changeable is not none and entry.slot != offered.slot)
@@ -92,7 +96,7 @@ view TimeTile(week: CalendarWeek, offered: CalendarTime) {
       <div class="booked">
         <strong>{entry.pantry}</strong>
         if entry.changeable is some(booking) {
-          <CancelButton pantry={entry.pantry} booking={booking} slot={offered.slot}/>
+          <CancelButton pantry={entry.pantry} booking={booking} on.ask={on.ask(value)}/>
         }
       </div>
     }
@@ -103,7 +107,7 @@ view TimeTile(week: CalendarWeek, offered: CalendarTime) {
     } else if offered.free > 0 {
       <div class="booked">
         <span class="muted">"{offered.free} free"</span>
-        <TakeButton candidates={@movable} slot={offered.slot}/>
+        <TakeButton candidates={@movable} slot={offered.slot} on.ask={on.ask(value)}/>
       </div>
     }
   </div>
