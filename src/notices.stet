@@ -83,9 +83,13 @@ fn headline(db: State, notice: Notice) -> Text {
     return "A place is free on {time_text(monday, slot)}. It's too short notice to book {pantry} for it, so it goes to whoever takes it first."
   }
 
-  slot = db.bookings.get((monday, pantry_id))
-    else return "{pantry} has no collection in the week of {locale.date(monday, :long)}."
-  "{pantry} collects on {time_text(monday, slot)}."
+  if db.bookings.get((monday, pantry_id)) is some(slot) {
+    return "{pantry} collects on {time_text(monday, slot)}."
+  }
+
+  news = "{pantry} has no collection in the week of {locale.date(monday, :long)}."
+  if not waiting.is_waiting(db, pantry_id, monday) { return news }
+  "{news} It's waiting for a place, and may be booked if a time on its list is given up."
 }
 
 fn time_text(monday: Monday, slot: Slot) -> Text {

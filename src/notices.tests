@@ -21,7 +21,9 @@ test "publishing tells each pantry's people their own time, unless they've been 
     bank.coordinator.send(bank.publishing())
     wait(1m)
     expect mails_to("cy", since) == ["Westfield collects on Friday, March 12, 2027 at 9:00 AM."]
-    expect mails_to("ann", since) == ["Eastside has no collection in the week of March 8, 2027."]
+    expect mails_to("ann", since) == [
+      "Eastside has no collection in the week of March 8, 2027. It's waiting for a place, and may be booked if a time on its list is given up.",
+    ]
     expect mails_to(each("di", "wes"), since).is_empty()
   })
 }

@@ -16,9 +16,10 @@ import ./rankings { ListInForce }
 import ./roles { Role }
 import ./state { Correction, Pantry, State }
 import ./turn_rows { TurnRow }
+import ./waiting
 import ./weekly_rows
 
-pub type Collection = not_published | not_booked | booked(slot: Slot, outcome: Outcome?)
+pub type Collection = not_published | not_booked | waiting | booked(slot: Slot, outcome: Outcome?)
 
 pub data PastTurn { monday: Monday, row: TurnRow }
 
@@ -136,6 +137,7 @@ fn describe(
 
 fn collection_in(db: State, monday: Monday, pantry_id: Str) -> Collection {
   if not db.weeks.has(monday) { return :not_published }
+  if waiting.is_waiting(db, pantry_id, monday) { return :waiting }
   slot = db.bookings.get((monday, pantry_id)) else return :not_booked
   :booked(slot, outcome: db.visits.get((pantry_id, slot.day_in(monday)))?.outcome)
 }

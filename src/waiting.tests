@@ -12,6 +12,7 @@ import ./notices { mails_to }
 import ./timetable { at_nine, friday, march, monday, wednesday }
 import ./visits { recording }
 import ./proposal
+import ./profile
 
 with scenarios
 
@@ -25,6 +26,27 @@ test "the calendar shows coordinators, and nobody else, who's waiting" with test
       expect other.send(Server.calendar.week(march(8))).waiting.is_empty()
       expect other.open_tab("/calendar").count(css(".waiting")) == 0
     }
+  })
+}
+
+test "a pantry's page says that it's waiting, and not who else is" with test_tabs {
+  play(() => {
+    (bank, south) = waiting_food_bank()
+    tab = bank.east.member.open_tab("/our-pantry")
+    expect tab.texts(css(".summary > strong")) == ["Not published", "Waiting for a place"]
+    expect tab.is_visible("It may be booked if a time on that week's list is given up.")
+    expect not tab.has_text(css("body"), "Southside")
+
+    // It's sent the same whether or not another pantry is ahead of it.
+    page = bank.east.member.send(Server.profile.get(none))
+    south.member.send(rebooking(south.id, none, at_nine(monday)))
+    expect bank.east.member.send(Server.profile.get(none)) == page
+
+    bank.pause(bank.east)
+    wait(7 * day)
+    tab.reload()
+    expect tab.texts(css(".summary > strong")) == ["Waiting for a place", "Not published"]
+    expect tab.has_text(css(".cards"), "is given up once it's no longer paused.")
   })
 }
 

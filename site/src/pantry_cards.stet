@@ -5,7 +5,7 @@ import ../../src/profile { Collection, Profile }
 import ./shelf_marks { OutcomeLabel }
 import ./wording { day_text, slot_text, week_text }
 
-pub view CollectionCard(title: Str, monday: Monday, collection: Collection) {
+pub view CollectionCard(title: Str, monday: Monday, collection: Collection, is_paused: Bool) {
   <div class="card summary" class.ours={collection is :booked(_, none)}>
     <h2>{title}</h2>
     match collection {
@@ -15,6 +15,14 @@ pub view CollectionCard(title: Str, monday: Monday, collection: Collection) {
       }
       :not_booked => {
         <strong>"No collection"</strong>
+        <a href="/calendar?week={monday}">"Look for a free place"</a>
+      }
+      :waiting => {
+        <strong>"Waiting for a place"</strong>
+        <p class="muted">
+          "It may be booked if a time on that week's list is given up"
+          if is_paused { " once it's no longer paused." } else { "." }
+        </p>
         <a href="/calendar?week={monday}">"Look for a free place"</a>
       }
       :booked(slot, outcome) => {

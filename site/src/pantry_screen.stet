@@ -42,11 +42,12 @@ view PantryPage(pantry: Profile) {
     <p class="alert warning">"This pantry is paused, so it takes no turn in the pick."</p>
   }
   <div class="cards">
-    <CollectionCard title="This week" monday={pantry.monday} collection={pantry.this_week}/>
+    <CollectionCard title="This week" monday={pantry.monday} collection={pantry.this_week} is_paused={@details.is_paused}/>
     <CollectionCard
       title="Next week"
       monday={week_after(pantry.monday)}
       collection={pantry.next_week}
+      is_paused={@details.is_paused}
     />
     <ListCard pantry={pantry}/>
   </div>
