@@ -1,4 +1,6 @@
 // What a pantry found at each visit, and the average that sets its priority.
+import time
+import ./slots { Monday }
 
 pub table Shelves | points: Int | label: Str {
   full            | 3           | "Full"
@@ -17,43 +19,76 @@ pub fn Outcome.shelves(self) -> Shelves? {
   }
 }
 
-pub const visits_averaged = 4
+// What counts in an average: a rated visit, or a week that the pantry was left waiting for.
+pub type Experience = found(Shelves) | empty_week(Monday)
 
-// An average is counted in twelfths of a point. Twelve can be divided by one, two, three or four
-// visits, so nothing is rounded, and two averages tie only if they're equal.
-pub type Average = Int where 12 <= it <= 36
-
-pub type Recent = List<Shelves> where it.size <= visits_averaged
-
-// Returns what a pantry found at its last few rated visits. Both lists start with the oldest. These
-// are counted in visits and not in weeks, so that staying away can't age out a good one.
-pub fn recent(history: [Outcome]) -> Recent {
-  spec all_found = history.filter_map(outcome => outcome.shelves())
-  claim result == all_found[all_found.size - min(4, all_found.size)..]
-
-  found = history.filter_map(outcome => outcome.shelves())
-  found[max(0, found.size - visits_averaged)..]
+pub fn Experience.points(self) -> Int {
+  match self {
+    :found(shelves) => shelves.points
+    :empty_week(_) => 0
+  }
 }
 
-// For claims. With no visits, the average is that of fair shelves.
-pub spec fn is_average_of(average: Int, found: [Shelves]) -> Bool {
-  total = 3 * found.count(it => it is :full)
-    + 2 * found.count(it => it is :fair)
-    + found.count(it => it is :thin)
-  if found.is_empty() { average == 2 * 12 } else { average * found.size == total * 12 }
+pub const most_averaged = 4
+
+// An average is counted in twelfths of a point. Twelve can be divided by one, two, three or four,
+// so nothing is rounded, and two averages tie only if they're equal.
+pub type Average = Int where 0 <= it <= 36
+
+pub type Recent = List<Experience> where it.size <= most_averaged
+
+pub type Dated = (time.Date, Experience)
+
+// For claims. These are the rated visits, with their days.
+pub spec fn rated(visits: [(time.Date, Outcome)]) -> [Dated] {
+  visits.filter_map(((day, outcome)) => outcome.shelves().map(it => (day, Experience.found(it))))
 }
 
-pub fn average(found: Recent) -> Average {
-  claim is_average_of(result, found)
+// For claims. An empty week is dated its Monday.
+pub spec fn last_four(rated_visits: [Dated], empty_weeks: [Monday]) -> [Experience] {
+  weeks: List<Dated> = empty_weeks.map(monday => (monday, :empty_week(monday)))
+  all = (rated_visits + weeks).sorted_by(it => it.0).map(it => it.1)
+  all[all.size - min(4, all.size)..]
+}
 
-  if found.is_empty() { return Shelves.fair.points * 12 }
-  found.sum(shelves => shelves.points) * 12 / found.size
+// Returns a pantry's last few rated visits and empty weeks together, oldest first. These aren't
+// counted by the calendar, so that staying away can't age out a good visit.
+pub fn recent(visits: [(time.Date, Outcome)], empty_weeks: [Monday]) -> Recent {
+  claim identical(result, last_four(rated(visits), empty_weeks))
+
+  found =
+    visits.filter_map(((day, outcome)) => outcome.shelves().map(it => (day, Experience.found(it))))
+  weeks: List<Dated> = empty_weeks.map(monday => (monday, :empty_week(monday)))
+  all = (found + weeks).sorted_by(it => it.0).map(it => it.1)
+  all[max(0, all.size - most_averaged)..]
+}
+
+// For claims. An empty week adds nothing to the total, and with nothing to count, the average is
+// that of fair shelves.
+pub spec fn is_average_of(average: Int, counted: [Experience]) -> Bool {
+  total = 3 * counted.count(it => it is :found(:full))
+    + 2 * counted.count(it => it is :found(:fair))
+    + counted.count(it => it is :found(:thin))
+  if counted.is_empty() { average == 2 * 12 } else { average * counted.size == total * 12 }
+}
+
+pub fn average(counted: Recent) -> Average {
+  claim is_average_of(result, counted)
+
+  if counted.is_empty() { return Shelves.fair.points * 12 }
+  counted.sum(it => it.points()) * 12 / counted.size
 }
 
 pub fn average_text(twelfths: Average) -> Text { (F64(twelfths) / 12.0).to_fixed(2) }
 
-// Whenever a pantry misses a collection, the visits that are averaged stay the same.
-pub proof fn missing_changes_nothing(earlier: [Outcome], later: [Outcome]) {
+// Whenever a pantry misses a collection, what's averaged stays the same.
+pub proof fn missing_changes_nothing(
+  earlier: [(time.Date, Outcome)],
+  day: time.Date,
+  later: [(time.Date, Outcome)],
+  empty_weeks: [Monday],
+) {
   require earlier.size + later.size < Size.max_items()
-  claim recent(earlier + [:missed] + later) == recent(earlier + later)
+  claim recent(earlier + [(day, :missed)] + later, empty_weeks)
+    == recent(earlier + later, empty_weeks)
 }

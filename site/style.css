@@ -69,6 +69,7 @@ main > .alert { max-width: none; margin-bottom: 1.5rem }
 .thin { --shelf: light-dark(#c2482b, #f08a6e) }
 .shelf-mark { flex: none; width: 1.125rem; height: 1.125rem; fill: var(--shelf) }
 .shelf-mark .bare { fill: var(--muted-foreground); opacity: 0.22 }
+.shelf-mark.empty-week { fill: none; stroke: var(--foreground); stroke-width: 1.5 }
 .outcome { display: inline-flex; align-items: center; gap: 0.375rem; vertical-align: middle }
 
 .tally { display: grid; gap: 0.25rem; padding-top: 0.25rem }

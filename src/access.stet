@@ -67,7 +67,7 @@ pub fn pantry(db: State, viewer: Viewer, id: Str) -> Pantry {
 pub fn visits_of(db: State, viewer: Viewer, pantry_id: Str) -> List<(time.Date, Visit)> {
   claim succeeds == (viewer.role is not :member or viewer.pantry_id == pantry_id)
   claim if succeeds {
-    identical(result.map(((_, visit)) => visit.outcome), history.outcomes(db, pantry_id))
+    identical(result.map(((day, visit)) => (day, visit.outcome)), history.outcomes(db, pantry_id))
   }
 
   if viewer.role is :member and viewer.pantry_id != pantry_id { fail calls.not_found() }

@@ -4,6 +4,7 @@
 import calls { Seen }
 import time
 import server/backend { Now, Tx, User }
+import ../share/shelves
 import ../share/slots { Monday }
 import ./history
 import ./history { VisitRow }
@@ -32,7 +33,10 @@ pub fn a_miss_changes_no_proposal(
   visits.record(worker, edit db, edit tx, entry, :missed) catch _ { return proof_only(true) }
   after = proposal.plan(coordinator, db, now, week) catch _ { return proof_only(false) }
   prove every id: Text {
-    identical(history.last_rated(db, id), history.last_rated(was, id))
+    identical(
+      history.last_four_for(db, id, before.monday),
+      history.last_four_for(was, id, before.monday),
+    )
   } by {
     misses_are_ignored(db, was, id)
   }
@@ -44,14 +48,17 @@ pub fn a_miss_changes_no_proposal(
   proof_only(after.outline == before.outline)
 }
 
-// Records that differ only in their misses give a pantry the same last four visits.
+// Records that differ only in their misses give a pantry the same rated visits.
 proof fn misses_are_ignored(db: State, other: State, pantry_id: Text) {
   require every key: (Text, time.Date) {
     identical(db.visits.row(key), other.visits.row(key))
       or not (is_rated(db.visits.row(key)) or is_rated(other.visits.row(key)))
   }
 
-  claim identical(history.last_rated(db, pantry_id), history.last_rated(other, pantry_id))
+  claim identical(
+    shelves.rated(history.outcomes(db, pantry_id)),
+    shelves.rated(history.outcomes(other, pantry_id)),
+  )
 
   same_members_sorted(rated_rows(db, pantry_id), rated_rows(other, pantry_id), (a, b) => a.0 < b.0)
   only_rated_rows_count(db.visits.entries(), pantry_id)
@@ -68,14 +75,12 @@ spec fn rated_rows(db: State, pantry_id: Text) -> [VisitRow] {
 
 proof fn only_rated_rows_count(rows: [VisitRow], pantry_id: Text) {
   claim identical(
-    rows
-      .filter(row => row.0.0 == pantry_id)
-      .map(row => row.1.outcome)
-      .filter_map(outcome => outcome.shelves()),
-    rows
-      .filter(row => row.0.0 == pantry_id and is_rated(row.1))
-      .map(row => row.1.outcome)
-      .filter_map(outcome => outcome.shelves()),
+    shelves.rated(rows.filter(row => row.0.0 == pantry_id).map(row => (row.0.1, row.1.outcome))),
+    shelves.rated(
+      rows
+        .filter(row => row.0.0 == pantry_id and is_rated(row.1))
+        .map(row => (row.0.1, row.1.outcome))
+    ),
   )
 }
 

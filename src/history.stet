@@ -3,7 +3,8 @@
 import time
 import server/private_rows
 import server/private_rows { Private }
-import ../share/shelves { Outcome, Shelves }
+import ../share/shelves
+import ../share/shelves { Experience, Outcome }
 import ../share/slots { Monday, Slot, days_after }
 import ../share/turns { Entrant, Turn }
 import ./picking
@@ -16,14 +17,24 @@ pub spec fn visit_rows(db: State, pantry_id: Str) -> [VisitRow] {
   db.visits.entries().filter(row => row.0.0 == pantry_id)
 }
 
-pub spec fn outcomes(db: State, pantry_id: Str) -> [Outcome] {
-  visit_rows(db, pantry_id).map(row => row.1.outcome)
+pub spec fn outcomes(db: State, pantry_id: Str) -> [(time.Date, Outcome)] {
+  visit_rows(db, pantry_id).map(row => (row.0.1, row.1.outcome))
 }
 
-// What it found at its last four rated visits, however many misses came between or after them.
-pub spec fn last_rated(db: State, pantry_id: Str) -> [Shelves] {
-  rated = outcomes(db, pantry_id).filter_map(outcome => outcome.shelves())
-  rated[rated.size - min(4, rated.size)..]
+// Oldest first.
+pub spec fn empty_weeks(db: State, pantry_id: Str) -> [Monday] {
+  db.weeks.entries().map(row => row.0).filter(monday => is_waiting(db, pantry_id, monday))
+}
+
+// Its last four rated visits and empty weeks, however many misses came between or after them.
+pub spec fn last_four(db: State, pantry_id: Str) -> [Experience] {
+  shelves.last_four(shelves.rated(outcomes(db, pantry_id)), empty_weeks(db, pantry_id))
+}
+
+// The same for one week's pick, in which only an earlier week can count as empty.
+pub spec fn last_four_for(db: State, pantry_id: Str, monday: Monday) -> [Experience] {
+  earlier = empty_weeks(db, pantry_id).filter(week => week < monday)
+  shelves.last_four(shelves.rated(outcomes(db, pantry_id)), earlier)
 }
 
 // Oldest first.
@@ -120,7 +131,7 @@ pub spec fn takes_part(db: State, pantry_id: Str, monday: Monday) -> Bool {
 pub spec fn entrant(db: State, pantry_id: Text, monday: Monday) -> Entrant {
   Entrant {
     pantry_id,
-    recent: last_rated(db, pantry_id),
+    recent: last_four_for(db, pantry_id, monday),
     last_turn: last_position(db, pantry_id, monday),
     choices: choices(db, pantry_id, monday),
   }

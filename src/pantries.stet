@@ -4,13 +4,14 @@ import fields
 import unicode
 import server/backend { Now, Staff, Tx, User }
 import ../share/shelves
-import ../share/shelves { Average, Shelves }
+import ../share/shelves { Average, Experience }
 import ../share/slots { days_after }
 import ./access
 import ./account
 import ./history
 import ./roles { Role }
 import ./state { database, Pantry, PantryName, ShortText, State }
+import ./waiting
 
 pub data Details { name: PantryName, area: ShortText, phone: ShortText, is_paused: Bool = false }
 
@@ -24,7 +25,7 @@ pub data PantryRow {
   area: Text,
   phone: Text,
   is_paused: Bool,
-  recent: List<Shelves>,
+  recent: List<Experience>,
   average: Average,
   missed: Int,  // in the last 12 weeks
   people: Text,
@@ -46,8 +47,7 @@ pub fn rows_for(user: User, db: State, now: Now, disabled_ids: Set<Text>) -> Lis
 
   claim if succeeds {
     every row in result {
-      row.recent == history.last_rated(db, row.id)
-        and shelves.is_average_of(row.average, row.recent)
+      row.recent == history.last_four(db, row.id) and shelves.is_average_of(row.average, row.recent)
     }
   }
 
@@ -56,7 +56,10 @@ pub fn rows_for(user: User, db: State, now: Now, disabled_ids: Set<Text>) -> Lis
   var rows = List<PantryRow>()
   for (id, pantry) in db.pantries.all().to_list() {
     visits = access.visits_of(db, viewer, id)
-    recent = shelves.recent(visits.map(((_, visit)) => visit.outcome))
+    recent = shelves.recent(
+      visits.map(((day, visit)) => (day, visit.outcome)),
+      waiting.empty_weeks(db, id),
+    )
     rows.push(PantryRow {
       name: pantry.name,
       area: pantry.area,

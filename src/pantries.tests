@@ -40,7 +40,8 @@ test "the table shows each pantry's average and its misses" with test_tabs {
     bank.worker.send(recording(bank.north.id, march(10), :missed))
     tab = bank.coordinator.open_tab("/pantries")
     expect tab.texts(css(".row-link")) == ["Eastside", "Northgate", "Westfield"]
-    expect tab.texts(css(".average")) == ["2.75", "2.00", "1.33"]
+    expect tab.texts(css(".average")) == ["2.00", "2.00", "1.33"]
+    expect tab.count(css("tbody tr:first-child .empty-week")) == 1
     expect tab.texts(css(".missed")) == ["0", "1", "0"]
     expect tab.has_text(css("tbody tr:last-child"), "cy")
   })

@@ -1,8 +1,9 @@
-import ../share/shelves { Recent }
+import ../share/shelves { Experience, Shelves }
 import ../share/slots { Weekday }
 import ./timetable { at_nine, friday, monday, tuesday }
 
-fn entrant(id: Str, recent: Recent, days: [Weekday] = [], last_turn: Size? = none) -> Entrant {
+fn entrant(id: Str, found: [Shelves], days: [Weekday] = [], last_turn: Size? = none) -> Entrant {
+  recent = found.map(it => Experience.found(it))
   Entrant { pantry_id: id, recent, last_turn, choices: days.map(at_nine) }
 }
 

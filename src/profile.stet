@@ -4,7 +4,7 @@ import fields
 import time
 import server/backend { Now, User }
 import ../share/shelves
-import ../share/shelves { Average, Outcome, Shelves }
+import ../share/shelves { Average, Experience, Outcome, Shelves }
 import ../share/slots { Monday, Slot, week_after, week_of }
 import ./access
 import ./access { Viewer }
@@ -69,7 +69,7 @@ pub data Profile {
   week_to_rank: Monday,
   list: ListInForce,
   latest_turn: PastTurn?,
-  recent: List<Shelves>,
+  recent: List<Experience>,
   average: Average,
   visits: List<PastVisit>,
   corrections: List<PastCorrection>,
@@ -82,7 +82,7 @@ export query get(user: User, db: State, now: Now, asked_id: Text?) -> Profile {
   }
 
   claim if succeeds and asked_id is not none { asked_id == result.id }
-  claim if succeeds { result.recent == history.last_rated(db, result.id) }
+  claim if succeeds { result.recent == history.last_four(db, result.id) }
   claim if succeeds { shelves.is_average_of(result.average, result.recent) }
 
   // It has each of that pantry's corrections, and no other's.
@@ -111,7 +111,8 @@ fn describe(
 ) -> Profile {
   (monday, week_to_rank) = (week_of(db.today(now)), db.week_to_rank(now))
   visits = access.visits_of(db, viewer, id)
-  recent = shelves.recent(visits.map(((_, visit)) => visit.outcome))
+  recent =
+    shelves.recent(visits.map(((day, visit)) => (day, visit.outcome)), waiting.empty_weeks(db, id))
   Profile {
     details: Details(pantry),
     is_own: viewer.pantry_id == id,

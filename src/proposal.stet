@@ -3,6 +3,7 @@ import calls { Seen }
 import time
 import server/backend { Now, Tx, User }
 import ../share/shelves
+import ../share/shelves { Recent }
 import ../share/slots { Monday, Opening, Slot, week_of }
 import ../share/turns { Entrant, Turn }
 import ./access
@@ -16,6 +17,7 @@ import ./roles { Role }
 import ./state { State, Week }
 import ./turn_rows { TurnRow }
 import ./visits
+import ./waiting
 import ./weekly_rows
 
 pub type Absence = paused | skipping | no_list
@@ -63,7 +65,7 @@ fn gather(db: State, viewer: Viewer, monday: Monday) -> (List<Entrant>, List<Sit
       continue
     }
 
-    recent = shelves.recent(access.visits_of(db, viewer, pantry_id).map(((_, it)) => it.outcome))
+    recent = recent_for(db, viewer, pantry_id, monday)
     last_turn = last_position(db, viewer, pantry_id, monday)
     entrants.push(Entrant { pantry_id, recent, last_turn, choices: wishes.choices })
   }
@@ -84,6 +86,17 @@ pub fn open_times(db: State, now: Moment, monday: Monday) -> List<Opening> {
   db.usual_openings().filter(opening => {
     not db.closures.has(opening.slot.day_in(monday)) and not opening.slot.has_started(monday, clock)
   })
+}
+
+// A week that's published late doesn't go by an empty week that comes after it.
+fn recent_for(db: State, viewer: Viewer, pantry_id: Str, monday: Monday) -> Recent {
+  claim if viewer.role is :coordinator { succeeds }
+  claim if succeeds {
+    identical(result, history.last_four_for(db, pantry_id, monday))
+  }
+
+  outcomes = access.visits_of(db, viewer, pantry_id).map(((day, visit)) => (day, visit.outcome))
+  shelves.recent(outcomes, waiting.empty_weeks(db, pantry_id).filter(week => week < monday))
 }
 
 // A week in which nobody could get a time is nobody's turn.
@@ -255,7 +268,7 @@ export mutation publish(user: User, edit db: State, edit tx: Tx, seen: Seen<Outl
     key.1 == asked or identical(db.turns.row(key), (old db).turns.row(key))
   }
 
-  // It touches no visit or list, so next week's averages and choices are as they were.
+  // It touches no visit or list.
   claim identical(db, State { ..old db, weeks: db.weeks, turns: db.turns, bookings: db.bookings })
 
   (viewer, monday) = (access.coordinator(db, user), seen.value.monday)

@@ -90,7 +90,7 @@ test "a visit that's recorded late takes its place in the history by its day" {
     long_ago = time.Date { year: 2026, month: 6, day: 1 }
     bank.worker.send(Server.visits.add(long_ago, bank.east.id, :thin))
     expect bank.coordinator.send(Server.proposal.plan(none)).rows[2].recent
-      == [:full, :full, :fair, :full]
+      == [:found(:full), :found(:full), :found(:fair), :found(:full)]
   })
 }
 
@@ -202,6 +202,7 @@ test "a week that's published late leaves out the times that have passed" {
 test "pantries that stay tied take turns at going first" {
   play(() => {
     bank = food_bank()
+    bank.coordinator.send(Server.timetable.set_times([friday], at_nine(friday).starts, 2))
     for pantry in [bank.east, bank.west] { pantry.rank([at_nine(friday)]) }
     bank.coordinator.send(bank.publishing())
     wait(7 * day)
@@ -229,6 +230,7 @@ test "missing a collection doesn't win a tie" {
 test "a tie goes by a pantry's last turn, however many weeks it has skipped since" {
   play(() => {
     var bank = food_bank()
+    bank.coordinator.send(Server.timetable.set_times([friday], at_nine(friday).starts, 3))
     for pantry in [bank.east, bank.north, bank.west] { pantry.rank([at_nine(friday)]) }
     bank.coordinator.send(bank.publishing())
     for _ in 0..each(1, 9) {

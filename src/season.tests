@@ -28,9 +28,11 @@ data Pantry {
   corrections: List<(time.Date, Outcome, Outcome?)> = [],
   last_turn: Int? = none,
   booking: Slot? = none,
+  never_booked: List<Monday> = [],  // weeks in which it could have got a time, and never had one
 }
 
-// `week` is the one that's being ranked, and `closed` has its closed days.
+// `week` is the one that's being ranked, `closed` has its closed days, and `order` has the indexes
+// of the pantries that had a turn in it.
 data Season {
   coordinator: TestClient,
   rng: random.Rng,
@@ -38,20 +40,33 @@ data Season {
   pantries: List<Pantry> = [],
   places: Map<Slot, Int> = Map(),
   closed: List<Weekday> = [],
+  order: List<Int> = [],
+}
+
+fn Pantry.waits_for(self, week: Monday) -> Bool {
+  @never_booked.has(week)
+    and not @visits.any((date, outcome) => date.monday() == week and outcome is not :missed)
 }
 
 fn Pantry.twelfths(self) -> Int {
-  var total = 0, count = 0
-  for date in @visits.keys().sorted().reversed() {
-    points = match @visits[date] {
+  var points = Map<time.Date, Int>()
+  for week in @never_booked {
+    if @waits_for(week) { points[week] = 0 }
+  }
+
+  for date, outcome in @visits {
+    points[date] = match outcome {
       :found(:thin) => 1
       :found(:fair) => 2
       :found(:full) => 3
       :missed => continue
     }
+  }
 
+  var total = 0, count = 0
+  for date in points.keys().sorted().reversed() {
     if count < 4 {
-      total += points
+      total += points[date]
       count += 1
     }
   }
@@ -89,6 +104,22 @@ fn Season.pick(edit self) -> List<Int> {
   }
 
   order
+}
+
+fn Season.book(edit self, i: Int, slot: Slot?) {
+  week = @week
+  @pantries[i].booking = slot
+  if slot is not none { @pantries[i].never_booked.retain(it => it != week) }
+}
+
+// It's just after 9:00 on Sunday, which is too short notice for Monday morning.
+fn Season.pass_on(edit self, slot: Slot) {
+  if slot.weekday == 1 and slot.starts.hour <= 9 { return }
+  first = @order.first_where(i => {
+    @pantries[i].waits_for(@week) and not @pantries[i].is_paused and @pantries[i].choices.has(slot)
+  })
+
+  if first is some(i) { @book(copy i, slot) }
 }
 
 // ## What people do in a week
@@ -148,6 +179,10 @@ fn Season.change_plans(edit self, i: Int) {
     @pantries[i].skips = if is_skipping { @week } else { none }
   }
 
+  @pause_or_resume(i)
+}
+
+fn Season.pause_or_resume(edit self, i: Int) {
   if @one_in(if @pantries[i].is_paused { 2 } else { 12 }) {
     edit pantry = @pantries[i]
     was = Details { name: pantry.name, area: "", phone: "", is_paused: pantry.is_paused }
@@ -203,25 +238,42 @@ fn Season.publish(edit self) {
     for at, i in order { @pantries[i].last_turn = at + 1 }
   }
 
+  for i in order {
+    had_a_chance = @pantries[i].choices.any(it => @places.has(it) and not @closed.has(it.weekday))
+    if had_a_chance and @pantries[i].booking is none { @pantries[i].never_booked.push(@week) }
+  }
+
+  @order = order
   @expect_calendar()
-  for _ in 0..3 { @rebook(@rng.below(@pantries.size)) }
+  for _ in 0..5 {
+    @pause_or_resume(@rng.below(@pantries.size))
+    @rebook(@rng.below(@pantries.size))
+  }
 }
 
 fn Season.rebook(edit self, i: Int) {
-  (pantry, wanted) = (copy @pantries[i], times.get(@rng.below(times.size + 1)))
+  (pantry, wanted) = (copy @pantries[i], times.get(@rng.below(times.size + 3)))
   seen = Seen.of(Booking { monday: @week, pantry_id: pantry.client.id, slot: pantry.booking })
-  is_allowed = wanted == pantry.booking
+  (by_coordinator, holds_back) = (@one_in(3), @one_in(5))
+  is_possible = wanted == pantry.booking
     or (wanted.map(slot => @is_free(slot) and not pantry.is_paused) else true)
-  reply = pantry.client.member.post_call(Server.calendar.change(seen, wanted))
+  is_allowed = is_possible and (by_coordinator or not holds_back)
+  caller = if by_coordinator { copy @coordinator } else { copy pantry.client.member }
+  reply = caller.post_call(Server.calendar.change(seen, wanted, holds_back))
   expect (reply.status() == 200) == is_allowed
-  if is_allowed { @pantries[i].booking = wanted }
+  if not is_allowed or wanted == pantry.booking { return }
+  @book(i, wanted)
+  if pantry.booking is some(left) and not holds_back { @pass_on(left) }
 }
 
 fn Season.expect_calendar(self) {
-  entries = @coordinator.send(Server.calendar.week(@week)).entries
+  shown = @coordinator.send(Server.calendar.week(@week))
   for pantry in @pantries {
-    expect entries.first_where(entry => entry.pantry == pantry.name)?.slot == pantry.booking
+    expect shown.entries.first_where(entry => entry.pantry == pantry.name)?.slot == pantry.booking
   }
+
+  expect shown.waiting.map(entry => entry.pantry)
+    == @order.filter(i => @pantries[i].waits_for(@week)).map(i => @pantries[i].name)
 }
 
 fn Season.expect_averages(self) {
@@ -267,6 +319,7 @@ test "ten weeks of seven pantries match a plain model" (seed: u32) with scenario
 
       wait(7 * day)
       season.week = days_after(season.week, 7)
+      season.order = []
       season.coordinator = signed_in("admin")
       for edit pantry in season.pantries { pantry.client.member = signed_in(pantry.name) }
     }

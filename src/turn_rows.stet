@@ -1,6 +1,6 @@
 // A turn as it's shown, whether to the coordinator or to the pantry that took it. It names no other
 // pantry.
-import ../share/shelves { Average, Shelves }
+import ../share/shelves { Average, Experience }
 import ../share/slots { Slot }
 import ../share/turns { TieBreak, Turn }
 import ./state { State }
@@ -12,7 +12,7 @@ pub data TurnRow {
   key pantry_id: Text,
   pantry: Text,
   position: Int,
-  recent: List<Shelves>,
+  recent: List<Experience>,
   average: Average,
   lost_tie: TieBreak?,
   won_tie: TieBreak?,

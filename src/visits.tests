@@ -301,7 +301,7 @@ test "missing collections for weeks never improves a pantry's priority" {
       own_page = bank.east.member.send(Server.profile.get(none))
       listed = bank.coordinator.send(Server.pantries.list())[0]
       for shown in [rows[1].recent, own_page.recent, listed.recent] {
-        expect shown == [:full, :thin, :fair, :fair]
+        expect shown == [:found(:full), :found(:thin), :found(:fair), :found(:fair)]
       }
 
       expect own_page.average == 24 and listed.average == 24

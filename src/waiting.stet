@@ -36,6 +36,13 @@ pub fn is_waiting(db: State, pantry_id: Str, monday: Monday) -> Bool {
   waiter(db, pantry_id, monday) is not none
 }
 
+// Returns the weeks that a pantry waits for, or was left waiting for, oldest first.
+pub fn empty_weeks(db: State, pantry_id: Str) -> List<Monday> {
+  claim identical(result, history.empty_weeks(db, pantry_id))
+
+  db.weeks.all().keys().filter(monday => is_waiting(db, pantry_id, monday))
+}
+
 // Returns the waiting pantries' ids, in the week's published order.
 pub fn in_order(db: State, monday: Monday) -> List<Text> {
   claim every id: Text {

@@ -4,6 +4,7 @@ import tasks
 import test_tabs { css }
 import time
 import server/scenarios { checkpoint, day, hour, kill, start, wait }
+import ../share/shelves { average_text }
 import ../share/slots { Weekday }
 import ./calendar { booked_days, rebooking }
 import ./food_bank { FoodBank, TestPantry, short_food_bank, waiting_food_bank }
@@ -13,6 +14,8 @@ import ./timetable { at_nine, friday, march, monday, wednesday }
 import ./visits { recording }
 import ./proposal
 import ./profile
+import ./pantries
+import ./shelf_report
 
 with scenarios
 
@@ -43,10 +46,11 @@ test "a pantry's page says that it's waiting, and not who else is" with test_tab
     expect bank.east.member.send(Server.profile.get(none)) == page
 
     bank.pause(bank.east)
+    tab.close()
     wait(7 * day)
-    tab.reload()
-    expect tab.texts(css(".summary > strong")) == ["Waiting for a place", "Not published"]
-    expect tab.has_text(css(".cards"), "is given up once it's no longer paused.")
+    later = bank.east.member.open_tab("/our-pantry")
+    expect later.texts(css(".summary > strong")) == ["Waiting for a place", "Not published"]
+    expect later.has_text(css(".cards"), "is given up once it's no longer paused.")
   })
 }
 
@@ -116,6 +120,7 @@ test "a place that's given up goes to each waiting pantry in turn" {
     kill()
     start([])
     expect booked_days(bank) == ["Eastside 5", "Northgate 3"] and bank.waiting().is_empty()
+    expect averages(bank) == "3.00 2.00 2.75 1.00"
     expect bank.coordinator.send(Server.proposal.plan(march(8))) == published
   })
 }
@@ -306,5 +311,148 @@ test "a booking that changes while the question is open isn't given up" with tes
     tab.click("Give it up")
     expect tab.has_text(css("body"), "Someone else has just changed")
     expect booked_days(bank) == ["Northgate 3", "Southside 5", "Westfield 1"]
+  })
+}
+
+// ## Empty weeks
+
+// These are Eastside's, Northgate's, Southside's and Westfield's.
+fn averages(bank: FoodBank) -> Text {
+  bank.coordinator.send(Server.pantries.list()).map(row => average_text(row.average)).join(" ")
+}
+
+fn proposed(bank: FoodBank, week: Monday) -> Text {
+  rows = bank.coordinator.send(Server.proposal.plan(week)).rows
+  rows.map(row => "{row.pantry} {average_text(row.average)} {row.slot?.weekday else 0}").join(", ")
+}
+
+test "empty weeks move a pantry up, and its reason names them" with test_tabs {
+  play(() => {
+    (bank, _) = waiting_food_bank()
+    expect proposed(bank, march(15))
+      == "Westfield 1.00 5, Northgate 2.00 3, Eastside 2.25 0, Southside 2.25 0"
+    tab = bank.coordinator.open_tab("/pick?week=2027-03-15")
+    expect tab.texts(css(".position-reason"))[2]
+      == "Found full, full, and full shelves on its last 3 visits. Got no time for the week of Mar 8, which counts as an empty week. Wins a tie, since it chose later last time."
+
+    tab.close()
+    wait(6 * day)
+    bank.coordinator.send(bank.publishing())
+    expect proposed(bank, march(22))
+      == "Westfield 1.00 5, Southside 1.50 0, Eastside 1.50 3, Northgate 2.00 0"
+    later = bank.coordinator.open_tab("/pick?week=2027-03-22")
+    expect later.texts(css(".position-reason"))[2]
+      == "Found full and full shelves on its last 2 visits. Got no time for the weeks of Mar 8 and Mar 15, which count as empty weeks. Tied with the pantry before, which chose later last time."
+    expect later.attribute(css(".turn:nth-child(3) .shelf-marks"), "aria-label")
+      == "Full, Full, Empty week of Mar 8, Empty week of Mar 15"
+    expect later.count(css(".turn:nth-child(3) .empty-week")) == 2
+  })
+}
+
+test "a week stops counting once the pantry is passed a place, but no published reason changes" {
+  play(() => {
+    (bank, south) = waiting_food_bank()
+    expect averages(bank) == "2.25 2.00 2.25 1.00"
+    give_up(bank.west, friday)
+    expect averages(bank) == "2.25 2.00 2.75 1.00"
+
+    wait(6 * day)
+    south.rank([at_nine(monday)])
+    bank.east.rank([at_nine(friday)])
+    bank.coordinator.send(bank.publishing())
+    published = bank.coordinator.send(Server.proposal.plan(march(15)))
+    expect published.rows[2].recent.has(:empty_week(march(8)))
+    give_up(south, friday)
+    expect bank.east.member.send(Server.profile.get(none)).recent
+      == [:found(:full), :found(:full), :found(:full), :empty_week(march(15))]
+    expect bank.coordinator.send(Server.proposal.plan(march(15))) == published
+  })
+}
+
+test "a paused pantry's week is still an empty one" {
+  play(() => {
+    (bank, south) = waiting_food_bank()
+    bank.pause(south)
+    give_up(bank.west, friday)
+    wait(14 * day)
+    expect averages(bank) == "3.00 2.00 2.25 1.00"
+  })
+}
+
+test "giving up a place or missing it earns no empty week" {
+  play(() => {
+    (bank, _) = waiting_food_bank()
+    bank.east.member.send(rebooking(bank.east.id, none, at_nine(monday)))
+    expect averages(bank) == "3.00 2.00 2.25 1.00"
+    if each(true, false) {
+      give_up(bank.east, monday)
+    } else {
+      wait(6 * day)
+      bank.worker.send(recording(bank.east.id, march(8), :missed))
+    }
+
+    expect averages(bank) == "3.00 2.00 2.25 1.00"
+  })
+}
+
+test "a rated visit takes the place of its empty week, until it's cleared" {
+  play(() => {
+    (bank, south) = waiting_food_bank()
+    wait(each(7, 20) * day)
+    bank.worker.send(Server.visits.add(march(9), south.id, :thin))
+    expect averages(bank) == "2.25 2.00 2.50 1.00"
+    bank.worker.send(recording(south.id, march(9), none, over: :found(:thin)))
+    expect averages(bank) == "2.25 2.00 2.25 1.00"
+  })
+}
+
+test "closed days earn no empty week" {
+  play(() => {
+    (bank, _) = short_food_bank()
+    is_holiday = each(true, false)
+    for date in [12, 10, 8][..if is_holiday { 3 } else { 1 }] {
+      bank.coordinator.send(Server.timetable.close_day(march(date), ""))
+    }
+
+    bank.coordinator.send(bank.publishing())
+    expect bank.waiting().join(", ") == if is_holiday { "" } else { "Eastside" }
+    expect averages(bank) == if is_holiday { "3.00 2.00 2.75 1.00" } else { "2.25 2.00 2.75 1.00" }
+  })
+}
+
+test "a newcomer that gets no time chooses first the week after" with test_tabs {
+  play(() => {
+    (bank, _) = short_food_bank(south_found: [])
+    expect proposed(bank, march(8))
+      == "Westfield 1.00 5, Northgate 2.00 3, Southside 2.00 0, Eastside 3.00 0"
+    bank.coordinator.send(bank.publishing())
+    expect proposed(bank, march(15))
+      == "Southside 0.00 5, Westfield 1.00 0, Northgate 2.00 3, Eastside 2.25 0"
+    expect bank.coordinator.open_tab("/pick?week=2027-03-15").texts(css(".position-reason"))[0]
+      == "Got no time for the week of Mar 8, which counts as an empty week."
+  })
+}
+
+test "an empty week doesn't count in an earlier week that's published after it" {
+  play(() => {
+    (bank, _) = short_food_bank()
+    wait(7 * day)
+    bank.coordinator.send(bank.publishing(march(15)))
+    expect averages(bank) == "2.25 2.00 2.25 1.00"
+    expect proposed(bank, march(8))
+      == "Westfield 1.00 5, Northgate 2.00 3, Southside 2.75 0, Eastside 3.00 0"
+  })
+}
+
+test "an empty week isn't a visit" {
+  play(() => {
+    (bank, south) = waiting_food_bank()
+    wait(14 * day)
+    expect bank.worker.send(Server.visits.sheet(march(8))).rows.is_empty()
+    expect bank.worker.send(Server.visits.sheet(none)).overdue.map(row => row.pantry)
+      == ["Northgate", "Westfield"]
+    expect south.member.send(Server.profile.get(none)).visits.size == 4
+    tallies = bank.worker.send(Server.shelf_report.by_weekday())
+    expect tallies.map(it => (it.full, it.fair, it.thin)) == [(7, 5, 4)]
   })
 }

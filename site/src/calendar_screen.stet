@@ -61,7 +61,11 @@ view CalendarScreen(week: Monday? = none) at "/calendar" in Shell {
   if not @shown.waiting.is_empty() { <WaitingList week={@shown}/> }
   <ShelfReport tallies={@tallies}/>
   if @asking is some(change) {
-    <RebookingDialog change={change} may_hold_back={@shown.may_hold_back} on.close={@asking = none}/>
+    <RebookingDialog
+      change={change}
+      may_hold_back={@shown.may_hold_back}
+      on.close={@asking = none}
+    />
   }
 }
 

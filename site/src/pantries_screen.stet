@@ -23,7 +23,9 @@ view PantriesScreen() at "/pantries" in Shell {
   <header>
     <hgroup>
       <h1>"Pantries"</h1>
-      <p>"Thin shelves count as 1, fair as 2 and full as 3. The lowest average chooses first."</p>
+      <p>
+        "An empty week counts as 0, thin shelves as 1, fair as 2 and full as 3. The lowest average chooses first."
+      </p>
     </hgroup>
     <button class="primary" on.click={@is_adding = true}>
       <Icon name={icons.plus}/>

@@ -42,7 +42,12 @@ view PantryPage(pantry: Profile) {
     <p class="alert warning">"This pantry is paused, so it takes no turn in the pick."</p>
   }
   <div class="cards">
-    <CollectionCard title="This week" monday={pantry.monday} collection={pantry.this_week} is_paused={@details.is_paused}/>
+    <CollectionCard
+      title="This week"
+      monday={pantry.monday}
+      collection={pantry.this_week}
+      is_paused={@details.is_paused}
+    />
     <CollectionCard
       title="Next week"
       monday={week_after(pantry.monday)}
@@ -75,7 +80,7 @@ view Priority(pantry: Profile) {
       <ShelfMarks recent={pantry.recent}/>
     </p>
     <p class="muted">
-      "Thin shelves count as 1, fair as 2 and full as 3, over the last four rated visits. The lowest average chooses first. With no rated visits it's 2, and a missed collection doesn't change it."
+      "An empty week counts as 0, thin shelves as 1, fair as 2 and full as 3, over the last four rated visits and empty weeks together. The lowest average chooses first. With neither it's 2, and a missed collection doesn't change it."
     </p>
   </section>
 }

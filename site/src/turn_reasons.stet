@@ -18,9 +18,28 @@ pub fn position_reason(row: TurnRow) -> Text {
 
 fn average_reason(row: TurnRow) -> Text {
   if row.recent.is_empty() { return "No rated visits yet, which counts as fair shelves." }
-  found = locale.list(row.recent.map(shelves => Text(shelves.name)))
-  if row.recent.size == 1 { return "Found {found} shelves on its one rated visit." }
-  "Found {found} shelves on its last {row.recent.size} visits."
+  var found = List<Text>(), weeks = List<Text>()
+  for experience in row.recent {
+    match experience {
+      :found(shelves) => found.push(shelves.name)
+      :empty_week(monday) => weeks.push("{locale.date(monday, :month_and_day)}")
+    }
+  }
+
+  visits = match found.size {
+    0 => ""
+    1 if weeks.is_empty() => "Found {found[0]} shelves on its one rated visit."
+    1 => "Found {found[0]} shelves on its last visit."
+    else => "Found {locale.list(found)} shelves on its last {found.size} visits."
+  }
+
+  empty_weeks = match weeks.size {
+    0 => ""
+    1 => "Got no time for the week of {weeks[0]}, which counts as an empty week."
+    else => "Got no time for the weeks of {locale.list(weeks)}, which count as empty weeks."
+  }
+
+  "{visits} {empty_weeks}".trim()
 }
 
 table advantage(tie: TieBreak) -> Str {
@@ -51,7 +70,10 @@ pub view TurnCard(row: TurnRow, ...li) {
         <span class="outcome">
           <ShelfMarks recent={row.recent}/>
           <span class="muted">"Average"</span>
-          <span class="average number" data-tip="Thin is 1, fair is 2 and full is 3">
+          <span
+            class="average number"
+            data-tip="An empty week is 0, thin is 1, fair is 2 and full is 3"
+          >
             {average_text(row.average)}
           </span>
         </span>
