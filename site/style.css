@@ -137,6 +137,8 @@ main > .alert { max-width: none; margin-bottom: 1.5rem }
 .summary > ol { max-height: 7.5rem; overflow-y: auto; padding-inline-start: 1.5rem; width: 100% }
 .priority > strong { font: 700 2.5rem / 1 var(--font-heading) }
 .priority .shelf-mark { width: 1.875rem; height: 1.875rem }
+.empty-weeks > ul { display: grid; grid-template-columns: repeat(auto-fill, minmax(13rem, 1fr)); gap: 0.5rem; max-width: none; padding: 0 }
+.empty-weeks li { margin: 0 }
 
 /* Signing in */
 .welcome {

@@ -1,5 +1,5 @@
-// One pantry's page: its coming collections, its latest turn, its visits and their corrections.
-// Only its own people and the coordinators can see it.
+// One pantry's page: its coming collections, its latest turn, its empty weeks, its visits and their
+// corrections. Only its own people and the coordinators can see it.
 import fields
 import time
 import server/backend { Now, User }
@@ -71,6 +71,7 @@ pub data Profile {
   latest_turn: PastTurn?,
   recent: List<Experience>,
   average: Average,
+  empty_weeks: List<Monday>,
   visits: List<PastVisit>,
   corrections: List<PastCorrection>,
 }
@@ -84,6 +85,7 @@ export query get(user: User, db: State, now: Now, asked_id: Text?) -> Profile {
   claim if succeeds and asked_id is not none { asked_id == result.id }
   claim if succeeds { result.recent == history.last_four(db, result.id) }
   claim if succeeds { shelves.is_average_of(result.average, result.recent) }
+  claim if succeeds { result.empty_weeks == history.empty_weeks(db, result.id) }
 
   // It has each of that pantry's corrections, and no other's.
   claim if succeeds {
@@ -111,8 +113,8 @@ fn describe(
 ) -> Profile {
   (monday, week_to_rank) = (week_of(db.today(now)), db.week_to_rank(now))
   visits = access.visits_of(db, viewer, id)
-  recent =
-    shelves.recent(visits.map(((day, visit)) => (day, visit.outcome)), waiting.empty_weeks(db, id))
+  empty_weeks = waiting.empty_weeks(db, id)
+  recent = shelves.recent(visits.map(((day, visit)) => (day, visit.outcome)), empty_weeks)
   Profile {
     details: Details(pantry),
     is_own: viewer.pantry_id == id,
@@ -125,6 +127,7 @@ fn describe(
     latest_turn: turn,
     average: shelves.average(recent),
     recent,
+    empty_weeks,
     visits: visits.map(((day, visit)) => PastVisit {
       day,
       shelves: visit.outcome.shelves(),

@@ -349,6 +349,21 @@ test "empty weeks move a pantry up, and its reason names them" with test_tabs {
   })
 }
 
+test "a pantry's page lists its empty weeks, newest first, and explains its average"
+    with test_tabs {
+  play(() => {
+    (bank, south) = waiting_food_bank()
+    wait(6 * day)
+    bank.coordinator.send(bank.publishing())
+    tab = south.member.open_tab("/our-pantry")
+    expect tab.texts(css(".empty-weeks li")) == ["Week of Mar 15, 2027", "Week of Mar 8, 2027"]
+    expect tab.texts(css(".priority strong")) == ["1.50"]
+    expect tab.count(css(".priority .empty-week")) == 2
+    expect tab.has_text(css("main"), "An empty week counts as 0")
+    expect bank.north.member.open_tab("/our-pantry").count(css(".empty-weeks")) == 0
+  })
+}
+
 test "a week stops counting once the pantry is passed a place, but no published reason changes" {
   play(() => {
     (bank, south) = waiting_food_bank()

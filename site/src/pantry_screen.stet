@@ -3,12 +3,12 @@ import icons { Icon }
 import locale
 import extra/data_table
 import ../../share/shelves { Outcome, average_text }
-import ../../share/slots { week_after }
+import ../../share/slots { Monday, week_after }
 import ../../src/profile { PastCorrection, PastVisit, Profile }
 import ./layout { Shell }
 import ./pantry_cards { CollectionCard, ListCard }
 import ./pantry_forms { PantryEditor }
-import ./shelf_marks { OutcomeLabel, ShelfMarks }
+import ./shelf_marks { EmptyWeekMark, OutcomeLabel, ShelfMarks }
 import ./turn_reasons { TurnCard }
 import ./wording { week_text }
 
@@ -66,6 +66,7 @@ view PantryPage(pantry: Profile) {
     <Priority pantry={pantry}/>
     <History visits={pantry.visits}/>
   </div>
+  if not pantry.empty_weeks.is_empty() { <EmptyWeeks weeks={pantry.empty_weeks}/> }
   if not pantry.corrections.is_empty() { <Corrections corrections={pantry.corrections}/> }
   if @is_editing {
     <PantryEditor id={pantry.id} details={@details} on.close={@is_editing = false}/>
@@ -82,6 +83,20 @@ view Priority(pantry: Profile) {
     <p class="muted">
       "An empty week counts as 0, thin shelves as 1, fair as 2 and full as 3, over the last four rated visits and empty weeks together. The lowest average chooses first. With neither it's 2, and a missed collection doesn't change it."
     </p>
+  </section>
+}
+
+view EmptyWeeks(weeks: List<Monday>) {
+  <section class="empty-weeks">
+    <h2>"Empty weeks"</h2>
+    <p class="muted">
+      "A week is empty if the pantry had a turn and got no time, though one of its choices was open. It stops counting if the pantry is booked that week, or has a rated visit in it."
+    </p>
+    <ul>
+      for monday in weeks.reversed() key monday {
+        <li class="outcome"><EmptyWeekMark/>"Week of {locale.date(monday)}"</li>
+      }
+    </ul>
   </section>
 }
 
