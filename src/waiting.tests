@@ -3,7 +3,7 @@
 import tasks
 import test_tabs { css }
 import time
-import server/scenarios { checkpoint, day, hour, kill, start, wait }
+import server/scenarios { checkpoint, day, hour, kill, set_peer, start, wait }
 import ../share/shelves { average_text }
 import ../share/slots { Weekday }
 import ./calendar { booked_days, rebooking }
@@ -197,6 +197,26 @@ test "nobody is told of a free place that they couldn't have had" {
     give_up(bank.west, friday)
     wait(1m)
     expect mails_to("sue", since).is_empty() and mails_to("ann", since).is_empty()
+  })
+}
+
+test "a mail about a free place that's held up is only sent if the pantry can still have it" {
+  play(() => {
+    (bank, _) = waiting_food_bank()
+    wait_until(12, 7 * 60)
+    set_peer("smtp", :down)
+    give_up(bank.west, friday)
+    wait(1m)
+    meanwhile = each("nothing", "taken", "begun")
+    if meanwhile == "taken" {
+      bank.east.member.send(rebooking(bank.east.id, none, at_nine(friday)))
+    }
+
+    if meanwhile == "begun" { wait(2 * hour) }
+    since = checkpoint()
+    set_peer("smtp", :ok, optional: true)
+    wait(hour)
+    expect mails_to("sue", since).size == if meanwhile == "nothing" { 1 } else { 0 }
   })
 }
 

@@ -81,7 +81,7 @@ view Priority(pantry: Profile) {
       <ShelfMarks recent={pantry.recent}/>
     </p>
     <p class="muted">
-      "An empty week counts as 0, thin shelves as 1, fair as 2 and full as 3, over the last four rated visits and empty weeks together. The lowest average chooses first. With neither it's 2, and a missed collection doesn't change it."
+      "An empty week counts as 0, thin shelves as 1, fair as 2 and full as 3, over the last four rated visits and empty weeks together. With neither, the average is 2, and a missed collection doesn't change it. The lowest average chooses first."
     </p>
   </section>
 }
