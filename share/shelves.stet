@@ -47,6 +47,7 @@ pub spec fn rated(visits: [(time.Date, Outcome)]) -> [Dated] {
 // For claims. An empty week is dated its Monday.
 pub spec fn last_four(rated_visits: [Dated], empty_weeks: [Monday]) -> [Experience] {
   weeks: List<Dated> = empty_weeks.map(monday => (monday, :empty_week(monday)))
+  if rated_visits.size + weeks.size > Size.max_items() { return [] }  // No real list is that long.
   all = (rated_visits + weeks).sorted_by(it => it.0).map(it => it.1)
   all[all.size - min(4, all.size)..]
 }
@@ -59,7 +60,11 @@ pub fn recent(visits: [(time.Date, Outcome)], empty_weeks: [Monday]) -> Recent {
   found =
     visits.filter_map(((day, outcome)) => outcome.shelves().map(it => (day, Experience.found(it))))
   weeks: List<Dated> = empty_weeks.map(monday => (monday, :empty_week(monday)))
-  all = (found + weeks).sorted_by(it => it.0).map(it => it.1)
+  prove identical(found, rated(visits))
+  dated = found + weeks
+  prove rated(visits).size + empty_weeks.size == dated.size
+  prove dated.size <= Size.max_items()
+  all = dated.sorted_by(it => it.0).map(it => it.1)
   all[max(0, all.size - most_averaged)..]
 }
 

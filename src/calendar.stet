@@ -6,6 +6,7 @@ import zone { LocalTime }
 import server/backend { Now, Tx, User }
 import ../share/slots { Monday, Opening, Slot, week_after, week_of }
 import ./access
+import ./access { Viewer }
 import ./history
 import ./notices
 import ./roles { Role }
@@ -39,6 +40,18 @@ export query week(user: User, db: State, now: Now, asked_week: Monday?) -> Calen
 
   viewer = access.viewer(db, user)
   monday = asked_week else week_of_interest(db, db.today(now))
+  waiting_list = if viewer.may_see_who_waits() { waiting_entries(db, monday) } else { [] }
+  describe_week(db, viewer, now, monday, waiting_list)
+}
+
+// This reads no private rows itself, which keeps the proof in privacy.stet short.
+fn describe_week(
+  db: State,
+  viewer: Viewer,
+  now: Now,
+  monday: Monday,
+  waiting_list: List<WaitingEntry>,
+) -> CalendarWeek {
   published = db.weeks.get(monday)
   var entries = List<CalendarEntry>()
   for (pantry_id, pantry) in db.pantries.all_by(it => it.name).to_list() {
@@ -59,7 +72,7 @@ export query week(user: User, db: State, now: Now, asked_week: Monday?) -> Calen
     is_published: published is not none,
     times: (published?.openings else []).map(opening => describe(db, now, monday, opening)),
     entries,
-    waiting: if viewer.may_see_who_waits() { waiting_entries(db, monday) } else { [] },
+    waiting: waiting_list,
     may_hold_back: viewer.may_hold_back(),
   }
 }
@@ -104,6 +117,10 @@ spec fn is_to_come(db: State, clock: LocalTime, monday: Monday, id: Text, slot: 
   not slot.has_started(monday, clock) and db.visits.row((id, slot.day_in(monday))) is none
 }
 
+spec fn is_newly_booked(db: State, was: State, monday: Monday, id: Text, slot: Slot) -> Bool {
+  was.bookings.row((monday, id)) is none and db.bookings.row((monday, id)) == slot
+}
+
 // Takes a free place, in exchange for any that the pantry has. With no slot, it gives that up. The
 // place that it leaves goes to a waiting pantry, if one can have it and it isn't held back.
 // allow(mass-assignment): the caller chooses a whole slot, which has to be one of that week's.
@@ -140,6 +157,19 @@ export mutation change(
         and not left.is_short_notice(asked, clock)
         and db.bookings.row(key) == left
         and history.is_first_for(old db, key.1, asked, left))
+  }
+
+  // With enough notice, a time that one of them can have isn't left free without booking one.
+  claim if succeeds
+      and seen.value.slot is some(left)
+      and slot != left
+      and not holds_back
+      and not left.is_short_notice(asked, clock)
+      and db.booked_count(asked, left) < db.places(asked, left)
+      and any other: Text { history.can_have(old db, other, asked, left) } {
+    any other: Text {
+      other != id and is_newly_booked(db, old db, asked, other, left)
+    }
   }
 
   // Only a coordinator holds a place back.
@@ -188,11 +218,31 @@ export mutation change(
     notices.tell_pantry(db, edit tx, pantry_id, monday)
   }
 
-  if current.slot is some(left) and not holds_back { pass_on(edit db, edit tx, monday, left) }
+  if current.slot is some(left) and not holds_back {
+    proof same_line(db, old db, monday, pantry_id, left)
+    pass_on(edit db, edit tx, monday, left)
+  }
 }
 
 // This is part of the change that leaves the place, so nobody can take it in between.
 fn pass_on(edit db: State, edit tx: Tx, monday: Monday, slot: Slot) {
+  spec is_late = slot.is_short_notice(monday, (old db).local_time(old tx.now))
+  claim succeeds
+  claim identical(db, State { ..old db, bookings: db.bookings })
+  claim every key: (Monday, Text) {
+    db.bookings.row(key) == (old db).bookings.row(key)
+      or (key.0 == monday
+        and not is_late
+        and db.bookings.row(key) == slot
+        and history.is_first_for(old db, key.1, monday, slot))
+  }
+
+  claim if not is_late
+      and db.booked_count(monday, slot) < db.places(monday, slot)
+      and any other: Text { history.can_have(old db, other, monday, slot) } {
+    any other: Text { is_newly_booked(db, old db, monday, other, slot) }
+  }
+
   line = waiting.in_line_for(db, monday, slot)
   if slot.is_short_notice(monday, db.local_time(tx.now)) {
     for pantry_id in line {
@@ -201,6 +251,22 @@ fn pass_on(edit db: State, edit tx: Tx, monday: Monday, slot: Slot) {
   } else if line.first() is some(pantry_id) {
     db.book(monday, pantry_id, slot)
     notices.tell_pantry(db, edit tx, pantry_id, monday)
+  }
+}
+
+// A pantry that has been booked isn't in line, so changing its booking leaves the line as it was.
+proof fn same_line(db: State, was: State, monday: Monday, booked_id: Text, slot: Slot) {
+  require identical(db, State { ..was, bookings: db.bookings, given_up: db.given_up })
+  require db.bookings.differs_only_at(was.bookings, (monday, booked_id))
+  require db.given_up.differs_only_at(was.given_up, (monday, booked_id))
+  require history.has_been_booked(db, booked_id, monday)
+    and history.has_been_booked(was, booked_id, monday)
+  claim every id: Text {
+    history.can_have(db, id, monday, slot) == history.can_have(was, id, monday, slot)
+  }
+
+  claim every id: Text {
+    history.is_first_for(db, id, monday, slot) == history.is_first_for(was, id, monday, slot)
   }
 }
 

@@ -13,6 +13,7 @@ import ./proposal { Outline }
 import ./state { State, Visit }
 import ./visits
 import ./visits { Entry }
+import ./waiting
 
 // Marking a collection as missed changes no proposed week: not its order, an average or a time.
 pub fn a_miss_changes_no_proposal(
@@ -39,6 +40,7 @@ pub fn a_miss_changes_no_proposal(
     )
   } by {
     misses_are_ignored(db, was, id)
+    history.same_empty_weeks(db, was, id)
   }
 
   prove after.monday == before.monday
@@ -114,6 +116,15 @@ pub fn a_closed_week_changes_no_proposal(
     closed_weeks_are_ignored(db, was, id, after.monday)
   }
 
+  prove every id: Text {
+    identical(
+      history.last_four_for(db, id, after.monday),
+      history.last_four_for(was, id, after.monday),
+    )
+  } by {
+    history.same_empty_weeks(db, was, id)
+  }
+
   prove identical(history.entrants(db, after.monday), history.entrants(was, after.monday))
   prove identical(after.openings, before.openings)
   proof_only(
@@ -135,4 +146,23 @@ proof fn closed_weeks_are_ignored(db: State, other: State, pantry_id: Text, mond
 
   claim history.last_position(db, pantry_id, monday)
     == history.last_position(other, pantry_id, monday)
+}
+
+// A pantry that skips a week, is paused or has no list doesn't wait for it.
+pub fn sitting_out_earns_no_empty_week(
+  edit db: State,
+  edit tx: Tx,
+  coordinator: User,
+  seen: Seen<Outline>,
+  pantry_id: Text,
+) -> ProofOnly<Bool> fails nothing {
+  claim if (old db).is_valid() and not history.takes_part(old db, pantry_id, seen.value.monday) {
+    result
+  }
+
+  spec was = db
+  spec monday = seen.value.monday
+  proposal.publish(coordinator, edit db, edit tx, seen) catch _ { return proof_only(true) }
+  prove if was.is_valid() { was.turns.row((pantry_id, monday)) is none }
+  proof_only(not waiting.is_waiting(db, pantry_id, seen.value.monday))
 }

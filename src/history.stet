@@ -23,7 +23,21 @@ pub spec fn outcomes(db: State, pantry_id: Str) -> [(time.Date, Outcome)] {
 
 // Oldest first.
 pub spec fn empty_weeks(db: State, pantry_id: Str) -> [Monday] {
+  claim result.strictly_sorted((a, b) => a < b)
+  claim every monday: Monday { result.has(monday) == is_waiting(db, pantry_id, monday) }
+
   db.weeks.entries().map(row => row.0).filter(monday => is_waiting(db, pantry_id, monday))
+}
+
+// The weeks that a pantry doesn't wait for make no difference, published or not.
+pub proof fn same_empty_weeks(db: State, other: State, pantry_id: Text) {
+  require every monday: Monday {
+    is_waiting(db, pantry_id, monday) == is_waiting(other, pantry_id, monday)
+  }
+
+  claim identical(empty_weeks(db, pantry_id), empty_weeks(other, pantry_id))
+
+  same_members_sorted(empty_weeks(db, pantry_id), empty_weeks(other, pantry_id), (a, b) => a < b)
 }
 
 // Its last four rated visits and empty weeks, however many misses came between or after them.

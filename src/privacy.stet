@@ -7,6 +7,7 @@ import ../share/slots { Monday }
 import ../share/turns { Turn }
 import ./account
 import ./calendar
+import ./history
 import ./pantries
 import ./profile
 import ./proposal
@@ -97,7 +98,12 @@ pub fn profile_hides(
 
   spec was = db
   is_hidden = hides(edit db, user, secret, it => profile.get(user, it, now, id))
-  proof if db.memberships.row(user.id) is some(own) { own_rows_stay(db, was, own) }
+  proof if db.memberships.row(user.id) is some(own) {
+    own_rows_stay(db, was, own)
+    history.same_empty_weeks(db, was, own)
+  }
+
+  prove is_hidden by { cases secret }
   is_hidden
 }
 

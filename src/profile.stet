@@ -98,7 +98,16 @@ export query get(user: User, db: State, now: Now, asked_id: Text?) -> Profile {
   id = asked_id else viewer.own_pantry()
   pantry = access.pantry(db, viewer, id)
   list = rankings.list_in_force(db, viewer, id, db.week_to_rank(now))
-  describe(db, viewer, now, id, pantry, list, latest_turn(db, viewer, id))
+  describe(
+    db,
+    viewer,
+    now,
+    id,
+    pantry,
+    list,
+    latest_turn(db, viewer, id),
+    waiting.empty_weeks(db, id),
+  )
 }
 
 // This reads no private rows itself, which keeps the proof in privacy.stet short.
@@ -110,18 +119,18 @@ fn describe(
   pantry: Pantry,
   list: ListInForce,
   turn: PastTurn?,
+  empty_weeks: List<Monday>,
 ) -> Profile {
   (monday, week_to_rank) = (week_of(db.today(now)), db.week_to_rank(now))
   visits = access.visits_of(db, viewer, id)
-  empty_weeks = waiting.empty_weeks(db, id)
   recent = shelves.recent(visits.map(((day, visit)) => (day, visit.outcome)), empty_weeks)
   Profile {
     details: Details(pantry),
     is_own: viewer.pantry_id == id,
     may_edit: viewer.role is :coordinator,
     monday,
-    this_week: collection_in(db, monday, id),
-    next_week: collection_in(db, week_after(monday), id),
+    this_week: collection_in(db, monday, id, empty_weeks),
+    next_week: collection_in(db, week_after(monday), id, empty_weeks),
     week_to_rank,
     list,
     latest_turn: turn,
@@ -139,9 +148,9 @@ fn describe(
   }
 }
 
-fn collection_in(db: State, monday: Monday, pantry_id: Str) -> Collection {
+fn collection_in(db: State, monday: Monday, pantry_id: Str, empty_weeks: [Monday]) -> Collection {
   if not db.weeks.has(monday) { return :not_published }
-  if waiting.is_waiting(db, pantry_id, monday) { return :waiting }
+  if empty_weeks.has(monday) { return :waiting }
   slot = db.bookings.get((monday, pantry_id)) else return :not_booked
   :booked(slot, outcome: db.visits.get((pantry_id, slot.day_in(monday)))?.outcome)
 }

@@ -262,6 +262,12 @@ export mutation publish(user: User, edit db: State, edit tx: Tx, seen: Seen<Outl
       or (key.0 == asked and any shown in seen.value.picks { shown.pantry_id == key.1 })
   }
 
+  // Nobody gets a turn who isn't taking part.
+  claim every id: Text {
+    history.takes_part(old db, id, asked)
+      or identical(db.turns.row((id, asked)), (old db).turns.row((id, asked)))
+  }
+
   // No other week changes, and nor do its turns.
   claim db.weeks.differs_only_at((old db).weeks, asked)
   claim every key: (Text, Monday) {
@@ -283,6 +289,12 @@ export mutation publish(user: User, edit db: State, edit tx: Tx, seen: Seen<Outl
     fail calls.invalid("No pantry has ranked any times for that week.")
   }
 
+  prove every entrant in history.entrants(db, monday) {
+    history.takes_part(db, entrant.pantry_id, monday)
+  }
+
+  prove every turn in turns { history.entrants(db, monday).has(turn.entrant) }
+  prove every turn in turns { history.takes_part(db, turn.entrant.pantry_id, monday) }
   week = Week { openings, published_by: tx.user_id, published_on: db.today(tx.now) }
   db.add_week(monday, week, turns)
   prove every i, shown in seen.value.picks {

@@ -40,7 +40,9 @@ pub fn is_waiting(db: State, pantry_id: Str, monday: Monday) -> Bool {
 pub fn empty_weeks(db: State, pantry_id: Str) -> List<Monday> {
   claim identical(result, history.empty_weeks(db, pantry_id))
 
-  db.weeks.all().keys().filter(monday => is_waiting(db, pantry_id, monday))
+  mondays = db.weeks.all().keys()
+  prove identical(mondays, db.weeks.entries().map(row => row.0))
+  mondays.filter(monday => is_waiting(db, pantry_id, monday))
 }
 
 // Returns the waiting pantries' ids, in the week's published order.
@@ -74,5 +76,8 @@ pub fn can_have(db: State, pantry_id: Str, monday: Monday, slot: Slot) -> Bool {
 
 // Returns those that can have that time, in the week's published order.
 pub fn in_line_for(db: State, monday: Monday, slot: Slot) -> List<Text> {
+  claim every id: Text { result.has(id) == can_have(db, id, monday, slot) }
+  claim if result.first() is some(id) { history.is_first_for(db, id, monday, slot) }
+
   in_order(db, monday).filter(id => can_have(db, id, monday, slot))
 }
