@@ -1,6 +1,6 @@
 # First Pick of the Shelves
 
-A food bank's collection calendar, which gives the earliest choice of times to the pantries that have lately found the least. Pantries rank next week's times. At each visit, a warehouse worker records whether the shelves were full, fair or thin. The coordinator sees a proposed week, with the reason for each position, and publishes it. NOTES.md has the rules.
+A food bank's collection calendar, which gives the earliest choice of times to the pantries that have lately found the least. Pantries rank next week's times. At each visit, a warehouse worker records whether the shelves were full, fair or thin. The coordinator sees a proposed week, with the reason for each position, and publishes it. A pantry that gets no time waits for a place to be given up, and if none comes, the week counts in its favor. NOTES.md has the rules.
 
 ## Starting it
 It's written in Stet, and `stet run --watch` and the tests need Node 22.15 or later.
@@ -15,17 +15,24 @@ Open http://127.0.0.1:8081 and sign in with those, which makes you the coordinat
 ## What's proved
 About the week that the coordinator is proposed, whatever has been saved:
 - Each pantry that has a list, and isn't paused or skipping, gets one turn. The times on offer are the usual ones, less closed days and those that have passed.
-- A pantry's average is that of its last four rated visits, and with none it counts as fair. The same goes for the average on its own page and in the list of pantries.
+- A pantry's average is that of its last four rated visits and earlier empty weeks together, and with neither it counts as fair. The same goes for the average on its own page and in the list of pantries, where every empty week counts.
 - A lower average always goes first. A tie goes to a first turn, then to the later last turn, however long ago that was, and then to the lower id. A week that was published with no open time is nobody's turn. The reason that's given for a tie is the true one, and positions count 1, 2, 3 and so on.
 - Each gets its highest choice that's still free at its turn, from the last list that it saved for that week or an earlier one. So a pantry that has found more never gets a time that a worse-served one would rather have had. The choices that it's said to have passed over are just those above the one that it got.
 - Marking a collection as missed changes no proposed order, average or time.
 - Publishing a week with no open time changes no other week's proposed order, average, time or reason for a tie.
 
+About going without:
+- A week is an empty one for a pantry just when it had a turn and got no time though a choice was open, it has no booking and has given none up that week, and it has no rated visit in it. Its page is sent just those weeks.
+- A pantry that skips a week, is paused or has no list doesn't wait for it once it's published. No change to a booking starts anyone waiting.
+- When a booking is given up or moved, no other is moved or lost. Any that's added is at the time that was left, for the first waiting pantry in the published order that isn't paused and had that time on its list. None is added at short notice, on a closed day, or if the place is held back.
+- Otherwise, if a waiting pantry can have that time, it isn't left free without one being booked.
+- Only a coordinator holds a place back, and the calendar sends nobody else a list of who's waiting.
+
 About what people do:
 - Publishing is accepted just when a coordinator sends the order, averages and times of the current pick, someone has a turn, and it's this week or next and isn't yet published. It saves every turn, books each pantry at just the time that was shown, and changes no other booking, and no visit or list. The coordinator is then shown the saved turns, by position.
 - Adding a visit never replaces a record, not even a miss. It's accepted from a worker who belongs to no pantry for any pantry that has none that day, up to today.
 - Correcting or clearing a visit changes just that record and its pantry's list of changes, and only if it's still what the worker saw. Pressing what's already recorded changes nothing. A collection is only marked as missed once its time has come, and if it has no rating. Nothing else is refused to a worker for a day up to today, apart from what the rules below forbid.
-- Changing a booking changes nothing else. A time that has come, or whose day has that pantry's visit on record, is neither given up nor taken. Nobody takes one that's full or on a closed day, and a paused pantry takes none. Nothing else is refused to its own people or a coordinator who saw the current booking.
+- Changing a booking changes no visit, list or turn. A time that has come, or whose day has that pantry's visit on record, is neither given up nor taken. Nobody takes one that's full or on a closed day, and a paused pantry takes none. Apart from holding a place back, nothing else is refused to its own people or a coordinator who saw the current booking.
 - A day from today on can be closed just when no booked pantry is still to come on it.
 - The coordinator is only reminded to publish a week that still has an open time.
 - The list that a pantry is told was saved is the one that it sent, and is the one that then counts for that week. No other saved list changes.
@@ -35,46 +42,50 @@ About saved data, for every change that the server can make. These are also chec
 - Someone who belongs to a pantry never enters an unbooked visit, and never changes a record that names someone else.
 - No record is corrected or cleared without an entry that says what it was, what it became, who changed it and when. Each entry tells of a real change, and none is ever edited or removed.
 - Only a worker or a coordinator records a visit, in their own name and not before its day. Only a booked collection is missed, a miss never replaces a rating, and a booking stays once its visit is recorded.
-- Only a pantry's own people change its list. Only they or a coordinator change its booking.
+- Only a pantry's own people change its list. Only they or a coordinator change its booking, except that a waiting pantry can be booked at the time that the caller's own pantry has just left.
+- Each booking that's given up is noted for good, and nothing else is.
 - Only a coordinator changes the pantries, the times or who belongs where, or publishes a week.
 - A published week's places, turns and lists never change, and no booking takes a time over its places.
 - Only a published week has turns or bookings. A new release checks this one on all the rows before it starts.
 
 About privacy:
 - Only a pantry's own people and the coordinators can open its page. It's sent each of that pantry's changes, with its day and what the record was and became, and no other pantry's.
-- For anyone else, no reply or refusal from the eight queries in src/privacy.stet depends on that pantry's saved lists or turns. The other queries are only for coordinators. The published calendar does show the time that each pantry got.
+- For anyone else, no reply or refusal from the eight queries in src/privacy.stet depends on that pantry's saved lists or turns. The other queries are only for coordinators. The published calendar does show the time that each pantry got, in the pick or when a place was passed on.
 
 ### Where the proofs stop
 - They end at the server's replies, and say nothing of the page, the emails, timing or a call that panics.
 - For the list of pantries, they start once the saved data and the disabled accounts have been fetched.
 - They trust Stet's store, and that sign-in finds the right account and role.
-- The claims and the code share the sums on dates: which day it is at the warehouse, which week a day is in, whether a booking falls on a visit's day, and whether a time has come. Those are only tested, and so is the fact that a pantry that's added later gets a higher id.
+- The claims and the code share the sums on dates: which day it is at the warehouse, which week a day is in, whether a booking falls on a visit's day, whether a time has come, and whether it's short notice. Those are only tested, and so is the fact that a pantry that's added later gets a higher id.
 - For a list, they only say what happens if it's accepted, and for the reminder to publish, only when it may appear. That a fair list is accepted, and that the reminder does appear, are only tested.
 - The rules about saved data cover this release's changes, and not rows that another release saved.
 
 ## What's only tested
-- How it all fits together over time. src/season.tests plays ten weeks of seven pantries against a plain model, with misses, corrections, skips, pauses, closed days and weeks, rebookings and restarts.
-- That a week is published whole through crashes and disk faults, and what happens when calls race. Each race is tried in only a few orders.
+- How it all fits together over time. src/season.tests plays ten weeks of seven pantries against a plain model, with misses, corrections, skips, pauses, closed days and weeks, rebookings, places that are passed on or held back, empty weeks and restarts.
+- That a week is published whole, and a place is left and passed on together, through crashes and disk faults, and what happens when calls race. Each race is tried in only a few orders.
 - That a worker's quick taps end as if they had waited. src/taps.tests tries drawn runs of them, with late and lost requests and replies.
+- That no other call, such as unpausing, passes a place on, and that only one pantry gets each place.
+- That a turn that was saved before empty weeks counted is read as it was.
 - Which collections are chased for having no record. That's tried at drawn hours of seven weeks.
 - The names and the times in a pantry's list of changes, and that the newest comes first.
-- What the calendar and the workers' sheet list, whom the list of pantries names, the pantries' names beside their turns, the wording of the reasons, the emails, and everything on the page.
+- What the calendar, its waiting list and the workers' sheet list, whom the list of pantries names, the pantries' names beside their turns, the wording of the reasons, the emails, and everything on the page.
 - That only a coordinator gives roles, or uses the coordinators' other calls. The access test tries every call as each kind of user.
 - That outsiders can't learn a pantry's visits, the changes to them or its phone number, or anyone's email address, and that no call that saves something gives away a list. The figures for each weekday do give recent ratings away, as NOTES.md explains.
 - That only a coordinator changes someone else's name. This is also checked at each change.
 
 ## What coordinators are trusted with
-The app knows accounts and not people. It can't tell that a worker helps at a pantry unless a coordinator says so, or that two accounts are one person's. So coordinators are trusted about who belongs where. They're also trusted with pausing and booking: one who belongs to a pantry can still pause another, or cancel its time and take it.
+The app knows accounts and not people. It can't tell that a worker helps at a pantry unless a coordinator says so, or that two accounts are one person's. So coordinators are trusted about who belongs where. They're also trusted with pausing and booking: one who belongs to a pantry can still pause another, or cancel its time, hold the place back and take it.
 
 Nobody can set their own pantry. So a sole coordinator who helps at one needs a second coordinator to record that, and until then is treated as belonging to none.
 
 ## Finding your way around
 - share/shelves.stet has the average, and src/picking.stet has the pick. Start there.
+- src/waiting.stet works out who's waiting, and `pass_on` in src/calendar.stet gives them a place.
 - src/history.stet says plainly what the saved rows mean, for the claims to use. src/fairness.stet and src/privacy.stet hold proofs and nothing else, and proofs/ has those that took a long search.
 - src/state.stet has the saved data, src/rules.stet the rules for changing it, and src/access.stet who may see and do what. Most other files in src/ serve one screen.
 - site/src/ is the page, with a `_screen` file for each address. The tests are beside the code, and src/food_bank.tests has the food bank that most of them start from.
 
-The page uses Stet's look, data tables, sortable list, dialogs, menus, tabs, toasts, tooltips and combobox. The order of the pick and a day's visits are plain lists and not data tables, since their order means something and mustn't be sorted or filtered away. A pantry is chosen with a plain select and not the combobox, since a food bank has few enough.
+The page uses Stet's look, data tables, sortable list, dialogs, menus, tabs, toasts, tooltips and combobox. The order of the pick and a day's visits are plain lists and not data tables, since their order means something and mustn't be sorted or filtered away. So is the waiting list, and a pantry's empty weeks are just a list of dates. The question before a booking changes is a dialog and not `dialog.confirm`, since it has a checkbox. A pantry is chosen with a plain select and not the combobox, since a food bank has few enough.
 
 ## Putting it online
 For a hosting service, run `stet release --verify --target x86_64-linux-gnu` and then `stet deploy docker`, which adds a Dockerfile and out/backup. Ship everything in out/, and give it these settings. `stet doc DEPLOY BACKUPS` has the rest.
