@@ -1,7 +1,8 @@
 # Notes
 
 ## Open questions
-None.
+- Should a pantry that had no turn wait if its collection is called off? It may have skipped the week, or joined late, and then taken a free place. For now it does, and the week is an empty one. It has no position or list for that pick, so it's listed last and is passed no place.
+- Should closing today also call off a collection whose time has come, if nobody has recorded it? For now it doesn't, since a pantry that had missed it would earn an empty week, against rule 21. So a pantry that was snowed out at 9:00 gets nothing from a closing at 9:05.
 
 ## Rules that must always hold
 ### Choosing
@@ -28,19 +29,24 @@ None.
 | Someone who has joined, and has no pantry or role yet | Only their own account | Waits for the coordinator |
 | A pantry's people | Their own pantry's list, visits, empty weeks, changes to its records, turn and reason, and whether it's waiting. The published calendar, and how the shelves have been on each weekday | Rank the times, skip a week, and give up or take a free place in a published week |
 | A warehouse worker | The published calendar, the pantries' phone numbers and every visit | Records visits, within rule 12 |
-| A coordinator | Everything | What a worker does. Also sets the times, manages pantries and people, publishes each week, books or cancels for any pantry, and holds a place back |
+| A coordinator | Everything | What a worker does. Also sets the times, closes days, manages pantries and people, publishes each week, books or cancels for any pantry, and holds a place back |
 
 14. Only a pantry's own people change its list, and no other pantry or worker can see it.
 15. Only a coordinator says which pantry someone belongs to, and nobody changes their own. A worker or a coordinator can belong to one too.
 
 ### Going without
-16. A pantry waits for a published week if it had a turn and got no time, though one of its choices was open when the week was published. It stops for good once it's booked that week, by any route. It doesn't wait while it has a rated visit on record in that week.
-17. The place that a booking leaves goes at once to the first waiting pantry in that week's published order that isn't paused and had that time on its list for that pick. No other booking is moved or lost for it, and nothing else passes a place on.
+16. A pantry waits for a published week if it had a turn and got no time, though one of its choices was open when the week was published. It also waits if a closing calls off its collection, whatever it had taken or given up before, and it keeps its position and its list for that pick. It stops once it's booked that week, by any route, and only another closing starts it again. It doesn't wait while it has a rated visit on record in that week.
+17. The place that a booking leaves, when it's given up or moved, goes at once to the first waiting pantry in that week's published order that isn't paused and had that time on its list for that pick. No other booking is moved or lost for it, and nothing else passes a place on.
 18. A place is only passed on before the same time on the previous day. After that it stays free, and each waiting pantry that could have had it is emailed.
 19. Only a coordinator holds a place back. It then stays free, and no waiting pantry is emailed.
 20. A week that a pantry waits for, or was still waiting for when it ended, is an empty one for it, even if it's paused. It's dated its Monday, and counts from publishing, in the picks for later weeks only. It isn't a visit.
 21. Skipping a week, giving up a time or missing a collection never earns an empty week.
 22. Only coordinators are told who else is waiting, or how many are.
+
+### Closing a day
+23. A coordinator may close any day from today on. The day is closed and its collections that are still to come are called off together, or nothing changes.
+24. Nobody loses a collection that the coordinator wasn't shown, and no booking on another day changes. If the pantries or their times have changed since they were shown, nothing happens.
+25. A place that's called off goes to nobody. Reopening the day restores no booking, passes nothing on and ends nobody's wait.
 
 ## Other rules
 - A week runs from Monday to Sunday, and every day and time is on the warehouse's clock, whose zone the coordinator sets.
@@ -50,12 +56,14 @@ None.
 - A pantry takes no turn if it's paused, is skipping the week, or has an empty list. A paused one can't take a free place, but keeps its history and its bookings. No pantry is ever deleted.
 - A week can be published from the Monday before it until it's over, if some pantry has a turn. Closed days, and times that have passed, are left out of it for good. If it's published late, it can give a pantry a time on a day when it has already come, and that visit is then the booking's record.
 - What makes a week a turn is the times that it was published with. Closing or reopening its days afterward doesn't change that.
-- After publishing, a place that's free goes to whoever takes it first. A booking only changes a pantry's priority by ending its wait.
+- After publishing, a place that's free goes to whoever takes it first. A booking only changes a pantry's priority by ending its wait, or by being called off.
 - Weeks that were published before there was a waiting list go by the bookings and visits on record. So a pantry that took a place and gave it up before then counts as waiting, since nothing recorded that.
 - A place on a closed day is passed to nobody, and nobody is told that it's free.
 - A rated visit that's entered or cleared after its week has ended still takes away that empty week, or brings it back.
 - A booking can't be changed once its time has come or its visit has been recorded.
-- A day can't be closed while a collection is still to come on it. One that was recorded early doesn't count.
+- Closing a day leaves a booking whose time has come, or whose visit was recorded early. If nobody would lose a collection, the day closes with no question.
+- Canceling a booking starts nobody waiting, even if its day is closed afterward.
+- A reason words both kinds of empty week alike, as a week in which the pantry was left without a time. That goes for weeks that are already published too.
 - A pantry has at most one visit a day, so it can't take a place on a day when it has already come. One that wasn't booked counts like any other, and a worker who belongs to no pantry may enter it for any past day.
 - A collection can be marked as missed once its time has come. One that nobody records counts for nothing, and workers and the coordinator are reminded of it from that time on, for four weeks.
 - A booked collection whose record has been cleared can be recorded afresh by any worker from outside that pantry.
@@ -64,7 +72,8 @@ None.
 - A first record isn't listed as a change, even after a clearing, and nor is anything from before changes were listed. A listed change shows people by the names that they have now.
 - A correction replaces the record, so a miss can be corrected to a rating. Adding an unbooked visit never does, even if the record is a miss.
 - A pantry's people are emailed its time when a week in which it had a turn is published, when a place is passed to it, and when a coordinator from outside it changes its booking.
-- An email that's held up tells of things as they are when it's sent. One about a free place is dropped if the pantry could no longer have it.
+- When a collection is called off, each of that pantry's people gets one email, even the coordinator who closed the day. It has the day, any reason, and whether the pantry is waiting. Nobody else is emailed, and reopening emails nobody.
+- An email that's held up tells of things as they are when it's sent. One about a free place is dropped if the pantry could no longer have it. One about a closing still goes, with the reason that was given then, and says if the day has been reopened or the pantry has another time.
 - The calendar shows everyone who has a place that was passed on, which tells them that the time was on that pantry's list, as a time from the pick does.
 - The figures for each weekday cover eight weeks and name no pantry. They change as each visit is recorded, so a pantry that watches them beside the calendar can tell whose rating it was.
 - Coordinators are trusted about who belongs where, and with pausing and booking, even if they belong to a pantry.
