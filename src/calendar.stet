@@ -177,7 +177,7 @@ export mutation change(
   claim if succeeds and holds_back { is_coordinator }
 
   // It touches no visit, list or turn, and it starts nobody waiting.
-  claim identical(db, State { ..old db, bookings: db.bookings, given_up: db.given_up })
+  claim identical(db, State { ..old db, bookings: db.bookings, given_up: db.given_up, called_off: db.called_off })
   claim every key: (Monday, Text) {
     history.is_waiting(old db, key.1, key.0) or not history.is_waiting(db, key.1, key.0)
   }
@@ -212,6 +212,7 @@ export mutation change(
   } else if current.slot is some(held) {
     db.bookings.remove((monday, pantry_id))
     db.given_up.put((monday, pantry_id), held)
+    db.called_off.remove((monday, pantry_id))
   }
 
   if db.memberships.get(user.id) != pantry_id {
@@ -256,11 +257,12 @@ fn pass_on(edit db: State, edit tx: Tx, monday: Monday, slot: Slot) {
 
 // A pantry that has been booked isn't in line, so changing its booking leaves the line as it was.
 proof fn same_line(db: State, was: State, monday: Monday, booked_id: Text, slot: Slot) {
-  require identical(db, State { ..was, bookings: db.bookings, given_up: db.given_up })
+  require identical(db, State { ..was, bookings: db.bookings, given_up: db.given_up, called_off: db.called_off })
   require db.bookings.differs_only_at(was.bookings, (monday, booked_id))
   require db.given_up.differs_only_at(was.given_up, (monday, booked_id))
-  require history.has_been_booked(db, booked_id, monday)
-    and history.has_been_booked(was, booked_id, monday)
+  require db.called_off.differs_only_at(was.called_off, (monday, booked_id))
+  require not history.is_waiting(db, booked_id, monday)
+    and not history.is_waiting(was, booked_id, monday)
   claim every id: Text {
     history.can_have(db, id, monday, slot) == history.can_have(was, id, monday, slot)
   }

@@ -21,10 +21,14 @@ pub spec fn outcomes(db: State, pantry_id: Str) -> [(time.Date, Outcome)] {
   visit_rows(db, pantry_id).map(row => (row.0.1, row.1.outcome))
 }
 
+pub spec fn is_empty_week(db: State, pantry_id: Str, monday: Monday) -> Bool {
+  db.weeks.row(monday) is not none and is_waiting(db, pantry_id, monday)
+}
+
 // Oldest first.
 pub spec fn empty_weeks(db: State, pantry_id: Str) -> [Monday] {
   claim result.strictly_sorted((a, b) => a < b)
-  claim every monday: Monday { result.has(monday) == is_waiting(db, pantry_id, monday) }
+  claim every monday: Monday { result.has(monday) == is_empty_week(db, pantry_id, monday) }
 
   db.weeks.entries().map(row => row.0).filter(monday => is_waiting(db, pantry_id, monday))
 }
@@ -32,7 +36,7 @@ pub spec fn empty_weeks(db: State, pantry_id: Str) -> [Monday] {
 // The weeks that a pantry doesn't wait for make no difference, published or not.
 pub proof fn same_empty_weeks(db: State, other: State, pantry_id: Text) {
   require every monday: Monday {
-    is_waiting(db, pantry_id, monday) == is_waiting(other, pantry_id, monday)
+    is_empty_week(db, pantry_id, monday) == is_empty_week(other, pantry_id, monday)
   }
 
   claim identical(empty_weeks(db, pantry_id), empty_weeks(other, pantry_id))
@@ -80,6 +84,11 @@ pub spec fn has_been_booked(db: State, pantry_id: Str, monday: Monday) -> Bool {
     or db.given_up.row((monday, pantry_id)) is not none
 }
 
+// The last booking that it had that week was called off by a closing.
+pub spec fn was_called_off(db: State, pantry_id: Str, monday: Monday) -> Bool {
+  db.called_off.row((monday, pantry_id)) is not none and db.bookings.row((monday, pantry_id)) is none
+}
+
 pub spec fn has_rated_visit(db: State, pantry_id: Str, monday: Monday) -> Bool {
   any days in 0..7 {
     db.visits.row((pantry_id, days_after(monday, days)))?.outcome is some(:found(_))
@@ -88,8 +97,8 @@ pub spec fn has_rated_visit(db: State, pantry_id: Str, monday: Monday) -> Bool {
 
 // Once the week is over, this says whether it ended with the pantry still waiting.
 pub spec fn is_waiting(db: State, pantry_id: Str, monday: Monday) -> Bool {
-  was_shut_out(db, pantry_id, monday)
-    and not has_been_booked(db, pantry_id, monday)
+  never_had_a_time = was_shut_out(db, pantry_id, monday) and not has_been_booked(db, pantry_id, monday)
+  (never_had_a_time or was_called_off(db, pantry_id, monday))
     and not has_rated_visit(db, pantry_id, monday)
 }
 
@@ -103,11 +112,10 @@ pub spec fn can_have(db: State, pantry_id: Str, monday: Monday, slot: Slot) -> B
     and db.closures.row(slot.day_in(monday)) is none
 }
 
-// In that week's published order.
+// In that week's published order, with any pantry that had no turn at the end.
 pub spec fn is_no_later(db: State, monday: Monday, first_id: Str, second_id: Str) -> Bool {
-  turn(db, first_id, monday) is some(first)
-    and turn(db, second_id, monday) is some(second)
-    and first.position <= second.position
+  second = turn(db, second_id, monday) else return true
+  turn(db, first_id, monday) is some(first) and first.position <= second.position
 }
 
 pub spec fn is_first_for(db: State, pantry_id: Str, monday: Monday, slot: Slot) -> Bool {

@@ -24,6 +24,7 @@ pub State is saved_state.Stored {
       turns,
       bookings,
       given_up,
+      called_off,
     } = after
 
     is_coordinator = tx.role >= Role.coordinator.rank()
@@ -165,14 +166,34 @@ pub State is saved_state.Stored {
 
     // Otherwise a pantry could take a place, give it up, and be waiting again.
     giving_up_noted = bookings.all_changes(before.bookings, (key, old_booking, booking) => {
-      booking is not none or given_up.get(key) == old_booking
+      booking is not none or called_off.has(key) or given_up.get(key) == old_booking
     })
       and given_up.all_changes(before.given_up, (key, _, slot) => {
-        slot is not none and before.bookings.get(key) == slot and not bookings.has(key)
+        slot is not none
+          and before.bookings.get(key) == slot
+          and not bookings.has(key)
+          and not called_off.has(key)
       })
 
     kept_given_up = tx.keeps_rule("just what's given up is noted, for good", giving_up_noted)
     proved require kept_given_up
+
+    // Otherwise giving up a time, or missing it, could earn an empty week.
+    only_by_closing = bookings.all_changes(before.bookings, (key, old_booking, booking) => {
+      slot = old_booking else return true
+      if booking is not none or not called_off.has(key) { return true }
+      is_coordinator
+        and called_off.get(key) == slot
+        and closures.has(slot.day_in(key.0))
+        and not slot.has_started(key.0, before.local_time(tx.now))
+    })
+      and called_off.all_changes(before.called_off, (key, _, _) => {
+        before.bookings.has(key) and not bookings.has(key)
+      })
+
+    kept_called_off =
+      tx.keeps_rule("only a closing calls off a collection, before its time", only_by_closing)
+    proved require kept_called_off
 
     // Otherwise a miss could be left with no booking to be the miss of.
     recorded_stay = bookings.all_changes(before.bookings, ((monday, pantry_id), old_booking, _) => {
@@ -188,7 +209,7 @@ pub State is saved_state.Stored {
 
   // Unlike the rules, these are also tested on all the rows when a new release starts.
   fn invariants(before: State, after: State, edit checks: saved_state.Checks) {
-    State { weeks, turns, bookings, .. } = after
+    State { weeks, turns, bookings, called_off, .. } = after
 
     turns_published =
       turns.all_changes(before.turns, ((_, monday), _, turn) => turn is none or weeks.has(monday))
@@ -199,6 +220,12 @@ pub State is saved_state.Stored {
       ((monday, _), _, booking) => booking is none or weeks.has(monday),
     )
     checks.guard_rule("only a published week has bookings", bookings_published)
+
+    called_off_published = called_off.all_changes(
+      before.called_off,
+      ((monday, _), _, slot) => slot is none or weeks.has(monday),
+    )
+    checks.guard_rule("only a published week has collections called off", called_off_published)
 
     weeks_stay = weeks.all_changes(before.weeks, (_, _, week) => week is not none)
     checks.guard_rule("a published week isn't removed", weeks_stay)
@@ -213,9 +240,12 @@ pub State is saved_state.Stored {
   }
 }
 
-// Nobody has a turn or a booking in a week that hasn't been published.
+// Nobody has a turn, a booking or one that was called off in a week that hasn't been published.
 pub spec fn State.is_valid(self) -> Bool {
   (every key: (Monday, Text) { @bookings.row(key) is none or @weeks.row(key.0) is not none })
+    and (every key: (Monday, Text) {
+      @called_off.row(key) is none or @weeks.row(key.0) is not none
+    })
     and every key: (Text, Monday) { @turns.row(key) is none or @weeks.row(key.1) is not none }
 }
 

@@ -89,6 +89,10 @@ pub type State {
 
   // By week and pantry, the last time that it gave up. This keeps it from waiting again.
   pub given_up: store.Table<(Monday, Text), Slot> = store.Table(),
+
+  // By week and pantry, the last time that it lost to a closing, unless it has given one up since.
+  // This has it wait whenever it isn't booked, whatever it had given up before.
+  pub called_off: store.Table<(Monday, Text), Slot> = store.Table(),
 }
 
 pub State is store.Tables

@@ -186,6 +186,48 @@ test "just what's given up is noted, for good" {
   expect not is_allowed_from(before, "bo", :coordinator, db => db.given_up.remove(key))
 }
 
+// Eastside's booking goes, and is noted as called off.
+fn call_off(edit db: State) {
+  key = (march(8), Text("east"))
+  db.called_off.put(key, db.bookings.get(key) else panic("it's booked"))
+  db.bookings.remove(key)
+}
+
+test "only a coordinator calls off a collection, on a closed day and before its time" {
+  (role, closed, weekday) = (each(Role.member, Role.coordinator), each(8, 12), each(1, friday))
+  var before = sample_state()
+  force_booking(edit before, march(8), "east", weekday)
+  before.closures.put(march(closed), "Snow")
+  expect is_allowed_from(before, "ann", role, db => call_off(edit db))
+    == (role is :coordinator and closed == 12 and weekday == friday)
+}
+
+test "a calling off is only noted as a booking goes, and only forgotten as one is given up" {
+  key = (march(8), Text("east"))
+  expect not is_allowed("bo", :coordinator, db => db.called_off.put(key, at_nine(friday)))
+  var before = sample_state()
+  call_off(edit before)
+  expect not is_allowed_from(before, "bo", :coordinator, db => db.called_off.remove(key))
+
+  force_booking(edit before, march(8), "east", friday)
+  expect not is_allowed_from(before, "ann", :member, db => give_up(edit db, "east"))
+  expect is_allowed_from(before, "ann", :member, db => {
+    give_up(edit db, "east")
+    db.called_off.remove(key)
+  })
+}
+
+test "a pantry whose collection is called off waits until it's booked, with or without a turn" {
+  var db = sample_state()
+  if each(true, false) { save_turn(edit db, march(8)) }
+  if each(true, false) { db.given_up.put((march(8), "east"), at_nine(wednesday)) }
+  expect not waiting.is_waiting(db, "east", march(8))
+  call_off(edit db)
+  expect waiting.empty_weeks(db, "east") == [march(8)]
+  force_booking(edit db, march(8), "east", wednesday)
+  expect not waiting.is_waiting(db, "east", march(8))
+}
+
 test "no pantry changes another's booking" {
   expect is_allowed("ann", :member, db => give_up(edit db, "east"))
   expect not is_allowed("bo", :worker, db => give_up(edit db, "east"))

@@ -5,25 +5,33 @@ import ../share/slots { Monday, Slot }
 import ./history
 import ./state { State }
 
-// What a waiting pantry had in that week's pick.
-data Waiter { position: Size, choices: List<Slot> }
+// What a waiting pantry had in that week's pick. One whose collection was called off may have had
+// no turn, if it had taken a free place.
+data Waiter { position: Size? = none, choices: List<Slot> = [] }
 
 // This looks inside a turn whoever is asking, since one pantry's place goes by another's list. So
 // it's private, and only `can_have` tells anything of the choices.
 fn waiter(db: State, pantry_id: Str, monday: Monday) -> Waiter? {
   claim (result is not none) == history.is_waiting(db, pantry_id, monday)
   claim if result is some(found) {
-    history.turn(db, pantry_id, monday) is some(turn)
-      and found.position == turn.position
-      and found.choices == turn.entrant.choices
+    if history.turn(db, pantry_id, monday) is some(turn) {
+      found.position == turn.position and found.choices == turn.entrant.choices
+    } else {
+      found.position is none and found.choices.is_empty()
+    }
   }
 
-  if db.bookings.has((monday, pantry_id)) or db.given_up.has((monday, pantry_id)) { return none }
-  stored = try db.turns.get((pantry_id, monday))
-  turn = try stored.read(private_rows.read_as(stored.owner))
-  had_open_choice = turn.entrant.choices.any(slot => db.places(monday, slot) > 0)
-  if turn.slot is not none or not had_open_choice or has_come(db, pantry_id, monday) { return none }
-  Waiter { position: turn.position, choices: turn.entrant.choices }
+  if db.bookings.has((monday, pantry_id)) { return none }
+  was_called_off = db.called_off.has((monday, pantry_id))
+  if not was_called_off and db.given_up.has((monday, pantry_id)) { return none }
+  if db.turns.get((pantry_id, monday)) is some(stored)
+      and stored.read(private_rows.read_as(stored.owner)) is some(turn) {
+    was_shut_out = turn.slot is none and turn.entrant.choices.any(it => db.places(monday, it) > 0)
+    if not (was_shut_out or was_called_off) or has_come(db, pantry_id, monday) { return none }
+    return Waiter { position: turn.position, choices: turn.entrant.choices }
+  }
+
+  if was_called_off and not has_come(db, pantry_id, monday) { Waiter {} } else { none }
 }
 
 fn has_come(db: State, pantry_id: Str, monday: Monday) -> Bool {
@@ -45,7 +53,7 @@ pub fn empty_weeks(db: State, pantry_id: Str) -> List<Monday> {
   mondays.filter(monday => is_waiting(db, pantry_id, monday))
 }
 
-// Returns the waiting pantries' ids, in the week's published order.
+// Returns the waiting pantries' ids, in the week's published order. Any that had no turn come last.
 pub fn in_order(db: State, monday: Monday) -> List<Text> {
   claim every id: Text {
     result.has(id) == (db.pantries.row(id) is not none and history.is_waiting(db, id, monday))
@@ -58,7 +66,7 @@ pub fn in_order(db: State, monday: Monday) -> List<Text> {
   db.pantries.all()
     .keys()
     .filter(id => is_waiting(db, id, monday))
-    .sorted_by(id => waiter(db, id, monday)?.position else panic("it's waiting"))
+    .sorted_by(id => Int(waiter(db, id, monday)?.position else return Int.max_value()))
 }
 
 // Whether that time has a free place, which the pantry is waiting for and could be given.
