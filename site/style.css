@@ -12,6 +12,7 @@
 .unbroken { white-space: nowrap }
 main > .alert { max-width: none; margin-bottom: 1.5rem }
 .short-form { max-width: 28rem }
+dialog[role=alertdialog] p { white-space: pre-line }
 .two-lines { display: grid }
 .two-lines small { color: var(--muted-foreground); font-weight: normal }
 

@@ -177,7 +177,13 @@ export mutation change(
   claim if succeeds and holds_back { is_coordinator }
 
   // It touches no visit, list or turn, and it starts nobody waiting.
-  claim identical(db, State { ..old db, bookings: db.bookings, given_up: db.given_up, called_off: db.called_off })
+  claim identical(db, State {
+    ..old db,
+    bookings: db.bookings,
+    given_up: db.given_up,
+    called_off: db.called_off,
+  })
+
   claim every key: (Monday, Text) {
     history.is_waiting(old db, key.1, key.0) or not history.is_waiting(db, key.1, key.0)
   }
@@ -257,7 +263,13 @@ fn pass_on(edit db: State, edit tx: Tx, monday: Monday, slot: Slot) {
 
 // A pantry that has been booked isn't in line, so changing its booking leaves the line as it was.
 proof fn same_line(db: State, was: State, monday: Monday, booked_id: Text, slot: Slot) {
-  require identical(db, State { ..was, bookings: db.bookings, given_up: db.given_up, called_off: db.called_off })
+  require identical(db, State {
+    ..was,
+    bookings: db.bookings,
+    given_up: db.given_up,
+    called_off: db.called_off,
+  })
+
   require db.bookings.differs_only_at(was.bookings, (monday, booked_id))
   require db.given_up.differs_only_at(was.given_up, (monday, booked_id))
   require db.called_off.differs_only_at(was.called_off, (monday, booked_id))

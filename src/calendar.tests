@@ -62,7 +62,7 @@ test "a coordinator moves a pantry, and can then close its day" with test_tabs {
   play(() => {
     bank = published_food_bank()
     closing = Server.timetable.close_day(march(12), "Snow")
-    expect bank.coordinator.send(closing) fails e and e.message.contains("Pantries are booked")
+    expect bank.coordinator.send(closing) fails e and e.code == "changed_elsewhere"
     tab = bank.coordinator.open_tab("/calendar")
     expect tab.texts(css(".unbooked")) == ["Without a time that week: Eastside."]
     tab.click("Book Monday 9:00 AM")
@@ -156,7 +156,7 @@ test "a day can be closed once its booked pantries have come, even if they came 
     bank = published_food_bank()
     wait(9 * day - hour)
     closing = Server.timetable.close_day(march(10), "Snow")
-    expect bank.coordinator.send(closing) fails e and e.message.contains("Pantries are booked")
+    expect bank.coordinator.send(closing) fails e and e.code == "changed_elsewhere"
     bank.worker.send(recording(bank.north.id, march(10), :found(:fair)))
     bank.coordinator.send(closing)
     times = bank.worker.send(Server.calendar.week(none)).times

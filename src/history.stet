@@ -86,7 +86,8 @@ pub spec fn has_been_booked(db: State, pantry_id: Str, monday: Monday) -> Bool {
 
 // The last booking that it had that week was called off by a closing.
 pub spec fn was_called_off(db: State, pantry_id: Str, monday: Monday) -> Bool {
-  db.called_off.row((monday, pantry_id)) is not none and db.bookings.row((monday, pantry_id)) is none
+  db.called_off.row((monday, pantry_id)) is not none
+    and db.bookings.row((monday, pantry_id)) is none
 }
 
 pub spec fn has_rated_visit(db: State, pantry_id: Str, monday: Monday) -> Bool {
@@ -97,7 +98,8 @@ pub spec fn has_rated_visit(db: State, pantry_id: Str, monday: Monday) -> Bool {
 
 // Once the week is over, this says whether it ended with the pantry still waiting.
 pub spec fn is_waiting(db: State, pantry_id: Str, monday: Monday) -> Bool {
-  never_had_a_time = was_shut_out(db, pantry_id, monday) and not has_been_booked(db, pantry_id, monday)
+  never_had_a_time =
+    was_shut_out(db, pantry_id, monday) and not has_been_booked(db, pantry_id, monday)
   (never_had_a_time or was_called_off(db, pantry_id, monday))
     and not has_rated_visit(db, pantry_id, monday)
 }

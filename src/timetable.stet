@@ -1,8 +1,8 @@
 // When the warehouse is open: its usual week, the days that it's closed, and its time zone.
-import calls
+import calls { Seen }
 import time
 import tzdata
-import server/backend { Now, Staff }
+import server/backend { Now, Staff, Tx }
 import ../share/slots { Opening, Places, Slot, StartTime, Weekday, week_of }
 import ./state { ShortText, State }
 
@@ -38,36 +38,58 @@ export mutation set_times(
 // allow(mass-assignment): the slot only says which row to remove.
 export mutation remove_time(_: Staff, edit db: State, slot: Slot) { db.timetable.remove(slot) }
 
-export mutation close_day(_: Staff, edit db: State, now: Now, day: time.Date, reason: ShortText) {
-  // Nobody is left to arrive at a closed door, and no other booking stands in the way.
-  spec clock = (old db).local_time(now)
-  spec is_anyone_expected = any row in (old db).pantries.entries() {
-    (old db).booking_on(day, row.0) is some(slot)
-      and not slot.has_started(week_of(day), clock)
-      and (old db).visits.row((row.0, day)) is none
-  }
+// A collection that closing its day would call off.
+pub data Loss { pantry_id: Text, slot: Slot }
 
-  claim succeeds == (day >= clock.date and not is_anyone_expected)
-  claim if succeeds { db.closures.row(day) == reason }
+pub data LossRow { pantry: Text, loss: Loss }
 
+// What the coordinator is shown before they close a day.
+export query losses(_: Staff, db: State, now: Now, day: time.Date) -> List<LossRow> {
+  check_not_past(db, now, day)
+  still_to_come(db, now, day).map(loss => LossRow { pantry: db.pantry_name(loss.pantry_id), loss })
+}
+
+// A booking whose time has come stays, so that missing it can't earn an empty week.
+fn still_to_come(db: State, now: Moment, day: time.Date) -> List<Loss> {
+  clock = db.local_time(now)
+  db.pantries.all().keys().filter_map(pantry_id => {
+    slot = try db.booking_on(day, pantry_id)
+    if slot.has_started(week_of(day), clock) or db.visits.has((pantry_id, day)) { return none }
+    Loss { pantry_id, slot }
+  })
+}
+
+fn check_not_past(db: State, now: Moment, day: time.Date) {
   if day < db.today(now) {
     fail calls.invalid("That day has already passed.", field: "day")
   }
+}
 
-  still_to_come = db.pantries.all().keys().any(pantry_id => {
-    db.booking_on(day, pantry_id) is some(slot)
-      and not slot.has_started(week_of(day), db.local_time(now))
-      and not db.visits.has((pantry_id, day))
-  })
+// Closes a day and calls off its collections, if they're just the ones that the coordinator saw.
+// allow(mass-assignment): `seen` is only compared.
+export mutation close_day(
+  _: Staff,
+  edit db: State,
+  edit tx: Tx,
+  day: time.Date,
+  reason: ShortText,
+  // allow(unchecked-edit): a caller who sends nothing has seen nobody, and so can call nobody off.
+  seen: Seen<List<Loss>> = Seen.of([]),
+) {
+  claim if succeeds { db.closures.row(day) == reason }
 
-  if still_to_come {
-    fail calls.invalid(
-      "Pantries are booked that day. Move or cancel them on the calendar first.",
-      field: "day",
-    )
-  }
+  check_not_past(db, tx.now, day)
+  lost = still_to_come(db, tx.now, day)
+  seen.check_unchanged(
+    lost,
+    message: "That day's collections have just changed, so it hasn't been closed. Look again.",
+  )
 
   db.closures.put(day, reason)
+  for loss in lost {
+    db.bookings.remove((week_of(day), loss.pantry_id))
+    db.called_off.put((week_of(day), loss.pantry_id), loss.slot)
+  }
 }
 
 export mutation reopen_day(_: Staff, edit db: State, day: time.Date) { db.closures.remove(day) }

@@ -1,7 +1,14 @@
+import calls { ExportCall }
+import tasks
 import test_tabs { css }
-import server/scenarios
+import server/scenarios { kill, start, wait }
 import ./account { signed_in }
+import ./calendar { booked_days, rebooking }
+import ./food_bank { FoodBank, TestPantry, short_food_bank, waiting_food_bank }
 import ./main { play }
+import ./proposal
+import ./visits { recording }
+import ./waiting { averages, give_up, proposed, wait_until }
 
 pub const monday = 1
 pub const tuesday = 2
@@ -63,5 +70,283 @@ test "the warehouse's time zone decides what day it is" with scenarios, test_tab
 
     // It's still Sunday evening there.
     coordinator.send(Server.timetable.close_day(time.Date { year: 2027, month: 2, day: 28 }, ""))
+  })
+}
+
+// ## Closing a day that has collections
+// In `waiting_food_bank`, Westfield has Friday, March 12, and Northgate has Wednesday. Southside
+// and Eastside wait, in that order. `averages` goes Eastside, Northgate, Southside, Westfield.
+
+// The call that closes a day in March, having seen who would lose a collection now.
+pub fn closing(bank: FoodBank, date: time.Day, reason: ShortText = "") -> ExportCall<()> {
+  rows = bank.coordinator.send(Server.timetable.losses(march(date)))
+  Server.timetable.close_day(march(date), reason, Seen.of(rows.map(row => row.loss)))
+}
+
+pub fn close(bank: FoodBank, date: time.Day, reason: ShortText = "") {
+  bank.coordinator.send(closing(bank, date, reason: reason))
+}
+
+fn closed_days(bank: FoodBank) -> List<time.Date> {
+  bank.coordinator.send(Server.timetable.get()).closures.map(closure => closure.day)
+}
+
+// Friday has two places, so Southside got it too, and only Eastside waits.
+pub fn two_on_friday() -> (FoodBank, TestPantry) {
+  (bank, south) = short_food_bank()
+  bank.coordinator.send(Server.timetable.set_times([friday], at_nine(friday).starts, 2))
+  bank.coordinator.send(bank.publishing())
+  wait(24h)
+  (bank, south)
+}
+
+test "closing a day calls off its collections, and their pantries wait in the published order"
+    with scenarios {
+  play(() => {
+    (bank, _) = two_on_friday()
+    published = bank.coordinator.send(Server.proposal.plan(march(8)))
+    close(bank, 12, reason: "Snow")
+    if each(true, false) {
+      kill()
+      start([])
+    }
+
+    expect closed_days(bank) == [march(12)] and booked_days(bank) == ["Northgate 3"]
+    expect bank.waiting() == ["Westfield", "Southside", "Eastside"]
+    expect averages(bank) == "2.25 2.00 2.25 0.75"
+    expect bank.coordinator.send(Server.proposal.plan(march(8))) == published
+  })
+}
+
+test "the coordinator is shown who would lose a collection, and can back out"
+    with scenarios, test_tabs {
+  play(() => {
+    (bank, _) = two_on_friday()
+    tab = bank.coordinator.open_tab("/times")
+    tab.type("Day", "2027-03-12")
+    tab.type("Reason", "Snow")
+    tab.click("Close that day")
+    expect tab.texts(css("dialog h2")) == ["Close Friday, Mar 12?"]
+    expect tab.texts(css("dialog p")) == [
+      "2 pantries will lose a collection, and be emailed: Southside at 9:00 AM Westfield at 9:00 AM Reopening the day won't restore any booking.",
+    ]
+    tab.click("Keep it open")
+    expect closed_days(bank).is_empty() and bank.waiting() == ["Eastside"]
+    expect booked_days(bank) == ["Northgate 3", "Southside 5", "Westfield 5"]
+
+    tab.click("Close that day")
+    tab.click("Close the day")
+    expect tab.texts(css(".closures small")) == ["Snow"] and tab.value("Reason") == ""
+    expect booked_days(bank) == ["Northgate 3"]
+  })
+}
+
+test "a coordinator is told to look again if a place changes hands before they confirm"
+    with scenarios, test_tabs {
+  play(() => {
+    (bank, _) = waiting_food_bank()
+    tab = bank.coordinator.open_tab("/times")
+    tab.type("Day", "2027-03-12")
+    tab.click("Close that day")
+    give_up(bank.west, friday)
+    wait(5s)
+    expect tab.has_text(css("dialog"), "Westfield at 9:00 AM")
+    tab.click("Close the day")
+    expect tab.has_text(css("body"), "so it hasn't been closed. Look again.")
+    expect closed_days(bank).is_empty() and booked_days(bank) == ["Northgate 3", "Southside 5"]
+    expect averages(bank) == "2.25 2.00 2.75 1.00"
+
+    tab.click("Close that day")
+    expect tab.has_text(css("dialog"), "1 pantry will lose a collection")
+    expect tab.has_text(css("dialog"), "Southside at 9:00 AM")
+    tab.click("Close the day")
+    expect bank.waiting() == ["Southside", "Eastside"] and averages(bank) == "2.25 2.00 2.25 1.00"
+  })
+}
+
+test "a day that nobody would lose by closes with no question" with scenarios, test_tabs {
+  play(() => {
+    (bank, _) = waiting_food_bank()
+    tab = bank.coordinator.open_tab("/times")
+    tab.type("Day", "2027-03-08")
+    tab.click("Close that day")
+    expect closed_days(bank) == [march(8)] and tab.count(css("dialog")) == 0
+    expect averages(bank) == "2.25 2.00 2.25 1.00"
+  })
+}
+
+test "a collection that's called off on its day makes an empty week, and is never chased"
+    with scenarios {
+  play(() => {
+    (bank, _) = waiting_food_bank()
+    wait_until(10, 7 * 60)
+    close(bank, 10)
+    expect proposed(bank, march(15))
+      == "Westfield 1.00 5, Northgate 1.50 3, Eastside 2.25 0, Southside 2.25 0"
+    wait_until(15, 12 * 60)
+    expect bank.worker.send(Server.visits.sheet(march(10))).rows.is_empty()
+    expect bank.worker.send(Server.visits.sheet(none)).overdue.map(row => row.pantry)
+      == ["Westfield"]
+  })
+}
+
+test "a pantry whose collection was called off is passed a place, by its position and its list"
+    with scenarios {
+  play(() => {
+    (bank, _) = short_food_bank()
+    wants_friday = each(true, false)
+    if wants_friday { bank.north.rank([at_nine(wednesday), at_nine(friday)]) }
+    bank.coordinator.send(bank.publishing())
+    wait(24h)
+    close(bank, 10)
+    give_up(bank.west, friday)
+    expect booked_days(bank) == if wants_friday { ["Northgate 5"] } else { ["Southside 5"] }
+    expect averages(bank)
+      == if wants_friday { "2.25 2.00 2.25 1.00" } else { "2.25 1.50 2.75 1.00" }
+  })
+}
+
+test "taking another place ends the wait, and only another closing starts it again" with scenarios {
+  play(() => {
+    (bank, _) = waiting_food_bank()
+    close(bank, 10)
+    expect averages(bank) == "2.25 1.50 2.25 1.00"
+    bank.north.member.send(rebooking(bank.north.id, none, at_nine(monday)))
+    expect averages(bank) == "2.25 2.00 2.25 1.00"
+    give_up(bank.north, monday)
+    expect averages(bank) == "2.25 2.00 2.25 1.00" and bank.waiting() == ["Southside", "Eastside"]
+
+    bank.north.member.send(rebooking(bank.north.id, none, at_nine(monday)))
+    close(bank, 8)
+    expect bank.waiting() == ["Northgate", "Southside", "Eastside"]
+  })
+}
+
+test "canceling a booking starts nobody waiting, even if its day is then closed" with scenarios {
+  play(() => {
+    (bank, _) = waiting_food_bank()
+    bank.coordinator.send(rebooking(bank.north.id, at_nine(wednesday), none, holds_back: true))
+    close(bank, 10)
+    expect averages(bank) == "2.25 2.00 2.25 1.00" and bank.waiting() == ["Southside", "Eastside"]
+  })
+}
+
+test "reopening a day restores no booking and passes nothing on" with scenarios {
+  play(() => {
+    (bank, _) = waiting_food_bank()
+    close(bank, 12)
+    bank.coordinator.send(Server.timetable.reopen_day(march(12)))
+    expect booked_days(bank) == ["Northgate 3"] and averages(bank) == "2.25 2.00 2.25 0.75"
+    expect bank.waiting() == ["Westfield", "Southside", "Eastside"]
+    bank.west.member.send(rebooking(bank.west.id, none, at_nine(friday)))
+    expect averages(bank) == "2.25 2.00 2.25 1.00"
+  })
+}
+
+test "a pantry that had no turn waits last, and is passed no place" with scenarios {
+  play(() => {
+    (bank, _) = short_food_bank()
+    bank.east.rank([at_nine(wednesday)], is_skipping: true)
+    bank.coordinator.send(bank.publishing())
+    bank.east.member.send(rebooking(bank.east.id, none, at_nine(monday)))
+    close(bank, 8)
+    give_up(bank.north, wednesday)
+    expect bank.waiting() == ["Southside", "Eastside"] and booked_days(bank) == ["Westfield 5"]
+    expect averages(bank) == "2.25 2.00 2.25 1.00"
+  })
+}
+
+test "a closing leaves a collection whose time has come or whose visit is recorded" with scenarios {
+  play(() => {
+    (bank, south) = short_food_bank()
+    for hour in [10, 11] {
+      bank.coordinator.send(Server.timetable.set_times([friday], at_hour(friday, hour).starts, 1))
+    }
+
+    south.rank([at_hour(friday, 10)])
+    bank.east.rank([at_hour(friday, 11)])
+    bank.coordinator.send(bank.publishing())
+    wait_until(12, 9 * 60)
+    bank.worker.send(recording(south.id, march(12), :found(:full)))
+    close(bank, 12)
+    expect booked_days(bank) == ["Northgate 3", "Southside 5", "Westfield 5"]
+    expect bank.waiting() == ["Eastside"]
+  })
+}
+
+test "nothing is closed if the pantries or their times aren't those that were shown"
+    with scenarios {
+  play(() => {
+    (bank, _) = short_food_bank()
+    bank.coordinator.send(Server.timetable.set_times([wednesday], at_hour(wednesday, 14).starts, 1))
+    bank.coordinator.send(bank.publishing())
+    (stale, held) = (closing(bank, 10), at_nine(wednesday))
+    match each("joins", "moves", "leaves", "begins") {
+      "joins" => bank.east.member.send(rebooking(bank.east.id, none, at_hour(wednesday, 14)))
+      "moves" => bank.coordinator.send(
+        rebooking(bank.north.id, held, at_hour(wednesday, 14), holds_back: true)
+      )
+      "leaves" => bank.coordinator.send(rebooking(bank.north.id, held, none, holds_back: true))
+      else => wait_until(10, 9 * 60)
+    }
+
+    before = bank.coordinator.send(Server.calendar.week(march(8)))
+    expect bank.coordinator.send(stale) fails e and e.message.ends_with("Look again.")
+    expect bank.coordinator.send(Server.calendar.week(march(8))) == before
+  })
+}
+
+test "only a coordinator closes a day, or sees who would lose by it" with scenarios {
+  play(() => {
+    (bank, _) = waiting_food_bank()
+    for outsider in [bank.worker, bank.north.member] {
+      expect outsider.send(closing(bank, 12)) fails e and e.kind is :forbidden
+      expect outsider.send(Server.timetable.losses(march(12))) fails e and e.kind is :forbidden
+    }
+
+    expect closed_days(bank).is_empty() and booked_days(bank) == ["Northgate 3", "Westfield 5"]
+  })
+}
+
+test "the last day that there is can be closed, and the first has passed" with scenarios {
+  play(() => {
+    (bank, _) = waiting_food_bank()
+    (first, last) =
+      (time.Date { year: 0, month: 1, day: 1 }, time.Date { year: 9999, month: 12, day: 31 })
+    expect bank.coordinator.send(Server.timetable.losses(first)) fails e and e.kind is :invalid
+    expect bank.coordinator.send(Server.timetable.losses(last)).is_empty()
+    bank.coordinator.send(Server.timetable.close_day(last, ""))
+  })
+}
+
+test "of a closing and a pantry that race, one wins, and nobody unseen loses a collection"
+    with scenarios {
+  play(() => {
+    (bank, _) = waiting_food_bank()
+    callers = [copy bank.coordinator, copy bank.west.member]
+    changes = [closing(bank, 12), rebooking(bank.west.id, at_nine(friday), none)]
+    first = each(0, 1)
+    simulate(only: [], () => {
+      replies =
+        tasks.map_index(2, i => callers[(first + i) % 2].post_call(changes[(first + i) % 2]))
+      expect replies.count(reply => reply.status() == 200) == 1
+      is_closed = replies[first].status() == 200
+      expect closed_days(bank).has(march(12)) == is_closed
+      expect booked_days(bank).has("Southside 5") != is_closed
+      expect bank.waiting().has("Westfield") == is_closed
+    })
+  })
+}
+
+test "a day is closed and called off together, even if the server crashes or its disk fails"
+    with scenarios {
+  play(() => {
+    (bank, _) = two_on_friday()
+    (same_call, snow) = (bank.coordinator.with_header("idempotency-key", "k"), closing(bank, 12))
+    _ = simulate(() => same_call.post_call(snow))
+    expect (booked_days(bank).size, bank.waiting().size)
+      == if closed_days(bank).is_empty() { (3, 1) } else { (1, 3) }
+    same_call.send(snow)
+    expect closed_days(bank) == [march(12)] and booked_days(bank) == ["Northgate 3"]
   })
 }

@@ -66,7 +66,7 @@ pub fn in_order(db: State, monday: Monday) -> List<Text> {
   db.pantries.all()
     .keys()
     .filter(id => is_waiting(db, id, monday))
-    .sorted_by(id => Int(waiter(db, id, monday)?.position else return Int.max_value()))
+    .sorted_by(id => waiter(db, id, monday)?.position.map(it => Int(it)) else Int.max_value())
 }
 
 // Whether that time has a free place, which the pantry is waiting for and could be given.

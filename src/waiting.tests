@@ -97,12 +97,12 @@ test "a pantry doesn't wait if none of its choices was open, or if it took no tu
 
 // ## Passing a place on
 
-fn give_up(pantry: TestPantry, weekday: Weekday) {
+pub fn give_up(pantry: TestPantry, weekday: Weekday) {
   pantry.member.send(rebooking(pantry.id, at_nine(weekday), none))
 }
 
 // Lets time pass until that many minutes after midnight on a day in March.
-fn wait_until(date: time.Day, minutes: Int) {
+pub fn wait_until(date: time.Day, minutes: Int) {
   wait(march(date).start_of_day() + 1m * minutes - Clock.now())
 }
 
@@ -337,11 +337,11 @@ test "a booking that changes while the question is open isn't given up" with tes
 // ## Empty weeks
 
 // These are Eastside's, Northgate's, Southside's and Westfield's.
-fn averages(bank: FoodBank) -> Text {
+pub fn averages(bank: FoodBank) -> Text {
   bank.coordinator.send(Server.pantries.list()).map(row => average_text(row.average)).join(" ")
 }
 
-fn proposed(bank: FoodBank, week: Monday) -> Text {
+pub fn proposed(bank: FoodBank, week: Monday) -> Text {
   rows = bank.coordinator.send(Server.proposal.plan(week)).rows
   rows.map(row => "{row.pantry} {average_text(row.average)} {row.slot?.weekday else 0}").join(", ")
 }

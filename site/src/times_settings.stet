@@ -1,9 +1,13 @@
 // The days that the warehouse is closed, and its time zone.
+import calls { Seen }
 import locale
 import text_search
+import time
 import widgets/combobox { Option, SearchableSelect }
+import widgets/dialog
 import widgets/toasts
-import ../../src/timetable { Closure }
+import ../../src/state { ShortText }
+import ../../src/timetable { Closure, LossRow }
 import ./layout { Field }
 import ./wording { day_text }
 
@@ -25,17 +29,40 @@ pub view ClosedDays(closures: List<Closure>) {
         </li>
       }
     </ul>
-    <form
-      on.submit={
-        await Server.timetable.close_day(form)
-        form.reset()
-      }
-    >
+    <form on.submit={if await ask_and_close(form) { form.reset() }}>
       <Field label="Day" name="day" type="date" required/>
       <Field label="Reason" name="reason" placeholder="Such as a holiday"/>
       <footer><button>"Close that day"</button></footer>
     </form>
   </section>
+}
+
+// Returns false if the coordinator backs out.
+fn ask_and_close(day: time.Date, reason: ShortText) -> Bool {
+  rows = await Server.timetable.losses(day)
+  is_agreed = rows.is_empty()
+    or await dialog.confirm(
+      "Close {day_text(day)}?",
+      warning(rows),
+      accept: "Close the day",
+      decline: "Keep it open",
+      is_destructive: true,
+    )
+
+  if is_agreed {
+    // allow(unchecked-edit): the question was worded from these rows, which no refresh changes.
+    await Server.timetable.close_day(day, reason, Seen.of(rows.map(row => row.loss)))
+  }
+
+  is_agreed
+}
+
+fn warning(rows: [LossRow]) -> Text {
+  lines = rows
+    .sorted_by(row => (row.loss.slot, row.pantry[..]))
+    .map(row => "{row.pantry} at {locale.time(row.loss.slot.starts)}")
+  count = rows.size.with_noun("pantry", "pantries")
+  "{count} will lose a collection, and be emailed:\n\n{lines.join("\n")}\n\nReopening the day won't restore any booking."
 }
 
 pub view TimeZone(saved: Text) {
