@@ -1,5 +1,6 @@
 // The emails that tell a pantry's people their time, when a week is published or someone else
-// changes their booking, and that tell a waiting pantry of a place that's free at short notice.
+// changes their booking or calls it off, and that tell a waiting pantry of a place that's free at
+// short notice.
 import error
 import json { Json }
 import locale
@@ -16,9 +17,20 @@ import ./waiting
 
 // The pantry's own time isn't in here. It's looked up at each try, as is whether the pantry can
 // still have the time that was `freed`, so a mail that's held up is still right.
-data Notice { user_id: Text, pantry_id: Text, monday: Monday, freed: Slot? = none }
+data Notice {
+  user_id: Text,
+  pantry_id: Text,
+  monday: Monday,
+  freed: Slot? = none,
+  closing: Closing? = none,
+}
 
 Notice is Json { is_saved = true }
+
+// The time that was called off. The reason is kept here, since reopening the day forgets it.
+data Closing { slot: Slot, reason: Text }
+
+Closing is Json
 
 data Notices {}
 
@@ -28,17 +40,35 @@ Notices is jobs.Queue {
 }
 
 pub fn tell_pantry(db: State, edit tx: Tx, pantry_id: Str, monday: Monday) {
-  tell_people(db, edit tx, pantry_id, monday, none)
+  tell_people(db, edit tx, pantry_id, monday)
 }
 
 pub fn tell_of_free_place(db: State, edit tx: Tx, pantry_id: Str, monday: Monday, slot: Slot) {
-  tell_people(db, edit tx, pantry_id, monday, slot)
+  tell_people(db, edit tx, pantry_id, monday, freed: slot)
 }
 
-fn tell_people(db: State, edit tx: Tx, pantry_id: Str, monday: Monday, freed: Slot?) {
+pub fn tell_of_closing(
+  db: State,
+  edit tx: Tx,
+  pantry_id: Str,
+  monday: Monday,
+  slot: Slot,
+  reason: Str,
+) {
+  tell_people(db, edit tx, pantry_id, monday, closing: Closing { slot, reason })
+}
+
+fn tell_people(
+  db: State,
+  edit tx: Tx,
+  pantry_id: Str,
+  monday: Monday,
+  freed: Slot? = none,
+  closing: Closing? = none,
+) {
   for (user_id, own_pantry) in db.memberships.all().to_list() {
     if own_pantry == pantry_id {
-      Notices {}.add(edit tx, pantry_id, Notice { user_id, pantry_id, monday, freed })
+      Notices {}.add(edit tx, pantry_id, Notice { user_id, pantry_id, monday, freed, closing })
     }
   }
 }
@@ -52,7 +82,7 @@ pub fn send_all() {
 }
 
 fn send(mailer: Mailer, site_url: Href, notice: Notice) {
-  Notice { user_id, pantry_id, monday, freed } = notice
+  Notice { user_id, pantry_id, monday, freed, closing } = notice
   db = database.state()
   member = database.members().get(user_id) else return
   has_left = member.disabled or db.memberships.get(user_id) != pantry_id
@@ -69,15 +99,22 @@ fn send(mailer: Mailer, site_url: Href, notice: Notice) {
   message = smtp.Mail {
     sender: smtp.Mailbox { name: "First Pick of the Shelves", address: mailer.sender },
     to: [smtp.Mailbox { name: "", address }],
-    subject: if freed is none { "Your collection time" } else { "A collection time is free" },
+    subject: subject(freed is not none, closing is not none),
     text: "{news}\n\nTo see your turn in the pick, or to take a place that's free, open {link}\n",
   }
 
   with mail.Transport = mailer.relay { jobs.require_sent(mail.try_send("", message)) }
 }
 
+table subject(is_freed: Bool, is_called_off: Bool) -> Str {
+  true | _    => "A collection time is free"
+  _    | true => "Your collection has been called off"
+  _    | _    => "Your collection time"
+}
+
 fn headline(db: State, notice: Notice) -> Text {
   Notice { pantry_id, monday, freed, .. } = notice
+  if notice.closing is some(closing) { return closing_news(db, pantry_id, monday, closing) }
   pantry = db.pantry_name(pantry_id)
   if freed is some(slot) {
     return "A place is free on {time_text(monday, slot)}. It's too short notice to book {pantry} for it, so it goes to whoever takes it first."
@@ -90,6 +127,22 @@ fn headline(db: State, notice: Notice) -> Text {
   news = "{pantry} has no collection in the week of {locale.date(monday, :long)}."
   if not waiting.is_waiting(db, pantry_id, monday) { return news }
   "{news} It's waiting for a place, and may be booked if a time on its list is given up."
+}
+
+fn closing_news(db: State, pantry_id: Str, monday: Monday, closing: Closing) -> Text {
+  pantry = db.pantry_name(pantry_id)
+  reason = if closing.reason.is_blank() { "" } else { " ({closing.reason.trim()})" }
+  var news = "The collection for {pantry} on {time_text(monday, closing.slot)} has been called off, because that day was closed{reason}."
+  if not db.closures.has(closing.slot.day_in(monday)) {
+    news.add(" The day has since been reopened.")
+  }
+
+  if db.bookings.get((monday, pantry_id)) is some(slot) {
+    return "{news} {pantry} now collects on {time_text(monday, slot)}."
+  }
+
+  verb = if waiting.is_waiting(db, pantry_id, monday) { "is now" } else { "isn't" }
+  "{news} {pantry} {verb} waiting for a place that week."
 }
 
 fn time_text(monday: Monday, slot: Slot) -> Text {

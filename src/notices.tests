@@ -1,9 +1,11 @@
-import server/scenarios { Checkpoint, checkpoint, wait }
+import server/scenarios { Checkpoint, checkpoint, hour, kill, set_peer, start, wait }
 import ./calendar { rebooking }
-import ./food_bank { published_food_bank, ranked_food_bank }
+import ./food_bank { published_food_bank, ranked_food_bank, waiting_food_bank }
 import ./main { play }
 import ./people { invited }
-import ./timetable { at_nine, friday, march, monday }
+import ./timetable { at_nine, close, closing, friday, march, monday, two_on_friday }
+import ./waiting { wait_until }
+import ./visits
 
 with scenarios
 
@@ -52,5 +54,91 @@ test "a pantry is told when the coordinator changes its booking, but not when it
     bank.coordinator.send(rebooking(bank.west.id, at_nine(monday), none))
     wait(1m)
     expect mails_to("cy", since) == ["Westfield has no collection in the week of March 8, 2027."]
+  })
+}
+
+// ## Closing a day
+
+// Returns who has been mailed, once for each mail.
+fn mailed(since: Checkpoint) -> List<Text> {
+  names: List<Text> = ["admin", "ann", "bo", "cy", "di", "sue", "wes"]
+  names.flat_map(name => mails_to(name, since).map(_ => copy name))
+}
+
+test "a closing mails each person at the pantries that lose by it once, and nobody else" {
+  play(() => {
+    (bank, _) = two_on_friday()
+    (closer, _) = invited("di", :coordinator, bank.west.id)
+    wait(1m)
+    since = checkpoint()
+    closer.send(closing(bank, 12, reason: "Snow"))
+    wait(1m)
+    expect mailed(since) == ["cy", "di", "sue"]
+    for (name, pantry) in [("cy", "Westfield"), ("di", "Westfield"), ("sue", "Southside")] {
+      expect mails_to(name, since) == [
+        "The collection for {pantry} on Friday, March 12, 2027 at 9:00 AM has been called off, because that day was closed (Snow). {pantry} is now waiting for a place that week.",
+      ]
+    }
+  })
+}
+
+test "a closing at short notice tells nobody of a free place, and needs no reason" {
+  play(() => {
+    (bank, _) = waiting_food_bank()
+    wait_until(10, 7 * 60)
+    since = checkpoint()
+    close(bank, 10, reason: each("", " "))
+    wait(1m)
+    expect mailed(since) == ["bo"]
+    expect mails_to("bo", since) == [
+      "The collection for Northgate on Wednesday, March 10, 2027 at 9:00 AM has been called off, because that day was closed. Northgate is now waiting for a place that week.",
+    ]
+  })
+}
+
+test "a pantry that has already come that week is told that it isn't waiting" {
+  play(() => {
+    (bank, _) = waiting_food_bank()
+    wait_until(9, 12 * 60)
+    bank.worker.send(Server.visits.add(march(9), bank.west.id, :thin))
+    since = checkpoint()
+    close(bank, 12)
+    wait(1m)
+    expect mails_to("cy", since) is [only]
+      and only.ends_with("Westfield isn't waiting for a place that week.")
+    expect bank.waiting() == ["Southside", "Eastside"]
+  })
+}
+
+test "closing a free day, closing a day again and reopening one mail nobody" {
+  play(() => {
+    (bank, _) = waiting_food_bank()
+    close(bank, 12)
+    wait(1m)
+    since = checkpoint()
+    close(bank, 8)
+    close(bank, 12, reason: "Ice")
+    bank.coordinator.send(Server.timetable.reopen_day(march(12)))
+    wait(1m)
+    expect mailed(since).is_empty()
+  })
+}
+
+test "a mail about a closing that's held up keeps its reason, and says what has happened since" {
+  play(() => {
+    (bank, _) = waiting_food_bank()
+    set_peer("smtp", :down)
+    close(bank, 12, reason: "Snow")
+    wait(1m)
+    bank.coordinator.send(Server.timetable.reopen_day(march(12)))
+    bank.west.member.send(rebooking(bank.west.id, none, at_nine(monday)))
+    kill()
+    start([])
+    since = checkpoint()
+    set_peer("smtp", :ok, optional: true)
+    wait(hour)
+    expect mails_to("cy", since) == [
+      "The collection for Westfield on Friday, March 12, 2027 at 9:00 AM has been called off, because that day was closed (Snow). The day has since been reopened. Westfield now collects on Monday, March 8, 2027 at 9:00 AM.",
+    ]
   })
 }

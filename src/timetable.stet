@@ -4,6 +4,7 @@ import time
 import tzdata
 import server/backend { Now, Staff, Tx }
 import ../share/slots { Opening, Places, Slot, StartTime, Weekday, week_of }
+import ./notices
 import ./state { ShortText, State }
 
 pub data Closure { key day: time.Date, reason: Text }
@@ -89,6 +90,7 @@ export mutation close_day(
   for loss in lost {
     db.bookings.remove((week_of(day), loss.pantry_id))
     db.called_off.put((week_of(day), loss.pantry_id), loss.slot)
+    notices.tell_of_closing(db, edit tx, loss.pantry_id, week_of(day), loss.slot, reason)
   }
 }
 
