@@ -19,7 +19,11 @@ import ./turn_rows { TurnRow }
 import ./waiting
 import ./weekly_rows
 
-pub type Collection = not_published | not_booked | waiting | booked(slot: Slot, outcome: Outcome?)
+pub type Collection =
+  | not_published
+  | not_booked
+  | waiting(had_turn: Bool)
+  | booked(slot: Slot, outcome: Outcome?)
 
 pub data PastTurn { monday: Monday, row: TurnRow }
 
@@ -150,7 +154,7 @@ fn describe(
 
 fn collection_in(db: State, monday: Monday, pantry_id: Str, empty_weeks: [Monday]) -> Collection {
   if not db.weeks.has(monday) { return :not_published }
-  if empty_weeks.has(monday) { return :waiting }
+  if empty_weeks.has(monday) { return :waiting(had_turn: db.turns.has((pantry_id, monday))) }
   slot = db.bookings.get((monday, pantry_id)) else return :not_booked
   :booked(slot, outcome: db.visits.get((pantry_id, slot.day_in(monday)))?.outcome)
 }

@@ -176,13 +176,23 @@ test "a day that nobody would lose by closes with no question" with scenarios, t
 }
 
 test "a collection that's called off on its day makes an empty week, and is never chased"
-    with scenarios {
+    with scenarios, test_tabs {
   play(() => {
     (bank, _) = waiting_food_bank()
     wait_until(10, 7 * 60)
     close(bank, 10)
     expect proposed(bank, march(15))
       == "Westfield 1.00 5, Northgate 1.50 3, Eastside 2.25 0, Southside 2.25 0"
+    pick = bank.coordinator.open_tab("/pick?week=2027-03-15")
+    expect pick.texts(css(".position-reason"))[1]
+      == "Found fair, fair, and fair shelves on its last 3 visits. Left without a time in the week of Mar 8, which counts as an empty week."
+    page = bank.north.member.open_tab("/our-pantry")
+    expect page.texts(css(".summary > strong")) == ["Waiting for a place", "Not published"]
+    expect page.texts(css(".empty-weeks li")) == ["Week of Mar 8, 2027"]
+    expect page.has_text(css(".empty-weeks"), "or if its collection was called off")
+
+    pick.close()
+    page.close()
     wait_until(15, 12 * 60)
     expect bank.worker.send(Server.visits.sheet(march(10))).rows.is_empty()
     expect bank.worker.send(Server.visits.sheet(none)).overdue.map(row => row.pantry)
@@ -243,7 +253,7 @@ test "reopening a day restores no booking and passes nothing on" with scenarios 
   })
 }
 
-test "a pantry that had no turn waits last, and is passed no place" with scenarios {
+test "a pantry that had no turn waits last, and is passed no place" with scenarios, test_tabs {
   play(() => {
     (bank, _) = short_food_bank()
     bank.east.rank([at_nine(wednesday)], is_skipping: true)
@@ -252,6 +262,9 @@ test "a pantry that had no turn waits last, and is passed no place" with scenari
     close(bank, 8)
     give_up(bank.north, wednesday)
     expect bank.waiting() == ["Southside", "Eastside"] and booked_days(bank) == ["Westfield 5"]
+    expect bank.east.member.open_tab("/our-pantry").is_visible(
+      "It had no turn that week, so it won't be passed a place. It can take one that's free."
+    )
     expect averages(bank) == "2.25 2.00 2.25 1.00"
   })
 }

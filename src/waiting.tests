@@ -353,7 +353,7 @@ test "empty weeks move a pantry up, and its reason names them" with test_tabs {
       == "Westfield 1.00 5, Northgate 2.00 3, Eastside 2.25 0, Southside 2.25 0"
     tab = bank.coordinator.open_tab("/pick?week=2027-03-15")
     expect tab.texts(css(".position-reason"))[2]
-      == "Found full, full, and full shelves on its last 3 visits. Got no time for the week of Mar 8, which counts as an empty week. Wins a tie, since it chose later last time."
+      == "Found full, full, and full shelves on its last 3 visits. Left without a time in the week of Mar 8, which counts as an empty week. Wins a tie, since it chose later last time."
 
     tab.close()
     wait(6 * day)
@@ -362,7 +362,7 @@ test "empty weeks move a pantry up, and its reason names them" with test_tabs {
       == "Westfield 1.00 5, Southside 1.50 0, Eastside 1.50 3, Northgate 2.00 0"
     later = bank.coordinator.open_tab("/pick?week=2027-03-22")
     expect later.texts(css(".position-reason"))[2]
-      == "Found full and full shelves on its last 2 visits. Got no time for the weeks of Mar 8 and Mar 15, which count as empty weeks. Tied with the pantry before, which chose later last time."
+      == "Found full and full shelves on its last 2 visits. Left without a time in the weeks of Mar 8 and Mar 15, which count as empty weeks. Tied with the pantry before, which chose later last time."
     expect later.attribute(css(".turn:nth-child(3) .shelf-marks"), "aria-label")
       == "Full, Full, Empty week of Mar 8, Empty week of Mar 15"
     expect later.count(css(".turn:nth-child(3) .empty-week")) == 2
@@ -464,7 +464,7 @@ test "a newcomer that gets no time chooses first the week after" with test_tabs 
     expect proposed(bank, march(15))
       == "Southside 0.00 5, Westfield 1.00 0, Northgate 2.00 3, Eastside 2.25 0"
     expect bank.coordinator.open_tab("/pick?week=2027-03-15").texts(css(".position-reason"))[0]
-      == "Got no time for the week of Mar 8, which counts as an empty week."
+      == "Left without a time in the week of Mar 8, which counts as an empty week."
   })
 }
 

@@ -17,10 +17,14 @@ pub view CollectionCard(title: Str, monday: Monday, collection: Collection, is_p
         <strong>"No collection"</strong>
         <a href="/calendar?week={monday}">"Look for a free place"</a>
       }
-      :waiting => {
+      :waiting(had_turn) => {
         <strong>"Waiting for a place"</strong>
         <p class="muted">
-          "It may be booked if a time on that week's list is given up"
+          if had_turn {
+            "It may be booked if a time on that week's list is given up"
+          } else {
+            "It had no turn that week, so it won't be passed a place. It can take one that's free"
+          }
           if is_paused { " once it's no longer paused." } else { "." }
         </p>
         <a href="/calendar?week={monday}">"Look for a free place"</a>

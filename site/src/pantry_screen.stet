@@ -90,7 +90,7 @@ view EmptyWeeks(weeks: List<Monday>) {
   <section class="empty-weeks">
     <h2>"Empty weeks"</h2>
     <p class="muted">
-      "A week is empty if the pantry had a turn and got no time, though one of its choices was open. It stops counting if the pantry is booked that week, or has a rated visit in it."
+      "A week is empty if the pantry had a turn and got no time, though one of its choices was open, or if its collection was called off because the day was closed. It stops counting if the pantry is then booked that week, or has a rated visit in it."
     </p>
     <ul>
       for monday in weeks.reversed() key monday {

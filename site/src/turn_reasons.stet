@@ -35,8 +35,8 @@ fn average_reason(row: TurnRow) -> Text {
 
   empty_weeks = match weeks.size {
     0 => ""
-    1 => "Got no time for the week of {weeks[0]}, which counts as an empty week."
-    else => "Got no time for the weeks of {locale.list(weeks)}, which count as empty weeks."
+    1 => "Left without a time in the week of {weeks[0]}, which counts as an empty week."
+    else => "Left without a time in the weeks of {locale.list(weeks)}, which count as empty weeks."
   }
 
   "{visits} {empty_weeks}".trim()
