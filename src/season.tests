@@ -28,11 +28,13 @@ data Pantry {
   corrections: List<(time.Date, Outcome, Outcome?)> = [],
   last_turn: Int? = none,
   booking: Slot? = none,
-  never_booked: List<Monday> = [],  // weeks in which it could have got a time, and never had one
+  // weeks in which it was shut out or called off, and not booked since
+  left_out: List<Monday> = [],
 }
 
-// `week` is the one that's being ranked, `closed` has its closed days, and `order` has the indexes
-// of the pantries that had a turn in it.
+// `week` is the one that's being ranked. `closed` has the days that are left out of its pick, for
+// good, and `closed_since` those that were closed afterward. `order` has the indexes of the
+// pantries that had a turn in it.
 data Season {
   coordinator: TestClient,
   rng: random.Rng,
@@ -40,17 +42,18 @@ data Season {
   pantries: List<Pantry> = [],
   places: Map<Slot, Int> = Map(),
   closed: List<Weekday> = [],
+  closed_since: List<Weekday> = [],
   order: List<Int> = [],
 }
 
 fn Pantry.waits_for(self, week: Monday) -> Bool {
-  @never_booked.has(week)
+  @left_out.has(week)
     and not @visits.any((date, outcome) => date.monday() == week and outcome is not :missed)
 }
 
 fn Pantry.twelfths(self) -> Int {
   var points = Map<time.Date, Int>()
-  for week in @never_booked {
+  for week in @left_out {
     if @waits_for(week) { points[week] = 0 }
   }
 
@@ -81,6 +84,7 @@ fn Pantry.beats(self, other: Pantry) -> Bool {
 
 fn Season.is_free(self, slot: Slot) -> Bool {
   not @closed.has(slot.weekday)
+    and not @closed_since.has(slot.weekday)
     and @pantries.count(pantry => pantry.booking == slot) < (@places.get(slot) else 0)
 }
 
@@ -109,7 +113,7 @@ fn Season.pick(edit self) -> List<Int> {
 fn Season.book(edit self, i: Int, slot: Slot?) {
   week = @week
   @pantries[i].booking = slot
-  if slot is not none { @pantries[i].never_booked.retain(it => it != week) }
+  if slot is not none { @pantries[i].left_out.retain(it => it != week) }
 }
 
 // It's just after 9:00 on Sunday, which is too short notice for Monday morning.
@@ -240,7 +244,7 @@ fn Season.publish(edit self) {
 
   for i in order {
     had_a_chance = @pantries[i].choices.any(it => @places.has(it) and not @closed.has(it.weekday))
-    if had_a_chance and @pantries[i].booking is none { @pantries[i].never_booked.push(@week) }
+    if had_a_chance and @pantries[i].booking is none { @pantries[i].left_out.push(@week) }
   }
 
   @order = order
@@ -248,7 +252,29 @@ fn Season.publish(edit self) {
   for _ in 0..5 {
     @pause_or_resume(@rng.below(@pantries.size))
     @rebook(@rng.below(@pantries.size))
+    if @one_in(3) { @close_or_reopen(times[@rng.below(times.size)].weekday) }
   }
+}
+
+fn Season.close_or_reopen(edit self, weekday: Weekday) {
+  date = days_after(@week, weekday - 1)
+  if @closed_since.has(weekday) {
+    @coordinator.send(Server.timetable.reopen_day(date))
+    @closed_since.retain(it => it != weekday)
+  } else {
+    shown = @coordinator.send(Server.timetable.losses(date))
+    expect shown.map(row => (row.pantry, some(row.loss.slot)))
+      == @pantries.filter(it => it.booking?.weekday == weekday).map(it => (it.name, it.booking))
+    @coordinator.send(Server.timetable.close_day(date, "Snow", Seen.of(shown.map(row => row.loss))))
+    @closed_since.push(weekday)
+    for edit pantry in @pantries {
+      if pantry.booking?.weekday != weekday { continue }
+      pantry.booking = none
+      pantry.left_out.push(date.monday())
+    }
+  }
+
+  @expect_calendar()
 }
 
 fn Season.rebook(edit self, i: Int) {
@@ -272,8 +298,13 @@ fn Season.expect_calendar(self) {
     expect shown.entries.first_where(entry => entry.pantry == pantry.name)?.slot == pantry.booking
   }
 
+  var line = copy @order
+  for i in 0..@pantries.size {
+    if not @order.has(i) { line.push(i) }
+  }
+
   expect shown.waiting.map(entry => entry.pantry)
-    == @order.filter(i => @pantries[i].waits_for(@week)).map(i => @pantries[i].name)
+    == line.filter(i => @pantries[i].waits_for(@week)).map(i => @pantries[i].name)
 }
 
 fn Season.expect_averages(self) {
@@ -320,6 +351,7 @@ test "ten weeks of seven pantries match a plain model" (seed: u32) with scenario
       wait(7 * day)
       season.week = days_after(season.week, 7)
       season.order = []
+      season.closed_since = []
       season.coordinator = signed_in("admin")
       for edit pantry in season.pantries { pantry.client.member = signed_in(pantry.name) }
     }
