@@ -96,6 +96,7 @@ pub fn a_closed_week_changes_no_proposal(
   closed: Seen<Outline>,
   week: Monday?,
 ) -> ProofOnly<Bool> fails nothing {
+  proved require db.is_valid()
   claim result
 
   before = proposal.plan(coordinator, db, now, week) catch _ { return proof_only(true) }

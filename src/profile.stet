@@ -102,6 +102,7 @@ export query get(user: User, db: State, now: Now, asked_id: Text?) -> Profile {
   id = asked_id else viewer.own_pantry()
   pantry = access.pantry(db, viewer, id)
   list = rankings.list_in_force(db, viewer, id, db.week_to_rank(now))
+  (monday, empty_weeks) = (week_of(db.today(now)), waiting.empty_weeks(db, id))
   describe(
     db,
     viewer,
@@ -110,7 +111,9 @@ export query get(user: User, db: State, now: Now, asked_id: Text?) -> Profile {
     pantry,
     list,
     latest_turn(db, viewer, id),
-    waiting.empty_weeks(db, id),
+    empty_weeks,
+    collection_in(db, monday, id, empty_weeks),
+    collection_in(db, week_after(monday), id, empty_weeks),
   )
 }
 
@@ -124,6 +127,8 @@ fn describe(
   list: ListInForce,
   turn: PastTurn?,
   empty_weeks: List<Monday>,
+  this_week: Collection,
+  next_week: Collection,
 ) -> Profile {
   (monday, week_to_rank) = (week_of(db.today(now)), db.week_to_rank(now))
   visits = access.visits_of(db, viewer, id)
@@ -133,8 +138,8 @@ fn describe(
     is_own: viewer.pantry_id == id,
     may_edit: viewer.role is :coordinator,
     monday,
-    this_week: collection_in(db, monday, id, empty_weeks),
-    next_week: collection_in(db, week_after(monday), id, empty_weeks),
+    this_week,
+    next_week,
     week_to_rank,
     list,
     latest_turn: turn,

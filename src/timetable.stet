@@ -3,7 +3,8 @@ import calls { Seen }
 import time
 import tzdata
 import server/backend { Now, Staff, Tx }
-import ../share/slots { Opening, Places, Slot, StartTime, Weekday, week_of }
+import ../share/slots { Monday, Opening, Places, Slot, StartTime, Weekday, week_of }
+import ./history
 import ./notices
 import ./state { ShortText, State }
 
@@ -46,12 +47,23 @@ pub data LossRow { pantry: Text, loss: Loss }
 
 // What the coordinator is shown before they close a day.
 export query losses(_: Staff, db: State, now: Now, day: time.Date) -> List<LossRow> {
+  claim succeeds == (day >= db.today(now))
+  claim if succeeds { result.map(row => row.loss) == still_to_come(db, now, day) }
+
   check_not_past(db, now, day)
   still_to_come(db, now, day).map(loss => LossRow { pantry: db.pantry_name(loss.pantry_id), loss })
 }
 
 // A booking whose time has come stays, so that missing it can't earn an empty week.
 fn still_to_come(db: State, now: Moment, day: time.Date) -> List<Loss> {
+  claim every loss: Loss {
+    result.has(loss)
+      == (db.pantries.row(loss.pantry_id) is not none
+        and db.booking_on(day, loss.pantry_id) == loss.slot
+        and not loss.slot.has_started(week_of(day), db.local_time(now))
+        and db.visits.row((loss.pantry_id, day)) is none)
+  }
+
   clock = db.local_time(now)
   db.pantries.all().keys().filter_map(pantry_id => {
     slot = try db.booking_on(day, pantry_id)
@@ -77,7 +89,58 @@ export mutation close_day(
   // allow(unchecked-edit): a caller who sends nothing has seen nobody, and so can call nobody off.
   seen: Seen<List<Loss>> = Seen.of([]),
 ) {
+  // It's accepted just when the coordinator saw who would lose a collection, and when.
+  claim succeeds
+    == (day >= (old db).today(old tx.now) and seen.value == still_to_come(old db, old tx.now, day))
+
+  // The day is closed and they're all called off, or nothing changes.
+  claim if fails { identical(db, old db) }
   claim if succeeds { db.closures.row(day) == reason }
+  claim if succeeds {
+    every loss in seen.value { history.was_called_off(db, loss.pantry_id, week_of(day)) }
+  }
+
+  // Nobody is left to arrive at a closed door.
+  spec clock = (old db).local_time(old tx.now)
+  claim if succeeds {
+    every id: Text {
+      db.pantries.row(id) is none
+        or db.booking_on(day, id) is not some(slot)
+        or slot.has_started(week_of(day), clock)
+        or db.visits.row((id, day)) is not none
+    }
+  }
+
+  // Nobody is booked or moved. Only a booking that was shown, on that day and still to come, is
+  // lost.
+  claim every key: (Monday, Text) {
+    db.bookings.row(key) == (old db).bookings.row(key)
+      or (db.bookings.row(key) is none
+        and (old db).bookings.row(key) is some(slot)
+        and key.0 == day.monday()
+        and slot.weekday == day.weekday()
+        and not slot.has_started(key.0, clock)
+        and seen.value.has(Loss { pantry_id: key.1, slot }))
+  }
+
+  // Whoever loses one waits, unless they've come that week. Nobody else starts or stops waiting.
+  claim every key: (Monday, Text) {
+    history.is_waiting(db, key.1, key.0)
+      == if db.bookings.row(key) == (old db).bookings.row(key) {
+        history.is_waiting(old db, key.1, key.0)
+      } else {
+        not history.has_rated_visit(db, key.1, key.0)
+      }
+  }
+
+  // It touches no other day, and no visit, list or turn.
+  claim db.closures.differs_only_at((old db).closures, day)
+  claim identical(db, State {
+    ..old db,
+    closures: db.closures,
+    bookings: db.bookings,
+    called_off: db.called_off,
+  })
 
   check_not_past(db, tx.now, day)
   lost = still_to_come(db, tx.now, day)
@@ -87,14 +150,34 @@ export mutation close_day(
   )
 
   db.closures.put(day, reason)
-  for loss in lost {
+  for done, loss in lost {
+    invariant every i in 0..done {
+      db.bookings.row((week_of(day), lost[i].pantry_id)) is none
+        and db.called_off.row((week_of(day), lost[i].pantry_id)) is not none
+    }
+
+    invariant every key: (Monday, Text) {
+      (db.bookings.row(key) == (old db).bookings.row(key)
+          and db.called_off.row(key) == (old db).called_off.row(key))
+        or (key.0 == day.monday()
+          and db.bookings.row(key) is none
+          and db.called_off.row(key) is some(slot)
+          and lost.has(Loss { pantry_id: key.1, slot }))
+    }
+
     db.bookings.remove((week_of(day), loss.pantry_id))
     db.called_off.put((week_of(day), loss.pantry_id), loss.slot)
     notices.tell_of_closing(db, edit tx, loss.pantry_id, week_of(day), loss.slot, reason)
   }
 }
 
-export mutation reopen_day(_: Staff, edit db: State, day: time.Date) { db.closures.remove(day) }
+export mutation reopen_day(_: Staff, edit db: State, day: time.Date) {
+  // It restores no booking, passes nothing on and ends nobody's wait.
+  claim identical(db, State { ..old db, closures: db.closures })
+  claim db.closures.row(day) is none and db.closures.differs_only_at((old db).closures, day)
+
+  db.closures.remove(day)
+}
 
 export query zone_names(_: Staff) -> List<Text> { tzdata.names() }
 
