@@ -1,6 +1,6 @@
 # First Pick of the Shelves
 
-A food bank's collection calendar, which gives the earliest choice of times to the pantries that have lately found the least. Pantries rank next week's times. At each visit, a warehouse worker records whether the shelves were full, fair or thin. The coordinator sees a proposed week, with the reason for each position, and publishes it. A pantry that gets no time waits for a place to be given up, and if none comes, the week counts in its favor. NOTES.md has the rules.
+A food bank's collection calendar, which gives the earliest choice of times to the pantries that have lately found the least. Pantries rank next week's times. At each visit, a warehouse worker records whether the shelves were full, fair or thin. The coordinator sees a proposed week, with the reason for each position, and publishes it. A pantry that gets no time waits for a place to be given up, and if none comes, the week counts in its favor. So does a week in which its collection is called off, when the coordinator closes a day for snow. NOTES.md has the rules.
 
 ## Starting it
 It's written in Stet, and `stet run --watch` and the tests need Node 22.15 or later.
@@ -22,8 +22,8 @@ About the week that the coordinator is proposed, whatever has been saved:
 - Publishing a week with no open time changes no other week's proposed order, average, time or reason for a tie.
 
 About going without:
-- A week is an empty one for a pantry just when it had a turn and got no time though a choice was open, it has no booking and has given none up that week, and it has no rated visit in it. Its page is sent just those weeks.
-- A pantry that skips a week, is paused or has no list doesn't wait for it once it's published. No change to a booking starts anyone waiting.
+- A week is an empty one for a pantry just when it has no booking and no rated visit in it, and either its last booking was called off, or it had a turn, got no time though a choice was open, and has given none up. Its page is sent just those weeks.
+- Publishing a week starts no wait for a pantry that skips it, is paused or has no list. Taking, moving or giving up a booking starts nobody waiting.
 - When a booking is given up or moved, no other is moved or lost. Any that's added is at the time that was left, for the first waiting pantry in the published order that isn't paused and had that time on its list. None is added at short notice, on a closed day, or if the place is held back.
 - Otherwise, if a waiting pantry can have that time, it isn't left free without one being booked.
 - Only a coordinator holds a place back, and the calendar sends nobody else a list of who's waiting.
@@ -33,9 +33,15 @@ About what people do:
 - Adding a visit never replaces a record, not even a miss. It's accepted from a worker who belongs to no pantry for any pantry that has none that day, up to today.
 - Correcting or clearing a visit changes just that record and its pantry's list of changes, and only if it's still what the worker saw. Pressing what's already recorded changes nothing. A collection is only marked as missed once its time has come, and if it has no rating. Nothing else is refused to a worker for a day up to today, apart from what the rules below forbid.
 - Changing a booking changes no visit, list or turn. A time that has come, or whose day has that pantry's visit on record, is neither given up nor taken. Nobody takes one that's full or on a closed day, and a paused pantry takes none. Apart from holding a place back, nothing else is refused to its own people or a coordinator who saw the current booking.
-- A day from today on can be closed just when no booked pantry is still to come on it.
 - The coordinator is only reminded to publish a week that still has an open time.
 - The list that a pantry is told was saved is the one that it sent, and is the one that then counts for that week. No other saved list changes.
+
+About closing a day:
+- The coordinator is sent just the pantries that are booked that day, with their times, less those whose time has come or whose visit is recorded. Closing is accepted just when they send back that list as it now stands, for a day from today on.
+- The day is closed and each of those collections is called off, or nothing changes. Nobody is left who's still to come.
+- No other booking is lost, and none is added or moved. No visit, list or turn changes.
+- Each pantry that loses its collection waits, unless it has a rated visit that week. Nobody else starts or stops waiting.
+- Reopening a day changes nothing but its being closed.
 
 About saved data, for every change that the server can make. These are also checked at each change:
 - Nobody records, corrects or clears a visit of the pantry that they belong to, and nobody changes which pantry that is for themselves.
@@ -43,10 +49,11 @@ About saved data, for every change that the server can make. These are also chec
 - No record is corrected or cleared without an entry that says what it was, what it became, who changed it and when. Each entry tells of a real change, and none is ever edited or removed.
 - Only a worker or a coordinator records a visit, in their own name and not before its day. Only a booked collection is missed, a miss never replaces a rating, and a booking stays once its visit is recorded.
 - Only a pantry's own people change its list. Only they or a coordinator change its booking, except that a waiting pantry can be booked at the time that the caller's own pantry has just left.
-- Each booking that's given up is noted for good, and nothing else is.
+- Each booking that goes is noted, as given up or as called off, and nothing else is. That a pantry gave one up is noted for good.
+- Only a coordinator calls off a collection, on a day that's closed and before its time has come.
 - Only a coordinator changes the pantries, the times or who belongs where, or publishes a week.
 - A published week's places, turns and lists never change, and no booking takes a time over its places.
-- Only a published week has turns or bookings. A new release checks this one on all the rows before it starts.
+- Only a published week has turns, bookings or collections that were called off. A new release checks this one on all the rows before it starts.
 
 About privacy:
 - Only a pantry's own people and the coordinators can open its page. It's sent each of that pantry's changes, with its day and what the record was and became, and no other pantry's.
@@ -61,26 +68,26 @@ About privacy:
 - The rules about saved data cover this release's changes, and not rows that another release saved.
 
 ## What's only tested
-- How it all fits together over time. src/season.tests plays ten weeks of seven pantries against a plain model, with misses, corrections, skips, pauses, closed days and weeks, rebookings, places that are passed on or held back, empty weeks and restarts.
-- That a week is published whole, and a place is left and passed on together, through crashes and disk faults, and what happens when calls race. Each race is tried in only a few orders.
+- How it all fits together over time. src/season.tests plays ten weeks of seven pantries against a plain model, with misses, corrections, skips, pauses, closed days and weeks, collections that are called off, rebookings, places that are passed on or held back, empty weeks and restarts.
+- That a week is published whole, a place is left and passed on together, and a day is closed and called off together, through crashes and disk faults, and what happens when calls race. Each race is tried in only a few orders.
 - That a worker's quick taps end as if they had waited. src/taps.tests tries drawn runs of them, with late and lost requests and replies.
 - That no other call, such as unpausing, passes a place on, and that only one pantry gets each place.
 - That a turn that was saved before empty weeks counted is read as it was.
 - Which collections are chased for having no record. That's tried at drawn hours of seven weeks.
 - The names and the times in a pantry's list of changes, and that the newest comes first.
-- What the calendar, its waiting list and the workers' sheet list, whom the list of pantries names, the pantries' names beside their turns, the wording of the reasons, the emails, and everything on the page.
+- What the calendar, its waiting list and the workers' sheet list, whom the list of pantries names, the pantries' names beside their turns and in the question before a closing, the wording of the reasons, the emails, and everything on the page.
 - That only a coordinator gives roles, or uses the coordinators' other calls. The access test tries every call as each kind of user.
 - That outsiders can't learn a pantry's visits, the changes to them or its phone number, or anyone's email address, and that no call that saves something gives away a list. The figures for each weekday do give recent ratings away, as NOTES.md explains.
 - That only a coordinator changes someone else's name. This is also checked at each change.
 
 ## What coordinators are trusted with
-The app knows accounts and not people. It can't tell that a worker helps at a pantry unless a coordinator says so, or that two accounts are one person's. So coordinators are trusted about who belongs where. They're also trusted with pausing and booking: one who belongs to a pantry can still pause another, or cancel its time, hold the place back and take it.
+The app knows accounts and not people. It can't tell that a worker helps at a pantry unless a coordinator says so, or that two accounts are one person's. So coordinators are trusted about who belongs where. They're also trusted with pausing and booking: one who belongs to a pantry can still pause another, or cancel its time, hold the place back and take it. They could also earn their own pantry an empty week by closing its day.
 
 Nobody can set their own pantry. So a sole coordinator who helps at one needs a second coordinator to record that, and until then is treated as belonging to none.
 
 ## Finding your way around
 - share/shelves.stet has the average, and src/picking.stet has the pick. Start there.
-- src/waiting.stet works out who's waiting, and `pass_on` in src/calendar.stet gives them a place.
+- src/waiting.stet works out who's waiting, and `pass_on` in src/calendar.stet gives them a place. `close_day` in src/timetable.stet calls collections off.
 - src/history.stet says plainly what the saved rows mean, for the claims to use. src/fairness.stet and src/privacy.stet hold proofs and nothing else, and proofs/ has those that took a long search.
 - src/state.stet has the saved data, src/rules.stet the rules for changing it, and src/access.stet who may see and do what. Most other files in src/ serve one screen.
 - site/src/ is the page, with a `_screen` file for each address. The tests are beside the code, and src/food_bank.tests has the food bank that most of them start from.
