@@ -12,7 +12,8 @@
 .unbroken { white-space: nowrap }
 main > .alert { max-width: none; margin-bottom: 1.5rem }
 .short-form { max-width: 28rem }
-dialog[role=alertdialog] p { white-space: pre-line }
+/* The question before a closing has a line for each pantry, and its title has to stay in view. */
+dialog[role=alertdialog] p { max-height: 55dvh; overflow-y: auto; white-space: pre-line }
 .two-lines { display: grid }
 .two-lines small { color: var(--muted-foreground); font-weight: normal }
 

@@ -128,7 +128,7 @@ test "the coordinator is shown who would lose a collection, and can back out"
     tab.click("Close that day")
     expect tab.texts(css("dialog h2")) == ["Close Friday, Mar 12?"]
     expect tab.texts(css("dialog p")) == [
-      "2 pantries will lose a collection, and be emailed: Southside at 9:00 AM Westfield at 9:00 AM Reopening the day won't restore any booking.",
+      "2 pantries will lose a collection, and be emailed. Reopening the day won't restore any booking. Southside at 9:00 AM Westfield at 9:00 AM",
     ]
     tab.click("Keep it open")
     expect closed_days(bank).is_empty() and bank.waiting() == ["Eastside"]

@@ -62,7 +62,7 @@ fn warning(rows: [LossRow]) -> Text {
     .sorted_by(row => (row.loss.slot, row.pantry[..]))
     .map(row => "{row.pantry} at {locale.time(row.loss.slot.starts)}")
   count = rows.size.with_noun("pantry", "pantries")
-  "{count} will lose a collection, and be emailed:\n\n{lines.join("\n")}\n\nReopening the day won't restore any booking."
+  "{count} will lose a collection, and be emailed. Reopening the day won't restore any booking.\n\n{lines.join("\n")}"
 }
 
 pub view TimeZone(saved: Text) {
