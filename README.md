@@ -16,29 +16,31 @@ Open http://127.0.0.1:8081 and sign in with those, which makes you the coordinat
 About the week that the coordinator is proposed, whatever has been saved:
 - Each pantry that has a list, and isn't paused or skipping, gets one turn. The times on offer are the usual ones, less closed days and those that have passed.
 - A pantry's average is that of its last four rated visits and earlier empty weeks together, and with neither it counts as fair. The same goes for the average on its own page and in the list of pantries, where every empty week counts.
-- A lower average always goes first. A tie goes to a first turn, then to the later last turn, however long ago that was, and then to the lower id. A week that was published with no open time is nobody's turn. The reason that's given for a tie is the true one, and positions count 1, 2, 3 and so on.
+- A lower average always goes first. A tie goes to a pantry that has never had a turn, then to the one that chose later last time, however long ago that was, and then to the one that was added first. A week that was published with no open time is nobody's turn. The reason that's given for a tie is the true one, and positions count 1, 2, 3 and so on.
 - Each gets its highest choice that's still free at its turn, from the last list that it saved for that week or an earlier one. So a pantry that has found more never gets a time that a worse-served one would rather have had. The choices that it's said to have passed over are just those above the one that it got.
 - Marking a collection as missed changes no proposed order, average or time.
 - Publishing a week with no open time changes no other week's proposed order, average, time or reason for a tie.
 
 About going without:
-- A week is an empty one for a pantry just when it has no booking and no rated visit in it, and either its last booking was called off, or it had a turn, got no time though a choice was open, and has given none up. Its page is sent just those weeks.
+- A pantry waits for a week in just two cases. One is that its last booking was called off. The other is that it had a turn, got no time though a choice was open, and has given none up. It never waits while it has a booking or a rated visit that week.
+- The weeks that it waits for, or was left waiting for, are its empty weeks, and its page is sent just those.
 - Publishing a week starts no wait for a pantry that skips it, is paused or has no list. Taking, moving or giving up a booking starts nobody waiting.
-- When a booking is given up or moved, no other is moved or lost. Any that's added is at the time that was left, for the first waiting pantry in the published order that isn't paused and had that time on its list. None is added at short notice, on a closed day, or if the place is held back.
-- Otherwise, if a waiting pantry can have that time, it isn't left free without one being booked.
+- When a booking is given up or moved, no other is moved or lost. The place that it leaves goes to the first waiting pantry in the published order that isn't paused and had that time on its list. Nobody else is booked.
+- That place stays free only if there's no such pantry, the day is closed, the place is held back, or it's short notice, a day or less before its time. In those cases it always does.
 - Only a coordinator holds a place back, and the calendar sends nobody else a list of who's waiting.
 
 About what people do:
 - Publishing is accepted just when a coordinator sends the order, averages and times of the current pick, someone has a turn, and it's this week or next and isn't yet published. It saves every turn, books each pantry at just the time that was shown, and changes no other booking, and no visit or list. The coordinator is then shown the saved turns, by position.
 - Adding a visit never replaces a record, not even a miss. It's accepted from a worker who belongs to no pantry for any pantry that has none that day, up to today.
 - Correcting or clearing a visit changes just that record and its pantry's list of changes, and only if it's still what the worker saw. Pressing what's already recorded changes nothing. A collection is only marked as missed once its time has come, and if it has no rating. Nothing else is refused to a worker for a day up to today, apart from what the rules below forbid.
-- Changing a booking changes no visit, list or turn. A time that has come, or whose day has that pantry's visit on record, is neither given up nor taken. Nobody takes one that's full or on a closed day, and a paused pantry takes none. Apart from holding a place back, nothing else is refused to its own people or a coordinator who saw the current booking.
+- Changing a booking changes no visit, list or turn. A time that has come, or whose day has that pantry's visit on record, is neither given up nor taken. Nobody takes one that's full or on a closed day, and a paused pantry takes none. Its own people or a coordinator can take or give up any other place, if they saw the booking as it now stands.
 - The coordinator is only reminded to publish a week that still has an open time.
 - The list that a pantry is told was saved is the one that it sent, and is the one that then counts for that week. No other saved list changes.
 
 About closing a day:
 - The coordinator is sent just the pantries that are booked that day, with their times, less those whose time has come or whose visit is recorded. Closing is accepted just when they send back that list as it now stands, for a day from today on.
-- The day is closed and each of those collections is called off, or nothing changes. Nobody is left who's still to come.
+- The day is closed and each of those collections is called off, or nothing changes.
+- A pantry whose time has come, or whose visit is recorded, stays booked. If that record is cleared after the closing, it's still booked on the closed day, and isn't told (see REVIEWS.md).
 - No other booking is lost, and none is added or moved. No visit, list or turn changes.
 - Each pantry that loses its collection waits, unless it has a rated visit that week. Nobody else starts or stops waiting.
 - Reopening a day changes nothing but its being closed.
@@ -49,7 +51,7 @@ About saved data, for every change that the server can make. These are also chec
 - No record is corrected or cleared without an entry that says what it was, what it became, who changed it and when. Each entry tells of a real change, and none is ever edited or removed.
 - Only a worker or a coordinator records a visit, in their own name and not before its day. Only a booked collection is missed, a miss never replaces a rating, and a booking stays once its visit is recorded.
 - Only a pantry's own people change its list. Only they or a coordinator change its booking, except that a waiting pantry can be booked at the time that the caller's own pantry has just left.
-- Each booking that goes is noted, as given up or as called off, and nothing else is. That a pantry gave one up is noted for good.
+- Whenever a pantry is left without its booking, it's saved as given up or as called off, and neither is saved at any other time. The record that it gave one up is never removed.
 - Only a coordinator calls off a collection, on a day that's closed and before its time has come.
 - Only a coordinator changes the pantries, the times or who belongs where, or publishes a week.
 - A published week's places, turns and lists never change, and no booking takes a time over its places.
@@ -57,14 +59,14 @@ About saved data, for every change that the server can make. These are also chec
 
 About privacy:
 - Only a pantry's own people and the coordinators can open its page. It's sent each of that pantry's changes, with its day and what the record was and became, and no other pantry's.
-- For anyone else, no reply or refusal from the eight queries in src/privacy.stet depends on that pantry's saved lists or turns. The other queries are only for coordinators. The published calendar does show the time that each pantry got, in the pick or when a place was passed on.
+- For anyone else, no reply or refusal from the eight queries in src/privacy.stet depends on that pantry's saved lists or turns. That the other queries are only for coordinators is only tested. The published calendar does show the time that each pantry got, in the pick or when a place was passed on.
 
 ### Where the proofs stop
 - They end at the server's replies, and say nothing of the page, the emails, timing or a call that panics.
 - For the list of pantries, they start once the saved data and the disabled accounts have been fetched.
 - They trust Stet's store, and that sign-in finds the right account and role.
-- The claims and the code share the sums on dates: which day it is at the warehouse, which week a day is in, whether a booking falls on a visit's day, whether a time has come, and whether it's short notice. Those are only tested, and so is the fact that a pantry that's added later gets a higher id.
-- For a list, they only say what happens if it's accepted, and for the reminder to publish, only when it may appear. That a fair list is accepted, and that the reminder does appear, are only tested.
+- The claims and the code share the sums on dates: which day it is at the warehouse, which week a day is in, whether a booking falls on a visit's day, whether a time has come, and whether it's short notice. Those are only tested, and so is the fact that the pantries' ids are in the order that they were added in.
+- They don't show that a fair list is accepted, that a pantry's page does open for its own people, or that the reminder to publish does appear. Those are only tested.
 - The rules about saved data cover this release's changes, and not rows that another release saved.
 
 ## What's only tested
@@ -74,6 +76,7 @@ About privacy:
 - That no other call, such as unpausing, passes a place on, and that only one pantry gets each place.
 - That a turn that was saved before empty weeks counted is read as it was.
 - Which collections are chased for having no record. That's tried at drawn hours of seven weeks.
+- On a pantry's own page, the time that it's told to come, whether it's told that it's waiting, and which list, turn and visits it's shown.
 - The names and the times in a pantry's list of changes, and that the newest comes first.
 - What the calendar, its waiting list and the workers' sheet list, whom the list of pantries names, the pantries' names beside their turns and in the question before a closing, the wording of the reasons, the emails, and everything on the page.
 - That only a coordinator gives roles, or uses the coordinators' other calls. The access test tries every call as each kind of user.
