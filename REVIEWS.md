@@ -33,3 +33,39 @@ Each of these follows the rules as they're written, and each was tried.
 - **Is it enough to trust a coordinator who belongs to a pantry?** One from Northgate closed its Wednesday, reopened it, published the next week with Northgate at 1.50, and took Wednesday back. One also invited a second address of their own as a worker, and rated their own pantry from it.
 - **Should a record keep the name that it was made under?** A worker from Eastside changed Northgate's thin to full, and then took another worker's name. Northgate's page now gives that name for both the record and the change.
 - **Should the weekday figures give a rating away?** Eastside saw Wednesday gain one thin as Northgate's visit was recorded, and the calendar shows whose day that is.
+
+## 2027-01-09, a second look at the same code
+### What was tried
+- Saved data, on the built server. Ten weeks from each of three older releases kept their picks, bookings, visits and unsent emails, and going back to the older release was refused. A data file that was cut short, changed by a bit or missing stopped the server from starting, as did a second server on the same folder. One that was replaced while in use had the next change refused, and a linked folder worked. With 60 pantries and five years of published weeks, each of seven queries took under 40 ms. Those weeks were entered through copies of the program whose clock could be set back.
+- Accounts and mail: two coordinators who demote each other at once, joining with an invited address, ADMIN_EMAIL set to someone who's already there, a session that ends or a person who's moved while a list is being edited, and a relay that defers, refuses or is down for days.
+- The page, in scenes and in Chromium with a mouse and by touch: rows that move between taps, a save whose reply is late or lost, Back or midnight while a dialog is open, other languages and zones, searches, and 60 long names on a phone.
+- Not tried: the Docker files and out/backup, since this machine lacks the tool that writes them.
+
+The three bugs above are still open, and aren't repeated here.
+
+### Bugs, worst first
+1. **A worker's quick second tap rates the wrong pantry.**
+   - Input: in Chromium, on a phone or a desktop, "Still to record" lists Eastside and then Northgate. The worker taps Thin for Eastside by mistake, and 0.3 s later taps where its Fair button was. The network adds 100 ms or less.
+   - Right: Eastside is fair and Northgate has no record, as happens when the network adds a second. At the least, the second tap should do nothing, as that of a double tap does. A test is named "a quick second tap counts though the first takes an overdue row off its list", and nobody meant to rate Northgate.
+   - Seen: Eastside stays thin, and so goes ahead at 1.00. Northgate is recorded as fair, and nobody is reminded of it again. Each gets a toast with Undo.
+   - It can also happen with no message. Another worker has entered unbooked visits today, full for Eastside and thin for Northgate. The worker taps Eastside's eraser and then, 0.3 s later, its Fair. Eastside has no record, and Northgate's thin is replaced by fair, which takes it from 1.00 to 2.00.
+2. **An email that's held up for three days is never sent, even if the collection is still ahead.** Bug 3 above was about a week that had ended.
+   - Input: `waiting_food_bank()`. The relay is down from 16:00 on Friday, March 5, when March 12 is closed for "Snow", until 17:00 on Monday, March 8.
+   - Right: Westfield's people get the email, nearly four days before they'd set out. NOTES.md says of held-up emails that "One about a closing still goes", and the coordinator was told that they'd be emailed.
+   - Seen: it never comes, even after a restart, so the last email that they have says to come on Friday. Only the server's log says so. If the relay is back at 15:00, it's sent. The emails for a published week are lost in the same way, and a single "552 Mailbox full" loses that person's email at once.
+3. **A pantry is told that its changes don't count, when they did.**
+   - Input: `ranked_food_bank()`, with Westfield's list open and `set_network(:late_reply(5s))`. It ticks "We aren't collecting that week" and saves. Two seconds later, the coordinator publishes the week.
+   - Right: the skip was saved in time and counted, so the page should say that, or nothing. NOTES.md keeps the warning for changes "that weren't saved in time".
+   - Seen: "Mar 8 – Mar 14 closed before you saved, so your changes don't count for it", which is still there ten minutes later. Westfield has no turn and gets no email, though it has been told that it wasn't skipping. The same warning follows a changed list. If the reply is lost and the phone is offline for ten minutes, during which the week is published, it's shown beside "The change that this page was checking on was saved after all."
+4. **Searching People for a role, as it's shown, finds nobody.** The harm is small.
+   - Input: `tied_food_bank()`. The coordinator searches People for "Warehouse worker", "warehouse" or "Pantry member".
+   - Right: the people whose Role column says that. A search for "worker" does find wes.
+   - Seen: no rows.
+
+### For the owner to decide
+Each of these was tried.
+- **Should reopening a day that was closed before publishing give it its places?** The ticket says of a reopened day that "Its places are free", and NOTES.md that such a day is left out for good. Friday was closed for snow, the week was published, and Friday was reopened, with no warning. It isn't on the calendar, and even the coordinator is told "That time has no free place now". Westfield, whose list was only Friday, has no time, no wait and no empty week, while Eastside waits.
+- **Should an invitation that hasn't been accepted count as one of a pantry's people?** A mistyped address was emailed Eastside's time when the week was published. The list of pantries names that person as a contact too.
+- **Should "Still to record" hold still while someone else is recording?** On a desktop, one worker recorded the first row 0.3 s before another clicked Thin for the second. The rows had moved up, so the third pantry was rated. A toast named it.
+- **Should the form for an unbooked visit keep the day that it was opened for?** After Back, or at midnight, it stays open with what was chosen, and only its heading shows that it's now for another day.
+- **Should a waiting pantry be told of the same free place only once?** At short notice, Westfield gave up Friday and took it back 20 times, and Southside's people got 20 emails.
