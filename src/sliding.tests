@@ -1,12 +1,14 @@
 // Taps that are aimed at where a button was, while rows come and go. These need a real layout.
+import random
 import test_tabs { BoundingBox, BrowserTab, css }
-import server/scenarios { TestClient, wait }
+import time
+import server/scenarios { TestClient, becomes_true, wait }
 import ../share/shelves { Outcome }
-import ./food_bank { TestPantry, waiting_food_bank }
+import ./food_bank { FoodBank, TestPantry, waiting_food_bank }
 import ./main { play }
 import ./profile
-import ./timetable { march }
-import ./visits { outcomes_on, recording }
+import ./timetable { close, march, two_on_friday }
+import ./visits { outcomes_on, recording, replacing }
 import ./waiting { averages, wait_until }
 
 with scenarios, test_tabs
@@ -87,5 +89,134 @@ test "a quick tap after the eraser rates that unbooked visit, and not the next" 
     wait(5s)
     expect outcomes_on(bank.worker, march(2)) == [some(:found(:fair)), some(:found(:thin))]
     expect averages(bank) == "2.00 1.75 2.25 1.00" and changes_to(bank.north).is_empty()
+  })
+}
+
+// ## Any comings and goings
+
+// A pantry's name and a day in March.
+type Visit = (Text, time.Day)
+
+fn records(bank: FoodBank) -> Map<Visit, Outcome> {
+  var found = Map<Visit, Outcome>()
+  for date in [10, 12, 13] {
+    for row in bank.worker.send(Server.visits.sheet(march(date))).rows {
+      if row.entry.outcome is some(outcome) { found[(row.pantry, date)] = outcome }
+    }
+  }
+
+  found
+}
+
+// Each row's visit and where that button of it is, if a finger could reach it now.
+fn Screen.in_reach(self, button: Str) -> List<(Visit, BoundingBox)> {
+  rows = @tab.texts(css(".visitor"))
+  if rows.is_empty() { return [] }
+  boxes = @tab.bounding_boxes(css(".outcome-buttons > {button}"))
+  toasts = if @tab.count(css(".toast")) == 0 { [] } else { @tab.bounding_boxes(css(".toast")) }
+  var found = List<(Visit, BoundingBox)>()
+  for i, box in boxes {
+    if box.y < 60.0 or box.y > 680.0 or toasts.any(toast => toast.overlaps(box)) { continue }
+    date: time.Day = if rows[i].contains("Mar 10") {
+      10
+    } else if rows[i].contains("Mar 12") {
+      12
+    } else {
+      13
+    }
+
+    found.push(((Text(rows[i].cut(' ').0), date), box))
+  }
+
+  found
+}
+
+test "a tap changes no record but the one that it was aimed at, up to a second before" {
+  set_time_limit(2m)
+  (device, seed) = (each(Device.all), each(0..3))
+  play(() => {
+    (bank, south) = two_on_friday()
+    wait_until(13, 10 * 60)
+    visits: List<(Text, Visit)> = [
+      (bank.north.id, ("Northgate", 10)),
+      (south.id, ("Southside", 12)),
+      (bank.west.id, ("Westfield", 12)),
+      (bank.east.id, ("Eastside", 13)),
+      (bank.north.id, ("Northgate", 13)),
+      (bank.west.id, ("Westfield", 13)),
+    ]
+
+    screen = Screen(bank.worker, "/visits", device)
+    var rng = random.new(seed), counted = 0
+    for _ in 0..40 {
+      if rng.below(4) == 0 {
+        screen.tab.scroll_by(css("html"), 0.0, F64(rng.below(1200) - 400))
+      }
+
+      wait(Duration.from_ms(rng.below(3000)))
+      targets = screen.in_reach(["button.thin", "button.fair", "button.icon"][rng.below(3)])
+
+      // Between the aim and the tap, the coordinator may bring a row or take one away.
+      if rng.below(2) == 0 {
+        (id, visit) = visits[rng.below(visits.size)]
+        bank.coordinator.send(
+          if records(bank).has(visit) {
+            replacing(bank.coordinator, id, march(visit.1), none)
+          } else {
+            recording(id, march(visit.1), :found(:full))
+          }
+        )
+      }
+
+      if targets.is_empty() { continue }
+      ((aimed_at, box), before) = (targets[rng.below(targets.size)], records(bank))
+      wait(Duration.from_ms(rng.below(950)))
+      screen.tap_at(box)
+      after = records(bank)
+      expect visits.all(((_, it)) => it == aimed_at or after.get(it) == before.get(it))
+      if after != before { counted += 1 }
+
+      // The finger may have met the button that adds a visit.
+      screen.tab.press("escape")
+    }
+
+    expect counted >= 8
+  })
+}
+
+test "a tap doesn't undo another pantry's record whose toast has just slid under it" {
+  play(() => {
+    (bank, _) = waiting_food_bank()
+    wait_until(13, 10 * 60)
+    screen = Screen(bank.worker, "/visits", each(Device.all))
+    screen.tap("Thin for Northgate")
+    wait(5s)
+    screen.tap("Thin for Westfield")
+    wait(4s)
+    undo = screen.tab.bounding_boxes("Undo").max_by(box => box.y.to_int_clamped(0, 800))
+      else panic("it's there")
+    expect becomes_true(2s, () => screen.tab.count("Undo") == 1)
+    wait(800ms)
+    screen.tap_at(undo)
+    wait(2s)
+    expect outcomes_on(bank.worker, march(12)) == [some(:found(:thin))]
+    screen.tap("Undo")
+    expect outcomes_on(bank.worker, march(12)) == [none]
+  })
+}
+
+test "a tap doesn't reopen another day that has just slid under it" {
+  play(() => {
+    (bank, _) = waiting_food_bank()
+    for date in [8, 9] { close(bank, date, reason: "Snow") }
+    screen = Screen(bank.coordinator, "/times", :desktop)
+    first = screen.tab.bounding_box("Reopen Monday, Mar 8")
+    screen.tap_at(first)
+    wait(800ms)
+    screen.tap_at(first)
+    wait(1s)
+    expect screen.tab.count("Reopen Tuesday, Mar 9") == 1
+    screen.tap_at(first)
+    expect screen.tab.is_visible("None are coming up.")
   })
 }
