@@ -73,6 +73,7 @@ About privacy:
 - How it all fits together over time. src/season.tests plays ten weeks of seven pantries against a plain model, with misses, corrections, skips, pauses, closed days and weeks, collections that are called off, rebookings, places that are passed on or held back, empty weeks and restarts.
 - That a week is published whole, a place is left and passed on together, and a day is closed and called off together, through crashes and disk faults, and what happens when calls race. Each race is tried in only a few orders.
 - That a worker's quick taps end as if they had waited. src/taps.tests tries drawn runs of them, with late and lost requests and replies.
+- That a tap never counts for a row that has just slid under it. src/sliding.tests aims drawn taps at a phone's and a desktop's screen in Chromium, while rows come and go.
 - That no other call, such as unpausing, passes a place on, and that only one pantry gets each place.
 - That a turn that was saved before empty weeks counted is read as it was.
 - Which collections are chased for having no record. That's tried at drawn hours of seven weeks.

@@ -82,7 +82,8 @@ dialog[role=alertdialog] p { max-height: 55dvh; overflow-y: auto; white-space: p
 /* Recording visits */
 .visits { display: grid; gap: 0.5rem; margin-bottom: 1rem; padding: 0; list-style: none }
 .visits > li { display: flex; flex-wrap: wrap; align-items: center; gap: 0.5rem 1rem; padding: 0.75rem 1rem }
-.visitor { flex: 1 1 11rem; overflow-wrap: anywhere }
+.visitor { flex: 1 1 11rem; min-width: 0; overflow-wrap: anywhere }
+.recorder { overflow: hidden; text-overflow: ellipsis; white-space: nowrap }
 .visitor small > * + *::before { content: " · " }
 .outcome-buttons { display: flex; flex: 0 1 26rem; gap: 0.375rem }
 .outcome-buttons[aria-busy=true] { opacity: 0.6; transition: opacity 0.2s 0.2s }
@@ -96,6 +97,8 @@ dialog[role=alertdialog] p { max-height: 55dvh; overflow-y: auto; white-space: p
 @media (max-width: 30rem) {
   .outcome-buttons > button:not(.icon) { flex-direction: column; gap: 0.125rem; height: 3.5rem }
 }
+/* On the right, an Undo would come up over the next row's buttons. */
+body:has([aria-current][href="/visits"]) .toasts { --toasts-inset: auto auto 1rem 1rem }
 .stepper { --gap: 0.25rem; flex-wrap: nowrap }
 
 /* The order of the pick */

@@ -1,11 +1,14 @@
 // Taps that are aimed at where a button was, while rows come and go. These need a real layout.
+import calls { Edit }
 import random
 import test_tabs { BoundingBox, BrowserTab, css }
 import time
 import server/scenarios { TestClient, becomes_true, wait }
 import ../share/shelves { Outcome }
+import ./account
 import ./food_bank { FoodBank, TestPantry, waiting_food_bank }
 import ./main { play }
+import ./people { invited }
 import ./profile
 import ./timetable { close, march, two_on_friday }
 import ./visits { outcomes_on, recording, replacing }
@@ -92,6 +95,42 @@ test "a quick tap after the eraser rates that unbooked visit, and not the next" 
   })
 }
 
+test "a tap doesn't count for a row that has moved up as the screen caught up after Back" {
+  play(() => {
+    (bank, _) = waiting_food_bank()
+    wait_until(13, 10 * 60)
+    screen = Screen(bank.worker, "/visits", :phone)
+    thin = screen.tab.bounding_box("Thin for Northgate")
+    screen.tab.click("Calendar")
+    bank.coordinator.send(recording(bank.north.id, march(10), :found(:full)))
+    wait(2s)
+    screen.tab.set_network(:late_reply(2s), only: "visits/sheet")
+    screen.tab.back()
+    expect screen.tab.is_visible("Thin for Northgate")
+    expect becomes_true(3s, () => screen.tab.count("Thin for Northgate") == 0)
+    screen.tap_at(thin)
+    expect outcomes_on(bank.worker, march(12)) == [none]
+  })
+}
+
+test "a row that hasn't moved takes a tap, whatever is recorded above it or leaves below it" {
+  play(() => {
+    (bank, _) = waiting_food_bank()
+    (di, _) = invited("di", :worker)
+    _ = di.send(Server.account.rename(Edit.of("di", "Di ".repeat(33))))
+    wait_until(12, 10 * 60)
+    bank.coordinator.send(Server.visits.add(march(12), bank.east.id, :full))
+    screen = Screen(bank.worker, "/visits", each(Device.all))
+    fair = screen.tab.bounding_box("Fair for Eastside")
+    di.send(recording(bank.west.id, march(12), :found(:full)))
+    di.send(recording(bank.north.id, march(10), :found(:full)))
+    wait(300ms)
+    expect screen.tab.bounding_box("Fair for Eastside") == fair
+    screen.tap_at(fair)
+    expect outcomes_on(bank.worker, march(12)) == [some(:found(:full)), some(:found(:fair))]
+  })
+}
+
 // ## Any comings and goings
 
 // A pantry's name and a day in March.
@@ -132,7 +171,7 @@ fn Screen.in_reach(self, button: Str) -> List<(Visit, BoundingBox)> {
 }
 
 test "a tap changes no record but the one that it was aimed at, up to a second before" {
-  set_time_limit(2m)
+  set_time_limit(5m)
   (device, seed) = (each(Device.all), each(0..3))
   play(() => {
     (bank, south) = two_on_friday()
@@ -196,7 +235,7 @@ test "a tap doesn't undo another pantry's record whose toast has just slid under
     undo = screen.tab.bounding_boxes("Undo").max_by(box => box.y.to_int_clamped(0, 800))
       else panic("it's there")
     expect becomes_true(2s, () => screen.tab.count("Undo") == 1)
-    wait(800ms)
+    wait(500ms)
     screen.tap_at(undo)
     wait(2s)
     expect outcomes_on(bank.worker, march(12)) == [some(:found(:thin))]

@@ -56,6 +56,7 @@ test "a worker adds a visit, corrects it and clears it" with test_tabs {
     tab.click("Full for Northgate")
     expect outcomes_on(bank.worker, march(1)) == [some(:found(:full))]
     tab.click("Clear the record for Northgate")
+    wait(3s)
     expect tab.is_visible("No pantries on this day")
   })
 }
@@ -123,6 +124,7 @@ test "the day's bookings are listed, and one that nobody recorded is chased" wit
     tab.click("Undo")
     expect outcomes_on(bank.worker, march(10)) == [none]
     tab.click("Missed by Northgate")
+    wait(3s)
     expect tab.count(css(".overdue")) == 0
     expect outcomes_on(bank.worker, march(10)) == [some(:missed)]
     expect bank.coordinator.send(Server.proposal.plan(none)).unrecorded == 1

@@ -9,19 +9,23 @@ import widgets/toasts
 import ../../src/state { ShortText }
 import ../../src/timetable { Closure, LossRow }
 import ./layout { Field }
+import ./sliding
 import ./wording { day_text }
 
 pub view ClosedDays(closures: List<Closure>) {
+  live steady = sliding.steady("closed days", closures.map(it => "{it.day} {it.reason}"))
+
   <section>
     <h2>"Closed days"</h2>
     if closures.is_empty() { <p class="muted">"None are coming up."</p> }
     <ul class="list closures">
-      for closure in closures {
+      for i, closure in closures {
         <li>
           <div>{day_text(closure.day)} <small>{closure.reason}</small></div>
           <button
             class="small"
             aria-label="Reopen {day_text(closure.day)}"
+            disabled={i >= @steady.count}
             on.click={await Server.timetable.reopen_day(closure.day)}
           >
             "Reopen"

@@ -9,9 +9,16 @@ import ./shelf_marks { OutcomeLabel, ShelfMark }
 import ./visit_taps
 import ./wording { day_text }
 
-pub view VisitList(rows: List<VisitRow>, today: time.Date, is_overdue: Bool = false) {
+// Only the first `steady_count` rows take a tap.
+pub view VisitList(
+  rows: List<VisitRow>,
+  today: time.Date,
+  steady_count: Int,
+  is_overdue: Bool = false,
+  on.tap,
+) {
   <ul class="visits">
-    for row in rows key (row.entry.pantry_id, row.entry.day) {
+    for i, row in rows key (row.entry.pantry_id, row.entry.day) {
       <li class="tile">
         <div class="two-lines visitor">
           <strong>{row.pantry}</strong>
@@ -21,8 +28,18 @@ pub view VisitList(rows: List<VisitRow>, today: time.Date, is_overdue: Bool = fa
               {row.booked.map(slot => locale.time(slot.starts)) else "Not booked"}
             </span>
             if not row.phone.is_blank() { <span>{row.phone}</span> }
-            if row.entry.outcome is not none { <span>"Recorded by {row.recorded_by}"</span> }
           </small>
+
+          // This is always one line, so that a record doesn't move the rows below it.
+          if not is_overdue {
+            <small class="recorder">
+              if row.entry.outcome is none {
+                "No record yet"
+              } else {
+                "Recorded by {row.recorded_by}"
+              }
+            </small>
+          }
         </div>
         if not row.may_record {
           if row.entry.outcome is some(outcome) { <OutcomeLabel outcome={outcome}/> }
@@ -32,19 +49,25 @@ pub view VisitList(rows: List<VisitRow>, today: time.Date, is_overdue: Bool = fa
             <p class="muted">"To change this, ask a worker who belongs to no pantry."</p>
           }
         } else if row.entry.day <= today {
-          <OutcomeButtons row={row} is_overdue={is_overdue}/>
+          <OutcomeButtons
+            row={row}
+            is_overdue={is_overdue}
+            is_steady={i < steady_count}
+            on.tap={on.tap()}
+          />
         }
       </li>
     }
   </ul>
 }
 
-view OutcomeButtons(row: VisitRow, is_overdue: Bool) {
+view OutcomeButtons(row: VisitRow, is_overdue: Bool, is_steady: Bool, on.tap) {
   live decision = calls.deciding_on(row.entry)
   live is_sending = visit_taps.is_sending(row.entry)
 
   fn record(outcome: Outcome?) {
     visit_taps.tap(@decision.seen, outcome, if is_overdue { row.pantry } else { none })
+    on.tap()
   }
 
   <div class="outcome-buttons" aria-busy={@is_sending}>
@@ -53,6 +76,7 @@ view OutcomeButtons(row: VisitRow, is_overdue: Bool) {
         class={shelves.name}
         aria-label="{shelves.label} for {row.pantry}"
         aria-pressed={row.entry.outcome?.shelves() == shelves}
+        disabled={not is_steady}
         on.click={record(:found(shelves))}
       >
         <ShelfMark shelves={shelves}/>
@@ -62,7 +86,7 @@ view OutcomeButtons(row: VisitRow, is_overdue: Bool) {
     <button
       aria-label="Missed by {row.pantry}"
       aria-pressed={row.entry.outcome == :missed}
-      disabled={row.booked is none}
+      disabled={not is_steady or row.booked is none}
       on.click={record(:missed)}
     >
       "Missed"
@@ -71,7 +95,7 @@ view OutcomeButtons(row: VisitRow, is_overdue: Bool) {
       class="ghost icon"
       aria-label="Clear the record for {row.pantry}"
       data-tip="Clear this record"
-      disabled={row.entry.outcome is none and not @is_sending}
+      disabled={not is_steady or (row.entry.outcome is none and not @is_sending)}
       on.click={record(none)}
     >
       <Icon name={icons.eraser}/>

@@ -3,14 +3,18 @@ import icons { Icon }
 import time
 import widgets/dialog
 import ../../share/shelves { Shelves }
-import ../../src/visits { DaySheet }
+import ../../src/visits { DaySheet, VisitRow }
 import ./layout { Empty, Shell, Stepper }
 import ./shelf_marks { ShelfMark }
+import ./sliding
 import ./visit_row { VisitList }
+import ./visit_taps
 import ./wording { day_text }
 
 view VisitsScreen(day: time.Date? = none) at "/visits" in Shell {
-  live sheet = await Server.visits.sheet(day)
+  live latest = await Server.visits.sheet(day)
+  live sheet = visit_taps.to_show(@latest)
+  live steady = sliding.steady("visits on {day.map(it => "{it}") else "today"}", lines_of(@sheet))
   var is_adding = false
 
   <title>"Visits"</title>
@@ -32,7 +36,12 @@ view VisitsScreen(day: time.Date? = none) at "/visits" in Shell {
       <p>"Nobody is booked or recorded."</p>
     </Empty>
   } else {
-    <VisitList rows={@sheet.rows} today={@sheet.today}/>
+    <VisitList
+      rows={@sheet.rows}
+      today={@sheet.today}
+      steady_count={@steady.count}
+      on.tap={visit_taps.hold(@sheet)}
+    />
   }
   if @sheet.day <= @sheet.today and not @sheet.others.is_empty() {
     if @sheet.may_add {
@@ -50,10 +59,30 @@ view VisitsScreen(day: time.Date? = none) at "/visits" in Shell {
   if not @sheet.overdue.is_empty() {
     <section class="overdue">
       <h2>"Still to record"</h2>
-      <VisitList rows={@sheet.overdue} today={@sheet.today} is_overdue/>
+      <VisitList
+        rows={@sheet.overdue}
+        today={@sheet.today}
+        steady_count={@steady.count - @sheet.rows.size - 1}
+        is_overdue
+        on.tap={visit_taps.hold(@sheet)}
+      />
     </section>
   }
-  if @is_adding { <NewVisit sheet={@sheet} on.close={@is_adding = false}/> }
+  if @is_adding {
+    <NewVisit sheet={@latest} on.close={@is_adding = false}/>
+  }
+}
+
+// There's a line for each row, and one for what's between the two lists.
+fn lines_of(sheet: DaySheet) -> List<Text> {
+  between = "{sheet.day} {sheet.others.is_empty()} {sheet.may_add}"
+  sheet.rows.map(line_of) + [between] + sheet.overdue.map(line_of)
+}
+
+// A row that has buttons is as tall whatever its record is.
+fn line_of(row: VisitRow) -> Text {
+  has_label = not row.may_record and row.entry.outcome is not none
+  "{row.pantry} {row.entry.day} {row.phone} {row.may_record} {has_label}"
 }
 
 view NewVisit(sheet: DaySheet, on.close) {
