@@ -60,7 +60,7 @@ test "a pantry is told when the coordinator changes its booking, but not when it
 // ## Closing a day
 
 // Returns who has been mailed, once for each mail.
-fn mailed(since: Checkpoint) -> List<Text> {
+pub fn mailed(since: Checkpoint) -> List<Text> {
   names: List<Text> = ["admin", "ann", "bo", "cy", "di", "sue", "wes"]
   names.flat_map(name => mails_to(name, since).map(_ => copy name))
 }

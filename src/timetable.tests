@@ -1,11 +1,14 @@
 import calls { ExportCall }
 import tasks
 import test_tabs { css }
-import server/scenarios { kill, start, wait }
+import server/scenarios { checkpoint, kill, start, wait }
+import ../share/shelves { Outcome }
 import ./account { signed_in }
 import ./calendar { booked_days, rebooking }
 import ./food_bank { FoodBank, TestPantry, short_food_bank, waiting_food_bank }
 import ./main { play }
+import ./notices { mailed, mails_to }
+import ./profile
 import ./proposal
 import ./visits { recording }
 import ./waiting { averages, give_up, proposed, wait_until }
@@ -361,5 +364,72 @@ test "a day is closed and called off together, even if the server crashes or its
       == if closed_days(bank).is_empty() { (3, 1) } else { (1, 3) }
     same_call.send(snow)
     expect closed_days(bank) == [march(12)] and booked_days(bank) == ["Northgate 3"]
+  })
+}
+
+// ## Clearing a record on a closed day
+
+// Southside was recorded by mistake at 7:00 on Friday, so the closing only called off Westfield.
+fn closed_over_a_mistake() -> (FoodBank, TestPantry) {
+  (bank, south) = two_on_friday()
+  wait_until(12, 7 * 60)
+  bank.worker.send(recording(south.id, march(12), :found(:full)))
+  expect bank.coordinator.send(Server.timetable.losses(march(12))).map(row => row.pantry)
+    == ["Westfield"]
+  close(bank, 12, reason: "Snow")
+  wait(5m)
+  (bank, south)
+}
+
+test "clearing a record on a closed day, before its time, calls off that collection"
+    with scenarios, test_tabs {
+  play(() => {
+    (bank, south) = closed_over_a_mistake()
+    wait_until(12, 7 * 60 + 10)
+    (since, tab) = (checkpoint(), bank.worker.open_tab("/visits"))
+    tab.click("Clear the record for Southside")
+    wait(1m)
+    expect booked_days(bank) == ["Northgate 3"] and tab.is_visible("No pantries on this day")
+    expect mailed(since) == ["sue"]
+    expect mails_to("sue", since) == [
+      "The collection for Southside on Friday, March 12, 2027 at 9:00 AM has been called off, because that day was closed (Snow). Southside is now waiting for a place that week.",
+    ]
+
+    tab.close()
+    kill()
+    start([])
+    expect bank.waiting() == ["Westfield", "Southside", "Eastside"]
+    expect averages(bank) == "2.25 2.00 2.25 0.75"
+    expect south.member.send(Server.profile.get(none)).corrections.map(it => (it.was, it.became))
+      == [(:found(:full), none)]
+    expect south.member.open_tab("/our-pantry").is_visible("Waiting for a place")
+
+    wait_until(13, 12 * 60)
+    expect bank.worker.send(Server.visits.sheet(none)).overdue.map(row => row.pantry)
+      == ["Northgate"]
+  })
+}
+
+test "a collection stays if its record is corrected, is cleared too late, or its day has reopened"
+    with scenarios {
+  play(() => {
+    (bank, south) = closed_over_a_mistake()
+    (since, how) = (checkpoint(), each("corrected", "at its time", "later", "reopened"))
+    if how == "reopened" {
+      bank.coordinator.send(Server.timetable.reopen_day(march(12)))
+    }
+
+    wait_until(12, match how {
+      "at its time" => 9 * 60
+      "later" => 10 * 60
+      else => 7 * 60 + 10
+    })
+
+    outcome = if how == "corrected" { some(Outcome.found(:fair)) } else { none }
+    bank.worker.send(recording(south.id, march(12), outcome, over: :found(:full)))
+    wait(1m)
+    expect booked_days(bank) == ["Northgate 3", "Southside 5"] and mailed(since).is_empty()
+    expect bank.waiting() == ["Westfield", "Eastside"]
+    expect averages(bank) == "2.25 2.00 2.75 0.75"
   })
 }
