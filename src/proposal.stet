@@ -4,7 +4,7 @@ import time
 import server/backend { Now, Tx, User }
 import ../share/shelves
 import ../share/shelves { Recent }
-import ../share/slots { Monday, Opening, Slot, week_of }
+import ../share/slots { Monday, Opening, Slot, places_at, week_of }
 import ../share/turns { Entrant, Turn }
 import ./access
 import ./access { Viewer }
@@ -296,7 +296,20 @@ export mutation publish(user: User, edit db: State, edit tx: Tx, seen: Seen<Outl
   prove every turn in turns { history.entrants(db, monday).has(turn.entrant) }
   prove every turn in turns { history.takes_part(db, turn.entrant.pantry_id, monday) }
   week = Week { openings, published_by: tx.user_id, published_on: db.today(tx.now) }
+  prove every turn in turns {
+    turn.slot is not some(slot) or places_at(week.openings, slot) > 0
+  }
+
+  prove every turn in turns {
+    turn.slot is not some(slot) or not db.closures.has(slot.day_in(monday))
+  }
+
   db.add_week(monday, week, turns)
+  prove every key: (Monday, Text) {
+    db.bookings.row(key) == (old db).bookings.row(key)
+      or (db.bookings.row(key) is some(slot) and not db.closures.has(slot.day_in(key.0)))
+  }
+
   prove every i, shown in seen.value.picks {
     shown.pantry_id == turns[i].entrant.pantry_id and shown.slot == turns[i].slot
   }

@@ -195,6 +195,21 @@ pub State is saved_state.Stored {
       tx.keeps_rule("only a closing calls off a collection, before its time", only_by_closing)
     proved require kept_called_off
 
+    // A record, a closing and a booking can each be what leaves a pantry at a closed door.
+    none_stranded = visits.all_changes(before.visits, ((pantry_id, day), _, _) => {
+      not after.meets_closed_door(pantry_id, day, tx.now)
+    })
+      and closures.all_changes(before.closures, (day, _, _) => {
+        pantries.all().keys().all(pantry_id => not after.meets_closed_door(pantry_id, day, tx.now))
+      })
+      and bookings.all_changes(before.bookings, ((monday, pantry_id), _, booking) => {
+        slot = booking else return true
+        not after.meets_closed_door(pantry_id, slot.day_in(monday), tx.now)
+      })
+
+    kept_doors = tx.keeps_rule("nobody is left to come on a closed day", none_stranded)
+    proved require kept_doors
+
     // Otherwise a miss could be left with no booking to be the miss of.
     recorded_stay = bookings.all_changes(before.bookings, ((monday, pantry_id), old_booking, _) => {
       slot = old_booking else return true
@@ -238,6 +253,14 @@ pub State is saved_state.Stored {
 
     proved require if before.is_valid() and checks.have_passed() { after.is_valid() }
   }
+}
+
+// The pantry is booked on that day, which is closed. It has no record, and its time is still ahead.
+fn State.meets_closed_door(self, pantry_id: Str, day: time.Date, now: Moment) -> Bool {
+  @closures.has(day)
+    and not @visits.has((pantry_id, day))
+    and @booking_on(day, pantry_id) is some(slot)
+    and not slot.has_started(week_of(day), @local_time(now))
 }
 
 // Nobody has a turn, a booking or one that was called off in a week that hasn't been published.

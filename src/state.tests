@@ -217,6 +217,33 @@ test "a calling off is only noted as a booking goes, and only forgotten as one i
   })
 }
 
+// It's midnight, and Eastside's collection at 9:00 has already been recorded.
+fn recorded_early() -> State {
+  var sample = sample_state()
+  force_booking(edit sample, march(8), "east", wednesday)
+  rate(edit sample, "east", march(10), "bo")
+  sample
+}
+
+test "no closing, booking or clearing leaves a pantry to come on a closed day" {
+  day = march(each(10, 12))
+  expect is_allowed("bo", :coordinator, db => db.closures.put(day, "Snow")) == (day != march(12))
+
+  var before = sample_state()
+  before.closures.put(day, "Snow")
+  expect is_allowed_from(
+    before,
+    "ann",
+    :member,
+    db => force_booking(edit db, march(8), "east", wednesday),
+  ) == (day != march(10))
+
+  before = recorded_early()
+  before.closures.put(day, "Snow")
+  expect is_allowed_from(before, "bo", :worker, db => clear(edit db, "east", march(10), "bo"))
+    == (day != march(10))
+}
+
 test "a pantry whose collection is called off waits until it's booked, with or without a turn" {
   var db = sample_state()
   if each(true, false) { save_turn(edit db, march(8)) }
