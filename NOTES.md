@@ -1,8 +1,7 @@
 # Notes
 
 ## Open questions
-- Should a pantry that had no turn wait if its collection is called off? It may have skipped the week, or joined late, and then taken a free place. For now it does, and the week is an empty one. It has no position or list for that pick, so it's listed last and is passed no place.
-- Should closing today also call off a collection whose time has come, if nobody has recorded it? For now it doesn't, since a pantry that had missed it would earn an empty week, against rule 21. So a pantry that was snowed out at 9:00 gets nothing from a closing at 9:05.
+None.
 
 ## Rules that must always hold
 ### Choosing
@@ -44,8 +43,8 @@
 22. Only coordinators are told who else is waiting, or how many are.
 
 ### Closing a day
-23. A coordinator may close any day from today on. The day is closed and its collections that are still to come are called off together, or nothing changes.
-24. Nobody loses a collection that the coordinator wasn't shown, and no booking on another day changes. If the pantries or their times have changed since they were shown, nothing happens.
+23. A coordinator may close any day from today on. The day is closed and its collections that are still to come are called off together, or nothing changes. Neither a closing nor a clearing leaves a pantry booked on that closed day, unrecorded and with its time still ahead.
+24. Clearing a record while its day is closed, and before its time, calls off that collection. Nobody else loses one that the coordinator wasn't shown, and no booking on another day changes. If the pantries or their times have changed since they were shown, nothing happens.
 25. A place that's called off goes to nobody. Reopening the day restores no booking, passes nothing on and ends nobody's wait.
 
 ### Quick taps and changes
@@ -64,7 +63,9 @@
 - A place on a closed day is passed to nobody, and nobody is told that it's free.
 - A rated visit that's entered or cleared after its week has ended still takes away that empty week, or brings it back.
 - A booking can't be changed once its time has come or its visit has been recorded.
-- Closing a day leaves a booking whose time has come, or whose visit was recorded early. If nobody would lose a collection, the day closes with no question.
+- Closing a day leaves a booking whose time has come, or whose visit was recorded early. So a pantry that was snowed out at 9:00 gets nothing from a closing at 9:05. If nobody would lose a collection, the day closes with no question.
+- A pantry that had no turn waits if its collection is called off, and the week is an empty one. It's listed last, and is passed no place.
+- A collection that's called off by a clearing is like any other that's called off, with the reason that its day is closed for.
 - Canceling a booking starts nobody waiting, even if its day is closed afterward.
 - A reason words both kinds of empty week alike, as a week in which the pantry was left without a time. That goes for weeks that are already published too.
 - A pantry has at most one visit a day, so it can't take a place on a day when it has already come. One that wasn't booked counts like any other, and a worker who belongs to no pantry may enter it for any past day.

@@ -32,7 +32,7 @@ About going without:
 About what people do:
 - Publishing is accepted just when a coordinator sends the order, averages and times of the current pick, someone has a turn, and it's this week or next and isn't yet published. It saves every turn, books each pantry at just the time that was shown, and changes no other booking, and no visit or list. The coordinator is then shown the saved turns, by position.
 - Adding a visit never replaces a record, not even a miss. It's accepted from a worker who belongs to no pantry for any pantry that has none that day, up to today.
-- Correcting or clearing a visit changes just that record and its pantry's list of changes, and only if it's still what the worker saw. Pressing what's already recorded changes nothing. A collection is only marked as missed once its time has come, and if it has no rating. Nothing else is refused to a worker for a day up to today, apart from what the rules below forbid.
+- Correcting or clearing a visit changes just that record and its pantry's list of changes, unless it calls off a collection on a closed day, and only if it's still what the worker saw. Pressing what's already recorded changes nothing. A collection is only marked as missed once its time has come, and if it has no rating. Nothing else is refused to a worker for a day up to today, apart from what the rules below forbid.
 - Changing a booking changes no visit, list or turn. A time that has come, or whose day has that pantry's visit on record, is neither given up nor taken. Nobody takes one that's full or on a closed day, and a paused pantry takes none. Its own people or a coordinator can take or give up any other place, if they saw the booking as it now stands.
 - The coordinator is only reminded to publish a week that still has an open time.
 - The list that a pantry is told was saved is the one that it sent, and is the one that then counts for that week. No other saved list changes.
@@ -40,7 +40,7 @@ About what people do:
 About closing a day:
 - The coordinator is sent just the pantries that are booked that day, with their times, less those whose time has come or whose visit is recorded. Closing is accepted just when they send back that list as it now stands, for a day from today on.
 - The day is closed and each of those collections is called off, or nothing changes.
-- A pantry whose time has come, or whose visit is recorded, stays booked. If that record is cleared after the closing, it's still booked on the closed day, and isn't told (see REVIEWS.md).
+- A pantry whose time has come, or whose visit is recorded, stays booked. Clearing that record while the day is closed, and before its time, calls off that one collection. No other change to a record does.
 - No other booking is lost, and none is added or moved. No visit, list or turn changes.
 - Each pantry that loses its collection waits, unless it has a rated visit that week. Nobody else starts or stops waiting.
 - Reopening a day changes nothing but its being closed.
@@ -49,10 +49,11 @@ About saved data, for every change that the server can make. These are also chec
 - Nobody records, corrects or clears a visit of the pantry that they belong to, and nobody changes which pantry that is for themselves.
 - Someone who belongs to a pantry never enters an unbooked visit, and never changes a record that names someone else.
 - No record is corrected or cleared without an entry that says what it was, what it became, who changed it and when. Each entry tells of a real change, and none is ever edited or removed.
-- Only a worker or a coordinator records a visit, in their own name and not before its day. Only a booked collection is missed, a miss never replaces a rating, and a booking stays once its visit is recorded.
-- Only a pantry's own people change its list. Only they or a coordinator change its booking, except that a waiting pantry can be booked at the time that the caller's own pantry has just left.
+- Only a worker or a coordinator records a visit, in their own name and not before its day. Only a booked collection is missed, a miss never replaces a rating, and a booking stays while its visit is on record.
+- Only a pantry's own people change its list. Only they or a coordinator change its booking, except that a waiting pantry can be booked at the time that the caller's own pantry has just left, and a clearing can call one off.
 - Whenever a pantry is left without its booking, it's saved as given up or as called off, and neither is saved at any other time. The record that it gave one up is never removed.
-- Only a coordinator calls off a collection, on a day that's closed and before its time has come.
+- A collection is only called off by a coordinator or by clearing its record, on a day that's closed and before its time has come.
+- No closing, booking or change to a record leaves that pantry booked on a closed day, unrecorded and with its time still ahead.
 - Only a coordinator changes the pantries, the times or who belongs where, or publishes a week.
 - A published week's places, turns and lists never change, and no booking takes a time over its places.
 - Only a published week has turns, bookings or collections that were called off. A new release checks this one on all the rows before it starts.
@@ -91,7 +92,7 @@ Nobody can set their own pantry. So a sole coordinator who helps at one needs a 
 
 ## Finding your way around
 - share/shelves.stet has the average, and src/picking.stet has the pick. Start there.
-- src/waiting.stet works out who's waiting, and `pass_on` in src/calendar.stet gives them a place. `close_day` in src/timetable.stet calls collections off.
+- src/waiting.stet works out who's waiting, and `pass_on` in src/calendar.stet gives them a place. `close_day` in src/timetable.stet calls collections off, and so does `call_off_if_closed` after a clearing.
 - src/history.stet says plainly what the saved rows mean, for the claims to use. src/fairness.stet and src/privacy.stet hold proofs and nothing else, and proofs/ has those that took a long search.
 - src/state.stet has the saved data, src/rules.stet the rules for changing it, and src/access.stet who may see and do what. Most other files in src/ serve one screen.
 - site/src/ is the page, with a `_screen` file for each address. The tests are beside the code, and src/food_bank.tests has the food bank that most of them start from.

@@ -153,6 +153,9 @@ pub State is saved_state.Stored {
 
     only_own_bookings = bookings.all_changes(before.bookings, ((monday, pantry_id), _, booking) => {
       if is_coordinator or own_pantry == pantry_id { return true }
+
+      // Who may call a collection off has a rule of its own, below.
+      if booking is none and called_off.has((monday, pantry_id)) { return true }
       own = own_pantry else return false
       booking is not none
         and before.bookings.get((monday, own)) == booking
@@ -182,7 +185,8 @@ pub State is saved_state.Stored {
     only_by_closing = bookings.all_changes(before.bookings, (key, old_booking, booking) => {
       slot = old_booking else return true
       if booking is not none or not called_off.has(key) { return true }
-      is_coordinator
+      visit_key = (key.1, slot.day_in(key.0))
+      (is_coordinator or (before.visits.has(visit_key) and not visits.has(visit_key)))
         and called_off.get(key) == slot
         and closures.has(slot.day_in(key.0))
         and not slot.has_started(key.0, before.local_time(tx.now))
@@ -211,12 +215,14 @@ pub State is saved_state.Stored {
     proved require kept_doors
 
     // Otherwise a miss could be left with no booking to be the miss of.
-    recorded_stay = bookings.all_changes(before.bookings, ((monday, pantry_id), old_booking, _) => {
+    recorded_stay = bookings.all_changes(before.bookings, (key, old_booking, booking) => {
       slot = old_booking else return true
-      not before.visits.has((pantry_id, slot.day_in(monday)))
+      visit_key = (key.1, slot.day_in(key.0))
+      not before.visits.has(visit_key)
+        or (not visits.has(visit_key) and booking is none and called_off.has(key))
     })
 
-    tx.guard_rule("a booking stays once its visit is recorded", recorded_stay)
+    tx.guard_rule("a booking stays while its visit is recorded", recorded_stay)
     if not tx.skips_proof {
       proved require if before.is_valid() { recorded_stay }
     }

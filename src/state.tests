@@ -193,7 +193,7 @@ fn call_off(edit db: State) {
   db.bookings.remove(key)
 }
 
-test "only a coordinator calls off a collection, on a closed day and before its time" {
+test "a coordinator calls off a collection, on a closed day and before its time" {
   (role, closed, weekday) = (each(Role.member, Role.coordinator), each(8, 12), each(1, friday))
   var before = sample_state()
   force_booking(edit before, march(8), "east", weekday)
@@ -242,6 +242,24 @@ test "no closing, booking or clearing leaves a pantry to come on a closed day" {
   before.closures.put(day, "Snow")
   expect is_allowed_from(before, "bo", :worker, db => clear(edit db, "east", march(10), "bo"))
     == (day != march(10))
+}
+
+test "a worker only calls off a collection by clearing its record, on a closed day" {
+  (is_closed, clears) = (each(true, false), each(true, false))
+  var before = recorded_early()
+  if is_closed { before.closures.put(march(10), "Snow") }
+  expect is_allowed_from(before, "bo", each(Role.worker, Role.coordinator), db => {
+    if clears { clear(edit db, "east", march(10), "bo") }
+    call_off(edit db)
+  }) == (is_closed and clears)
+
+  expect not is_allowed_from(before, "bo", :coordinator, db => {
+    clear(edit db, "east", march(10), "bo")
+    give_up(edit db, "east")
+  })
+
+  before.visits.remove(("east", march(10)))
+  expect not is_allowed_from(before, "bo", :worker, db => call_off(edit db))
 }
 
 test "a pantry whose collection is called off waits until it's booked, with or without a turn" {

@@ -165,10 +165,22 @@ export mutation close_day(
           and lost.has(Loss { pantry_id: key.1, slot }))
     }
 
-    db.bookings.remove((week_of(day), loss.pantry_id))
-    db.called_off.put((week_of(day), loss.pantry_id), loss.slot)
-    notices.tell_of_closing(db, edit tx, loss.pantry_id, week_of(day), loss.slot, reason)
+    call_off(edit db, edit tx, day, loss, reason)
   }
+}
+
+// A closing leaves a collection whose visit is recorded, so call this once a record is cleared.
+pub fn call_off_if_closed(edit db: State, edit tx: Tx, pantry_id: Str, day: time.Date) {
+  reason = db.closures.get(day) else return
+  slot = db.booking_on(day, pantry_id) else return
+  if slot.has_started(week_of(day), db.local_time(tx.now)) { return }
+  call_off(edit db, edit tx, day, Loss { pantry_id, slot }, reason)
+}
+
+fn call_off(edit db: State, edit tx: Tx, day: time.Date, loss: Loss, reason: Str) {
+  db.bookings.remove((week_of(day), loss.pantry_id))
+  db.called_off.put((week_of(day), loss.pantry_id), loss.slot)
+  notices.tell_of_closing(db, edit tx, loss.pantry_id, week_of(day), loss.slot, reason)
 }
 
 export mutation reopen_day(_: Staff, edit db: State, day: time.Date) {

@@ -433,3 +433,19 @@ test "a collection stays if its record is corrected, is cleared too late, or its
     expect averages(bank) == "2.25 2.00 2.75 0.75"
   })
 }
+
+test "of a closing and a clearing that race, neither order leaves a pantry to come" with scenarios {
+  play(() => {
+    (bank, south) = two_on_friday()
+    wait_until(12, 7 * 60)
+    bank.worker.send(recording(south.id, march(12), :found(:full)))
+    callers = [copy bank.coordinator, copy bank.worker]
+    changes = [closing(bank, 12), recording(south.id, march(12), none, over: :found(:full))]
+    first = each(0, 1)
+    simulate(only: [], () => {
+      _ = tasks.map_index(2, i => callers[(first + i) % 2].post_call(changes[(first + i) % 2]))
+      expect (booked_days(bank).size, bank.waiting().size)
+        == if closed_days(bank).is_empty() { (3, 1) } else { (1, 3) }
+    })
+  })
+}

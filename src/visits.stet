@@ -6,10 +6,12 @@ import ../share/shelves { Outcome, Shelves }
 import ./access
 import ./access { Recorder }
 import ./account
+import ./history
 import ./pantries
 import ./pantries { Choice }
 import ./roles { Role }
 import ./state { Correction, State, Visit }
+import ./timetable
 import ../share/slots { Slot, days_after, week_of }
 
 // What's on record for a pantry on one day. A worker's page passes this back, so that they can't
@@ -122,8 +124,24 @@ export mutation record(
   spec is_as_seen = was?.outcome == seen.value.outcome
     and (was is some(visit) and visit.recorded_by != user.id) == seen.value.is_anothers
   claim if succeeds { is_as_seen }
-  claim if succeeds {
-    db.visits.row(key)?.outcome == outcome and changes_only(db, old db, key)
+  claim if succeeds { db.visits.row(key)?.outcome == outcome }
+
+  // Clearing a record on a closed day, before its time, also calls off that one collection.
+  spec calls_off = was is not none
+    and outcome is none
+    and (old db).closures.row(key.1) is not none
+    and (old db).booking_on(key.1, key.0) is some(held)
+    and not held.has_started(week_of(key.1), (old db).local_time(old tx.now))
+  claim if succeeds and not calls_off { changes_only(db, old db, key) }
+  claim if succeeds and calls_off {
+    history.was_called_off(db, key.0, week_of(key.1))
+      and db.bookings.differs_only_at((old db).bookings, (week_of(key.1), key.0))
+      and db.called_off.differs_only_at((old db).called_off, (week_of(key.1), key.0))
+      and changes_only(
+        db,
+        State { ..old db, bookings: db.bookings, called_off: db.called_off },
+        key,
+      )
   }
 
   // Pressing what's already recorded changes nothing, not even whom the record names.
@@ -148,7 +166,11 @@ export mutation record(
   seen.check_unchanged(current, message: "Someone else has just recorded that visit.")
   access.check_may_record(db, user, pantry_id, day)
   if outcome is some(new_outcome) { check_outcome(db, tx.now, pantry_id, day, new_outcome) }
-  if outcome != current.outcome { save_visit(edit db, tx, pantry_id, day, outcome) }
+  if outcome == current.outcome { return }
+  save_visit(edit db, tx, pantry_id, day, outcome)
+  if outcome is none {
+    timetable.call_off_if_closed(edit db, edit tx, pantry_id, day)
+  }
 }
 
 // For a pantry that came without a booking.
