@@ -1,6 +1,8 @@
-import server/scenarios { Checkpoint, checkpoint, hour, kill, set_peer, start, wait }
+import server/scenarios {
+  Behavior, Checkpoint, checkpoint, hour, kill, set_peer, set_peer_behavior, start, wait,
+}
 import ./calendar { rebooking }
-import ./food_bank { published_food_bank, ranked_food_bank, waiting_food_bank }
+import ./food_bank { published_food_bank, ranked_food_bank, short_food_bank, waiting_food_bank }
 import ./main { play }
 import ./people { invited }
 import ./timetable { at_nine, close, closing, friday, march, monday, two_on_friday }
@@ -140,5 +142,81 @@ test "a mail about a closing that's held up keeps its reason, and says what has 
     expect mails_to("cy", since) == [
       "The collection for Westfield on Friday, March 12, 2027 at 9:00 AM has been called off, because that day was closed (Snow). The day has since been reopened. Westfield now collects on Monday, March 8, 2027 at 9:00 AM.",
     ]
+  })
+}
+
+// ## Mail that's held up
+
+const snowed_off = "The collection for Westfield on Friday, March 12, 2027 at 9:00 AM has been called off, because that day was closed (Snow). Westfield is now waiting for a place that week."
+
+test "a mail about a closing is sent after an outage of days, unless its week is over" {
+  play(() => {
+    (bank, _) = waiting_food_bank()
+    _ = invited("di", :member, bank.west.id)
+    wait_until(5, 16 * 60)
+    (since, is_in_time) = (checkpoint(), each(true, false))
+    set_peer("smtp", :down)
+    close(bank, 12, reason: "Snow")
+    wait_until(7, 0)
+    kill()
+    start([])
+    if is_in_time { wait_until(8, 17 * 60) } else { wait_until(15, 60) }
+    set_peer("smtp", :ok, optional: true)
+    wait(hour)
+    for name in ["cy", "di"] {
+      expect mails_to(name, since) == if is_in_time { [snowed_off] } else { [] }
+    }
+  })
+}
+
+test "a mail is sent once a full mailbox has room" {
+  play(() => {
+    (bank, _) = waiting_food_bank()
+    since = checkpoint()
+    set_peer("smtp", :status(552))
+    close(bank, 12, reason: "Snow")
+    wait(hour)
+    set_peer("smtp", :ok, optional: true)
+    wait(hour)
+    expect mails_to("cy", since) == [snowed_off]
+  })
+}
+
+test "a published week's mail is sent after an outage of days" {
+  play(() => {
+    (bank, _) = short_food_bank()
+    since = checkpoint()
+    set_peer("smtp", :down)
+    bank.coordinator.send(bank.publishing())
+    wait_until(5, 9 * 60)
+    set_peer("smtp", :ok, optional: true)
+    wait(hour)
+    expect mails_to("cy", since) == ["Westfield collects on Friday, March 12, 2027 at 9:00 AM."]
+  })
+}
+
+test "an address that's always refused holds up nobody else's mail, even at its pantry" {
+  set_time_limit(2m)
+  play(() => {
+    (bank, _) = waiting_food_bank()
+    _ = invited("di", :member, bank.west.id)
+    refusal = Behavior { response: :status(each(452, 550, 552, 554)), path: "cy@example.com" }
+    set_peer_behavior("smtp", refusal)
+
+    // Mail for that address piles up, far past what's tried at once.
+    var held = at_nine(friday), free = at_nine(monday)
+    for _ in 0..30 {
+      since = checkpoint()
+      bank.coordinator.send(rebooking(bank.west.id, held, free, holds_back: true))
+      (held, free) = (copy free, copy held)
+      wait(5s)
+      expect mailed(since) == ["di"]
+    }
+
+    wait(hour)
+    since = checkpoint()
+    close(bank, 12, reason: "Snow")
+    wait(5s)
+    expect mailed(since) == ["di"]
   })
 }
