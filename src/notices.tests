@@ -1,12 +1,13 @@
 import server/scenarios {
-  Behavior, Checkpoint, checkpoint, hour, kill, set_peer, set_peer_behavior, start, wait,
+  Behavior, Checkpoint, PeerResponse, checkpoint, hour, kill, set_peer, set_peer_behavior, start,
+  wait,
 }
 import ./calendar { rebooking }
 import ./food_bank { published_food_bank, ranked_food_bank, short_food_bank, waiting_food_bank }
 import ./main { play }
 import ./people { invited }
 import ./timetable { at_nine, close, closing, friday, march, monday, two_on_friday }
-import ./waiting { wait_until }
+import ./waiting { give_up, wait_until }
 import ./visits
 
 with scenarios
@@ -218,5 +219,51 @@ test "an address that's always refused holds up nobody else's mail, even at its 
     close(bank, 12, reason: "Snow")
     wait(5s)
     expect mailed(since) == ["di"]
+  })
+}
+
+type News = published | passed_on | moved | called_off
+
+table Trouble     | response: PeerResponse {
+  down            | :down
+  busy            | :status(421)
+  deferred        | :status(452)
+  unknown_address | :status(550)
+  mailbox_full    | :status(552)
+  over_limit      | :status(554)
+}
+
+// These count from when the scene's first Monday began, so the week of March 8 is over at 336.
+type Hours = Int where 36 <= it <= 400
+
+test "any mail about a collection is sent once, just if the relay is back before its week is over" (
+  news: News,
+  trouble: Trouble,
+  back_at: Hours,
+  restarts: Bool,
+) {
+  set_time_limit(2m)
+  play(() => {
+    (bank, _) = if news is :published { short_food_bank() } else { waiting_food_bank() }
+    since = checkpoint()
+    set_peer("smtp", trouble.response)
+    match news {
+      :published => bank.coordinator.send(bank.publishing())
+      :passed_on => give_up(bank.west, friday)
+      :moved => bank.coordinator.send(rebooking(bank.west.id, at_nine(friday), at_nine(monday)))
+      :called_off => close(bank, 12)
+    }
+
+    wait_until(1, back_at * 60 - 30)
+    if restarts {
+      kill()
+      start([])
+    }
+
+    wait(30m)
+    set_peer("smtp", :ok, optional: true)
+    wait(2 * hour)
+    mails = mails_to(if news is :passed_on { "sue" } else { "cy" }, since)
+    expect mails.size == if back_at < 336 { 1 } else { 0 }
   })
 }
