@@ -78,7 +78,8 @@ None.
 - A correction replaces the record, so a miss can be corrected to a rating. Adding an unbooked visit never does, even if the record is a miss.
 - A pantry's people are emailed its time when a week in which it had a turn is published, when a place is passed to it, and when a coordinator from outside it changes its booking.
 - When a collection is called off, each of that pantry's people gets one email, even the coordinator who closed the day. It has the day, any reason, and whether the pantry is waiting. Nobody else is emailed, and reopening emails nobody.
-- An email that's held up tells of things as they are when it's sent. One about a free place is dropped if the pantry could no longer have it. One about a closing still goes, with the reason that was given then, and says if the day has been reopened or the pantry has another time.
+- An email about a collection is tried again, even after a refusal, until its week is over. It's then dropped, even if it's about a closing. An address that's always refused holds up nobody else's.
+- An email that's held up tells of things as they are when it's sent. One about a free place is dropped if the pantry could no longer have it. One about a closing goes with the reason that was given then, and says if the day has been reopened or the pantry has another time.
 - The calendar shows everyone who has a place that was passed on, which tells them that the time was on that pantry's list, as a time from the pick does.
 - The figures for each weekday cover eight weeks and name no pantry. They change as each visit is recorded, so a pantry that watches them beside the calendar can tell whose rating it was.
 - Coordinators are trusted about who belongs where, and with pausing and booking, even if they belong to a pantry.

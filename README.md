@@ -76,6 +76,7 @@ About privacy:
 - That a worker's quick taps end as if they had waited. src/taps.tests tries drawn runs of them, with late and lost requests and replies.
 - That a tap never counts for a row that has just slid under it. src/sliding.tests aims drawn taps at a phone's and a desktop's screen in Chromium, while rows come and go.
 - That no other call, such as unpausing, passes a place on, and that only one pantry gets each place.
+- That an email that's held up is sent once if the relay is back before its week is over, and otherwise never. src/notices.tests draws outages and refusals of any length.
 - That a turn that was saved before empty weeks counted is read as it was.
 - Which collections are chased for having no record. That's tried at drawn hours of seven weeks.
 - On a pantry's own page, the time that it's told to come, whether it's told that it's waiting, and which list, turn and visits it's shown.
@@ -106,4 +107,5 @@ For a hosting service, run `stet release --verify --target x86_64-linux-gnu` and
 - DATA is the folder that it saves in, which has to be on a disk that lasts. After the first start, set DATA_THERE=1, so that it won't start empty if that disk is missing. Back it up with `out/backup --from FOLDER --to NEW_FOLDER`, and never with cp.
 - ADMIN_EMAIL and ADMIN_PASSWORD add a coordinator. Use an address that's yours, since its mail can reset the password. Coordinators can demote or disable each other, and if none can sign in, a new address adds another.
 - SMTP is the mail relay's HOST:PORT, and SMTP_LOGIN is user:password@HOST if it needs a login. MAIL_FROM is the sender's address, and SITE_URL is where a mail's links lead. Without them the server starts, but nobody can join or be invited. To try it out, SMTP=log prints the mail.
+- If the relay is down or refuses an email about a collection, it's tried again about every ten minutes until that collection's week is over, at midnight on Sunday by the warehouse's clock. It's then dropped, even if it's about a closing.
 - Anyone can create an account, and sees nothing until a coordinator gives them a pantry or a role. To allow only invitations, change share/joining.stet.

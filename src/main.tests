@@ -6,16 +6,16 @@ import ./food_bank { published_food_bank }
 import ./people { invited }
 
 // Starts the server and runs a scene.
-pub fn play(scene: fn()) {
-  settings: [Str] = [
+pub fn play(scene: fn()) { scenarios.run(main, settings: scene_settings(), scene) }
+
+pub fn scene_settings() -> List<Text> {
+  [
     "ADMIN_EMAIL=admin@example.com",
     "ADMIN_PASSWORD=a-password",
     "SMTP={scenarios.mail_relay_address("smtp")}",
     "MAIL_FROM=app@example.com",
     "SITE_URL=https://app.example",
   ]
-
-  scenarios.run(main, settings: settings, scene)
 }
 
 test "the server starts with no settings and no data" with scenarios {

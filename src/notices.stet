@@ -4,11 +4,13 @@
 import error
 import json { Json }
 import locale
+import logging
 import messages
 import smtp
 import server/backend { Tx }
 import server/jobs
 import server/mail
+import server/rules
 import ../share/slots { Monday, Slot, week_of }
 import ./account_mail
 import ./mail_settings { Mailer }
@@ -77,8 +79,21 @@ fn tell_people(
 pub fn send_all() {
   (mailer, site_url) = account_mail.read_settings() catch _ { return }
 
+  retry_given_up() catch e {
+    logging.warn("mail that was given up can't be tried again: {e}")
+  }
+
+  // It's `send` that drops a mail, once its week is over.
+  options = jobs.Options { give_up: :not_ever }
+
   // allow(mass-assignment): only the server adds these jobs.
-  Notices {}.run_calls(database, :one_peer, job => send(mailer, site_url, job.value))
+  Notices {}.run_calls(database, :one_peer, job => send(mailer, site_url, job.value), options)
+}
+
+// An older release may have given up on a mail whose week isn't over.
+fn retry_given_up() {
+  if database.jobs().count_given_up(Notices {}) == 0 { return }
+  database.change(rules.no_caller(), (_, tx) => Notices {}.retry_all_now(edit tx))
 }
 
 fn send(mailer: Mailer, site_url: Href, notice: Notice) {

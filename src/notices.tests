@@ -1,7 +1,9 @@
+import tasks
 import server/scenarios {
   Behavior, Checkpoint, PeerResponse, checkpoint, hour, kill, set_peer, set_peer_behavior, start,
   wait,
 }
+import server/saved_state
 import ./calendar { rebooking }
 import ./food_bank { published_food_bank, ranked_food_bank, short_food_bank, waiting_food_bank }
 import ./main { play }
@@ -219,6 +221,39 @@ test "an address that's always refused holds up nobody else's mail, even at its 
     close(bank, 12, reason: "Snow")
     wait(5s)
     expect mailed(since) == ["di"]
+  })
+}
+
+// With UPGRADES set, this first gives up on any mail that's waiting, as an older release might
+// have.
+fn upgrading_main() -> u8 {
+  if Env.get("UPGRADES") is not none {
+    give_up_on_all() catch _ { return 1 }
+  }
+
+  main.main()
+}
+
+fn give_up_on_all() {
+  with saved_state.Store = database.open(state.store_options) {
+    _ = tasks.race(
+      () => tasks.sleep(5s),
+      () => Notices {}.run_calls(database, :one_peer, _ => fail jobs.give_up(error.other("no"))),
+    )
+  }
+}
+
+test "a mail that an older release gave up on is sent" {
+  scenarios.run(upgrading_main, settings: main.scene_settings(), () => {
+    (bank, _) = waiting_food_bank()
+    since = checkpoint()
+    set_peer("smtp", :down)
+    close(bank, 12, reason: "Snow")
+    kill()
+    set_peer("smtp", :ok, optional: true)
+    start(["UPGRADES=1"])
+    wait(1m)
+    expect since.was_logged("gave up") and mails_to("cy", since) == [snowed_off]
   })
 }
 
