@@ -64,6 +64,7 @@ None.
 - A rated visit that's entered or cleared after its week has ended still takes away that empty week, or brings it back.
 - A booking can't be changed once its time has come or its visit has been recorded.
 - Closing a day leaves a booking whose time has come, or whose visit was recorded early. So a pantry that was snowed out at 9:00 gets nothing from a closing at 9:05. If nobody would lose a collection, the day closes with no question.
+- Changing the time zone calls nothing off, even if it puts a booking on a closed day ahead again. Closing that day once more does.
 - A pantry that had no turn waits if its collection is called off, and the week is an empty one. It's listed last, and is passed no place.
 - A collection that's called off by a clearing is like any other that's called off, with the reason that its day is closed for.
 - Canceling a booking starts nobody waiting, even if its day is closed afterward.

@@ -189,11 +189,10 @@ test "nobody is told of a free place that they couldn't have had" {
     give_up(bank.north, wednesday)
     bank.pause(bank.east, is_paused: false)
 
-    // Friday is closed once Westfield seems to have come early, which turns out to be a mistake.
-    wait_until(12, 8 * 60)
-    bank.worker.send(recording(bank.west.id, march(12), :found(:fair)))
+    // Friday is closed once Westfield's time has come, and the clock then turns out to be ahead.
+    wait_until(12, 9 * 60)
     bank.coordinator.send(Server.timetable.close_day(march(12), "Snow"))
-    bank.worker.send(recording(bank.west.id, march(12), none, over: :found(:fair)))
+    bank.coordinator.send(Server.timetable.set_zone("America/Chicago"))
     give_up(bank.west, friday)
     wait(1m)
     expect mails_to("sue", since).is_empty() and mails_to("ann", since).is_empty()
