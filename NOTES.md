@@ -49,6 +49,7 @@ None.
 
 ### Quick taps and changes
 26. A tap never changes the record of a pantry that has just slid under it.
+27. No quick change replaces another person's that its maker hasn't seen.
 
 ## Other rules
 - A week runs from Monday to Sunday, and every day and time is on the warehouse's clock, whose zone the coordinator sets.
@@ -73,6 +74,7 @@ None.
 - A collection can be marked as missed once its time has come. One that nobody records counts for nothing, and workers and the coordinator are reminded of it from that time on, for four weeks.
 - A booked collection whose record has been cleared can be recorded afresh by any worker from outside that pantry.
 - Quick taps on one page end as they would have if the worker had waited after each. Of a row's quick taps, only the last one's refusal is shown. A tap over another person's record that the worker hasn't seen is refused, and so are the taps behind it.
+- Quick booking changes on one page end as they would have if the person had waited after each, even for a pantry to which one of them has passed a place. Each question tells of the booking as the changes before it will leave it.
 - No row of visits comes or goes until two seconds after the worker's last tap has been answered, so a quick correction finds its row. A row that may have moved is dimmed and takes no tap for just over a second, and so is a closed day's Reopen. An Undo that's pressed that soon after another has come or gone is only offered again.
 - Pressing what's already recorded changes nothing, not even whom the record names, and lists nothing.
 - A first record isn't listed as a change, even after a clearing, and nor is anything from before changes were listed. A listed change shows people by the names that they have now.

@@ -25,7 +25,7 @@ About going without:
 - A pantry waits for a week in just two cases. One is that its last booking was called off. The other is that it had a turn, got no time though a choice was open, and has given none up. It never waits while it has a booking or a rated visit that week.
 - The weeks that it waits for, or was left waiting for, are its empty weeks, and its page is sent just those.
 - Publishing a week starts no wait for a pantry that skips it, is paused or has no list. Taking, moving or giving up a booking starts nobody waiting.
-- When a booking is given up or moved, no other is moved or lost. The place that it leaves goes to the first waiting pantry in the published order that isn't paused and had that time on its list. Nobody else is booked.
+- When a booking is given up or moved, no other is moved or lost. The place that it leaves goes to the first waiting pantry in the published order that isn't paused and had that time on its list. Nobody else is booked. The reply names that pantry just if a coordinator made the change.
 - That place stays free only if there's no such pantry, the day is closed, the place is held back, or it's short notice, a day or less before its time. In those cases it always does.
 - Only a coordinator holds a place back, and the calendar sends nobody else a list of who's waiting.
 
@@ -74,6 +74,7 @@ About privacy:
 - How it all fits together over time. src/season.tests plays ten weeks of seven pantries against a plain model, with misses, corrections, skips, pauses, closed days and weeks, collections that are called off, rebookings, places that are passed on or held back, empty weeks and restarts.
 - That a week is published whole, a place is left and passed on together, and a day is closed and called off together, through crashes and disk faults, and what happens when calls race. Each race is tried in only a few orders.
 - That a worker's quick taps end as if they had waited. src/taps.tests tries drawn runs of them, with late and lost requests and replies.
+- That quick booking changes do too, and replace nobody else's. src/rebookings.tests compares drawn runs of them with a plain model.
 - That a tap never counts for a row that has just slid under it. src/sliding.tests aims drawn taps at a phone's and a desktop's screen in Chromium, while rows come and go.
 - That no other call, such as unpausing, passes a place on, and that only one pantry gets each place.
 - That an email that's held up is sent once if the relay is back before its week is over, and otherwise never. src/notices.tests draws outages and refusals of any length.

@@ -174,20 +174,20 @@ fn set_up_users(name: Str) -> Customer {
   absent = pantry_with_member(coordinator, "absent {name} pantry", "absent-{name}")
   tomorrow = days_after(worker.send(Server.visits.sheet(none)).today, 1)
   coordinator.send(Server.timetable.reopen_day(tomorrow))  // The test may have closed it by now.
-  absent.member.send(rebooking(absent.id, none, at_nine(tomorrow.weekday())))
+  _ = absent.member.send(rebooking(absent.id, none, at_nine(tomorrow.weekday())))
   wait(day)
   coordinator.send(recording(absent.id, tomorrow, :missed))
 
   // Nor can the test make up who would lose a collection, so a day is closed and reopened here.
   snowy = days_after(tomorrow, 1)
   coordinator.send(Server.timetable.reopen_day(snowy))
-  pantry.member.send(rebooking(pantry.id, none, at_nine(snowy.weekday())))
+  _ = pantry.member.send(rebooking(pantry.id, none, at_nine(snowy.weekday())))
   shown = coordinator.send(Server.timetable.losses(snowy)).map(row => row.loss)
   coordinator.send(Server.timetable.close_day(snowy, "Snow", Seen.of(shown)))
   coordinator.send(Server.timetable.reopen_day(snowy))
 
   pantry.rank([at_nine(friday)])
-  pantry.member.send(rebooking(pantry.id, none, at_nine(friday)))
+  _ = pantry.member.send(rebooking(pantry.id, none, at_nine(friday)))
   _ = pantry.member.send(Server.profile.get(pantry.id))
   Customer {
     people: [pantry.member, absent.member],

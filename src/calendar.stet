@@ -122,7 +122,8 @@ spec fn is_newly_booked(db: State, was: State, monday: Monday, id: Text, slot: S
 }
 
 // Takes a free place, in exchange for any that the pantry has. With no slot, it gives that up. The
-// place that it leaves goes to a waiting pantry, if one can have it and it isn't held back.
+// place that it leaves goes to a waiting pantry, if one can have it and it isn't held back. A
+// coordinator is sent that pantry's id, since their next change may be to its booking.
 // allow(mass-assignment): the caller chooses a whole slot, which has to be one of that week's.
 export mutation change(
   user: User,
@@ -131,7 +132,7 @@ export mutation change(
   seen: Seen<Booking>,
   slot: Slot?,
   holds_back: Bool = false,
-) {
+) -> Text? {
   // It changes that booking, from what the caller saw to what they asked for.
   spec asked = seen.value.monday
   spec id = seen.value.pantry_id
@@ -176,6 +177,16 @@ export mutation change(
   spec is_coordinator = user.role >= Role.coordinator.rank()
   claim if succeeds and holds_back { is_coordinator }
 
+  // They alone are told of the other pantry that it booked, if there is one.
+  claim if succeeds {
+    every other: Text {
+      (result == other)
+        == (is_coordinator
+          and other != id
+          and db.bookings.row((asked, other)) != (old db).bookings.row((asked, other)))
+    }
+  }
+
   // It touches no visit, list or turn, and it starts nobody waiting.
   claim identical(db, State {
     ..old db,
@@ -211,7 +222,7 @@ export mutation change(
     fail calls.invalid("That collection's time has come, so it can't be changed.")
   }
 
-  if slot == current.slot { return }
+  if slot == current.slot { return none }
   if slot is some(wanted) {
     check_can_take(db, tx.now, monday, pantry_id, wanted)
     db.book(monday, pantry_id, wanted)
@@ -225,14 +236,16 @@ export mutation change(
     notices.tell_pantry(db, edit tx, pantry_id, monday)
   }
 
-  if current.slot is some(left) and not holds_back {
-    proof same_line(db, old db, monday, pantry_id, left)
-    pass_on(edit db, edit tx, monday, left)
-  }
+  left = try current.slot
+  if holds_back { return none }
+  proof same_line(db, old db, monday, pantry_id, left)
+  heir = try pass_on(edit db, edit tx, monday, left)
+  if access.viewer(db, user).acts_for(heir) { heir } else { none }
 }
 
-// This is part of the change that leaves the place, so nobody can take it in between.
-fn pass_on(edit db: State, edit tx: Tx, monday: Monday, slot: Slot) {
+// This is part of the change that leaves the place, so nobody can take it in between. It
+// returns the pantry that gets it.
+fn pass_on(edit db: State, edit tx: Tx, monday: Monday, slot: Slot) -> Text? {
   spec is_late = slot.is_short_notice(monday, (old db).local_time(old tx.now))
   claim succeeds
   claim identical(db, State { ..old db, bookings: db.bookings })
@@ -250,6 +263,12 @@ fn pass_on(edit db: State, edit tx: Tx, monday: Monday, slot: Slot) {
     any other: Text { is_newly_booked(db, old db, monday, other, slot) }
   }
 
+  claim if succeeds {
+    every id: Text {
+      (result == id) == (db.bookings.row((monday, id)) != (old db).bookings.row((monday, id)))
+    }
+  }
+
   line = waiting.in_line_for(db, monday, slot)
   if slot.is_short_notice(monday, db.local_time(tx.now)) {
     for pantry_id in line {
@@ -258,7 +277,10 @@ fn pass_on(edit db: State, edit tx: Tx, monday: Monday, slot: Slot) {
   } else if line.first() is some(pantry_id) {
     db.book(monday, pantry_id, slot)
     notices.tell_pantry(db, edit tx, pantry_id, monday)
+    return pantry_id
   }
+
+  none
 }
 
 // A pantry that has been booked isn't in line, so changing its booking leaves the line as it was.

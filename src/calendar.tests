@@ -16,7 +16,7 @@ pub fn rebooking(
   from: Slot?,
   to: Slot?,
   holds_back: Bool = false,
-) -> ExportCall<()> {
+) -> ExportCall<Text?> {
   Server.calendar.change(
     Seen.of(Booking { monday: march(8), pantry_id, slot: from }),
     to,
@@ -32,8 +32,8 @@ pub fn booked_days(bank: FoodBank) -> List<Text> {
 // Eastside has taken Monday and given it up, so a place that's left stays free.
 fn nobody_waiting() -> FoodBank {
   bank = published_food_bank()
-  bank.east.member.send(rebooking(bank.east.id, none, at_nine(monday)))
-  bank.east.member.send(rebooking(bank.east.id, at_nine(monday), none))
+  _ = bank.east.member.send(rebooking(bank.east.id, none, at_nine(monday)))
+  _ = bank.east.member.send(rebooking(bank.east.id, at_nine(monday), none))
   bank
 }
 
@@ -125,7 +125,7 @@ test "a time that has come can't be taken or given up" {
       and e.message == "That time has passed."
     expect bank.north.member.send(rebooking(bank.north.id, at_nine(wednesday), none)) fails e
       and e.message.contains("time has come")
-    bank.west.member.send(rebooking(bank.west.id, at_nine(friday), none))
+    _ = bank.west.member.send(rebooking(bank.west.id, at_nine(friday), none))
   })
 }
 
@@ -136,7 +136,7 @@ test "a pantry that has already come on a day can't take a place later that day"
     bank.worker.send(Server.visits.add(march(8), bank.west.id, :full))
     expect bank.west.member.send(rebooking(bank.west.id, at_nine(friday), at_nine(monday))) fails e
       and e.message == "That pantry already has a visit on record for that day."
-    bank.east.member.send(rebooking(bank.east.id, none, at_nine(monday)))
+    _ = bank.east.member.send(rebooking(bank.east.id, none, at_nine(monday)))
     expect booked_days(bank) == ["Eastside 1", "Northgate 3", "Westfield 5"]
   })
 }
@@ -180,7 +180,7 @@ test "the calendar opens on next week once the rest of this one is closed" {
     bank = published_food_bank()
     wait(10 * day)
     bank.coordinator.send(bank.publishing())
-    bank.coordinator.send(rebooking(bank.west.id, at_nine(friday), none))
+    _ = bank.coordinator.send(rebooking(bank.west.id, at_nine(friday), none))
     expect bank.worker.send(Server.calendar.week(none)).monday == march(8)
     bank.coordinator.send(Server.timetable.close_day(march(12), "Snow"))
     expect bank.worker.send(Server.calendar.week(none)).monday == march(15)

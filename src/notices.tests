@@ -54,9 +54,9 @@ test "a pantry is told when the coordinator changes its booking, but not when it
     bank = published_food_bank()
     wait(1m)
     since = checkpoint()
-    bank.west.member.send(rebooking(bank.west.id, at_nine(friday), at_nine(monday)))
+    _ = bank.west.member.send(rebooking(bank.west.id, at_nine(friday), at_nine(monday)))
     wait(1m)
-    bank.coordinator.send(rebooking(bank.west.id, at_nine(monday), none))
+    _ = bank.coordinator.send(rebooking(bank.west.id, at_nine(monday), none))
     wait(1m)
     expect mails_to("cy", since) == ["Westfield has no collection in the week of March 8, 2027."]
   })
@@ -136,7 +136,7 @@ test "a mail about a closing that's held up keeps its reason, and says what has 
     close(bank, 12, reason: "Snow")
     wait(1m)
     bank.coordinator.send(Server.timetable.reopen_day(march(12)))
-    bank.west.member.send(rebooking(bank.west.id, none, at_nine(monday)))
+    _ = bank.west.member.send(rebooking(bank.west.id, none, at_nine(monday)))
     kill()
     start([])
     since = checkpoint()
@@ -210,7 +210,7 @@ test "an address that's always refused holds up nobody else's mail, even at its 
     var held = at_nine(friday), free = at_nine(monday)
     for _ in 0..30 {
       since = checkpoint()
-      bank.coordinator.send(rebooking(bank.west.id, held, free, holds_back: true))
+      _ = bank.coordinator.send(rebooking(bank.west.id, held, free, holds_back: true))
       (held, free) = (copy free, copy held)
       wait(5s)
       expect mailed(since) == ["di"]
@@ -285,7 +285,7 @@ test "any mail about a collection is sent once, just if the relay is back before
     match news {
       :published => bank.coordinator.send(bank.publishing())
       :passed_on => give_up(bank.west, friday)
-      :moved => bank.coordinator.send(rebooking(bank.west.id, at_nine(friday), at_nine(monday)))
+      :moved => _ = bank.coordinator.send(rebooking(bank.west.id, at_nine(friday), at_nine(monday)))
       :called_off => close(bank, 12)
     }
 

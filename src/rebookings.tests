@@ -48,11 +48,46 @@ test "a quick change doesn't replace one that the coordinator made unseen" {
     tab = bank.west.member.open_tab("/calendar")
     tab.set_network(:late_request(5s))
     give_up(tab, "Westfield")
-    bank.coordinator.send(rebooking(bank.west.id, at_nine(friday), at_nine(monday)))
+    _ = bank.coordinator.send(rebooking(bank.west.id, at_nine(friday), at_nine(monday)))
     if each(false, true) { take_monday(tab) }
     wait(10s)
     expect booked_days(bank) == ["Northgate 3", "Southside 5", "Westfield 1"]
     expect blames_another(tab)
+  })
+}
+
+test "a question tells of the booking as the person's last change leaves it" {
+  play(() => {
+    (bank, _) = waiting_food_bank()
+    tab = bank.west.member.open_tab("/calendar")
+    tab.set_network(:late_reply(5s))
+    take_monday(tab)
+    tab.click("Give up the place for Westfield")
+    expect tab.texts(css("dialog h2")) == ["Give up Monday 9:00 AM for Westfield?"]
+    tab.click("Give it up")
+    tab.click("Take Monday 9:00 AM")
+    expect tab.texts(css("dialog h2, dialog p")) == ["Book Westfield for Monday 9:00 AM?"]
+    tab.click("Cancel")
+    wait(10s)
+
+    // What the page did earlier has no bearing on a booking that has been shown since.
+    _ = bank.coordinator.send(rebooking(bank.west.id, none, at_nine(monday)))
+    wait(5s)
+    give_up(tab, "Westfield")
+    expect booked_days(bank) == ["Northgate 3", "Southside 5"] and not blames_another(tab)
+  })
+}
+
+test "a refusal is still shown once the next quick change has been accepted" {
+  play(() => {
+    (bank, _) = waiting_food_bank()
+    tab = bank.coordinator.open_tab("/calendar")
+    tab.set_network(:late_request(5s))
+    give_up(tab, "Westfield")
+    give_up(tab, "Northgate")
+    _ = bank.west.member.send(rebooking(bank.west.id, at_nine(friday), at_nine(monday)))
+    wait(10s)
+    expect booked_days(bank) == ["Eastside 3", "Southside 5", "Westfield 1"] and blames_another(tab)
   })
 }
 
@@ -137,7 +172,7 @@ test "no quick change replaces another person's, before or after the first has a
     ask(tab, 3, second, false)
     tab.click(if second is none { "Give it up" } else { "Book it" })
     held = at_nine(if has_arrived { monday } else { friday })
-    bank.coordinator.send(rebooking(bank.west.id, held, theirs))
+    _ = bank.coordinator.send(rebooking(bank.west.id, held, theirs))
     wait(10s)
     expect bank.coordinator.send(Server.calendar.week(march(8))).entries[3].slot == theirs
     expect blames_another(tab)
@@ -154,7 +189,7 @@ test "a coordinator's quick change doesn't move a pantry that has just taken the
     tab.click("Give it up")
     ask(tab, 2, monday, true)
     tab.click("Book it")
-    south.member.send(rebooking(south.id, none, at_nine(friday)))
+    _ = south.member.send(rebooking(south.id, none, at_nine(friday)))
     wait(10s)
     expect booked_days(bank) == ["Northgate 3", "Southside 5"] and blames_another(tab)
   })

@@ -224,12 +224,12 @@ test "taking another place ends the wait, and only another closing starts it aga
     (bank, _) = waiting_food_bank()
     close(bank, 10)
     expect averages(bank) == "2.25 1.50 2.25 1.00"
-    bank.north.member.send(rebooking(bank.north.id, none, at_nine(monday)))
+    _ = bank.north.member.send(rebooking(bank.north.id, none, at_nine(monday)))
     expect averages(bank) == "2.25 2.00 2.25 1.00"
     give_up(bank.north, monday)
     expect averages(bank) == "2.25 2.00 2.25 1.00" and bank.waiting() == ["Southside", "Eastside"]
 
-    bank.north.member.send(rebooking(bank.north.id, none, at_nine(monday)))
+    _ = bank.north.member.send(rebooking(bank.north.id, none, at_nine(monday)))
     close(bank, 8)
     expect bank.waiting() == ["Northgate", "Southside", "Eastside"]
   })
@@ -238,7 +238,7 @@ test "taking another place ends the wait, and only another closing starts it aga
 test "canceling a booking starts nobody waiting, even if its day is then closed" with scenarios {
   play(() => {
     (bank, _) = waiting_food_bank()
-    bank.coordinator.send(rebooking(bank.north.id, at_nine(wednesday), none, holds_back: true))
+    _ = bank.coordinator.send(rebooking(bank.north.id, at_nine(wednesday), none, holds_back: true))
     close(bank, 10)
     expect averages(bank) == "2.25 2.00 2.25 1.00" and bank.waiting() == ["Southside", "Eastside"]
   })
@@ -251,7 +251,7 @@ test "reopening a day restores no booking and passes nothing on" with scenarios 
     bank.coordinator.send(Server.timetable.reopen_day(march(12)))
     expect booked_days(bank) == ["Northgate 3"] and averages(bank) == "2.25 2.00 2.25 0.75"
     expect bank.waiting() == ["Westfield", "Southside", "Eastside"]
-    bank.west.member.send(rebooking(bank.west.id, none, at_nine(friday)))
+    _ = bank.west.member.send(rebooking(bank.west.id, none, at_nine(friday)))
     expect averages(bank) == "2.25 2.00 2.25 1.00"
   })
 }
@@ -261,7 +261,7 @@ test "a pantry that had no turn waits last, and is passed no place" with scenari
     (bank, _) = short_food_bank()
     bank.east.rank([at_nine(wednesday)], is_skipping: true)
     bank.coordinator.send(bank.publishing())
-    bank.east.member.send(rebooking(bank.east.id, none, at_nine(monday)))
+    _ = bank.east.member.send(rebooking(bank.east.id, none, at_nine(monday)))
     close(bank, 8)
     give_up(bank.north, wednesday)
     expect bank.waiting() == ["Southside", "Eastside"] and booked_days(bank) == ["Westfield 5"]
@@ -298,11 +298,11 @@ test "nothing is closed if the pantries or their times aren't those that were sh
     bank.coordinator.send(bank.publishing())
     (stale, held) = (closing(bank, 10), at_nine(wednesday))
     match each("joins", "moves", "leaves", "begins") {
-      "joins" => bank.east.member.send(rebooking(bank.east.id, none, at_hour(wednesday, 14)))
-      "moves" => bank.coordinator.send(
+      "joins" => _ = bank.east.member.send(rebooking(bank.east.id, none, at_hour(wednesday, 14)))
+      "moves" => _ = bank.coordinator.send(
         rebooking(bank.north.id, held, at_hour(wednesday, 14), holds_back: true)
       )
-      "leaves" => bank.coordinator.send(rebooking(bank.north.id, held, none, holds_back: true))
+      "leaves" => _ = bank.coordinator.send(rebooking(bank.north.id, held, none, holds_back: true))
       else => wait_until(10, 9 * 60)
     }
 
@@ -339,12 +339,17 @@ test "of a closing and a pantry that race, one wins, and nobody unseen loses a c
     with scenarios {
   play(() => {
     (bank, _) = waiting_food_bank()
-    callers = [copy bank.coordinator, copy bank.west.member]
-    changes = [closing(bank, 12), rebooking(bank.west.id, at_nine(friday), none)]
+    (snow, giving_up) = (closing(bank, 12), rebooking(bank.west.id, at_nine(friday), none))
     first = each(0, 1)
     simulate(only: [], () => {
-      replies =
-        tasks.map_index(2, i => callers[(first + i) % 2].post_call(changes[(first + i) % 2]))
+      replies = tasks.map_index(2, i => {
+        if i == first {
+          bank.coordinator.post_call(snow)
+        } else {
+          bank.west.member.post_call(giving_up)
+        }
+      })
+
       expect replies.count(reply => reply.status() == 200) == 1
       is_closed = replies[first].status() == 200
       expect closed_days(bank).has(march(12)) == is_closed

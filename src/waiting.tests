@@ -42,7 +42,7 @@ test "a pantry's page says that it's waiting, and not who else is" with test_tab
 
     // It's sent the same whether or not another pantry is ahead of it.
     page = bank.east.member.send(Server.profile.get(none))
-    south.member.send(rebooking(south.id, none, at_nine(monday)))
+    _ = south.member.send(rebooking(south.id, none, at_nine(monday)))
     expect bank.east.member.send(Server.profile.get(none)) == page
 
     bank.pause(bank.east)
@@ -58,9 +58,9 @@ test "a pantry that has been booked stops waiting for good" {
   play(() => {
     (bank, _) = waiting_food_bank()
     booker = if each(true, false) { copy bank.east.member } else { copy bank.coordinator }
-    booker.send(rebooking(bank.east.id, none, at_nine(monday)))
+    _ = booker.send(rebooking(bank.east.id, none, at_nine(monday)))
     expect bank.waiting() == ["Southside"]
-    booker.send(rebooking(bank.east.id, at_nine(monday), none))
+    _ = booker.send(rebooking(bank.east.id, at_nine(monday), none))
     kill()
     start([])
     expect bank.waiting() == ["Southside"]
@@ -98,7 +98,7 @@ test "a pantry doesn't wait if none of its choices was open, or if it took no tu
 // ## Passing a place on
 
 pub fn give_up(pantry: TestPantry, weekday: Weekday) {
-  pantry.member.send(rebooking(pantry.id, at_nine(weekday), none))
+  _ = pantry.member.send(rebooking(pantry.id, at_nine(weekday), none))
 }
 
 // Lets time pass until that many minutes after midnight on a day in March.
@@ -129,7 +129,7 @@ test "a place that's moved from goes by the lists that the week was picked from"
   play(() => {
     (bank, south) = waiting_food_bank()
     south.rank([at_nine(wednesday)])
-    bank.north.member.send(rebooking(bank.north.id, at_nine(wednesday), at_nine(monday)))
+    _ = bank.north.member.send(rebooking(bank.north.id, at_nine(wednesday), at_nine(monday)))
     expect booked_days(bank) == ["Eastside 3", "Northgate 1", "Westfield 5"]
     expect bank.waiting() == ["Southside"]
   })
@@ -175,7 +175,7 @@ test "at short notice the place stays free, and those that could have had it are
 
     expect mails_to("bo", since).is_empty() and mails_to("cy", since).is_empty()
     expect booked_days(bank) == ["Northgate 3"] and bank.waiting() == ["Southside", "Eastside"]
-    bank.east.member.send(rebooking(bank.east.id, none, at_nine(friday)))
+    _ = bank.east.member.send(rebooking(bank.east.id, none, at_nine(friday)))
     expect bank.waiting() == ["Southside"]
   })
 }
@@ -208,7 +208,7 @@ test "a mail about a free place that's held up is only sent if the pantry can st
     wait(1m)
     meanwhile = each("nothing", "taken", "begun")
     if meanwhile == "taken" {
-      bank.east.member.send(rebooking(bank.east.id, none, at_nine(friday)))
+      _ = bank.east.member.send(rebooking(bank.east.id, none, at_nine(friday)))
     }
 
     if meanwhile == "begun" { wait(2 * hour) }
@@ -222,7 +222,7 @@ test "a mail about a free place that's held up is only sent if the pantry can st
 test "a place stays free if the only pantry that wanted it has given up another" {
   play(() => {
     (bank, _) = waiting_food_bank()
-    bank.east.member.send(rebooking(bank.east.id, none, at_nine(monday)))
+    _ = bank.east.member.send(rebooking(bank.east.id, none, at_nine(monday)))
     give_up(bank.east, monday)
     give_up(bank.north, wednesday)
     expect booked_days(bank) == ["Westfield 5"]
@@ -265,7 +265,7 @@ test "a place is left and passed on together, even if the server crashes or its 
     giving_up = rebooking(bank.west.id, at_nine(friday), none)
     _ = simulate(() => same_call.post_call(giving_up))
     expect booked_days(bank).count(it => it.ends_with(" 5")) == 1
-    same_call.send(giving_up)
+    _ = same_call.send(giving_up)
     expect booked_days(bank) == ["Northgate 3", "Southside 5"]
   })
 }
@@ -325,7 +325,7 @@ test "a booking that changes while the question is open isn't given up" with tes
     (bank, _) = waiting_food_bank()
     tab = bank.west.member.open_tab("/calendar")
     tab.click("Give up the place for Westfield")
-    bank.coordinator.send(rebooking(bank.west.id, at_nine(friday), at_nine(monday)))
+    _ = bank.coordinator.send(rebooking(bank.west.id, at_nine(friday), at_nine(monday)))
     wait(5s)
     tab.click("Give it up")
     expect tab.has_text(css("body"), "Someone else has just changed")
@@ -416,7 +416,7 @@ test "a paused pantry's week is still an empty one" {
 test "giving up a place or missing it earns no empty week" {
   play(() => {
     (bank, _) = waiting_food_bank()
-    bank.east.member.send(rebooking(bank.east.id, none, at_nine(monday)))
+    _ = bank.east.member.send(rebooking(bank.east.id, none, at_nine(monday)))
     expect averages(bank) == "3.00 2.00 2.25 1.00"
     if each(true, false) {
       give_up(bank.east, monday)

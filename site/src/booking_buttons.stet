@@ -1,21 +1,18 @@
 // Giving up a place in a published week, and taking one that's free.
-import calls { Seen }
 import icons { Icon }
 import widgets/dialog
 import widgets/menus
 import ../../share/slots { Slot }
 import ../../src/calendar { Booking, CalendarEntry }
+import ./booking_changes { Rebooking, expected_slot, rebook }
 import ./wording { slot_text }
-
-// A change that has yet to be confirmed. With nothing `wanted`, it gives the booking up.
-pub data Rebooking { pantry: Text, booking: Booking, wanted: Slot? }
 
 pub view CancelButton(pantry: Text, booking: Booking, on.ask: Rebooking) {
   <button
     class="ghost icon small"
     aria-label="Give up the place for {pantry}"
     data-tip="Give up this place"
-    on.click={on.ask(Rebooking { pantry, booking, wanted: none })}
+    on.click={on.ask(Rebooking(pantry, booking, none))}
   >
     <Icon name={icons.x}/>
   </button>
@@ -25,7 +22,7 @@ pub view CancelButton(pantry: Text, booking: Booking, on.ask: Rebooking) {
 pub view TakeButton(candidates: List<CalendarEntry>, slot: Slot, on.ask: Rebooking) {
   fn ask_for(entry: CalendarEntry) {
     booking = entry.changeable else return
-    on.ask(Rebooking { pantry: entry.pantry, booking, wanted: slot })
+    on.ask(Rebooking(entry.pantry, booking, slot))
   }
 
   if candidates is [only] and only.is_own {
@@ -46,11 +43,12 @@ pub view TakeButton(candidates: List<CalendarEntry>, slot: Slot, on.ask: Rebooki
 
 pub view RebookingDialog(change: Rebooking, may_hold_back: Bool, on.close) {
   live is_giving_up = change.wanted is none
+  live held = expected_slot(change)
   var holds_back = false
 
-  <dialog.AlertDialog aria-label={question(change)} on.close={on.close()}>
-    <h2>{question(change)}</h2>
-    if change.booking.slot is some(held) {
+  <dialog.AlertDialog aria-label={question(change, @held)} on.close={on.close()}>
+    <h2>{question(change, @held)}</h2>
+    if @held is some(held) and held != change.wanted {
       if not @is_giving_up { <p>"That gives up {slot_text(held)}."</p> }
       if @holds_back {
         <p>"The place will stay free, and no waiting pantry will be emailed."</p>
@@ -82,16 +80,10 @@ pub view RebookingDialog(change: Rebooking, may_hold_back: Bool, on.close) {
   </dialog.AlertDialog>
 }
 
-fn question(change: Rebooking) -> Text {
+fn question(change: Rebooking, held: Slot?) -> Text {
   if change.wanted is some(slot) { return "Book {change.pantry} for {slot_text(slot)}?" }
-  held = change.booking.slot else panic("only a booked time is given up")
-  "Give up {slot_text(held)} for {change.pantry}?"
-}
 
-// The server refuses if the booking is no longer the one that the question described.
-action rebook(change: Rebooking, holds_back: Bool) {
-  queue if running
-
-  // allow(unchecked-edit): the question was worded from this copy, which no refresh changes.
-  await Server.calendar.change(Seen.of(change.booking), change.wanted, holds_back)
+  // Their last change may be giving it up already.
+  given_up = held else change.booking.slot else panic("only a booked time is given up")
+  "Give up {slot_text(given_up)} for {change.pantry}?"
 }

@@ -3,7 +3,8 @@ import icons
 import locale
 import ../../share/slots { Monday, days_after, week_after, weekdays_of }
 import ../../src/calendar { CalendarTime, CalendarWeek }
-import ./booking_buttons { CancelButton, Rebooking, RebookingDialog, TakeButton }
+import ./booking_buttons { CancelButton, RebookingDialog, TakeButton }
+import ./booking_changes { Rebooking }
 import ./layout { Empty, Shell, Stepper }
 import ./shelf_tally { ShelfReport }
 import ./wording { week_text }
