@@ -1,6 +1,7 @@
-import test_tabs { css }
+import test_tabs { BrowserTab, css }
 import server/scenarios { day, hour, wait }
-import ./food_bank { food_bank, ranked_food_bank }
+import ./calendar { booked_days }
+import ./food_bank { food_bank, ranked_food_bank, short_food_bank }
 import ./main { play }
 import ./people { invited }
 import ./timetable { at_nine, friday, march, monday, tuesday, wednesday }
@@ -99,6 +100,37 @@ test "however a week closes, unsaved changes are owned up to, and aren't saved f
     if tab.is_visible("Use that list") { tab.click("Use that list") }
     expect tab.texts(css(".chosen > span")) == arranged
     expect not tab.is_checked("We aren't collecting that week")
+  })
+}
+
+fn warns(tab: BrowserTab) -> Bool {
+  tab.has_text(css("main"), "Mar 8 – Mar 14 closed before you saved")
+}
+
+type Delay = late_reply | lost_reply | late_request
+
+test "a skip that's saved just before publishing is only warned of if it came too late"
+    with test_tabs {
+  play(() => {
+    (bank, _) = short_food_bank()
+    (tab, delay) = (bank.west.member.open_tab("/rank"), each(Delay.all))
+    tab.click("We aren't collecting that week")
+    tab.set_network(match delay {
+      :late_reply => :late_reply(5s)
+      :lost_reply => :lost_reply(1)
+      :late_request => :late_request(5s)
+    })
+
+    tab.click("Save our list")
+    if delay is :lost_reply { tab.set_network(:offline) }
+    wait(1s)
+    bank.coordinator.send(bank.publishing())
+    wait(if delay is :lost_reply { 10m } else { 10s })
+    tab.set_network(:ok)
+    wait(30s)
+    is_late = delay is :late_request
+    expect booked_days(bank) == ["Northgate 3", if is_late { "Westfield 5" } else { "Southside 5" }]
+    expect tab.is_visible("Rank times for Mar 15 – Mar 21") and warns(tab) == is_late
   })
 }
 
