@@ -134,6 +134,74 @@ test "a skip that's saved just before publishing is only warned of if it came to
   })
 }
 
+type Loss = nothing | reply | request
+
+type Change = nothing | skip | swap
+
+fn make(change: Change, tab: BrowserTab) {
+  match change {
+    :nothing => {}
+    :skip => tab.click("We aren't collecting that week")
+    :swap =>
+      tab.drag(css(".choices li:last-child button:not(.ghost)"), css(".choices li:first-child"))
+  }
+}
+
+// Westfield's list has Friday and Monday, in either order.
+fn wishes_on(tab: BrowserTab) -> Wishes {
+  choices = tab.texts(css(".chosen > span"))
+    .map(it => at_nine(if it.starts_with("Fri") { friday } else { monday }))
+  Wishes { choices, is_skipping: tab.is_checked("We aren't collecting that week") }
+}
+
+test "the warning is shown just if what was last on the form isn't what counted" with test_tabs {
+  set_time_limit(5m)
+  (loss, is_published) = (each(Loss.all), each(true, false))
+  (first, second) = (each(Change.skip, Change.swap), each(Change.all))
+  play(() => {
+    bank = ranked_food_bank()
+    wait(6 * day + 14 * hour + 57m)
+    tab = bank.west.member.open_tab("/rank")
+    make(first, tab)
+    if loss is :reply { tab.set_network(:lost_reply(1)) }
+    if loss is :request { tab.set_network(:lost_request(1)) }
+    tab.click("Save our list")
+    tab.set_network(:offline)
+
+    // A list can be rearranged while its save is unanswered, even back to how it was.
+    wait(40s)
+    make(second, tab)
+    did_count = wishes_on(tab) == bank.west.wishes()
+    if is_published { bank.coordinator.send(bank.publishing()) } else { wait(3m) }
+    always(
+      () => not (did_count and warns(tab)),
+      () => {
+        tab.set_network(:ok)
+        wait(30s)
+      },
+    )
+
+    expect tab.is_visible("Rank times for Mar 15 – Mar 21") and warns(tab) == not did_count
+  })
+}
+
+test "a list that a colleague replaced, as its reply was on its way, isn't warned of"
+    with test_tabs {
+  play(() => {
+    bank = ranked_food_bank()
+    tab = invited("di", :member, bank.east.id).0.open_tab("/rank")
+    tab.click("Monday 9:00 AM")
+    tab.set_network(:late_reply(5s))
+    tab.click("Save our list")
+    bank.east.rank([at_nine(wednesday)])
+    wait(10s)
+    expect tab.texts(css(".chosen > span")) == ["Wednesday 9:00 AM"]
+    bank.coordinator.send(bank.publishing())
+    wait(5s)
+    expect tab.is_visible("Rank times for Mar 15 – Mar 21") and not warns(tab)
+  })
+}
+
 test "a list carries over without the times that have gone, and a skip lasts one week"
     with test_tabs {
   play(() => {
