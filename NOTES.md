@@ -54,7 +54,7 @@ None.
 ## Other rules
 - A week runs from Monday to Sunday, and every day and time is on the warehouse's clock, whose zone the coordinator sets.
 - A time has 1 to 20 places. Changing the usual week doesn't change one that's published.
-- Pantries rank next week until it's published, and then the week after. Changes that weren't saved in time don't count. The page says so, and offers that list for the week after, but not a skip.
+- Pantries rank next week until it's published, and then the week after. Changes that weren't saved in time don't count. The page says so, and offers that list for the week after, but not a skip. It says nothing while a save is unanswered, or of one that turns out to have been in time. If it can't learn how a save ended, it says that the changes may not count.
 - A list carries over until it's changed, less any time that has been removed. If that time is offered again before the list is next saved, it counts again. Skipping lasts for one week.
 - A pantry takes no turn if it's paused, is skipping the week, or has an empty list. A paused one can't take a free place, but keeps its history and its bookings. No pantry is ever deleted.
 - A week can be published from the Monday before it until it's over, if some pantry has a turn. Closed days, and times that have passed, are left out of it for good. If it's published late, it can give a pantry a time on a day when it has already come, and that visit is then the booking's record.

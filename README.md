@@ -77,6 +77,7 @@ About privacy:
 - That quick booking changes do too, and replace nobody else's. src/rebookings.tests compares drawn runs of them with a plain model.
 - That a tap never counts for a row that has just slid under it. src/sliding.tests aims drawn taps at a phone's and a desktop's screen in Chromium, while rows come and go.
 - That no other call, such as unpausing, passes a place on, and that only one pantry gets each place.
+- That a pantry is told that its changes don't count just when they didn't, with late and lost requests and replies.
 - That an email that's held up is sent once if the relay is back before its week is over, and otherwise never. src/notices.tests draws outages and refusals of any length.
 - That a turn that was saved before empty weeks counted is read as it was.
 - Which collections are chased for having no record. That's tried at drawn hours of seven weeks.

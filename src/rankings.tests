@@ -134,6 +134,20 @@ test "a skip that's saved just before publishing is only warned of if it came to
   })
 }
 
+test "if the page can't learn how a save ended, it doesn't say that it didn't count"
+    with test_tabs {
+  play(() => {
+    (bank, _) = short_food_bank()
+    tab = bank.west.member.open_tab("/rank")
+    tab.click("We aren't collecting that week")
+    tab.set_network(each(:lost_reply(1000), :lost_request(1000)))
+    tab.click("Save our list")
+    bank.coordinator.send(bank.publishing())
+    wait(2m)
+    expect not warns(tab) and tab.has_text(css("main"), "so your changes may not count for it.")
+  })
+}
+
 type Loss = nothing | reply | request
 
 type Change = nothing | skip | swap
@@ -182,6 +196,8 @@ test "the warning is shown just if what was last on the form isn't what counted"
     )
 
     expect tab.is_visible("Rank times for Mar 15 – Mar 21") and warns(tab) == not did_count
+    expect tab.has_text(css("main"), "What you had already saved does.")
+      == (loss is :reply and not did_count)
   })
 }
 

@@ -5,18 +5,24 @@ import router
 import extra/sortable
 import widgets/toasts
 import ../../share/slots { Monday, Slot }
-import ../../src/rankings { RankingSheet }
+import ../../src/rankings { RankingSheet, Wishes }
 import ../../src/shelf_report { DayTally }
 import ./layout { Empty, Shell }
 import ./ranking_parts { ChoiceList, TimePicker }
 import ./wording { slot_text, week_text }
 
+// What was last on a week's form, and how any save has ended since then.
+data FormState { wishes: Wishes?, is_changed: Bool, ending: SaveEnding? = none }
+
+type SaveEnding = saved(Wishes?) | uncertain
+
 view RankingScreen() at "/rank" in Shell {
   live sheet = await Server.rankings.sheet()
   live tallies = await Server.shelf_report.by_weekday()
 
-  // The form starts over when its week closes, so what it hadn't saved is kept here, by week.
-  var unsaved = Map<Monday, List<Slot>>()
+  // The form starts over when its week closes, and a save may be answered after that. So its state
+  // is kept here, by week.
+  var forms = Map<Monday, FormState>()
 
   <title>"Rank times"</title>
   <header>
@@ -36,14 +42,21 @@ view RankingScreen() at "/rank" in Shell {
       <p>"The coordinator hasn't set any collection times."</p>
     </Empty>
   } else {
-    <RankingForm sheet={@sheet} tallies={@tallies} unsaved={edit @unsaved} key={@sheet.monday}/>
+    <RankingForm
+      sheet={@sheet}
+      tallies={@tallies}
+      forms={edit @forms}
+      on.ended={@forms[value.0].ending = value.1}
+      key={@sheet.monday}
+    />
   }
 }
 
 view RankingForm(
   sheet: RankingSheet,
   tallies: List<DayTally>,
-  edit unsaved: Map<Monday, List<Slot>>,
+  edit forms: Map<Monday, FormState>,
+  on.ended: (Monday, SaveEnding),
 ) {
   var draft = Draft.of(sheet.list.wishes)
   live choices: List<Slot> = @draft.choices.value() else []
@@ -56,13 +69,9 @@ view RankingForm(
   }
 
   task keep_changes {
-    restart on @is_changed, @choices
+    restart on @is_changed, @draft.value()
 
-    if @is_changed {
-      @unsaved[sheet.monday] = @choices
-    } else {
-      _ = @unsaved.swap_remove(sheet.monday)
-    }
+    @forms[sheet.monday] = FormState { wishes: @draft.value(), is_changed: @is_changed }
   }
 
   fn toggle(slot: Slot) {
@@ -76,10 +85,13 @@ view RankingForm(
     @draft.choices.set(moved)
   }
 
-  for monday, list in @unsaved if monday != sheet.monday {
+  for monday, closed in @forms if monday != sheet.monday {
+    if Server.rankings.save.pending_for(monday) is not none { continue }
+    warning = closed.warning() else continue
+    list: List<Slot> = closed.wishes?.choices else []
     <p class="alert warning" role="alert">
       <span>
-        "{week_text(monday)} closed before you saved, so your changes don't count for it."
+        "{week_text(monday)} {warning}"
         if not list.is_empty() and list != @choices {
           " You had chosen: {list_text(list)}. "
           <button class="small" on.click={@draft.choices.set(list)}>"Use that list"</button>
@@ -92,7 +104,13 @@ view RankingForm(
     edits={edit @draft}
     key={sheet.monday}
     on.submit={
-      await Server.rankings.save(sheet.monday, form)
+      sent = @draft.value()
+      await Server.rankings.save(sheet.monday, form) catch refusal {
+        if refusal.kind is :uncertain { await on.ended((sheet.monday, :uncertain)) }
+        fail refusal
+      }
+
+      await on.ended((sheet.monday, :saved(sent)))
       toasts.show("Your list for {week_text(sheet.monday)} has been saved.", kind: :success)
     }
   >
@@ -122,6 +140,18 @@ view RankingForm(
       }
     </div>
   </form>
+}
+
+// What to say once the form's week has closed, if something on it may not have counted.
+fn FormState.warning(self) -> Text? {
+  too_late = "closed before you saved, so your changes don't count for it."
+  match @ending {
+    some(:saved(sent)) if sent == @wishes => none
+    some(:saved(_)) => "{too_late} What you had already saved does."
+    _ if not @is_changed => none
+    some(:uncertain) => "closed while you were saving, so your changes may not count for it."
+    none => too_late
+  }
 }
 
 fn list_text(choices: [Slot]) -> Text { choices.map(slot => slot_text(slot)).join(", ") }
