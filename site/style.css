@@ -98,7 +98,7 @@ dialog[role=alertdialog] p { max-height: 55dvh; overflow-y: auto; white-space: p
   .outcome-buttons > button:not(.icon) { flex-direction: column; gap: 0.125rem; height: 3.5rem }
 }
 /* On the right, an Undo would come up over the next row's buttons. */
-body:has([aria-current][href="/visits"]) .toasts { --toasts-inset: auto auto 1rem 1rem }
+.toasts.on-the-left { --toasts-inset: auto auto 1rem 1rem }
 .stepper { --gap: 0.25rem; flex-wrap: nowrap }
 
 /* The order of the pick */

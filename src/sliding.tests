@@ -113,6 +113,34 @@ test "a tap doesn't count for a row that has moved up as the screen caught up af
   })
 }
 
+test "a tap doesn't count for a row that slid down as the page got shorter" {
+  play(() => {
+    (bank, _) = two_on_friday()
+    wait_until(13, 10 * 60)
+    screen = Screen(bank.worker, "/visits", :phone)
+    screen.tab.resize(390, 600)
+    screen.tab.scroll_by(css("html"), 0.0, 2000.0)
+    thin = screen.tab.bounding_box("Thin for Westfield")
+    bank.coordinator.send(recording(bank.west.id, march(12), :found(:full)))
+    wait(300ms)
+    expect screen.tab.bounding_box("Thin for Southside").overlaps(thin)
+    screen.tap_at(thin)
+    expect outcomes_on(bank.worker, march(12)) == [none, some(:found(:full))]
+  })
+}
+
+test "a toast doesn't cover the buttons of a row at the foot of a desktop's window" {
+  play(() => {
+    (bank, _) = waiting_food_bank()
+    wait_until(13, 10 * 60)
+    screen = Screen(bank.worker, "/visits", :desktop)
+    screen.tab.resize(1280, 600)
+    screen.tap("Thin for Northgate")
+    toast = screen.tab.bounding_box(css(".toast"))
+    expect not screen.tab.bounding_boxes(css(".outcome-buttons")).any(it => it.overlaps(toast))
+  })
+}
+
 test "a row that hasn't moved takes a tap, whatever is recorded above it or leaves below it" {
   play(() => {
     (bank, _) = waiting_food_bank()

@@ -64,7 +64,7 @@ pub view Shell(children: view()) in Layout {
     <main class="flow">children()</main>
   </div>
   <dialog.ConfirmDialog/>
-  <toasts.ToastList/>
+  <toasts.ToastList class.on-the-left={router.segments().first() == "visits"}/>
   <tooltips.Tooltips/>
 }
 
