@@ -98,7 +98,7 @@ Nobody can set their own pantry. So a sole coordinator who helps at one needs a 
 - src/waiting.stet works out who's waiting, and `pass_on` in src/calendar.stet gives them a place. `close_day` in src/timetable.stet calls collections off, and so does `call_off_if_closed` after a clearing.
 - src/history.stet says plainly what the saved rows mean, for the claims to use. src/fairness.stet and src/privacy.stet hold proofs and nothing else, and proofs/ has those that took a long search.
 - src/state.stet has the saved data, src/rules.stet the rules for changing it, and src/access.stet who may see and do what. Most other files in src/ serve one screen.
-- site/src/ is the page, with a `_screen` file for each address. The tests are beside the code, and src/food_bank.tests has the food bank that most of them start from.
+- site/src/ is the page, with a `_screen` file for each address. A list whose buttons act with no question needs `steady` from site/src/sliding.stet. The tests are beside the code, and src/food_bank.tests has the food bank that most of them start from.
 
 The page uses Stet's look, data tables, sortable list, dialogs, menus, tabs, toasts, tooltips and combobox. The order of the pick and a day's visits are plain lists and not data tables, since their order means something and mustn't be sorted or filtered away. So is the waiting list, and a pantry's empty weeks are just a list of dates. The question before a booking changes is a dialog and not `dialog.confirm`, since it has a checkbox. A pantry is chosen with a plain select and not the combobox, since a food bank has few enough.
 

@@ -1,5 +1,7 @@
 # Reviews
 
+These tell of the code as it was. Their bugs have since been fixed, apart from the search of People, which the owner chose to leave. The owner has settled their questions as built, apart from rows that move under a tap, which rule 26 in NOTES.md now covers.
+
 ## 2027-01-09, after "Close a day in one go"
 ### What was tried
 - In scenes, some of them in Chromium: closing a day before, at and after its times; double clicks, lost replies, a slow network and none; a list or a proposal that changes while it's open; mail that's held up; the edge of short notice in Chicago; addresses with the years 0 to 9999; and the gaps that README.md and NOTES.md name.
