@@ -110,4 +110,5 @@ For a hosting service, run `stet release --verify --target x86_64-linux-gnu` and
 - ADMIN_EMAIL and ADMIN_PASSWORD add a coordinator. Use an address that's yours, since its mail can reset the password. Coordinators can demote or disable each other, and if none can sign in, a new address adds another.
 - SMTP is the mail relay's HOST:PORT, and SMTP_LOGIN is user:password@HOST if it needs a login. MAIL_FROM is the sender's address, and SITE_URL is where a mail's links lead. Without them the server starts, but nobody can join or be invited. To try it out, SMTP=log prints the mail.
 - If the relay is down or refuses an email about a collection, it's tried again about every ten minutes until that collection's week is over, at midnight on Sunday by the warehouse's clock. It's then dropped, even if it's about a closing.
+- An address that the relay keeps refusing holds up nobody else's email, unless the relay answers it with "530", asking for a login. That can delay other people's emails too.
 - Anyone can create an account, and sees nothing until a coordinator gives them a pantry or a role. To allow only invitations, change share/joining.stet.
