@@ -6,6 +6,7 @@ import ../share/shelves { Outcome }
 import ../share/slots { days_after }
 import ./account { joined, signed_in }
 import ./calendar { rebooking }
+import ./dates { at_nine, friday, march, monday, wait_until }
 import ./food_bank {
   FoodBank, TestPantry, pantry_with_member, published_food_bank, ranked_food_bank,
 }
@@ -15,8 +16,8 @@ import ./people { invited, Placement }
 import ./profile
 import ./proposal { Outline }
 import ./rankings { Wishes }
-import ./timetable { at_nine, friday, march, monday }
 import ./visits { recording }
+import ./timetable
 
 // This fails if a user can see or change what's another's, or use what's only for coordinators.
 // It finds each export by itself.
@@ -155,7 +156,7 @@ fn play_in_a_published_week(scene: fn()) {
     coordinator.send(
       Server.proposal.publish(Seen.of(coordinator.send(Server.proposal.plan(none)).outline))
     )
-    wait(7 * day)
+    wait_until(march(8), 9h)
     scene()
   })
 }

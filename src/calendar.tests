@@ -2,12 +2,13 @@
 import calls { ExportCall }
 import tasks
 import test_tabs { css }
-import server/scenarios { day, hour, wait }
+import server/scenarios
 import ./account { joined }
+import ./dates { at_nine, friday, march, monday, tuesday, wait_until, wednesday }
 import ./food_bank { FoodBank, published_food_bank, ranked_food_bank }
 import ./main { play }
-import ./timetable { at_nine, friday, march, monday, tuesday, wednesday }
 import ./visits { recording }
+import ./timetable
 
 with scenarios
 
@@ -120,7 +121,7 @@ test "nobody takes a place that's full or unknown, or changes another pantry's" 
 test "a time that has come can't be taken or given up" {
   play(() => {
     bank = published_food_bank()
-    wait(9 * day)
+    wait_until(march(10), 9h)
     expect bank.east.member.send(rebooking(bank.east.id, none, at_nine(monday))) fails e
       and e.message == "That time has passed."
     expect bank.north.member.send(rebooking(bank.north.id, at_nine(wednesday), none)) fails e
@@ -132,7 +133,7 @@ test "a time that has come can't be taken or given up" {
 test "a pantry that has already come on a day can't take a place later that day" {
   play(() => {
     bank = published_food_bank()
-    wait(7 * day - hour)
+    wait_until(march(8), 8h)
     bank.worker.send(Server.visits.add(march(8), bank.west.id, :full))
     expect bank.west.member.send(rebooking(bank.west.id, at_nine(friday), at_nine(monday))) fails e
       and e.message == "That pantry already has a visit on record for that day."
@@ -144,7 +145,7 @@ test "a pantry that has already come on a day can't take a place later that day"
 test "the rest of a day can be closed once its booked collections have begun" {
   play(() => {
     bank = published_food_bank()
-    wait(9 * day)
+    wait_until(march(10), 9h)
     bank.coordinator.send(Server.timetable.close_day(march(10), "Snow"))
     times = bank.worker.send(Server.calendar.week(none)).times
     expect times.map(it => it.is_closed) == [false, true, false]
@@ -154,7 +155,7 @@ test "the rest of a day can be closed once its booked collections have begun" {
 test "a day can be closed once its booked pantries have come, even if they came early" {
   play(() => {
     bank = published_food_bank()
-    wait(9 * day - hour)
+    wait_until(march(10), 8h)
     closing = Server.timetable.close_day(march(10), "Snow")
     expect bank.coordinator.send(closing) fails e and e.code == "changed_elsewhere"
     bank.worker.send(recording(bank.north.id, march(10), :found(:fair)))
@@ -167,10 +168,10 @@ test "a day can be closed once its booked pantries have come, even if they came 
 test "the calendar opens on this week until its last day has passed" {
   play(() => {
     bank = published_food_bank()
-    wait(11 * day)
+    wait_until(march(12), 9h)
     bank.coordinator.send(bank.publishing())
     expect bank.worker.send(Server.calendar.week(none)).monday == march(8)
-    wait(day)
+    wait_until(march(13), 9h)
     expect bank.worker.send(Server.calendar.week(none)).monday == march(15)
   })
 }
@@ -178,7 +179,7 @@ test "the calendar opens on this week until its last day has passed" {
 test "the calendar opens on next week once the rest of this one is closed" {
   play(() => {
     bank = published_food_bank()
-    wait(10 * day)
+    wait_until(march(11), 9h)
     bank.coordinator.send(bank.publishing())
     _ = bank.coordinator.send(rebooking(bank.west.id, at_nine(friday), none))
     expect bank.worker.send(Server.calendar.week(none)).monday == march(8)

@@ -1,17 +1,18 @@
 // The food bank that most scenes start from.
 import calls { Edit, ExportCall, Seen }
-import server/scenarios { TestClient, day, hour, wait }
+import server/scenarios { TestClient, wait }
 import ../share/shelves { Shelves }
 import ../share/slots { Monday, Slot, days_after }
 import ./account { signed_in }
+import ./dates { at_nine, friday, march, monday, wait_until, wednesday }
 import ./pantries { Details, add_pantry }
 import ./people { invited }
 import ./rankings { Wishes }
-import ./timetable { at_nine, friday, march, monday, wednesday }
 import ./calendar
 import ./visits
 import ./proposal
 import ./profile
+import ./timetable
 
 // A pantry, and someone who belongs to it.
 pub data TestPantry { id: Text, member: TestClient }
@@ -108,7 +109,7 @@ pub fn published_food_bank() -> FoodBank {
 pub fn tied_wednesday() -> FoodBank {
   bank = tied_food_bank()
   bank.coordinator.send(bank.publishing())
-  wait(9 * day + hour)
+  wait_until(march(10), 10h)
   bank
 }
 
@@ -140,7 +141,7 @@ pub fn short_food_bank(
 pub fn waiting_food_bank() -> (FoodBank, TestPantry) {
   (bank, south) = short_food_bank()
   bank.coordinator.send(bank.publishing())
-  wait(day)
+  wait_until(march(2), 9h)
   (bank, south)
 }
 

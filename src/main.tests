@@ -1,7 +1,8 @@
 // Scenes run the real main on a simulated network, disk and clock.
 import test_tabs { css }
-import server/scenarios { anonymous, day, wait }
+import server/scenarios { anonymous }
 
+import ./dates { march, wait_until }
 import ./food_bank { published_food_bank }
 import ./people { invited }
 
@@ -31,7 +32,7 @@ test "every screen fits a phone, for someone who can open them all" with scenari
   play(() => {
     bank = published_food_bank()
     (di, _) = invited("di", :coordinator, bank.east.id)
-    wait(9 * day)
+    wait_until(march(10), 9h)
     tab = di.open_tab("/")
     tab.resize(360, 740)
     for screen in screens {

@@ -1,15 +1,15 @@
 import tasks
-import server/scenarios {
-  Behavior, Checkpoint, PeerResponse, checkpoint, hour, kill, set_peer, set_peer_behavior, start,
-  wait,
-}
 import server/saved_state
+import server/scenarios {
+  Behavior, Checkpoint, PeerResponse, checkpoint, kill, set_peer, set_peer_behavior, start, wait,
+}
 import ./calendar { rebooking }
+import ./dates { at_nine, friday, march, monday, wait_until }
 import ./food_bank { published_food_bank, ranked_food_bank, short_food_bank, waiting_food_bank }
 import ./main { play }
 import ./people { invited }
-import ./timetable { at_nine, close, closing, friday, march, monday, two_on_friday }
-import ./waiting { give_up, wait_until }
+import ./timetable { close, closing, two_on_friday }
+import ./waiting { give_up }
 import ./visits
 
 with scenarios
@@ -90,7 +90,7 @@ test "a closing mails each person at the pantries that lose by it once, and nobo
 test "a closing at short notice tells nobody of a free place, and needs no reason" {
   play(() => {
     (bank, _) = waiting_food_bank()
-    wait_until(10, 7 * 60)
+    wait_until(march(10), 7h)
     since = checkpoint()
     close(bank, 10, reason: each("", " "))
     wait(1m)
@@ -104,7 +104,7 @@ test "a closing at short notice tells nobody of a free place, and needs no reaso
 test "a pantry that has already come that week is told that it isn't waiting" {
   play(() => {
     (bank, _) = waiting_food_bank()
-    wait_until(9, 12 * 60)
+    wait_until(march(9), 12h)
     bank.worker.send(Server.visits.add(march(9), bank.west.id, :thin))
     since = checkpoint()
     close(bank, 12)
@@ -141,7 +141,7 @@ test "a mail about a closing that's held up keeps its reason, and says what has 
     start([])
     since = checkpoint()
     set_peer("smtp", :ok, optional: true)
-    wait(hour)
+    wait(1h)
     expect mails_to("cy", since) == [
       "The collection for Westfield on Friday, March 12, 2027 at 9:00 AM has been called off, because that day was closed (Snow). The day has since been reopened. Westfield now collects on Monday, March 8, 2027 at 9:00 AM.",
     ]
@@ -156,16 +156,16 @@ test "a mail about a closing is sent after an outage of days, unless its week is
   play(() => {
     (bank, _) = waiting_food_bank()
     _ = invited("di", :member, bank.west.id)
-    wait_until(5, 16 * 60)
+    wait_until(march(5), 16h)
     (since, is_in_time) = (checkpoint(), each(true, false))
     set_peer("smtp", :down)
     close(bank, 12, reason: "Snow")
-    wait_until(7, 0)
+    wait_until(march(7), 0h)
     kill()
     start([])
-    if is_in_time { wait_until(8, 17 * 60) } else { wait_until(15, 60) }
+    if is_in_time { wait_until(march(8), 17h) } else { wait_until(march(15), 1h) }
     set_peer("smtp", :ok, optional: true)
-    wait(hour)
+    wait(1h)
     for name in ["cy", "di"] {
       expect mails_to(name, since) == if is_in_time { [snowed_off] } else { [] }
     }
@@ -178,9 +178,9 @@ test "a mail is sent once a full mailbox has room" {
     since = checkpoint()
     set_peer("smtp", :status(552))
     close(bank, 12, reason: "Snow")
-    wait(hour)
+    wait(1h)
     set_peer("smtp", :ok, optional: true)
-    wait(hour)
+    wait(1h)
     expect mails_to("cy", since) == [snowed_off]
   })
 }
@@ -191,9 +191,9 @@ test "a published week's mail is sent after an outage of days" {
     since = checkpoint()
     set_peer("smtp", :down)
     bank.coordinator.send(bank.publishing())
-    wait_until(5, 9 * 60)
+    wait_until(march(5), 9h)
     set_peer("smtp", :ok, optional: true)
-    wait(hour)
+    wait(1h)
     expect mails_to("cy", since) == ["Westfield collects on Friday, March 12, 2027 at 9:00 AM."]
   })
 }
@@ -216,7 +216,7 @@ test "an address that's always refused holds up nobody else's mail, even at its 
       expect mailed(since) == ["di"]
     }
 
-    wait(hour)
+    wait(1h)
     since = checkpoint()
     close(bank, 12, reason: "Snow")
     wait(5s)
@@ -289,7 +289,7 @@ test "any mail about a collection is sent once, just if the relay is back before
       :called_off => close(bank, 12)
     }
 
-    wait_until(1, back_at * 60 - 30)
+    wait_until(march(1), back_at * 1h - 30m)
     if restarts {
       kill()
       start([])
@@ -297,7 +297,7 @@ test "any mail about a collection is sent once, just if the relay is back before
 
     wait(30m)
     set_peer("smtp", :ok, optional: true)
-    wait(2 * hour)
+    wait(2h)
     mails = mails_to(if news is :passed_on { "sue" } else { "cy" }, since)
     expect mails.size == if back_at < 336 { 1 } else { 0 }
   })

@@ -4,11 +4,11 @@ import test_tabs { css }
 import server/scenarios { TestClient, day, wait }
 import ./account { signed_in }
 import ./calendar { rebooking }
+import ./dates { at_nine, march, monday, wait_until }
 import ./food_bank { food_bank, published_food_bank, ranked_food_bank }
 import ./main { play }
 import ./people { Placement, id_of }
 import ./roles { Role }
-import ./timetable { at_nine, march, monday }
 import ./visits { recording }
 import ./proposal
 
@@ -36,7 +36,7 @@ test "a coordinator adds pantries, but not two with one name" with test_tabs {
 test "the table shows each pantry's average and its misses" with test_tabs {
   play(() => {
     bank = published_food_bank()
-    wait(10 * day)
+    wait_until(march(11), 9h)
     bank.worker.send(recording(bank.north.id, march(10), :missed))
     tab = bank.coordinator.open_tab("/pantries")
     expect tab.texts(css(".row-link")) == ["Eastside", "Northgate", "Westfield"]
@@ -68,7 +68,7 @@ test "a paused pantry takes no turn and no free place" with test_tabs {
 test "a miss stops being counted after twelve weeks" {
   play(() => {
     bank = published_food_bank()
-    wait(9 * day)
+    wait_until(march(10), 9h)
     bank.worker.send(recording(bank.north.id, march(10), :missed))
     wait(83 * day)
     expect signed_in("admin").send(Server.pantries.list()).map(row => row.missed) == [0, 1, 0]

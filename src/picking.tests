@@ -1,6 +1,6 @@
 import ../share/shelves { Experience, Shelves }
 import ../share/slots { Weekday }
-import ./timetable { at_nine, friday, monday, tuesday }
+import ./dates { at_nine, friday, monday, tuesday }
 
 fn entrant(id: Str, found: [Shelves], days: [Weekday] = [], last_turn: Size? = none) -> Entrant {
   recent = found.map(it => Experience.found(it))

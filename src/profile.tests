@@ -1,10 +1,11 @@
 import test_tabs { css }
-import server/scenarios { TestClient, becomes_true, day, kill, start, wait }
+import server/scenarios { TestClient, becomes_true, kill, start }
+import ./dates { march, wait_until }
 import ./food_bank { published_food_bank, ranked_food_bank, tied_wednesday }
 import ./main { play }
 import ./people { invited }
-import ./timetable { march }
 import ./visits { recording, replacing }
+import ./timetable
 
 with scenarios
 
@@ -28,7 +29,7 @@ test "a pantry sees its time and its reason once the week is published" with tes
 test "a pantry's average follows its visits, and its published turn doesn't" with test_tabs {
   play(() => {
     bank = published_food_bank()
-    wait(11 * day)
+    wait_until(march(12), 9h)
     bank.worker.send(recording(bank.west.id, march(12), :found(:full)))
     tab = bank.west.member.open_tab("/our-pantry")
     expect tab.texts(css(".priority strong")) == ["1.75"]
@@ -56,7 +57,7 @@ test "only its own people and the coordinator can open a pantry's page" {
 test "a pantry is shown its latest turn" {
   play(() => {
     bank = published_food_bank()
-    wait(7 * day)
+    wait_until(march(8), 9h)
     bank.coordinator.send(bank.publishing())
     expect bank.west.member.send(Server.profile.get(none)).latest_turn?.monday == march(15)
   })
@@ -76,7 +77,7 @@ test "a pantry's page lists each correction, newest first" with test_tabs {
     ((di, _), north) = (invited("di", :worker, bank.east.id), bank.north.id)
     di.send(recording(north, march(10), :found(:full)))
     di.send(recording(north, march(10), :found(:fair), over: :found(:full)))
-    wait(day)
+    wait_until(march(11), 10h)
     bank.coordinator.send(Server.timetable.set_zone("Europe/Berlin"))
     bank.worker.send(replacing(bank.worker, north, march(10), :found(:thin)))
     expect corrections_shown(bank.north.member, "/our-pantry") == [

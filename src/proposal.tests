@@ -4,15 +4,16 @@ import test_tabs { css }
 import time
 import server/scenarios { day, kill, start, wait }
 import ../share/shelves { Shelves }
+import ./dates { at_nine, friday, march, monday, wait_until, wednesday }
 import ./food_bank {
   FoodBank, food_bank, pantry_with_member, published_food_bank, ranked_food_bank, tied_food_bank,
 }
 import ./main { play }
 import ./people { invited }
 import ./rankings { Wishes }
-import ./timetable { at_nine, friday, march, monday, wednesday }
 import ./visits { recording }
 import ./calendar
+import ./timetable
 
 with scenarios
 
@@ -187,7 +188,7 @@ test "a list that arrives after publishing is refused, and the week after opens"
 test "a week that's published late leaves out the times that have passed" {
   play(() => {
     bank = ranked_food_bank()
-    wait(9 * day)
+    wait_until(march(10), 9h)
 
     // This list is for the week after, so it mustn't count.
     bank.west.rank([at_nine(monday)])
@@ -205,7 +206,7 @@ test "pantries that stay tied take turns at going first" {
     bank.coordinator.send(Server.timetable.set_times([friday], at_nine(friday).starts, 2))
     for pantry in [bank.east, bank.west] { pantry.rank([at_nine(friday)]) }
     bank.coordinator.send(bank.publishing())
-    wait(7 * day)
+    wait_until(march(8), 9h)
     bank.coordinator.send(bank.publishing())
     expect order_in(bank, march(8)) == ["Eastside", "Westfield"]
     expect order_in(bank, march(15)) == ["Westfield", "Eastside"]
@@ -219,7 +220,7 @@ test "missing a collection doesn't win a tie" {
     bank.east.rank([at_nine(monday)])
     bank.west.rank([at_nine(friday)])
     bank.coordinator.send(bank.publishing())
-    wait(7 * day)
+    wait_until(march(8), 9h)
     before = bank.coordinator.send(Server.proposal.plan(none)).rows
     bank.worker.send(recording(bank.east.id, march(8), :missed))
     expect order_in(bank, march(15)) == ["Westfield", "Eastside"]

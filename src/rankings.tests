@@ -1,10 +1,11 @@
 import test_tabs { BrowserTab, css }
-import server/scenarios { day, hour, wait }
+import server/scenarios { wait }
 import ./calendar { booked_days }
+import ./dates { at_nine, friday, march, monday, tuesday, wait_until, wednesday }
 import ./food_bank { food_bank, ranked_food_bank, short_food_bank }
 import ./main { play }
 import ./people { invited }
-import ./timetable { at_nine, friday, march, monday, tuesday, wednesday }
+import ./timetable
 
 with scenarios
 
@@ -78,7 +79,7 @@ test "however a week closes, unsaved changes are owned up to, and aren't saved f
     bank = ranked_food_bank()
     saved = bank.east.wishes().choices
     bank.east.rank(saved, is_skipping: was_skipping)
-    wait(6 * day + 14 * hour + 59m)
+    wait_until(march(7), 23h + 59m)
     tab = bank.east.member.open_tab("/rank")
     if not pressed.is_empty() { tab.click(pressed) }
     arranged = tab.texts(css(".chosen > span"))
@@ -174,7 +175,7 @@ test "the warning is shown just if what was last on the form isn't what counted"
   (first, second) = (each(Change.skip, Change.swap), each(Change.all))
   play(() => {
     bank = ranked_food_bank()
-    wait(6 * day + 14 * hour + 57m)
+    wait_until(march(7), 23h + 57m)
     tab = bank.west.member.open_tab("/rank")
     make(first, tab)
     if loss is :reply { tab.set_network(:lost_reply(1)) }
@@ -225,7 +226,7 @@ test "a list carries over without the times that have gone, and a skip lasts one
     bank.east.rank([at_nine(friday), at_nine(wednesday), at_nine(monday)], is_skipping: true)
     expect bank.east.wishes().is_skipping
     bank.coordinator.send(Server.timetable.remove_time(at_nine(wednesday)))
-    wait(7 * day)
+    wait_until(march(8), 9h)
     expect bank.east.wishes() == Wishes { ..no_wishes, choices: [at_nine(friday), at_nine(monday)] }
     tab = bank.east.member.open_tab("/rank")
     expect tab.is_visible("Carried over from Mar 8 – Mar 14. It counts as it is.")

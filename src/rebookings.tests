@@ -5,9 +5,10 @@ import test_tabs { BrowserTab, css }
 import server/scenarios { wait }
 import ../share/slots { Weekday }
 import ./calendar { booked_days, rebooking }
+import ./dates { at_nine, friday, march, monday, tuesday, wednesday }
 import ./food_bank { FoodBank, short_food_bank, waiting_food_bank }
 import ./main { play }
-import ./timetable { at_nine, friday, march, monday, tuesday, wednesday }
+import ./timetable
 
 with scenarios, test_tabs
 

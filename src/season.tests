@@ -8,13 +8,14 @@ import ../share/shelves { Outcome, Shelves }
 import ../share/slots { Monday, Slot, Weekday, days_after }
 import ./account { signed_in }
 import ./calendar { Booking }
+import ./dates { at_hour, march, wait_until }
 import ./food_bank { TestPantry, pantry_with_member }
 import ./main { play }
 import ./pantries { Details }
 import ./profile
 import ./proposal
-import ./timetable { at_hour, march }
 import ./visits { recording }
+import ./timetable
 
 // ## The model
 
@@ -324,7 +325,7 @@ fn Season.expect_corrections(self) {
 test "ten weeks of seven pantries match a plain model" (seed: u32) with scenarios {
   set_time_limit(2m)
   play(() => {
-    wait(6 * day)
+    wait_until(march(7), 9h)
     var season = Season { coordinator: signed_in("admin"), rng: random.new(seed), week: march(8) }
     for slot in times { season.set_places(slot, 1) }
 

@@ -1,9 +1,9 @@
 import test_tabs { css }
 import server/scenarios
 import ../share/slots { days_after }
+import ./dates { march }
 import ./food_bank { food_bank }
 import ./main { play }
-import ./timetable { march }
 import ./visits
 
 test "each weekday's shelves are added up over eight weeks" with scenarios, test_tabs {

@@ -6,13 +6,14 @@ import time
 import server/scenarios { TestClient, becomes_true, wait }
 import ../share/shelves { Outcome }
 import ./account
+import ./dates { march, wait_until }
 import ./food_bank { FoodBank, TestPantry, waiting_food_bank }
 import ./main { play }
 import ./people { invited }
 import ./profile
-import ./timetable { close, march, two_on_friday }
+import ./timetable { close, two_on_friday }
 import ./visits { outcomes_on, recording, replacing }
-import ./waiting { averages, wait_until }
+import ./waiting { averages }
 
 with scenarios, test_tabs
 
@@ -49,7 +50,7 @@ fn changes_to(pantry: TestPantry) -> List<(Outcome, Outcome?)> {
 test "a quick second tap corrects an overdue row, and doesn't rate the next" {
   play(() => {
     (bank, _) = waiting_food_bank()
-    wait_until(13, 10 * 60)
+    wait_until(march(13), 10h)
     screen = Screen(bank.worker, "/visits", each(Device.all))
     fair = screen.tab.bounding_box("Fair for Northgate")
     screen.tap("Thin for Northgate")
@@ -67,7 +68,7 @@ test "a quick second tap corrects an overdue row, and doesn't rate the next" {
 test "a tap for a row that someone else has just recorded doesn't rate the next" {
   play(() => {
     (bank, _) = waiting_food_bank()
-    wait_until(13, 10 * 60)
+    wait_until(march(13), 10h)
     screen = Screen(bank.worker, "/visits", each(Device.all))
     thin = screen.tab.bounding_box("Thin for Northgate")
     bank.coordinator.send(recording(bank.north.id, march(10), :found(:full)))
@@ -98,7 +99,7 @@ test "a quick tap after the eraser rates that unbooked visit, and not the next" 
 test "a tap doesn't count for a row that has moved up as the screen caught up after Back" {
   play(() => {
     (bank, _) = waiting_food_bank()
-    wait_until(13, 10 * 60)
+    wait_until(march(13), 10h)
     screen = Screen(bank.worker, "/visits", :phone)
     thin = screen.tab.bounding_box("Thin for Northgate")
     screen.tab.click("Calendar")
@@ -116,7 +117,7 @@ test "a tap doesn't count for a row that has moved up as the screen caught up af
 test "a tap doesn't count for a row that slid down as the page got shorter" {
   play(() => {
     (bank, _) = two_on_friday()
-    wait_until(13, 10 * 60)
+    wait_until(march(13), 10h)
     screen = Screen(bank.worker, "/visits", :phone)
     screen.tab.resize(390, 600)
     screen.tab.scroll_by(css("html"), 0.0, 2000.0)
@@ -132,7 +133,7 @@ test "a tap doesn't count for a row that slid down as the page got shorter" {
 test "a toast doesn't cover the buttons of a row at the foot of a desktop's window" {
   play(() => {
     (bank, _) = waiting_food_bank()
-    wait_until(13, 10 * 60)
+    wait_until(march(13), 10h)
     screen = Screen(bank.worker, "/visits", :desktop)
     screen.tab.resize(1280, 600)
     screen.tap("Thin for Northgate")
@@ -146,7 +147,7 @@ test "a row that hasn't moved takes a tap, whatever is recorded above it or leav
     (bank, _) = waiting_food_bank()
     (di, _) = invited("di", :worker)
     _ = di.send(Server.account.rename(Edit.of("di", "Di ".repeat(33))))
-    wait_until(12, 10 * 60)
+    wait_until(march(12), 10h)
     bank.coordinator.send(Server.visits.add(march(12), bank.east.id, :full))
     screen = Screen(bank.worker, "/visits", each(Device.all))
     fair = screen.tab.bounding_box("Fair for Eastside")
@@ -203,7 +204,7 @@ test "a tap changes no record but the one that it was aimed at, up to a second b
   (device, seed) = (each(Device.all), each(0..3))
   play(() => {
     (bank, south) = two_on_friday()
-    wait_until(13, 10 * 60)
+    wait_until(march(13), 10h)
     visits: List<(Text, Visit)> = [
       (bank.north.id, ("Northgate", 10)),
       (south.id, ("Southside", 12)),
@@ -254,7 +255,7 @@ test "a tap changes no record but the one that it was aimed at, up to a second b
 test "a tap doesn't undo another pantry's record whose toast has just slid under it" {
   play(() => {
     (bank, _) = waiting_food_bank()
-    wait_until(13, 10 * 60)
+    wait_until(march(13), 10h)
     screen = Screen(bank.worker, "/visits", each(Device.all))
     screen.tap("Thin for Northgate")
     wait(5s)

@@ -4,7 +4,7 @@
 import server/private_rows { Private }
 import ../share/slots { Weekday }
 import ../share/turns { Entrant }
-import ./timetable { at_nine, friday, march, wednesday }
+import ./dates { at_nine, friday, march, wednesday }
 
 // Ann belongs to Eastside, which has made one visit, and is booked for Friday, March 12.
 fn sample_state() -> State {

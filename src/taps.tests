@@ -3,10 +3,10 @@ import random
 import test_tabs { css }
 import server/scenarios { wait }
 import ../share/shelves { Outcome, Shelves }
+import ./dates { march }
 import ./food_bank { FoodBank, tied_wednesday }
 import ./main { play }
 import ./profile
-import ./timetable { march }
 import ./visits { outcomes_on, recording, replacing }
 
 with scenarios, test_tabs

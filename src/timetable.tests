@@ -5,27 +5,14 @@ import server/scenarios { checkpoint, kill, start, wait }
 import ../share/shelves { Outcome }
 import ./account { signed_in }
 import ./calendar { booked_days, rebooking }
+import ./dates { at_hour, at_nine, friday, march, monday, wait_until, wednesday }
 import ./food_bank { FoodBank, TestPantry, short_food_bank, waiting_food_bank }
 import ./main { play }
 import ./notices { mailed, mails_to }
 import ./profile
 import ./proposal
 import ./visits { recording }
-import ./waiting { averages, give_up, proposed, wait_until }
-
-pub const monday = 1
-pub const tuesday = 2
-pub const wednesday = 3
-pub const friday = 5
-
-pub fn at_hour(weekday: Weekday, hour: time.Hour) -> Slot {
-  Slot { weekday, starts: time.TimeOfDay { hour, minute: 0, second: 0, ms: 0 } }
-}
-
-pub fn at_nine(weekday: Weekday) -> Slot { at_hour(weekday, 9) }
-
-// A scene starts on Monday, March 1, just after 9:00 in UTC.
-pub fn march(day: time.Day) -> time.Date { time.Date { year: 2027, month: 3, day } }
+import ./waiting { averages, give_up, proposed }
 
 test "a coordinator adds times, changes one and removes another" with scenarios, test_tabs {
   play(() => {
@@ -99,7 +86,7 @@ pub fn two_on_friday() -> (FoodBank, TestPantry) {
   (bank, south) = short_food_bank()
   bank.coordinator.send(Server.timetable.set_times([friday], at_nine(friday).starts, 2))
   bank.coordinator.send(bank.publishing())
-  wait(24h)
+  wait_until(march(2), 9h)
   (bank, south)
 }
 
@@ -182,7 +169,7 @@ test "a collection that's called off on its day makes an empty week, and is neve
     with scenarios, test_tabs {
   play(() => {
     (bank, _) = waiting_food_bank()
-    wait_until(10, 7 * 60)
+    wait_until(march(10), 7h)
     close(bank, 10)
     expect proposed(bank, march(15))
       == "Westfield 1.00 5, Northgate 1.50 3, Eastside 2.25 0, Southside 2.25 0"
@@ -196,7 +183,7 @@ test "a collection that's called off on its day makes an empty week, and is neve
 
     pick.close()
     page.close()
-    wait_until(15, 12 * 60)
+    wait_until(march(15), 12h)
     expect bank.worker.send(Server.visits.sheet(march(10))).rows.is_empty()
     expect bank.worker.send(Server.visits.sheet(none)).overdue.map(row => row.pantry)
       == ["Westfield"]
@@ -210,7 +197,7 @@ test "a pantry whose collection was called off is passed a place, by its positio
     wants_friday = each(true, false)
     if wants_friday { bank.north.rank([at_nine(wednesday), at_nine(friday)]) }
     bank.coordinator.send(bank.publishing())
-    wait(24h)
+    wait_until(march(2), 9h)
     close(bank, 10)
     give_up(bank.west, friday)
     expect booked_days(bank) == if wants_friday { ["Northgate 5"] } else { ["Southside 5"] }
@@ -282,7 +269,7 @@ test "a closing leaves a collection whose time has come or whose visit is record
     south.rank([at_hour(friday, 10)])
     bank.east.rank([at_hour(friday, 11)])
     bank.coordinator.send(bank.publishing())
-    wait_until(12, 9 * 60)
+    wait_until(march(12), 9h)
     bank.worker.send(recording(south.id, march(12), :found(:full)))
     close(bank, 12)
     expect booked_days(bank) == ["Northgate 3", "Southside 5", "Westfield 5"]
@@ -303,7 +290,7 @@ test "nothing is closed if the pantries or their times aren't those that were sh
         rebooking(bank.north.id, held, at_hour(wednesday, 14), holds_back: true)
       )
       "leaves" => _ = bank.coordinator.send(rebooking(bank.north.id, held, none, holds_back: true))
-      else => wait_until(10, 9 * 60)
+      else => wait_until(march(10), 9h)
     }
 
     before = bank.coordinator.send(Server.calendar.week(march(8)))
@@ -377,7 +364,7 @@ test "a day is closed and called off together, even if the server crashes or its
 // Southside was recorded by mistake at 7:00 on Friday, so the closing only called off Westfield.
 fn closed_over_a_mistake() -> (FoodBank, TestPantry) {
   (bank, south) = two_on_friday()
-  wait_until(12, 7 * 60)
+  wait_until(march(12), 7h)
   bank.worker.send(recording(south.id, march(12), :found(:full)))
   expect bank.coordinator.send(Server.timetable.losses(march(12))).map(row => row.pantry)
     == ["Westfield"]
@@ -390,7 +377,7 @@ test "clearing a record on a closed day, before its time, calls off that collect
     with scenarios, test_tabs {
   play(() => {
     (bank, south) = closed_over_a_mistake()
-    wait_until(12, 7 * 60 + 10)
+    wait_until(march(12), 7h + 10m)
     (since, tab) = (checkpoint(), bank.worker.open_tab("/visits"))
     tab.click("Clear the record for Southside")
     wait(1m)
@@ -409,7 +396,7 @@ test "clearing a record on a closed day, before its time, calls off that collect
       == [(:found(:full), none)]
     expect south.member.open_tab("/our-pantry").is_visible("Waiting for a place")
 
-    wait_until(13, 12 * 60)
+    wait_until(march(13), 12h)
     expect bank.worker.send(Server.visits.sheet(none)).overdue.map(row => row.pantry)
       == ["Northgate"]
   })
@@ -424,10 +411,10 @@ test "a collection stays if its record is corrected, is cleared too late, or its
       bank.coordinator.send(Server.timetable.reopen_day(march(12)))
     }
 
-    wait_until(12, match how {
-      "at its time" => 9 * 60
-      "later" => 10 * 60
-      else => 7 * 60 + 10
+    wait_until(march(12), match how {
+      "at its time" => 9h
+      "later" => 10h
+      else => 7h + 10m
     })
 
     outcome = if how == "corrected" { some(Outcome.found(:fair)) } else { none }
@@ -442,7 +429,7 @@ test "a collection stays if its record is corrected, is cleared too late, or its
 test "of a closing and a clearing that race, neither order leaves a pantry to come" with scenarios {
   play(() => {
     (bank, south) = two_on_friday()
-    wait_until(12, 7 * 60)
+    wait_until(march(12), 7h)
     bank.worker.send(recording(south.id, march(12), :found(:full)))
     callers = [copy bank.coordinator, copy bank.worker]
     changes = [closing(bank, 12), recording(south.id, march(12), none, over: :found(:full))]

@@ -1,10 +1,11 @@
 import test_tabs { css }
-import server/scenarios { day, wait }
+import server/scenarios
 import ./account { signed_in }
+import ./dates { march, wait_until }
 import ./food_bank { ranked_food_bank }
 import ./main { play }
 import ./pantries { add_pantry }
-import ./timetable { march }
+import ./timetable
 
 with scenarios, test_tabs
 
@@ -22,7 +23,7 @@ test "the coordinator is reminded of a week that began without being published" 
   play(() => {
     bank = ranked_food_bank()
     expect bank.coordinator.send(Server.to_do.get()).forgotten_week is none
-    wait(8 * day)
+    wait_until(march(9), 9h)
     tab = bank.coordinator.open_tab("/")
     tab.click("Publish what's left of it")
     expect tab.texts(css("h1")) == ["The pick for Mar 8 – Mar 14"]
@@ -39,7 +40,7 @@ test "the coordinator isn't told to publish a week in which the warehouse is clo
       bank.coordinator.send(Server.timetable.close_day(closed, "Holiday"))
     }
 
-    wait(8 * day)
+    wait_until(march(9), 9h)
     expect bank.coordinator.send(Server.to_do.get()).forgotten_week is none
     bank.coordinator.send(Server.timetable.reopen_day(march(12)))
     expect bank.coordinator.send(Server.to_do.get()).forgotten_week == march(8)

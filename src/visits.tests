@@ -1,16 +1,16 @@
 import random
 import tasks
-import test_tabs { css, role }
+import test_tabs { css }
 import server/scenarios { TestClient, day, hour, wait }
 import ../share/slots { days_after }
 import ./calendar { rebooking }
+import ./dates { at_hour, at_nine, friday, march, monday, wait_until, wednesday }
 import ./food_bank { food_bank, published_food_bank, tied_food_bank, tied_wednesday }
 import ./main { play }
 import ./pantries
 import ./people { invited }
 import ./profile
 import ./roles { Role }
-import ./timetable { at_hour, at_nine, friday, march, monday, wednesday }
 import ./proposal { order_in }
 
 with scenarios
@@ -108,7 +108,7 @@ test "a visit can't be early, recorded twice, or missed without a booking" {
 test "the day's bookings are listed, and one that nobody recorded is chased" with test_tabs {
   play(() => {
     bank = published_food_bank()
-    wait(11 * day)
+    wait_until(march(12), 9h)
     office = bank.coordinator.open_tab("/pick")
     expect office.has_text(css(".alert"), "2 past collections have no record yet")
     office.close()
@@ -136,7 +136,7 @@ test "the day's bookings are listed, and one that nobody recorded is chased" wit
 test "the coordinator is warned that this morning's collection has no record" with test_tabs {
   play(() => {
     bank = published_food_bank()
-    wait(9 * day + 7 * hour)
+    wait_until(march(10), 16h)
     office = bank.coordinator.open_tab("/pick")
     expect office.has_text(css("main"), "1 past collection has no record yet")
   })
@@ -182,7 +182,7 @@ test "a collection is chased from its time until it's recorded, or for four week
 test "adding a visit doesn't replace a miss" {
   play(() => {
     bank = published_food_bank()
-    wait(9 * day)
+    wait_until(march(10), 9h)
     bank.worker.send(recording(bank.north.id, march(10), :missed))
     expect bank.worker.send(Server.visits.add(march(10), bank.north.id, :thin)) fails e
       and e.message == "That pantry already has a visit on record for that day."
@@ -198,10 +198,10 @@ test "missing a collection doesn't wipe out the full shelves that were found ear
     bank.north.rank([at_nine(wednesday)])
 
     // Northgate drops in at 8:00 on Wednesday. The week is then published late, and gives it 9:00.
-    wait(9 * day - hour)
+    wait_until(march(10), 8h)
     bank.worker.send(Server.visits.add(march(10), bank.north.id, :full))
     bank.coordinator.send(bank.publishing(march(8)))
-    wait(2 * hour)
+    wait_until(march(10), 10h)
     reply = bank.worker.post_call(recording(bank.north.id, march(10), :missed, over: :found(:full)))
     rows = bank.coordinator.send(Server.proposal.plan(none)).rows
     expect rows.map(row => "{row.pantry} {row.average}") == ["Eastside 30", "Northgate 36"]
@@ -212,7 +212,7 @@ test "missing a collection doesn't wipe out the full shelves that were found ear
 test "a rating that was a mistake is cleared, and the miss is then recorded" with test_tabs {
   play(() => {
     bank = published_food_bank()
-    wait(9 * day)
+    wait_until(march(10), 9h)
     tab = bank.worker.open_tab("/visits")
     tab.click("Full for Northgate")
     tab.click("Missed by Northgate")
@@ -232,7 +232,7 @@ test "a rating that was a mistake is cleared, and the miss is then recorded" wit
 test "of a miss and two ratings that are sent at once, just one is recorded" {
   play(() => {
     bank = published_food_bank()
-    wait(9 * day)
+    wait_until(march(10), 9h)
     outcomes: List<Outcome> = [:missed, :found(:full), :found(:thin)]
     attempts = [
       recording(bank.north.id, march(10), outcomes[0]),
@@ -275,7 +275,7 @@ test "of corrections that are sent at once, just the one that's saved is listed"
 test "a pantry that's early can be rated but not missed, and then keeps its booking" {
   play(() => {
     bank = published_food_bank()
-    wait(11 * day - hour)
+    wait_until(march(12), 8h)
     expect bank.worker.send(recording(bank.west.id, march(12), :missed)) fails e
       and e.message.contains("hasn't come yet")
     bank.worker.send(recording(bank.west.id, march(12), :found(:full)))
@@ -314,7 +314,7 @@ test "missing collections for weeks never improves a pantry's priority" {
 test "a visit is recorded once, whatever the network does" with test_tabs {
   play(() => {
     bank = published_food_bank()
-    wait(9 * day)
+    wait_until(march(10), 9h)
     tab = bank.worker.open_tab("/visits")
     tab.set_network(each(:lost_request(1), :lost_reply(1), :repeat(5s)))
     tab.click("Thin for Northgate")

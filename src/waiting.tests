@@ -2,20 +2,20 @@
 // and Southside and Eastside get nothing, in that order.
 import tasks
 import test_tabs { css }
-import time
-import server/scenarios { checkpoint, day, hour, kill, set_peer, start, wait }
+import server/scenarios { checkpoint, kill, set_peer, start, wait }
 import ../share/shelves { average_text }
 import ../share/slots { Weekday }
 import ./calendar { booked_days, rebooking }
+import ./dates { at_nine, friday, march, monday, wait_until, wednesday }
 import ./food_bank { FoodBank, TestPantry, short_food_bank, waiting_food_bank }
 import ./main { play }
 import ./notices { mails_to }
-import ./timetable { at_nine, friday, march, monday, wednesday }
 import ./visits { recording }
 import ./proposal
 import ./profile
 import ./pantries
 import ./shelf_report
+import ./timetable
 
 with scenarios
 
@@ -47,7 +47,7 @@ test "a pantry's page says that it's waiting, and not who else is" with test_tab
 
     bank.pause(bank.east)
     tab.close()
-    wait(7 * day)
+    wait_until(march(9), 9h)
     later = bank.east.member.open_tab("/our-pantry")
     expect later.texts(css(".summary > strong")) == ["Waiting for a place", "Not published"]
     expect later.has_text(css(".cards"), "is given up once it's no longer paused.")
@@ -70,7 +70,7 @@ test "a pantry that has been booked stops waiting for good" {
 test "a pantry doesn't wait while it has a rated visit on any day of that week" {
   play(() => {
     (bank, south) = waiting_food_bank()
-    wait(14 * day)
+    wait_until(march(16), 9h)
     for date in 7..=15 {
       bank.worker.send(Server.visits.add(march(date), south.id, :thin))
       expect bank.waiting().has("Southside") == (date is 7 | 15)
@@ -99,11 +99,6 @@ test "a pantry doesn't wait if none of its choices was open, or if it took no tu
 
 pub fn give_up(pantry: TestPantry, weekday: Weekday) {
   _ = pantry.member.send(rebooking(pantry.id, at_nine(weekday), none))
-}
-
-// Lets time pass until that many minutes after midnight on a day in March.
-pub fn wait_until(date: time.Day, minutes: Int) {
-  wait(march(date).start_of_day() + 1m * minutes - Clock.now())
 }
 
 test "a place that's given up goes to each waiting pantry in turn" {
@@ -154,7 +149,7 @@ test "a place is passed on until the same time on the day before, by the warehou
     (zone, hours_ahead) = each(("UTC", 0), ("America/Chicago", -6))
     bank.coordinator.send(Server.timetable.set_zone(zone))
     minute = each(-1, 0, 1)
-    wait_until(11, (9 - hours_ahead) * 60 + minute)
+    wait_until(march(11), (9 - hours_ahead) * 1h + minute * 1m)
     give_up(bank.west, friday)
     expect booked_days(bank).has("Southside 5") == (minute < 0)
   })
@@ -163,7 +158,7 @@ test "a place is passed on until the same time on the day before, by the warehou
 test "at short notice the place stays free, and those that could have had it are told" {
   play(() => {
     (bank, _) = waiting_food_bank()
-    wait_until(11, 9 * 60 + 1)
+    wait_until(march(11), 9h + 1m)
     since = checkpoint()
     give_up(bank.west, friday)
     wait(1m)
@@ -184,13 +179,13 @@ test "nobody is told of a free place that they couldn't have had" {
   play(() => {
     (bank, _) = waiting_food_bank()
     bank.pause(bank.east)
-    wait_until(9, 10 * 60)
+    wait_until(march(9), 10h)
     since = checkpoint()
     give_up(bank.north, wednesday)
     bank.pause(bank.east, is_paused: false)
 
     // Friday is closed once Westfield's time has come, and the clock then turns out to be ahead.
-    wait_until(12, 9 * 60)
+    wait_until(march(12), 9h)
     bank.coordinator.send(Server.timetable.close_day(march(12), "Snow"))
     bank.coordinator.send(Server.timetable.set_zone("America/Chicago"))
     give_up(bank.west, friday)
@@ -202,7 +197,7 @@ test "nobody is told of a free place that they couldn't have had" {
 test "a mail about a free place that's held up is only sent if the pantry can still have it" {
   play(() => {
     (bank, _) = waiting_food_bank()
-    wait_until(12, 7 * 60)
+    wait_until(march(12), 7h)
     set_peer("smtp", :down)
     give_up(bank.west, friday)
     wait(1m)
@@ -211,10 +206,10 @@ test "a mail about a free place that's held up is only sent if the pantry can st
       _ = bank.east.member.send(rebooking(bank.east.id, none, at_nine(friday)))
     }
 
-    if meanwhile == "begun" { wait(2 * hour) }
+    if meanwhile == "begun" { wait(2h) }
     since = checkpoint()
     set_peer("smtp", :ok, optional: true)
-    wait(hour)
+    wait(1h)
     expect mails_to("sue", since).size == if meanwhile == "nothing" { 1 } else { 0 }
   })
 }
@@ -232,7 +227,7 @@ test "a place stays free if the only pantry that wanted it has given up another"
 test "a pantry that has come that week is passed over" {
   play(() => {
     (bank, south) = waiting_food_bank()
-    wait(7 * day)
+    wait_until(march(9), 9h)
     bank.worker.send(Server.visits.add(march(9), south.id, :thin))
     give_up(bank.west, friday)
     expect booked_days(bank) == ["Eastside 5", "Northgate 3"] and bank.waiting().is_empty()
@@ -276,7 +271,7 @@ test "a place that a coordinator holds back stays free, and no waiting pantry is
     with test_tabs {
   play(() => {
     (bank, _) = waiting_food_bank()
-    wait_until(each(2, 11), 10 * 60)
+    wait_until(march(each(2, 11)), 10h)
     (tab, since) = (bank.coordinator.open_tab("/calendar"), checkpoint())
     tab.click("Give up the place for Westfield")
     tab.click("Hold the place back")
@@ -355,7 +350,7 @@ test "empty weeks move a pantry up, and its reason names them" with test_tabs {
       == "Found full, full, and full shelves on its last 3 visits. Left without a time in the week of Mar 8, which counts as an empty week. Wins a tie, since it chose later last time."
 
     tab.close()
-    wait(6 * day)
+    wait_until(march(8), 9h)
     bank.coordinator.send(bank.publishing())
     expect proposed(bank, march(22))
       == "Westfield 1.00 5, Southside 1.50 0, Eastside 1.50 3, Northgate 2.00 0"
@@ -372,7 +367,7 @@ test "a pantry's page lists its empty weeks, newest first, and explains its aver
     with test_tabs {
   play(() => {
     (bank, south) = waiting_food_bank()
-    wait(6 * day)
+    wait_until(march(8), 9h)
     bank.coordinator.send(bank.publishing())
     tab = south.member.open_tab("/our-pantry")
     expect tab.texts(css(".empty-weeks li")) == ["Week of Mar 15, 2027", "Week of Mar 8, 2027"]
@@ -390,7 +385,7 @@ test "a week stops counting once the pantry is passed a place, but no published 
     give_up(bank.west, friday)
     expect averages(bank) == "2.25 2.00 2.75 1.00"
 
-    wait(6 * day)
+    wait_until(march(8), 9h)
     south.rank([at_nine(monday)])
     bank.east.rank([at_nine(friday)])
     bank.coordinator.send(bank.publishing())
@@ -408,7 +403,7 @@ test "a paused pantry's week is still an empty one" {
     (bank, south) = waiting_food_bank()
     bank.pause(south)
     give_up(bank.west, friday)
-    wait(14 * day)
+    wait_until(march(16), 9h)
     expect averages(bank) == "3.00 2.00 2.25 1.00"
   })
 }
@@ -421,7 +416,7 @@ test "giving up a place or missing it earns no empty week" {
     if each(true, false) {
       give_up(bank.east, monday)
     } else {
-      wait(6 * day)
+      wait_until(march(8), 9h)
       bank.worker.send(recording(bank.east.id, march(8), :missed))
     }
 
@@ -432,7 +427,7 @@ test "giving up a place or missing it earns no empty week" {
 test "a rated visit takes the place of its empty week, until it's cleared" {
   play(() => {
     (bank, south) = waiting_food_bank()
-    wait(each(7, 20) * day)
+    wait_until(march(each(9, 22)), 9h)
     bank.worker.send(Server.visits.add(march(9), south.id, :thin))
     expect averages(bank) == "2.25 2.00 2.50 1.00"
     bank.worker.send(recording(south.id, march(9), none, over: :found(:thin)))
@@ -470,7 +465,7 @@ test "a newcomer that gets no time chooses first the week after" with test_tabs 
 test "an empty week doesn't count in an earlier week that's published after it" {
   play(() => {
     (bank, _) = short_food_bank()
-    wait(7 * day)
+    wait_until(march(8), 9h)
     bank.coordinator.send(bank.publishing(march(15)))
     expect averages(bank) == "2.25 2.00 2.25 1.00"
     expect proposed(bank, march(8))
@@ -481,7 +476,7 @@ test "an empty week doesn't count in an earlier week that's published after it" 
 test "an empty week isn't a visit" {
   play(() => {
     (bank, south) = waiting_food_bank()
-    wait(14 * day)
+    wait_until(march(16), 9h)
     expect bank.worker.send(Server.visits.sheet(march(8))).rows.is_empty()
     expect bank.worker.send(Server.visits.sheet(none)).overdue.map(row => row.pantry)
       == ["Northgate", "Westfield"]
