@@ -5,10 +5,10 @@ import server/two_worlds
 import ../share/shelves { Outcome }
 import ../share/slots { days_after }
 import ./account { joined, signed_in }
-import ./calendar { rebooking }
 import ./dates { at_nine, friday, march, monday, wait_until }
 import ./food_bank {
-  FoodBank, TestPantry, pantry_with_member, published_food_bank, ranked_food_bank,
+  FoodBank, TestPantry, pantry_with_member, published_food_bank, ranked_food_bank, rebooking,
+  recording,
 }
 import ./main { play }
 import ./pantries { Details }
@@ -16,8 +16,8 @@ import ./people { invited, Placement }
 import ./profile
 import ./proposal { Outline }
 import ./rankings { Wishes }
-import ./visits { recording }
 import ./timetable
+import ./visits
 
 // This fails if a user can see or change what's another's, or use what's only for coordinators.
 // It finds each export by itself.

@@ -1,34 +1,15 @@
 // In the published week, Westfield has Friday, Northgate has Wednesday, and Monday is free.
-import calls { ExportCall }
 import tasks
 import test_tabs { css }
 import server/scenarios
 import ./account { joined }
 import ./dates { at_nine, friday, march, monday, tuesday, wait_until, wednesday }
-import ./food_bank { FoodBank, published_food_bank, ranked_food_bank }
+import ./food_bank { FoodBank, published_food_bank, ranked_food_bank, rebooking, recording }
 import ./main { play }
-import ./visits { recording }
 import ./timetable
+import ./visits
 
 with scenarios
-
-pub fn rebooking(
-  pantry_id: Str,
-  from: Slot?,
-  to: Slot?,
-  holds_back: Bool = false,
-) -> ExportCall<Text?> {
-  Server.calendar.change(
-    Seen.of(Booking { monday: march(8), pantry_id, slot: from }),
-    to,
-    holds_back,
-  )
-}
-
-pub fn booked_days(bank: FoodBank) -> List<Text> {
-  entries = bank.worker.send(Server.calendar.week(march(8))).entries
-  entries.map(entry => "{entry.pantry} {entry.slot?.weekday else 0}")
-}
 
 // Eastside has taken Monday and given it up, so a place that's left stays free.
 fn nobody_waiting() -> FoodBank {
@@ -55,7 +36,7 @@ test "a pantry sees a week once it's published, and takes a free place" with tes
     expect tab.texts(css(".ours strong")) == ["Eastside"]
     tab.click("Give up the place for Eastside")
     tab.click("Give it up")
-    expect booked_days(bank) == ["Northgate 3", "Westfield 5"]
+    expect bank.booked_days() == ["Northgate 3", "Westfield 5"]
   })
 }
 
@@ -71,7 +52,7 @@ test "a coordinator moves a pantry, and can then close its day" with test_tabs {
     expect tab.is_visible("That gives up Friday 9:00 AM.")
     tab.click("Hold the place back")
     tab.click("Book it")
-    expect booked_days(bank) == ["Northgate 3", "Westfield 1"]
+    expect bank.booked_days() == ["Northgate 3", "Westfield 1"]
 
     bank.coordinator.send(closing)
     expect bank.east.member.send(rebooking(bank.east.id, none, at_nine(friday))) fails e
@@ -91,7 +72,7 @@ test "of three pantries that race for the last place, exactly one gets it" {
 
       expect replies.count(reply => reply.status() == 200) == 1
       expect replies.count(reply => reply.contains("no free place")) == 2
-      expect booked_days(bank).count(it => it.ends_with(" 1")) == 1
+      expect bank.booked_days().count(it => it.ends_with(" 1")) == 1
     })
   })
 }
@@ -114,7 +95,7 @@ test "nobody takes a place that's full or unknown, or changes another pantry's" 
 
     expect bank.west.member.send(rebooking(bank.west.id, at_nine(monday), none)) fails e
       and e.code == "changed_elsewhere"
-    expect booked_days(bank) == ["Northgate 3", "Westfield 5"]
+    expect bank.booked_days() == ["Northgate 3", "Westfield 5"]
   })
 }
 
@@ -138,7 +119,7 @@ test "a pantry that has already come on a day can't take a place later that day"
     expect bank.west.member.send(rebooking(bank.west.id, at_nine(friday), at_nine(monday))) fails e
       and e.message == "That pantry already has a visit on record for that day."
     _ = bank.east.member.send(rebooking(bank.east.id, none, at_nine(monday)))
-    expect booked_days(bank) == ["Eastside 1", "Northgate 3", "Westfield 5"]
+    expect bank.booked_days() == ["Eastside 1", "Northgate 3", "Westfield 5"]
   })
 }
 

@@ -1,23 +1,20 @@
 import tasks
 import server/saved_state
 import server/scenarios {
-  Behavior, Checkpoint, PeerResponse, checkpoint, kill, set_peer, set_peer_behavior, start, wait,
+  Behavior, PeerResponse, checkpoint, kill, set_peer, set_peer_behavior, start, wait,
 }
-import ./calendar { rebooking }
 import ./dates { at_nine, friday, march, monday, wait_until }
-import ./food_bank { published_food_bank, ranked_food_bank, short_food_bank, waiting_food_bank }
+import ./food_bank {
+  published_food_bank, ranked_food_bank, rebooking, short_food_bank, two_on_friday,
+  waiting_food_bank,
+}
+import ./mailbox { mailed, mails_to }
 import ./main { play }
 import ./people { invited }
-import ./timetable { close, closing, two_on_friday }
-import ./waiting { give_up }
 import ./visits
+import ./timetable
 
 with scenarios
-
-// Returns the first line of each mail to someone.
-pub fn mails_to(name: Str, since: Checkpoint) -> List<Text> {
-  since.outgoing_calls("MAIL {name}@example.com").map(call => Text(call.body.lines()[0]))
-}
 
 test "publishing tells each pantry's people their own time, unless they've been disabled" {
   play(() => {
@@ -64,19 +61,13 @@ test "a pantry is told when the coordinator changes its booking, but not when it
 
 // ## Closing a day
 
-// Returns who has been mailed, once for each mail.
-pub fn mailed(since: Checkpoint) -> List<Text> {
-  names: List<Text> = ["admin", "ann", "bo", "cy", "di", "sue", "wes"]
-  names.flat_map(name => mails_to(name, since).map(_ => copy name))
-}
-
 test "a closing mails each person at the pantries that lose by it once, and nobody else" {
   play(() => {
     (bank, _) = two_on_friday()
     (closer, _) = invited("di", :coordinator, bank.west.id)
     wait(1m)
     since = checkpoint()
-    closer.send(closing(bank, 12, reason: "Snow"))
+    closer.send(bank.closing(march(12), reason: "Snow"))
     wait(1m)
     expect mailed(since) == ["cy", "di", "sue"]
     for (name, pantry) in [("cy", "Westfield"), ("di", "Westfield"), ("sue", "Southside")] {
@@ -92,7 +83,7 @@ test "a closing at short notice tells nobody of a free place, and needs no reaso
     (bank, _) = waiting_food_bank()
     wait_until(march(10), 7h)
     since = checkpoint()
-    close(bank, 10, reason: each("", " "))
+    bank.close(march(10), reason: each("", " "))
     wait(1m)
     expect mailed(since) == ["bo"]
     expect mails_to("bo", since) == [
@@ -107,7 +98,7 @@ test "a pantry that has already come that week is told that it isn't waiting" {
     wait_until(march(9), 12h)
     bank.worker.send(Server.visits.add(march(9), bank.west.id, :thin))
     since = checkpoint()
-    close(bank, 12)
+    bank.close(march(12))
     wait(1m)
     expect mails_to("cy", since) is [only]
       and only.ends_with("Westfield isn't waiting for a place that week.")
@@ -118,11 +109,11 @@ test "a pantry that has already come that week is told that it isn't waiting" {
 test "closing a free day, closing a day again and reopening one mail nobody" {
   play(() => {
     (bank, _) = waiting_food_bank()
-    close(bank, 12)
+    bank.close(march(12))
     wait(1m)
     since = checkpoint()
-    close(bank, 8)
-    close(bank, 12, reason: "Ice")
+    bank.close(march(8))
+    bank.close(march(12), reason: "Ice")
     bank.coordinator.send(Server.timetable.reopen_day(march(12)))
     wait(1m)
     expect mailed(since).is_empty()
@@ -133,7 +124,7 @@ test "a mail about a closing that's held up keeps its reason, and says what has 
   play(() => {
     (bank, _) = waiting_food_bank()
     set_peer("smtp", :down)
-    close(bank, 12, reason: "Snow")
+    bank.close(march(12), reason: "Snow")
     wait(1m)
     bank.coordinator.send(Server.timetable.reopen_day(march(12)))
     _ = bank.west.member.send(rebooking(bank.west.id, none, at_nine(monday)))
@@ -159,7 +150,7 @@ test "a mail about a closing is sent after an outage of days, unless its week is
     wait_until(march(5), 16h)
     (since, is_in_time) = (checkpoint(), each(true, false))
     set_peer("smtp", :down)
-    close(bank, 12, reason: "Snow")
+    bank.close(march(12), reason: "Snow")
     wait_until(march(7), 0h)
     kill()
     start([])
@@ -177,7 +168,7 @@ test "a mail is sent once a full mailbox has room" {
     (bank, _) = waiting_food_bank()
     since = checkpoint()
     set_peer("smtp", :status(552))
-    close(bank, 12, reason: "Snow")
+    bank.close(march(12), reason: "Snow")
     wait(1h)
     set_peer("smtp", :ok, optional: true)
     wait(1h)
@@ -218,7 +209,7 @@ test "an address that's always refused holds up nobody else's mail, even at its 
 
     wait(1h)
     since = checkpoint()
-    close(bank, 12, reason: "Snow")
+    bank.close(march(12), reason: "Snow")
     wait(5s)
     expect mailed(since) == ["di"]
   })
@@ -248,7 +239,7 @@ test "a mail that an older release gave up on is sent" {
     (bank, _) = waiting_food_bank()
     since = checkpoint()
     set_peer("smtp", :down)
-    close(bank, 12, reason: "Snow")
+    bank.close(march(12), reason: "Snow")
     kill()
     set_peer("smtp", :ok, optional: true)
     start(["UPGRADES=1"])
@@ -284,9 +275,9 @@ test "any mail about a collection is sent once, just if the relay is back before
     set_peer("smtp", trouble.response)
     match news {
       :published => bank.coordinator.send(bank.publishing())
-      :passed_on => give_up(bank.west, friday)
+      :passed_on => bank.west.give_up(friday)
       :moved => _ = bank.coordinator.send(rebooking(bank.west.id, at_nine(friday), at_nine(monday)))
-      :called_off => close(bank, 12)
+      :called_off => bank.close(march(12))
     }
 
     wait_until(march(1), back_at * 1h - 30m)

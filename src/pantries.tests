@@ -1,22 +1,18 @@
 import calls { Edit }
 import random
 import test_tabs { css }
-import server/scenarios { TestClient, day, wait }
+import server/scenarios { day, wait }
 import ./account { signed_in }
-import ./calendar { rebooking }
 import ./dates { at_nine, march, monday, wait_until }
-import ./food_bank { food_bank, published_food_bank, ranked_food_bank }
+import ./food_bank {
+  add_pantry, food_bank, published_food_bank, ranked_food_bank, rebooking, recording,
+}
 import ./main { play }
 import ./people { Placement, id_of }
 import ./roles { Role }
-import ./visits { recording }
 import ./proposal
 
 with scenarios
-
-pub fn add_pantry(coordinator: TestClient, name: Str) -> Text {
-  coordinator.send(Server.pantries.add(Details { name, area: "", phone: "" }))
-}
 
 test "a coordinator adds pantries, but not two with one name" with test_tabs {
   play(() => {

@@ -1,7 +1,7 @@
 import test_tabs { css }
 import server/scenarios { TestClient, anonymous, checkpoint }
 import ./account { joined, mailed_code, signed_in }
-import ./pantries { add_pantry }
+import ./food_bank { add_pantry }
 import ./main { play }
 import ./people
 import ./reset

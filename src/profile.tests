@@ -1,10 +1,9 @@
 import test_tabs { css }
 import server/scenarios { TestClient, becomes_true, kill, start }
 import ./dates { march, wait_until }
-import ./food_bank { published_food_bank, ranked_food_bank, tied_wednesday }
+import ./food_bank { published_food_bank, ranked_food_bank, recording, replacing, tied_wednesday }
 import ./main { play }
 import ./people { invited }
-import ./visits { recording, replacing }
 import ./timetable
 
 with scenarios

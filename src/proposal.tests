@@ -6,12 +6,11 @@ import server/scenarios { day, kill, start, wait }
 import ../share/shelves { Shelves }
 import ./dates { at_nine, friday, march, monday, wait_until, wednesday }
 import ./food_bank {
-  FoodBank, food_bank, pantry_with_member, published_food_bank, ranked_food_bank, tied_food_bank,
+  food_bank, pantry_with_member, published_food_bank, ranked_food_bank, recording, tied_food_bank,
 }
 import ./main { play }
 import ./people { invited }
 import ./rankings { Wishes }
-import ./visits { recording }
 import ./calendar
 import ./timetable
 
@@ -97,10 +96,6 @@ test "a visit that's recorded late takes its place in the history by its day" {
 
 // ## Publishing
 
-pub fn order_in(bank: FoodBank, week: Monday) -> List<Text> {
-  bank.coordinator.send(Server.proposal.plan(week)).rows.map(row => row.pantry)
-}
-
 test "a published order stays as it was, whatever is recorded or ranked later" with test_tabs {
   play(() => {
     bank = ranked_food_bank()
@@ -117,8 +112,8 @@ test "a published order stays as it was, whatever is recorded or ranked later" w
     kill()
     start([])
     expect bank.coordinator.send(Server.proposal.plan(march(8))) == published
-    expect order_in(bank, march(8)) == ["Westfield", "Northgate", "Eastside"]
-    expect order_in(bank, march(15)) == ["Northgate", "Westfield", "Eastside"]
+    expect bank.order_in(march(8)) == ["Westfield", "Northgate", "Eastside"]
+    expect bank.order_in(march(15)) == ["Northgate", "Westfield", "Eastside"]
   })
 }
 
@@ -208,9 +203,9 @@ test "pantries that stay tied take turns at going first" {
     bank.coordinator.send(bank.publishing())
     wait_until(march(8), 9h)
     bank.coordinator.send(bank.publishing())
-    expect order_in(bank, march(8)) == ["Eastside", "Westfield"]
-    expect order_in(bank, march(15)) == ["Westfield", "Eastside"]
-    expect order_in(bank, march(22)) == ["Eastside", "Westfield"]
+    expect bank.order_in(march(8)) == ["Eastside", "Westfield"]
+    expect bank.order_in(march(15)) == ["Westfield", "Eastside"]
+    expect bank.order_in(march(22)) == ["Eastside", "Westfield"]
   })
 }
 
@@ -223,7 +218,7 @@ test "missing a collection doesn't win a tie" {
     wait_until(march(8), 9h)
     before = bank.coordinator.send(Server.proposal.plan(none)).rows
     bank.worker.send(recording(bank.east.id, march(8), :missed))
-    expect order_in(bank, march(15)) == ["Westfield", "Eastside"]
+    expect bank.order_in(march(15)) == ["Westfield", "Eastside"]
     expect bank.coordinator.send(Server.proposal.plan(none)).rows == before
   })
 }
@@ -263,7 +258,7 @@ test "a week that's published with every day closed is nobody's turn" {
 
     // It's the times that the week was published with that matter.
     bank.coordinator.send(Server.timetable.reopen_day(march(12)))
-    expect order_in(bank, march(15)) == ["Eastside", "Northgate", "Westfield"]
+    expect bank.order_in(march(15)) == ["Eastside", "Northgate", "Westfield"]
     expect week_after.map(row => row.slot?.weekday) == [friday, wednesday, monday]
     expect bank.coordinator.send(Server.proposal.plan(march(15))).rows == week_after
   })
@@ -277,7 +272,7 @@ test "a week with one open time is a turn even for those who got none" {
     }
 
     bank.coordinator.send(bank.publishing())
-    expect order_in(bank, march(15)) == ["Westfield", "Northgate", "Eastside"]
+    expect bank.order_in(march(15)) == ["Westfield", "Northgate", "Eastside"]
   })
 }
 
@@ -306,7 +301,7 @@ test "a week is published whole or not at all, even if the server crashes or its
       (bank.coordinator.with_header("idempotency-key", "k"), bank.publishing())
     _ = simulate(() => same_call.post_call(publishing))
     same_call.send(publishing)
-    expect order_in(bank, march(8)) == ["Westfield", "Northgate", "Eastside"]
+    expect bank.order_in(march(8)) == ["Westfield", "Northgate", "Eastside"]
     entries = bank.worker.send(Server.calendar.week(march(8))).entries
     expect entries.map(entry => "{entry.pantry} {entry.slot?.weekday else 0}")
       == ["Northgate {wednesday}", "Westfield {friday}"]

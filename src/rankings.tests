@@ -1,6 +1,5 @@
 import test_tabs { BrowserTab, css }
 import server/scenarios { wait }
-import ./calendar { booked_days }
 import ./dates { at_nine, friday, march, monday, tuesday, wait_until, wednesday }
 import ./food_bank { food_bank, ranked_food_bank, short_food_bank }
 import ./main { play }
@@ -130,7 +129,8 @@ test "a skip that's saved just before publishing is only warned of if it came to
     tab.set_network(:ok)
     wait(30s)
     is_late = delay is :late_request
-    expect booked_days(bank) == ["Northgate 3", if is_late { "Westfield 5" } else { "Southside 5" }]
+    expect bank.booked_days()
+      == ["Northgate 3", if is_late { "Westfield 5" } else { "Southside 5" }]
     expect tab.is_visible("Rank times for Mar 15 – Mar 21") and warns(tab) == is_late
   })
 }

@@ -4,11 +4,11 @@ import random
 import test_tabs { BrowserTab, css }
 import server/scenarios { wait }
 import ../share/slots { Weekday }
-import ./calendar { booked_days, rebooking }
 import ./dates { at_nine, friday, march, monday, tuesday, wednesday }
-import ./food_bank { FoodBank, short_food_bank, waiting_food_bank }
+import ./food_bank { FoodBank, rebooking, short_food_bank, waiting_food_bank }
 import ./main { play }
 import ./timetable
+import ./calendar
 
 with scenarios, test_tabs
 
@@ -38,7 +38,7 @@ test "a pantry gives up its time and at once takes another" {
     wait(each(0s, 10s))
     tab.click("Book it")
     wait(10s)
-    expect booked_days(bank) == ["Northgate 3", "Southside 5", "Westfield 1"]
+    expect bank.booked_days() == ["Northgate 3", "Southside 5", "Westfield 1"]
     expect bank.waiting() == ["Eastside"] and tab.count(css("[role=alert]")) == 0
   })
 }
@@ -52,7 +52,7 @@ test "a quick change doesn't replace one that the coordinator made unseen" {
     _ = bank.coordinator.send(rebooking(bank.west.id, at_nine(friday), at_nine(monday)))
     if each(false, true) { take_monday(tab) }
     wait(10s)
-    expect booked_days(bank) == ["Northgate 3", "Southside 5", "Westfield 1"]
+    expect bank.booked_days() == ["Northgate 3", "Southside 5", "Westfield 1"]
     expect blames_another(tab)
   })
 }
@@ -75,7 +75,7 @@ test "a question tells of the booking as the person's last change leaves it" {
     _ = bank.coordinator.send(rebooking(bank.west.id, none, at_nine(monday)))
     wait(5s)
     give_up(tab, "Westfield")
-    expect booked_days(bank) == ["Northgate 3", "Southside 5"] and not blames_another(tab)
+    expect bank.booked_days() == ["Northgate 3", "Southside 5"] and not blames_another(tab)
   })
 }
 
@@ -88,7 +88,8 @@ test "a refusal is still shown once the next quick change has been accepted" {
     give_up(tab, "Northgate")
     _ = bank.west.member.send(rebooking(bank.west.id, at_nine(friday), at_nine(monday)))
     wait(10s)
-    expect booked_days(bank) == ["Eastside 3", "Southside 5", "Westfield 1"] and blames_another(tab)
+    expect bank.booked_days() == ["Eastside 3", "Southside 5", "Westfield 1"]
+      and blames_another(tab)
   })
 }
 
@@ -192,6 +193,6 @@ test "a coordinator's quick change doesn't move a pantry that has just taken the
     tab.click("Book it")
     _ = south.member.send(rebooking(south.id, none, at_nine(friday)))
     wait(10s)
-    expect booked_days(bank) == ["Northgate 3", "Southside 5"] and blames_another(tab)
+    expect bank.booked_days() == ["Northgate 3", "Southside 5"] and blames_another(tab)
   })
 }

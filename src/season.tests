@@ -9,13 +9,13 @@ import ../share/slots { Monday, Slot, Weekday, days_after }
 import ./account { signed_in }
 import ./calendar { Booking }
 import ./dates { at_hour, march, wait_until }
-import ./food_bank { TestPantry, pantry_with_member }
+import ./food_bank { TestPantry, pantry_with_member, recording }
 import ./main { play }
 import ./pantries { Details }
 import ./profile
 import ./proposal
-import ./visits { recording }
 import ./timetable
+import ./visits
 
 // ## The model
 

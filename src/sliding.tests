@@ -7,13 +7,10 @@ import server/scenarios { TestClient, becomes_true, wait }
 import ../share/shelves { Outcome }
 import ./account
 import ./dates { march, wait_until }
-import ./food_bank { FoodBank, TestPantry, waiting_food_bank }
+import ./food_bank { FoodBank, recording, replacing, two_on_friday, waiting_food_bank }
 import ./main { play }
 import ./people { invited }
-import ./profile
-import ./timetable { close, two_on_friday }
-import ./visits { outcomes_on, recording, replacing }
-import ./waiting { averages }
+import ./visits
 
 with scenarios, test_tabs
 
@@ -43,10 +40,6 @@ fn Screen.tap_at(self, box: BoundingBox) {
 
 fn Screen.tap(self, button: Str) { @tap_at(@tab.bounding_box(button)) }
 
-fn changes_to(pantry: TestPantry) -> List<(Outcome, Outcome?)> {
-  pantry.member.send(Server.profile.get(none)).corrections.map(it => (it.was, it.became))
-}
-
 test "a quick second tap corrects an overdue row, and doesn't rate the next" {
   play(() => {
     (bank, _) = waiting_food_bank()
@@ -57,10 +50,10 @@ test "a quick second tap corrects an overdue row, and doesn't rate the next" {
     wait(300ms)
     screen.tap_at(fair)
     wait(5s)
-    expect outcomes_on(bank.worker, march(12)) == [none]
-    expect outcomes_on(bank.worker, march(10)) == [some(:found(:fair))]
-    expect changes_to(bank.north) == [(:found(:thin), some(:found(:fair)))]
-    expect averages(bank) == "2.25 2.00 2.25 1.00"
+    expect bank.outcomes_on(march(12)) == [none]
+    expect bank.outcomes_on(march(10)) == [some(:found(:fair))]
+    expect bank.north.corrections() == [(:found(:thin), some(:found(:fair)))]
+    expect bank.averages() == "2.25 2.00 2.25 1.00"
     expect screen.tab.texts(css(".overdue strong")) == ["Westfield"]
   })
 }
@@ -75,8 +68,8 @@ test "a tap for a row that someone else has just recorded doesn't rate the next"
     wait(each(300ms, 900ms))
     screen.tap_at(thin)
     wait(5s)
-    expect outcomes_on(bank.worker, march(10)) == [some(:found(:full))]
-    expect outcomes_on(bank.worker, march(12)) == [none]
+    expect bank.outcomes_on(march(10)) == [some(:found(:full))]
+    expect bank.outcomes_on(march(12)) == [none]
   })
 }
 
@@ -91,8 +84,8 @@ test "a quick tap after the eraser rates that unbooked visit, and not the next" 
     wait(300ms)
     screen.tap_at(fair)
     wait(5s)
-    expect outcomes_on(bank.worker, march(2)) == [some(:found(:fair)), some(:found(:thin))]
-    expect averages(bank) == "2.00 1.75 2.25 1.00" and changes_to(bank.north).is_empty()
+    expect bank.outcomes_on(march(2)) == [some(:found(:fair)), some(:found(:thin))]
+    expect bank.averages() == "2.00 1.75 2.25 1.00" and bank.north.corrections().is_empty()
   })
 }
 
@@ -110,7 +103,7 @@ test "a tap doesn't count for a row that has moved up as the screen caught up af
     expect screen.tab.is_visible("Thin for Northgate")
     expect becomes_true(3s, () => screen.tab.count("Thin for Northgate") == 0)
     screen.tap_at(thin)
-    expect outcomes_on(bank.worker, march(12)) == [none]
+    expect bank.outcomes_on(march(12)) == [none]
   })
 }
 
@@ -126,7 +119,7 @@ test "a tap doesn't count for a row that slid down as the page got shorter" {
     wait(300ms)
     expect screen.tab.bounding_box("Thin for Southside").overlaps(thin)
     screen.tap_at(thin)
-    expect outcomes_on(bank.worker, march(12)) == [none, some(:found(:full))]
+    expect bank.outcomes_on(march(12)) == [none, some(:found(:full))]
   })
 }
 
@@ -156,7 +149,7 @@ test "a row that hasn't moved takes a tap, whatever is recorded above it or leav
     wait(300ms)
     expect screen.tab.bounding_box("Fair for Eastside") == fair
     screen.tap_at(fair)
-    expect outcomes_on(bank.worker, march(12)) == [some(:found(:full)), some(:found(:fair))]
+    expect bank.outcomes_on(march(12)) == [some(:found(:full)), some(:found(:fair))]
   })
 }
 
@@ -267,16 +260,16 @@ test "a tap doesn't undo another pantry's record whose toast has just slid under
     wait(500ms)
     screen.tap_at(undo)
     wait(2s)
-    expect outcomes_on(bank.worker, march(12)) == [some(:found(:thin))]
+    expect bank.outcomes_on(march(12)) == [some(:found(:thin))]
     screen.tap("Undo")
-    expect outcomes_on(bank.worker, march(12)) == [none]
+    expect bank.outcomes_on(march(12)) == [none]
   })
 }
 
 test "a tap doesn't reopen another day that has just slid under it" {
   play(() => {
     (bank, _) = waiting_food_bank()
-    for date in [8, 9] { close(bank, date, reason: "Snow") }
+    for date in [8, 9] { bank.close(march(date), reason: "Snow") }
     screen = Screen(bank.coordinator, "/times", :desktop)
     first = screen.tab.bounding_box("Reopen Monday, Mar 8")
     screen.tap_at(first)

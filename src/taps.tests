@@ -4,16 +4,11 @@ import test_tabs { css }
 import server/scenarios { wait }
 import ../share/shelves { Outcome, Shelves }
 import ./dates { march }
-import ./food_bank { FoodBank, tied_wednesday }
+import ./food_bank { recording, replacing, tied_wednesday }
 import ./main { play }
-import ./profile
-import ./visits { outcomes_on, recording, replacing }
+import ./visits
 
 with scenarios, test_tabs
-
-fn corrections(bank: FoodBank) -> List<(Outcome, Outcome?)> {
-  bank.north.member.send(Server.profile.get(none)).corrections.map(it => (it.was, it.became))
-}
 
 test "a quick second tap corrects the first" {
   play(() => {
@@ -23,8 +18,8 @@ test "a quick second tap corrects the first" {
     tab.click("Thin for Northgate")
     tab.click("Fair for Northgate")
     wait(10s)
-    expect outcomes_on(bank.worker, march(10)) == [some(:found(:fair))]
-    expect corrections(bank) == [(:found(:thin), some(:found(:fair)))]
+    expect bank.outcomes_on(march(10)) == [some(:found(:fair))]
+    expect bank.north.corrections() == [(:found(:thin), some(:found(:fair)))]
     expect tab.texts(css("[aria-pressed=true]")) == ["Fair"]
     expect not tab.has_text(css("body"), "Someone else has just recorded")
   })
@@ -38,7 +33,7 @@ test "a quick miss doesn't replace the rating before it" {
     tab.click("Thin for Northgate")
     tab.click("Missed by Northgate")
     wait(10s)
-    expect outcomes_on(bank.worker, march(10)) == [some(:found(:thin))]
+    expect bank.outcomes_on(march(10)) == [some(:found(:thin))]
     expect tab.has_text(css("body"), "If that's a mistake, clear it first.")
   })
 }
@@ -51,7 +46,7 @@ test "a slow tap doesn't replace what someone else recorded meanwhile" {
     tab.click("Thin for Northgate")
     bank.coordinator.send(recording(bank.north.id, march(10), :found(:full)))
     wait(10s)
-    expect outcomes_on(bank.worker, march(10)) == [some(:found(:full))]
+    expect bank.outcomes_on(march(10)) == [some(:found(:full))]
     expect tab.has_text(css("body"), "Someone else has just recorded that visit.")
   })
 }
@@ -65,11 +60,11 @@ test "a quick second tap counts though the first takes an overdue row off its li
     tab.click("Fair for Westfield")
     tab.click("Full for Northgate")
     wait(5s)
-    expect outcomes_on(bank.worker, march(8)) == [some(:found(:fair))]
-    expect outcomes_on(bank.worker, march(10)) == [some(:found(:full))]
+    expect bank.outcomes_on(march(8)) == [some(:found(:fair))]
+    expect bank.outcomes_on(march(10)) == [some(:found(:full))]
     expect tab.is_visible("Recorded as fair for Westfield.") and tab.count("Undo") == 1
     tab.click("Undo")
-    expect outcomes_on(bank.worker, march(8)) == [none]
+    expect bank.outcomes_on(march(8)) == [none]
   })
 }
 
@@ -85,7 +80,7 @@ test "quick taps are all stopped by a record that the worker may not have notice
     }
 
     wait(10s)
-    expect outcomes_on(bank.worker, march(10)) == [some(:found(:full))]
+    expect bank.outcomes_on(march(10)) == [some(:found(:full))]
     expect tab.has_text(css("body"), "this has changed since you opened it")
   })
 }
@@ -129,7 +124,7 @@ test "quick taps end as they would if the worker had waited after each" {
       }
 
       wait(10s)
-      expect outcomes_on(bank.worker, march(10)) == [record] and corrections(bank) == listed
+      expect bank.outcomes_on(march(10)) == [record] and bank.north.corrections() == listed
       expect tab.has_text(css("body"), "clear it first") == is_refused
       expect not tab.has_text(css("body"), "Someone else has just recorded")
     }

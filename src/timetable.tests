@@ -1,18 +1,17 @@
-import calls { ExportCall }
 import tasks
 import test_tabs { css }
 import server/scenarios { checkpoint, kill, start, wait }
 import ../share/shelves { Outcome }
 import ./account { signed_in }
-import ./calendar { booked_days, rebooking }
 import ./dates { at_hour, at_nine, friday, march, monday, wait_until, wednesday }
-import ./food_bank { FoodBank, TestPantry, short_food_bank, waiting_food_bank }
+import ./food_bank {
+  FoodBank, TestPantry, rebooking, recording, short_food_bank, two_on_friday, waiting_food_bank,
+}
+import ./mailbox { mailed, mails_to }
 import ./main { play }
-import ./notices { mailed, mails_to }
-import ./profile
 import ./proposal
-import ./visits { recording }
-import ./waiting { averages, give_up, proposed }
+import ./visits
+import ./calendar
 
 test "a coordinator adds times, changes one and removes another" with scenarios, test_tabs {
   play(() => {
@@ -65,29 +64,10 @@ test "the warehouse's time zone decides what day it is" with scenarios, test_tab
 
 // ## Closing a day that has collections
 // In `waiting_food_bank`, Westfield has Friday, March 12, and Northgate has Wednesday. Southside
-// and Eastside wait, in that order. `averages` goes Eastside, Northgate, Southside, Westfield.
-
-// The call that closes a day in March, having seen who would lose a collection now.
-pub fn closing(bank: FoodBank, date: time.Day, reason: ShortText = "") -> ExportCall<()> {
-  rows = bank.coordinator.send(Server.timetable.losses(march(date)))
-  Server.timetable.close_day(march(date), reason, Seen.of(rows.map(row => row.loss)))
-}
-
-pub fn close(bank: FoodBank, date: time.Day, reason: ShortText = "") {
-  bank.coordinator.send(closing(bank, date, reason: reason))
-}
+// and Eastside wait, in that order.
 
 fn closed_days(bank: FoodBank) -> List<time.Date> {
   bank.coordinator.send(Server.timetable.get()).closures.map(closure => closure.day)
-}
-
-// Friday has two places, so Southside got it too, and only Eastside waits.
-pub fn two_on_friday() -> (FoodBank, TestPantry) {
-  (bank, south) = short_food_bank()
-  bank.coordinator.send(Server.timetable.set_times([friday], at_nine(friday).starts, 2))
-  bank.coordinator.send(bank.publishing())
-  wait_until(march(2), 9h)
-  (bank, south)
 }
 
 test "closing a day calls off its collections, and their pantries wait in the published order"
@@ -95,15 +75,15 @@ test "closing a day calls off its collections, and their pantries wait in the pu
   play(() => {
     (bank, _) = two_on_friday()
     published = bank.coordinator.send(Server.proposal.plan(march(8)))
-    close(bank, 12, reason: "Snow")
+    bank.close(march(12), reason: "Snow")
     if each(true, false) {
       kill()
       start([])
     }
 
-    expect closed_days(bank) == [march(12)] and booked_days(bank) == ["Northgate 3"]
+    expect closed_days(bank) == [march(12)] and bank.booked_days() == ["Northgate 3"]
     expect bank.waiting() == ["Westfield", "Southside", "Eastside"]
-    expect averages(bank) == "2.25 2.00 2.25 0.75"
+    expect bank.averages() == "2.25 2.00 2.25 0.75"
     expect bank.coordinator.send(Server.proposal.plan(march(8))) == published
   })
 }
@@ -122,12 +102,12 @@ test "the coordinator is shown who would lose a collection, and can back out"
     ]
     tab.click("Keep it open")
     expect closed_days(bank).is_empty() and bank.waiting() == ["Eastside"]
-    expect booked_days(bank) == ["Northgate 3", "Southside 5", "Westfield 5"]
+    expect bank.booked_days() == ["Northgate 3", "Southside 5", "Westfield 5"]
 
     tab.click("Close that day")
     tab.click("Close the day")
     expect tab.texts(css(".closures small")) == ["Snow"] and tab.value("Reason") == ""
-    expect booked_days(bank) == ["Northgate 3"]
+    expect bank.booked_days() == ["Northgate 3"]
   })
 }
 
@@ -138,19 +118,19 @@ test "a coordinator is told to look again if a place changes hands before they c
     tab = bank.coordinator.open_tab("/times")
     tab.type("Day", "2027-03-12")
     tab.click("Close that day")
-    give_up(bank.west, friday)
+    bank.west.give_up(friday)
     wait(5s)
     expect tab.has_text(css("dialog"), "Westfield at 9:00 AM")
     tab.click("Close the day")
     expect tab.has_text(css("body"), "so it hasn't been closed. Look again.")
-    expect closed_days(bank).is_empty() and booked_days(bank) == ["Northgate 3", "Southside 5"]
-    expect averages(bank) == "2.25 2.00 2.75 1.00"
+    expect closed_days(bank).is_empty() and bank.booked_days() == ["Northgate 3", "Southside 5"]
+    expect bank.averages() == "2.25 2.00 2.75 1.00"
 
     tab.click("Close that day")
     expect tab.has_text(css("dialog"), "1 pantry will lose a collection")
     expect tab.has_text(css("dialog"), "Southside at 9:00 AM")
     tab.click("Close the day")
-    expect bank.waiting() == ["Southside", "Eastside"] and averages(bank) == "2.25 2.00 2.25 1.00"
+    expect bank.waiting() == ["Southside", "Eastside"] and bank.averages() == "2.25 2.00 2.25 1.00"
   })
 }
 
@@ -161,7 +141,7 @@ test "a day that nobody would lose by closes with no question" with scenarios, t
     tab.type("Day", "2027-03-08")
     tab.click("Close that day")
     expect closed_days(bank) == [march(8)] and tab.count(css("dialog")) == 0
-    expect averages(bank) == "2.25 2.00 2.25 1.00"
+    expect bank.averages() == "2.25 2.00 2.25 1.00"
   })
 }
 
@@ -170,8 +150,8 @@ test "a collection that's called off on its day makes an empty week, and is neve
   play(() => {
     (bank, _) = waiting_food_bank()
     wait_until(march(10), 7h)
-    close(bank, 10)
-    expect proposed(bank, march(15))
+    bank.close(march(10))
+    expect bank.proposed(march(15))
       == "Westfield 1.00 5, Northgate 1.50 3, Eastside 2.25 0, Southside 2.25 0"
     pick = bank.coordinator.open_tab("/pick?week=2027-03-15")
     expect pick.texts(css(".position-reason"))[1]
@@ -198,10 +178,10 @@ test "a pantry whose collection was called off is passed a place, by its positio
     if wants_friday { bank.north.rank([at_nine(wednesday), at_nine(friday)]) }
     bank.coordinator.send(bank.publishing())
     wait_until(march(2), 9h)
-    close(bank, 10)
-    give_up(bank.west, friday)
-    expect booked_days(bank) == if wants_friday { ["Northgate 5"] } else { ["Southside 5"] }
-    expect averages(bank)
+    bank.close(march(10))
+    bank.west.give_up(friday)
+    expect bank.booked_days() == if wants_friday { ["Northgate 5"] } else { ["Southside 5"] }
+    expect bank.averages()
       == if wants_friday { "2.25 2.00 2.25 1.00" } else { "2.25 1.50 2.75 1.00" }
   })
 }
@@ -209,15 +189,15 @@ test "a pantry whose collection was called off is passed a place, by its positio
 test "taking another place ends the wait, and only another closing starts it again" with scenarios {
   play(() => {
     (bank, _) = waiting_food_bank()
-    close(bank, 10)
-    expect averages(bank) == "2.25 1.50 2.25 1.00"
+    bank.close(march(10))
+    expect bank.averages() == "2.25 1.50 2.25 1.00"
     _ = bank.north.member.send(rebooking(bank.north.id, none, at_nine(monday)))
-    expect averages(bank) == "2.25 2.00 2.25 1.00"
-    give_up(bank.north, monday)
-    expect averages(bank) == "2.25 2.00 2.25 1.00" and bank.waiting() == ["Southside", "Eastside"]
+    expect bank.averages() == "2.25 2.00 2.25 1.00"
+    bank.north.give_up(monday)
+    expect bank.averages() == "2.25 2.00 2.25 1.00" and bank.waiting() == ["Southside", "Eastside"]
 
     _ = bank.north.member.send(rebooking(bank.north.id, none, at_nine(monday)))
-    close(bank, 8)
+    bank.close(march(8))
     expect bank.waiting() == ["Northgate", "Southside", "Eastside"]
   })
 }
@@ -226,20 +206,20 @@ test "canceling a booking starts nobody waiting, even if its day is then closed"
   play(() => {
     (bank, _) = waiting_food_bank()
     _ = bank.coordinator.send(rebooking(bank.north.id, at_nine(wednesday), none, holds_back: true))
-    close(bank, 10)
-    expect averages(bank) == "2.25 2.00 2.25 1.00" and bank.waiting() == ["Southside", "Eastside"]
+    bank.close(march(10))
+    expect bank.averages() == "2.25 2.00 2.25 1.00" and bank.waiting() == ["Southside", "Eastside"]
   })
 }
 
 test "reopening a day restores no booking and passes nothing on" with scenarios {
   play(() => {
     (bank, _) = waiting_food_bank()
-    close(bank, 12)
+    bank.close(march(12))
     bank.coordinator.send(Server.timetable.reopen_day(march(12)))
-    expect booked_days(bank) == ["Northgate 3"] and averages(bank) == "2.25 2.00 2.25 0.75"
+    expect bank.booked_days() == ["Northgate 3"] and bank.averages() == "2.25 2.00 2.25 0.75"
     expect bank.waiting() == ["Westfield", "Southside", "Eastside"]
     _ = bank.west.member.send(rebooking(bank.west.id, none, at_nine(friday)))
-    expect averages(bank) == "2.25 2.00 2.25 1.00"
+    expect bank.averages() == "2.25 2.00 2.25 1.00"
   })
 }
 
@@ -249,13 +229,13 @@ test "a pantry that had no turn waits last, and is passed no place" with scenari
     bank.east.rank([at_nine(wednesday)], is_skipping: true)
     bank.coordinator.send(bank.publishing())
     _ = bank.east.member.send(rebooking(bank.east.id, none, at_nine(monday)))
-    close(bank, 8)
-    give_up(bank.north, wednesday)
-    expect bank.waiting() == ["Southside", "Eastside"] and booked_days(bank) == ["Westfield 5"]
+    bank.close(march(8))
+    bank.north.give_up(wednesday)
+    expect bank.waiting() == ["Southside", "Eastside"] and bank.booked_days() == ["Westfield 5"]
     expect bank.east.member.open_tab("/our-pantry").is_visible(
       "It had no turn that week, so it won't be passed a place. It can take one that's free."
     )
-    expect averages(bank) == "2.25 2.00 2.25 1.00"
+    expect bank.averages() == "2.25 2.00 2.25 1.00"
   })
 }
 
@@ -271,8 +251,8 @@ test "a closing leaves a collection whose time has come or whose visit is record
     bank.coordinator.send(bank.publishing())
     wait_until(march(12), 9h)
     bank.worker.send(recording(south.id, march(12), :found(:full)))
-    close(bank, 12)
-    expect booked_days(bank) == ["Northgate 3", "Southside 5", "Westfield 5"]
+    bank.close(march(12))
+    expect bank.booked_days() == ["Northgate 3", "Southside 5", "Westfield 5"]
     expect bank.waiting() == ["Eastside"]
   })
 }
@@ -283,7 +263,7 @@ test "nothing is closed if the pantries or their times aren't those that were sh
     (bank, _) = short_food_bank()
     bank.coordinator.send(Server.timetable.set_times([wednesday], at_hour(wednesday, 14).starts, 1))
     bank.coordinator.send(bank.publishing())
-    (stale, held) = (closing(bank, 10), at_nine(wednesday))
+    (stale, held) = (bank.closing(march(10)), at_nine(wednesday))
     match each("joins", "moves", "leaves", "begins") {
       "joins" => _ = bank.east.member.send(rebooking(bank.east.id, none, at_hour(wednesday, 14)))
       "moves" => _ = bank.coordinator.send(
@@ -303,11 +283,11 @@ test "only a coordinator closes a day, or sees who would lose by it" with scenar
   play(() => {
     (bank, _) = waiting_food_bank()
     for outsider in [bank.worker, bank.north.member] {
-      expect outsider.send(closing(bank, 12)) fails e and e.kind is :forbidden
+      expect outsider.send(bank.closing(march(12))) fails e and e.kind is :forbidden
       expect outsider.send(Server.timetable.losses(march(12))) fails e and e.kind is :forbidden
     }
 
-    expect closed_days(bank).is_empty() and booked_days(bank) == ["Northgate 3", "Westfield 5"]
+    expect closed_days(bank).is_empty() and bank.booked_days() == ["Northgate 3", "Westfield 5"]
   })
 }
 
@@ -326,7 +306,7 @@ test "of a closing and a pantry that race, one wins, and nobody unseen loses a c
     with scenarios {
   play(() => {
     (bank, _) = waiting_food_bank()
-    (snow, giving_up) = (closing(bank, 12), rebooking(bank.west.id, at_nine(friday), none))
+    (snow, giving_up) = (bank.closing(march(12)), rebooking(bank.west.id, at_nine(friday), none))
     first = each(0, 1)
     simulate(only: [], () => {
       replies = tasks.map_index(2, i => {
@@ -340,7 +320,7 @@ test "of a closing and a pantry that race, one wins, and nobody unseen loses a c
       expect replies.count(reply => reply.status() == 200) == 1
       is_closed = replies[first].status() == 200
       expect closed_days(bank).has(march(12)) == is_closed
-      expect booked_days(bank).has("Southside 5") != is_closed
+      expect bank.booked_days().has("Southside 5") != is_closed
       expect bank.waiting().has("Westfield") == is_closed
     })
   })
@@ -350,12 +330,13 @@ test "a day is closed and called off together, even if the server crashes or its
     with scenarios {
   play(() => {
     (bank, _) = two_on_friday()
-    (same_call, snow) = (bank.coordinator.with_header("idempotency-key", "k"), closing(bank, 12))
+    (same_call, snow) =
+      (bank.coordinator.with_header("idempotency-key", "k"), bank.closing(march(12)))
     _ = simulate(() => same_call.post_call(snow))
-    expect (booked_days(bank).size, bank.waiting().size)
+    expect (bank.booked_days().size, bank.waiting().size)
       == if closed_days(bank).is_empty() { (3, 1) } else { (1, 3) }
     same_call.send(snow)
-    expect closed_days(bank) == [march(12)] and booked_days(bank) == ["Northgate 3"]
+    expect closed_days(bank) == [march(12)] and bank.booked_days() == ["Northgate 3"]
   })
 }
 
@@ -368,7 +349,7 @@ fn closed_over_a_mistake() -> (FoodBank, TestPantry) {
   bank.worker.send(recording(south.id, march(12), :found(:full)))
   expect bank.coordinator.send(Server.timetable.losses(march(12))).map(row => row.pantry)
     == ["Westfield"]
-  close(bank, 12, reason: "Snow")
+  bank.close(march(12), reason: "Snow")
   wait(5m)
   (bank, south)
 }
@@ -381,7 +362,7 @@ test "clearing a record on a closed day, before its time, calls off that collect
     (since, tab) = (checkpoint(), bank.worker.open_tab("/visits"))
     tab.click("Clear the record for Southside")
     wait(1m)
-    expect booked_days(bank) == ["Northgate 3"] and tab.is_visible("No pantries on this day")
+    expect bank.booked_days() == ["Northgate 3"] and tab.is_visible("No pantries on this day")
     expect mailed(since) == ["sue"]
     expect mails_to("sue", since) == [
       "The collection for Southside on Friday, March 12, 2027 at 9:00 AM has been called off, because that day was closed (Snow). Southside is now waiting for a place that week.",
@@ -391,9 +372,8 @@ test "clearing a record on a closed day, before its time, calls off that collect
     kill()
     start([])
     expect bank.waiting() == ["Westfield", "Southside", "Eastside"]
-    expect averages(bank) == "2.25 2.00 2.25 0.75"
-    expect south.member.send(Server.profile.get(none)).corrections.map(it => (it.was, it.became))
-      == [(:found(:full), none)]
+    expect bank.averages() == "2.25 2.00 2.25 0.75"
+    expect south.corrections() == [(:found(:full), none)]
     expect south.member.open_tab("/our-pantry").is_visible("Waiting for a place")
 
     wait_until(march(13), 12h)
@@ -420,9 +400,9 @@ test "a collection stays if its record is corrected, is cleared too late, or its
     outcome = if how == "corrected" { some(Outcome.found(:fair)) } else { none }
     bank.worker.send(recording(south.id, march(12), outcome, over: :found(:full)))
     wait(1m)
-    expect booked_days(bank) == ["Northgate 3", "Southside 5"] and mailed(since).is_empty()
+    expect bank.booked_days() == ["Northgate 3", "Southside 5"] and mailed(since).is_empty()
     expect bank.waiting() == ["Westfield", "Eastside"]
-    expect averages(bank) == "2.25 2.00 2.75 0.75"
+    expect bank.averages() == "2.25 2.00 2.75 0.75"
   })
 }
 
@@ -432,11 +412,11 @@ test "of a closing and a clearing that race, neither order leaves a pantry to co
     wait_until(march(12), 7h)
     bank.worker.send(recording(south.id, march(12), :found(:full)))
     callers = [copy bank.coordinator, copy bank.worker]
-    changes = [closing(bank, 12), recording(south.id, march(12), none, over: :found(:full))]
+    changes = [bank.closing(march(12)), recording(south.id, march(12), none, over: :found(:full))]
     first = each(0, 1)
     simulate(only: [], () => {
       _ = tasks.map_index(2, i => callers[(first + i) % 2].post_call(changes[(first + i) % 2]))
-      expect (booked_days(bank).size, bank.waiting().size)
+      expect (bank.booked_days().size, bank.waiting().size)
         == if closed_days(bank).is_empty() { (3, 1) } else { (1, 3) }
     })
   })

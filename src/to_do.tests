@@ -2,9 +2,8 @@ import test_tabs { css }
 import server/scenarios
 import ./account { signed_in }
 import ./dates { march, wait_until }
-import ./food_bank { ranked_food_bank }
+import ./food_bank { add_pantry, ranked_food_bank }
 import ./main { play }
-import ./pantries { add_pantry }
 import ./timetable
 
 with scenarios, test_tabs

@@ -1,45 +1,20 @@
 import random
 import tasks
 import test_tabs { css }
-import server/scenarios { TestClient, day, hour, wait }
+import server/scenarios { day, hour, wait }
 import ../share/slots { days_after }
-import ./calendar { rebooking }
 import ./dates { at_hour, at_nine, friday, march, monday, wait_until, wednesday }
-import ./food_bank { food_bank, published_food_bank, tied_food_bank, tied_wednesday }
+import ./food_bank {
+  food_bank, published_food_bank, rebooking, recording, replacing, tied_food_bank, tied_wednesday,
+}
 import ./main { play }
 import ./pantries
 import ./people { invited }
 import ./profile
 import ./roles { Role }
-import ./proposal { order_in }
+import ./proposal
 
 with scenarios
-
-pub fn outcomes_on(worker: TestClient, date: time.Date) -> List<Outcome?> {
-  worker.send(Server.visits.sheet(date)).rows.map(row => row.entry.outcome)
-}
-
-// `over` is a record of the sender's own.
-pub fn recording(
-  pantry_id: Str,
-  date: time.Date,
-  outcome: Outcome?,
-  over: Outcome? = none,
-) -> calls.ExportCall<()> {
-  Server.visits.record(Seen.of(Entry { pantry_id, day: date, outcome: over }), outcome)
-}
-
-// The call that replaces the record which this worker's sheet shows now.
-pub fn replacing(
-  worker: TestClient,
-  pantry_id: Str,
-  date: time.Date,
-  outcome: Outcome?,
-) -> calls.ExportCall<()> {
-  rows = worker.send(Server.visits.sheet(date)).rows
-  row = rows.first_where(it => it.entry.pantry_id == pantry_id) else panic("it isn't on that day")
-  Server.visits.record(Seen.of(row.entry), outcome)
-}
 
 test "a worker adds a visit, corrects it and clears it" with test_tabs {
   play(() => {
@@ -54,7 +29,7 @@ test "a worker adds a visit, corrects it and clears it" with test_tabs {
     expect tab.texts(css("[aria-pressed=true]")) == ["Thin"]
 
     tab.click("Full for Northgate")
-    expect outcomes_on(bank.worker, march(1)) == [some(:found(:full))]
+    expect bank.outcomes_on(march(1)) == [some(:found(:full))]
     tab.click("Clear the record for Northgate")
     wait(3s)
     expect tab.is_visible("No pantries on this day")
@@ -98,7 +73,7 @@ test "a visit can't be early, recorded twice, or missed without a booking" {
     expect worker.send(Server.visits.add(march(1), east, :thin)) fails e and e.kind is :invalid
     expect bank.coordinator.send(recording(east, march(1), :found(:thin))) fails e
       and e.message == "Someone else has just recorded that visit."
-    expect outcomes_on(worker, march(1)) == [some(:found(:fair))]
+    expect bank.outcomes_on(march(1)) == [some(:found(:fair))]
   })
 }
 
@@ -122,11 +97,11 @@ test "the day's bookings are listed, and one that nobody recorded is chased" wit
     tab.click("Thin for Northgate")
     expect tab.is_visible("Recorded as thin for Northgate.")
     tab.click("Undo")
-    expect outcomes_on(bank.worker, march(10)) == [none]
+    expect bank.outcomes_on(march(10)) == [none]
     tab.click("Missed by Northgate")
     wait(3s)
     expect tab.count(css(".overdue")) == 0
-    expect outcomes_on(bank.worker, march(10)) == [some(:missed)]
+    expect bank.outcomes_on(march(10)) == [some(:missed)]
     expect bank.coordinator.send(Server.proposal.plan(none)).unrecorded == 1
     tab.click("Fair for Westfield")
     expect bank.coordinator.send(Server.proposal.plan(none)).unrecorded == 0
@@ -186,7 +161,7 @@ test "adding a visit doesn't replace a miss" {
     bank.worker.send(recording(bank.north.id, march(10), :missed))
     expect bank.worker.send(Server.visits.add(march(10), bank.north.id, :thin)) fails e
       and e.message == "That pantry already has a visit on record for that day."
-    expect outcomes_on(bank.worker, march(10)) == [some(:missed)]
+    expect bank.outcomes_on(march(10)) == [some(:missed)]
   })
 }
 
@@ -217,15 +192,15 @@ test "a rating that was a mistake is cleared, and the miss is then recorded" wit
     tab.click("Full for Northgate")
     tab.click("Missed by Northgate")
     expect tab.has_text(css("body"), "If that's a mistake, clear it first.")
-    expect outcomes_on(bank.worker, march(10)) == [some(:found(:full))]
+    expect bank.outcomes_on(march(10)) == [some(:found(:full))]
 
     tab.click("Clear the record for Northgate")
     tab.click("Missed by Northgate")
-    expect outcomes_on(bank.worker, march(10)) == [some(:missed)]
+    expect bank.outcomes_on(march(10)) == [some(:missed)]
 
     // A pantry that turns up late after all can still be rated.
     tab.click("Thin for Northgate")
-    expect outcomes_on(bank.worker, march(10)) == [some(:found(:thin))]
+    expect bank.outcomes_on(march(10)) == [some(:found(:thin))]
   })
 }
 
@@ -247,7 +222,7 @@ test "of a miss and two ratings that are sent at once, just one is recorded" {
         reply => reply.contains("just recorded") or reply.contains("already has a visit")
       ) == 2
       winner = replies.find_where(reply => reply.status() == 200) else panic("one worked")
-      expect outcomes_on(bank.worker, march(10)) == [some(outcomes[winner])]
+      expect bank.outcomes_on(march(10)) == [some(outcomes[winner])]
     })
   })
 }
@@ -264,7 +239,7 @@ test "of corrections that are sent at once, just the one that's saved is listed"
       replies = tasks.map_index(3, i => workers[i].post_call(attempts[i]))
       expect replies.count(reply => reply.contains("just recorded")) == 2
       winner = replies.find_where(reply => reply.status() == 200) else panic("one worked")
-      expect outcomes_on(bank.worker, march(10)) == [outcomes[winner]]
+      expect bank.outcomes_on(march(10)) == [outcomes[winner]]
       listed = bank.north.member.send(Server.profile.get(none)).corrections
       expect listed.map(it => (it.recorded_by, it.became, it.made_by))
         == [("di", outcomes[winner], ["di", "wes", "Coordinator"][winner])]
@@ -321,7 +296,7 @@ test "a visit is recorded once, whatever the network does" with test_tabs {
     wait(45s)
     expect tab.texts(css("[aria-pressed=true]")) == ["Thin"]
     expect not tab.has_text(css("body"), "Someone else has just recorded")
-    expect outcomes_on(bank.worker, march(10)) == [some(:found(:thin))]
+    expect bank.outcomes_on(march(10)) == [some(:found(:thin))]
   })
 }
 
@@ -343,7 +318,7 @@ test "someone who belongs to a pantry can't put it first by changing the others'
     ]
 
     replies = attempts.map(attempt => di.post_call(attempt))
-    expect order_in(bank, march(8)) == ["Northgate", "Westfield", "Eastside"]
+    expect bank.order_in(march(8)) == ["Northgate", "Westfield", "Eastside"]
     for reply in replies {
       expect reply.status() == 403 and reply.contains("Ask a worker who belongs to no pantry")
     }
@@ -364,10 +339,10 @@ test "someone who belongs to a pantry corrects their own record until another do
       "To add a visit that wasn't booked, ask a worker who belongs to no pantry."
     )
     tab.click("Missed by Westfield")
-    expect outcomes_on(bank.worker, march(8)) == [some(:missed)]
+    expect bank.outcomes_on(march(8)) == [some(:missed)]
     tab.click("Full for Northgate")
     tab.click("Fair for Northgate")
-    expect outcomes_on(bank.worker, march(10)) == [some(:found(:fair))]
+    expect bank.outcomes_on(march(10)) == [some(:found(:fair))]
 
     bank.worker.send(replacing(bank.worker, bank.north.id, march(10), :found(:thin)))
     tab.reload()

@@ -3,19 +3,16 @@
 import tasks
 import test_tabs { css }
 import server/scenarios { checkpoint, kill, set_peer, start, wait }
-import ../share/shelves { average_text }
-import ../share/slots { Weekday }
-import ./calendar { booked_days, rebooking }
 import ./dates { at_nine, friday, march, monday, wait_until, wednesday }
-import ./food_bank { FoodBank, TestPantry, short_food_bank, waiting_food_bank }
+import ./food_bank { rebooking, recording, short_food_bank, waiting_food_bank }
+import ./mailbox { mails_to }
 import ./main { play }
-import ./notices { mails_to }
-import ./visits { recording }
 import ./proposal
 import ./profile
-import ./pantries
 import ./shelf_report
 import ./timetable
+import ./calendar
+import ./visits
 
 with scenarios
 
@@ -97,25 +94,21 @@ test "a pantry doesn't wait if none of its choices was open, or if it took no tu
 
 // ## Passing a place on
 
-pub fn give_up(pantry: TestPantry, weekday: Weekday) {
-  _ = pantry.member.send(rebooking(pantry.id, at_nine(weekday), none))
-}
-
 test "a place that's given up goes to each waiting pantry in turn" {
   play(() => {
     (bank, south) = waiting_food_bank()
     (published, since) = (bank.coordinator.send(Server.proposal.plan(march(8))), checkpoint())
-    give_up(bank.west, friday)
-    expect booked_days(bank) == ["Northgate 3", "Southside 5"] and bank.waiting() == ["Eastside"]
+    bank.west.give_up(friday)
+    expect bank.booked_days() == ["Northgate 3", "Southside 5"] and bank.waiting() == ["Eastside"]
     wait(1m)
     expect mails_to("sue", since) == ["Southside collects on Friday, March 12, 2027 at 9:00 AM."]
     expect ["ann", "bo", "cy"].all(name => mails_to(name, since).is_empty())
 
-    give_up(south, friday)
+    south.give_up(friday)
     kill()
     start([])
-    expect booked_days(bank) == ["Eastside 5", "Northgate 3"] and bank.waiting().is_empty()
-    expect averages(bank) == "3.00 2.00 2.75 1.00"
+    expect bank.booked_days() == ["Eastside 5", "Northgate 3"] and bank.waiting().is_empty()
+    expect bank.averages() == "3.00 2.00 2.75 1.00"
     expect bank.coordinator.send(Server.proposal.plan(march(8))) == published
   })
 }
@@ -125,7 +118,7 @@ test "a place that's moved from goes by the lists that the week was picked from"
     (bank, south) = waiting_food_bank()
     south.rank([at_nine(wednesday)])
     _ = bank.north.member.send(rebooking(bank.north.id, at_nine(wednesday), at_nine(monday)))
-    expect booked_days(bank) == ["Eastside 3", "Northgate 1", "Westfield 5"]
+    expect bank.booked_days() == ["Eastside 3", "Northgate 1", "Westfield 5"]
     expect bank.waiting() == ["Southside"]
   })
 }
@@ -134,12 +127,12 @@ test "a paused pantry is passed over, and unpausing it passes nothing on" {
   play(() => {
     (bank, south) = waiting_food_bank()
     bank.pause(south)
-    give_up(bank.west, friday)
-    expect booked_days(bank) == ["Eastside 5", "Northgate 3"]
+    bank.west.give_up(friday)
+    expect bank.booked_days() == ["Eastside 5", "Northgate 3"]
 
-    give_up(bank.east, friday)
+    bank.east.give_up(friday)
     bank.pause(south, is_paused: false)
-    expect booked_days(bank) == ["Northgate 3"] and bank.waiting() == ["Southside"]
+    expect bank.booked_days() == ["Northgate 3"] and bank.waiting() == ["Southside"]
   })
 }
 
@@ -150,8 +143,8 @@ test "a place is passed on until the same time on the day before, by the warehou
     bank.coordinator.send(Server.timetable.set_zone(zone))
     minute = each(-1, 0, 1)
     wait_until(march(11), (9 - hours_ahead) * 1h + minute * 1m)
-    give_up(bank.west, friday)
-    expect booked_days(bank).has("Southside 5") == (minute < 0)
+    bank.west.give_up(friday)
+    expect bank.booked_days().has("Southside 5") == (minute < 0)
   })
 }
 
@@ -160,7 +153,7 @@ test "at short notice the place stays free, and those that could have had it are
     (bank, _) = waiting_food_bank()
     wait_until(march(11), 9h + 1m)
     since = checkpoint()
-    give_up(bank.west, friday)
+    bank.west.give_up(friday)
     wait(1m)
     for (name, pantry) in [("sue", "Southside"), ("ann", "Eastside")] {
       expect mails_to(name, since) == [
@@ -169,7 +162,7 @@ test "at short notice the place stays free, and those that could have had it are
     }
 
     expect mails_to("bo", since).is_empty() and mails_to("cy", since).is_empty()
-    expect booked_days(bank) == ["Northgate 3"] and bank.waiting() == ["Southside", "Eastside"]
+    expect bank.booked_days() == ["Northgate 3"] and bank.waiting() == ["Southside", "Eastside"]
     _ = bank.east.member.send(rebooking(bank.east.id, none, at_nine(friday)))
     expect bank.waiting() == ["Southside"]
   })
@@ -181,14 +174,14 @@ test "nobody is told of a free place that they couldn't have had" {
     bank.pause(bank.east)
     wait_until(march(9), 10h)
     since = checkpoint()
-    give_up(bank.north, wednesday)
+    bank.north.give_up(wednesday)
     bank.pause(bank.east, is_paused: false)
 
     // Friday is closed once Westfield's time has come, and the clock then turns out to be ahead.
     wait_until(march(12), 9h)
     bank.coordinator.send(Server.timetable.close_day(march(12), "Snow"))
     bank.coordinator.send(Server.timetable.set_zone("America/Chicago"))
-    give_up(bank.west, friday)
+    bank.west.give_up(friday)
     wait(1m)
     expect mails_to("sue", since).is_empty() and mails_to("ann", since).is_empty()
   })
@@ -199,7 +192,7 @@ test "a mail about a free place that's held up is only sent if the pantry can st
     (bank, _) = waiting_food_bank()
     wait_until(march(12), 7h)
     set_peer("smtp", :down)
-    give_up(bank.west, friday)
+    bank.west.give_up(friday)
     wait(1m)
     meanwhile = each("nothing", "taken", "begun")
     if meanwhile == "taken" {
@@ -218,9 +211,9 @@ test "a place stays free if the only pantry that wanted it has given up another"
   play(() => {
     (bank, _) = waiting_food_bank()
     _ = bank.east.member.send(rebooking(bank.east.id, none, at_nine(monday)))
-    give_up(bank.east, monday)
-    give_up(bank.north, wednesday)
-    expect booked_days(bank) == ["Westfield 5"]
+    bank.east.give_up(monday)
+    bank.north.give_up(wednesday)
+    expect bank.booked_days() == ["Westfield 5"]
   })
 }
 
@@ -229,10 +222,10 @@ test "a pantry that has come that week is passed over" {
     (bank, south) = waiting_food_bank()
     wait_until(march(9), 9h)
     bank.worker.send(Server.visits.add(march(9), south.id, :thin))
-    give_up(bank.west, friday)
-    expect booked_days(bank) == ["Eastside 5", "Northgate 3"] and bank.waiting().is_empty()
+    bank.west.give_up(friday)
+    expect bank.booked_days() == ["Eastside 5", "Northgate 3"] and bank.waiting().is_empty()
     bank.worker.send(recording(south.id, march(9), none, over: :found(:thin)))
-    expect booked_days(bank) == ["Eastside 5", "Northgate 3"] and bank.waiting() == ["Southside"]
+    expect bank.booked_days() == ["Eastside 5", "Northgate 3"] and bank.waiting() == ["Southside"]
   })
 }
 
@@ -248,7 +241,7 @@ test "nobody who races for a place gets it ahead of the first that's waiting" {
     simulate(only: [], () => {
       replies = tasks.map_index(3, i => callers[i].post_call(changes[i]))
       expect replies.map(reply => reply.status() == 200) == [true, false, true]
-      expect booked_days(bank) == ["Eastside 3", "Southside 5"]
+      expect bank.booked_days() == ["Eastside 3", "Southside 5"]
     })
   })
 }
@@ -259,9 +252,9 @@ test "a place is left and passed on together, even if the server crashes or its 
     same_call = bank.west.member.with_header("idempotency-key", "k")
     giving_up = rebooking(bank.west.id, at_nine(friday), none)
     _ = simulate(() => same_call.post_call(giving_up))
-    expect booked_days(bank).count(it => it.ends_with(" 5")) == 1
+    expect bank.booked_days().count(it => it.ends_with(" 5")) == 1
     _ = same_call.send(giving_up)
-    expect booked_days(bank) == ["Northgate 3", "Southside 5"]
+    expect bank.booked_days() == ["Northgate 3", "Southside 5"]
   })
 }
 
@@ -278,7 +271,7 @@ test "a place that a coordinator holds back stays free, and no waiting pantry is
     expect tab.is_visible("The place will stay free, and no waiting pantry will be emailed.")
     tab.click("Give it up")
     wait(1m)
-    expect booked_days(bank) == ["Northgate 3"] and bank.waiting() == ["Southside", "Eastside"]
+    expect bank.booked_days() == ["Northgate 3"] and bank.waiting() == ["Southside", "Eastside"]
     expect mails_to("cy", since) == ["Westfield has no collection in the week of March 8, 2027."]
     expect ["ann", "bo", "sue"].all(name => mails_to(name, since).is_empty())
     bank.coordinator.send(Server.timetable.close_day(march(12), "Snow"))
@@ -311,7 +304,7 @@ test "a pantry is warned that its place may go, and can't hold it back" with tes
     wanted = if is_moving { at_nine(monday) } else { none }
     holding = rebooking(bank.west.id, at_nine(friday), wanted, holds_back: true)
     expect bank.west.member.send(holding) fails e and e.kind is :forbidden
-    expect booked_days(bank) == ["Northgate 3", "Westfield 5"]
+    expect bank.booked_days() == ["Northgate 3", "Westfield 5"]
   })
 }
 
@@ -324,26 +317,16 @@ test "a booking that changes while the question is open isn't given up" with tes
     wait(5s)
     tab.click("Give it up")
     expect tab.has_text(css("body"), "Someone else has just changed")
-    expect booked_days(bank) == ["Northgate 3", "Southside 5", "Westfield 1"]
+    expect bank.booked_days() == ["Northgate 3", "Southside 5", "Westfield 1"]
   })
 }
 
 // ## Empty weeks
 
-// These are Eastside's, Northgate's, Southside's and Westfield's.
-pub fn averages(bank: FoodBank) -> Text {
-  bank.coordinator.send(Server.pantries.list()).map(row => average_text(row.average)).join(" ")
-}
-
-pub fn proposed(bank: FoodBank, week: Monday) -> Text {
-  rows = bank.coordinator.send(Server.proposal.plan(week)).rows
-  rows.map(row => "{row.pantry} {average_text(row.average)} {row.slot?.weekday else 0}").join(", ")
-}
-
 test "empty weeks move a pantry up, and its reason names them" with test_tabs {
   play(() => {
     (bank, _) = waiting_food_bank()
-    expect proposed(bank, march(15))
+    expect bank.proposed(march(15))
       == "Westfield 1.00 5, Northgate 2.00 3, Eastside 2.25 0, Southside 2.25 0"
     tab = bank.coordinator.open_tab("/pick?week=2027-03-15")
     expect tab.texts(css(".position-reason"))[2]
@@ -352,7 +335,7 @@ test "empty weeks move a pantry up, and its reason names them" with test_tabs {
     tab.close()
     wait_until(march(8), 9h)
     bank.coordinator.send(bank.publishing())
-    expect proposed(bank, march(22))
+    expect bank.proposed(march(22))
       == "Westfield 1.00 5, Southside 1.50 0, Eastside 1.50 3, Northgate 2.00 0"
     later = bank.coordinator.open_tab("/pick?week=2027-03-22")
     expect later.texts(css(".position-reason"))[2]
@@ -381,9 +364,9 @@ test "a pantry's page lists its empty weeks, newest first, and explains its aver
 test "a week stops counting once the pantry is passed a place, but no published reason changes" {
   play(() => {
     (bank, south) = waiting_food_bank()
-    expect averages(bank) == "2.25 2.00 2.25 1.00"
-    give_up(bank.west, friday)
-    expect averages(bank) == "2.25 2.00 2.75 1.00"
+    expect bank.averages() == "2.25 2.00 2.25 1.00"
+    bank.west.give_up(friday)
+    expect bank.averages() == "2.25 2.00 2.75 1.00"
 
     wait_until(march(8), 9h)
     south.rank([at_nine(monday)])
@@ -391,7 +374,7 @@ test "a week stops counting once the pantry is passed a place, but no published 
     bank.coordinator.send(bank.publishing())
     published = bank.coordinator.send(Server.proposal.plan(march(15)))
     expect published.rows[2].recent.has(:empty_week(march(8)))
-    give_up(south, friday)
+    south.give_up(friday)
     expect bank.east.member.send(Server.profile.get(none)).recent
       == [:found(:full), :found(:full), :found(:full), :empty_week(march(15))]
     expect bank.coordinator.send(Server.proposal.plan(march(15))) == published
@@ -402,9 +385,9 @@ test "a paused pantry's week is still an empty one" {
   play(() => {
     (bank, south) = waiting_food_bank()
     bank.pause(south)
-    give_up(bank.west, friday)
+    bank.west.give_up(friday)
     wait_until(march(16), 9h)
-    expect averages(bank) == "3.00 2.00 2.25 1.00"
+    expect bank.averages() == "3.00 2.00 2.25 1.00"
   })
 }
 
@@ -412,15 +395,15 @@ test "giving up a place or missing it earns no empty week" {
   play(() => {
     (bank, _) = waiting_food_bank()
     _ = bank.east.member.send(rebooking(bank.east.id, none, at_nine(monday)))
-    expect averages(bank) == "3.00 2.00 2.25 1.00"
+    expect bank.averages() == "3.00 2.00 2.25 1.00"
     if each(true, false) {
-      give_up(bank.east, monday)
+      bank.east.give_up(monday)
     } else {
       wait_until(march(8), 9h)
       bank.worker.send(recording(bank.east.id, march(8), :missed))
     }
 
-    expect averages(bank) == "3.00 2.00 2.25 1.00"
+    expect bank.averages() == "3.00 2.00 2.25 1.00"
   })
 }
 
@@ -429,9 +412,9 @@ test "a rated visit takes the place of its empty week, until it's cleared" {
     (bank, south) = waiting_food_bank()
     wait_until(march(each(9, 22)), 9h)
     bank.worker.send(Server.visits.add(march(9), south.id, :thin))
-    expect averages(bank) == "2.25 2.00 2.50 1.00"
+    expect bank.averages() == "2.25 2.00 2.50 1.00"
     bank.worker.send(recording(south.id, march(9), none, over: :found(:thin)))
-    expect averages(bank) == "2.25 2.00 2.25 1.00"
+    expect bank.averages() == "2.25 2.00 2.25 1.00"
   })
 }
 
@@ -445,17 +428,17 @@ test "closed days earn no empty week" {
 
     bank.coordinator.send(bank.publishing())
     expect bank.waiting().join(", ") == if is_holiday { "" } else { "Eastside" }
-    expect averages(bank) == if is_holiday { "3.00 2.00 2.75 1.00" } else { "2.25 2.00 2.75 1.00" }
+    expect bank.averages() == if is_holiday { "3.00 2.00 2.75 1.00" } else { "2.25 2.00 2.75 1.00" }
   })
 }
 
 test "a newcomer that gets no time chooses first the week after" with test_tabs {
   play(() => {
     (bank, _) = short_food_bank(south_found: [])
-    expect proposed(bank, march(8))
+    expect bank.proposed(march(8))
       == "Westfield 1.00 5, Northgate 2.00 3, Southside 2.00 0, Eastside 3.00 0"
     bank.coordinator.send(bank.publishing())
-    expect proposed(bank, march(15))
+    expect bank.proposed(march(15))
       == "Southside 0.00 5, Westfield 1.00 0, Northgate 2.00 3, Eastside 2.25 0"
     expect bank.coordinator.open_tab("/pick?week=2027-03-15").texts(css(".position-reason"))[0]
       == "Left without a time in the week of Mar 8, which counts as an empty week."
@@ -467,8 +450,8 @@ test "an empty week doesn't count in an earlier week that's published after it" 
     (bank, _) = short_food_bank()
     wait_until(march(8), 9h)
     bank.coordinator.send(bank.publishing(march(15)))
-    expect averages(bank) == "2.25 2.00 2.25 1.00"
-    expect proposed(bank, march(8))
+    expect bank.averages() == "2.25 2.00 2.25 1.00"
+    expect bank.proposed(march(8))
       == "Westfield 1.00 5, Northgate 2.00 3, Southside 2.75 0, Eastside 3.00 0"
   })
 }
