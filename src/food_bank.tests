@@ -24,13 +24,18 @@ pub data FoodBank {
   worker: TestClient,
   east: TestPantry,
   north: TestPantry,
+  southside: TestPantry?,
   west: TestPantry,
+}
+
+pub fn FoodBank.south(self) -> TestPantry {
+  @southside else panic("start from `short_food_bank`, which has a Southside")
 }
 
 // ## Where scenes start
 
 // It has one place at 9:00 on Monday, Wednesday and Friday. Nobody has a list or a visit yet.
-pub fn food_bank() -> FoodBank {
+pub fn food_bank(has_southside: Bool = false) -> FoodBank {
   coordinator = signed_in("admin")
   times = Server.timetable.set_times([monday, wednesday, friday], at_nine(monday).starts, 1)
   coordinator.send(times)
@@ -38,6 +43,11 @@ pub fn food_bank() -> FoodBank {
     worker: invited("wes", :worker).0,
     east: pantry_with_member(coordinator, "Eastside", "ann"),
     north: pantry_with_member(coordinator, "Northgate", "bo"),
+    southside: if has_southside {
+      pantry_with_member(coordinator, "Southside", "sue")
+    } else {
+      none
+    },
     west: pantry_with_member(coordinator, "Westfield", "cy"),
     coordinator,
   }
@@ -80,45 +90,36 @@ pub fn tied_wednesday() -> FoodBank {
   bank
 }
 
-// A fourth pantry, Southside, is returned beside the rest. The pick for March 8 gives Westfield
-// Friday and Northgate Wednesday, and then Southside and Eastside nothing. Monday stays free.
-pub fn short_food_bank(
-  south_found: List<Shelves> = [:fair, :full, :full, :full],
-) -> (FoodBank, TestPantry) {
-  coordinator = signed_in("admin")
-  times = Server.timetable.set_times([monday, wednesday, friday], at_nine(monday).starts, 1)
-  coordinator.send(times)
-  east = pantry_with_member(coordinator, "Eastside", "ann")
-  north = pantry_with_member(coordinator, "Northgate", "bo")
-  south = pantry_with_member(coordinator, "Southside", "sue")
-  west = pantry_with_member(coordinator, "Westfield", "cy")
-  bank = FoodBank { worker: invited("wes", :worker).0, east, north, west, coordinator }
+// The pick for March 8 gives Westfield Friday and Northgate Wednesday, and then Southside and
+// Eastside nothing. Monday stays free.
+pub fn short_food_bank(south_found: List<Shelves> = [:fair, :full, :full, :full]) -> FoodBank {
+  bank = food_bank(has_southside: true)
   bank.record_history(bank.west, [:thin, :thin, :thin, :thin])
   bank.record_history(bank.north, [:fair, :fair, :fair, :fair])
-  bank.record_history(south, south_found)
+  bank.record_history(bank.south(), south_found)
   bank.record_history(bank.east, [:full, :full, :full, :full])
   bank.west.rank([at_nine(friday)])
   bank.north.rank([at_nine(wednesday)])
-  south.rank([at_nine(friday)])
+  bank.south().rank([at_nine(friday)])
   bank.east.rank([at_nine(friday), at_nine(wednesday)])
-  (bank, south)
+  bank
 }
 
-// That week has been published, and it's just after 9:00 on Tuesday, March 2.
-pub fn waiting_food_bank() -> (FoodBank, TestPantry) {
-  (bank, south) = short_food_bank()
+// That week has been published, and it's 9:00 on Tuesday, March 2.
+pub fn waiting_food_bank() -> FoodBank {
+  bank = short_food_bank()
   bank.coordinator.send(bank.publishing())
   wait_until(march(2), 9h)
-  (bank, south)
+  bank
 }
 
 // Friday has two places, so Southside got it too, and only Eastside waits.
-pub fn two_on_friday() -> (FoodBank, TestPantry) {
-  (bank, south) = short_food_bank()
+pub fn two_on_friday() -> FoodBank {
+  bank = short_food_bank()
   bank.coordinator.send(Server.timetable.set_times([friday], at_nine(friday).starts, 2))
   bank.coordinator.send(bank.publishing())
   wait_until(march(2), 9h)
-  (bank, south)
+  bank
 }
 
 // ## What people do
@@ -148,6 +149,7 @@ pub fn FoodBank.wait_and_sign_in(edit self, duration: Duration) {
   @worker = signed_in("wes")
   @east.member = signed_in("ann")
   @north.member = signed_in("bo")
+  if edit @southside is some(pantry) { pantry.member = signed_in("sue") }
   @west.member = signed_in("cy")
 }
 

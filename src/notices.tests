@@ -63,7 +63,7 @@ test "a pantry is told when the coordinator changes its booking, but not when it
 
 test "a closing mails each person at the pantries that lose by it once, and nobody else" {
   play(() => {
-    (bank, _) = two_on_friday()
+    bank = two_on_friday()
     (closer, _) = invited("di", :coordinator, bank.west.id)
     wait(1m)
     since = checkpoint()
@@ -80,7 +80,7 @@ test "a closing mails each person at the pantries that lose by it once, and nobo
 
 test "a closing at short notice tells nobody of a free place, and needs no reason" {
   play(() => {
-    (bank, _) = waiting_food_bank()
+    bank = waiting_food_bank()
     wait_until(march(10), 7h)
     since = checkpoint()
     bank.close(march(10), reason: each("", " "))
@@ -94,7 +94,7 @@ test "a closing at short notice tells nobody of a free place, and needs no reaso
 
 test "a pantry that has already come that week is told that it isn't waiting" {
   play(() => {
-    (bank, _) = waiting_food_bank()
+    bank = waiting_food_bank()
     wait_until(march(9), 12h)
     bank.worker.send(Server.visits.add(march(9), bank.west.id, :thin))
     since = checkpoint()
@@ -108,7 +108,7 @@ test "a pantry that has already come that week is told that it isn't waiting" {
 
 test "closing a free day, closing a day again and reopening one mail nobody" {
   play(() => {
-    (bank, _) = waiting_food_bank()
+    bank = waiting_food_bank()
     bank.close(march(12))
     wait(1m)
     since = checkpoint()
@@ -122,7 +122,7 @@ test "closing a free day, closing a day again and reopening one mail nobody" {
 
 test "a mail about a closing that's held up keeps its reason, and says what has happened since" {
   play(() => {
-    (bank, _) = waiting_food_bank()
+    bank = waiting_food_bank()
     set_peer("smtp", :down)
     bank.close(march(12), reason: "Snow")
     wait(1m)
@@ -145,7 +145,7 @@ const snowed_off = "The collection for Westfield on Friday, March 12, 2027 at 9:
 
 test "a mail about a closing is sent after an outage of days, unless its week is over" {
   play(() => {
-    (bank, _) = waiting_food_bank()
+    bank = waiting_food_bank()
     _ = invited("di", :member, bank.west.id)
     wait_until(march(5), 16h)
     (since, is_in_time) = (checkpoint(), each(true, false))
@@ -165,7 +165,7 @@ test "a mail about a closing is sent after an outage of days, unless its week is
 
 test "a mail is sent once a full mailbox has room" {
   play(() => {
-    (bank, _) = waiting_food_bank()
+    bank = waiting_food_bank()
     since = checkpoint()
     set_peer("smtp", :status(552))
     bank.close(march(12), reason: "Snow")
@@ -178,7 +178,7 @@ test "a mail is sent once a full mailbox has room" {
 
 test "a published week's mail is sent after an outage of days" {
   play(() => {
-    (bank, _) = short_food_bank()
+    bank = short_food_bank()
     since = checkpoint()
     set_peer("smtp", :down)
     bank.coordinator.send(bank.publishing())
@@ -192,7 +192,7 @@ test "a published week's mail is sent after an outage of days" {
 test "an address that's always refused holds up nobody else's mail, even at its pantry" {
   set_time_limit(2m)
   play(() => {
-    (bank, _) = waiting_food_bank()
+    bank = waiting_food_bank()
     _ = invited("di", :member, bank.west.id)
     refusal = Behavior { response: :status(each(452, 550, 552, 554)), path: "cy@example.com" }
     set_peer_behavior("smtp", refusal)
@@ -236,7 +236,7 @@ fn give_up_on_all() {
 
 test "a mail that an older release gave up on is sent" {
   scenarios.run(upgrading_main, settings: main.scene_settings(), () => {
-    (bank, _) = waiting_food_bank()
+    bank = waiting_food_bank()
     since = checkpoint()
     set_peer("smtp", :down)
     bank.close(march(12), reason: "Snow")
@@ -270,7 +270,7 @@ test "any mail about a collection is sent once, just if the relay is back before
 ) {
   set_time_limit(2m)
   play(() => {
-    (bank, _) = if news is :published { short_food_bank() } else { waiting_food_bank() }
+    bank = if news is :published { short_food_bank() } else { waiting_food_bank() }
     since = checkpoint()
     set_peer("smtp", trouble.response)
     match news {

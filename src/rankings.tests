@@ -112,7 +112,7 @@ type Delay = late_reply | lost_reply | late_request
 test "a skip that's saved just before publishing is only warned of if it came too late"
     with test_tabs {
   play(() => {
-    (bank, _) = short_food_bank()
+    bank = short_food_bank()
     (tab, delay) = (bank.west.member.open_tab("/rank"), each(Delay.all))
     tab.click("We aren't collecting that week")
     tab.set_network(match delay {
@@ -138,7 +138,7 @@ test "a skip that's saved just before publishing is only warned of if it came to
 test "if the page can't learn how a save ended, it doesn't say that it didn't count"
     with test_tabs {
   play(() => {
-    (bank, _) = short_food_bank()
+    bank = short_food_bank()
     tab = bank.west.member.open_tab("/rank")
     tab.click("We aren't collecting that week")
     tab.set_network(each(:lost_reply(1000), :lost_request(1000)))

@@ -28,7 +28,7 @@ fn blames_another(tab: BrowserTab) -> Bool {
 
 test "a pantry gives up its time and at once takes another" {
   play(() => {
-    (bank, _) = waiting_food_bank()
+    bank = waiting_food_bank()
     tab = bank.west.member.open_tab("/calendar")
     tab.set_network(each(:late_request(5s), :late_reply(5s)))
     give_up(tab, "Westfield")
@@ -45,7 +45,7 @@ test "a pantry gives up its time and at once takes another" {
 
 test "a quick change doesn't replace one that the coordinator made unseen" {
   play(() => {
-    (bank, _) = waiting_food_bank()
+    bank = waiting_food_bank()
     tab = bank.west.member.open_tab("/calendar")
     tab.set_network(:late_request(5s))
     give_up(tab, "Westfield")
@@ -59,7 +59,7 @@ test "a quick change doesn't replace one that the coordinator made unseen" {
 
 test "a question tells of the booking as the person's last change leaves it" {
   play(() => {
-    (bank, _) = waiting_food_bank()
+    bank = waiting_food_bank()
     tab = bank.west.member.open_tab("/calendar")
     tab.set_network(:late_reply(5s))
     take_monday(tab)
@@ -81,7 +81,7 @@ test "a question tells of the booking as the person's last change leaves it" {
 
 test "a refusal is still shown once the next quick change has been accepted" {
   play(() => {
-    (bank, _) = waiting_food_bank()
+    bank = waiting_food_bank()
     tab = bank.coordinator.open_tab("/calendar")
     tab.set_network(:late_request(5s))
     give_up(tab, "Westfield")
@@ -97,7 +97,7 @@ test "a refusal is still shown once the next quick change has been accepted" {
 
 // Monday and Tuesday are free.
 fn roomy_food_bank() -> FoodBank {
-  (bank, _) = short_food_bank()
+  bank = short_food_bank()
   bank.coordinator.send(Server.timetable.set_times([tuesday], at_nine(tuesday).starts, 1))
   bank.coordinator.send(bank.publishing())
   bank
@@ -183,7 +183,7 @@ test "no quick change replaces another person's, before or after the first has a
 
 test "a coordinator's quick change doesn't move a pantry that has just taken their place itself" {
   play(() => {
-    (bank, south) = waiting_food_bank()
+    bank = waiting_food_bank()
     tab = bank.coordinator.open_tab("/calendar")
     tab.set_network(:late_reply(5s))
     ask(tab, 3, none, true)
@@ -191,7 +191,7 @@ test "a coordinator's quick change doesn't move a pantry that has just taken the
     tab.click("Give it up")
     ask(tab, 2, monday, true)
     tab.click("Book it")
-    _ = south.member.send(rebooking(south.id, none, at_nine(friday)))
+    _ = bank.south().member.send(rebooking(bank.south().id, none, at_nine(friday)))
     wait(10s)
     expect bank.booked_days() == ["Northgate 3", "Southside 5"] and blames_another(tab)
   })

@@ -42,7 +42,7 @@ fn Screen.tap(self, button: Str) { @tap_at(@tab.bounding_box(button)) }
 
 test "a quick second tap corrects an overdue row, and doesn't rate the next" {
   play(() => {
-    (bank, _) = waiting_food_bank()
+    bank = waiting_food_bank()
     wait_until(march(13), 10h)
     screen = Screen(bank.worker, "/visits", each(Device.all))
     fair = screen.tab.bounding_box("Fair for Northgate")
@@ -60,7 +60,7 @@ test "a quick second tap corrects an overdue row, and doesn't rate the next" {
 
 test "a tap for a row that someone else has just recorded doesn't rate the next" {
   play(() => {
-    (bank, _) = waiting_food_bank()
+    bank = waiting_food_bank()
     wait_until(march(13), 10h)
     screen = Screen(bank.worker, "/visits", each(Device.all))
     thin = screen.tab.bounding_box("Thin for Northgate")
@@ -75,7 +75,7 @@ test "a tap for a row that someone else has just recorded doesn't rate the next"
 
 test "a quick tap after the eraser rates that unbooked visit, and not the next" {
   play(() => {
-    (bank, _) = waiting_food_bank()
+    bank = waiting_food_bank()
     bank.coordinator.send(Server.visits.add(march(2), bank.east.id, :full))
     bank.coordinator.send(Server.visits.add(march(2), bank.north.id, :thin))
     screen = Screen(bank.worker, "/visits", each(Device.all))
@@ -91,7 +91,7 @@ test "a quick tap after the eraser rates that unbooked visit, and not the next" 
 
 test "a tap doesn't count for a row that has moved up as the screen caught up after Back" {
   play(() => {
-    (bank, _) = waiting_food_bank()
+    bank = waiting_food_bank()
     wait_until(march(13), 10h)
     screen = Screen(bank.worker, "/visits", :phone)
     thin = screen.tab.bounding_box("Thin for Northgate")
@@ -109,7 +109,7 @@ test "a tap doesn't count for a row that has moved up as the screen caught up af
 
 test "a tap doesn't count for a row that slid down as the page got shorter" {
   play(() => {
-    (bank, _) = two_on_friday()
+    bank = two_on_friday()
     wait_until(march(13), 10h)
     screen = Screen(bank.worker, "/visits", :phone)
     screen.tab.resize(390, 600)
@@ -125,7 +125,7 @@ test "a tap doesn't count for a row that slid down as the page got shorter" {
 
 test "a toast doesn't cover the buttons of a row at the foot of a desktop's window" {
   play(() => {
-    (bank, _) = waiting_food_bank()
+    bank = waiting_food_bank()
     wait_until(march(13), 10h)
     screen = Screen(bank.worker, "/visits", :desktop)
     screen.tab.resize(1280, 600)
@@ -137,7 +137,7 @@ test "a toast doesn't cover the buttons of a row at the foot of a desktop's wind
 
 test "a row that hasn't moved takes a tap, whatever is recorded above it or leaves below it" {
   play(() => {
-    (bank, _) = waiting_food_bank()
+    bank = waiting_food_bank()
     (di, _) = invited("di", :worker)
     _ = di.send(Server.account.rename(Edit.of("di", "Di ".repeat(33))))
     wait_until(march(12), 10h)
@@ -196,11 +196,11 @@ test "a tap changes no record but the one that it was aimed at, up to a second b
   set_time_limit(5m)
   (device, seed) = (each(Device.all), each(0..3))
   play(() => {
-    (bank, south) = two_on_friday()
+    bank = two_on_friday()
     wait_until(march(13), 10h)
     visits: List<(Text, Visit)> = [
       (bank.north.id, ("Northgate", 10)),
-      (south.id, ("Southside", 12)),
+      (bank.south().id, ("Southside", 12)),
       (bank.west.id, ("Westfield", 12)),
       (bank.east.id, ("Eastside", 13)),
       (bank.north.id, ("Northgate", 13)),
@@ -247,7 +247,7 @@ test "a tap changes no record but the one that it was aimed at, up to a second b
 
 test "a tap doesn't undo another pantry's record whose toast has just slid under it" {
   play(() => {
-    (bank, _) = waiting_food_bank()
+    bank = waiting_food_bank()
     wait_until(march(13), 10h)
     screen = Screen(bank.worker, "/visits", each(Device.all))
     screen.tap("Thin for Northgate")
@@ -268,7 +268,7 @@ test "a tap doesn't undo another pantry's record whose toast has just slid under
 
 test "a tap doesn't reopen another day that has just slid under it" {
   play(() => {
-    (bank, _) = waiting_food_bank()
+    bank = waiting_food_bank()
     for date in [8, 9] { bank.close(march(date), reason: "Snow") }
     screen = Screen(bank.coordinator, "/times", :desktop)
     first = screen.tab.bounding_box("Reopen Monday, Mar 8")

@@ -5,7 +5,7 @@ import ../share/shelves { Outcome }
 import ./account { signed_in }
 import ./dates { at_hour, at_nine, friday, march, monday, wait_until, wednesday }
 import ./food_bank {
-  FoodBank, TestPantry, rebooking, recording, short_food_bank, two_on_friday, waiting_food_bank,
+  FoodBank, rebooking, recording, short_food_bank, two_on_friday, waiting_food_bank,
 }
 import ./mailbox { mailed, mails_to }
 import ./main { play }
@@ -73,7 +73,7 @@ fn closed_days(bank: FoodBank) -> List<time.Date> {
 test "closing a day calls off its collections, and their pantries wait in the published order"
     with scenarios {
   play(() => {
-    (bank, _) = two_on_friday()
+    bank = two_on_friday()
     published = bank.coordinator.send(Server.proposal.plan(march(8)))
     bank.close(march(12), reason: "Snow")
     if each(true, false) {
@@ -91,7 +91,7 @@ test "closing a day calls off its collections, and their pantries wait in the pu
 test "the coordinator is shown who would lose a collection, and can back out"
     with scenarios, test_tabs {
   play(() => {
-    (bank, _) = two_on_friday()
+    bank = two_on_friday()
     tab = bank.coordinator.open_tab("/times")
     tab.type("Day", "2027-03-12")
     tab.type("Reason", "Snow")
@@ -114,7 +114,7 @@ test "the coordinator is shown who would lose a collection, and can back out"
 test "a coordinator is told to look again if a place changes hands before they confirm"
     with scenarios, test_tabs {
   play(() => {
-    (bank, _) = waiting_food_bank()
+    bank = waiting_food_bank()
     tab = bank.coordinator.open_tab("/times")
     tab.type("Day", "2027-03-12")
     tab.click("Close that day")
@@ -136,7 +136,7 @@ test "a coordinator is told to look again if a place changes hands before they c
 
 test "a day that nobody would lose by closes with no question" with scenarios, test_tabs {
   play(() => {
-    (bank, _) = waiting_food_bank()
+    bank = waiting_food_bank()
     tab = bank.coordinator.open_tab("/times")
     tab.type("Day", "2027-03-08")
     tab.click("Close that day")
@@ -148,7 +148,7 @@ test "a day that nobody would lose by closes with no question" with scenarios, t
 test "a collection that's called off on its day makes an empty week, and is never chased"
     with scenarios, test_tabs {
   play(() => {
-    (bank, _) = waiting_food_bank()
+    bank = waiting_food_bank()
     wait_until(march(10), 7h)
     bank.close(march(10))
     expect bank.proposed(march(15))
@@ -173,7 +173,7 @@ test "a collection that's called off on its day makes an empty week, and is neve
 test "a pantry whose collection was called off is passed a place, by its position and its list"
     with scenarios {
   play(() => {
-    (bank, _) = short_food_bank()
+    bank = short_food_bank()
     wants_friday = each(true, false)
     if wants_friday { bank.north.rank([at_nine(wednesday), at_nine(friday)]) }
     bank.coordinator.send(bank.publishing())
@@ -188,7 +188,7 @@ test "a pantry whose collection was called off is passed a place, by its positio
 
 test "taking another place ends the wait, and only another closing starts it again" with scenarios {
   play(() => {
-    (bank, _) = waiting_food_bank()
+    bank = waiting_food_bank()
     bank.close(march(10))
     expect bank.averages() == "2.25 1.50 2.25 1.00"
     _ = bank.north.member.send(rebooking(bank.north.id, none, at_nine(monday)))
@@ -204,7 +204,7 @@ test "taking another place ends the wait, and only another closing starts it aga
 
 test "canceling a booking starts nobody waiting, even if its day is then closed" with scenarios {
   play(() => {
-    (bank, _) = waiting_food_bank()
+    bank = waiting_food_bank()
     _ = bank.coordinator.send(rebooking(bank.north.id, at_nine(wednesday), none, holds_back: true))
     bank.close(march(10))
     expect bank.averages() == "2.25 2.00 2.25 1.00" and bank.waiting() == ["Southside", "Eastside"]
@@ -213,7 +213,7 @@ test "canceling a booking starts nobody waiting, even if its day is then closed"
 
 test "reopening a day restores no booking and passes nothing on" with scenarios {
   play(() => {
-    (bank, _) = waiting_food_bank()
+    bank = waiting_food_bank()
     bank.close(march(12))
     bank.coordinator.send(Server.timetable.reopen_day(march(12)))
     expect bank.booked_days() == ["Northgate 3"] and bank.averages() == "2.25 2.00 2.25 0.75"
@@ -225,7 +225,7 @@ test "reopening a day restores no booking and passes nothing on" with scenarios 
 
 test "a pantry that had no turn waits last, and is passed no place" with scenarios, test_tabs {
   play(() => {
-    (bank, _) = short_food_bank()
+    bank = short_food_bank()
     bank.east.rank([at_nine(wednesday)], is_skipping: true)
     bank.coordinator.send(bank.publishing())
     _ = bank.east.member.send(rebooking(bank.east.id, none, at_nine(monday)))
@@ -241,16 +241,16 @@ test "a pantry that had no turn waits last, and is passed no place" with scenari
 
 test "a closing leaves a collection whose time has come or whose visit is recorded" with scenarios {
   play(() => {
-    (bank, south) = short_food_bank()
+    bank = short_food_bank()
     for hour in [10, 11] {
       bank.coordinator.send(Server.timetable.set_times([friday], at_hour(friday, hour).starts, 1))
     }
 
-    south.rank([at_hour(friday, 10)])
+    bank.south().rank([at_hour(friday, 10)])
     bank.east.rank([at_hour(friday, 11)])
     bank.coordinator.send(bank.publishing())
     wait_until(march(12), 9h)
-    bank.worker.send(recording(south.id, march(12), :found(:full)))
+    bank.worker.send(recording(bank.south().id, march(12), :found(:full)))
     bank.close(march(12))
     expect bank.booked_days() == ["Northgate 3", "Southside 5", "Westfield 5"]
     expect bank.waiting() == ["Eastside"]
@@ -260,7 +260,7 @@ test "a closing leaves a collection whose time has come or whose visit is record
 test "nothing is closed if the pantries or their times aren't those that were shown"
     with scenarios {
   play(() => {
-    (bank, _) = short_food_bank()
+    bank = short_food_bank()
     bank.coordinator.send(Server.timetable.set_times([wednesday], at_hour(wednesday, 14).starts, 1))
     bank.coordinator.send(bank.publishing())
     (stale, held) = (bank.closing(march(10)), at_nine(wednesday))
@@ -281,7 +281,7 @@ test "nothing is closed if the pantries or their times aren't those that were sh
 
 test "only a coordinator closes a day, or sees who would lose by it" with scenarios {
   play(() => {
-    (bank, _) = waiting_food_bank()
+    bank = waiting_food_bank()
     for outsider in [bank.worker, bank.north.member] {
       expect outsider.send(bank.closing(march(12))) fails e and e.kind is :forbidden
       expect outsider.send(Server.timetable.losses(march(12))) fails e and e.kind is :forbidden
@@ -293,7 +293,7 @@ test "only a coordinator closes a day, or sees who would lose by it" with scenar
 
 test "the last day that there is can be closed, and the first has passed" with scenarios {
   play(() => {
-    (bank, _) = waiting_food_bank()
+    bank = waiting_food_bank()
     (first, last) =
       (time.Date { year: 0, month: 1, day: 1 }, time.Date { year: 9999, month: 12, day: 31 })
     expect bank.coordinator.send(Server.timetable.losses(first)) fails e and e.kind is :invalid
@@ -305,7 +305,7 @@ test "the last day that there is can be closed, and the first has passed" with s
 test "of a closing and a pantry that race, one wins, and nobody unseen loses a collection"
     with scenarios {
   play(() => {
-    (bank, _) = waiting_food_bank()
+    bank = waiting_food_bank()
     (snow, giving_up) = (bank.closing(march(12)), rebooking(bank.west.id, at_nine(friday), none))
     first = each(0, 1)
     simulate(only: [], () => {
@@ -329,7 +329,7 @@ test "of a closing and a pantry that race, one wins, and nobody unseen loses a c
 test "a day is closed and called off together, even if the server crashes or its disk fails"
     with scenarios {
   play(() => {
-    (bank, _) = two_on_friday()
+    bank = two_on_friday()
     (same_call, snow) =
       (bank.coordinator.with_header("idempotency-key", "k"), bank.closing(march(12)))
     _ = simulate(() => same_call.post_call(snow))
@@ -343,21 +343,21 @@ test "a day is closed and called off together, even if the server crashes or its
 // ## Clearing a record on a closed day
 
 // Southside was recorded by mistake at 7:00 on Friday, so the closing only called off Westfield.
-fn closed_over_a_mistake() -> (FoodBank, TestPantry) {
-  (bank, south) = two_on_friday()
+fn closed_over_a_mistake() -> FoodBank {
+  bank = two_on_friday()
   wait_until(march(12), 7h)
-  bank.worker.send(recording(south.id, march(12), :found(:full)))
+  bank.worker.send(recording(bank.south().id, march(12), :found(:full)))
   expect bank.coordinator.send(Server.timetable.losses(march(12))).map(row => row.pantry)
     == ["Westfield"]
   bank.close(march(12), reason: "Snow")
   wait(5m)
-  (bank, south)
+  bank
 }
 
 test "clearing a record on a closed day, before its time, calls off that collection"
     with scenarios, test_tabs {
   play(() => {
-    (bank, south) = closed_over_a_mistake()
+    bank = closed_over_a_mistake()
     wait_until(march(12), 7h + 10m)
     (since, tab) = (checkpoint(), bank.worker.open_tab("/visits"))
     tab.click("Clear the record for Southside")
@@ -373,8 +373,8 @@ test "clearing a record on a closed day, before its time, calls off that collect
     start([])
     expect bank.waiting() == ["Westfield", "Southside", "Eastside"]
     expect bank.averages() == "2.25 2.00 2.25 0.75"
-    expect south.corrections() == [(:found(:full), none)]
-    expect south.member.open_tab("/our-pantry").is_visible("Waiting for a place")
+    expect bank.south().corrections() == [(:found(:full), none)]
+    expect bank.south().member.open_tab("/our-pantry").is_visible("Waiting for a place")
 
     wait_until(march(13), 12h)
     expect bank.worker.send(Server.visits.sheet(none)).overdue.map(row => row.pantry)
@@ -385,7 +385,7 @@ test "clearing a record on a closed day, before its time, calls off that collect
 test "a collection stays if its record is corrected, is cleared too late, or its day has reopened"
     with scenarios {
   play(() => {
-    (bank, south) = closed_over_a_mistake()
+    bank = closed_over_a_mistake()
     (since, how) = (checkpoint(), each("corrected", "at its time", "later", "reopened"))
     if how == "reopened" {
       bank.coordinator.send(Server.timetable.reopen_day(march(12)))
@@ -398,7 +398,7 @@ test "a collection stays if its record is corrected, is cleared too late, or its
     })
 
     outcome = if how == "corrected" { some(Outcome.found(:fair)) } else { none }
-    bank.worker.send(recording(south.id, march(12), outcome, over: :found(:full)))
+    bank.worker.send(recording(bank.south().id, march(12), outcome, over: :found(:full)))
     wait(1m)
     expect bank.booked_days() == ["Northgate 3", "Southside 5"] and mailed(since).is_empty()
     expect bank.waiting() == ["Westfield", "Eastside"]
@@ -408,11 +408,14 @@ test "a collection stays if its record is corrected, is cleared too late, or its
 
 test "of a closing and a clearing that race, neither order leaves a pantry to come" with scenarios {
   play(() => {
-    (bank, south) = two_on_friday()
+    bank = two_on_friday()
     wait_until(march(12), 7h)
-    bank.worker.send(recording(south.id, march(12), :found(:full)))
+    bank.worker.send(recording(bank.south().id, march(12), :found(:full)))
     callers = [copy bank.coordinator, copy bank.worker]
-    changes = [bank.closing(march(12)), recording(south.id, march(12), none, over: :found(:full))]
+    changes = [
+      bank.closing(march(12)),
+      recording(bank.south().id, march(12), none, over: :found(:full)),
+    ]
     first = each(0, 1)
     simulate(only: [], () => {
       _ = tasks.map_index(2, i => callers[(first + i) % 2].post_call(changes[(first + i) % 2]))

@@ -18,11 +18,11 @@ with scenarios
 
 test "the calendar shows coordinators, and nobody else, who's waiting" with test_tabs {
   play(() => {
-    (bank, south) = waiting_food_bank()
-    bank.pause(south)
+    bank = waiting_food_bank()
+    bank.pause(bank.south())
     expect bank.coordinator.open_tab("/calendar").texts(css(".waiting li"))
       == ["Southside Paused", "Eastside"]
-    for other in [bank.worker, bank.north.member, south.member] {
+    for other in [bank.worker, bank.north.member, bank.south().member] {
       expect other.send(Server.calendar.week(march(8))).waiting.is_empty()
       expect other.open_tab("/calendar").count(css(".waiting")) == 0
     }
@@ -31,7 +31,7 @@ test "the calendar shows coordinators, and nobody else, who's waiting" with test
 
 test "a pantry's page says that it's waiting, and not who else is" with test_tabs {
   play(() => {
-    (bank, south) = waiting_food_bank()
+    bank = waiting_food_bank()
     tab = bank.east.member.open_tab("/our-pantry")
     expect tab.texts(css(".summary > strong")) == ["Not published", "Waiting for a place"]
     expect tab.is_visible("It may be booked if a time on that week's list is given up.")
@@ -39,7 +39,7 @@ test "a pantry's page says that it's waiting, and not who else is" with test_tab
 
     // It's sent the same whether or not another pantry is ahead of it.
     page = bank.east.member.send(Server.profile.get(none))
-    _ = south.member.send(rebooking(south.id, none, at_nine(monday)))
+    _ = bank.south().member.send(rebooking(bank.south().id, none, at_nine(monday)))
     expect bank.east.member.send(Server.profile.get(none)) == page
 
     bank.pause(bank.east)
@@ -53,7 +53,7 @@ test "a pantry's page says that it's waiting, and not who else is" with test_tab
 
 test "a pantry that has been booked stops waiting for good" {
   play(() => {
-    (bank, _) = waiting_food_bank()
+    bank = waiting_food_bank()
     booker = if each(true, false) { copy bank.east.member } else { copy bank.coordinator }
     _ = booker.send(rebooking(bank.east.id, none, at_nine(monday)))
     expect bank.waiting() == ["Southside"]
@@ -66,12 +66,12 @@ test "a pantry that has been booked stops waiting for good" {
 
 test "a pantry doesn't wait while it has a rated visit on any day of that week" {
   play(() => {
-    (bank, south) = waiting_food_bank()
+    bank = waiting_food_bank()
     wait_until(march(16), 9h)
     for date in 7..=15 {
-      bank.worker.send(Server.visits.add(march(date), south.id, :thin))
+      bank.worker.send(Server.visits.add(march(date), bank.south().id, :thin))
       expect bank.waiting().has("Southside") == (date is 7 | 15)
-      bank.worker.send(recording(south.id, march(date), none, over: :found(:thin)))
+      bank.worker.send(recording(bank.south().id, march(date), none, over: :found(:thin)))
       expect bank.waiting() == ["Southside", "Eastside"]
     }
   })
@@ -79,11 +79,11 @@ test "a pantry doesn't wait while it has a rated visit on any day of that week" 
 
 test "a pantry doesn't wait if none of its choices was open, or if it took no turn" {
   play(() => {
-    (bank, south) = short_food_bank()
+    bank = short_food_bank()
     if each(true, false) {
       bank.coordinator.send(Server.timetable.close_day(march(12), ""))
     } else {
-      south.rank([at_nine(friday)], is_skipping: true)
+      bank.south().rank([at_nine(friday)], is_skipping: true)
     }
 
     bank.coordinator.send(bank.publishing())
@@ -96,7 +96,7 @@ test "a pantry doesn't wait if none of its choices was open, or if it took no tu
 
 test "a place that's given up goes to each waiting pantry in turn" {
   play(() => {
-    (bank, south) = waiting_food_bank()
+    bank = waiting_food_bank()
     (published, since) = (bank.coordinator.send(Server.proposal.plan(march(8))), checkpoint())
     bank.west.give_up(friday)
     expect bank.booked_days() == ["Northgate 3", "Southside 5"] and bank.waiting() == ["Eastside"]
@@ -104,7 +104,7 @@ test "a place that's given up goes to each waiting pantry in turn" {
     expect mails_to("sue", since) == ["Southside collects on Friday, March 12, 2027 at 9:00 AM."]
     expect ["ann", "bo", "cy"].all(name => mails_to(name, since).is_empty())
 
-    south.give_up(friday)
+    bank.south().give_up(friday)
     kill()
     start([])
     expect bank.booked_days() == ["Eastside 5", "Northgate 3"] and bank.waiting().is_empty()
@@ -115,8 +115,8 @@ test "a place that's given up goes to each waiting pantry in turn" {
 
 test "a place that's moved from goes by the lists that the week was picked from" {
   play(() => {
-    (bank, south) = waiting_food_bank()
-    south.rank([at_nine(wednesday)])
+    bank = waiting_food_bank()
+    bank.south().rank([at_nine(wednesday)])
     _ = bank.north.member.send(rebooking(bank.north.id, at_nine(wednesday), at_nine(monday)))
     expect bank.booked_days() == ["Eastside 3", "Northgate 1", "Westfield 5"]
     expect bank.waiting() == ["Southside"]
@@ -125,20 +125,20 @@ test "a place that's moved from goes by the lists that the week was picked from"
 
 test "a paused pantry is passed over, and unpausing it passes nothing on" {
   play(() => {
-    (bank, south) = waiting_food_bank()
-    bank.pause(south)
+    bank = waiting_food_bank()
+    bank.pause(bank.south())
     bank.west.give_up(friday)
     expect bank.booked_days() == ["Eastside 5", "Northgate 3"]
 
     bank.east.give_up(friday)
-    bank.pause(south, is_paused: false)
+    bank.pause(bank.south(), is_paused: false)
     expect bank.booked_days() == ["Northgate 3"] and bank.waiting() == ["Southside"]
   })
 }
 
 test "a place is passed on until the same time on the day before, by the warehouse's clock" {
   play(() => {
-    (bank, _) = waiting_food_bank()
+    bank = waiting_food_bank()
     (zone, hours_ahead) = each(("UTC", 0), ("America/Chicago", -6))
     bank.coordinator.send(Server.timetable.set_zone(zone))
     minute = each(-1, 0, 1)
@@ -150,7 +150,7 @@ test "a place is passed on until the same time on the day before, by the warehou
 
 test "at short notice the place stays free, and those that could have had it are told" {
   play(() => {
-    (bank, _) = waiting_food_bank()
+    bank = waiting_food_bank()
     wait_until(march(11), 9h + 1m)
     since = checkpoint()
     bank.west.give_up(friday)
@@ -170,7 +170,7 @@ test "at short notice the place stays free, and those that could have had it are
 
 test "nobody is told of a free place that they couldn't have had" {
   play(() => {
-    (bank, _) = waiting_food_bank()
+    bank = waiting_food_bank()
     bank.pause(bank.east)
     wait_until(march(9), 10h)
     since = checkpoint()
@@ -189,7 +189,7 @@ test "nobody is told of a free place that they couldn't have had" {
 
 test "a mail about a free place that's held up is only sent if the pantry can still have it" {
   play(() => {
-    (bank, _) = waiting_food_bank()
+    bank = waiting_food_bank()
     wait_until(march(12), 7h)
     set_peer("smtp", :down)
     bank.west.give_up(friday)
@@ -209,7 +209,7 @@ test "a mail about a free place that's held up is only sent if the pantry can st
 
 test "a place stays free if the only pantry that wanted it has given up another" {
   play(() => {
-    (bank, _) = waiting_food_bank()
+    bank = waiting_food_bank()
     _ = bank.east.member.send(rebooking(bank.east.id, none, at_nine(monday)))
     bank.east.give_up(monday)
     bank.north.give_up(wednesday)
@@ -219,19 +219,19 @@ test "a place stays free if the only pantry that wanted it has given up another"
 
 test "a pantry that has come that week is passed over" {
   play(() => {
-    (bank, south) = waiting_food_bank()
+    bank = waiting_food_bank()
     wait_until(march(9), 9h)
-    bank.worker.send(Server.visits.add(march(9), south.id, :thin))
+    bank.worker.send(Server.visits.add(march(9), bank.south().id, :thin))
     bank.west.give_up(friday)
     expect bank.booked_days() == ["Eastside 5", "Northgate 3"] and bank.waiting().is_empty()
-    bank.worker.send(recording(south.id, march(9), none, over: :found(:thin)))
+    bank.worker.send(recording(bank.south().id, march(9), none, over: :found(:thin)))
     expect bank.booked_days() == ["Eastside 5", "Northgate 3"] and bank.waiting() == ["Southside"]
   })
 }
 
 test "nobody who races for a place gets it ahead of the first that's waiting" {
   play(() => {
-    (bank, south) = waiting_food_bank()
+    bank = waiting_food_bank()
     callers = [copy bank.west.member, copy bank.east.member, copy bank.north.member]
     changes = [
       rebooking(bank.west.id, at_nine(friday), none),
@@ -248,7 +248,7 @@ test "nobody who races for a place gets it ahead of the first that's waiting" {
 
 test "a place is left and passed on together, even if the server crashes or its disk fails" {
   play(() => {
-    (bank, _) = waiting_food_bank()
+    bank = waiting_food_bank()
     same_call = bank.west.member.with_header("idempotency-key", "k")
     giving_up = rebooking(bank.west.id, at_nine(friday), none)
     _ = simulate(() => same_call.post_call(giving_up))
@@ -263,7 +263,7 @@ test "a place is left and passed on together, even if the server crashes or its 
 test "a place that a coordinator holds back stays free, and no waiting pantry is told"
     with test_tabs {
   play(() => {
-    (bank, _) = waiting_food_bank()
+    bank = waiting_food_bank()
     wait_until(march(each(2, 11)), 10h)
     (tab, since) = (bank.coordinator.open_tab("/calendar"), checkpoint())
     tab.click("Give up the place for Westfield")
@@ -280,7 +280,7 @@ test "a place that a coordinator holds back stays free, and no waiting pantry is
 
 test "a coordinator's change passes the place on, unless they say so that time" with test_tabs {
   play(() => {
-    (bank, _) = waiting_food_bank()
+    bank = waiting_food_bank()
     tab = bank.coordinator.open_tab("/calendar")
     tab.click("Give up the place for Westfield")
     tab.click("Hold the place back")
@@ -294,7 +294,7 @@ test "a coordinator's change passes the place on, unless they say so that time" 
 
 test "a pantry is warned that its place may go, and can't hold it back" with test_tabs {
   play(() => {
-    (bank, _) = waiting_food_bank()
+    bank = waiting_food_bank()
     is_moving = each(true, false)
     tab = bank.west.member.open_tab("/calendar")
     tab.click(if is_moving { "Take Monday 9:00 AM" } else { "Give up the place for Westfield" })
@@ -310,7 +310,7 @@ test "a pantry is warned that its place may go, and can't hold it back" with tes
 
 test "a booking that changes while the question is open isn't given up" with test_tabs {
   play(() => {
-    (bank, _) = waiting_food_bank()
+    bank = waiting_food_bank()
     tab = bank.west.member.open_tab("/calendar")
     tab.click("Give up the place for Westfield")
     _ = bank.coordinator.send(rebooking(bank.west.id, at_nine(friday), at_nine(monday)))
@@ -325,7 +325,7 @@ test "a booking that changes while the question is open isn't given up" with tes
 
 test "empty weeks move a pantry up, and its reason names them" with test_tabs {
   play(() => {
-    (bank, _) = waiting_food_bank()
+    bank = waiting_food_bank()
     expect bank.proposed(march(15))
       == "Westfield 1.00 5, Northgate 2.00 3, Eastside 2.25 0, Southside 2.25 0"
     tab = bank.coordinator.open_tab("/pick?week=2027-03-15")
@@ -349,10 +349,10 @@ test "empty weeks move a pantry up, and its reason names them" with test_tabs {
 test "a pantry's page lists its empty weeks, newest first, and explains its average"
     with test_tabs {
   play(() => {
-    (bank, south) = waiting_food_bank()
+    bank = waiting_food_bank()
     wait_until(march(8), 9h)
     bank.coordinator.send(bank.publishing())
-    tab = south.member.open_tab("/our-pantry")
+    tab = bank.south().member.open_tab("/our-pantry")
     expect tab.texts(css(".empty-weeks li")) == ["Week of Mar 15, 2027", "Week of Mar 8, 2027"]
     expect tab.texts(css(".priority strong")) == ["1.50"]
     expect tab.count(css(".priority .empty-week")) == 2
@@ -363,18 +363,18 @@ test "a pantry's page lists its empty weeks, newest first, and explains its aver
 
 test "a week stops counting once the pantry is passed a place, but no published reason changes" {
   play(() => {
-    (bank, south) = waiting_food_bank()
+    bank = waiting_food_bank()
     expect bank.averages() == "2.25 2.00 2.25 1.00"
     bank.west.give_up(friday)
     expect bank.averages() == "2.25 2.00 2.75 1.00"
 
     wait_until(march(8), 9h)
-    south.rank([at_nine(monday)])
+    bank.south().rank([at_nine(monday)])
     bank.east.rank([at_nine(friday)])
     bank.coordinator.send(bank.publishing())
     published = bank.coordinator.send(Server.proposal.plan(march(15)))
     expect published.rows[2].recent.has(:empty_week(march(8)))
-    south.give_up(friday)
+    bank.south().give_up(friday)
     expect bank.east.member.send(Server.profile.get(none)).recent
       == [:found(:full), :found(:full), :found(:full), :empty_week(march(15))]
     expect bank.coordinator.send(Server.proposal.plan(march(15))) == published
@@ -383,8 +383,8 @@ test "a week stops counting once the pantry is passed a place, but no published 
 
 test "a paused pantry's week is still an empty one" {
   play(() => {
-    (bank, south) = waiting_food_bank()
-    bank.pause(south)
+    bank = waiting_food_bank()
+    bank.pause(bank.south())
     bank.west.give_up(friday)
     wait_until(march(16), 9h)
     expect bank.averages() == "3.00 2.00 2.25 1.00"
@@ -393,7 +393,7 @@ test "a paused pantry's week is still an empty one" {
 
 test "giving up a place or missing it earns no empty week" {
   play(() => {
-    (bank, _) = waiting_food_bank()
+    bank = waiting_food_bank()
     _ = bank.east.member.send(rebooking(bank.east.id, none, at_nine(monday)))
     expect bank.averages() == "3.00 2.00 2.25 1.00"
     if each(true, false) {
@@ -409,18 +409,18 @@ test "giving up a place or missing it earns no empty week" {
 
 test "a rated visit takes the place of its empty week, until it's cleared" {
   play(() => {
-    (bank, south) = waiting_food_bank()
+    bank = waiting_food_bank()
     wait_until(march(each(9, 22)), 9h)
-    bank.worker.send(Server.visits.add(march(9), south.id, :thin))
+    bank.worker.send(Server.visits.add(march(9), bank.south().id, :thin))
     expect bank.averages() == "2.25 2.00 2.50 1.00"
-    bank.worker.send(recording(south.id, march(9), none, over: :found(:thin)))
+    bank.worker.send(recording(bank.south().id, march(9), none, over: :found(:thin)))
     expect bank.averages() == "2.25 2.00 2.25 1.00"
   })
 }
 
 test "closed days earn no empty week" {
   play(() => {
-    (bank, _) = short_food_bank()
+    bank = short_food_bank()
     is_holiday = each(true, false)
     for date in [12, 10, 8][..if is_holiday { 3 } else { 1 }] {
       bank.coordinator.send(Server.timetable.close_day(march(date), ""))
@@ -434,7 +434,7 @@ test "closed days earn no empty week" {
 
 test "a newcomer that gets no time chooses first the week after" with test_tabs {
   play(() => {
-    (bank, _) = short_food_bank(south_found: [])
+    bank = short_food_bank(south_found: [])
     expect bank.proposed(march(8))
       == "Westfield 1.00 5, Northgate 2.00 3, Southside 2.00 0, Eastside 3.00 0"
     bank.coordinator.send(bank.publishing())
@@ -447,7 +447,7 @@ test "a newcomer that gets no time chooses first the week after" with test_tabs 
 
 test "an empty week doesn't count in an earlier week that's published after it" {
   play(() => {
-    (bank, _) = short_food_bank()
+    bank = short_food_bank()
     wait_until(march(8), 9h)
     bank.coordinator.send(bank.publishing(march(15)))
     expect bank.averages() == "2.25 2.00 2.25 1.00"
@@ -458,12 +458,12 @@ test "an empty week doesn't count in an earlier week that's published after it" 
 
 test "an empty week isn't a visit" {
   play(() => {
-    (bank, south) = waiting_food_bank()
+    bank = waiting_food_bank()
     wait_until(march(16), 9h)
     expect bank.worker.send(Server.visits.sheet(march(8))).rows.is_empty()
     expect bank.worker.send(Server.visits.sheet(none)).overdue.map(row => row.pantry)
       == ["Northgate", "Westfield"]
-    expect south.member.send(Server.profile.get(none)).visits.size == 4
+    expect bank.south().member.send(Server.profile.get(none)).visits.size == 4
     tallies = bank.worker.send(Server.shelf_report.by_weekday())
     expect tallies.map(it => (it.full, it.fair, it.thin)) == [(7, 5, 4)]
   })
