@@ -40,11 +40,12 @@ test "a pantry sees a week once it's published, and takes a free place" with tes
   })
 }
 
-test "a coordinator moves a pantry, and can then close its day" with test_tabs {
+test "a coordinator moves a pantry, and the place that it left can't be taken on a closed day"
+    with test_tabs {
   play(() => {
     bank = published_food_bank()
-    closing = Server.timetable.close_day(march(12), "Snow")
-    expect bank.coordinator.send(closing) fails e and e.code == "changed_elsewhere"
+    unasked_closing = Server.timetable.close_day(march(12), "Snow")
+    expect bank.coordinator.send(unasked_closing) fails e and e.code == "changed_elsewhere"
     tab = bank.coordinator.open_tab("/calendar")
     expect tab.texts(css(".unbooked")) == ["Without a time that week: Eastside."]
     tab.click("Book Monday 9:00 AM")
@@ -54,7 +55,7 @@ test "a coordinator moves a pantry, and can then close its day" with test_tabs {
     tab.click("Book it")
     expect bank.booked_days() == ["Northgate 3", "Westfield 1"]
 
-    bank.coordinator.send(closing)
+    bank.coordinator.send(unasked_closing)
     expect bank.east.member.send(rebooking(bank.east.id, none, at_nine(friday))) fails e
       and e.message == "The warehouse is closed that day."
   })
@@ -123,7 +124,7 @@ test "a pantry that has already come on a day can't take a place later that day"
   })
 }
 
-test "the rest of a day can be closed once its booked collections have begun" {
+test "a closing needs no question about a collection that has begun" {
   play(() => {
     bank = published_food_bank()
     wait_until(march(10), 9h)
@@ -133,14 +134,14 @@ test "the rest of a day can be closed once its booked collections have begun" {
   })
 }
 
-test "a day can be closed once its booked pantries have come, even if they came early" {
+test "a closing needs a question about a collection until it's recorded, even if that's early" {
   play(() => {
     bank = published_food_bank()
     wait_until(march(10), 8h)
-    closing = Server.timetable.close_day(march(10), "Snow")
-    expect bank.coordinator.send(closing) fails e and e.code == "changed_elsewhere"
+    unasked_closing = Server.timetable.close_day(march(10), "Snow")
+    expect bank.coordinator.send(unasked_closing) fails e and e.code == "changed_elsewhere"
     bank.worker.send(recording(bank.north.id, march(10), :found(:fair)))
-    bank.coordinator.send(closing)
+    bank.coordinator.send(unasked_closing)
     times = bank.worker.send(Server.calendar.week(none)).times
     expect times.map(it => it.is_closed) == [false, true, false]
   })
