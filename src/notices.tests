@@ -1,3 +1,4 @@
+import calls { Edit }
 import tasks
 import server/saved_state
 import server/scenarios {
@@ -10,7 +11,7 @@ import ./food_bank {
 }
 import ./mailbox { mailed, mails_to }
 import ./main { play }
-import ./people { invited }
+import ./people { Placement, invited }
 import ./visits
 import ./timetable
 
@@ -56,6 +57,26 @@ test "a pantry is told when the coordinator changes its booking, but not when it
     _ = bank.coordinator.send(rebooking(bank.west.id, at_nine(monday), none))
     wait(1m)
     expect mails_to("cy", since) == ["Westfield has no collection in the week of March 8, 2027."]
+  })
+}
+
+test "each kind of mail has its own subject, and ends with a link to the pantry's page" {
+  play(() => {
+    since = checkpoint()
+    bank = waiting_food_bank()
+    bank.close(march(10))
+    wait_until(march(11), 9h + 1m)
+    bank.west.give_up(friday)
+    wait(1m)
+    for (name, subject) in [
+      ("cy", "Your collection time"),
+      ("bo", "Your collection has been called off"),
+      ("sue", "A collection time is free"),
+    ] {
+      last = since.outgoing_calls("MAIL {name}@example.com").last() else panic("they have mail")
+      expect last.header("subject") == subject
+      expect last.body.trim().ends_with(" https://app.example/our-pantry")
+    }
   })
 }
 
@@ -186,6 +207,26 @@ test "a published week's mail is sent after an outage of days" {
     set_peer("smtp", :ok, optional: true)
     wait(1h)
     expect mails_to("cy", since) == ["Westfield collects on Friday, March 12, 2027 at 9:00 AM."]
+  })
+}
+
+test "a mail that's held up has the pantry's latest time, and isn't sent to someone who has left" {
+  play(() => {
+    bank = short_food_bank()
+    (_, di_id) = invited("di", :member, bank.west.id)
+    since = checkpoint()
+    set_peer("smtp", :down)
+    bank.coordinator.send(bank.publishing())
+    wait_until(march(2), 9h)
+    _ = bank.west.member.send(rebooking(bank.west.id, at_nine(friday), at_nine(monday)))
+    was = Placement { role: :member, pantry_id: bank.west.id }
+    move = Edit.of(was, Placement { ..was, pantry_id: bank.north.id })
+    _ = bank.coordinator.send(Server.people.place(di_id, move))
+    wait_until(march(3), 9h)
+    set_peer("smtp", :ok, optional: true)
+    wait(1h)
+    expect mails_to("cy", since) == ["Westfield collects on Monday, March 8, 2027 at 9:00 AM."]
+    expect mails_to("di", since).is_empty()
   })
 }
 

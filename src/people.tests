@@ -1,7 +1,7 @@
 import test_tabs { css }
 import server/scenarios { TestClient, anonymous, checkpoint }
 import ./account { joined, mailed_code, signed_in }
-import ./food_bank { add_pantry }
+import ./food_bank { add_pantry, waiting_food_bank }
 import ./main { play }
 import ./people
 import ./reset
@@ -107,5 +107,25 @@ test "inviting someone who already has an account doesn't change it" with scenar
     expect signed_in("admin").send(Server.people.invite("Bo", "ann@example.com", newcomer)) fails _
     me = ann.send(Server.account.me())
     expect me.name == "ann" and me.role is :worker
+  })
+}
+
+test "someone who's invited is among a pantry's people, until the invitation is withdrawn"
+    with scenarios, test_tabs {
+  play(() => {
+    (bank, since) = (waiting_food_bank(), checkpoint())
+    placement = Placement { role: :member, pantry_id: bank.east.id }
+    bank.coordinator.send(Server.people.invite("Jo", "jo@example.com", placement))
+    (code, office) = (mailed_code("jo", since), bank.coordinator.open_tab("/pantries"))
+    expect office.texts(css("td.wrap")) == ["ann, Jo", "bo", "sue", "cy"]
+
+    office.visit("/people")
+    office.click("Change jo@example.com")
+    office.click("Withdraw the invitation")
+    expect office.count(css("tbody tr")) == 6 and not office.has_text(css("tbody"), "Jo")
+    office.visit("/pantries")
+    expect office.texts(css("td.wrap")) == ["ann", "bo", "sue", "cy"]
+    expect anonymous().send(Server.reset.set_password(code, "a-password")) fails e
+      and e.kind is :invalid
   })
 }

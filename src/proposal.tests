@@ -6,7 +6,8 @@ import server/scenarios { day, kill, start, wait }
 import ../share/shelves { Shelves }
 import ./dates { at_nine, friday, march, monday, wait_until, wednesday }
 import ./food_bank {
-  food_bank, pantry_with_member, published_food_bank, ranked_food_bank, recording, tied_food_bank,
+  food_bank, pantry_with_member, published_food_bank, ranked_food_bank, recording, short_food_bank,
+  tied_food_bank, waiting_food_bank,
 }
 import ./main { play }
 import ./people { invited }
@@ -64,6 +65,38 @@ test "a closed day is passed over, a tie is explained, and absent pantries are l
     expect tab.texts(css(".turn-story strong")) == ["Northgate"]
     expect tab.texts(css(".sitting-out small"))
       == ["Isn't collecting that week", "Hasn't ranked any times"]
+  })
+}
+
+test "the reason for a pantry with one visit tells of that, and later of its empty week"
+    with test_tabs {
+  play(() => {
+    bank = short_food_bank(south_found: [:full])
+    tab = bank.coordinator.open_tab("/pick")
+    expect bank.proposed(march(8))
+      == "Westfield 1.00 5, Northgate 2.00 3, Eastside 3.00 0, Southside 3.00 0"
+    expect tab.texts(css(".position-reason"))[3]
+      == "Found full shelves on its one rated visit. Tied with the pantry before, which was added to the food bank first."
+
+    bank.coordinator.send(bank.publishing())
+    tab.visit("/pick?week=2027-03-15")
+    expect bank.proposed(march(15))
+      == "Westfield 1.00 5, Southside 1.50 0, Northgate 2.00 3, Eastside 2.25 0"
+    expect tab.texts(css(".position-reason"))[1]
+      == "Found full shelves on its last visit. Left without a time in the week of Mar 8, which counts as an empty week."
+  })
+}
+
+test "a new pantry wins a tie, and both are told why" with test_tabs {
+  play(() => {
+    bank = waiting_food_bank()
+    pantry_with_member(bank.coordinator, "Hillside", "hal").rank([at_nine(monday)])
+    expect bank.proposed(march(15))
+      == "Westfield 1.00 5, Hillside 2.00 1, Northgate 2.00 3, Eastside 2.25 0, Southside 2.25 0"
+    reasons = bank.coordinator.open_tab("/pick?week=2027-03-15").texts(css(".position-reason"))
+    expect reasons[1]
+      == "No rated visits yet, which counts as fair shelves. Wins a tie, since it hadn't had a turn yet."
+    expect reasons[2].ends_with("Tied with the pantry before, which hadn't had a turn yet.")
   })
 }
 
@@ -177,6 +210,20 @@ test "a list that arrives after publishing is refused, and the week after opens"
     expect bank.east.member.send(Server.rankings.sheet()).monday == march(15)
     expect bank.coordinator.send(bank.publishing(march(15))) fails e
       and e.message.contains("until the Monday before")
+  })
+}
+
+test "a week that's too far off is only a preview, and one that's over has no pick" with test_tabs {
+  play(() => {
+    bank = short_food_bank()
+    bank.coordinator.send(bank.publishing())
+    tab = bank.coordinator.open_tab("/pick?week=2027-03-15")
+    expect tab.is_visible("This is only a preview")
+    expect tab.is_visible("You can publish it from Monday, Mar 8.")
+    expect tab.count("Publish the week") == 0
+
+    tab.visit("/pick?week=2027-02-22")
+    expect tab.is_visible("That week is over") and tab.is_visible("It was never published.")
   })
 }
 

@@ -233,6 +233,29 @@ test "a list carries over without the times that have gone, and a skip lasts one
   })
 }
 
+test "a time that's offered again counts again, on a list that hasn't been saved since"
+    with test_tabs {
+  play(() => {
+    bank = short_food_bank()
+    wait_until(march(2), 9h)
+    bank.coordinator.send(Server.timetable.remove_time(at_nine(friday)))
+    expect bank.proposed(march(8)) == "Northgate 2.00 3, Eastside 3.00 0"
+    tab = bank.coordinator.open_tab("/pick")
+    tab.click("Publish the week")
+    expect tab.has_text(
+      css("dialog"),
+      "1 pantry will be left without a time. 2 pantries haven't ranked any times.",
+    )
+    tab.click("Cancel")
+
+    bank.east.rank([at_nine(wednesday)])
+    bank.coordinator.send(Server.timetable.set_times([friday], at_nine(friday).starts, 1))
+    expect bank.proposed(march(8))
+      == "Westfield 1.00 5, Northgate 2.00 3, Southside 2.75 0, Eastside 3.00 0"
+    expect bank.east.wishes().choices == [at_nine(wednesday)]
+  })
+}
+
 test "a list is refused for another week, an unknown time or someone with no pantry" {
   play(() => {
     bank = food_bank()

@@ -257,6 +257,28 @@ test "a closing leaves a collection whose time has come or whose visit is record
   })
 }
 
+test "a change of zone calls nothing off, but closing the day again then does" with scenarios {
+  play(() => {
+    bank = waiting_food_bank()
+    wait_until(march(12), 9h + 5m)
+    since = checkpoint()
+    bank.close(march(12), reason: "Snow")
+    bank.coordinator.send(Server.timetable.set_zone("America/Chicago"))
+    wait(1m)
+    expect bank.booked_days() == ["Northgate 3", "Westfield 5"] and mailed(since).is_empty()
+    expect bank.averages() == "2.25 2.00 2.25 1.00"
+
+    bank.close(march(12), reason: "Ice")
+    wait(1m)
+    expect bank.booked_days() == ["Northgate 3"] and mailed(since) == ["cy"]
+    expect mails_to("cy", since) == [
+      "The collection for Westfield on Friday, March 12, 2027 at 9:00 AM has been called off, because that day was closed (Ice). Westfield is now waiting for a place that week.",
+    ]
+    expect bank.waiting() == ["Westfield", "Southside", "Eastside"]
+    expect bank.averages() == "2.25 2.00 2.25 0.75"
+  })
+}
+
 test "nothing is closed if the pantries or their times aren't those that were shown"
     with scenarios {
   play(() => {

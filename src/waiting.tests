@@ -29,6 +29,20 @@ test "the calendar shows coordinators, and nobody else, who's waiting" with test
   })
 }
 
+test "the calendar has pantries waiting until their week is over, and then left waiting"
+    with test_tabs {
+  play(() => {
+    bank = waiting_food_bank()
+    (date, heading) = each((14, "Waiting for a place"), (15, "Left waiting"))
+    wait_until(march(date), 9h)
+    tab = bank.coordinator.open_tab("/calendar?week=2027-03-08")
+    expect tab.texts(css(".waiting h2")) == [heading]
+    expect tab.texts(css(".waiting li")) == ["Southside", "Eastside"]
+    expect tab.texts(css(".slot"))
+      == ["9:00 AM 1 not taken", "9:00 AM Northgate", "9:00 AM Westfield"]
+  })
+}
+
 test "a pantry's page says that it's waiting, and not who else is" with test_tabs {
   play(() => {
     bank = waiting_food_bank()
