@@ -39,16 +39,14 @@ pub State is saved_state.Stored {
     // Otherwise a miss could be left with no booking to be the miss of.
     recorded_stay = after.bookings.all_changes(before.bookings, (key, old_booking, booking) => {
       slot = old_booking else return true
-      visit_key = (key.1, slot.day_in(key.0))
-      not before.visits.has(visit_key)
-        or (not after.visits.has(visit_key) and booking is none and after.called_off.has(key))
+      booking is none or not before.visits.has((key.1, slot.day_in(key.0)))
     })
 
     // Publishing only keeps that rule if nobody was booked in the week already. So its proof starts
     // from valid data, and `keeps_rule` takes no such condition. These lines do its work by hand,
     // and `skips_proof` lets state.tests break the rule. They have to stay in this function, which
     // only passes on its helpers' `proved require` lines if it has one of its own.
-    tx.guard_rule("a booking stays while its visit is recorded", recorded_stay)
+    tx.guard_rule("a booking isn't moved once its visit is recorded", recorded_stay)
     if not tx.skips_proof {
       proved require if before.is_valid() { recorded_stay }
     }
@@ -247,7 +245,7 @@ fn listing_corrections(before: State, after: State, edit tx: saved_state.Tx) {
 // ## Bookings
 
 fn taking_places(before: State, after: State, edit tx: saved_state.Tx) {
-  State { bookings, called_off, .. } = after
+  State { bookings, .. } = after
   own_pantry = before.memberships.get(tx.user_id)
 
   within_places = bookings.all_changes(before.bookings, ((monday, _), _, booking) => {
@@ -259,14 +257,11 @@ fn taking_places(before: State, after: State, edit tx: saved_state.Tx) {
   proved require kept_places
 
   only_own_bookings = bookings.all_changes(before.bookings, ((monday, pantry_id), _, booking) => {
+    slot = booking else return true
     if is_coordinator(tx) or own_pantry == pantry_id { return true }
-
-    // Who may call a collection off has a rule of its own, below.
-    if booking is none and called_off.has((monday, pantry_id)) { return true }
     own = own_pantry else return false
-    booking is not none
-      and before.bookings.get((monday, own)) == booking
-      and bookings.get((monday, own)) != booking
+    before.bookings.get((monday, own)) == slot
+      and bookings.get((monday, own)) != slot
       and waiting.is_waiting(before, pantry_id, monday)
   })
 
@@ -275,40 +270,70 @@ fn taking_places(before: State, after: State, edit tx: saved_state.Tx) {
   proved require kept_bookings
 }
 
+// `may_give_up` and `may_call_off` say all that there is about who may remove a booking, and when.
 fn ending_bookings(before: State, after: State, edit tx: saved_state.Tx) {
-  State { visits, closures, bookings, given_up, called_off, .. } = after
+  State { bookings, given_up, called_off, .. } = after
+
+  ended_fairly = bookings.all_changes(before.bookings, (key, old_booking, booking) => {
+    slot = old_booking else return true
+    if booking is not none { return true }
+    if called_off.has(key) {
+      called_off.get(key) == slot and may_call_off(before, after, tx, key, slot)
+    } else {
+      given_up.get(key) == slot and may_give_up(before, tx, key, slot)
+    }
+  })
+
+  kept_endings = tx.keeps_rule("a booking only ends as given up or as called off", ended_fairly)
+  proved require kept_endings
 
   // Otherwise a pantry could take a place, give it up, and be waiting again.
-  giving_up_noted = bookings.all_changes(before.bookings, (key, old_booking, booking) => {
-    booking is not none or called_off.has(key) or given_up.get(key) == old_booking
+  giving_up_noted = given_up.all_changes(before.given_up, (key, _, slot) => {
+    slot is not none
+      and before.bookings.get(key) == slot
+      and not bookings.has(key)
+      and not called_off.has(key)
   })
-    and given_up.all_changes(before.given_up, (key, _, slot) => {
-      slot is not none
-        and before.bookings.get(key) == slot
-        and not bookings.has(key)
-        and not called_off.has(key)
-    })
 
   kept_given_up = tx.keeps_rule("just what's given up is noted, for good", giving_up_noted)
   proved require kept_given_up
 
-  // Otherwise giving up a time, or missing it, could earn an empty week.
-  only_by_closing = bookings.all_changes(before.bookings, (key, old_booking, booking) => {
-    slot = old_booking else return true
-    if booking is not none or not called_off.has(key) { return true }
-    visit_key = (key.1, slot.day_in(key.0))
-    (is_coordinator(tx) or (before.visits.has(visit_key) and not visits.has(visit_key)))
-      and called_off.get(key) == slot
-      and closures.has(slot.day_in(key.0))
-      and not slot.has_started(key.0, before.local_time(tx.now))
+  calling_off_noted = called_off.all_changes(before.called_off, (key, _, _) => {
+    before.bookings.has(key) and not bookings.has(key)
   })
-    and called_off.all_changes(before.called_off, (key, _, _) => {
-      before.bookings.has(key) and not bookings.has(key)
-    })
 
   kept_called_off =
-    tx.keeps_rule("only a closing calls off a collection, before its time", only_by_closing)
+    tx.keeps_rule("a calling off is only noted or forgotten as a booking ends", calling_off_noted)
   proved require kept_called_off
+}
+
+// Its own people or a coordinator may, unless its visit is recorded.
+fn may_give_up(before: State, tx: saved_state.Tx, key: (Monday, Text), slot: Slot) -> Bool {
+  (monday, pantry_id) = key
+  (is_coordinator(tx) or before.memberships.get(tx.user_id) == pantry_id)
+    and not before.visits.has((pantry_id, slot.day_in(monday)))
+}
+
+// On a closed day and before its time, a coordinator may if it has no record, and so may whoever
+// clears its record. Otherwise giving up a time, or missing it, could earn an empty week.
+fn may_call_off(
+  before: State,
+  after: State,
+  tx: saved_state.Tx,
+  key: (Monday, Text),
+  slot: Slot,
+) -> Bool {
+  (monday, pantry_id) = key
+  day = slot.day_in(monday)
+  is_theirs_to_call_off = if before.visits.has((pantry_id, day)) {
+    not after.visits.has((pantry_id, day))
+  } else {
+    is_coordinator(tx)
+  }
+
+  is_theirs_to_call_off
+    and after.closures.has(day)
+    and not slot.has_started(monday, before.local_time(tx.now))
 }
 
 fn closed_days(before: State, after: State, edit tx: saved_state.Tx) {

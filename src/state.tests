@@ -202,6 +202,17 @@ test "a coordinator calls off a collection, on a closed day and before its time"
     == (role is :coordinator and closed == 12 and weekday == friday)
 }
 
+test "a booking only ends with its own time noted, as given up or as called off" {
+  key = (march(8), Text("east"))
+  (noted, is_given_up) = (at_nine(each(wednesday, friday)), each(true, false))
+  var before = sample_state()
+  before.closures.put(march(12), "Snow")
+  expect is_allowed_from(before, "bo", :coordinator, db => {
+    db.bookings.remove(key)
+    if is_given_up { db.given_up.put(key, noted) } else { db.called_off.put(key, noted) }
+  }) == (noted.weekday == friday)
+}
+
 test "a calling off is only noted as a booking goes, and only forgotten as one is given up" {
   key = (march(8), Text("east"))
   expect not is_allowed("bo", :coordinator, db => db.called_off.put(key, at_nine(friday)))
