@@ -95,7 +95,7 @@ Nobody can set their own pantry. So a sole coordinator who helps at one needs a 
 
 ## Finding your way around
 - share/shelves.stet has the average, and src/picking.stet has the pick. Start there.
-- src/waiting.stet works out who's waiting, and `pass_on` in src/calendar.stet gives them a place. `close_day` in src/timetable.stet calls collections off, and so does `call_off_if_closed` after a clearing.
+- src/waiting.stet works out who's waiting, and `pass_on` in src/calendar.stet gives them a place. src/bookings.stet has how a booking ends.
 - src/history.stet says plainly what the saved rows mean, for the claims to use. src/fairness.stet and src/privacy.stet hold proofs and nothing else, and proofs/ has those that took a long search.
 - src/state.stet has the saved data, src/rules.stet the rules for changing it, and src/access.stet who may see and do what. Most other files in src/ serve one screen.
 - site/src/ is the page, with a `_screen` file for each address. A list whose buttons act with no question needs `steady` from site/src/sliding.stet. The tests are beside the code, and src/food_bank.tests has the food bank that most of them start from.

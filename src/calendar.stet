@@ -7,6 +7,7 @@ import server/backend { Now, Tx, User }
 import ../share/slots { Monday, Opening, Slot, week_after, week_of }
 import ./access
 import ./access { Viewer }
+import ./bookings
 import ./history
 import ./notices
 import ./roles { Role }
@@ -106,13 +107,12 @@ fn describe(db: State, now: Moment, monday: Monday, opening: Opening) -> Calenda
   }
 }
 
-// A booking stays once its time has come, so that a pantry can't hide a miss by canceling.
 fn is_settled(db: State, now: Moment, booking: Booking) -> Bool {
   slot = booking.slot else return false
-  slot.has_started(booking.monday, db.local_time(now))
-    or db.visits.has((booking.pantry_id, slot.day_in(booking.monday)))
+  not bookings.is_still_to_come(db, db.local_time(now), booking.monday, booking.pantry_id, slot)
 }
 
+// The claims say this for themselves, so that a slip in bookings.stet can't change them too.
 spec fn is_to_come(db: State, clock: LocalTime, monday: Monday, id: Text, slot: Slot) -> Bool {
   not slot.has_started(monday, clock) and db.visits.row((id, slot.day_in(monday))) is none
 }
@@ -227,9 +227,7 @@ export mutation change(
     check_can_take(db, tx.now, monday, pantry_id, wanted)
     db.book(monday, pantry_id, wanted)
   } else if current.slot is some(held) {
-    db.bookings.remove((monday, pantry_id))
-    db.given_up.put((monday, pantry_id), held)
-    db.called_off.remove((monday, pantry_id))
+    bookings.give_up(edit db, monday, pantry_id, held)
   }
 
   if db.memberships.get(user.id) != pantry_id {

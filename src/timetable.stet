@@ -1,11 +1,12 @@
-// When the warehouse is open: its usual week, the days that it's closed, and its time zone.
+// When the warehouse is open: its usual week, the days that it's closed, and its time zone. Closing
+// a day calls off its collections that are still to come.
 import calls { Seen }
 import time
 import tzdata
 import server/backend { Now, Staff, Tx }
 import ../share/slots { Monday, Opening, Places, Slot, StartTime, Weekday, week_of }
+import ./bookings
 import ./history
-import ./notices
 import ./state { ShortText, State }
 
 pub data Closure { key day: time.Date, reason: Text }
@@ -54,7 +55,6 @@ export query losses(_: Staff, db: State, now: Now, day: time.Date) -> List<LossR
   still_to_come(db, now, day).map(loss => LossRow { pantry: db.pantry_name(loss.pantry_id), loss })
 }
 
-// A booking whose time has come stays, so that missing it can't earn an empty week.
 fn still_to_come(db: State, now: Moment, day: time.Date) -> List<Loss> {
   claim every loss: Loss {
     result.has(loss)
@@ -67,7 +67,7 @@ fn still_to_come(db: State, now: Moment, day: time.Date) -> List<Loss> {
   clock = db.local_time(now)
   db.pantries.all().keys().filter_map(pantry_id => {
     slot = try db.booking_on(day, pantry_id)
-    if slot.has_started(week_of(day), clock) or db.visits.has((pantry_id, day)) { return none }
+    if not bookings.is_still_to_come(db, clock, week_of(day), pantry_id, slot) { return none }
     Loss { pantry_id, slot }
   })
 }
@@ -165,22 +165,8 @@ export mutation close_day(
           and lost.has(Loss { pantry_id: key.1, slot }))
     }
 
-    call_off(edit db, edit tx, day, loss, reason)
+    bookings.call_off(edit db, edit tx, week_of(day), loss.pantry_id, loss.slot, reason)
   }
-}
-
-// A closing leaves a collection whose visit is recorded, so call this once a record is cleared.
-pub fn call_off_if_closed(edit db: State, edit tx: Tx, pantry_id: Str, day: time.Date) {
-  reason = db.closures.get(day) else return
-  slot = db.booking_on(day, pantry_id) else return
-  if slot.has_started(week_of(day), db.local_time(tx.now)) { return }
-  call_off(edit db, edit tx, day, Loss { pantry_id, slot }, reason)
-}
-
-fn call_off(edit db: State, edit tx: Tx, day: time.Date, loss: Loss, reason: Str) {
-  db.bookings.remove((week_of(day), loss.pantry_id))
-  db.called_off.put((week_of(day), loss.pantry_id), loss.slot)
-  notices.tell_of_closing(db, edit tx, loss.pantry_id, week_of(day), loss.slot, reason)
 }
 
 export mutation reopen_day(_: Staff, edit db: State, day: time.Date) {

@@ -6,12 +6,12 @@ import ../share/shelves { Outcome, Shelves }
 import ./access
 import ./access { Recorder }
 import ./account
+import ./bookings
 import ./history
 import ./pantries
 import ./pantries { Choice }
 import ./roles { Role }
 import ./state { Correction, State, Visit }
-import ./timetable
 import ../share/slots { Slot, days_after, week_of }
 
 // What's on record for a pantry on one day. A worker's page passes this back, so that they can't
@@ -69,8 +69,8 @@ export query sheet(user: User, db: State, now: Now, asked_day: time.Date?) -> Da
 pub fn unrecorded(db: State, now: Moment) -> List<(Text, time.Date)> {
   clock = db.local_time(now)
   first_day = days_after(clock.date, -28)
-  bookings = db.bookings.all().from(week_of(first_day)).to_list()
-  bookings
+  booked = db.bookings.all().from(week_of(first_day)).to_list()
+  booked
     .filter((((monday, _), slot)) => slot.has_started(monday, clock))
     .map((((monday, pantry_id), slot)) => (pantry_id, slot.day_in(monday)))
     .filter(((pantry_id, day)) => day >= first_day and not db.visits.has((pantry_id, day)))
@@ -169,7 +169,7 @@ export mutation record(
   if outcome == current.outcome { return }
   save_visit(edit db, tx, pantry_id, day, outcome)
   if outcome is none {
-    timetable.call_off_if_closed(edit db, edit tx, pantry_id, day)
+    bookings.call_off_if_closed(edit db, edit tx, pantry_id, day)
   }
 }
 

@@ -13,6 +13,7 @@ import ./people { invited }
 import ./profile
 import ./roles { Role }
 import ./proposal
+import ./timetable
 
 with scenarios
 
