@@ -17,9 +17,36 @@ import ./mail_settings { Mailer }
 import ./state { database, State }
 import ./waiting
 
-// The pantry's own time isn't in here. It's looked up at each try, as is whether the pantry can
-// still have the time that was `freed`, so a mail that's held up is still right.
-data Notice {
+// What a pantry's people are told. Its own time isn't in here, but is looked up at each try, so a
+// mail that's held up is still right.
+type News = own_time | free_place(Slot) | called_off(Closing)
+
+News is Json
+
+// The time that was called off. The reason is kept here, since reopening the day forgets it.
+data Closing { slot: Slot, reason: Text }
+
+Closing is Json
+
+data Notice { user_id: Text, pantry_id: Text, monday: Monday, news: News }
+
+Notice is Json {
+  is_saved = true
+  version = 2
+
+  fn upgrade(take saved: NoticeV1) -> Notice {
+    news: News = match (saved.closing, saved.freed) {
+      (some(closing), _) => :called_off(closing)
+      (none, some(slot)) => :free_place(slot)
+      (none, none) => :own_time
+    }
+
+    Notice { user_id: saved.user_id, pantry_id: saved.pantry_id, monday: saved.monday, news }
+  }
+}
+
+// This is a Notice as earlier releases queued it. They never gave one both of its last two fields.
+data NoticeV1 {
   user_id: Text,
   pantry_id: Text,
   monday: Monday,
@@ -27,12 +54,7 @@ data Notice {
   closing: Closing? = none,
 }
 
-Notice is Json { is_saved = true }
-
-// The time that was called off. The reason is kept here, since reopening the day forgets it.
-data Closing { slot: Slot, reason: Text }
-
-Closing is Json
+NoticeV1 is Json
 
 data Notices {}
 
@@ -42,11 +64,11 @@ Notices is jobs.Queue {
 }
 
 pub fn tell_pantry(db: State, edit tx: Tx, pantry_id: Str, monday: Monday) {
-  tell_people(db, edit tx, pantry_id, monday)
+  tell_people(db, edit tx, pantry_id, monday, :own_time)
 }
 
 pub fn tell_of_free_place(db: State, edit tx: Tx, pantry_id: Str, monday: Monday, slot: Slot) {
-  tell_people(db, edit tx, pantry_id, monday, freed: slot)
+  tell_people(db, edit tx, pantry_id, monday, :free_place(slot))
 }
 
 pub fn tell_of_closing(
@@ -57,23 +79,18 @@ pub fn tell_of_closing(
   slot: Slot,
   reason: Str,
 ) {
-  tell_people(db, edit tx, pantry_id, monday, closing: Closing { slot, reason })
+  tell_people(db, edit tx, pantry_id, monday, :called_off(Closing { slot, reason }))
 }
 
-fn tell_people(
-  db: State,
-  edit tx: Tx,
-  pantry_id: Str,
-  monday: Monday,
-  freed: Slot? = none,
-  closing: Closing? = none,
-) {
+fn tell_people(db: State, edit tx: Tx, pantry_id: Str, monday: Monday, news: News) {
   for (user_id, own_pantry) in db.memberships.all().to_list() {
     if own_pantry == pantry_id {
-      Notices {}.add(edit tx, pantry_id, Notice { user_id, pantry_id, monday, freed, closing })
+      Notices {}.add(edit tx, pantry_id, Notice { user_id, pantry_id, monday, news })
     }
   }
 }
+
+// ## Sending
 
 // Runs until the server stops. `account_mail.send_links` logs what's wrong with the settings.
 pub fn send_all() {
@@ -83,7 +100,7 @@ pub fn send_all() {
     logging.warn("mail that was given up can't be tried again: {e}")
   }
 
-  // It's `send` that drops a mail, once its week is over.
+  // It's `still_applies` that drops a mail, once its week is over.
   options = jobs.Options { give_up: :not_ever }
 
   // allow(mass-assignment): only the server adds these jobs.
@@ -97,44 +114,56 @@ fn retry_given_up() {
 }
 
 fn send(mailer: Mailer, site_url: Href, notice: Notice) {
-  Notice { user_id, pantry_id, monday, freed, closing } = notice
   db = database.state()
-  member = database.members().get(user_id) else return
-  has_left = member.disabled or db.memberships.get(user_id) != pantry_id
-  if has_left or monday < week_of(db.today(Clock.now())) { return }
-  if freed is some(slot) {
-    has_started = slot.has_started(monday, db.local_time(Clock.now()))
-    if has_started or not waiting.can_have(db, pantry_id, monday, slot) { return }
-  }
+  member = database.members().get(notice.user_id) else return
+  if member.disabled or not still_applies(db, Clock.now(), notice) { return }
 
   address = smtp.Address.parse_international(member.name)
     else fail jobs.give_up(error.other("a member's address can't be mailed"))
-  news = with Intl = messages.English {} { headline(db, notice) }
-  link: Href = "{site_url}/our-pantry"
   message = smtp.Mail {
     sender: smtp.Mailbox { name: "First Pick of the Shelves", address: mailer.sender },
     to: [smtp.Mailbox { name: "", address }],
-    subject: subject(freed is not none, closing is not none),
-    text: "{news}\n\nTo see your turn in the pick, or to take a place that's free, open {link}\n",
+    subject: subject(notice.news),
+    text: with Intl = messages.English {} { body(db, site_url, notice) },
   }
 
   with mail.Transport = mailer.relay { jobs.require_sent(mail.try_send("", message)) }
 }
 
-table subject(is_freed: Bool, is_called_off: Bool) -> Str {
-  true | _    => "A collection time is free"
-  _    | true => "Your collection has been called off"
-  _    | _    => "Your collection time"
+fn still_applies(db: State, now: Moment, notice: Notice) -> Bool {
+  Notice { user_id, pantry_id, monday, news } = notice
+  if db.memberships.get(user_id) != pantry_id or monday < week_of(db.today(now)) { return false }
+  match news {
+    :own_time | :called_off(_) => true
+    :free_place(slot) => {
+      not slot.has_started(monday, db.local_time(now))
+        and waiting.can_have(db, pantry_id, monday, slot)
+    }
+  }
 }
 
-fn headline(db: State, notice: Notice) -> Text {
-  Notice { pantry_id, monday, freed, .. } = notice
-  if notice.closing is some(closing) { return closing_news(db, pantry_id, monday, closing) }
-  pantry = db.pantry_name(pantry_id)
-  if freed is some(slot) {
-    return "A place is free on {time_text(monday, slot)}. It's too short notice to book {pantry} for it, so it goes to whoever takes it first."
+// ## Wording
+
+table subject(news: News) -> Str {
+  :own_time      => "Your collection time"
+  :free_place(_) => "A collection time is free"
+  :called_off(_) => "Your collection has been called off"
+}
+
+fn body(db: State, site_url: Href, notice: Notice) -> Text {
+  Notice { pantry_id, monday, .. } = notice
+  headline = match notice.news {
+    :own_time => own_time_news(db, pantry_id, monday)
+    :free_place(slot) => free_place_news(db, pantry_id, monday, slot)
+    :called_off(closing) => closing_news(db, pantry_id, monday, closing)
   }
 
+  link: Href = "{site_url}/our-pantry"
+  "{headline}\n\nTo see your turn in the pick, or to take a place that's free, open {link}\n"
+}
+
+fn own_time_news(db: State, pantry_id: Str, monday: Monday) -> Text {
+  pantry = db.pantry_name(pantry_id)
   if db.bookings.get((monday, pantry_id)) is some(slot) {
     return "{pantry} collects on {time_text(monday, slot)}."
   }
@@ -142,6 +171,11 @@ fn headline(db: State, notice: Notice) -> Text {
   news = "{pantry} has no collection in the week of {locale.date(monday, :long)}."
   if not waiting.is_waiting(db, pantry_id, monday) { return news }
   "{news} It's waiting for a place, and may be booked if a time on its list is given up."
+}
+
+fn free_place_news(db: State, pantry_id: Str, monday: Monday, slot: Slot) -> Text {
+  pantry = db.pantry_name(pantry_id)
+  "A place is free on {time_text(monday, slot)}. It's too short notice to book {pantry} for it, so it goes to whoever takes it first."
 }
 
 fn closing_news(db: State, pantry_id: Str, monday: Monday, closing: Closing) -> Text {

@@ -289,7 +289,26 @@ test "a mail that an older release gave up on is sent" {
   })
 }
 
-type News = published | passed_on | moved | called_off
+test "each kind of notice that an earlier release queued is read as that kind" {
+  friday_json = `{"weekday":5,"starts":"09:00:00"}`
+  cases: List<(Text, News)> = [
+    ("", :own_time),
+    (`,"freed":` + friday_json, :free_place(at_nine(friday))),
+    (
+      `,"closing":{"slot":` + friday_json + `,"reason":"Snow"}`,
+      :called_off(Closing { slot: at_nine(friday), reason: "Snow" }),
+    ),
+  ]
+
+  for (fields, news) in cases {
+    saved = `{"user_id":"cy","pantry_id":"west","monday":"2027-03-08"` + fields + `}`
+    notice = Notice { user_id: "cy", pantry_id: "west", monday: march(8), news }
+    expect json.decode_saved<Notice>(saved) == notice
+    expect json.decode_saved<Notice>(json.encode(notice)) == notice
+  }
+}
+
+type Event = published | passed_on | moved | called_off
 
 table Trouble     | response: PeerResponse {
   down            | :down
@@ -304,17 +323,17 @@ table Trouble     | response: PeerResponse {
 type Hours = Int where 36 <= it <= 400
 
 test "any mail about a collection is sent once, just if the relay is back before its week is over" (
-  news: News,
+  event: Event,
   trouble: Trouble,
   back_at: Hours,
   restarts: Bool,
 ) {
   set_time_limit(2m)
   play(() => {
-    bank = if news is :published { short_food_bank() } else { waiting_food_bank() }
+    bank = if event is :published { short_food_bank() } else { waiting_food_bank() }
     since = checkpoint()
     set_peer("smtp", trouble.response)
-    match news {
+    match event {
       :published => bank.coordinator.send(bank.publishing())
       :passed_on => bank.west.give_up(friday)
       :moved => _ = bank.coordinator.send(rebooking(bank.west.id, at_nine(friday), at_nine(monday)))
@@ -330,7 +349,7 @@ test "any mail about a collection is sent once, just if the relay is back before
     wait(30m)
     set_peer("smtp", :ok, optional: true)
     wait(2h)
-    mails = mails_to(if news is :passed_on { "sue" } else { "cy" }, since)
+    mails = mails_to(if event is :passed_on { "sue" } else { "cy" }, since)
     expect mails.size == if back_at < 336 { 1 } else { 0 }
   })
 }
