@@ -3,18 +3,17 @@ import icons { Icon }
 import time
 import widgets/dialog
 import ../../share/shelves { Shelves }
-import ../../src/visits { DaySheet, VisitRow }
+import ../../src/visits { DaySheet }
 import ./layout { Empty, Shell, Stepper }
 import ./shelf_marks { ShelfMark }
-import ./sliding
+import ./still_rows
 import ./visit_row { VisitList }
-import ./visit_taps
 import ./wording { day_text }
 
 view VisitsScreen(day: time.Date? = none) at "/visits" in Shell {
   live latest = await Server.visits.sheet(day)
-  live sheet = visit_taps.to_show(@latest)
-  live steady = sliding.steady("visits on {day.map(it => "{it}") else "today"}", lines_of(@sheet))
+  live sheet = still_rows.to_show(@latest)
+  live steady = still_rows.steady(day, @sheet)
   var is_adding = false
 
   <title>"Visits"</title>
@@ -39,8 +38,8 @@ view VisitsScreen(day: time.Date? = none) at "/visits" in Shell {
     <VisitList
       rows={@sheet.rows}
       today={@sheet.today}
-      steady_count={@steady.count}
-      on.tap={visit_taps.hold(@sheet)}
+      steady_count={@steady.row_count}
+      on.tap={still_rows.hold(@sheet)}
     />
   }
   if @sheet.day <= @sheet.today and not @sheet.others.is_empty() {
@@ -62,27 +61,15 @@ view VisitsScreen(day: time.Date? = none) at "/visits" in Shell {
       <VisitList
         rows={@sheet.overdue}
         today={@sheet.today}
-        steady_count={@steady.count - @sheet.rows.size - 1}
+        steady_count={@steady.overdue_count}
         is_overdue
-        on.tap={visit_taps.hold(@sheet)}
+        on.tap={still_rows.hold(@sheet)}
       />
     </section>
   }
   if @is_adding {
     <NewVisit sheet={@latest} on.close={@is_adding = false}/>
   }
-}
-
-// There's a line for each row, and one for what's between the two lists.
-fn lines_of(sheet: DaySheet) -> List<Text> {
-  between = "{sheet.day} {sheet.others.is_empty()} {sheet.may_add}"
-  sheet.rows.map(line_of) + [between] + sheet.overdue.map(line_of)
-}
-
-// A row that has buttons is as tall whatever its record is.
-fn line_of(row: VisitRow) -> Text {
-  has_label = not row.may_record and row.entry.outcome is not none
-  "{row.pantry} {row.entry.day} {row.phone} {row.may_record} {has_label}"
 }
 
 view NewVisit(sheet: DaySheet, on.close) {
