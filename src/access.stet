@@ -127,16 +127,17 @@ pub fn Recorder.may_record(self, db: State, pantry_id: Str, day: time.Date) -> B
   visit.recorded_by == @user_id
 }
 
-pub fn check_may_record(db: State, user: User, pantry_id: Str, day: time.Date) {
+pub fn check_not_own_pantry(db: State, user: User, pantry_id: Str) {
+  if recorder(db, user).belongs_to(pantry_id) {
+    fail calls.forbidden("You can't rate your own pantry's visits. Ask another worker.")
+  }
+}
+
+// A worker who belongs to no pantry always passes this.
+pub fn check_booked_or_own_record(db: State, user: User, pantry_id: Str, day: time.Date) {
   if not recorder(db, user).may_record(db, pantry_id, day) {
     fail calls.forbidden(
       "You can only record booked collections, and change your own records. Ask a worker who belongs to no pantry."
     )
-  }
-}
-
-pub fn check_may_rate(db: State, user: User, pantry_id: Str) {
-  if recorder(db, user).belongs_to(pantry_id) {
-    fail calls.forbidden("You can't rate your own pantry's visits. Ask another worker.")
   }
 }

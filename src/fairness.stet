@@ -7,7 +7,7 @@ import server/backend { Now, Tx, User }
 import ../share/shelves
 import ../share/slots { Monday }
 import ./history
-import ./history { VisitRow }
+import ./history { SavedVisit }
 import ./proposal
 import ./proposal { Outline }
 import ./state { State, Visit }
@@ -69,13 +69,13 @@ proof fn misses_are_ignored(db: State, other: State, pantry_id: Text) {
 
 spec fn is_rated(visit: Visit?) -> Bool { visit?.outcome is some(:found(_)) }
 
-spec fn rated_rows(db: State, pantry_id: Text) -> [VisitRow] {
+spec fn rated_rows(db: State, pantry_id: Text) -> [SavedVisit] {
   claim result.strictly_sorted((a, b) => a.0 < b.0)
 
   db.visits.entries().filter(row => row.0.0 == pantry_id and is_rated(row.1))
 }
 
-proof fn only_rated_rows_count(rows: [VisitRow], pantry_id: Text) {
+proof fn only_rated_rows_count(rows: [SavedVisit], pantry_id: Text) {
   claim identical(
     shelves.rated(rows.filter(row => row.0.0 == pantry_id).map(row => (row.0.1, row.1.outcome))),
     shelves.rated(

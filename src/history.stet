@@ -10,10 +10,10 @@ import ../share/turns { Entrant, Turn }
 import ./picking
 import ./state { Correction, State, Visit }
 
-pub type VisitRow = ((Text, time.Date), Visit)
+pub type SavedVisit = ((Text, time.Date), Visit)
 
 // Oldest first.
-pub spec fn visit_rows(db: State, pantry_id: Str) -> [VisitRow] {
+pub spec fn visit_rows(db: State, pantry_id: Str) -> [SavedVisit] {
   db.visits.entries().filter(row => row.0.0 == pantry_id)
 }
 

@@ -22,9 +22,9 @@ pub type Secret =
   | list(key: (Text, Monday), row: Private<Ranking>)
   | turn(key: (Text, Monday), row: Private<Turn>)
 
-type Outcome<T, E> = replied(T) | refused(E)
+type Answer<T, E> = replied(T) | refused(E)
 
-fn outcome<T: Owned, E>(db: State, query: fn(State) -> T fails E) -> Outcome<T, E> {
+fn answer<T: Owned, E>(db: State, query: fn(State) -> T fails E) -> Answer<T, E> {
   :replied(query(db) catch refusal { return :refused(refusal) })
 }
 
@@ -44,13 +44,13 @@ fn hides<T: Owned, E>(
     return proof_only(true)
   }
 
-  before = outcome(db, query)
+  before = answer(db, query)
   match secret {
     :list(key, row) => db.rankings.put(key, row)
     :turn(key, row) => db.turns.put(key, row)
   }
 
-  after = outcome(db, query)
+  after = answer(db, query)
   proof_only(identical(before, after))
 }
 

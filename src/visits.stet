@@ -161,10 +161,10 @@ export mutation record(
   claim if is_fair { succeeds }
 
   Entry { pantry_id, day, .. } = seen.value
-  access.check_may_rate(db, user, pantry_id)
+  access.check_not_own_pantry(db, user, pantry_id)
   current = Entry(db, user.id, pantry_id, day)
   seen.check_unchanged(current, message: "Someone else has just recorded that visit.")
-  access.check_may_record(db, user, pantry_id, day)
+  access.check_booked_or_own_record(db, user, pantry_id, day)
   if outcome is some(new_outcome) { check_outcome(db, tx.now, pantry_id, day, new_outcome) }
   if outcome == current.outcome { return }
   save_visit(edit db, tx, pantry_id, day, outcome)
@@ -192,12 +192,12 @@ export mutation add(
     db.visits.row(key)?.outcome == :found(shelves) and changes_only(db, old db, key)
   }
 
-  access.check_may_rate(db, user, pantry_id)
+  access.check_not_own_pantry(db, user, pantry_id)
   if db.visits.has((pantry_id, day)) {
     fail calls.invalid("That pantry already has a visit on record for that day.")
   }
 
-  access.check_may_record(db, user, pantry_id, day)
+  access.check_booked_or_own_record(db, user, pantry_id, day)
   check_outcome(db, tx.now, pantry_id, day, :found(shelves))
   save_visit(edit db, tx, pantry_id, day, :found(shelves))
 }
