@@ -11,7 +11,7 @@ import ./account
 import ./history
 import ./roles { Role }
 import ./state { database, Pantry, PantryName, ShortText, State }
-import ./waiting
+import ./track_record { TrackRecord }
 
 pub data Details { name: PantryName, area: ShortText, phone: ShortText, is_paused: Bool = false }
 
@@ -55,11 +55,8 @@ pub fn rows_for(user: User, db: State, now: Now, disabled_ids: Set<Text>) -> Lis
   (missed_since, people) = (days_after(db.today(now), -12 * 7), names_by_pantry(db, disabled_ids))
   var rows = List<PantryRow>()
   for (id, pantry) in db.pantries.all().to_list() {
-    visits = access.visits_of(db, viewer, id)
-    recent = shelves.recent(
-      visits.map(((day, visit)) => (day, visit.outcome)),
-      waiting.empty_weeks(db, id),
-    )
+    record = TrackRecord(db, viewer, id)
+    recent = record.recent()
     rows.push(PantryRow {
       name: pantry.name,
       area: pantry.area,
@@ -67,7 +64,9 @@ pub fn rows_for(user: User, db: State, now: Now, disabled_ids: Set<Text>) -> Lis
       is_paused: pantry.is_paused,
       average: shelves.average(recent),
       recent,
-      missed: visits.count(((day, visit)) => day > missed_since and visit.outcome is :missed),
+      missed: record.visits.count(
+        ((day, visit)) => day > missed_since and visit.outcome is :missed
+      ),
       people: people.get(id)?.join(", ") else "",
       id,
     })

@@ -15,6 +15,7 @@ import ./rankings
 import ./rankings { ListInForce }
 import ./roles { Role }
 import ./state { Correction, Pantry, State }
+import ./track_record { TrackRecord }
 import ./turn_rows { TurnRow }
 import ./waiting
 import ./weekly_rows
@@ -101,20 +102,27 @@ export query get(user: User, db: State, now: Now, asked_id: Text?) -> Profile {
   viewer = access.viewer(db, user)
   id = asked_id else viewer.own_pantry()
   pantry = access.pantry(db, viewer, id)
-  list = rankings.list_in_force(db, viewer, id, db.week_to_rank(now))
-  (monday, empty_weeks) = (week_of(db.today(now)), waiting.empty_weeks(db, id))
-  describe(
-    db,
-    viewer,
-    now,
-    id,
-    pantry,
-    list,
-    latest_turn(db, viewer, id),
-    empty_weeks,
-    collection_in(db, monday, id, empty_weeks),
-    collection_in(db, week_after(monday), id, empty_weeks),
-  )
+  describe(db, viewer, now, id, pantry, standing(db, viewer, now, id))
+}
+
+// All of the page that depends on private rows, which are the pantry's lists and turns.
+data Standing {
+  list: ListInForce,
+  latest_turn: PastTurn?,
+  this_week: Collection,
+  next_week: Collection,
+  record: TrackRecord,
+}
+
+fn standing(db: State, viewer: Viewer, now: Now, id: Str) -> Standing {
+  (monday, record) = (week_of(db.today(now)), TrackRecord(db, viewer, id))
+  Standing {
+    list: rankings.list_in_force(db, viewer, id, db.week_to_rank(now)),
+    latest_turn: latest_turn(db, viewer, id),
+    this_week: collection_in(db, monday, id, record.empty_weeks),
+    next_week: collection_in(db, week_after(monday), id, record.empty_weeks),
+    record,
+  }
 }
 
 // This reads no private rows itself, which keeps the proof in privacy.stet short.
@@ -124,29 +132,23 @@ fn describe(
   now: Now,
   id: Str,
   pantry: Pantry,
-  list: ListInForce,
-  turn: PastTurn?,
-  empty_weeks: List<Monday>,
-  this_week: Collection,
-  next_week: Collection,
+  its: Standing,
 ) -> Profile {
-  (monday, week_to_rank) = (week_of(db.today(now)), db.week_to_rank(now))
-  visits = access.visits_of(db, viewer, id)
-  recent = shelves.recent(visits.map(((day, visit)) => (day, visit.outcome)), empty_weeks)
+  recent = its.record.recent()
   Profile {
     details: Details(pantry),
     is_own: viewer.pantry_id == id,
     may_edit: viewer.role is :coordinator,
-    monday,
-    this_week,
-    next_week,
-    week_to_rank,
-    list,
-    latest_turn: turn,
+    monday: week_of(db.today(now)),
+    this_week: its.this_week,
+    next_week: its.next_week,
+    week_to_rank: db.week_to_rank(now),
+    list: its.list,
+    latest_turn: its.latest_turn,
     average: shelves.average(recent),
     recent,
-    empty_weeks,
-    visits: visits.map(((day, visit)) => PastVisit {
+    empty_weeks: its.record.empty_weeks,
+    visits: its.record.visits.map(((day, visit)) => PastVisit {
       day,
       shelves: visit.outcome.shelves(),
       recorded_by: account.name_of(db, visit.recorded_by),

@@ -15,6 +15,7 @@ import ./picking
 import ./rankings
 import ./roles { Role }
 import ./state { State, Week }
+import ./track_record { TrackRecord }
 import ./turn_rows { TurnRow }
 import ./visits
 import ./waiting
@@ -95,8 +96,9 @@ fn recent_for(db: State, viewer: Viewer, pantry_id: Str, monday: Monday) -> Rece
     identical(result, history.last_four_for(db, pantry_id, monday))
   }
 
-  outcomes = access.visits_of(db, viewer, pantry_id).map(((day, visit)) => (day, visit.outcome))
-  shelves.recent(outcomes, waiting.empty_weeks(db, pantry_id).filter(week => week < monday))
+  var record = TrackRecord(db, viewer, pantry_id)
+  record.empty_weeks = record.empty_weeks.filter(week => week < monday)
+  record.recent()
 }
 
 // A week in which nobody could get a time is nobody's turn.
